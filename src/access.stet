@@ -2,8 +2,9 @@
 // functions.
 
 import keys
-import sql
+import sql { Row }
 import server/auth
+import server/db { Tx }
 import server/http { Staff }
 import server/tables
 
@@ -17,12 +18,22 @@ pub type Manager = Staff<Text>
 // This isn't a Code, so no device can have it as its id.
 const manager_id: Str = "Manager"
 
+data TokenOwner is Row { id: Text }
+
+// The manager's token is a setting. A handheld's is stored, as its hash.
 pub fn sign_in(request: http.SignInRequest, manager_token: keys.Key) -> auth.SignIn<Text> {
   proof = auth.verify_key("MANAGER_TOKEN", request.bearer(), manager_token) catch e {
     return auth.key_unavailable(e)
   }
 
-  auth.by_proof_lookup(proof, _ => :found(copy manager_id, Int(Role.manager)))
+  if proof is not none {
+    return auth.by_proof_lookup(proof, _ => :found(copy manager_id, Int(Role.manager)))
+  }
+
+  auth.by_hash(request.bearer(), hash => {
+    owner = Devices.whole().find_by_token<TokenOwner>("token_hash", hash) else return :unknown
+    :found(owner.id, Int(Role.handheld))
+  })
 }
 
 // ## Tables
@@ -31,3 +42,17 @@ pub type Places {}
 Places is tables.Shared { name = "place" }
 
 pub fn places(_: Manager) -> sql.Writable<Places, sql.Everyone> { Places.rows() }
+
+// Every caller may know which places there are.
+pub fn place_ids(edit tx: Tx) -> Set<Text> {
+  Set.of(tx.all<Text>("select id from {Places.rows()}"))
+}
+
+pub type Devices {}
+
+Devices is tables.Shared {
+  name = "device"
+  fixed = ["place"]
+}
+
+pub fn devices(_: Manager) -> sql.Writable<Devices, sql.Everyone> { Devices.rows() }

@@ -9,5 +9,15 @@ pub Migrations is db.Schema {
   steps = [
     db.app_id("73cd55b86bb52d7b"),
     db.step("create_place", "create table place (id text primary key, name text not null)"),
+    db.step(
+      "create_device",
+      """
+        create table device (
+          id text primary key,
+          place text references place,
+          token_hash bytea unique,
+          is_retired boolean not null default false)
+        """,
+    ),
   ]
 }

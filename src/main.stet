@@ -11,11 +11,13 @@ import server/http
 import ./access { Role }
 import ./database
 import ./routes/places
+import ./routes/devices
 
 fn add_routes(edit router: http.Router<Text>) {
   // Every write names what it saves, so it's safe to repeat without a key.
   router.ignore_idempotency_keys()
   places.add_routes(edit router)
+  devices.add_routes(edit router)
   router.health("/healthz", () => true)
 }
 

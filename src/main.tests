@@ -35,3 +35,27 @@ test "the manager adds and renames a place" {
     expect anonymous().post("/places", `{"id":"tent","name":"Tent"}`).status() == 401
   })
 }
+
+fn add_device(id: Str, place: Str?) -> TestClient {
+  body = json.object().put("id", id).put("place", place).finish()
+  with_token(id, manager().post("/devices", body).text_at("token"))
+}
+
+test "a device needs a new id and a known place" {
+  with_server(() => {
+    _ = add_device("runner", none)
+    expect manager().post("/devices", `{"id":"runner"}`).status() == 409
+    expect manager().post("/devices", `{"id":"bar-1","place":"bar"}`).status() == 422
+  })
+}
+
+test "a token ends when it's replaced or its device is retired" {
+  with_server(() => {
+    runner = add_device("runner", none)
+    action = each("token", "retire")
+    expect runner.post("/devices/runner/{action}", "").status() == 403
+    expect manager().post("/devices/nobody/{action}", "").status() == 404
+    _ = manager().post("/devices/runner/{action}", "")
+    expect runner.post("/devices/runner/{action}", "").status() == 401
+  })
+}
