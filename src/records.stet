@@ -1,0 +1,61 @@
+// What handhelds record.
+import json { Json }
+import ./codes { Code }
+
+pub type RecordNumber = Int where 1 <= it <= 1_000_000_000
+pub type Quantity = Int where 1 <= it <= 1_000_000_000
+pub type CountedQuantity = Int where 0 <= it <= 1_000_000_000
+
+pub data Goods { product: Code, quantity: Quantity }
+pub data Count { product: Code, quantity: CountedQuantity }
+pub data Void { record: RecordNumber }
+
+// One product on one trolley. `trip` is a label that travels with it, such as a docket's number.
+pub data Load { from: Code, to: Code, product: Code, quantity: Quantity, trip: Code? = none }
+
+// A delivery from a supplier, a sale and a count are at the device's own place. A check-in only
+// says that the device has recorded nothing else so far, and a void cancels an earlier record.
+pub type Entry =
+  | delivery(Goods)
+  | sale(Goods)
+  | count(Count)
+  | transfer(Load)
+  | check_in
+  | void(Void)
+
+pub Entry is Json {
+  tag = :member("type")
+  is_saved = true
+}
+
+// A device numbers its records from 1, and `at` is by its own clock.
+pub data Record { device: Code, number: RecordNumber, at: Moment, entry: Entry }
+
+fn Entry.sort_key(self) -> (Int, Int, Str, Str, Str, Str) {
+  match self {
+    :delivery(goods) => (0, goods.quantity, goods.product, "", "", "")
+    :sale(goods) => (1, goods.quantity, goods.product, "", "", "")
+    :count(count) => (2, count.quantity, count.product, "", "", "")
+    :transfer(load) => match load.trip {
+      some(trip) => (3, load.quantity, load.product, load.from, load.to, trip)
+      none => (4, load.quantity, load.product, load.from, load.to, "")
+    }
+    :check_in => (5, 0, "", "", "", "")
+    :void(void) => (6, void.record, "", "", "", "")
+  }
+}
+
+// Every field is in the key, so that the order of uploads can't settle a tie.
+fn Record.is_before(self, other: Record) -> Bool {
+  if @device != other.device { return @device < other.device }
+  if @number != other.number { return @number < other.number }
+  if @at != other.at { return @at < other.at }
+  @entry.sort_key() < other.entry.sort_key()
+}
+
+// Sorts by device and then by number.
+pub fn in_order(records: [Record]) -> List<Record> {
+  var sorted = copy records
+  sorted.sort_with((a, b) => a.is_before(b))
+  sorted
+}
