@@ -1,12 +1,15 @@
 // Who is calling, and which rows they may reach. A statement takes each table from one of these
 // functions.
 
+import error
 import keys
 import sql { Row }
 import server/auth
 import server/db { Tx }
-import server/http { Staff }
+import server/http { SignedIn, Staff }
 import server/tables
+import server/verbs
+import ./records { Device }
 
 // ## Callers
 
@@ -14,6 +17,16 @@ import server/tables
 pub type Role = handheld | manager
 
 pub type Manager = Staff<Text>
+
+pub check Handheld { id: Text }
+
+pub Handheld is verbs.Caller<Text> {
+  checks = ["handheld"]
+  fn admit(take by: SignedIn<Text>, _given: (), edit _tx: verbs.NoDatabase) -> Handheld {
+    if by.role != Int(Role.handheld) { fail error.forbidden() }
+    Handheld { id: by.id }
+  }
+}
 
 // This isn't a Code, so no device can have it as its id.
 const manager_id: Str = "Manager"
@@ -56,3 +69,21 @@ Devices is tables.Shared {
 }
 
 pub fn devices(_: Manager) -> sql.Writable<Devices, sql.Everyone> { Devices.rows() }
+
+// The lock makes one device's uploads take turns, and wait for its retirement.
+pub fn lock_own_device(handheld: Handheld, edit tx: Tx) -> Device {
+  device = error.found(tx.find_for_update<Device>(Devices.rows(), handheld.id))
+  if device.is_retired { fail error.forbidden() }
+  device
+}
+
+pub type Records {}
+
+Records is tables.Shared {
+  name = "record"
+  fixed = ["device", "number", "at", "entry"]
+}
+
+pub fn own_records(handheld: Handheld) -> sql.Writable<Records, sql.Everyone> {
+  Records.rows().restrict_to("device = {handheld.id}")
+}

@@ -19,5 +19,18 @@ pub Migrations is db.Schema {
           is_retired boolean not null default false)
         """,
     ),
+    // The key is the whole row. If a number is used twice, keeping only the first to arrive would
+    // make the balances depend on the order of uploads.
+    db.step(
+      "create_record",
+      """
+        create table record (
+          device text not null references device,
+          number bigint not null check (number >= 1),
+          at timestamptz not null,
+          entry jsonb not null,
+          primary key (device, number, at, entry))
+        """,
+    ),
   ]
 }

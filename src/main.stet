@@ -11,6 +11,7 @@ import server/http
 import ./access { Role }
 import ./database
 import ./routes/places
+import ./routes/uploads
 import ./routes/devices
 
 fn add_routes(edit router: http.Router<Text>) {
@@ -18,6 +19,7 @@ fn add_routes(edit router: http.Router<Text>) {
   router.ignore_idempotency_keys()
   places.add_routes(edit router)
   devices.add_routes(edit router)
+  uploads.add_routes(edit router)
   router.health("/healthz", () => true)
 }
 

@@ -1,9 +1,13 @@
 // These tests run the real server beside an empty database, on a simulated network and clock.
 import json
 import keys { FakeKeys }
+import tasks
+import time
 import server/db { Schema }
-import server/scenarios { Reply, TestClient, anonymous, as_user }
+import server/scenarios { Reply, TestClient, anonymous, as_user, kill, start }
 import server/test_db
+import ./records { Entry }
+import ./samples { delivery, sale, trolley }
 
 with scenarios
 
@@ -57,5 +61,96 @@ test "a token ends when it's replaced or its device is retired" {
     expect manager().post("/devices/nobody/{action}", "").status() == 404
     _ = manager().post("/devices/runner/{action}", "")
     expect runner.post("/devices/runner/{action}", "").status() == 401
+  })
+}
+
+// ## Uploads
+
+// Adds a place, and a handheld with the same id.
+fn open_place(id: Str) -> TestClient {
+  _ = add_place(id)
+  add_device(id, id)
+}
+
+// Times are minutes after midnight, nine hours before a scene begins.
+fn time_text(minutes: Int) -> Text {
+  time.format((time.parse("2027-03-01T00:00:00Z") else panic("not a time")) + 1m * minutes)
+}
+
+fn upload(device: TestClient, entries: [(Int, Entry)], first: Int = 1) -> Reply {
+  sent = List.filled_by(entries.size, index => {
+    (minutes, entry) = entries[index]
+    head = json.object().put("number", first + index).put("at", time_text(minutes)).finish()
+    "{head.trim_suffix("}")},{json.encode(entry)[1..]}"
+  })
+
+  device.post("/records", `{"records":[` + sent.join(",") + "]}")
+}
+
+test "a handheld learns what was refused, and which records are missing" {
+  with_server(() => {
+    bar = open_place("bar")
+    receipt = upload(bar, [(1, delivery(9)), (2, trolley("nowhere", "bar", 1)), (3, sale(1))])
+    expect receipt.body
+      == `{"saved":2,"refused":[{"number":2,"reason":"unknown_place"}],"conflicts":[]}`
+
+    kill()
+    start([])
+    progress = bar.get("/progress")
+    expect progress.json_at("gaps") == `[{"first":2,"last":2}]`
+    expect progress.text_at("complete_to") == time_text(1)
+    expect open_place("tent").get("/progress").int_at("last_number") == 0
+  })
+}
+
+test "a repeat isn't a conflict, but a different record with the same number is" {
+  with_server(() => {
+    bar = open_place("bar")
+    for _ in 0..2 {
+      expect upload(bar, [(1, sale(1))]).json_at("conflicts") == "[]"
+    }
+
+    expect upload(bar, [(1, sale(2))]).json_at("conflicts") == "[1]"
+    expect bar.get("/progress").json_at("conflicts") == "[1]"
+  })
+}
+
+test "a malformed batch is refused whole" {
+  with_server(() => {
+    bar = open_place("bar")
+    good = `{"number":1,"at":"2027-03-01T00:00:00Z","type":"sale","product":"gin","quantity":4}`
+    for (from, to) in [(":1,", ":0,"), (":4", ":-4"), ("sale", "theft"), ("Z", ""), ("gin", "")] {
+      body = `{"records":[` + "{good},{good.replace(from, to)}]}"
+      expect bar.post("/records", body).status() == 400
+    }
+
+    expect bar.get("/progress").int_at("last_number") == 0
+    expect upload(bar, []).int_at("saved") == 0
+    expect upload(manager(), []).status() == 403
+  })
+}
+
+test "a clock may be set back to any date" {
+  with_server(() => {
+    bar = open_place("bar")
+    body = `{"records":[{"number":1,"at":"TIME","type":"check_in"}]}`
+    for at in [
+      "1970-01-01T00:00:00.123456789Z", "0000-01-01T00:00:00Z", "0000-01-01T00:00:00+23:00",
+    ] {
+      expect bar.post("/records", body.replace("TIME", at)).int_at("saved") == 1
+      expect bar.get("/progress").int_at("last_number") == 1
+    }
+  })
+}
+
+test "whatever fails, a saved record is kept, and overlapping retries save it once" {
+  set_time_limit(5m)
+  with_server(() => {
+    (bar, entries) = (open_place("bar"), [(1, delivery(9)), (2, sale(1))])
+    reply = simulate(() => upload(bar, entries))
+    if reply.end is :status(200) { expect test_db.rows("select * from record").size == 2 }
+
+    expect tasks.map_index(2, _ => upload(bar, entries).int_at("saved")) == [2, 2]
+    expect test_db.rows("select * from record").size == 2
   })
 }

@@ -1,5 +1,6 @@
 // What handhelds record.
 import json { Json }
+import sql { Row }
 import ./codes { Code }
 
 pub type RecordNumber = Int where 1 <= it <= 1_000_000_000
@@ -27,6 +28,9 @@ pub Entry is Json {
   tag = :member("type")
   is_saved = true
 }
+
+// A runner's device has no place.
+pub data Device is Row { id: Code, place: Code?, is_retired: Bool = false }
 
 // A device numbers its records from 1, and `at` is by its own clock.
 pub data Record { device: Code, number: RecordNumber, at: Moment, entry: Entry }

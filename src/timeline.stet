@@ -14,6 +14,8 @@ pub data Progress {
   complete_to: Moment?,
 }
 
+pub Progress is Json { writes_null = true }
+
 pub fn Progress.is_unbroken(self) -> Bool { @gaps.is_empty() and @conflicts.is_empty() }
 
 // `records` has one for each number that counts, and their times never go back.

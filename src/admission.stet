@@ -1,0 +1,34 @@
+// Which records a device may upload. This never looks at its other records, so the answer doesn't
+// depend on the order of uploads.
+import json { Json }
+import ./records { Device, Record }
+
+// A record from the future would make its device look current when it isn't.
+const max_clock_lead = 5m
+
+pub type Refusal =
+  | in_the_future
+  | needs_a_place
+  | unknown_place
+  | same_place
+  | not_own_place
+  | voids_later_record
+
+pub Refusal is Json
+
+pub fn refusal(record: Record, device: Device, places: Set<Text>, now: Moment) -> Refusal? {
+  if record.at > now + max_clock_lead { return :in_the_future }
+
+  match record.entry {
+    :delivery(_) | :sale(_) | :count(_) => if device.place is none { return :needs_a_place }
+    :transfer(load) => {
+      if not places.has(load.from) or not places.has(load.to) { return :unknown_place }
+      if load.from == load.to { return :same_place }
+      if device.place is some(own) and own != load.from and own != load.to { return :not_own_place }
+    }
+    :void(void) => if void.record >= record.number { return :voids_later_record }
+    :check_in => {}
+  }
+
+  none
+}
