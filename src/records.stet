@@ -35,6 +35,11 @@ pub data Device is Row { id: Code, place: Code?, is_retired: Bool = false }
 // A device numbers its records from 1, and `at` is by its own clock.
 pub data Record { device: Code, number: RecordNumber, at: Moment, entry: Entry }
 
+// A record's place in the order of events at the whole festival.
+pub data Stamp is Ordered { at: Moment, device: Text, number: Int }
+
+pub fn Record.stamp(self) -> Stamp { Stamp { at: @at, device: @device, number: @number } }
+
 fn Entry.sort_key(self) -> (Int, Int, Str, Str, Str, Str) {
   match self {
     :delivery(goods) => (0, goods.quantity, goods.product, "", "", "")

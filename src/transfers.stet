@@ -1,0 +1,97 @@
+// Pairs up the reports that a sender, a runner and a receiver make of the same trolley.
+import json { Json }
+import ./codes { Code }
+import ./records { Load, Quantity, Stamp }
+
+// How far apart two reports of one trolley may be, unless they share a trip's label. It allows for
+// the walk, for logging late and for clocks that differ.
+pub const pairing_window = 30m
+
+pub data Route is Ordered { from: Code, to: Code, product: Code }
+
+// In the order in which their quantities are trusted.
+pub type Role = receiver | runner | sender
+pub Role is Json
+
+pub fn Role.of(load: Load, device_place: Code?) -> Role {
+  place = device_place else return :runner
+  if place == load.to { :receiver } else { :sender }
+}
+
+pub data Report { stamp: Stamp, role: Role, quantity: Quantity, trip: Code? }
+
+// One trolley, and every report of it.
+pub data Transfer { route: Route, reports: List<Report> } where reports.size > 0
+
+pub fn Transfer.quantity(self) -> Quantity {
+  (@reports.min_by(report => Int(report.role)) else panic("a transfer has a report")).quantity
+}
+
+pub fn Transfer.is_disputed(self) -> Bool { @reports.any(report => report.quantity != @quantity()) }
+
+pub fn Transfer.is_reported_by(self, role: Role) -> Bool {
+  @reports.any(report => report.role == role)
+}
+
+pub fn Transfer.first_reported(self) -> Stamp {
+  (@reports.min_by(report => report.stamp.at) else panic("a transfer has a report")).stamp
+}
+
+pub fn Transfer.last_reported(self) -> Stamp {
+  (@reports.max_by(report => report.stamp.at) else panic("a transfer has a report")).stamp
+}
+
+// Each end goes by its own report if it made one, since that's in order with its sales and counts.
+pub fn Transfer.left(self) -> Stamp {
+  own = @reports.first_where(report => report.role == :sender) else return @first_reported()
+  own.stamp
+}
+
+pub fn Transfer.arrived(self) -> Stamp {
+  own = @reports.first_where(report => report.role == :receiver) else return @last_reported()
+  own.stamp
+}
+
+// ## Pairing
+
+type Evidence = same_trip | same_quantity | same_time
+
+fn Evidence.links(self, a: Report, b: Report) -> Bool {
+  is_close = a.stamp.at - b.stamp.at <= pairing_window and b.stamp.at - a.stamp.at <= pairing_window
+  match self {
+    :same_trip => a.trip is not none and a.trip == b.trip
+    :same_quantity => is_close and a.quantity == b.quantity
+    :same_time => is_close
+  }
+}
+
+fn are_different_trolleys(a: Report, b: Report) -> Bool {
+  a.role == b.role or (a.trip is not none and b.trip is not none and a.trip != b.trip)
+}
+
+fn can_merge(a: Transfer, b: Transfer, evidence: Evidence) -> Bool {
+  a.reports.all(x => b.reports.all(y => not are_different_trolleys(x, y)))
+    and a.reports.any(x => b.reports.any(y => evidence.links(x, y)))
+}
+
+// Each joins the earliest that it can. Joining the nearest could strand two reports of a run of
+// like trolleys, and so move one of them twice.
+fn merge(transfers: [Transfer], evidence: Evidence) -> List<Transfer> {
+  var merged = List<Transfer>()
+  for transfer in transfers {
+    match merged.find_where(earlier => can_merge(earlier, transfer, evidence)) {
+      some(index) => merged[index].reports.extend(transfer.reports)
+      none => merged.push(transfer)
+    }
+  }
+
+  merged
+}
+
+// The strongest evidence goes first, so that a weak match can't take a report from a strong one.
+pub fn pair(route: Route, reports: [Report]) -> List<Transfer> {
+  alone = reports
+    .sorted_by(report => report.stamp.at)
+    .map(report => Transfer { route, reports: [report] })
+  merge(merge(merge(alone, :same_trip), :same_quantity), :same_time)
+}
