@@ -1,0 +1,80 @@
+// Follows one product at one place through time, and notes where the books can't be right.
+import json { Json }
+import ./codes { Code }
+import ./records { CountedQuantity, Stamp }
+
+pub data Shelf is Ordered { place: Code, product: Code }
+
+// The first two are negative for stock that leaves the shelf, or is no longer on its way.
+pub type Change = moved(Int) | on_the_way(Int) | counted(CountedQuantity)
+pub data Step { stamp: Stamp, change: Change }
+
+pub type Kind = oversold | counted_short | counted_over
+pub Kind is Json
+
+// It showed at `at`, and arose after the count at `since`, if there was one.
+pub data Discrepancy { shelf: Shelf, kind: Kind, quantity: Int, since: Moment?, at: Moment }
+
+pub type Ledger {
+  pub readonly shelf: Shelf,
+  pub readonly quantity: Int = 0,  // It's negative if more has left than is known to have come.
+  pub readonly counted_at: Moment? = none,
+  pub readonly discrepancies: List<Discrepancy> = [],
+  on_the_way: Int = 0,
+  oversold: Int = 0,  // The least that has come in unlogged since the last count.
+  is_overselling: Bool = false,
+  has_moved: Bool = false,
+}
+
+// `steps` are in the order of their stamps.
+pub fn Ledger.of(shelf: Shelf, steps: [Step]) -> Ledger {
+  var ledger = Ledger { shelf }
+  for step in steps { ledger.apply(step) }
+  ledger
+}
+
+fn Ledger.apply(edit self, step: Step) {
+  match step.change {
+    :moved(amount) => {
+      @quantity += amount
+      @has_moved = true
+      if amount > 0 { @is_overselling = false }
+    }
+    :on_the_way(amount) => @on_the_way += amount
+    :counted(counted) => @take_count(counted, step.stamp.at)
+  }
+
+  @note_overselling(step.stamp.at)
+}
+
+// A trolley that's on its way could have been sold from before anyone logged its arrival.
+fn Ledger.note_overselling(edit self, at: Moment) {
+  excess = -(@quantity + @on_the_way + @oversold)
+  if excess <= 0 { return }
+
+  @oversold += excess
+  if @is_overselling {
+    @discrepancies[@discrepancies.size - 1].quantity += excess
+  } else {
+    @note(:oversold, excess, at)
+    @is_overselling = true
+  }
+}
+
+fn Ledger.take_count(edit self, counted: CountedQuantity, at: Moment) {
+  is_opening_stock = not @has_moved and @counted_at is none
+  if counted < @quantity {
+    @note(:counted_short, @quantity - counted, at)
+  } else if counted > @quantity + @oversold and not is_opening_stock {
+    @note(:counted_over, counted - @quantity - @oversold, at)
+  }
+
+  @quantity = counted
+  @counted_at = at
+  @oversold = 0
+  @is_overselling = false
+}
+
+fn Ledger.note(edit self, kind: Kind, quantity: Int, at: Moment) {
+  @discrepancies.push(Discrepancy { shelf: @shelf, kind, quantity, since: @counted_at, at })
+}
