@@ -1,6 +1,6 @@
 // Short ways for tests to write records. Everything is lager, and times are minutes from a start.
 import ./codes { Code }
-import ./records { Count, Entry, Goods, Load, Record, Void }
+import ./records { Count, Device, Entry, Goods, Load, Record, Void }
 
 pub fn minute(minutes: Int) -> Moment { Moment.epoch() + 1m * minutes }
 
@@ -19,4 +19,49 @@ pub fn log(device: Code, entries: [(Int, Entry)], first: Int = 1) -> List<Record
     (minutes, entry) = entries[index]
     Record { device, number: first + index, at: minute(minutes), entry }
   })
+}
+
+// Three places, each with a handheld of the same name, and a runner.
+pub fn crew() -> List<Device> {
+  [
+    Device { id: "bar", place: "bar" },
+    Device { id: "runner", place: none },
+    Device { id: "store", place: "store" },
+    Device { id: "tent", place: "tent" },
+  ]
+}
+
+// ## Generated festivals
+
+pub table Site | id: Code {
+  bar          | "bar"
+  store        | "store"
+  tent         | "tent"
+}
+
+pub type Small = Int where 1 <= it <= 20
+pub type Pause = Int where 0 <= it <= 40
+pub type Act = deliver | sell | count | send(Site) | receive(Site) | carry(Site)
+pub data Sketch { site: Site, pause: Pause, act: Act, quantity: Small }
+
+// Each device's records are numbered with no gaps.
+pub fn sketched(sketches: [Sketch]) -> List<Record> {
+  var made = List<Record>(), minutes = 0
+  for sketch in sketches {
+    (here, quantity) = (sketch.site.id, sketch.quantity)
+    var entry = match sketch.act {
+      :deliver => delivery(quantity)
+      :sell => sale(quantity)
+      :count => count(quantity - 1)
+      :send(other) | :carry(other) => trolley(here, other.id, quantity)
+      :receive(other) => trolley(other.id, here, quantity)
+    }
+
+    if entry is :transfer(load) and load.from == load.to { entry = :check_in }
+    device: Code = if sketch.act is :carry(_) { "runner" } else { here }
+    minutes += sketch.pause
+    made += log(device, [(minutes, entry)], first: made.count(one => one.device == device) + 1)
+  }
+
+  made
 }

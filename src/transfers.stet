@@ -1,6 +1,7 @@
 // Pairs up the reports that a sender, a runner and a receiver make of the same trolley.
 import json { Json }
 import ./codes { Code }
+import ./ledger { Shelf }
 import ./records { Load, Quantity, Stamp }
 
 // How far apart two reports of one trolley may be, unless they share a trip's label. It allows for
@@ -8,6 +9,9 @@ import ./records { Load, Quantity, Stamp }
 pub const pairing_window = 30m
 
 pub data Route is Ordered { from: Code, to: Code, product: Code }
+
+pub fn Route.source(self) -> Shelf { Shelf { place: @from, product: @product } }
+pub fn Route.destination(self) -> Shelf { Shelf { place: @to, product: @product } }
 
 // In the order in which their quantities are trusted.
 pub type Role = receiver | runner | sender
@@ -34,11 +38,11 @@ pub fn Transfer.is_reported_by(self, role: Role) -> Bool {
 }
 
 pub fn Transfer.first_reported(self) -> Stamp {
-  (@reports.min_by(report => report.stamp.at) else panic("a transfer has a report")).stamp
+  (@reports.min_by(report => report.stamp) else panic("a transfer has a report")).stamp
 }
 
 pub fn Transfer.last_reported(self) -> Stamp {
-  (@reports.max_by(report => report.stamp.at) else panic("a transfer has a report")).stamp
+  (@reports.max_by(report => report.stamp) else panic("a transfer has a report")).stamp
 }
 
 // Each end goes by its own report if it made one, since that's in order with its sales and counts.
