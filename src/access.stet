@@ -87,3 +87,5 @@ Records is tables.Shared {
 pub fn own_records(handheld: Handheld) -> sql.Writable<Records, sql.Everyone> {
   Records.rows().restrict_to("device = {handheld.id}")
 }
+
+pub fn all_records(_: Manager) -> sql.Rows<Records> { Records.rows().read_only() }

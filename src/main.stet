@@ -11,6 +11,7 @@ import server/http
 import ./access { Role }
 import ./database
 import ./routes/places
+import ./routes/stock
 import ./routes/uploads
 import ./routes/devices
 
@@ -20,6 +21,7 @@ fn add_routes(edit router: http.Router<Text>) {
   places.add_routes(edit router)
   devices.add_routes(edit router)
   uploads.add_routes(edit router)
+  stock.add_routes(edit router)
   router.health("/healthz", () => true)
 }
 

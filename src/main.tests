@@ -154,3 +154,67 @@ test "whatever fails, a saved record is kept, and overlapping retries save it on
     expect test_db.rows("select * from record").size == 2
   })
 }
+
+// ## Stock
+
+fn balances() -> Text {
+  doc = json.parse(manager().get("/balances").body)
+  doc.at("items")
+    .items()
+    .map(one => "{one.at("place").text()} {one.at("quantity").int()}")
+    .join(", ")
+}
+
+test "both ends and a runner upload one trolley at once, and it moves once" {
+  with_server(() => {
+    crew = [open_place("store"), add_device("runner", none), open_place("bar")]
+    _ = tasks.map_index(3, i => upload(crew[i], [(10 + i, trolley("store", "bar", 24))], first: 2))
+    _ = upload(crew[0], [(0, delivery(100))])
+    expect balances() == "bar 24, store 76"
+
+    listed = manager().get("/transfers?place=bar&product=lager")
+    expect listed.int_at("items.size") == 1 and listed.int_at("items.0.reports.size") == 3
+    expect manager().get("/transfers?product=gin").int_at("items.size") == 0
+  })
+}
+
+test "it doesn't matter which of two records with one number comes first" {
+  with_server(() => {
+    bar = open_place("bar")
+    for quantity in each([5, 7], [7, 5]) { _ = upload(bar, [(0, delivery(quantity))]) }
+    expect balances() == "bar 5"
+  })
+}
+
+test "a balance is only as current as the handheld that's furthest behind" {
+  with_server(() => {
+    (bar, second, store) = (open_place("bar"), add_device("bar-2", "bar"), open_place("store"))
+    _ = upload(store, [(30, delivery(100))])
+    _ = upload(bar, [(0, delivery(50)), (480, sale(1))])
+    expect manager().get("/balances").json_at("items.0.current_to") == "null"
+
+    _ = upload(second, [(60, sale(1))])
+    _ = upload(second, [(500, sale(1))], first: 3)
+    behind = manager().get("/balances?place=bar")
+    expect behind.int_at("items.size") == 1 and behind.int_at("items.0.quantity") == 47
+    expect behind.text_at("items.0.current_to") == time_text(60)
+    expect behind.text_at("items.0.settled_to") == time_text(30)
+    expect behind.json_at("items.0.devices_with_gaps") == `["bar-2"]`
+    expect manager().get("/devices").json_at("items.1.progress.gaps") == `[{"first":2,"last":2}]`
+
+    _ = upload(second, [(90, sale(1))], first: 2)
+    expect manager().get("/balances").int_at("items.0.minutes_behind") == 60
+
+    _ = manager().post("/devices/bar/retire", "")
+    expect manager().get("/balances").text_at("items.0.current_to") == time_text(500)
+  })
+}
+
+test "only the manager sees the stock" {
+  with_server(() => {
+    bar = open_place("bar")
+    for path in ["/balances", "/transfers", "/devices"] {
+      expect bar.get(path).status() == 403 and anonymous().get(path).status() == 401
+    }
+  })
+}

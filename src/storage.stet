@@ -2,9 +2,10 @@
 import json
 import sql { Row }
 import server/db { Tx }
-import ./access
+import ./access { Manager }
 import ./codes { Code }
-import ./records { Entry, Record, RecordNumber }
+import ./festival { Festival }
+import ./records { Device, Entry, Record, RecordNumber }
 
 pub data RecordRow is Row {
   device: Code,
@@ -23,3 +24,15 @@ pub fn load_records(edit tx: Tx, rows: sql.Rows<access.Records>) -> List<Record>
     Record { device: row.device, number: row.number, at: row.at, entry: row.entry.value }
   })
 }
+
+// All that the stock is worked out from.
+pub type Stored { devices: List<Device>, records: List<Record> }
+
+pub fn load(manager: Manager, edit tx: Tx) -> Stored {
+  Stored {
+    records: load_records(edit tx, access.all_records(manager)),
+    devices: tx.all<Device>("select * from {access.devices(manager)} order by id"),
+  }
+}
+
+pub fn Stored.assemble(self) -> Festival { Festival.of(@devices, @records) }

@@ -1,0 +1,133 @@
+// What the manager sees of the stock.
+import json { Json }
+import server/db
+import server/http
+import server/verbs { Verbs }
+import /src/access { Manager }
+import /src/codes { Code }
+import /src/coverage { Links }
+import /src/festival { Festival }
+import /src/ledger { Ledger, Shelf }
+import /src/storage
+import /src/timeline { Progress }
+import /src/transfers { Role, Transfer }
+
+// These routes work through every record of the festival.
+pub fn whole_festival() -> http.Options { http.Options { cpu: 20s, memory: 2 << 30 } }
+
+pub fn add_routes(edit router: http.Router<Text>) {
+  router.with(whole_festival(), group => {
+    group.read("GET /balances", list_balances)
+    group.read("GET /transfers", list_transfers)
+    group.read("GET /devices", list_devices)
+  })
+}
+
+pub fn assemble(manager: Manager, request: http.Request) -> Festival {
+  stored = db.snapshot(tx => storage.load(manager, edit tx))
+  request.compute(() => stored.assemble())
+}
+
+pub data Items<T> { items: List<T> }
+
+pub Items<T: Json> is Json
+pub data Filter is http.Query { place: Code? = none, product: Code? = none }
+
+pub fn Filter.allows(self, shelf: Shelf) -> Bool {
+  (@place is none or @place == shelf.place) and (@product is none or @product == shelf.product)
+}
+
+// ## Balances
+
+data Balance {
+  place: Code,
+  product: Code,
+  quantity: Int,
+  counted_at: Moment?,
+  current_to: Moment?,  // by the place's own devices
+  minutes_behind: Int?,
+  settled_to: Moment?,  // by all that are involved
+  devices_with_gaps: List<Code>,
+}
+
+Balance is Json { writes_null = true }
+
+fn list_balances(manager: Manager, request: http.Request, filter: Filter) -> Items<Balance> {
+  assembled = assemble(manager, request)
+  (links, now) = (Links.of(assembled), Clock.now())
+  wanted = assembled.ledgers.filter(one => filter.allows(one.shelf))
+  Items { items: wanted.map(one => Balance.of(one, assembled, links, now)) }
+}
+
+fn Balance.of(books: Ledger, assembled: Festival, links: Links, now: Moment) -> Balance {
+  involved = assembled.devices.filter(one => links.involves(books.shelf, one.device))
+  current_to = coverage.complete_to(involved.filter(one => one.device.place == books.shelf.place))
+  Balance {
+    place: books.shelf.place,
+    product: books.shelf.product,
+    quantity: books.quantity,
+    counted_at: books.counted_at,
+    current_to,
+    // A device's clock may be a little ahead.
+    minutes_behind: current_to.map(at => max((now - at).seconds() / 60, 0)),
+    settled_to: coverage.complete_to(involved),
+    devices_with_gaps: involved
+      .filter(one => not one.progress.is_unbroken())
+      .map(one => one.device.id),
+  }
+}
+
+// ## Transfers
+
+data ReportView { device: Text, number: Int, at: Moment, role: Role, quantity: Int, trip: Code? }
+
+data TransferView is Json {
+  from: Code,
+  to: Code,
+  product: Code,
+  quantity: Int,
+  is_disputed: Bool,
+  reports: List<ReportView>,
+}
+
+fn list_transfers(manager: Manager, request: http.Request, filter: Filter) -> Items<TransferView> {
+  wanted = assemble(manager, request).transfers.filter(one => {
+    filter.allows(one.route.source()) or filter.allows(one.route.destination())
+  })
+
+  Items { items: wanted.map(one => TransferView.of(one)) }
+}
+
+fn TransferView.of(transfer: Transfer) -> TransferView {
+  TransferView {
+    from: transfer.route.from,
+    to: transfer.route.to,
+    product: transfer.route.product,
+    quantity: transfer.quantity(),
+    is_disputed: transfer.is_disputed(),
+    reports: transfer.reports.map(report => ReportView {
+      device: report.stamp.device,
+      number: report.stamp.number,
+      at: report.stamp.at,
+      role: report.role,
+      quantity: report.quantity,
+      trip: report.trip,
+    }),
+  }
+}
+
+// ## Devices
+
+data DeviceView { id: Code, place: Code?, is_retired: Bool, progress: Progress }
+DeviceView is Json { writes_null = true }
+
+fn list_devices(manager: Manager, request: http.Request) -> Items<DeviceView> {
+  items = assemble(manager, request).devices.map(one => DeviceView {
+    id: one.device.id,
+    place: one.device.place,
+    is_retired: one.device.is_retired,
+    progress: one.progress,
+  })
+
+  Items { items }
+}
