@@ -12,8 +12,19 @@ pub data Step { stamp: Stamp, change: Change }
 pub type Kind = oversold | counted_short | counted_over
 pub Kind is Json
 
-// It showed at `at`, and arose after the count at `since`, if there was one.
-pub data Discrepancy { shelf: Shelf, kind: Kind, quantity: Int, since: Moment?, at: Moment }
+// It showed at `at`, and arose after the count at `since`, if there was one. Overselling went on
+// till `until`.
+pub data Discrepancy {
+  shelf: Shelf,
+  kind: Kind,
+  quantity: Int,
+  since: Moment?,
+  at: Moment,
+  until: Moment,
+}
+
+// What the books showed just before a step.
+data Level { at: Moment, quantity: Int, is_count: Bool }
 
 pub type Ledger {
   pub readonly shelf: Shelf,
@@ -24,6 +35,7 @@ pub type Ledger {
   oversold: Int = 0,  // The least that has come in unlogged since the last count.
   is_overselling: Bool = false,
   has_moved: Bool = false,
+  lows: List<Level> = [],  // Each is lower than every later level up to the next count.
 }
 
 // `steps` are in the order of their stamps.
@@ -33,7 +45,25 @@ pub fn Ledger.of(shelf: Shelf, steps: [Step]) -> Ledger {
   ledger
 }
 
+// The most that could have left just before `at`, without running out before the next count.
+pub fn Ledger.spare_at(self, at: Moment) -> Int {
+  low = @lows.get(@lows.partition_point(level => level.at < at)) else return @quantity
+  is_counted_later = @counted_at is some(counted_at) and counted_at >= at
+  if is_counted_later { low.quantity } else { min(low.quantity, @quantity) }
+}
+
+fn add_level(edit lows: List<Level>, level: Level) {
+  while lows.last() is some(last) and not last.is_count and last.quantity >= level.quantity {
+    _ = lows.pop()
+  }
+
+  lows.push(level)
+}
+
 fn Ledger.apply(edit self, step: Step) {
+  is_count = step.change is :counted(_)
+  add_level(edit @lows, Level { at: step.stamp.at, quantity: @quantity, is_count })
+
   match step.change {
     :moved(amount) => {
       @quantity += amount
@@ -54,7 +84,9 @@ fn Ledger.note_overselling(edit self, at: Moment) {
 
   @oversold += excess
   if @is_overselling {
-    @discrepancies[@discrepancies.size - 1].quantity += excess
+    edit run = @discrepancies[@discrepancies.size - 1]
+    run.quantity += excess
+    run.until = at
   } else {
     @note(:oversold, excess, at)
     @is_overselling = true
@@ -76,5 +108,12 @@ fn Ledger.take_count(edit self, counted: CountedQuantity, at: Moment) {
 }
 
 fn Ledger.note(edit self, kind: Kind, quantity: Int, at: Moment) {
-  @discrepancies.push(Discrepancy { shelf: @shelf, kind, quantity, since: @counted_at, at })
+  @discrepancies.push(Discrepancy {
+    shelf: @shelf,
+    kind,
+    quantity,
+    since: @counted_at,
+    at,
+    until: at,
+  })
 }

@@ -50,3 +50,8 @@ test "what's oversold is the least opening stock that would have been enough" (m
 
   expect found(moves.map(amount => Change.moved(amount))).sum(one => one.1) == needed
 }
+
+test "what's spare is the lowest level up to the next count" {
+  ledger = ledger_of([:counted(10), :moved(-6), :moved(20), :counted(30), :moved(-1)])
+  expect [0, 1, 2, 3, 4, 5].map(at => ledger.spare_at(minute(at))) == [0, 4, 4, 24, 29, 29]
+}

@@ -56,6 +56,10 @@ pub fn Transfer.arrived(self) -> Stamp {
   own.stamp
 }
 
+// When stock moved that nobody logged. It all went later than `after`. Some had gone by `by`, and
+// if it took several trolleys, the last had gone by `until`.
+pub data Window { after: Moment?, by: Moment, until: Moment }
+
 // ## Pairing
 
 type Evidence = same_trip | same_quantity | same_time

@@ -1,0 +1,137 @@
+// Guesses the transfers that nobody logged, from stock that turned up where it shouldn't have been.
+import json { Json }
+import ./festival { Festival }
+import ./ledger { Discrepancy, Ledger }
+import ./transfers { Route, Window }
+
+// Why the source is suspected, likeliest first.
+pub type Reason = counted_short | usual_supplier | had_stock
+pub Reason is Json
+
+pub data Suggestion {
+  route: Route,
+  quantity: Int,
+  window: Window,
+  reason: Reason,
+  explains: List<Discrepancy>,  // The destination's come first.
+}
+
+// Stock that reached a shelf unlogged. `unmet` is how much still has no suggested source.
+data Need { shown_by: List<Discrepancy>, unmet: Int }
+
+// Stock that may have left a shelf unlogged: before a count that was short, or since the last one.
+data Offer { source: read Ledger, shortage: Discrepancy?, taken: Int = 0 }
+
+pub fn suggest(assembled: Festival) -> List<Suggestion> {
+  var trips = Map<Route, Int>()
+  for transfer in assembled.transfers { trips.increment(transfer.route) }
+
+  var needs =
+    assembled.ledgers.flat_map(one => needs_of(one)).sorted_by(need => need.shown_by[0].at)
+  var offers = Map<Text, List<Offer>>()
+  for source in assembled.ledgers {
+    offers.get_or_insert(source.shelf.product, []).append(offers_of(source))
+  }
+
+  // A shortage of exactly what turned up elsewhere is matched before any other need can split it.
+  var found = List<Suggestion>()
+  for is_exact in [true, false] {
+    for edit need in needs {
+      edit on_offer =
+        offers.get(need.shown_by[0].shelf.product) else panic("each shelf makes an offer")
+      while best(need, on_offer, is_exact, trips) is some((index, suggestion)) {
+        need.unmet -= suggestion.quantity
+        on_offer[index].taken += suggestion.quantity
+        found.push(suggestion)
+      }
+    }
+  }
+
+  found.sorted_by(suggestion => suggestion.window.by)
+}
+
+// What a count finds left over after overselling is taken to be the rest of the same trolley.
+fn needs_of(destination: Ledger) -> List<Need> {
+  var needs = List<Need>()
+  for found in destination.discrepancies {
+    if found.kind == :counted_short { continue }
+
+    if found.kind == :counted_over
+        and needs.last() is some(last)
+        and last.shown_by[0].since == found.since {
+      edit need = needs[needs.size - 1]
+      need.shown_by.push(found)
+      need.unmet += found.quantity
+    } else {
+      needs.push(Need { shown_by: [found], unmet: found.quantity })
+    }
+  }
+
+  needs
+}
+
+fn offers_of(source: Ledger) -> List<Offer> {
+  var offers: List<Offer> = [Offer { source, shortage: none }]
+  for found in source.discrepancies {
+    if found.kind == :counted_short { offers.push(Offer { source, shortage: found }) }
+  }
+
+  offers
+}
+
+// Returns the likeliest suggestion, and the position of its offer.
+fn best(need: Need, offers: [Offer], is_exact: Bool, trips: Map<Route, Int>) -> (Int, Suggestion)? {
+  var possible = List<(Int, Suggestion)>()
+  for index, offer in offers {
+    if is_exact and offer.shortage?.quantity != need.unmet { continue }
+    if meet(need, offer, trips) is some(suggestion) { possible.push((index, suggestion)) }
+  }
+
+  possible.min_by(((_, one)) => (Int(one.reason), -one.quantity, -(trips.get(one.route) else 0)))
+}
+
+// The source has to have had the stock at the time.
+fn meet(need: Need, offer: Offer, trips: Map<Route, Int>) -> Suggestion? {
+  arrival = need.shown_by[0]
+  window = try window_of(need, offer)
+  var available = offer.source.spare_at(window.by)
+  if offer.shortage is some(shortage) { available = min(available, shortage.quantity) }
+  quantity = min(need.unmet, available - offer.taken)
+  if quantity <= 0 or offer.source.shelf == arrival.shelf { return none }
+
+  route = Route {
+    from: offer.source.shelf.place,
+    to: arrival.shelf.place,
+    product: arrival.shelf.product,
+  }
+
+  if offer.shortage is some(shortage) {
+    return Suggestion {
+      route,
+      quantity,
+      window,
+      reason: :counted_short,
+      explains: need.shown_by + [shortage],
+    }
+  }
+
+  reason: Reason = if trips.has(route) { :usual_supplier } else { :had_stock }
+  Suggestion { route, quantity, window, reason, explains: need.shown_by }
+}
+
+// The trolley has to fit between the counts at both ends.
+fn window_of(need: Need, offer: Offer) -> Window? {
+  (first, last) = (need.shown_by[0], need.shown_by[need.shown_by.size - 1])
+  var window = Window { after: offer.source.counted_at, by: first.at, until: last.until }
+  if offer.shortage is some(shortage) {
+    window = Window {
+      after: shortage.since,
+      by: min(first.at, shortage.at),
+      until: min(last.until, shortage.at),
+    }
+  }
+
+  if first.since is some(since) { window.after = max(since, window.after else since) }
+  if window.after is some(after) and after >= window.by { return none }
+  window
+}
