@@ -1,19 +1,26 @@
 // Assembles the whole festival's stock. Nothing here is stored. It's worked out afresh from the
 // records, so one that arrives late has the same effect as if it had come on time.
 import ./codes { Code }
+import ./decisions { Decision, Standing }
 import ./ledger { Change, Ledger, Shelf, Step }
 import ./records { Device, Record, Stamp }
 import ./timeline { Progress, Timeline }
 import ./transfers { Report, Role, Route, Transfer }
 
 pub data Tracked { device: Device, progress: Progress }
-pub data Festival { devices: List<Tracked>, transfers: List<Transfer>, ledgers: List<Ledger> }
 
-pub fn Festival.of(devices: [Device], uploaded: [Record]) -> Festival {
-  assemble(devices, records.in_order(uploaded))
+pub data Festival {
+  devices: List<Tracked>,
+  transfers: List<Transfer>,
+  standings: List<Standing>,
+  ledgers: List<Ledger>,
 }
 
-fn assemble(devices: [Device], sorted: [Record]) -> Festival {
+pub fn Festival.of(devices: [Device], uploaded: [Record], decided: [Decision] = []) -> Festival {
+  assemble(devices, records.in_order(uploaded), decided)
+}
+
+fn assemble(devices: [Device], sorted: [Record], decided: [Decision]) -> Festival {
   by_device = sorted.group_by(record => record.device)
   var tracked = List<Tracked>(), books = Books {}
   for device in devices {
@@ -29,7 +36,11 @@ fn assemble(devices: [Device], sorted: [Record]) -> Festival {
 
   paired = books.paired_reports()
   for transfer in paired { books.add_transfer(transfer) }
-  Festival { devices: tracked, transfers: paired, ledgers: books.ledgers() }
+
+  standings = decisions.standings(decided, paired)
+  for standing in standings { books.add_confirmed(standing) }
+
+  Festival { devices: tracked, transfers: paired, standings, ledgers: books.ledgers() }
 }
 
 type Books { steps: Map<Shelf, List<Step>> = Map(), reports: Map<Route, List<Report>> = Map() }
@@ -66,12 +77,29 @@ fn Books.paired_reports(self) -> List<Transfer> {
 }
 
 fn Books.add_transfer(edit self, transfer: Transfer) {
-  (from, to) = (transfer.route.source(), transfer.route.destination())
-  quantity: Int = transfer.quantity()
-  @add(from, transfer.left(), :moved(-quantity))
-  @add(to, transfer.first_reported(), :on_the_way(quantity))
-  @add(to, transfer.arrived(), :moved(quantity))
-  @add(to, transfer.arrived(), :on_the_way(-quantity))
+  (route, quantity) = (transfer.route, Int(transfer.quantity()))
+  @add(route.source(), transfer.left(), :moved(-quantity))
+  @add_arrival(route.destination(), quantity, transfer.first_reported(), transfer.arrived())
+}
+
+const before_any_record = Moment.from_seconds(-100_000_000_000)
+
+fn Books.add_confirmed(edit self, standing: Standing) {
+  if standing.moves == 0 { return }
+
+  // With no device, these sort ahead of the sale or the count that showed the trolley was needed.
+  (route, window) = (standing.decision.route, standing.decision.window)
+  earliest = Stamp { at: window.after else before_any_record, device: "", number: 0 }
+  latest = Stamp { at: window.by, device: "", number: 0 }
+  @add(route.source(), latest, :moved(-standing.moves))
+  @add_arrival(route.destination(), standing.moves, earliest, latest)
+}
+
+// The stock could be sold from `earliest`, and is in the books from `latest`.
+fn Books.add_arrival(edit self, shelf: Shelf, quantity: Int, earliest: Stamp, latest: Stamp) {
+  @add(shelf, earliest, :on_the_way(quantity))
+  @add(shelf, latest, :moved(quantity))
+  @add(shelf, latest, :on_the_way(-quantity))
 }
 
 fn Books.add(edit self, shelf: Shelf, take stamp: Stamp, change: Change) {

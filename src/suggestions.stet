@@ -1,7 +1,9 @@
 // Guesses the transfers that nobody logged, from stock that turned up where it shouldn't have been.
 import json { Json }
+import ./decisions { Decision }
 import ./festival { Festival }
 import ./ledger { Discrepancy, Ledger }
+import ./records { Quantity }
 import ./transfers { Route, Window }
 
 // Why the source is suspected, likeliest first.
@@ -16,16 +18,37 @@ pub data Suggestion {
   explains: List<Discrepancy>,  // The destination's come first.
 }
 
+// `confirmed` is the quantity that really moved, or none to dismiss the suggestion.
+pub fn Suggestion.decide(self, id: Str, confirmed: Quantity?, assembled: Festival) -> Decision {
+  known_reports = decisions.known_reports(assembled.transfers, @route, @window)
+  Decision { id, route: @route, window: @window, confirmed, known_reports }
+}
+
 // Stock that reached a shelf unlogged. `unmet` is how much still has no suggested source.
 data Need { shown_by: List<Discrepancy>, unmet: Int }
 
 // Stock that may have left a shelf unlogged: before a count that was short, or since the last one.
 data Offer { source: read Ledger, shortage: Discrepancy?, taken: Int = 0 }
 
-pub fn suggest(assembled: Festival) -> List<Suggestion> {
+// How often each route has been used, and what the manager has said about it.
+type History { trips: Map<Route, Int>, decided: Map<Route, List<Decision>> }
+
+fn History.of(assembled: Festival) -> History {
   var trips = Map<Route, Int>()
   for transfer in assembled.transfers { trips.increment(transfer.route) }
+  History {
+    trips,
+    decided: assembled.standings.map(one => one.decision).group_by(one => one.route),
+  }
+}
 
+fn History.is_dismissed(self, suggestion: Suggestion) -> Bool {
+  on_route = @decided.get(suggestion.route) else return false
+  on_route.any(decision => decision.dismisses(suggestion.route, suggestion.window))
+}
+
+pub fn suggest(assembled: Festival) -> List<Suggestion> {
+  history = History.of(assembled)
   var needs =
     assembled.ledgers.flat_map(one => needs_of(one)).sorted_by(need => need.shown_by[0].at)
   var offers = Map<Text, List<Offer>>()
@@ -39,7 +62,7 @@ pub fn suggest(assembled: Festival) -> List<Suggestion> {
     for edit need in needs {
       edit on_offer =
         offers.get(need.shown_by[0].shelf.product) else panic("each shelf makes an offer")
-      while best(need, on_offer, is_exact, trips) is some((index, suggestion)) {
+      while best(need, on_offer, is_exact, history) is some((index, suggestion)) {
         need.unmet -= suggestion.quantity
         on_offer[index].taken += suggestion.quantity
         found.push(suggestion)
@@ -80,18 +103,22 @@ fn offers_of(source: Ledger) -> List<Offer> {
 }
 
 // Returns the likeliest suggestion, and the position of its offer.
-fn best(need: Need, offers: [Offer], is_exact: Bool, trips: Map<Route, Int>) -> (Int, Suggestion)? {
+fn best(need: Need, offers: [Offer], is_exact: Bool, history: History) -> (Int, Suggestion)? {
   var possible = List<(Int, Suggestion)>()
   for index, offer in offers {
     if is_exact and offer.shortage?.quantity != need.unmet { continue }
-    if meet(need, offer, trips) is some(suggestion) { possible.push((index, suggestion)) }
+    if meet(need, offer, history) is some(suggestion) and not history.is_dismissed(suggestion) {
+      possible.push((index, suggestion))
+    }
   }
 
-  possible.min_by(((_, one)) => (Int(one.reason), -one.quantity, -(trips.get(one.route) else 0)))
+  possible.min_by(
+    ((_, one)) => (Int(one.reason), -one.quantity, -(history.trips.get(one.route) else 0))
+  )
 }
 
 // The source has to have had the stock at the time.
-fn meet(need: Need, offer: Offer, trips: Map<Route, Int>) -> Suggestion? {
+fn meet(need: Need, offer: Offer, history: History) -> Suggestion? {
   arrival = need.shown_by[0]
   window = try window_of(need, offer)
   var available = offer.source.spare_at(window.by)
@@ -115,7 +142,7 @@ fn meet(need: Need, offer: Offer, trips: Map<Route, Int>) -> Suggestion? {
     }
   }
 
-  reason: Reason = if trips.has(route) { :usual_supplier } else { :had_stock }
+  reason: Reason = if history.trips.has(route) { :usual_supplier } else { :had_stock }
   Suggestion { route, quantity, window, reason, explains: need.shown_by }
 }
 

@@ -1,5 +1,5 @@
 import ./records { Record }
-import ./samples { count, crew, delivery, log, sale, trolley }
+import ./samples { Sketch, sketched, count, crew, delivery, log, sale, trolley }
 
 fn suggested(uploaded: [Record]) -> Text {
   suggest(Festival.of(crew(), uploaded))
@@ -44,4 +44,72 @@ test "the same stock isn't suggested to two places" {
   uploaded =
     log("store", [(0, delivery(12))]) + log("bar", [(10, sale(10))]) + log("tent", [(20, sale(10))])
   expect suggested(uploaded) == "10 store to bar had_stock, 2 store to tent had_stock"
+}
+
+// ## Decisions
+
+fn confirm_all(assembled: Festival) -> List<Decision> {
+  suggest(assembled).map(one => one.decide("id", Quantity.of(one.quantity), assembled))
+}
+
+fn bar_balance(uploaded: [Record], decided: [Decision]) -> Int {
+  Festival.of(crew(), uploaded, decided).ledgers[0].quantity
+}
+
+test "late reports take a confirmation's place, but an earlier trolley doesn't" {
+  load = trolley("store", "bar", 24)
+  known =
+    log("store", [(0, delivery(500)), (5, load)]) + log("bar", [(60, sale(48)), (240, sale(24))])
+  decided = confirm_all(Festival.of(crew(), known))
+  late = log("runner", [(50, load), (230, load), (300, load)])
+  expect [0, 1, 2, 3].map(n => bar_balance(known + late[..n], decided)) == [0, 0, 0, 24]
+
+  // Nor does a second report of that earlier trolley.
+  expect bar_balance(known + log("runner", [(6, load)]), decided) == 0
+}
+
+test "one late report can stand for two confirmations, up to its quantity" {
+  early = log("store", [(0, delivery(500))]) + log("bar", [(60, sale(10))])
+  known = early + log("bar", [(70, sale(14))], first: 2)
+  var decided = confirm_all(Festival.of(crew(), early))
+  decided += confirm_all(Festival.of(crew(), known, decided))
+
+  (reported, balance) = each((12, 0), (24, 0), (30, 6))
+  late = log("runner", [(50, trolley("store", "bar", reported))])
+  expect bar_balance(known + late, decided) == balance
+}
+
+test "a confirmed trolley isn't suggested again when an earlier sale from it turns up" {
+  known = log("store", [(0, delivery(500))]) + log("bar", [(60, sale(10))], first: 2)
+  before = Festival.of(crew(), known)
+  decided = [suggest(before)[0].decide("id", 24, before)]
+  expect suggest(Festival.of(crew(), known + log("bar", [(50, sale(14))]), decided)).is_empty()
+}
+
+test "a dismissal moves nothing, and brings up the next source" {
+  uploaded = log("store", [(0, count(50)), (90, count(40))])
+    + log("tent", [(0, delivery(50))])
+    + log("bar", [(60, sale(10))])
+  before = Festival.of(crew(), uploaded)
+  after = Festival.of(crew(), uploaded, [suggest(before)[0].decide("id", none, before)])
+  expect suggest(after).map(one => one.route.from) == ["tent"]
+  expect after.ledgers == before.ledgers
+}
+
+fn total(assembled: Festival, kinds: [ledger.Kind]) -> Int {
+  assembled.ledgers
+    .flat_map(one => one.discrepancies)
+    .filter(one => kinds.has(one.kind))
+    .sum(one => one.quantity)
+}
+
+test "confirming suggestions never makes the books worse" (sketches: List<Sketch>) {
+  uploaded = sketched(sketches)
+  before = Festival.of(crew(), uploaded)
+  decided = confirm_all(before)
+  for chosen in decided.chunks(1).list() + [decided[..]] {
+    after = Festival.of(crew(), uploaded, chosen)
+    expect total(after, [:oversold]) <= total(before, [:oversold])
+    expect total(after, ledger.Kind.all) <= total(before, ledger.Kind.all)
+  }
 }
