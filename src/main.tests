@@ -7,7 +7,7 @@ import server/db { Schema }
 import server/scenarios { Reply, TestClient, anonymous, as_user, kill, start }
 import server/test_db
 import ./records { Entry }
-import ./samples { delivery, sale, trolley }
+import ./samples { count, delivery, sale, trolley }
 
 with scenarios
 
@@ -210,10 +210,26 @@ test "a balance is only as current as the handheld that's furthest behind" {
   })
 }
 
+test "a shortage waits for a gap to be filled, and what's still missing is then a loss" {
+  with_server(() => {
+    bar = open_place("bar")
+    _ = upload(bar, [(0, count(50))])
+    _ = upload(bar, [(60, count(20))], first: 3)
+    expect manager().get("/discrepancies").json_at("items")
+      == `[{"place":"bar","product":"lager","kind":"counted_short","quantity":30,`
+        + `"at":"2027-03-01T01:00:00.000Z","status":"waiting","waiting_for":["bar"]}]`
+
+    _ = upload(bar, [(30, sale(27))], first: 2)
+    found = manager().get("/discrepancies")
+    expect found.text_at("items.0.status") == "loss" and found.int_at("items.0.quantity") == 3
+    expect manager().get("/discrepancies?place=tent").int_at("items.size") == 0
+  })
+}
+
 test "only the manager sees the stock" {
   with_server(() => {
     bar = open_place("bar")
-    for path in ["/balances", "/transfers", "/devices"] {
+    for path in ["/balances", "/discrepancies", "/transfers", "/devices"] {
       expect bar.get(path).status() == 403 and anonymous().get(path).status() == 401
     }
   })

@@ -13,6 +13,10 @@ pub data Route is Ordered { from: Code, to: Code, product: Code }
 pub fn Route.source(self) -> Shelf { Shelf { place: @from, product: @product } }
 pub fn Route.destination(self) -> Shelf { Shelf { place: @to, product: @product } }
 
+pub fn Route.touches(self, shelf: Shelf) -> Bool {
+  @product == shelf.product and (@from == shelf.place or @to == shelf.place)
+}
+
 // In the order in which their quantities are trusted.
 pub type Role = receiver | runner | sender
 pub Role is Json

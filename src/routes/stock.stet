@@ -1,4 +1,5 @@
 // What the manager sees of the stock.
+import format
 import json { Json }
 import server/db
 import server/http
@@ -7,10 +8,12 @@ import /src/access { Manager }
 import /src/codes { Code }
 import /src/coverage { Links }
 import /src/festival { Festival }
-import /src/ledger { Ledger, Shelf }
+import /src/ledger { Discrepancy, Kind, Ledger, Shelf }
 import /src/storage
+import /src/suggestions
 import /src/timeline { Progress }
 import /src/transfers { Role, Transfer }
+import /src/verdicts { Status }
 
 // These routes work through every record of the festival.
 pub fn whole_festival() -> http.Options { http.Options { cpu: 20s, memory: 2 << 30 } }
@@ -18,6 +21,7 @@ pub fn whole_festival() -> http.Options { http.Options { cpu: 20s, memory: 2 << 
 pub fn add_routes(edit router: http.Router<Text>) {
   router.with(whole_festival(), group => {
     group.read("GET /balances", list_balances)
+    group.read("GET /discrepancies", list_discrepancies)
     group.read("GET /transfers", list_transfers)
     group.read("GET /devices", list_devices)
   })
@@ -75,6 +79,44 @@ fn Balance.of(books: Ledger, assembled: Festival, links: Links, now: Moment) -> 
       .filter(one => not one.progress.is_unbroken())
       .map(one => one.device.id),
   }
+}
+
+// ## Discrepancies
+
+pub data DiscrepancyView { place: Code, product: Code, kind: Kind, quantity: Int, at: Moment }
+pub DiscrepancyView is Json
+
+pub fn DiscrepancyView.of(found: Discrepancy) -> DiscrepancyView {
+  DiscrepancyView {
+    place: found.shelf.place,
+    product: found.shelf.product,
+    kind: found.kind,
+    quantity: found.quantity,
+    at: found.at,
+  }
+}
+
+data VerdictView is Json {
+  found: format.Flat<DiscrepancyView>,
+  status: Status,
+  waiting_for: List<Text>,
+}
+
+fn list_discrepancies(
+  manager: Manager,
+  request: http.Request,
+  filter: Filter,
+) -> Items<VerdictView> {
+  assembled = assemble(manager, request)
+  judged = request.compute(() => verdicts.judge(assembled, suggestions.suggest(assembled)))
+  wanted = judged.filter(one => filter.allows(one.discrepancy.shelf))
+  items = wanted.sorted_by(one => one.discrepancy.at).map(one => VerdictView {
+    found: format.Flat(DiscrepancyView.of(one.discrepancy)),
+    status: one.status,
+    waiting_for: one.waiting_for,
+  })
+
+  Items { items }
 }
 
 // ## Transfers

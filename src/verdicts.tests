@@ -1,0 +1,76 @@
+import ./codes { Code }
+import ./records { Device, Record }
+import ./samples { Sketch, count, crew, delivery, log, sale, sketched, trolley }
+
+fn verdicts_on(uploaded: [Record], devices: [Device]) -> List<Verdict> {
+  assembled = Festival.of(devices, uploaded)
+  judge(assembled, suggestions.suggest(assembled))
+}
+
+fn called(uploaded: [Record], retired: [Str] = []) -> Text {
+  devices = crew().map(device => Device { ..copy device, is_retired: retired.has(device.id) })
+  verdicts_on(uploaded, devices)
+    .map(one => copy "{one.status.name} {one.waiting_for.join(" ")}".trim())
+    .join(", ")
+}
+
+fn short_bar() -> List<Record> { log("bar", [(0, count(50)), (60, count(26))]) }
+
+fn check_in(device: Code, minutes: Int, number: Int = 1) -> List<Record> {
+  log(device, [(minutes, :check_in)], first: number)
+}
+
+test "a shortage is a loss once everyone involved has been heard from" {
+  expect called(short_bar()) == "waiting runner"
+  expect called(short_bar() + check_in("runner", 89)) == "waiting runner"
+  expect called(short_bar() + check_in("runner", 90)) == "loss"
+  expect called(short_bar(), retired: ["runner"]) == "loss"
+}
+
+test "a gap or a conflict holds a loss back, even if it's later or its device is retired" {
+  heard = short_bar() + check_in("runner", 90)
+  expect called(heard + check_in("bar", 500, 4)) == "waiting bar"
+  expect called(heard + check_in("runner", 500, each(1, 3)), retired: ["runner"])
+    == "waiting runner"
+}
+
+test "another place's gap only matters if it handles the product or has traded with this one" {
+  heard = short_bar() + check_in("runner", 90) + check_in("tent", 90, 3)
+  gin = records.Load { from: "tent", to: "bar", product: "gin", quantity: 1 }
+  expect called(heard) == "loss"
+  expect called(heard + log("tent", [(0, delivery(5))])) == "waiting tent"
+  expect called(heard + log("tent", [(0, :transfer(gin))])).starts_with("waiting tent,")
+}
+
+test "stock that turned up elsewhere isn't a loss, and nor is overselling" {
+  expect called(short_bar() + log("tent", [(30, sale(24))]), ["tent", "runner"])
+    == "likely_transfer, likely_transfer"
+  expect called(log("tent", [(30, sale(24))]), ["runner"]) == "unexplained"
+}
+
+test "a trolley that may not have arrived by the count isn't a loss" {
+  (sent, status) = each((55, "unexplained"), (10, "loss"))
+  uploaded = log("store", [(0, delivery(24)), (sent, trolley("store", "bar", 24))])
+    + log("bar", [(0, count(5)), (60, count(5))])
+  expect called(uploaded, ["store", "runner"]) == status
+}
+
+test "if any one record is missing, nothing at its place is a loss" (
+  sketches: List<Sketch>,
+  choice: u8,
+) {
+  var uploaded = sketched(sketches)
+  if uploaded.is_empty() { return }
+
+  for device in crew() {
+    uploaded += check_in(device.id, 1_000_000, uploaded.count(one => one.device == device.id) + 1)
+  }
+
+  expect verdicts_on(uploaded, crew()).all(verdict => verdict.status != :waiting)
+  missing = uploaded.remove(Int(choice) % sketches.size)
+  for verdict in verdicts_on(uploaded, crew()) {
+    if missing.device == "runner" or missing.device == verdict.discrepancy.shelf.place {
+      expect verdict.status == :waiting and verdict.waiting_for == ["{missing.device}"]
+    }
+  }
+}
