@@ -89,3 +89,14 @@ pub fn own_records(handheld: Handheld) -> sql.Writable<Records, sql.Everyone> {
 }
 
 pub fn all_records(_: Manager) -> sql.Rows<Records> { Records.rows().read_only() }
+
+pub type Decisions {}
+Decisions is tables.Shared { name = "decision" }
+
+pub fn decisions(_: Manager) -> sql.Rows<Decisions> { Decisions.rows().read_only() }
+
+// One decision changes what else is suggested, so they take turns, by locking the places.
+pub fn lock_decisions(_: Manager, edit tx: Tx) -> sql.Writable<Decisions, sql.Everyone> {
+  _ = tx.all<Text>("select id from {Places.rows()} order by id for update")
+  Decisions.rows()
+}

@@ -32,5 +32,20 @@ pub Migrations is db.Schema {
           primary key (device, number, at, entry))
         """,
     ),
+    db.step(
+      "create_decision",
+      """
+        create table decision (
+          id text primary key,
+          from_place text not null references place,
+          to_place text not null references place,
+          product text not null,
+          moved_after timestamptz,
+          moved_by timestamptz not null,
+          moved_until timestamptz not null,
+          confirmed bigint check (confirmed >= 1),
+          known_reports text[] not null)
+        """,
+    ),
   ]
 }

@@ -11,6 +11,7 @@ import server/http
 import ./access { Role }
 import ./database
 import ./routes/places
+import ./routes/review
 import ./routes/stock
 import ./routes/uploads
 import ./routes/devices
@@ -22,6 +23,7 @@ fn add_routes(edit router: http.Router<Text>) {
   devices.add_routes(edit router)
   uploads.add_routes(edit router)
   stock.add_routes(edit router)
+  review.add_routes(edit router)
   router.health("/healthz", () => true)
 }
 

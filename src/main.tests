@@ -229,8 +229,100 @@ test "a shortage waits for a gap to be filled, and what's still missing is then 
 test "only the manager sees the stock" {
   with_server(() => {
     bar = open_place("bar")
-    for path in ["/balances", "/discrepancies", "/transfers", "/devices"] {
+    for path in [
+      "/balances", "/discrepancies", "/transfers", "/devices", "/suggestions", "/decisions",
+    ] {
       expect bar.get(path).status() == 403 and anonymous().get(path).status() == 401
     }
+  })
+}
+
+// ## Review
+
+// Returns the bar's handheld.
+fn oversell() -> TestClient {
+  bar = open_place("bar")
+  _ = upload(open_place("store"), [(0, delivery(100))])
+  _ = upload(bar, [(60, sale(10))])
+  bar
+}
+
+fn first_suggestion() -> Text { manager().get("/suggestions").text_at("items.0.id") }
+
+fn confirm(id: Str, quantity: Int) -> Reply {
+  manager().post("/suggestions/{id}/confirm", json.object().put("quantity", quantity).finish())
+}
+
+test "a confirmed transfer moves once, even after its report turns up" {
+  with_server(() => {
+    bar = oversell()
+    id = first_suggestion()
+    _ = upload(bar, [(70, sale(5))], first: 2)
+    expect bar.post("/suggestions/{id}/confirm", `{"quantity":24}`).status() == 403
+    expect confirm(id, 24).status() == 204
+    expect balances() == "bar 9, store 76"
+    expect manager().get("/discrepancies").int_at("items.size") == 0
+    expect manager().get("/decisions").int_at("items.0.moves") == 24
+
+    _ = upload(add_device("runner", none), [(50, trolley("store", "bar", 24))])
+    expect balances() == "bar 9, store 76"
+    expect manager().get("/decisions").int_at("items.0.moves") == 0
+  })
+}
+
+test "a suggestion can't be confirmed once a report has overtaken it" {
+  with_server(() => {
+    _ = oversell()
+    id = first_suggestion()
+    _ = upload(add_device("runner", none), [(50, trolley("store", "bar", each(6, 24)))])
+    expect confirm(id, 10).status() == 404
+  })
+}
+
+test "what a confirmation leaves over is a new suggestion" {
+  with_server(() => {
+    _ = oversell()
+    for _ in 0..2 { expect confirm(first_suggestion(), 5).status() == 204 }
+    expect balances() == "bar 0, store 90"
+  })
+}
+
+test "a decision can be withdrawn" {
+  with_server(() => {
+    bar = oversell()
+    id = first_suggestion()
+    expect bar.post("/suggestions/{id}/dismiss", "").status() == 403
+    reply = if each(true, false) {
+      confirm(id, 10)
+    } else {
+      manager().post("/suggestions/{id}/dismiss", "")
+    }
+
+    expect reply.status() == 204 and manager().get("/suggestions").int_at("items.size") == 0
+
+    expect bar.delete("/decisions/{id}").status() == 403
+    expect manager().delete("/decisions/{id}").status() == 204
+    expect first_suggestion() == id and balances() == "bar -10, store 100"
+  })
+}
+
+test "of two different answers at once, only one is taken" {
+  with_server(() => {
+    _ = oversell()
+    id = first_suggestion()
+    statuses = tasks.map_index(2, i => confirm(id, 10 + i).status())
+    expect statuses.has(204) and statuses.has(409)
+    expect balances() == if statuses[0] == 204 { "bar 0, store 90" } else { "bar 1, store 89" }
+  })
+}
+
+test "whatever fails, a confirmation that's sent again moves its stock once" {
+  set_time_limit(5m)
+  with_server(() => {
+    _ = oversell()
+    id = first_suggestion()
+    _ = simulate(() => confirm(id, 5))
+    expect confirm(id, 5).status() == 204
+    expect balances() == "bar -5, store 95"
   })
 }

@@ -4,8 +4,10 @@ import sql { Row }
 import server/db { Tx }
 import ./access { Manager }
 import ./codes { Code }
+import ./decisions { Decision }
 import ./festival { Festival }
-import ./records { Device, Entry, Record, RecordNumber }
+import ./records { Device, Entry, Quantity, Record, RecordNumber }
+import ./transfers { Route, Window }
 
 pub data RecordRow is Row {
   device: Code,
@@ -25,14 +27,52 @@ pub fn load_records(edit tx: Tx, rows: sql.Rows<access.Records>) -> List<Record>
   })
 }
 
+pub data DecisionRow is Row {
+  id: Text,
+  from_place: Code,
+  to_place: Code,
+  product: Code,
+  moved_after: Moment?,
+  moved_by: Moment,
+  moved_until: Moment,
+  confirmed: Quantity?,
+  known_reports: List<Text>,
+}
+
+pub fn DecisionRow.of(decision: Decision) -> DecisionRow {
+  DecisionRow {
+    id: decision.id,
+    from_place: decision.route.from,
+    to_place: decision.route.to,
+    product: decision.route.product,
+    moved_after: decision.window.after,
+    moved_by: decision.window.by,
+    moved_until: decision.window.until,
+    confirmed: decision.confirmed,
+    known_reports: decision.known_reports,
+  }
+}
+
+fn DecisionRow.decision(self) -> Decision {
+  Decision {
+    id: @id,
+    route: Route { from: @from_place, to: @to_place, product: @product },
+    window: Window { after: @moved_after, by: @moved_by, until: @moved_until },
+    confirmed: @confirmed,
+    known_reports: @known_reports,
+  }
+}
+
 // All that the stock is worked out from.
-pub type Stored { devices: List<Device>, records: List<Record> }
+pub type Stored { devices: List<Device>, records: List<Record>, decisions: List<Decision> }
 
 pub fn load(manager: Manager, edit tx: Tx) -> Stored {
+  decided = tx.all<DecisionRow>("select * from {access.decisions(manager)} order by id")
   Stored {
+    decisions: decided.map(row => row.decision()),
     records: load_records(edit tx, access.all_records(manager)),
     devices: tx.all<Device>("select * from {access.devices(manager)} order by id"),
   }
 }
 
-pub fn Stored.assemble(self) -> Festival { Festival.of(@devices, @records) }
+pub fn Stored.assemble(self) -> Festival { Festival.of(@devices, @records, @decisions) }

@@ -12,7 +12,7 @@ import /src/ledger { Discrepancy, Kind, Ledger, Shelf }
 import /src/storage
 import /src/suggestions
 import /src/timeline { Progress }
-import /src/transfers { Role, Transfer }
+import /src/transfers { Role, Route, Transfer }
 import /src/verdicts { Status }
 
 // These routes work through every record of the festival.
@@ -39,6 +39,10 @@ pub data Filter is http.Query { place: Code? = none, product: Code? = none }
 
 pub fn Filter.allows(self, shelf: Shelf) -> Bool {
   (@place is none or @place == shelf.place) and (@product is none or @product == shelf.product)
+}
+
+pub fn Filter.allows_route(self, route: Route) -> Bool {
+  @allows(route.source()) or @allows(route.destination())
 }
 
 // ## Balances
@@ -133,9 +137,7 @@ data TransferView is Json {
 }
 
 fn list_transfers(manager: Manager, request: http.Request, filter: Filter) -> Items<TransferView> {
-  wanted = assemble(manager, request).transfers.filter(one => {
-    filter.allows(one.route.source()) or filter.allows(one.route.destination())
-  })
+  wanted = assemble(manager, request).transfers.filter(one => filter.allows_route(one.route))
 
   Items { items: wanted.map(one => TransferView.of(one)) }
 }
