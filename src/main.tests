@@ -316,6 +316,18 @@ test "of two different answers at once, only one is taken" {
   })
 }
 
+test "two suggestions for one shelf that are confirmed at once don't both fill it" {
+  with_server(() => {
+    bar = open_place("bar")
+    for id in ["store", "tent"] { _ = upload(open_place(id), [(0, delivery(5))]) }
+    _ = upload(bar, [(60, sale(10))])
+    listed = manager().get("/suggestions")
+    statuses = tasks.map_index(2, i => confirm(listed.text_at("items.{i}.id"), 10).status())
+    expect statuses.count(status => status == 204) == 1
+    expect balances().starts_with("bar 0,")
+  })
+}
+
 test "whatever fails, a confirmation that's sent again moves its stock once" {
   set_time_limit(5m)
   with_server(() => {

@@ -63,13 +63,17 @@ fn DecisionRow.decision(self) -> Decision {
   }
 }
 
+pub fn load_decisions(manager: Manager, edit tx: Tx) -> List<Decision> {
+  rows = tx.all<DecisionRow>("select * from {access.decisions(manager)} order by id")
+  rows.map(row => row.decision())
+}
+
 // All that the stock is worked out from.
 pub type Stored { devices: List<Device>, records: List<Record>, decisions: List<Decision> }
 
 pub fn load(manager: Manager, edit tx: Tx) -> Stored {
-  decided = tx.all<DecisionRow>("select * from {access.decisions(manager)} order by id")
   Stored {
-    decisions: decided.map(row => row.decision()),
+    decisions: load_decisions(manager, edit tx),
     records: load_records(edit tx, access.all_records(manager)),
     devices: tx.all<Device>("select * from {access.devices(manager)} order by id"),
   }

@@ -8,7 +8,7 @@ import server/http
 import server/verbs { Verbs }
 import /src/access { Manager }
 import /src/codes { Code }
-import /src/decisions { Standing }
+import /src/decisions { Decision, Standing }
 import /src/festival { Festival }
 import /src/records { Quantity }
 import /src/storage { DecisionRow }
@@ -19,8 +19,8 @@ import ./stock { DiscrepancyView, Filter, Items }
 pub fn add_routes(edit router: http.Router<Text>) {
   router.with(stock.whole_festival(), group => {
     group.read("GET /suggestions", list_suggestions)
-    group.change("POST /suggestions/:id/confirm", confirm)
-    group.change("POST /suggestions/:id/dismiss", dismiss)
+    group.write("POST /suggestions/:id/confirm", confirm)
+    group.write("POST /suggestions/:id/dismiss", dismiss)
     group.read("GET /decisions", list_decisions)
   })
 
@@ -84,24 +84,43 @@ fn list_suggestions(
 // Overselling only shows the least that came, so the manager says what the trolley held.
 data Confirmation is Json { quantity: Quantity }
 
-fn confirm(manager: Manager, edit tx: Tx, id: Code, confirmation: Confirmation) {
-  decide(manager, edit tx, id, confirmation.quantity)
+fn confirm(manager: Manager, request: http.Request, id: Code, confirmation: Confirmation) {
+  decide(manager, request, id, confirmation.quantity)
 }
 
-fn dismiss(manager: Manager, edit tx: Tx, id: Code) { decide(manager, edit tx, id, none) }
+fn dismiss(manager: Manager, request: http.Request, id: Code) { decide(manager, request, id, none) }
 
-fn decide(manager: Manager, edit tx: Tx, id: Str, confirmed: Quantity?) {
-  rows = access.lock_decisions(manager, edit tx)
-  if tx.find<DecisionRow>(rows, id) is some(earlier) {
-    if earlier.confirmed == confirmed { return }
-    fail error.conflict("That was decided otherwise. Withdraw the decision first.", code: "decided")
-  }
+// Assembling a large festival takes longer than a transaction may idle, so that comes first. An
+// upload in the meantime does no harm, since the decision treats it as a late report.
+fn decide(manager: Manager, request: http.Request, id: Str, confirmed: Quantity?) {
+  assembled = stock.assemble(manager, request)
+  proposed = request.compute(() => {
+    by_id = suggestions_by_id(assembled)
+    by_id.get(id).map(suggestion => suggestion.decide(id, confirmed, assembled))
+  })
 
-  assembled = storage.load(manager, edit tx).assemble()
-  by_id = suggestions_by_id(assembled)
-  suggestion =
-    by_id.get(id) else fail error.new(404, "That isn't suggested now.", code: "not_suggested")
-  tx.insert(rows, DecisionRow.of(suggestion.decide(id, confirmed, assembled)))
+  db.transaction(tx => {
+    rows = access.lock_decisions(manager, edit tx)
+    decided = storage.load_decisions(manager, edit tx)
+    if decided.first_where(one => one.id == id) is some(earlier) {
+      if earlier.confirmed == confirmed { return }
+      fail error.conflict("That was decided otherwise. Withdraw it first.", code: "decided")
+    }
+
+    decision = proposed else fail error.new(404, "That isn't suggested now.", code: "not_suggested")
+    if decided.any(other => may_overtake(other, decision, assembled)) {
+      fail error.conflict("Another decision came first. Try again.", code: "overtaken")
+    }
+
+    tx.insert(rows, DecisionRow.of(decision))
+  })
+}
+
+// A decision that was made since the festival was assembled may account for the same stock.
+fn may_overtake(other: Decision, decision: Decision, assembled: Festival) -> Bool {
+  (other.route.touches(decision.route.source())
+      or other.route.touches(decision.route.destination()))
+    and not assembled.standings.any(standing => standing.decision == other)
 }
 
 fn withdraw(manager: Manager, edit tx: Tx, id: Code) {
