@@ -1,5 +1,12 @@
 #!/usr/bin/env python3
-"""Fills one device's quotas with the largest records, all on one route, and calls each route."""
+"""Fills one device's quotas with the largest records, all on one route, and calls each route.
+
+Set PROGRAM to the built server, DATABASE_URL to an empty database, and PORT and URL to where the
+server should listen."""
+import pathlib
+import sys
+
+sys.path.append(str(pathlib.Path(__file__).resolve().parent.parent / "test"))
 from harness import add_device, add_place, call, listed, record, server, timed
 
 STORE, BAR, PRODUCT = "s" * 40, "b" * 40, "p" * 40
