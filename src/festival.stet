@@ -20,6 +20,21 @@ pub fn Festival.of(devices: [Device], uploaded: [Record], decided: [Decision] = 
   assemble(devices, records.in_order(uploaded), decided)
 }
 
+// The same records give the same balances, in whatever order they're uploaded.
+pub proof fn upload_order_is_ignored(
+  devices: [Device],
+  a: [Record],
+  b: [Record],
+  decided: [Decision],
+) {
+  require is_permutation(a, b)
+  claim if Festival.of(devices, a, decided) returns assembled {
+    identical(Festival.of(devices, b, decided), assembled)
+  }
+
+  records.sorting_forgets_upload_order(a, b)
+}
+
 fn assemble(devices: [Device], sorted: [Record], decided: [Decision]) -> Festival {
   by_device = sorted.group_by(record => record.device)
   var tracked = List<Tracked>(), books = Books {}

@@ -68,3 +68,8 @@ pub fn in_order(records: [Record]) -> List<Record> {
   sorted.sort_with((a, b) => a.is_before(b))
   sorted
 }
+
+pub proof fn sorting_forgets_upload_order(a: [Record], b: [Record]) {
+  require is_permutation(a, b)
+  claim identical(in_order(a), in_order(b))
+}
