@@ -32,6 +32,9 @@ pub data Report { stamp: Stamp, role: Role, quantity: Quantity, trip: Code? }
 pub data Transfer { route: Route, reports: List<Report> } where reports.size > 0
 
 pub fn Transfer.quantity(self) -> Quantity {
+  // However many report it, it moves what one of them said.
+  claim any report in @reports { report.quantity == result }
+
   (@reports.min_by(report => Int(report.role)) else panic("a transfer has a report")).quantity
 }
 
@@ -89,8 +92,25 @@ fn can_merge(a: Transfer, b: Transfer, evidence: Evidence) -> Bool {
 // Each joins the earliest that it can. Joining the nearest could strand two reports of a run of
 // like trolleys, and so move one of them twice.
 fn merge(transfers: [Transfer], evidence: Evidence) -> List<Transfer> {
+  claim every report: Report { times_used(result, report) == times_used(transfers, report) }
+  claim every j in 0..result.size {
+    every i in 0..j {
+      if are_alone(result[i], result[j]) { not can_merge(result[i], result[j], evidence) }
+    }
+  }
+
   var merged = List<Transfer>()
-  for transfer in transfers {
+  for done, transfer in transfers {
+    invariant every report: Report {
+      times_used(merged, report) == times_used(transfers[..done], report)
+    }
+
+    invariant every j in 0..merged.size {
+      every i in 0..j {
+        if are_alone(merged[i], merged[j]) { not can_merge(merged[i], merged[j], evidence) }
+      }
+    }
+
     match merged.find_where(earlier => can_merge(earlier, transfer, evidence)) {
       some(index) => merged[index].reports.extend(transfer.reports)
       none => merged.push(transfer)
@@ -102,8 +122,37 @@ fn merge(transfers: [Transfer], evidence: Evidence) -> List<Transfer> {
 
 // The strongest evidence goes first, so that a weak match can't take a report from a strong one.
 pub fn pair(route: Route, reports: [Report]) -> List<Transfer> {
+  // No report is dropped, or counted toward two transfers.
+  claim every report: Report {
+    times_used(result, report) == reports.count(one => one == report)
+  }
+
+  // Two ends' reports of what could be one trolley never each move stock by themselves.
+  claim every j in 0..result.size {
+    every i in 0..j {
+      if are_alone(result[i], result[j]) {
+        not could_be_one_trolley(result[i].reports[0], result[j].reports[0])
+      }
+    }
+  }
+
   alone = reports
     .sorted_by(report => report.stamp.at)
     .map(report => Transfer { route, reports: [report] })
   merge(merge(merge(alone, :same_trip), :same_quantity), :same_time)
+}
+
+// ## Terms for the claims
+
+spec fn times_used(transfers: [Transfer], report: Report) -> Int {
+  transfers.sum(transfer => transfer.reports.count(one => one == report))
+}
+
+spec fn are_alone(a: Transfer, b: Transfer) -> Bool { a.reports.size == 1 and b.reports.size == 1 }
+
+spec fn could_be_one_trolley(a: Report, b: Report) -> Bool {
+  a.role != b.role
+    and (a.trip is none or b.trip is none or a.trip == b.trip)
+    and a.stamp.at - b.stamp.at <= 30m
+    and b.stamp.at - a.stamp.at <= 30m
 }
