@@ -18,6 +18,8 @@ pub fn Links.of(assembled: Festival) -> Links {
 
 // Whether the device could be holding a record about this shelf. A runner may go anywhere.
 pub fn Links.involves(self, shelf: Shelf, device: Device) -> Bool {
+  claim if device.place is none or device.place == shelf.place { result }
+
   place = device.place else return true
   place == shelf.place
     or @shelves.has(Shelf { place, product: shelf.product })

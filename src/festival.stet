@@ -17,6 +17,8 @@ pub data Festival {
 }
 
 pub fn Festival.of(devices: [Device], uploaded: [Record], decided: [Decision] = []) -> Festival {
+  claim shows_every_gap(result.devices, devices, uploaded)
+
   assemble(devices, records.in_order(uploaded), decided)
 }
 
@@ -35,16 +37,33 @@ pub proof fn upload_order_is_ignored(
   records.sorting_forgets_upload_order(a, b)
 }
 
+pub spec fn has_no_gap(device: Device, uploaded: [Record]) -> Bool {
+  every record in uploaded {
+    if record.device == device.id {
+      every n in 1..record.number {
+        any earlier in uploaded { earlier.device == device.id and earlier.number == n }
+      }
+    }
+  }
+}
+
+pub spec fn shows_every_gap(tracked: [Tracked], devices: [Device], uploaded: [Record]) -> Bool {
+  tracked.size == devices.size and every i in 0..devices.size {
+    tracked[i].device == devices[i]
+      and if tracked[i].progress.gaps.is_empty() { has_no_gap(devices[i], uploaded) }
+  }
+}
+
 fn assemble(devices: [Device], sorted: [Record], decided: [Decision]) -> Festival {
+  claim shows_every_gap(result.devices, devices, sorted)
+
   by_device = sorted.group_by(record => record.device)
   var tracked = List<Tracked>(), books = Books {}
-  for device in devices {
-    own = if by_device.get(device.id) is some(uploaded) {
-      Timeline.of(uploaded)
-    } else {
-      Timeline.of([])
-    }
+  for done, device in devices {
+    invariant shows_every_gap(tracked, devices[..done], sorted)
 
+    own = timeline_of(device, by_device)
+    prove if own.progress.gaps.is_empty() { has_no_gap(device, sorted) }
     for record in own.records { books.add_record(record, device.place) }
     tracked.push(Tracked { device, progress: own.progress })
   }
@@ -56,6 +75,10 @@ fn assemble(devices: [Device], sorted: [Record], decided: [Decision]) -> Festiva
   for standing in standings { books.add_confirmed(standing) }
 
   Festival { devices: tracked, transfers: paired, standings, ledgers: books.ledgers() }
+}
+
+fn timeline_of(device: Device, by_device: Map<Code, List<Record>>) -> Timeline {
+  Timeline.of(by_device.get(device.id) else return Timeline.of([]))
 }
 
 type Books { steps: Map<Shelf, List<Step>> = Map(), reports: Map<Route, List<Report>> = Map() }

@@ -23,6 +23,8 @@ pub data Timeline { records: List<Record>, progress: Progress }
 
 // `uploaded` is one device's records, as `records.in_order` sorts them.
 pub fn Timeline.of(uploaded: [Record]) -> Timeline {
+  claim if result.progress.gaps.is_empty() { is_numbered_from_one(uploaded) }
+
   voided = voided_numbers(uploaded)
   gaps = gaps_in(uploaded)
   var counted = List<Record>(), conflicts = List<Int>()
@@ -54,11 +56,31 @@ fn voided_numbers(uploaded: [Record]) -> Set<Int> {
 }
 
 fn gaps_in(uploaded: [Record]) -> List<Gap> {
+  claim if result.is_empty() { is_numbered_from_one(uploaded) }
+
   var gaps = List<Gap>(), next = 1
-  for record in uploaded {
+  for done, record in uploaded {
+    invariant next == 1 or any earlier in uploaded { earlier.number == next - 1 }
+    invariant if gaps.is_empty() {
+      every n in 1..next {
+        any earlier in uploaded { earlier.number == n }
+      }
+    }
+
+    invariant every earlier in uploaded[..done] { earlier.number < next }
+
     if record.number > next { gaps.push(Gap { first: next, last: record.number - 1 }) }
     next = max(next, record.number + 1)
   }
 
   gaps
+}
+
+// Every number below one that has arrived has arrived too.
+pub spec fn is_numbered_from_one(uploaded: [Record]) -> Bool {
+  every record in uploaded {
+    every n in 1..record.number {
+      any earlier in uploaded { earlier.number == n }
+    }
+  }
 }

@@ -1,8 +1,10 @@
 // Decides what to call each discrepancy.
 import json { Json }
 import ./coverage { Links }
+import ./decisions { Decision }
 import ./festival { Festival, Tracked }
 import ./ledger { Discrepancy, Kind }
+import ./records { Device, Record }
 import ./suggestions { Suggestion }
 import ./transfers { Transfer, pairing_window }
 
@@ -12,14 +14,20 @@ pub Status is Json
 pub data Verdict { discrepancy: Discrepancy, status: Status, waiting_for: List<Text> }
 
 pub fn judge(assembled: Festival, suggested: [Suggestion]) -> List<Verdict> {
+  claim every verdict in result { is_safe(verdict, assembled.devices, Links.of(assembled)) }
+
   links = Links.of(assembled)
   explained = Set.of(suggested.flat_map(suggestion => suggestion.explains))
   var verdicts = List<Verdict>()
   for books in assembled.ledgers {
+    invariant every verdict in verdicts { is_safe(verdict, assembled.devices, links) }
+
     if books.discrepancies.is_empty() { continue }
 
     trolleys = assembled.transfers.filter(transfer => transfer.route.touches(books.shelf))
     for discrepancy in books.discrepancies {
+      invariant every verdict in verdicts { is_safe(verdict, assembled.devices, links) }
+
       waiting_for = awaited(discrepancy, assembled.devices, links)
       status = status_of(
         not waiting_for.is_empty(),
@@ -42,7 +50,7 @@ table status_of(is_waiting: Bool, is_suggested: Bool, kind: Kind, is_doubtful: B
 }
 
 // The ids of the devices whose missing records could still explain the discrepancy.
-pub fn awaited(discrepancy: Discrepancy, devices: [Tracked], links: Links) -> List<Text> {
+fn awaited(discrepancy: Discrepancy, devices: [Tracked], links: Links) -> List<Text> {
   devices
     .filter(
       one => links.involves(discrepancy.shelf, one.device) and may_hold_more(one, discrepancy)
@@ -73,4 +81,33 @@ fn may_be_miscounted(transfer: Transfer, shortage: Discrepancy) -> Bool {
 
   was_moving = from < shortage.at < to or (shortage.since is some(since) and from < since < to)
   was_moving and transfer.quantity() <= shortage.quantity
+}
+
+// ## The rule about gaps
+
+spec fn is_safe(verdict: Verdict, devices: [Tracked], links: Links) -> Bool {
+  every one in devices {
+    if verdict.status == :loss and links.involves(verdict.discrepancy.shelf, one.device) {
+      one.progress.gaps.is_empty()
+    }
+  }
+}
+
+// A shortage is never called a loss while a device involved has a gap in what it has uploaded.
+pub proof fn no_loss_behind_a_gap(
+  devices: [Device],
+  uploaded: [Record],
+  decided: [Decision],
+  suggested: [Suggestion],
+) {
+  claim if Festival.of(devices, uploaded, decided) returns assembled {
+    every verdict in judge(assembled, suggested) {
+      every device in devices {
+        if verdict.status == :loss
+            and Links.of(assembled).involves(verdict.discrepancy.shelf, device) {
+          festival.has_no_gap(device, uploaded)
+        }
+      }
+    }
+  }
 }
