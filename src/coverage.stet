@@ -33,6 +33,13 @@ fn is_finished(tracked: Tracked) -> Bool {
 
 // The time up to which these devices have all uploaded everything, if there is one.
 pub fn complete_to(devices: [Tracked]) -> Moment? {
+  // It's never ahead of a device that's in service or has a gap.
+  claim every one in devices {
+    if result is some(shown) and (not one.device.is_retired or not one.progress.gaps.is_empty()) {
+      one.progress.complete_to is some(reached) and shown <= reached
+    }
+  }
+
   awaited = devices.filter(tracked => not is_finished(tracked))
   if awaited.is_empty() {
     return devices.filter_map(tracked => tracked.progress.complete_to).max()

@@ -40,9 +40,26 @@ pub type Ledger {
 
 // `steps` are in the order of their stamps.
 pub fn Ledger.of(shelf: Shelf, steps: [Step]) -> Ledger {
+  claim result.quantity == book_quantity(steps)
+
   var ledger = Ledger { shelf }
-  for step in steps { ledger.apply(step) }
+  for done, step in steps {
+    invariant ledger.quantity == book_quantity(steps[..done])
+
+    ledger.apply(step)
+  }
+
   ledger
+}
+
+// The last count, plus all that has moved since.
+spec fn book_quantity(steps: [Step]) -> Int {
+  last = steps.last() else return 0
+  match last.change {
+    :counted(counted) => counted
+    :moved(amount) => book_quantity(steps[..steps.size - 1]) + amount
+    :on_the_way(_) => book_quantity(steps[..steps.size - 1])
+  }
 }
 
 // The most that could have left just before `at`, without running out before the next count.

@@ -205,8 +205,10 @@ test "a balance is only as current as the handheld that's furthest behind" {
     _ = upload(second, [(90, sale(1))], first: 2)
     expect manager().get("/balances").int_at("items.0.minutes_behind") == 60
 
-    _ = manager().post("/devices/bar/retire", "")
-    expect manager().get("/balances").text_at("items.0.current_to") == time_text(500)
+    for id in ["bar", "bar-2"] {
+      _ = manager().post("/devices/{id}/retire", "")
+      expect manager().get("/balances").text_at("items.0.current_to") == time_text(500)
+    }
   })
 }
 
