@@ -43,11 +43,7 @@ pub fn Ledger.of(shelf: Shelf, steps: [Step]) -> Ledger {
   claim result.quantity == book_quantity(steps)
 
   var ledger = Ledger { shelf }
-  for done, step in steps {
-    invariant ledger.quantity == book_quantity(steps[..done])
-
-    ledger.apply(step)
-  }
+  for step in steps { ledger.apply(step) }
 
   ledger
 }

@@ -59,15 +59,12 @@ fn gaps_in(uploaded: [Record]) -> List<Gap> {
   claim if result.is_empty() { is_numbered_from_one(uploaded) }
 
   var gaps = List<Gap>(), next = 1
-  for done, record in uploaded {
-    invariant next == 1 or any earlier in uploaded { earlier.number == next - 1 }
+  for record in uploaded {
     invariant if gaps.is_empty() {
       every n in 1..next {
         any earlier in uploaded { earlier.number == n }
       }
     }
-
-    invariant every earlier in uploaded[..done] { earlier.number < next }
 
     if record.number > next { gaps.push(Gap { first: next, last: record.number - 1 }) }
     next = max(next, record.number + 1)

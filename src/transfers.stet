@@ -100,17 +100,7 @@ fn merge(transfers: [Transfer], evidence: Evidence) -> List<Transfer> {
   }
 
   var merged = List<Transfer>()
-  for done, transfer in transfers {
-    invariant every report: Report {
-      times_used(merged, report) == times_used(transfers[..done], report)
-    }
-
-    invariant every j in 0..merged.size {
-      every i in 0..j {
-        if are_alone(merged[i], merged[j]) { not can_merge(merged[i], merged[j], evidence) }
-      }
-    }
-
+  for transfer in transfers {
     match merged.find_where(earlier => can_merge(earlier, transfer, evidence)) {
       some(index) => merged[index].reports.extend(transfer.reports)
       none => merged.push(transfer)

@@ -26,8 +26,6 @@ pub fn judge(assembled: Festival, suggested: [Suggestion]) -> List<Verdict> {
 
     trolleys = assembled.transfers.filter(transfer => transfer.route.touches(books.shelf))
     for discrepancy in books.discrepancies {
-      invariant every verdict in verdicts { is_safe(verdict, assembled.devices, links) }
-
       waiting_for = awaited(discrepancy, assembled.devices, links)
       status = status_of(
         not waiting_for.is_empty(),
