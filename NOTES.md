@@ -13,3 +13,31 @@
 5. No stock appears or vanishes in a balance without a record or a listed discrepancy to show for it.
 6. A balance is never shown as more current than its handhelds' records are.
 7. Only the manager sees the stock or confirms a transfer, and a handheld only reports as itself.
+
+## Other rules
+Records
+- A device's numbers outrank its clock. A record that's dated before the one it follows is taken to be at the same time. Ties between devices go by device id.
+- A record that's dated over 5 minutes ahead of the server is refused. A refused record isn't stored, so its number is a gap until it's sent again, corrected or as a check-in.
+- A runner can't deliver, sell or count. A place's handheld can only report transfers to or from that place, and can't be moved to another.
+- A batch that's malformed, or would pass a quota, is refused whole.
+- If a number is used for different records, all are kept, and the earliest dated counts. It's treated as a gap until the device voids that number.
+- A void can't be undone. Products aren't registered, so a misspelled one is a new product.
+
+Transfers
+- Reports of one product between the same places are paired first by trip, at any distance in time, then by equal quantity within 30 minutes, and then by that time alone. Unlabeled reports that are further apart are different trolleys.
+- A transfer has at most one sender's, one runner's and one receiver's report. So two from the same end are two trolleys, even with one label.
+- If reports disagree, the transfer is marked as disputed, and moves the receiver's quantity, or else the runner's.
+- Each end books a transfer at the time of its own report. Without one, the source goes by the first report and the destination by the last. A bar may sell from it from the first.
+
+Balances and discrepancies
+- A balance can be negative. A count replaces it, and a count with nothing before it is the opening stock.
+- Sending more than was held counts as overselling. A run of it is one discrepancy, until stock arrives or is counted.
+- A discrepancy also waits for each involved device in service to be complete up to its time, or 30 minutes past that if the device isn't the place's own.
+- A shortage is unexplained, and not a loss, if a trolley no larger than it may have been moving during that count or the one before.
+- A status isn't final. A later record, device or decision can change it.
+
+Suggestions and decisions
+- A source has to have had the stock at the time, and not have been counted since with nothing missing. One that was counted short is preferred, then one that has supplied the place before.
+- A report that arrives after a confirmation takes its place, up to the report's quantity, if it has the same places and product and is within 30 minutes of the suggestion's window. If it names another source, the manager has to withdraw the confirmation.
+- A dismissal holds for those places and that product, over the time of the discrepancy.
+- Repeating a decision changes nothing. Of two that are made at once about one product at the same place, one gets 409 and can be tried again.

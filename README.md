@@ -1,3 +1,77 @@
 # Festival Stock Out of Signal
 
-An HTTP service that assembles festival bars' stock from handhelds that upload late. It keeps one festival's data in Postgres.
+An HTTP service that assembles festival bars' stock from handhelds that upload late and out of order. It merges the reports of each trolley, finds when a bar sold more than it could have held, suggests the transfers that nobody logged, and shows how current each balance is. One Postgres database (14 or later) holds one festival.
+
+## Running it
+
+    export MANAGER_TOKEN=$(openssl rand -hex 16)
+    stet build
+    kit/bin/with-database tmp/main
+
+That serves http://127.0.0.1:8080 on a development database. For a real one, set `DATABASE_URL` and run the program by itself. `HOST` and `PORT` say where it listens, and `HOSTS` lists the names that it answers to.
+
+In a shell with the same `MANAGER_TOKEN`:
+
+    api() { curl -s "127.0.0.1:8080$2" -H "Authorization: Bearer $1" ${3:+--json "$3"}; echo; }
+    api $MANAGER_TOKEN /places '{"id": "store", "name": "Cold store"}'
+    api $MANAGER_TOKEN /places '{"id": "bar", "name": "Main bar"}'
+    STORE=$(api $MANAGER_TOKEN /devices '{"id": "store-1", "place": "store"}' | cut -d'"' -f4)
+    BAR=$(api $MANAGER_TOKEN /devices '{"id": "bar-1", "place": "bar"}' | cut -d'"' -f4)
+
+    # The store takes in 100, and the bar sells 10 that it never received.
+    api $STORE /records '{"records": [{"number": 1, "at": "2026-06-26T12:00:00Z", "type": "delivery", "product": "lager", "quantity": 100}]}'
+    api $BAR /records '{"records": [{"number": 1, "at": "2026-06-26T18:00:00Z", "type": "sale", "product": "lager", "quantity": 10}]}'
+    api $MANAGER_TOKEN /discrepancies
+
+    # The manager confirms that a case of 24 went over, which leaves 14 and 76.
+    ID=$(api $MANAGER_TOKEN /suggestions | cut -d'"' -f6)
+    api $MANAGER_TOKEN /suggestions/$ID/confirm '{"quantity": 24}'
+    api $MANAGER_TOKEN /balances
+
+## For a handheld
+
+`POST /records` takes up to 1,000 records in any order, and is safe to repeat. Its reply says how many are `saved`, which were `refused` and why, and which numbers are `conflicts`, having been used for different records. `GET /progress` lists the gaps that are left to send.
+
+Each record has a `number`, counted from 1 on its device, a time `at`, and a `type`:
+
+| Type | Other fields | Meaning |
+|-|-|-|
+| `delivery` | `product`, `quantity` | It came from a supplier to the device's place |
+| `sale` | `product`, `quantity` | It was sold there |
+| `count` | `product`, `quantity` | That much was there |
+| `transfer` | `from`, `to`, `product`, `quantity`, and optionally `trip` | It went by trolley. Either end or a runner may report it. `trip` is a label for that one journey, such as a docket's number |
+| `check_in` | | Nothing else has happened so far. Send one now and then, so that the device isn't waited for |
+| `void` | `record` | The earlier record with that number was a mistake |
+
+Ids, products and trips are 1 to 40 of `a-z`, `0-9`, `-` and `_`. Quantities are whole units, up to a billion. A device can store 200,000 records, of which 20,000 may be transfers.
+
+## For the manager
+
+| Route | What it does |
+|-|-|
+| `POST /places` | Adds or renames a place |
+| `POST /devices` | Registers a handheld, and returns its token. Leave out `place` for a runner's |
+| `POST /devices/:id/token` | Replaces its token, and puts it back in service |
+| `POST /devices/:id/retire` | Ends its token, and stops waiting for it unless it has a gap or a conflict |
+| `GET /devices` | Each one's gaps and conflicts, and how far its records are complete |
+| `GET /balances` | Each product at each place. `current_to` and `minutes_behind` go by the place's own handhelds, and `settled_to` by all that are involved. Null means that there are none, or that one has no complete records yet |
+| `GET /transfers` | Each reported trolley, with its reports |
+| `GET /discrepancies` | Where stock was `oversold`, `counted_short` or `counted_over`. The status is `waiting` (for the devices that it names), `likely_transfer`, `loss` or `unexplained` |
+| `GET /suggestions` | Likely missing transfers, with the reason for each and what it explains |
+| `POST /suggestions/:id/confirm` | Books the transfer, with the `quantity` given. It's 404 if it's no longer suggested |
+| `POST /suggestions/:id/dismiss` | Rules that source out |
+| `GET /decisions` | What was confirmed or dismissed. `moves` is the part that no late report has taken over |
+| `DELETE /decisions/:id` | Withdraws one |
+
+The lists, apart from devices, take `?place=` and `?product=`. Each is worked out afresh from all of the records, which takes about a second for 300,000. Pairing takes time in the square of the reports of one product between two places, which is about 4 seconds for 20,000. NOTES.md has the finer rules.
+
+## What's proved, and what's only tested
+
+These are proved of the code that works out the stock, whenever it returns an answer:
+- The same records, devices and decisions give the same balances, in whatever order the records come.
+- Pairing puts each report in exactly one transfer, whose quantity is what one of its reports said. Two ends' reports that are at most 30 minutes apart, and don't name different trips, are never both left unpaired. That it picks the right partners, and that each transfer is then booked once, is only tested.
+- Nothing is called a loss while a device involved is missing a number below one that it has uploaded. The place's own devices and the runners' are always involved. Which other places' are is only tested.
+- A balance is the last count plus what was booked since. Turning records into those bookings is only tested.
+- The time up to which some devices are complete is never ahead of one that's in service or has a gap. Each device's own time, and choosing the devices for a balance, are only tested.
+
+The rest is only tested: finding discrepancies, suggestions, late reports taking a confirmation's place, repeated uploads, who may call what, and the SQL and HTTP, including races, crashes and lost replies. test/weekend.py compares the built server with a simulated festival, and slow/limits.py fills a device's quotas. Inputs' ranges and arithmetic overflow are checked at run time.
