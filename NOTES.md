@@ -1,9 +1,7 @@
 # Notes
 
 ## Open questions
-- **Which shortages can be losses?** A bar that sold more than it held has gained stock that nobody logged, and has lost none. So only a count below the books is ever called a loss. Overselling that nothing accounts for is called unexplained.
-- **Which devices are "involved" in a shortage?** Any that could be holding the report that explains it: the place's own, every runner's, and those of each place that handles the product or has traded with the place. That errs toward waiting.
-- **What if a handheld is lost with a gap in its records?** The spec says never, so the shortages that it's involved in wait for good, even once it's retired.
+None.
 
 ## What must always hold
 1. The same records give the same balances, in whatever order they're uploaded, and however often.
@@ -32,6 +30,9 @@ Transfers
 Balances and discrepancies
 - A balance can be negative. A count replaces it, and a count with nothing before it is the opening stock.
 - Sending more than was held counts as overselling. A run of it is one discrepancy, until stock arrives or is counted.
+- Only a count below the books can be a loss. Overselling that nothing accounts for is unexplained.
+- The devices involved in a shortage are the place's own, every runner's, and those of each place that handles the product or has traded with the place.
+- A lost handheld's gap keeps its shortages waiting for good, even once it's retired.
 - A discrepancy also waits for each involved device in service to be complete up to its time, or 30 minutes past that if the device isn't the place's own.
 - A shortage is unexplained, and not a loss, if a trolley no larger than it may have been moving during that count or the one before.
 - A status isn't final. A later record, device or decision can change it.
