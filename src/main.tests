@@ -340,3 +340,100 @@ test "whatever fails, a confirmation that's sent again moves its stock once" {
     expect balances() == "bar -5, store 95"
   })
 }
+
+// ## A confirmed trolley's own report
+
+// A time on the day before a scene.
+fn clock(hour: Int, minutes: Int = 0) -> Int { (hour - 24) * 60 + minutes }
+
+// A device, a time and what it logged.
+type Logged = (Str, Int, Entry)
+
+fn reported(device: Str, minutes: Int, quantity: Int = 24) -> Logged {
+  (device, minutes, trolley("store", "bar", quantity))
+}
+
+// The manager confirms 24 between the two uploads, which has to leave nothing to look into.
+fn expect_settled(before: [Logged], after: [Logged], left: Str, moves: Int = 0) {
+  with_server(() => {
+    crew: Map<Text, TestClient> = Map.of_pairs([
+      ("store", open_place("store")),
+      ("bar", open_place("bar")),
+      ("runner", add_device("runner", none)),
+    ])
+
+    var numbers = Map<Text, Int>()
+    opening = [
+      ("store", clock(10), delivery(100)),
+      ("bar", clock(12), count(0)),
+      ("bar", clock(18), sale(10)),
+    ]
+    upload_each(crew, edit numbers, opening)
+    upload_each(crew, edit numbers, before)
+    expect manager().get("/suggestions").int_at("items.size") == 1
+    expect confirm(first_suggestion(), 24).status() == 204
+
+    upload_each(crew, edit numbers, after)
+    for device, _ in crew {
+      upload_each(crew, edit numbers, [(device, clock(22), :check_in)])
+    }
+
+    expect balances() == left
+    expect manager().get("/decisions").int_at("items.0.moves") == moves
+    expect manager().get("/discrepancies").json_at("items") == "[]"
+    expect manager().get("/suggestions").json_at("items") == "[]"
+  })
+}
+
+fn upload_each(crew: Map<Text, TestClient>, edit numbers: Map<Text, Int>, logged: [Logged]) {
+  for (device, minutes, entry) in logged {
+    numbers.increment(device)
+    expect upload(crew[device], [(minutes, entry)], first: numbers[device]).int_at("saved") == 1
+  }
+}
+
+test "a report that's logged after the bar's count doesn't arrive again" {
+  expect_settled(
+    [("bar", clock(18, 10), count(14))],
+    [reported("store", clock(18, 25))],
+    "bar 14, store 76",
+  )
+}
+
+test "a report that's logged after the store's count doesn't leave again" {
+  expect_settled(
+    [("store", clock(18, 10), count(76))],
+    [reported("bar", clock(18, 20))],
+    "bar 14, store 76",
+  )
+}
+
+test "a report that's logged after the sale covers it, whatever its quantity" {
+  (quantity, left, moves) =
+    each((24, "bar 14, store 76", 0), (20, "bar 14, store 76", 4), (30, "bar 20, store 70", 0))
+  expect_settled([], [reported("bar", clock(18, 5), quantity)], left, moves)
+}
+
+test "a report that's logged after a run of sales covers them all" {
+  expect_settled(
+    [("bar", clock(19), sale(5))],
+    [reported("runner", clock(19, 30))],
+    "bar 9, store 76",
+  )
+}
+
+test "a report that's logged before the bar's last count still arrives" {
+  expect_settled([], [reported("store", clock(11, 50))], "bar 14, store 76")
+}
+
+test "a report inside the window is booked at its own time" {
+  expect_settled(
+    [],
+    [reported("store", clock(14)), ("store", clock(15), count(76))],
+    "bar 14, store 76",
+  )
+}
+
+test "a report that's over half an hour late is another trolley" {
+  expect_settled([], [reported("bar", clock(18, 31))], "bar 38, store 52", moves: 24)
+}
