@@ -1,0 +1,268 @@
+// A confirmed trolley has to stay settled, whenever its reports are logged.
+import random
+import ./codes { Code }
+import ./festival { Festival }
+import ./ledger { Discrepancy }
+import ./records { Device, Entry, Quantity, Record }
+import ./samples { Pause, Sketch, Small, count, crew, delivery, log, sale, sketched, trolley }
+import ./suggestions
+
+// Each place has a second handheld, whose times aren't held back by the first one's.
+fn full_crew() -> List<Device> {
+  crew() + samples.Site.all.map(site => Device { id: "{site.id}-2", place: site.id })
+}
+
+fn discrepancies(assembled: Festival) -> List<Discrepancy> {
+  assembled.ledgers.flat_map(one => one.discrepancies)
+}
+
+// How much there is of the same kind on that shelf, from then until the next count.
+fn left_of(explained: Discrepancy, assembled: Festival) -> Int {
+  discrepancies(assembled)
+    .filter(one => one.shelf == explained.shelf and one.kind == explained.kind)
+    .filter(one => one.since == explained.since and one.at >= explained.at)
+    .sum(one => one.quantity)
+}
+
+// A report that's paired with one that the manager knew of takes no confirmation's place.
+fn keeps_trolleys(before: Festival, after: Festival) -> Bool {
+  before.transfers.all(transfer => after.transfers.has(transfer))
+}
+
+test "no report brings back what its confirmation explained" (
+  sketches: List<Sketch>,
+  quantity: Small,
+  seed: u32,
+) {
+  uploaded = sketched(sketches)
+  before = Festival.of(full_crew(), uploaded)
+  var rng = random.new(seed)
+  suggested = suggestions.suggest(before)
+  suggestion = rng.choice(suggested) else return
+  (route, window) = (suggestion.route, suggestion.window)
+  decided = [
+    suggestion.decide(
+      "id",
+      Quantity.of(suggestion.quantity + rng.below(2) * rng.below(20)),
+      before,
+    ),
+  ]
+  confirmed = Festival.of(full_crew(), uploaded, decided)
+
+  for device in ["{route.from}-2", "{route.to}-2"] {
+    for edge in [window.after else window.by, window.by, window.until] {
+      for offset in [-30, -1, 0, 1, 30] {
+        report = Record {
+          device,
+          number: 1,
+          at: edge + 1m * offset,
+          entry: trolley(route.from, route.to, quantity),
+        }
+
+        var shuffled = uploaded + [report]
+        after = Festival.of(full_crew(), shuffled, decided)
+        rng.shuffle(edit shuffled)
+        expect Festival.of(full_crew(), shuffled, decided) == after
+
+        if not keeps_trolleys(before, after) { continue }
+
+        expect after.standings[0].moves == max(confirmed.standings[0].moves - quantity, 0)
+        for explained in suggestion.explains {
+          expect left_of(explained, after) <= left_of(explained, confirmed)
+        }
+      }
+    }
+  }
+}
+
+fn is_within(at: Moment, window: transfers.Window) -> Bool {
+  at < window.by and not (window.after is some(after) and at <= after)
+}
+
+// A report inside a window keeps its own time, which may not suit the other confirmations.
+test "reports outside their windows bring back nothing that any confirmation explained" (
+  sketches: List<Sketch>,
+  seed: u32,
+) {
+  var uploaded = sketched(sketches), devices = crew(), rng = random.new(seed)
+  before = Festival.of(devices, uploaded)
+  suggested = suggestions.suggest(before)
+  decided = suggested.map(one => one.decide("id", Quantity.of(one.quantity), before))
+  confirmed = Festival.of(devices, uploaded, decided)
+
+  for index, one in suggested {
+    device = Code.of("runner-{index}") else panic("not a code")
+    skew = 15m * rng.below(3)
+    var dates: List<Moment> = [one.window.by + skew, one.window.until + skew]
+    if one.window.after is some(counted) { dates.push(counted - skew) }
+    at = dates[rng.below(dates.size)]
+    if suggested.any(other => other.route == one.route and is_within(at, other.window)) { return }
+
+    entry = trolley(one.route.from, one.route.to, one.quantity)
+    devices.push(Device { id: device, place: none })
+    uploaded.push(Record { device, number: 1, at, entry })
+
+    after = Festival.of(devices, uploaded, decided)
+    unreported = suggested[index + 1..].sum(later => later.quantity)
+    if not keeps_trolleys(before, after) or after.standings.sum(left => left.moves) > unreported {
+      return  // Some of it was taken for another trolley.
+    }
+
+    for explained in suggested.flat_map(each_one => each_one.explains) {
+      expect left_of(explained, after) <= left_of(explained, confirmed)
+    }
+  }
+}
+
+// ## Against what really happened
+
+type Chore = count_store | count_bar | sell_at_store | sell_at_bar | deliver
+data Event { pause: Pause, chore: Chore, quantity: Small }
+type Skew = Int where -30 <= it <= 30
+
+// The real stock, and true records of all but the trolley.
+type Day { store: Int, bar: Int = 0, minutes: Int = 0, logged: List<Record> = [] }
+
+fn Day.log(edit self, device: Code, entry: Entry) {
+  @logged += log(device, [(@minutes, entry)], first: @logged.count(one => one.device == device) + 1)
+}
+
+fn Day.play(edit self, events: [Event]) {
+  for event in events {
+    @minutes += 1 + event.pause
+    match event.chore {
+      :count_store => @log("store", count(@store))
+      :count_bar => @log("bar", count(@bar))
+      :sell_at_store => {
+        @store -= event.quantity
+        @log("store", sale(event.quantity))
+      }
+      :sell_at_bar => if @bar > 0 {
+        sold = min(event.quantity, @bar)
+        @bar -= sold
+        @log("bar", sale(sold))
+      }
+      :deliver => {
+        @store += event.quantity
+        @log("store", delivery(event.quantity))
+      }
+    }
+  }
+
+  @minutes += 1
+}
+
+test "a confirmed trolley moves once at each end, whatever is uploaded afterwards" (
+  earlier: List<Event>,
+  later: List<Event>,
+  skew: Skew,
+  seed: u32,
+) {
+  var day = Day { store: 1_000_000 }, rng = random.new(seed)
+  day.log("store", delivery(day.store))
+  day.log("bar", count(0))
+  day.play(earlier)
+  went = day.minutes
+  day.store -= 24
+  day.bar += 24
+  day.play(later + [Event { pause: 0, chore: :sell_at_bar, quantity: 1 }])
+
+  // Some of the counts are only uploaded after the confirmation.
+  var known = List<Record>()
+  for record in day.logged {
+    if record.number == 1 or record.entry is not :count(_) or rng.below(2) == 0 {
+      known.push(record)
+    }
+  }
+
+  before = Festival.of(full_crew(), known)
+  suggestion = suggestions.suggest(before)[0]
+
+  // A report that's dated inside the window is taken at its word, so it's only there if it's true.
+  is_trusted = is_within(samples.minute(went + skew), suggestion.window)
+  var reporters = List<(Code, Int)>()
+  for device in ["store-2", "runner", "bar-2"] {
+    minutes = if is_trusted or rng.below(3) == 0 { went } else { went + skew }
+    if rng.below(2) == 0 { reporters.push((device, minutes)) }
+  }
+
+  // Either the manager or the reports may have only part of it.
+  for (confirmed, reported) in [(24, 24), (24, 20), (20, 24)] {
+    if confirmed < 24 and reporters.is_empty() { continue }
+
+    reports = reporters.flat_map(((device, minutes)) => log(device, [
+      (minutes, trolley("store", "bar", reported)),
+    ]))
+    assembled = Festival.of(full_crew(), day.logged + reports, [
+      suggestion.decide("id", Quantity.of(confirmed), before),
+    ])
+    expect assembled.ledgers.map(one => one.quantity) == [day.bar, day.store]
+    expect discrepancies(assembled) == []
+  }
+}
+
+// ## Examples
+
+// 24 are confirmed between minutes 720 and 1080. `late` comes afterwards.
+fn books_after(late: [(Code, Int, Entry)]) -> Text {
+  var uploaded =
+    log("store", [(600, delivery(100))]) + log("bar", [(720, count(0)), (1080, sale(10))])
+  before = Festival.of(full_crew(), uploaded)
+  decided = [suggestions.suggest(before)[0].decide("id", 24, before)]
+  for (device, minutes, entry) in late {
+    uploaded += log(
+      device,
+      [(minutes, entry)],
+      first: uploaded.count(one => one.device == device) + 1,
+    )
+  }
+
+  assembled = Festival.of(full_crew(), uploaded, decided)
+  found = discrepancies(assembled).map(one => "{one.shelf.place} {one.kind.name} {one.quantity}")
+  (assembled.ledgers.map(one => "{one.shelf.place} {one.quantity}") + found).join(", ")
+}
+
+fn load(quantity: Int = 24) -> Entry { trolley("store", "bar", quantity) }
+
+test "a report at the very edge of the window is outside it" {
+  expect books_after([(each("bar-2", "runner", "store"), each(690, 720, 1080, 1110), load())])
+    == "bar 14, store 76"
+}
+
+test "the source's count shows whether the trolley had left" {
+  counted = count(each(76, 100))
+  expect books_after([("store", 710, load()), ("store", each(715, 720, 900), counted)])
+    == "bar 14, store 76"
+  expect books_after([("store", each(900, 1080, 1090), counted), ("store", 1105, load())])
+    == "bar 14, store 76"
+  expect books_after([("store", 900, counted)]) == "bar 14, store 76"
+}
+
+test "a real shortage beside the trolley is still listed" {
+  expect books_after([("store", 900, count(each(61, 85))), ("runner", each(710, 1085), load())])
+    == "bar 14, store 61, store counted_short 15"
+}
+
+test "what a report holds beyond the confirmation moves once too" {
+  expect books_after([("store", 710, load(30))]) == "bar 20, store 70"
+  expect books_after([("bar", 1090, count(each(14, 20))), ("store", 1105, load(30))])
+    == "bar 20, store 70"
+  expect books_after([("store", 1090, count(each(70, 76))), ("bar", 1105, load(30))])
+    == "bar 20, store 70"
+  expect books_after([("bar", 1082, sale(20)), ("bar", 1085, load(30))]) == "bar 0, store 70"
+}
+
+test "a report inside the window covers the half hour's sales before it, and no more" {
+  expect books_after([("bar-2", 810, sale(5)), ("bar-2", 840, load())]) == "bar 9, store 76"
+  expect books_after([("bar-2", 809, sale(5)), ("bar-2", 840, load())])
+    == "bar 9, store 76, bar oversold 5"
+}
+
+test "a source that's restocked near the time isn't oversold" {
+  (restocked, sent) = each((800, 710), (1090, 1105))
+  expect books_after([
+    ("store", 650, sale(90)),
+    ("store", restocked, delivery(90)),
+    ("runner", sent, load()),
+  ]) == "bar 14, store 76"
+}
