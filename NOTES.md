@@ -1,11 +1,11 @@
 # Notes
 
 ## Open questions
-None.
+- **Does a report inside a confirmation's window cover earlier sales?** It's booked at its own time, as any report is, yet it mustn't undo the confirmation. So the bar may sell from it for 30 minutes before it's logged. A sale before that is listed as overselling, though the confirmation alone had covered it.
 
 ## What must always hold
-1. The same records give the same balances, in whatever order they're uploaded, and however often.
-2. A trolley that both ends report moves its quantity once. So does one that the manager confirmed before its report arrived.
+1. The same records and decisions give the same balances, in whatever order they're uploaded, and however often.
+2. A trolley that both ends report moves its quantity once. One that the manager confirmed moves once at each end, and its own report brings back nothing that the confirmation explained, so it's never confirmed again.
 3. A shortage is never called a loss while a device involved still has a gap in its numbered records.
 4. A record that a handheld was told is saved is never lost.
 5. No stock appears or vanishes in a balance without a record or a listed discrepancy to show for it.
@@ -25,7 +25,7 @@ Transfers
 - Reports of one product between the same places are paired first by trip, at any distance in time, then by equal quantity within 30 minutes, and then by that time alone. Unlabeled reports that are further apart are different trolleys.
 - A transfer has at most one sender's, one runner's and one receiver's report. So two from the same end are two trolleys, even with one label.
 - If reports disagree, the transfer is marked as disputed, and moves the receiver's quantity, or else the runner's.
-- Each end books a transfer at the time of its own report. Without one, the source goes by the first report and the destination by the last. A bar may sell from it from the first.
+- Each end books a transfer at the time of its own report, except as below for confirmed ones. Without one, the source goes by the first report and the destination by the last. A bar may sell from it from the first.
 
 Balances and discrepancies
 - A balance can be negative. A count replaces it, and a count with nothing before it is the opening stock.
@@ -40,5 +40,9 @@ Balances and discrepancies
 Suggestions and decisions
 - A source has to have had the stock at the time, and not have been counted since with nothing missing. One that was counted short is preferred, then one that has supplied the place before.
 - A report that arrives after a confirmation takes its place, up to the report's quantity, if it has the same places and product and is within 30 minutes of the suggestion's window. If it names another source, the manager has to withdraw the confirmation.
+- Such a report keeps its own time at an end if that's after the window's `after` and before its `by`. Otherwise the confirmed stock reaches the destination within the window, and leaves the source on the same side of each count as `by`.
+- What the report holds beyond the confirmed quantity is on the report's side of each count, or just past `after` if the report is earlier. With no count in between, it arrives with the rest.
+- Counts can overrule those times, unless the report is inside the window. Stock goes to the other side of a count if that takes its whole quantity off the discrepancy of each count that it affects. That can be anywhere in the window, even with no report. At the source, and for the excess, it can be as far out as the report.
+- Withdrawing a decision leaves the books as if it had never been made.
 - A dismissal holds for those places and that product, over the time of the discrepancy.
 - Repeating a decision changes nothing. Of two that are made at once about one product at the same place, one gets 409 and can be tried again.

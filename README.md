@@ -72,6 +72,7 @@ These are proved of the code that works out the stock, whenever it returns an an
 - Pairing puts each report in exactly one transfer, whose quantity is what one of its reports said. Two ends' reports that are at most 30 minutes apart, and don't name different trips, are never both left unpaired. That it picks the right partners, and that each transfer is then booked once, is only tested.
 - Nothing is called a loss while a device involved is missing a number below one that it has uploaded. The place's own devices and the runners' are always involved. Which other places' are is only tested.
 - A balance is the last count plus what was booked since. Turning records into those bookings is only tested.
+- Choosing which side of a count confirmed stock goes on never makes a count differ from the books by more than it does with the stock at its likeliest time. Working out those differences, and booking the stock on the chosen side, are only tested.
 - The time up to which some devices are complete is never ahead of one that's in service or has a gap. Each device's own time, and choosing the devices for a balance, are only tested.
 
-The rest is only tested: finding discrepancies, suggestions, late reports taking a confirmation's place, repeated uploads, who may call what, and the SQL and HTTP, including races, crashes and lost replies. test/weekend.py compares the built server with a simulated festival, and slow/limits.py fills a device's quotas. Inputs' ranges and arithmetic overflow are checked at run time.
+The rest is only tested: finding discrepancies, suggestions, that a confirmed trolley moves once and stays settled when its report takes the confirmation's place, repeated uploads, who may call what, and the SQL and HTTP, including races, crashes and lost replies. test/weekend.py compares the built server with a simulated festival, and slow/limits.py fills a device's quotas. Inputs' ranges and arithmetic overflow are checked at run time.

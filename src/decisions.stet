@@ -14,6 +14,9 @@ pub data Decision {
 // `moves` is how much of what was confirmed no late report has taken over.
 pub data Standing { decision: Decision, moves: Int }
 
+// The part of a reported trolley that took the place of a confirmation with this window.
+pub data Share { window: Window, quantity: Int }
+
 pub fn Decision.dismisses(self, route: Route, window: Window) -> Bool {
   @confirmed is none
     and @window.by <= window.until
@@ -37,7 +40,9 @@ pub fn known_reports(reported: [Transfer], route: Route, window: Window) -> List
 
 // A confirmed trolley's own report may still turn up, and then takes the confirmation's place.
 // `reported` is in order of time, and the windows that end first take the earliest of them.
-pub fn standings(decided: [Decision], reported: [Transfer]) -> List<Standing> {
+// Also returns the shares of each of `reported`.
+pub fn standings(decided: [Decision], reported: [Transfer]) -> (List<Standing>, List<List<Share>>) {
+  var shares = List.filled(reported.size, List<Share>())
   var unclaimed = reported.map(transfer => Int(transfer.quantity())), found = List<Standing>()
   for decision in decided.sorted_by(one => one.window.until) {
     var moves: Int = decision.confirmed else 0
@@ -50,10 +55,13 @@ pub fn standings(decided: [Decision], reported: [Transfer]) -> List<Standing> {
       taken_over = min(moves, unclaimed[index])
       moves -= taken_over
       unclaimed[index] -= taken_over
+      if taken_over > 0 {
+        shares[index].push(Share { window: decision.window, quantity: taken_over })
+      }
     }
 
     found.push(Standing { decision, moves })
   }
 
-  found
+  (found, shares)
 }

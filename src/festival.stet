@@ -1,8 +1,10 @@
 // Assembles the whole festival's stock. Nothing here is stored. It's worked out afresh from the
 // records, so one that arrives late has the same effect as if it had come on time.
 import ./codes { Code }
-import ./decisions { Decision, Standing }
+import ./confirmed { Part }
+import ./decisions { Decision, Share, Standing }
 import ./ledger { Change, Ledger, Shelf, Step }
+import ./placing { Counts }
 import ./records { Device, Record, Stamp }
 import ./timeline { Progress, Timeline }
 import ./transfers { Report, Role, Route, Transfer }
@@ -69,10 +71,8 @@ fn assemble(devices: [Device], sorted: [Record], decided: [Decision]) -> Festiva
   }
 
   paired = books.paired_reports()
-  for transfer in paired { books.add_transfer(transfer) }
-
-  standings = decisions.standings(decided, paired)
-  for standing in standings { books.add_confirmed(standing) }
+  (standings, shares) = decisions.standings(decided, paired)
+  books.add_trolleys(paired, shares, standings)
 
   Festival { devices: tracked, transfers: paired, standings, ledgers: books.ledgers() }
 }
@@ -114,23 +114,46 @@ fn Books.paired_reports(self) -> List<Transfer> {
   paired.sorted_by(transfer => transfer.first_reported().at)
 }
 
+fn Books.add_trolleys(edit self, paired: [Transfer], shares: [List<Share>], standings: [Standing]) {
+  var parts = List<Part>()
+  for index, transfer in paired {
+    if shares[index].is_empty() {
+      @add_transfer(transfer)
+    } else {
+      parts.append(confirmed.reported(transfer, shares[index]))
+    }
+  }
+
+  @add_confirmed(parts + standings.filter_map(standing => confirmed.unreported(standing)))
+}
+
 fn Books.add_transfer(edit self, transfer: Transfer) {
   (route, quantity) = (transfer.route, Int(transfer.quantity()))
   @add(route.source(), transfer.left(), :moved(-quantity))
   @add_arrival(route.destination(), quantity, transfer.first_reported(), transfer.arrived())
 }
 
-const before_any_record = Moment.from_seconds(-100_000_000_000)
+// This comes last, since it compares the counts with all that's been booked.
+fn Books.add_confirmed(edit self, parts: [Part]) {
+  var draft = Books {}
+  for part in parts {
+    draft.add(part.route.source(), part.left.likely, :moved(-part.quantity))
+    draft.add(part.route.destination(), part.arrived.likely, :moved(part.quantity))
+  }
 
-fn Books.add_confirmed(edit self, standing: Standing) {
-  if standing.moves == 0 { return }
+  var counts = Map<Shelf, Counts>()
+  for shelf, drafted in draft.steps {
+    var steps = @steps.get_or_insert(shelf, []) + drafted
+    steps.sort_by(step => step.stamp)
+    counts[shelf] = Counts.of(steps)
+  }
 
-  // With no device, these sort ahead of the sale or the count that showed the trolley was needed.
-  (route, window) = (standing.decision.route, standing.decision.window)
-  earliest = Stamp { at: window.after else before_any_record, device: "", number: 0 }
-  latest = Stamp { at: window.by, device: "", number: 0 }
-  @add(route.source(), latest, :moved(-standing.moves))
-  @add_arrival(route.destination(), standing.moves, earliest, latest)
+  for part in parts {
+    (source, destination) = (part.route.source(), part.route.destination())
+    @add(source, counts[source].place(-part.quantity, part.left), :moved(-part.quantity))
+    arrived = counts[destination].place(part.quantity, part.arrived)
+    @add_arrival(destination, part.quantity, min(part.sellable_from, arrived), arrived)
+  }
 }
 
 // The stock could be sold from `earliest`, and is in the books from `latest`.
