@@ -1,5 +1,6 @@
 #!/usr/bin/env python3
 """Fills one device's quotas with the largest records, all on one route, and calls each route.
+Then has as many reports as a device may send take a confirmation's place, among as many counts.
 
 Set PROGRAM to the built server, DATABASE_URL to an empty database, and PORT and URL to where the
 server should listen."""
@@ -50,3 +51,22 @@ with server():
     [suggestion] = [item for item in listed("/suggestions") if item["to"] == BAR]
     timed("POST", f"/suggestions/{suggestion['id']}/confirm", {"quantity": MOST}, status=204)
     assert listed("/decisions")[0]["moves"] == MOST
+
+    # Any of the cellar's counts might show that any of the runner's trolleys had left by then.
+    for place in ["cellar", "tent"]:
+        add_place(place)
+    cellar, tent = add_device("cellar", "cellar"), add_device("tent", "tent")
+    runner = add_device("runner", None)
+    upload(cellar, [record(1, 0, "delivery", product="gin", quantity=MOST)])
+    upload(tent, [record(1, 300_000, "sale", product="gin", quantity=20_000)])
+    [suggestion] = listed("/suggestions?product=gin")
+    timed("POST", f"/suggestions/{suggestion['id']}/confirm", {"quantity": 20_000}, status=204)
+
+    load = {"from": "cellar", "to": "tent", "product": "gin", "quantity": 1}
+    reports = [record(n, 300_060, "transfer", **load) for n in range(1, 20_001)]
+    counts = [record(n, n, "count", product="gin", quantity=MOST) for n in range(2, 200_001)]
+    for token, records in [(runner, reports), (cellar, counts)]:
+        for first in range(0, len(records), 1000):
+            upload(token, records[first : first + 1000])
+    assert [item["quantity"] for item in listed("/balances?product=gin")] == [MOST - 20_000, 0]
+    assert listed("/discrepancies?product=gin") == []
