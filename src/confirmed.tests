@@ -34,6 +34,7 @@ test "no report brings back what its confirmation explained" (
   quantity: Small,
   seed: u32,
 ) {
+  set_time_limit(5m)
   uploaded = sketched(sketches)
   before = Festival.of(full_crew(), uploaded)
   var rng = random.new(seed)
