@@ -1,7 +1,7 @@
 # Notes
 
 ## Open questions
-- **Does a report inside a confirmation's window cover earlier sales?** It's booked at its own time, as any report is, yet it mustn't undo the confirmation. So the bar may sell from it for 30 minutes before it's logged. A sale before that is listed as overselling, though the confirmation alone had covered it.
+None.
 
 ## What must always hold
 1. The same records and decisions give the same balances, in whatever order they're uploaded, and however often.
@@ -41,7 +41,8 @@ Suggestions and decisions
 - A source has to have had the stock at the time, and not have been counted since with nothing missing. One that was counted short is preferred, then one that has supplied the place before.
 - A report that arrives after a confirmation takes its place, up to the report's quantity, if it has the same places and product and is within 30 minutes of the suggestion's window. If it names another source, the manager has to withdraw the confirmation.
 - Such a report keeps its own time at an end if that's after the window's `after` and before its `by`. Otherwise the confirmed stock reaches the destination within the window, and leaves the source on the same side of each count as `by`.
-- What the report holds beyond the confirmed quantity is on the report's side of each count, or just past `after` if the report is earlier. With no count in between, it arrives with the rest.
+- The bar may sell from a report inside the window for 30 minutes before it's logged. An earlier sale is listed as overselling, though the confirmation alone had covered it.
+- What a report holds beyond the confirmed quantity is on the report's side of each count, or just past `after` if the report is earlier. With no count in between, it arrives with the rest.
 - Counts can overrule those times, unless the report is inside the window. Stock goes to the other side of a count if that takes its whole quantity off the discrepancy of each count that it affects. That can be anywhere in the window, even with no report. At the source, and for the excess, it can be as far out as the report.
 - Withdrawing a decision leaves the books as if it had never been made.
 - A dismissal holds for those places and that product, over the time of the discrepancy.
