@@ -437,3 +437,160 @@ test "a report inside the window is booked at its own time" {
 test "a report that's over half an hour late is another trolley" {
   expect_settled([], [reported("bar", clock(18, 31))], "bar 38, store 52", moves: 24)
 }
+
+// ## Counts inside a confirmation's window
+
+// Day 4 is the one before a scene.
+fn on_day(day: Int, hour: Int, minutes: Int = 0) -> Int { clock(hour + 24 * (day - 4), minutes) }
+
+type Action = log(Logged) | confirm(Int)
+
+fn store_counts(day: Int, quantity: Int) -> Action {
+  :log(("store", on_day(day, 22), count(quantity)))
+}
+
+fn bar_counts(day: Int, quantity: Int) -> Action { :log(("bar", on_day(day, 23), count(quantity))) }
+
+fn suggested() -> Text {
+  doc = json.parse(manager().get("/suggestions").body)
+  doc.at("items")
+    .items()
+    .map(one => "{one.at("quantity").int()} from {one.at("from").text()}")
+    .join(", ")
+}
+
+// Its status, place, kind, quantity and time.
+type Finding = (Text, Text, Text, Int, Text)
+
+fn findings() -> List<Finding> {
+  doc = json.parse(manager().get("/discrepancies").body)
+  doc.at("items")
+    .items()
+    .map(
+      one => (
+        "{one.at("status").text()}",
+        "{one.at("place").text()}",
+        "{one.at("kind").text()}",
+        one.at("quantity").int(),
+        "{one.at("at").text()}",
+      )
+    )
+}
+
+fn store_lost(quantity: Int, day: Int) -> Finding {
+  ("loss", "store", "counted_short", quantity, time_text(on_day(day, 22)))
+}
+
+// `actions` come after 24 are confirmed from the store, between 12:00 and 23:00 on day 1.
+fn expect_outcome(actions: [Action], left: Str, found: [Finding], to_confirm: Str = "") {
+  with_server(() => {
+    crew: Map<Text, TestClient> = Map.of_pairs([
+      ("store", open_place("store")),
+      ("bar", open_place("bar")),
+      ("tent", open_place("tent")),
+      ("bar-2", add_device("bar-2", "bar")),
+    ])
+
+    var numbers = Map<Text, Int>()
+    opening: List<Action> = [
+      :log(("store", on_day(1, 10), delivery(200))),
+      :log(("bar", on_day(1, 12), count(0))),
+      bar_counts(1, 24),
+      :confirm(24),
+    ]
+    for action in opening + actions {
+      match action {
+        :log(logged) => upload_each(crew, edit numbers, [logged])
+        :confirm(quantity) => {
+          expect suggested() == "{quantity} from store"
+          expect confirm(first_suggestion(), quantity).status() == 204
+        }
+      }
+    }
+
+    for device, _ in crew {
+      upload_each(crew, edit numbers, [(device, on_day(4, 12), :check_in)])
+    }
+
+    expect balances() == left
+    expect findings() == found
+    expect suggested() == to_confirm
+  })
+}
+
+test "the next night's small loss doesn't turn a confirmed trolley into a loss" {
+  var actions: List<Action> = [store_counts(1, 176), store_counts(2, 175)]
+  if each(false, true) {
+    actions.insert(1, :log(reported("store", on_day(1, 23, 10))))
+  }
+
+  expect_outcome(actions, "bar 24, store 175", [store_lost(1, day: 2)])
+}
+
+test "a confirmed trolley on each of two nights leaves the store once" {
+  expect_outcome(
+    [store_counts(1, 176), bar_counts(2, 48), :confirm(24), store_counts(2, 152)],
+    "bar 48, store 152",
+    [],
+  )
+}
+
+test "the second night's trolley is suggested whole" {
+  expect_outcome(
+    [store_counts(1, 176), store_counts(2, 128), bar_counts(2, 72), :confirm(48)],
+    "bar 72, store 128",
+    [],
+  )
+}
+
+test "three nights' trolleys leave only the real losses" {
+  expect_outcome(
+    [
+      bar_counts(2, 36),
+      :confirm(12),
+      bar_counts(3, 84),
+      :confirm(48),
+      store_counts(1, 174),
+      store_counts(2, 162),
+      store_counts(3, 111),
+    ],
+    "bar 84, store 111",
+    [store_lost(2, day: 1), store_lost(3, day: 3)],
+  )
+}
+
+test "the largest trolley that fits a shortage takes it" {
+  expect_outcome(
+    [
+      :log(("tent", on_day(1, 12), count(0))),
+      :log(("tent", on_day(1, 23, 30), count(48))),
+      :confirm(48),
+      store_counts(1, 152),
+      store_counts(2, 127),
+    ],
+    "bar 24, store 127, tent 48",
+    [store_lost(1, day: 2)],
+  )
+}
+
+test "a count at the destination that's over shows that the trolley had arrived" {
+  expect_outcome(
+    [:log(("bar-2", on_day(1, 20), count(24))), :log(("bar-2", on_day(1, 21), sale(6)))],
+    "bar 24, store 176",
+    [("likely_transfer", "bar", "counted_over", 6, time_text(on_day(1, 23)))],
+    to_confirm: "6 from store",
+  )
+}
+
+test "a shortage that's smaller than the trolley is a loss" {
+  expect_outcome([store_counts(1, 185), store_counts(2, 161)], "bar 24, store 161", [
+    store_lost(15, day: 1),
+  ])
+}
+
+test "a real loss of a trolley's size is listed a count late" {
+  expect_outcome([store_counts(1, 170), store_counts(2, 146)], "bar 24, store 146", [
+    store_lost(6, day: 1),
+    store_lost(24, day: 2),
+  ])
+}
