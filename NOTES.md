@@ -1,7 +1,9 @@
 # Notes
 
 ## Open questions
-None.
+- **Should a report's excess follow the confirmed stock?** The rule for counts names only confirmed stock, so the excess still needs both counts to agree. If 24 are confirmed and 30 reported late, and the store counts 170 and then 169, it shows a loss of 6 and then 5 over.
+- **Is a partly reported confirmation one trolley?** It's taken as one, so a count has to be out by all of it. With 24 confirmed and 20 reported late, a shortage of 20 is a smaller shortage.
+- **Which gives way, the order of trolleys or the total?** They can clash when a report dated outside its window has put other stock ahead of the count. If the order would then add to the shelf's total, that stock keeps its part of each count on that shelf, and trolleys have to fit what's left. Only then can a later count change what an earlier one accounts for.
 
 ## What must always hold
 1. The same records and decisions give the same balances, in whatever order they're uploaded, and however often.
@@ -11,6 +13,8 @@ None.
 5. No stock appears or vanishes in a balance without a record or a listed discrepancy to show for it.
 6. A balance is never shown as more current than its handhelds' records are.
 7. Only the manager sees the stock or confirms a transfer, and a handheld only reports as itself.
+8. Confirmed stock that a count inside its window accounts for isn't booked again after that count, whatever is counted later.
+9. Moving confirmed stock across a count never adds to the total by which a shelf's counts differ from the books, compared with leaving it at the time that its window and reports give.
 
 ## Other rules
 Records
@@ -43,7 +47,8 @@ Suggestions and decisions
 - Such a report keeps its own time at an end if that's after the window's `after` and before its `by`. Otherwise the confirmed stock reaches the destination within the window, and leaves the source on the same side of each count as `by`.
 - The bar may sell from a report inside the window for 30 minutes before it's logged. An earlier sale is listed as overselling, though the confirmation alone had covered it.
 - What a report holds beyond the confirmed quantity is on the report's side of each count, or just past `after` if the report is earlier. With no count in between, it arrives with the rest.
-- Counts can overrule those times, unless the report is inside the window. Stock goes to the other side of a count if that takes its whole quantity off the discrepancy of each count that it affects. That can be anywhere in the window, even with no report. At the source, and for the excess, it can be as far out as the report.
+- Counts can overrule those times, unless the report is inside the window. README.md has the rule for a count that accounts for a trolley. For that, a window ends at `by`, and a count at that very time is inside it. Stock whose own window has ended takes its part of a shortage first.
+- Other confirmed stock, and any excess, goes to the other side of a count if that takes its whole quantity off the discrepancy of each count that it affects. That can be anywhere in the window. At the source, and for the excess, it can be as far out as the report.
 - Withdrawing a decision leaves the books as if it had never been made.
 - A dismissal holds for those places and that product, over the time of the discrepancy.
 - Repeating a decision changes nothing. Of two that are made at once about one product at the same place, one gets 409 and can be tried again.

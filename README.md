@@ -65,6 +65,12 @@ Ids, products and trips are 1 to 40 of `a-z`, `0-9`, `-` and `_`. Quantities are
 
 The lists, apart from devices, take `?place=` and `?product=`. Each is worked out afresh from all of the records, which takes about a second for 300,000. Pairing takes time in the square of the reports of one product between two places, which is about 4 seconds for 20,000. NOTES.md has the finer rules.
 
+### Confirmed trolleys and counts
+
+Records can't always tell a trolley from a loss, so one rule decides. A source's counts are taken in order of time. If one inside a confirmation's window is short by at least the whole confirmed quantity, that stock left before the count, whatever later counts show. Where several trolleys could account for a count, the largest that fits goes first, then the one whose window ends first, and no part of the shortage is used twice. The same goes for a count at the destination that's over. A report that takes the confirmation's place only sets this aside if it's dated inside the window.
+
+**A real loss of a trolley's size may be listed a count late.** Say that the store holds 200, loses 30 and counts 170, then sends the confirmed 24 and counts 146 the next night. It shows a loss of 6 on the first night, and 24 on the second. Until that second count, its balance is 24 too high.
+
 ## What's proved, and what's only tested
 
 These are proved of the code that works out the stock, whenever it returns an answer:
@@ -72,7 +78,7 @@ These are proved of the code that works out the stock, whenever it returns an an
 - Pairing puts each report in exactly one transfer, whose quantity is what one of its reports said. Two ends' reports that are at most 30 minutes apart, and don't name different trips, are never both left unpaired. That it picks the right partners, and that each transfer is then booked once, is only tested.
 - Nothing is called a loss while a device involved is missing a number below one that it has uploaded. The place's own devices and the runners' are always involved. Which other places' are is only tested.
 - A balance is the last count plus what was booked since. Turning records into those bookings is only tested.
-- Choosing which side of a count confirmed stock goes on never makes a count differ from the books by more than it does with the stock at its likeliest time. Working out those differences, and booking the stock on the chosen side, are only tested.
+- Choosing which side of a count confirmed stock goes on never adds to the total by which a shelf's counts differ from the books with the stock at its likeliest time. The first choice is checked for that on every call, and the one that replaces it if it fails is proved. Working out those differences, and booking the stock on the chosen side, are only tested.
 - The time up to which some devices are complete is never ahead of one that's in service or has a gap. Each device's own time, and choosing the devices for a balance, are only tested.
 
-The rest is only tested: finding discrepancies, suggestions, that a confirmed trolley moves once and stays settled when its report takes the confirmation's place, repeated uploads, who may call what, and the SQL and HTTP, including races, crashes and lost replies. test/weekend.py compares the built server with a simulated festival, and slow/limits.py fills a device's quotas. Inputs' ranges and arithmetic overflow are checked at run time.
+The rest is only tested: finding discrepancies, suggestions, that a confirmed trolley moves once and stays settled when its report takes the confirmation's place, the rule for which count accounts for it (against a plain model, on drawn trolleys and counts), repeated uploads, who may call what, and the SQL and HTTP, including races, crashes and lost replies. test/weekend.py compares the built server with a simulated festival, and slow/limits.py fills a device's quotas. Inputs' ranges and arithmetic overflow are checked at run time.

@@ -1,6 +1,7 @@
 // What a confirmed trolley moves at each end, and roughly when, with or without its reports.
 import ./decisions { Share, Standing }
-import ./placing { RoughTime }
+import ./ledger { Shelf }
+import ./placing { Confirmation, Move, RoughTime }
 import ./records { Stamp }
 import ./transfers { Route, Transfer, Window, pairing_window }
 
@@ -13,16 +14,25 @@ pub data Part {
   sellable_from: Stamp,
 }
 
-// What no report has taken over.
-pub fn unreported(standing: Standing) -> Part? {
+// `shelf` is one of its ends.
+pub fn Part.move_at(self, shelf: Shelf) -> Move {
+  if shelf == @route.source() {
+    Move { amount: -@quantity, time: @left }
+  } else {
+    Move { amount: @quantity, time: @arrived }
+  }
+}
+
+// What no report has taken over. `confirmation` is the standing's position.
+pub fn unreported(standing: Standing, confirmation: Size) -> Part? {
   if standing.moves == 0 { return none }
 
   window = standing.decision.window
   Part {
     route: standing.decision.route,
     quantity: standing.moves,
-    left: as_confirmed(window),
-    arrived: as_confirmed(window),
+    left: as_confirmed(window, confirmation),
+    arrived: as_confirmed(window, confirmation),
     sellable_from: ahead_of_records(opened_at(window)),
   }
 }
@@ -35,52 +45,59 @@ pub fn reported(transfer: Transfer, shares: [Share]) -> List<Part> {
   var parts = shares.map(share => Part {
     route,
     quantity: share.quantity,
-    left: departure(left, share.window),
-    arrived: arrival(arrived, share.window),
+    left: departure(left, share),
+    arrived: arrival(arrived, share),
     sellable_from: sellable_from(transfer.first_reported(), share.window),
   })
 
   excess = transfer.quantity() - shares.sum(share => share.quantity)
   if excess > 0 {
-    window = shares[shares.size - 1].window
+    share = shares[shares.size - 1]
     parts.push(Part {
       route,
       quantity: excess,
-      left: excess_time(left, window),
+      left: excess_time(left, share),
       // With no count in between, it comes in with the rest of its trolley.
       arrived: RoughTime {
-        ..excess_time(arrived, window),
-        preferred: arrival(arrived, window).preferred,
+        ..excess_time(arrived, share),
+        preferred: arrival(arrived, share).preferred,
       },
-      sellable_from: max(transfer.first_reported(), start(window)),
+      sellable_from: max(transfer.first_reported(), start(share.window)),
     })
   }
 
   parts
 }
 
-fn as_confirmed(window: Window) -> RoughTime {
-  RoughTime { ..RoughTime.exactly(end(window)), earliest: start(window) }
+fn as_confirmed(window: Window, confirmation: Size) -> RoughTime {
+  RoughTime {
+    ..RoughTime.exactly(end(window)),
+    earliest: start(window),
+    confirmation: Confirmation { number: confirmation, start: start(window), end: end(window) },
+  }
 }
 
 // The window is when the destination needed the stock, so it never arrives outside that.
-fn arrival(logged: Stamp, window: Window) -> RoughTime {
-  if is_inside(logged, window) { return RoughTime.exactly(logged) }
-  if logged.at >= window.by { return as_confirmed(window) }
-  RoughTime { ..as_confirmed(window), likely: start(window) }
+fn arrival(logged: Stamp, share: Share) -> RoughTime {
+  if is_inside(logged, share.window) { return RoughTime.exactly(logged) }
+  time = as_confirmed(share.window, share.confirmation)
+  if logged.at >= share.window.by { return time }
+  RoughTime { ..time, likely: start(share.window) }
 }
 
 // The source may not have uploaded its counts when the window was drawn, so `logged` can be right.
 // Later is preferred, in case the source was only restocked meanwhile.
-fn departure(logged: Stamp, window: Window) -> RoughTime {
-  if is_inside(logged, window) { return RoughTime.exactly(logged) }
-  latest = max(end(window), logged)
-  RoughTime { likely: end(window), earliest: min(start(window), logged), latest, preferred: latest }
+fn departure(logged: Stamp, share: Share) -> RoughTime {
+  if is_inside(logged, share.window) { return RoughTime.exactly(logged) }
+  time = as_confirmed(share.window, share.confirmation)
+  latest = max(time.latest, logged)
+  RoughTime { ..time, earliest: min(time.earliest, logged), latest, preferred: latest }
 }
 
 // Nothing needed the excess by the window's end, so a late report's own time is the likely one.
-fn excess_time(logged: Stamp, window: Window) -> RoughTime {
-  RoughTime { ..departure(logged, window), likely: max(logged, start(window)) }
+fn excess_time(logged: Stamp, share: Share) -> RoughTime {
+  likely = max(logged, start(share.window))
+  RoughTime { ..departure(logged, share), likely, confirmation: none }
 }
 
 // Staff may sell first and log afterwards, even inside the window.

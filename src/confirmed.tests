@@ -267,3 +267,21 @@ test "a source that's restocked near the time isn't oversold" {
     ("runner", sent, load()),
   ]) == "bar 14, store 76"
 }
+
+test "a count doesn't move a report that's dated inside the window" {
+  expect books_after([("store", 900, count(76)), ("store", 1000, load())])
+    == "bar 14, store 52, store counted_short 24"
+}
+
+test "a count just outside the window only moves the trolley if the next count agrees" {
+  expect books_after([
+    ("store", 710, load()),
+    ("store", 720, count(76)),
+    ("store", 1200, count(75)),
+  ]) == "bar 14, store 75, store counted_short 24, store counted_over 23"
+}
+
+test "a count at the window's very end accounts for a trolley that was reported early" {
+  expect books_after([("store", 710, load()), ("bar-2", 900, count(3)), ("bar-2", 1080, count(17))])
+    == "bar 17, store 76, bar counted_over 3"
+}

@@ -15,7 +15,8 @@ pub data Decision {
 pub data Standing { decision: Decision, moves: Int }
 
 // The part of a reported trolley that took the place of a confirmation with this window.
-pub data Share { window: Window, quantity: Int }
+// `confirmation` is its position among the standings.
+pub data Share { confirmation: Size, window: Window, quantity: Int }
 
 pub fn Decision.dismisses(self, route: Route, window: Window) -> Bool {
   @confirmed is none
@@ -44,7 +45,7 @@ pub fn known_reports(reported: [Transfer], route: Route, window: Window) -> List
 pub fn standings(decided: [Decision], reported: [Transfer]) -> (List<Standing>, List<List<Share>>) {
   var shares = List.filled(reported.size, List<Share>())
   var unclaimed = reported.map(transfer => Int(transfer.quantity())), found = List<Standing>()
-  for decision in decided.sorted_by(one => one.window.until) {
+  for confirmation, decision in decided.sorted_by(one => one.window.until) {
     var moves: Int = decision.confirmed else 0
     known = Set.of(decision.known_reports)
     for index, transfer in reported {
@@ -56,7 +57,7 @@ pub fn standings(decided: [Decision], reported: [Transfer]) -> (List<Standing>, 
       moves -= taken_over
       unclaimed[index] -= taken_over
       if taken_over > 0 {
-        shares[index].push(Share { window: decision.window, quantity: taken_over })
+        shares[index].push(Share { confirmation, window: decision.window, quantity: taken_over })
       }
     }
 

@@ -4,7 +4,7 @@ import ./codes { Code }
 import ./confirmed { Part }
 import ./decisions { Decision, Share, Standing }
 import ./ledger { Change, Ledger, Shelf, Step }
-import ./placing { Counts }
+import ./placing
 import ./records { Device, Record, Stamp }
 import ./timeline { Progress, Timeline }
 import ./transfers { Report, Role, Route, Transfer }
@@ -124,7 +124,18 @@ fn Books.add_trolleys(edit self, paired: [Transfer], shares: [List<Share>], stan
     }
   }
 
-  @add_confirmed(parts + standings.filter_map(standing => confirmed.unreported(standing)))
+  for index, standing in standings {
+    if confirmed.unreported(standing, index) is some(part) { parts.push(part) }
+  }
+
+  var by_shelf = Map<Shelf, List<Part>>()
+  for part in parts {
+    for shelf in [part.route.source(), part.route.destination()] {
+      by_shelf.get_or_insert(shelf, []).push(part)
+    }
+  }
+
+  for shelf, own in by_shelf { @add_confirmed(shelf, own) }
 }
 
 fn Books.add_transfer(edit self, transfer: Transfer) {
@@ -134,25 +145,15 @@ fn Books.add_transfer(edit self, transfer: Transfer) {
 }
 
 // This comes last, since it compares the counts with all that's been booked.
-fn Books.add_confirmed(edit self, parts: [Part]) {
-  var draft = Books {}
-  for part in parts {
-    draft.add(part.route.source(), part.left.likely, :moved(-part.quantity))
-    draft.add(part.route.destination(), part.arrived.likely, :moved(part.quantity))
-  }
-
-  var counts = Map<Shelf, Counts>()
-  for shelf, drafted in draft.steps {
-    var steps = @steps.get_or_insert(shelf, []) + drafted
-    steps.sort_by(step => step.stamp)
-    counts[shelf] = Counts.of(steps)
-  }
-
-  for part in parts {
-    (source, destination) = (part.route.source(), part.route.destination())
-    @add(source, counts[source].place(-part.quantity, part.left), :moved(-part.quantity))
-    arrived = counts[destination].place(part.quantity, part.arrived)
-    @add_arrival(destination, part.quantity, min(part.sellable_from, arrived), arrived)
+fn Books.add_confirmed(edit self, shelf: Shelf, parts: [Part]) {
+  stamps = placing.place(parts.map(part => part.move_at(shelf)), @steps.get_or_insert(shelf, []))
+  for index, part in parts {
+    stamp = stamps[index]
+    if shelf == part.route.source() {
+      @add(shelf, stamp, :moved(-part.quantity))
+    } else {
+      @add_arrival(shelf, part.quantity, min(part.sellable_from, stamp), stamp)
+    }
   }
 }
 

@@ -134,7 +134,7 @@ fn at_likely_times(trips: [Trip], tallies: [Tally]) -> List<Int> {
   differences
 }
 
-fn total(differences: [Int]) -> Int { differences.sum(one => one.abs()) }
+fn total_of(differences: [Int]) -> Int { differences.sum(one => one.abs()) }
 
 fn in_order(drawn: [Tally]) -> List<Tally> {
   var tallies = drawn.sorted_by(tally => tally.hour)
@@ -164,7 +164,7 @@ test "reports outside the window don't change what a count accounts for" (
     (expected, unaccounted) = by_the_rule(trips, tallies)
 
     if unaccounted.any(trip => trip.is_placed_by_its_report()) { continue }
-    if total(expected) > total(at_likely_times(trips, tallies)) { continue }
+    if total_of(expected) > total_of(at_likely_times(trips, tallies)) { continue }
 
     expect listed(trips, tallies) == expected
   }
@@ -176,6 +176,57 @@ test "placing confirmed stock never adds to a shelf's discrepancies" (
 ) {
   tallies = in_order(counted)
   for size in 1..=min(drawn.size, 6) {
-    expect total(listed(drawn[..size], tallies)) <= total(at_likely_times(drawn[..size], tallies))
+    expect total_of(listed(drawn[..size], tallies))
+      <= total_of(at_likely_times(drawn[..size], tallies))
   }
+}
+
+// ## Examples
+
+// Its window is from hour 0 to hour 2, unless it `lasts` longer.
+fn leaves(quantity: Cases, report: Report = :unreported, lasts: Hours = 1) -> Trip {
+  Trip { is_leaving: true, quantity, opens: 0, lasts, report }
+}
+
+fn arrives(quantity: Cases, report: Report = :unreported, lasts: Hours = 1) -> Trip {
+  Trip { ..leaves(quantity, report, lasts), is_leaving: false }
+}
+
+// One count is inside that window, and the others follow it an hour apart.
+fn listed_after(trips: [Trip], changes: [Difference]) -> List<Int> {
+  listed(trips, List.filled_by(changes.size, index => Tally {
+    hour: 1 + index,
+    change: changes[index],
+  }))
+}
+
+test "of two equal trolleys, the one whose window ends first takes the shortage" {
+  expect listed_after([leaves(4, lasts: 2), leaves(4)], [-4, -1, -4]) == [0, -1, 0]
+}
+
+test "a smaller trolley takes what a larger one can't, or leaves over" {
+  expect listed_after([leaves(2), leaves(6)], [-3, -7]) == [-1, -1]
+  expect listed_after([leaves(3), leaves(2), leaves(6)], [-8, -4]) == [0, -1]
+}
+
+test "a confirmation that's partly reported still goes by its whole quantity" {
+  expect listed_after([leaves(6, :late(5))], [-3, -6]) == [-3, 0]
+  expect listed_after([leaves(6, :late(4)), leaves(5)], [-6, -6]) == [0, -1]
+}
+
+test "a report's excess doesn't hide a shortage from a confirmed trolley" {
+  expect listed_after([leaves(4, :early(6))], [-4]) == [0]
+  expect listed_after([leaves(4, :late(6)), leaves(4, lasts: 2)], [-6, -4]) == [0, 0]
+}
+
+test "an excess that no other count can take uses up its part of a shortage" {
+  expect listed_after([leaves(4, :late(6)), leaves(4, lasts: 2)], [0, -9]) == [0, -3]
+}
+
+test "a trolley that was reported early gives way to a larger one" {
+  expect listed_after([arrives(3, :early(3)), arrives(6)], [6, 3]) == [0, 0]
+}
+
+test "a trolley that was reported early keeps its place if giving way would add to the total" {
+  expect listed_after([arrives(6, :early(6)), arrives(1)], [5, 1]) == [-1, 0]
 }
