@@ -17,6 +17,11 @@ import ./routes/uploads
 import ./routes/devices
 
 fn add_routes(edit router: http.Router<Text>) {
+  // Every route is the manager's alone, apart from these three.
+  claim before http.Router.adds(_, route, _) {
+    route.entry is :staff or route.text is "POST /records" | "GET /progress" | "GET /healthz"
+  }
+
   // Every write names what it saves, so it's safe to repeat without a key.
   router.ignore_idempotency_keys()
   places.add_routes(edit router)

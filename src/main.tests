@@ -341,6 +341,65 @@ test "whatever fails, a confirmation that's sent again moves its stock once" {
   })
 }
 
+// ## Who may do what
+
+fn saved_rows() -> List<List<Text?>> {
+  test_db.rows("""
+    select place::text from place union all select device::text from device
+    union all select record::text from record union all select decision::text from decision
+    order by 1
+    """)
+}
+
+// The request has to work for the manager, so that only the caller can be why it's refused.
+fn expect_manager_only(handhelds: [TestClient], method: Str, path: Str, body: Str, status: Int) {
+  before = saved_rows()
+  for handheld in handhelds { expect handheld.call(method, path, body).status() == 403 }
+  for stranger in [anonymous(), with_token("forger", "a token that was never issued")] {
+    expect stranger.call(method, path, body).status() == 401
+  }
+
+  expect saved_rows() == before
+  expect manager().call(method, path, body).status() == status
+  expect saved_rows() != before
+}
+
+test "only the manager changes places, devices and decisions" {
+  with_server(() => {
+    handhelds = [oversell(), add_device("runner", none)]
+    id = first_suggestion()
+    expect_manager_only(handhelds, "POST", "/places", `{"id":"tent","name":"Tent"}`, 200)
+    expect_manager_only(handhelds, "POST", "/places", `{"id":"bar","name":"My bar"}`, 200)
+    expect_manager_only(handhelds, "POST", "/devices", `{"id":"bar-2","place":"bar"}`, 201)
+    expect_manager_only(handhelds, "POST", "/devices", `{"id":"runner-2"}`, 201)
+    expect_manager_only(handhelds, "POST", "/devices/store/token", "", 201)
+    expect_manager_only(handhelds, "POST", "/suggestions/{id}/confirm", `{"quantity":24}`, 204)
+    expect_manager_only(handhelds, "DELETE", "/decisions/{id}", "", 204)
+    expect_manager_only(handhelds, "POST", "/suggestions/{id}/dismiss", "", 204)
+    expect_manager_only(handhelds, "POST", "/devices/bar/retire", "", 204)
+  })
+}
+
+test "a handheld only reports as itself, and only while it's in service" {
+  with_server(() => {
+    (bar, store) = (open_place("bar"), open_place("store"))
+    fields = `"number":1,"at":"2027-03-01T00:00:00Z","type":"check_in"}]}`
+    for opening in [`{"records":[{"device":"store",`, `{"device":"store","records":[{`] {
+      expect bar.post("/records", opening + fields).status() == 400
+    }
+
+    _ = manager().post("/devices/store/retire", "")
+    for stranger in [store, anonymous(), with_token("forger", "a token that was never issued")] {
+      expect upload(stranger, [(0, sale(1))]).status() == 401
+      expect stranger.get("/progress").status() == 401
+    }
+
+    expect manager().get("/progress").status() == 403
+    expect upload(bar, [(0, sale(1))]).int_at("saved") == 1
+    expect test_db.rows("select device from record") == [["bar"]]
+  })
+}
+
 // ## A confirmed trolley's own report
 
 // A time on the day before a scene.
