@@ -1,6 +1,7 @@
 // These tests run the real server beside an empty database, on a simulated network and clock.
 import json
 import keys { FakeKeys }
+import sql
 import tasks
 import time
 import server/db { Schema }
@@ -152,6 +153,56 @@ test "whatever fails, a saved record is kept, and overlapping retries save it on
 
     expect tasks.map_index(2, _ => upload(bar, entries).int_at("saved")) == [2, 2]
     expect test_db.rows("select * from record").size == 2
+  })
+}
+
+// ## Quotas
+
+// The bar's handheld starts with the records from 1 to `last`, which would be slow to upload.
+fn with_busy_bar(last: Int, entry: Entry, scene: fn()) {
+  inserts: List<Sql> = [
+    "insert into place values ('bar', 'Bar')",
+    "insert into device values ('bar', 'bar')",
+    """
+      insert into record
+      select 'bar', number, '2027-03-01T00:00:00Z', {json.encode(entry)}::text::jsonb
+      from generate_series(1, {last}::bigint) as number
+      """,
+  ]
+  test_db.run(main, database.Migrations.steps, inserts: inserts, scene)
+}
+
+fn stored(device: Str) -> Int? {
+  (try test_db.rows("select count(*) from record where device = {device}")[0][0]).to_int()
+}
+
+test "a batch holds up to 1,000 records" {
+  with_server(() => {
+    bar = open_place("bar")
+    expect upload(bar, List.filled(1_001, (0, sale(1)))).status() == 400 and stored("bar") == 0
+    expect upload(bar, List.filled(1_000, (0, sale(1)))).int_at("saved") == 1_000
+    expect stored("bar") == 1_000
+  })
+}
+
+test "a device can fill each quota, and a batch that would pass one is refused whole" {
+  set_time_limit(5m)
+  (quota, entry) = each((200_000, sale(1)), (20_000, trolley("store", "bar", 1)))
+  with_busy_bar(quota - 1, entry, () => {
+    bar = with_token("bar", manager().post("/devices/bar/token", "").text_at("token"))
+    store = open_place("store")
+    refused = upload(bar, [(0, entry), (0, entry)], first: quota)
+    expect refused.status() == 409 and refused.contains("over_quota")
+    expect stored("bar") == quota - 1
+
+    // Only one of these gets the last place.
+    statuses = tasks.map_index(2, i => upload(bar, [(0, entry)], first: quota + i).status())
+    expect statuses.sorted() == [200, 409] and stored("bar") == quota
+
+    expect upload(bar, [(0, entry)]).int_at("saved") == 1  // A repeat needs no room.
+    expect upload(store, [(0, entry)]).int_at("saved") == 1
+    expect upload(bar, [(0, :check_in)], first: quota + 2).status()
+      == if entry is :transfer(_) { 200 } else { 409 }
   })
 }
 
