@@ -20,8 +20,20 @@ pub data Festival {
 
 pub fn Festival.of(devices: [Device], uploaded: [Record], decided: [Decision] = []) -> Festival {
   claim shows_every_gap(result.devices, devices, uploaded)
+  claim every one in result.devices { one.is_borne_out_by(uploaded) }
 
-  assemble(devices, records.in_order(uploaded), decided)
+  sorted = records.in_order(uploaded)
+  prove every one: Tracked {
+    if one.is_borne_out_by(sorted) { one.is_borne_out_by(uploaded) }
+  } by {
+    timeline.is_borne_out_in_any_order(
+      one.progress,
+      sent_by(one.device, sorted),
+      sent_by(one.device, uploaded),
+    )
+  }
+
+  assemble(devices, sorted, decided)
 }
 
 // The same records give the same balances, in whatever order they're uploaded.
@@ -56,13 +68,29 @@ pub spec fn shows_every_gap(tracked: [Tracked], devices: [Device], uploaded: [Re
   }
 }
 
+pub spec fn sent_by(device: Device, uploaded: [Record]) -> [Record] {
+  uploaded.filter(record => record.device == device.id)
+}
+
+pub spec fn Tracked.is_borne_out_by(self, uploaded: [Record]) -> Bool {
+  @progress.is_borne_out_by(sent_by(@device, uploaded))
+}
+
 fn assemble(devices: [Device], sorted: [Record], decided: [Decision]) -> Festival {
+  proved require every device in devices { timeline.is_by_number(sent_by(device, sorted)) }
   claim shows_every_gap(result.devices, devices, sorted)
+  claim every one in result.devices { one.is_borne_out_by(sorted) }
 
   by_device = sorted.group_by(record => record.device)
   var tracked = List<Tracked>(), books = Books {}
   for done, device in devices {
     invariant shows_every_gap(tracked, devices[..done], sorted)
+    invariant every one in tracked { one.is_borne_out_by(sorted) }
+
+    prove match by_device.get(device.id) {
+      some(sent) => identical(sent[..], sent_by(device, sorted))
+      none => sent_by(device, sorted).size == 0
+    }
 
     own = timeline_of(device, by_device)
     prove if own.progress.gaps.is_empty() { has_no_gap(device, sorted) }
