@@ -40,22 +40,20 @@ pub type Ledger {
 
 // `steps` are in the order of their stamps.
 pub fn Ledger.of(shelf: Shelf, steps: [Step]) -> Ledger {
+  claim result.shelf == shelf
   claim result.quantity == book_quantity(steps)
+  claim result.lists_every_difference(steps)
 
   var ledger = Ledger { shelf }
-  for step in steps { ledger.apply(step) }
+  for done, step in steps {
+    invariant ledger.shelf == shelf
+    invariant ledger.has_followed(steps[..done])
+
+    ledger.apply(step, proof_only(steps[..done]))
+    prove identical(steps[..done] + [step], steps[..done + 1])
+  }
 
   ledger
-}
-
-// The last count, plus all that has moved since.
-spec fn book_quantity(steps: [Step]) -> Int {
-  last = steps.last() else return 0
-  match last.change {
-    :counted(counted) => counted
-    :moved(amount) => book_quantity(steps[..steps.size - 1]) + amount
-    :on_the_way(_) => book_quantity(steps[..steps.size - 1])
-  }
 }
 
 // The most that could have left just before `at`, without running out before the next count.
@@ -73,7 +71,11 @@ fn add_level(edit lows: List<Level>, level: Level) {
   lows.push(level)
 }
 
-fn Ledger.apply(edit self, step: Step) {
+fn Ledger.apply(edit self, step: Step, earlier: ProofOnly<List<Step>>) {
+  proved require @has_followed(earlier)
+  claim @has_followed(earlier + [step])
+
+  prove every i in 0..=earlier.size { identical((earlier + [step])[..i], earlier[..i]) }
   is_count = step.change is :counted(_)
   add_level(edit @lows, Level { at: step.stamp.at, quantity: @quantity, is_count })
 
@@ -92,6 +94,11 @@ fn Ledger.apply(edit self, step: Step) {
 
 // A trolley that's on its way could have been sold from before anyone logged its arrival.
 fn Ledger.note_overselling(edit self, at: Moment) {
+  proved require @is_tidy()
+  claim @is_tidy() and @keeps_all_of(old self)
+  claim @listed(:counted_short) == (old self).listed(:counted_short)
+  claim @listed(:counted_over) == (old self).listed(:counted_over)
+
   excess = -(@quantity + @on_the_way + @oversold)
   if excess <= 0 { return }
 
@@ -107,6 +114,16 @@ fn Ledger.note_overselling(edit self, at: Moment) {
 }
 
 fn Ledger.take_count(edit self, counted: CountedQuantity, at: Moment) {
+  proved require @is_tidy()
+  claim @is_tidy() and @keeps_all_of(old self)
+  claim @quantity == counted and @counted_at == at
+  claim @listed(:counted_short)
+    == (old self).listed(:counted_short) + max(old @quantity - counted, 0)
+  claim @listed(:counted_over) <= (old self).listed(:counted_over) + max(counted - old @quantity, 0)
+  claim if old @has_moved or old @counted_at is not none {
+    @lists(counted - old @quantity, old @counted_at, at)
+  }
+
   is_opening_stock = not @has_moved and @counted_at is none
   if counted < @quantity {
     @note(:counted_short, @quantity - counted, at)
@@ -129,4 +146,88 @@ fn Ledger.note(edit self, kind: Kind, quantity: Int, at: Moment) {
     at,
     until: at,
   })
+}
+
+// ## Terms for the claims
+
+// The last count, plus all that has moved since.
+pub spec fn book_quantity(steps: [Step]) -> Int {
+  last = steps.last() else return 0
+  match last.change {
+    :counted(counted) => counted
+    :moved(amount) => book_quantity(steps[..steps.size - 1]) + amount
+    :on_the_way(_) => book_quantity(steps[..steps.size - 1])
+  }
+}
+
+spec fn last_counted(steps: [Step]) -> Moment? {
+  last = steps.last() else return none
+  if last.change is :counted(_) { last.stamp.at } else { last_counted(steps[..steps.size - 1]) }
+}
+
+// Until there are books, a count is the opening stock.
+pub spec fn has_books(steps: [Step]) -> Bool {
+  any step in steps { step.change is not :on_the_way(_) }
+}
+
+// How much the counts found beyond the books, or with a `sign` of -1, how much they didn't find.
+spec fn found_by_counts(steps: [Step], sign: Int) -> Int {
+  last = steps.last() else return 0
+  earlier = steps[..steps.size - 1]
+  :counted(counted) = last.change else return found_by_counts(earlier, sign)
+  found_by_counts(earlier, sign) + max(sign * (counted - book_quantity(earlier)), 0)
+}
+
+spec fn Ledger.listed(self, kind: Kind) -> Int {
+  @discrepancies.sum(one => if one.kind == kind { one.quantity } else { 0 })
+}
+
+// What's listed as oversold or counted over, after the count at `since`.
+spec fn Ledger.turned_up(self, since: Moment?) -> Int {
+  @discrepancies.sum(one => if one.kind != :counted_short and one.since == since {
+    one.quantity
+  } else {
+    0
+  })
+}
+
+// `surplus` is how much more than the books the count at `at` found.
+spec fn Ledger.lists(self, surplus: Int, since: Moment?, at: Moment) -> Bool {
+  if surplus >= 0 { return surplus <= @turned_up(since) }
+  any one in @discrepancies {
+    one.kind == :counted_short and one.quantity == -surplus and one.at == at
+  }
+}
+
+// Whatever a count changes is listed, and no more is listed as counted short or over than was.
+pub spec fn Ledger.lists_every_difference(self, steps: [Step]) -> Bool {
+  (every i, step in steps {
+    if step.change is :counted(counted) and has_books(steps[..i]) {
+      @lists(counted - book_quantity(steps[..i]), last_counted(steps[..i]), step.stamp.at)
+    }
+  })
+    and @listed(:counted_short) == found_by_counts(steps, -1)
+    and @listed(:counted_over) <= found_by_counts(steps, 1)
+    and every one in @discrepancies { one.shelf == @shelf and one.quantity > 0 }
+}
+
+spec fn Ledger.has_followed(self, steps: [Step]) -> Bool {
+  @is_tidy()
+    and @quantity == book_quantity(steps)
+    and @counted_at == last_counted(steps)
+    and (@has_moved or @counted_at is not none) == has_books(steps)
+    and @lists_every_difference(steps)
+}
+
+spec fn Ledger.is_tidy(self) -> Bool {
+  0 <= @oversold <= @turned_up(@counted_at)
+    and (if @is_overselling {
+      @discrepancies.last() is some(run) and run.kind == :oversold and run.since == @counted_at
+    })
+    and every one in @discrepancies { one.shelf == @shelf and one.quantity > 0 }
+}
+
+spec fn Ledger.keeps_all_of(self, earlier: Ledger) -> Bool {
+  (every since: Moment? { @turned_up(since) >= earlier.turned_up(since) })
+    and every one in earlier.discrepancies { one.kind == :oversold or @discrepancies.has(one) }
 }
