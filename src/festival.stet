@@ -21,6 +21,7 @@ pub data Festival {
 pub fn Festival.of(devices: [Device], uploaded: [Record], decided: [Decision] = []) -> Festival {
   claim shows_every_gap(result.devices, devices, uploaded)
   claim every one in result.devices { one.is_borne_out_by(uploaded) }
+  claim result.books_everything(logged_by(devices, records.in_order(uploaded)))
 
   sorted = records.in_order(uploaded)
   prove every one: Tracked {
@@ -51,41 +52,18 @@ pub proof fn upload_order_is_ignored(
   records.sorting_forgets_upload_order(a, b)
 }
 
-pub spec fn has_no_gap(device: Device, uploaded: [Record]) -> Bool {
-  every record in uploaded {
-    if record.device == device.id {
-      every n in 1..record.number {
-        any earlier in uploaded { earlier.device == device.id and earlier.number == n }
-      }
-    }
-  }
-}
-
-pub spec fn shows_every_gap(tracked: [Tracked], devices: [Device], uploaded: [Record]) -> Bool {
-  tracked.size == devices.size and every i in 0..devices.size {
-    tracked[i].device == devices[i]
-      and if tracked[i].progress.gaps.is_empty() { has_no_gap(devices[i], uploaded) }
-  }
-}
-
-pub spec fn sent_by(device: Device, uploaded: [Record]) -> [Record] {
-  uploaded.filter(record => record.device == device.id)
-}
-
-pub spec fn Tracked.is_borne_out_by(self, uploaded: [Record]) -> Bool {
-  @progress.is_borne_out_by(sent_by(@device, uploaded))
-}
-
 fn assemble(devices: [Device], sorted: [Record], decided: [Decision]) -> Festival {
   proved require every device in devices { timeline.is_by_number(sent_by(device, sorted)) }
   claim shows_every_gap(result.devices, devices, sorted)
   claim every one in result.devices { one.is_borne_out_by(sorted) }
+  claim result.books_everything(logged_by(devices, sorted))
 
   by_device = sorted.group_by(record => record.device)
   var tracked = List<Tracked>(), books = Books {}
   for done, device in devices {
     invariant shows_every_gap(tracked, devices[..done], sorted)
     invariant every one in tracked { one.is_borne_out_by(sorted) }
+    invariant books.hold(logged_by(devices[..done], sorted))
 
     prove match by_device.get(device.id) {
       some(sent) => identical(sent[..], sent_by(device, sorted))
@@ -94,7 +72,7 @@ fn assemble(devices: [Device], sorted: [Record], decided: [Decision]) -> Festiva
 
     own = timeline_of(device, by_device)
     prove if own.progress.gaps.is_empty() { has_no_gap(device, sorted) }
-    for record in own.records { books.add_record(record, device.place) }
+    books.add_records(own.records, device.place)
     tracked.push(Tracked { device, progress: own.progress })
   }
 
@@ -111,7 +89,21 @@ fn timeline_of(device: Device, by_device: Map<Code, List<Record>>) -> Timeline {
 
 type Books { steps: Map<Shelf, List<Step>> = Map(), reports: Map<Route, List<Report>> = Map() }
 
+fn Books.add_records(edit self, counted: [Record], place: Code?) {
+  claim @adds(counted.map(record => Logged { record, place }), old self)
+
+  for done, record in counted {
+    invariant @adds(counted[..done].map(one => Logged { record: one, place }), old self)
+
+    @add_record(record, place)
+  }
+}
+
 fn Books.add_record(edit self, record: Record, place: Code?) {
+  claim every shelf: Shelf {
+    @at(shelf) == (old self).at(shelf) + Logged { record, place }.steps_at(shelf)
+  }
+
   stamp = record.stamp()
   match record.entry {
     :delivery(goods) => @add(own_shelf(place, goods.product), stamp, :moved(goods.quantity))
@@ -143,6 +135,8 @@ fn Books.paired_reports(self) -> List<Transfer> {
 }
 
 fn Books.add_trolleys(edit self, paired: [Transfer], shares: [List<Share>], standings: [Standing]) {
+  claim every shelf: Shelf { only_adds_moves(@at(shelf), (old self).at(shelf)) }
+
   var parts = List<Part>()
   for index, transfer in paired {
     if shares[index].is_empty() {
@@ -167,6 +161,8 @@ fn Books.add_trolleys(edit self, paired: [Transfer], shares: [List<Share>], stan
 }
 
 fn Books.add_transfer(edit self, transfer: Transfer) {
+  claim every other: Shelf { only_adds_moves(@at(other), (old self).at(other)) }
+
   (route, quantity) = (transfer.route, Int(transfer.quantity()))
   @add(route.source(), transfer.left(), :moved(-quantity))
   @add_arrival(route.destination(), quantity, transfer.first_reported(), transfer.arrived())
@@ -174,6 +170,8 @@ fn Books.add_transfer(edit self, transfer: Transfer) {
 
 // This comes last, since it compares the counts with all that's been booked.
 fn Books.add_confirmed(edit self, shelf: Shelf, parts: [Part]) {
+  claim every other: Shelf { only_adds_moves(@at(other), (old self).at(other)) }
+
   stamps = placing.place(parts.map(part => part.move_at(shelf)), @steps.get_or_insert(shelf, []))
   for index, part in parts {
     stamp = stamps[index]
@@ -187,17 +185,135 @@ fn Books.add_confirmed(edit self, shelf: Shelf, parts: [Part]) {
 
 // The stock could be sold from `earliest`, and is in the books from `latest`.
 fn Books.add_arrival(edit self, shelf: Shelf, quantity: Int, earliest: Stamp, latest: Stamp) {
+  claim every other: Shelf { only_adds_moves(@at(other), (old self).at(other)) }
+
   @add(shelf, earliest, :on_the_way(quantity))
   @add(shelf, latest, :moved(quantity))
   @add(shelf, latest, :on_the_way(-quantity))
 }
 
 fn Books.add(edit self, shelf: Shelf, take stamp: Stamp, change: Change) {
+  claim @at(shelf) == (old self).at(shelf) + [Step { stamp, change }]
+  claim every other: Shelf { other == shelf or @at(other) == (old self).at(other) }
+
   @steps.get_or_insert(shelf, []).push(Step { stamp, change })
 }
 
 fn Books.ledgers(self) -> List<Ledger> {
+  claim every books in result { is_account_of(books, @at(books.shelf)) }
+  claim every shelf: Shelf {
+    @at(shelf).is_empty() or any books in result { books.shelf == shelf }
+  }
+
+  claim every j in 0..result.size {
+    every i in 0..j { result[i].shelf != result[j].shelf }
+  }
+
   @steps
     .map((shelf, steps) => Ledger.of(shelf, steps.sorted_by(step => step.stamp)))
     .sorted_by(one => one.shelf)
+}
+
+// ## Terms for the claims about devices
+
+pub spec fn has_no_gap(device: Device, uploaded: [Record]) -> Bool {
+  every record in uploaded {
+    if record.device == device.id {
+      every n in 1..record.number {
+        any earlier in uploaded { earlier.device == device.id and earlier.number == n }
+      }
+    }
+  }
+}
+
+pub spec fn shows_every_gap(tracked: [Tracked], devices: [Device], uploaded: [Record]) -> Bool {
+  tracked.size == devices.size and every i in 0..devices.size {
+    tracked[i].device == devices[i]
+      and if tracked[i].progress.gaps.is_empty() { has_no_gap(devices[i], uploaded) }
+  }
+}
+
+pub spec fn sent_by(device: Device, uploaded: [Record]) -> [Record] {
+  uploaded.filter(record => record.device == device.id)
+}
+
+pub spec fn Tracked.is_borne_out_by(self, uploaded: [Record]) -> Bool {
+  @progress.is_borne_out_by(sent_by(@device, uploaded))
+}
+
+// ## Terms for the claims about booking
+
+// A record that counts, and its device's place.
+pub spec data Logged { record: Record, place: Code? }
+
+pub spec fn logged_by(devices: [Device], sorted: [Record]) -> [Logged] {
+  devices.flat_map(
+    device => timeline.those_that_count(sent_by(device, sorted))
+      .map(record => Logged { record, place: device.place })
+  )
+}
+
+spec fn Logged.steps_at(self, shelf: Shelf) -> [Step] {
+  (product, change): (Code, Change) = match @record.entry {
+    :delivery(goods) => (goods.product, :moved(goods.quantity))
+    :sale(goods) => (goods.product, :moved(-goods.quantity))
+    :count(count) => (count.product, :counted(count.quantity))
+    :transfer(_) | :check_in | :void(_) => return []
+  }
+
+  if @place == shelf.place and product == shelf.product {
+    [Step { stamp: @stamp(), change }]
+  } else {
+    []
+  }
+}
+
+spec fn Logged.stamp(self) -> Stamp {
+  Stamp { at: @record.at, device: @record.device, number: @record.number }
+}
+
+spec fn recorded_at(shelf: Shelf, logged: [Logged]) -> [Step] {
+  logged.flat_map(one => one.steps_at(shelf))
+}
+
+spec fn Books.at(self, shelf: Shelf) -> [Step] { @steps.get(shelf) else [] }
+
+spec fn Books.adds(self, logged: [Logged], earlier: Books) -> Bool {
+  every shelf: Shelf { @at(shelf) == earlier.at(shelf) + recorded_at(shelf, logged) }
+}
+
+spec fn Books.hold(self, logged: [Logged]) -> Bool {
+  every shelf: Shelf { @at(shelf) == recorded_at(shelf, logged) }
+}
+
+spec fn only_adds_moves(steps: [Step], earlier: [Step]) -> Bool {
+  earlier.is_prefix_of(steps)
+    and every i in earlier.size..steps.size { steps[i].change is not :counted(_) }
+}
+
+// The ledger follows those steps in order of time, and any that tie in the order given.
+spec fn is_account_of(books: Ledger, steps: [Step]) -> Bool {
+  opaque
+  any sorted: List<Step> {
+    sorted.sorted((a, b) => a.stamp < b.stamp)
+      and keeps_ties(sorted, steps, (a, b) => a.stamp < b.stamp)
+      and books.quantity == ledger.book_quantity(sorted)
+      and books.lists_every_difference(sorted)
+  }
+}
+
+// A shelf has one ledger. That has each of its deliveries, sales and counts once, and no other
+// count.
+pub spec fn Festival.books_everything(self, logged: [Logged]) -> Bool {
+  (every shelf: Shelf {
+    recorded_at(shelf, logged).is_empty() or any books in @ledgers { books.shelf == shelf }
+  })
+    and (every j in 0..@ledgers.size {
+      every i in 0..j { @ledgers[i].shelf != @ledgers[j].shelf }
+    })
+    and every books in @ledgers {
+      any steps: List<Step> {
+        is_account_of(books, steps) and only_adds_moves(steps, recorded_at(books.shelf, logged))
+      }
+    }
 }

@@ -25,6 +25,8 @@ pub data Timeline { records: List<Record>, progress: Progress }
 pub fn Timeline.of(uploaded: [Record]) -> Timeline {
   claim if result.progress.gaps.is_empty() { is_numbered_from_one(uploaded) }
   claim if is_by_number(uploaded) { result.progress.is_borne_out_by(uploaded) }
+  claim result.records == those_that_count(uploaded)
+  claim if is_by_number(uploaded) { has_each_number_once(result.records, uploaded) }
 
   voided = voided_numbers(uploaded)
   gaps = gaps_in(uploaded)
@@ -32,6 +34,7 @@ pub fn Timeline.of(uploaded: [Record]) -> Timeline {
   var counted = List<Record>(), conflicts = List<Int>()
   var complete_to: Moment? = none
   for done, versions in numbered {
+    invariant counted == one_of_each(numbered[..done], uploaded)
     invariant if is_by_number(uploaded) and conflicts.is_empty() {
       every i in 0..done { is_agreed(numbered[i][0].number, uploaded) }
     }
@@ -58,6 +61,18 @@ pub fn Timeline.of(uploaded: [Record]) -> Timeline {
     if not follows_gap and conflicts.is_empty() {
       prove if is_by_number(uploaded) { is_whole_to(record.number, uploaded) }
       complete_to = at
+    }
+  }
+
+  prove if is_by_number(uploaded) {
+    every i in 0..numbered.size {
+      numbered.count(versions => versions.first()?.number == numbered[i][0].number) == 1
+    }
+  }
+
+  prove if is_by_number(uploaded) {
+    every sent in uploaded {
+      numbered.count(versions => versions.first()?.number == sent.number) == 1
     }
   }
 
@@ -166,6 +181,45 @@ pub spec fn is_complete_to(at: Moment, uploaded: [Record]) -> Bool {
 pub spec fn Progress.is_borne_out_by(self, uploaded: [Record]) -> Bool {
   (if @gaps.is_empty() and @conflicts.is_empty() { is_whole(uploaded) })
     and if @complete_to is some(at) { is_complete_to(at, uploaded) }
+}
+
+pub spec fn those_that_count(uploaded: [Record]) -> [Record] {
+  one_of_each(uploaded.chunks_by(record => record.number), uploaded)
+}
+
+// The first version of each number that isn't voided, dated no earlier than the one before.
+spec fn one_of_each(numbered: [[Record]], uploaded: [Record]) -> [Record] {
+  claim every number: Int {
+    result.count(one => one.number == number)
+      == if is_voided(number, uploaded) {
+        0
+      } else {
+        numbered.count(versions => versions.first()?.number == number)
+      }
+  }
+
+  claim every one in result {
+    any versions in numbered {
+      versions.first() is some(sent) and one == Record { ..sent, at: max(sent.at, one.at) }
+    }
+  }
+
+  versions = numbered.last() else return []
+  earlier = one_of_each(numbered[..numbered.size - 1], uploaded)
+  record = versions.first() else return earlier
+  if is_voided(record.number, uploaded) { return earlier }
+  earlier + [Record { ..record, at: max(record.at, earlier.last()?.at else record.at) }]
+}
+
+// However often a number is sent, it counts once, unless it's voided. Nothing else counts.
+spec fn has_each_number_once(counted: [Record], uploaded: [Record]) -> Bool {
+  (every sent in uploaded {
+    counted.count(one => one.number == sent.number)
+      == if is_voided(sent.number, uploaded) { 0 } else { 1 }
+  })
+    and every one in counted {
+      any sent in uploaded { one == Record { ..sent, at: max(sent.at, one.at) } }
+    }
 }
 
 pub proof fn is_borne_out_in_any_order(progress: Progress, a: [Record], b: [Record]) {
