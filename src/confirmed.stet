@@ -12,7 +12,7 @@ pub data Part {
   left: RoughTime,
   arrived: RoughTime,
   sellable_from: Stamp,
-}
+} where quantity > 0 and route.from != route.to
 
 // `shelf` is one of its ends.
 pub fn Part.move_at(self, shelf: Shelf) -> Move {
@@ -40,6 +40,10 @@ pub fn unreported(standing: Standing, confirmation: Size) -> Part? {
 // The load of a reported trolley that took the place of one or more confirmations.
 pub fn reported(transfer: Transfer, shares: [Share]) -> List<Part> {
   require shares.size > 0
+  proved require every share in shares { share.quantity > 0 }
+  proved require decisions.shared(shares) <= transfer.load()
+  claim every part in result { part.route == transfer.route and part.quantity > 0 }
+  claim result.sum(part => part.quantity) == transfer.load()
 
   (route, left, arrived) = (transfer.route, transfer.left(), transfer.arrived())
   var parts = shares.map(share => Part {

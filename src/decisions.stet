@@ -9,7 +9,7 @@ pub data Decision {
   confirmed: Quantity?,  // It's none if the suggestion was dismissed.
   // These reports were in the books already, so the manager didn't mean their trolleys.
   known_reports: List<Text>,
-}
+} where route.from != route.to
 
 // `moves` is how much of what was confirmed no late report has taken over.
 pub data Standing { decision: Decision, moves: Int }
@@ -54,7 +54,7 @@ pub fn standings(decided: [Decision], reported: [Transfer]) -> (List<Standing>, 
       and identical(found.map(one => one.decision), by_end[..confirmation])
     invariant shares.size == reported.size and unclaimed.size == reported.size
     invariant every i in 0..reported.size {
-      0 <= unclaimed[i] and unclaimed[i] == reported[i].quantity() - shared(shares[i])
+      0 <= unclaimed[i] and unclaimed[i] == reported[i].load() - shared(shares[i])
     }
 
     invariant every i in 0..reported.size {
@@ -80,7 +80,7 @@ pub fn standings(decided: [Decision], reported: [Transfer]) -> (List<Standing>, 
     for index, transfer in reported {
       invariant shares.size == reported.size and unclaimed.size == reported.size
       invariant every i in 0..reported.size {
-        0 <= unclaimed[i] and unclaimed[i] == reported[i].quantity() - shared(shares[i])
+        0 <= unclaimed[i] and unclaimed[i] == reported[i].load() - shared(shares[i])
       }
 
       invariant every i in 0..reported.size {
@@ -167,7 +167,7 @@ spec fn Share.is_of(self, decision: Decision, transfer: Transfer) -> Bool {
 pub spec fn are_shared_out(found: [Standing], reported: [Transfer], shares: [List<Share>]) -> Bool {
   shares.size == reported.size
     and (every i in 0..reported.size {
-      shared(shares[i]) <= reported[i].quantity() and every share in shares[i] {
+      shared(shares[i]) <= reported[i].load() and every share in shares[i] {
         share.confirmation < found.size
           and share.is_of(found[share.confirmation].decision, reported[i])
       }
@@ -177,7 +177,7 @@ pub spec fn are_shared_out(found: [Standing], reported: [Transfer], shares: [Lis
         and one.moves + taken_from(n, shares) == (one.decision.confirmed else 0)
         and every i in 0..reported.size {
           if one.moves > 0 and is_late_report(reported[i], one.decision) {
-            shared(shares[i]) == reported[i].quantity()
+            shared(shares[i]) == reported[i].load()
           }
         }
     }

@@ -22,6 +22,7 @@ pub fn Festival.of(devices: [Device], uploaded: [Record], decided: [Decision] = 
   claim shows_every_gap(result.devices, devices, uploaded)
   claim every one in result.devices { one.is_borne_out_by(uploaded) }
   claim result.books_everything(logged_by(devices, records.in_order(uploaded)))
+  claim result.follows(decided)
 
   sorted = records.in_order(uploaded)
   prove every one: Tracked {
@@ -57,6 +58,7 @@ fn assemble(devices: [Device], sorted: [Record], decided: [Decision]) -> Festiva
   claim shows_every_gap(result.devices, devices, sorted)
   claim every one in result.devices { one.is_borne_out_by(sorted) }
   claim result.books_everything(logged_by(devices, sorted))
+  claim result.follows(decided)
 
   by_device = sorted.group_by(record => record.device)
   var tracked = List<Tracked>(), books = Books {}
@@ -135,33 +137,114 @@ fn Books.paired_reports(self) -> List<Transfer> {
 }
 
 fn Books.add_trolleys(edit self, paired: [Transfer], shares: [List<Share>], standings: [Standing]) {
+  proved require decisions.are_shared_out(standings, paired, shares)
   claim every shelf: Shelf { only_adds_moves(@at(shelf), (old self).at(shelf)) }
+  claim every shelf: Shelf {
+    every end: End {
+      end.booked(@at(shelf))
+        == end.booked((old self).at(shelf)) + end.carried(paired, standings, shelf)
+    }
+  }
 
   var parts = List<Part>()
   for index, transfer in paired {
+    invariant every shelf: Shelf {
+      every end: End {
+        end.booked(@at(shelf)) + end.in_parts(parts, shelf)
+          == end.booked((old self).at(shelf)) + end.carried(paired[..index], [], shelf)
+      }
+    }
+
     if shares[index].is_empty() {
       @add_transfer(transfer)
     } else {
-      parts.append(confirmed.reported(transfer, shares[index]))
+      own = confirmed.reported(transfer, shares[index])
+      prove standings[shares[index][0].confirmation].decision.route == transfer.route
+      prove every shelf: Shelf {
+        every end: End {
+          end.in_parts(own, shelf) == end.part_of(transfer.load(), transfer.route, shelf)
+        }
+      }
+
+      parts.append(own)
     }
   }
 
   for index, standing in standings {
+    invariant every shelf: Shelf {
+      every end: End {
+        end.booked(@at(shelf)) + end.in_parts(parts, shelf)
+          == end.booked((old self).at(shelf)) + end.carried(paired, standings[..index], shelf)
+      }
+    }
+
     if confirmed.unreported(standing, index) is some(part) { parts.push(part) }
   }
 
-  var by_shelf = Map<Shelf, List<Part>>()
-  for part in parts {
-    for shelf in [part.route.source(), part.route.destination()] {
-      by_shelf.get_or_insert(shelf, []).push(part)
+  @add_parts(parts)
+}
+
+fn Books.add_parts(edit self, parts: [Part]) {
+  claim every shelf: Shelf { only_adds_moves(@at(shelf), (old self).at(shelf)) }
+  claim every shelf: Shelf {
+    every end: End {
+      end.booked(@at(shelf)) == end.booked((old self).at(shelf)) + end.in_parts(parts, shelf)
     }
   }
 
-  for shelf, own in by_shelf { @add_confirmed(shelf, own) }
+  grouped = by_shelf(parts)
+  for shelf, own in grouped {
+    invariant every other: Shelf {
+      every end: End {
+        end.booked(@at(other))
+          == end.booked((old self).at(other))
+            + if _rest.has(other) { 0 } else { end.in_parts(parts, other) }
+      }
+    }
+
+    @add_confirmed(shelf, own)
+  }
+}
+
+// Each part is listed at both of its ends.
+fn by_shelf(parts: [Part]) -> Map<Shelf, List<Part>> {
+  claim every shelf, own in result {
+    every part in own { parts.has(part) and part.route.touches(shelf) }
+  }
+
+  claim every shelf: Shelf {
+    every end: End {
+      end.in_parts(result.get(shelf) else [], shelf) == end.in_parts(parts, shelf)
+    }
+  }
+
+  var grouped = Map<Shelf, List<Part>>()
+  for done, part in parts {
+    invariant every shelf, own in grouped {
+      every one in own { parts.has(one) and one.route.touches(shelf) }
+    }
+
+    invariant every shelf: Shelf {
+      every end: End {
+        end.in_parts(grouped.get(shelf) else [], shelf) == end.in_parts(parts[..done], shelf)
+      }
+    }
+
+    grouped.get_or_insert(part.route.source(), []).push(part)
+    grouped.get_or_insert(part.route.destination(), []).push(part)
+  }
+
+  grouped
 }
 
 fn Books.add_transfer(edit self, transfer: Transfer) {
   claim every other: Shelf { only_adds_moves(@at(other), (old self).at(other)) }
+  claim every other: Shelf {
+    every end: End {
+      end.booked(@at(other))
+        == end.booked((old self).at(other)) + end.part_of(transfer.load(), transfer.route, other)
+    }
+  }
 
   (route, quantity) = (transfer.route, Int(transfer.quantity()))
   @add(route.source(), transfer.left(), :moved(-quantity))
@@ -170,10 +253,26 @@ fn Books.add_transfer(edit self, transfer: Transfer) {
 
 // This comes last, since it compares the counts with all that's been booked.
 fn Books.add_confirmed(edit self, shelf: Shelf, parts: [Part]) {
+  proved require every part in parts { part.route.touches(shelf) }
   claim every other: Shelf { only_adds_moves(@at(other), (old self).at(other)) }
+  claim every other: Shelf {
+    every end: End {
+      end.booked(@at(other))
+        == end.booked((old self).at(other))
+          + if other == shelf { end.in_parts(parts, shelf) } else { 0 }
+    }
+  }
 
   stamps = placing.place(parts.map(part => part.move_at(shelf)), @steps.get_or_insert(shelf, []))
   for index, part in parts {
+    invariant every other: Shelf {
+      every end: End {
+        end.booked(@at(other))
+          == end.booked((old self).at(other))
+            + if other == shelf { end.in_parts(parts[..index], shelf) } else { 0 }
+      }
+    }
+
     stamp = stamps[index]
     if shelf == part.route.source() {
       @add(shelf, stamp, :moved(-part.quantity))
@@ -185,7 +284,15 @@ fn Books.add_confirmed(edit self, shelf: Shelf, parts: [Part]) {
 
 // The stock could be sold from `earliest`, and is in the books from `latest`.
 fn Books.add_arrival(edit self, shelf: Shelf, quantity: Int, earliest: Stamp, latest: Stamp) {
+  proved require quantity > 0
   claim every other: Shelf { only_adds_moves(@at(other), (old self).at(other)) }
+  claim every other: Shelf {
+    every end: End {
+      end.booked(@at(other))
+        == end.booked((old self).at(other))
+          + if other == shelf and end == :destination { quantity } else { 0 }
+    }
+  }
 
   @add(shelf, earliest, :on_the_way(quantity))
   @add(shelf, latest, :moved(quantity))
@@ -302,18 +409,58 @@ spec fn is_account_of(books: Ledger, steps: [Step]) -> Bool {
   }
 }
 
-// A shelf has one ledger. That has each of its deliveries, sales and counts once, and no other
-// count.
+spec type End = source | destination
+
+// All that has left the shelf, or all that has come to it.
+spec fn End.booked(self, steps: [Step]) -> Int {
+  steps.sum(step => match step.change {
+    :moved(amount) => max(if self == :source { -amount } else { amount }, 0)
+    :on_the_way(_) | :counted(_) => 0
+  })
+}
+
+// It's all of `quantity` if the shelf is at this end of the route, and otherwise none of it.
+spec fn End.part_of(self, quantity: Int, route: Route, shelf: Shelf) -> Int {
+  place = if self == :source { route.from } else { route.to }
+  if place == shelf.place and route.product == shelf.product { quantity } else { 0 }
+}
+
+spec fn End.in_parts(self, parts: [Part], shelf: Shelf) -> Int {
+  parts.sum(part => @part_of(part.quantity, part.route, shelf))
+}
+
+spec fn End.carried(self, paired: [Transfer], standings: [Standing], shelf: Shelf) -> Int {
+  paired.sum(transfer => @part_of(transfer.load(), transfer.route, shelf))
+    + standings.sum(standing => @part_of(standing.moves, standing.decision.route, shelf))
+}
+
+// Each transfer, and what no report has taken over of each confirmation, leaves its source once and
+// reaches its destination once. Nothing else is added to what was `recorded`.
+spec fn Festival.adds_its_trolleys(self, steps: [Step], recorded: [Step], shelf: Shelf) -> Bool {
+  only_adds_moves(steps, recorded) and every end: End {
+    end.booked(steps) == end.booked(recorded) + end.carried(@transfers, @standings, shelf)
+  }
+}
+
+pub spec fn Festival.follows(self, decided: [Decision]) -> Bool {
+  is_permutation(@standings.map(one => one.decision), decided)
+    and any shares: List<List<Share>> { decisions.are_shared_out(@standings, @transfers, shares) }
+}
+
+// A shelf has one ledger, unless there's nothing to book. That has each of its deliveries, sales
+// and counts once, and its trolleys.
 pub spec fn Festival.books_everything(self, logged: [Logged]) -> Bool {
   (every shelf: Shelf {
-    recorded_at(shelf, logged).is_empty() or any books in @ledgers { books.shelf == shelf }
+    @adds_its_trolleys([], recorded_at(shelf, logged), shelf)
+      or any books in @ledgers { books.shelf == shelf }
   })
     and (every j in 0..@ledgers.size {
       every i in 0..j { @ledgers[i].shelf != @ledgers[j].shelf }
     })
     and every books in @ledgers {
       any steps: List<Step> {
-        is_account_of(books, steps) and only_adds_moves(steps, recorded_at(books.shelf, logged))
+        is_account_of(books, steps)
+          and @adds_its_trolleys(steps, recorded_at(books.shelf, logged), books.shelf)
       }
     }
 }

@@ -34,6 +34,7 @@ pub data Transfer { route: Route, reports: List<Report> } where reports.size > 0
 pub fn Transfer.quantity(self) -> Quantity {
   // However many report it, it moves what one of them said.
   claim any report in @reports { report.quantity == result }
+  claim result == @load()
 
   (@reports.min_by(report => Int(report.role)) else panic("a transfer has a report")).quantity
 }
@@ -133,6 +134,13 @@ pub fn pair(route: Route, reports: [Report]) -> List<Transfer> {
 }
 
 // ## Terms for the claims
+
+// What the receiver reported, or else the runner, or else the sender.
+pub spec fn Transfer.load(self) -> Int {
+  opaque
+  if @reports.first_where(report => report.role == :receiver) is some(own) { return own.quantity }
+  (@reports.first_where(report => report.role == :runner) else @reports[0]).quantity
+}
 
 spec fn times_used(transfers: [Transfer], report: Report) -> Int {
   transfers.sum(transfer => transfer.reports.count(one => one == report))
