@@ -21,6 +21,7 @@ pub data Festival {
 pub fn Festival.of(devices: [Device], uploaded: [Record], decided: [Decision] = []) -> Festival {
   claim shows_every_gap(result.devices, devices, uploaded)
   claim every one in result.devices { one.is_borne_out_by(uploaded) }
+  claim result.pairs_everything(logged_by(devices, records.in_order(uploaded)))
   claim result.books_everything(logged_by(devices, records.in_order(uploaded)))
   claim result.follows(decided)
 
@@ -57,6 +58,7 @@ fn assemble(devices: [Device], sorted: [Record], decided: [Decision]) -> Festiva
   proved require every device in devices { timeline.is_by_number(sent_by(device, sorted)) }
   claim shows_every_gap(result.devices, devices, sorted)
   claim every one in result.devices { one.is_borne_out_by(sorted) }
+  claim result.pairs_everything(logged_by(devices, sorted))
   claim result.books_everything(logged_by(devices, sorted))
   claim result.follows(decided)
 
@@ -106,6 +108,10 @@ fn Books.add_record(edit self, record: Record, place: Code?) {
     @at(shelf) == (old self).at(shelf) + Logged { record, place }.steps_at(shelf)
   }
 
+  claim every route: Route {
+    @on(route) == (old self).on(route) + Logged { record, place }.reports_on(route)
+  }
+
   stamp = record.stamp()
   match record.entry {
     :delivery(goods) => @add(own_shelf(place, goods.product), stamp, :moved(goods.quantity))
@@ -131,9 +137,35 @@ fn own_shelf(place: Code?, product: Code) -> Shelf {
 }
 
 fn Books.paired_reports(self) -> List<Transfer> {
+  claim every route: Route { transfers.are_paired(result, route, @on(route)) }
+
   var paired = List<Transfer>()
-  for route, reports in @reports { paired.append(transfers.pair(route, reports)) }
-  paired.sorted_by(transfer => transfer.first_reported().at)
+  for route, reports in @reports {
+    invariant every one in paired { not _rest.has(one.route) }
+    invariant every other: Route {
+      _rest.has(other) or transfers.are_paired(paired, other, @on(other))
+    }
+
+    on_route = transfers.pair(route, reports)
+    prove identical((paired + on_route).filter(one => one.route == route), on_route)
+    prove every other: Route {
+      other == route
+        or identical(
+          (paired + on_route).filter(one => one.route == other),
+          paired.filter(one => one.route == other),
+        )
+    }
+
+    paired.append(on_route)
+  }
+
+  spec by_route = paired
+  by_time = paired.sorted_by(transfer => transfer.first_reported().at)
+  prove every route: Route { transfers.are_paired(by_time, route, @on(route)) } by {
+    transfers.are_paired_in_any_order(by_route, by_time, route, @on(route))
+  }
+
+  by_time
 }
 
 fn Books.add_trolleys(edit self, paired: [Transfer], shares: [List<Share>], standings: [Standing]) {
@@ -375,6 +407,20 @@ spec fn Logged.steps_at(self, shelf: Shelf) -> [Step] {
   }
 }
 
+spec fn Logged.reports_on(self, route: Route) -> [Report] {
+  :transfer(load) = @record.entry else return []
+  if load.from != route.from or load.to != route.to or load.product != route.product { return [] }
+  role: Role = if @place is none {
+    :runner
+  } else if @place == load.to {
+    :receiver
+  } else {
+    :sender
+  }
+
+  [Report { stamp: @stamp(), role, quantity: load.quantity, trip: load.trip }]
+}
+
 spec fn Logged.stamp(self) -> Stamp {
   Stamp { at: @record.at, device: @record.device, number: @record.number }
 }
@@ -383,14 +429,21 @@ spec fn recorded_at(shelf: Shelf, logged: [Logged]) -> [Step] {
   logged.flat_map(one => one.steps_at(shelf))
 }
 
+spec fn reported_on(route: Route, logged: [Logged]) -> [Report] {
+  logged.flat_map(one => one.reports_on(route))
+}
+
 spec fn Books.at(self, shelf: Shelf) -> [Step] { @steps.get(shelf) else [] }
+spec fn Books.on(self, route: Route) -> [Report] { @reports.get(route) else [] }
 
 spec fn Books.adds(self, logged: [Logged], earlier: Books) -> Bool {
-  every shelf: Shelf { @at(shelf) == earlier.at(shelf) + recorded_at(shelf, logged) }
+  (every shelf: Shelf { @at(shelf) == earlier.at(shelf) + recorded_at(shelf, logged) })
+    and every route: Route { @on(route) == earlier.on(route) + reported_on(route, logged) }
 }
 
 spec fn Books.hold(self, logged: [Logged]) -> Bool {
-  every shelf: Shelf { @at(shelf) == recorded_at(shelf, logged) }
+  (every shelf: Shelf { @at(shelf) == recorded_at(shelf, logged) })
+    and every route: Route { @on(route) == reported_on(route, logged) }
 }
 
 spec fn only_adds_moves(steps: [Step], earlier: [Step]) -> Bool {
@@ -439,6 +492,12 @@ spec fn End.carried(self, paired: [Transfer], standings: [Standing], shelf: Shel
 spec fn Festival.adds_its_trolleys(self, steps: [Step], recorded: [Step], shelf: Shelf) -> Bool {
   only_adds_moves(steps, recorded) and every end: End {
     end.booked(steps) == end.booked(recorded) + end.carried(@transfers, @standings, shelf)
+  }
+}
+
+pub spec fn Festival.pairs_everything(self, logged: [Logged]) -> Bool {
+  every route: Route {
+    transfers.are_paired(@transfers, route, reported_on(route, logged))
   }
 }
 

@@ -93,6 +93,14 @@ fn can_merge(a: Transfer, b: Transfer, evidence: Evidence) -> Bool {
 // Each joins the earliest that it can. Joining the nearest could strand two reports of a run of
 // like trolleys, and so move one of them twice.
 fn merge(transfers: [Transfer], evidence: Evidence) -> List<Transfer> {
+  proved require every one in transfers { one.is_plausible() }
+  proved require has_lone_reports_in_order(transfers)
+  claim every one in result {
+    one.is_plausible() and any given in transfers { given.route == one.route }
+  }
+
+  claim has_lone_reports_in_order(result)
+  claim if evidence == :same_time { are_all_different(result) }
   claim every report: Report { times_used(result, report) == times_used(transfers, report) }
   claim every j in 0..result.size {
     every i in 0..j {
@@ -101,9 +109,35 @@ fn merge(transfers: [Transfer], evidence: Evidence) -> List<Transfer> {
   }
 
   var merged = List<Transfer>()
-  for transfer in transfers {
+  for done, transfer in transfers {
+    invariant every one in merged {
+      one.is_plausible() and any given in transfers { given.route == one.route }
+    }
+
+    invariant has_lone_reports_in_order(merged)
+    invariant every one in merged {
+      every later in done..transfers.size {
+        if are_alone(one, transfers[later]) {
+          one.reports[0].stamp.at <= transfers[later].reports[0].stamp.at
+        }
+      }
+    }
+
+    invariant if evidence == :same_time { are_all_different(merged) }
+
     match merged.find_where(earlier => can_merge(earlier, transfer, evidence)) {
-      some(index) => merged[index].reports.extend(transfer.reports)
+      some(index) => {
+        spec before = merged
+        merged[index].reports.extend(transfer.reports)
+        prove every other in 0..merged.size {
+          if evidence == :same_time and other != index {
+            not could_be_joined(merged[index], merged[other])
+              and not could_be_joined(merged[other], merged[index])
+          }
+        } by {
+          a_later_report_joins_no_others(before[index], transfer, merged[index], before[other])
+        }
+      }
       none => merged.push(transfer)
     }
   }
@@ -126,6 +160,12 @@ pub fn pair(route: Route, reports: [Report]) -> List<Transfer> {
       }
     }
   }
+
+  // Nor do any two transfers, however many reports each has.
+  claim are_all_different(result)
+
+  // Reports of different trolleys aren't taken for one.
+  claim every one in result { one.route == route and one.is_plausible() }
 
   alone = reports
     .sorted_by(report => report.stamp.at)
@@ -153,4 +193,109 @@ spec fn could_be_one_trolley(a: Report, b: Report) -> Bool {
     and (a.trip is none or b.trip is none or a.trip == b.trip)
     and a.stamp.at - b.stamp.at <= 30m
     and b.stamp.at - a.stamp.at <= 30m
+}
+
+spec fn do_not_clash(a: Report, b: Report) -> Bool {
+  a.role != b.role and (a.trip is none or b.trip is none or a.trip == b.trip)
+}
+
+spec fn are_close(a: Report, b: Report) -> Bool {
+  a.stamp.at - b.stamp.at <= 30m and b.stamp.at - a.stamp.at <= 30m
+}
+
+// None of its reports clash, and each is close to another or shares its trip.
+spec fn Transfer.is_plausible(self) -> Bool {
+  (every j in 0..@reports.size {
+    every i in 0..j { do_not_clash(@reports[i], @reports[j]) }
+  })
+    and (@reports.size == 1 or every a in @reports {
+      any b in @reports {
+        a.role != b.role and (are_close(a, b) or (a.trip is not none and a.trip == b.trip))
+      }
+    })
+}
+
+spec fn could_be_joined(a: Transfer, b: Transfer) -> Bool {
+  (every x in a.reports {
+    every y in b.reports { do_not_clash(x, y) }
+  })
+    and any x in a.reports {
+      any y in b.reports { are_close(x, y) }
+    }
+}
+
+spec fn are_all_different(transfers: [Transfer]) -> Bool {
+  every j in 0..transfers.size {
+    every i in 0..j { not could_be_joined(transfers[i], transfers[j]) }
+  }
+}
+
+spec fn has_lone_reports_in_order(transfers: [Transfer]) -> Bool {
+  every j in 0..transfers.size {
+    every i in 0..j {
+      if are_alone(transfers[i], transfers[j]) {
+        transfers[i].reports[0].stamp.at <= transfers[j].reports[0].stamp.at
+      }
+    }
+  }
+}
+
+// Of all the festival's transfers, those on this route are a pairing of its reports.
+pub spec fn are_paired(paired: [Transfer], route: Route, reports: [Report]) -> Bool {
+  opaque
+  on_route = paired.filter(one => one.route == route)
+  are_all_different(on_route)
+    and (every one in on_route { one.is_plausible() })
+    and every report: Report {
+      times_used(on_route, report) == reports.count(one => one == report)
+    }
+}
+
+pub proof fn are_paired_in_any_order(
+  a: [Transfer],
+  b: [Transfer],
+  route: Route,
+  reports: [Report],
+) {
+  require is_permutation(a, b), are_paired(a, route, reports)
+  claim are_paired(b, route, reports)
+
+  permutation_filter(a, b, one => one.route == route)
+  prove every x in a {
+    every y in a { could_be_joined(x, y) == could_be_joined(y, x) }
+  }
+}
+
+// There are only three roles, so each of the three would have to be one report. Two that are close
+// to a later one are close to each other.
+proof fn a_later_report_joins_no_others(
+  first: Transfer,
+  later: Transfer,
+  both: Transfer,
+  other: Transfer,
+) {
+  require first.is_plausible(), later.is_plausible(), other.is_plausible()
+  require identical(both.reports, first.reports + later.reports)
+  require could_be_joined(first, later),
+    not could_be_joined(first, other) or not could_be_joined(other, first)
+  require if are_alone(first, later) { first.reports[0].stamp.at <= later.reports[0].stamp.at }
+  require if are_alone(other, later) { other.reports[0].stamp.at <= later.reports[0].stamp.at }
+  claim not could_be_joined(both, other) and not could_be_joined(other, both)
+
+  if could_be_joined(both, other) or could_be_joined(other, both) {
+    prove every x in first.reports {
+      every y in other.reports { do_not_clash(x, y) }
+    }
+
+    prove every x in later.reports {
+      every y in other.reports { do_not_clash(x, y) }
+    }
+
+    (a, b, c) = (first.reports[0], later.reports[0], other.reports[0])
+    prove do_not_clash(a, b) and do_not_clash(a, c) and do_not_clash(b, c)
+    prove if first.reports.size > 1 { first.reports[1].role == a.role }
+    prove if later.reports.size > 1 { later.reports[1].role == b.role }
+    prove if other.reports.size > 1 { other.reports[1].role == c.role }
+    prove are_alone(first, later) and are_alone(other, later)
+  }
 }
