@@ -35,7 +35,7 @@ Balances and discrepancies
 - A balance can be negative. A count replaces it, and a count with nothing before it is the opening stock.
 - Sending more than was held counts as overselling. A run of it is one discrepancy, until stock arrives or is counted.
 - Only a count below the books can be a loss. Overselling that nothing accounts for is unexplained.
-- The devices involved in a shortage are the place's own, every runner's, and those of each place that handles the product or has traded with the place.
+- The devices involved in a shortage are the place's own, every runner's, and those of each place that handles the product or has traded with the place. A confirmed trolley is a trade, even if nobody reported it.
 - A lost handheld's gap keeps its shortages waiting for good, even once it's retired.
 - A discrepancy also waits for each involved device in service to be complete up to its time, or 30 minutes past that if the device isn't the place's own.
 - A shortage is unexplained, and not a loss, if a trolley no larger than it may have been moving during that count or the one before.

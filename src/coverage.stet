@@ -2,18 +2,24 @@
 import ./festival { Festival, Tracked }
 import ./ledger { Shelf }
 import ./records { Device }
+import ./transfers { Route }
 
 // The places that handle each product, and the pairs of places that have traded.
 pub type Links { shelves: Set<Shelf>, partners: Set<(Text, Text)> }
 
 pub fn Links.of(assembled: Festival) -> Links {
-  var partners = Set<(Text, Text)>()
-  for transfer in assembled.transfers {
-    partners.add((transfer.route.from, transfer.route.to))
-    partners.add((transfer.route.to, transfer.route.from))
+  var links = Links { shelves: Set.of(assembled.ledgers.map(one => one.shelf)), partners: Set() }
+  for transfer in assembled.transfers { links.add_trade(transfer.route) }
+  for standing in assembled.standings {
+    if standing.decision.confirmed is not none { links.add_trade(standing.decision.route) }
   }
 
-  Links { shelves: Set.of(assembled.ledgers.map(one => one.shelf)), partners }
+  links
+}
+
+fn Links.add_trade(edit self, route: Route) {
+  @partners.add((route.from, route.to))
+  @partners.add((route.to, route.from))
 }
 
 // Whether the device could be holding a record about this shelf. A runner may go anywhere.

@@ -1,5 +1,5 @@
 import ./codes { Code }
-import ./records { Device, Record }
+import ./records { Device, Entry, Record }
 import ./samples { Sketch, count, crew, delivery, log, sale, sketched, trolley }
 
 fn verdicts_on(uploaded: [Record], devices: [Device]) -> List<Verdict> {
@@ -40,6 +40,25 @@ test "another place's gap only matters if it handles the product or has traded w
   expect called(heard) == "loss"
   expect called(heard + log("tent", [(0, delivery(5))])) == "waiting tent"
   expect called(heard + log("tent", [(0, :transfer(gin))])).starts_with("waiting tent,")
+}
+
+test "a place has traded with this one once a trolley is confirmed, but not if it's dismissed" {
+  gin = records.Goods { product: "gin", quantity: 5 }
+  (at_bar, at_tent) =
+    each((Entry.sale(gin), Entry.delivery(gin)), (Entry.delivery(gin), Entry.sale(gin)))
+  uploaded = short_bar()
+    + log("bar", [(70, at_bar)], first: 3)
+    + check_in("runner", 200)
+    + log("tent", [(if at_tent is :sale(_) { 80 } else { 0 }, at_tent)])
+    + check_in("tent", 200, 3)
+  before = Festival.of(crew(), uploaded)
+
+  is_confirmed = each(true, false)
+  decision =
+    suggestions.suggest(before)[0].decide("id", if is_confirmed { 5 } else { none }, before)
+  lager = judge(Festival.of(crew(), uploaded, [decision]), [])
+    .filter(one => one.discrepancy.shelf.product == "lager")
+  expect lager.map(one => one.status) == [if is_confirmed { Status.waiting } else { :loss }]
 }
 
 test "stock that turned up elsewhere isn't a loss, and nor is overselling" {
