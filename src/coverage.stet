@@ -1,16 +1,36 @@
 // Says which devices a shelf's stock depends on, and how far their records reach.
-import ./festival { Festival, Tracked }
+import ./codes { Code }
+import ./decisions { Standing }
+import ./festival { Festival, Logged, Tracked }
 import ./ledger { Shelf }
 import ./records { Device }
-import ./transfers { Route }
+import ./transfers { Route, Transfer }
 
 // The places that handle each product, and the pairs of places that have traded.
 pub type Links { shelves: Set<Shelf>, partners: Set<(Text, Text)> }
 
 pub fn Links.of(assembled: Festival) -> Links {
+  claim result.follow(assembled)
+
   var links = Links { shelves: Set.of(assembled.ledgers.map(one => one.shelf)), partners: Set() }
-  for transfer in assembled.transfers { links.add_trade(transfer.route) }
-  for standing in assembled.standings {
+  for done, transfer in assembled.transfers {
+    invariant every a: Code {
+      every b: Code {
+        links.partners.has((a, b)) == have_traded(a, b, assembled.transfers[..done], [])
+      }
+    }
+
+    links.add_trade(transfer.route)
+  }
+
+  for done, standing in assembled.standings {
+    invariant every a: Code {
+      every b: Code {
+        links.partners.has((a, b))
+          == have_traded(a, b, assembled.transfers, assembled.standings[..done])
+      }
+    }
+
     if standing.decision.confirmed is not none { links.add_trade(standing.decision.route) }
   }
 
@@ -53,4 +73,62 @@ pub fn complete_to(devices: [Tracked]) -> Moment? {
 
   if awaited.any(tracked => tracked.progress.complete_to is none) { return none }
   awaited.filter_map(tracked => tracked.progress.complete_to).min()
+}
+
+// ## Terms for the claims
+
+// It's a runner's or the place's own, or its place handles the product or has traded with this one.
+pub spec fn is_involved(device: Device, shelf: Shelf, assembled: Festival) -> Bool {
+  opaque
+  place = device.place else return true
+  place == shelf.place
+    or assembled.has_shelf(place, shelf.product)
+    or have_traded(place, shelf.place, assembled.transfers, assembled.standings)
+}
+
+spec fn have_traded(a: Code, b: Code, reported: [Transfer], standings: [Standing]) -> Bool {
+  (any transfer in reported { is_between(transfer.route, a, b) }) or any one in standings {
+    one.decision.confirmed is not none and is_between(one.decision.route, a, b)
+  }
+}
+
+spec fn is_between(route: Route, a: Code, b: Code) -> Bool {
+  (route.from == a and route.to == b) or (route.from == b and route.to == a)
+}
+
+pub spec fn Links.follow(self, assembled: Festival) -> Bool {
+  every shelf: Shelf {
+    every device: Device {
+      @involves(shelf, device) == is_involved(device, shelf, assembled)
+    }
+  }
+}
+
+// The record shows that `place` handles the shelf's product, or has traded with the shelf's place.
+spec fn connects(logged: Logged, place: Code, shelf: Shelf) -> Bool {
+  match logged.record.entry {
+    :delivery(goods) | :sale(goods) => logged.place == place and goods.product == shelf.product
+    :count(count) => logged.place == place and count.product == shelf.product
+    :transfer(load) => (load.from == place
+        and (load.to == shelf.place or load.product == shelf.product))
+      or (load.to == place and (load.from == shelf.place or load.product == shelf.product))
+    :check_in | :void(_) => false
+  }
+}
+
+// Any one such record is enough to involve that place's devices. `Festival.of` claims what this
+// requires.
+pub proof fn one_record_involves_a_place(
+  assembled: Festival,
+  logged: [Logged],
+  one: Logged,
+  device: Device,
+  shelf: Shelf,
+) {
+  require assembled.pairs_everything(logged), assembled.books_everything(logged), logged.has(one)
+  claim if device.place is some(place) and connects(one, place, shelf) {
+    is_involved(device, shelf, assembled)
+  }
+
+  festival.no_record_is_left_out(assembled, logged, one)
 }

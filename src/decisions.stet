@@ -12,7 +12,7 @@ pub data Decision {
 } where route.from != route.to
 
 // `moves` is how much of what was confirmed no late report has taken over.
-pub data Standing { decision: Decision, moves: Int }
+pub data Standing { decision: Decision, moves: Size }
 
 // The part of a reported trolley that took the place of a confirmation with this window.
 // `confirmation` is its position among the standings.

@@ -523,3 +523,48 @@ pub spec fn Festival.books_everything(self, logged: [Logged]) -> Bool {
       }
     }
 }
+
+pub spec fn Festival.has_shelf(self, place: Code, product: Code) -> Bool {
+  any books in @ledgers { books.shelf == Shelf { place, product } }
+}
+
+// Each shelf that a record names has a ledger, and each trolley that one names has a transfer.
+pub proof fn no_record_is_left_out(assembled: Festival, logged: [Logged], one: Logged) {
+  require assembled.pairs_everything(logged), assembled.books_everything(logged), logged.has(one)
+  claim match one.record.entry {
+    :delivery(goods) | :sale(goods) => if one.place is some(place) {
+      assembled.has_shelf(place, goods.product)
+    }
+    :count(count) => if one.place is some(place) { assembled.has_shelf(place, count.product) }
+    :transfer(load) => assembled.has_shelf(load.from, load.product)
+      and assembled.has_shelf(load.to, load.product)
+      and any transfer in assembled.transfers {
+        transfer.route.from == load.from and transfer.route.to == load.to
+      }
+    :check_in | :void(_) => true
+  }
+
+  match one.record.entry {
+    :delivery(goods) | :sale(goods) => if one.place is some(place) {
+      prove recorded_at(Shelf { place, product: goods.product }, logged).size > 0
+    }
+    :count(count) => if one.place is some(place) {
+      prove recorded_at(Shelf { place, product: count.product }, logged).size > 0
+    }
+    :transfer(load) => {
+      route = Route { from: load.from, to: load.to, product: load.product }
+      prove reported_on(route, logged).size > 0
+      transfers.a_report_has_a_transfer(assembled.transfers, route, reported_on(route, logged))
+      prove End.source.carried(assembled.transfers, assembled.standings, Shelf {
+        place: load.from,
+        product: load.product,
+      }) > 0
+
+      prove End.destination.carried(assembled.transfers, assembled.standings, Shelf {
+        place: load.to,
+        product: load.product,
+      }) > 0
+    }
+    :check_in | :void(_) => {}
+  }
+}

@@ -178,6 +178,10 @@ spec fn found_by_counts(steps: [Step], sign: Int) -> Int {
   found_by_counts(earlier, sign) + max(sign * (counted - book_quantity(earlier)), 0)
 }
 
+spec fn Discrepancy.is_sound(self, shelf: Shelf) -> Bool {
+  @shelf == shelf and @quantity > 0 and (@kind == :oversold or @until == @at)
+}
+
 spec fn Ledger.listed(self, kind: Kind) -> Int {
   @discrepancies.sum(one => if one.kind == kind { one.quantity } else { 0 })
 }
@@ -208,7 +212,7 @@ pub spec fn Ledger.lists_every_difference(self, steps: [Step]) -> Bool {
   })
     and @listed(:counted_short) == found_by_counts(steps, -1)
     and @listed(:counted_over) <= found_by_counts(steps, 1)
-    and every one in @discrepancies { one.shelf == @shelf and one.quantity > 0 }
+    and every one in @discrepancies { one.is_sound(@shelf) }
 }
 
 spec fn Ledger.has_followed(self, steps: [Step]) -> Bool {
@@ -224,7 +228,7 @@ spec fn Ledger.is_tidy(self) -> Bool {
     and (if @is_overselling {
       @discrepancies.last() is some(run) and run.kind == :oversold and run.since == @counted_at
     })
-    and every one in @discrepancies { one.shelf == @shelf and one.quantity > 0 }
+    and every one in @discrepancies { one.is_sound(@shelf) }
 }
 
 spec fn Ledger.keeps_all_of(self, earlier: Ledger) -> Bool {

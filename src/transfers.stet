@@ -266,6 +266,13 @@ pub proof fn are_paired_in_any_order(
   }
 }
 
+pub proof fn a_report_has_a_transfer(paired: [Transfer], route: Route, reports: [Report]) {
+  require are_paired(paired, route, reports), reports.size > 0
+  claim any transfer in paired { transfer.route == route }
+
+  prove times_used(paired.filter(one => one.route == route), reports[0]) > 0
+}
+
 // There are only three roles, so each of the three would have to be one report. Two that are close
 // to a later one are close to each other.
 proof fn a_later_report_joins_no_others(

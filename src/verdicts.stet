@@ -6,6 +6,7 @@ import ./festival { Festival, Tracked }
 import ./ledger { Discrepancy, Kind }
 import ./records { Device, Record }
 import ./suggestions { Suggestion }
+import ./timeline
 import ./transfers { Transfer, pairing_window }
 
 pub type Status = waiting | likely_transfer | loss | unexplained
@@ -14,18 +15,24 @@ pub Status is Json
 pub data Verdict { discrepancy: Discrepancy, status: Status, waiting_for: List<Text> }
 
 pub fn judge(assembled: Festival, suggested: [Suggestion]) -> List<Verdict> {
-  claim every verdict in result { is_safe(verdict, assembled.devices, Links.of(assembled)) }
+  claim result.map(one => one.discrepancy) == assembled.ledgers.flat_map(one => one.discrepancies)
+  claim every verdict in result { is_safe(verdict, assembled) }
 
   links = Links.of(assembled)
   explained = Set.of(suggested.flat_map(suggestion => suggestion.explains))
   var verdicts = List<Verdict>()
-  for books in assembled.ledgers {
-    invariant every verdict in verdicts { is_safe(verdict, assembled.devices, links) }
+  for done, books in assembled.ledgers {
+    invariant verdicts.map(one => one.discrepancy)
+      == assembled.ledgers[..done].flat_map(one => one.discrepancies)
+    invariant every verdict in verdicts { is_safe(verdict, assembled) }
 
     if books.discrepancies.is_empty() { continue }
 
     trolleys = assembled.transfers.filter(transfer => transfer.route.touches(books.shelf))
-    for discrepancy in books.discrepancies {
+    spec earlier = verdicts.map(one => one.discrepancy)
+    for index, discrepancy in books.discrepancies {
+      invariant verdicts.map(one => one.discrepancy) == earlier + books.discrepancies[..index]
+
       waiting_for = awaited(discrepancy, assembled.devices, links)
       status = status_of(
         not waiting_for.is_empty(),
@@ -83,15 +90,30 @@ fn may_be_miscounted(transfer: Transfer, shortage: Discrepancy) -> Bool {
 
 // ## The rule about gaps
 
-spec fn is_safe(verdict: Verdict, devices: [Tracked], links: Links) -> Bool {
-  every one in devices {
-    if verdict.status == :loss and links.involves(verdict.discrepancy.shelf, one.device) {
-      one.progress.gaps.is_empty()
+// It waits just as long as a device involved hasn't been heard from in full.
+spec fn is_safe(verdict: Verdict, assembled: Festival) -> Bool {
+  found = verdict.discrepancy
+  (verdict.status != :loss or found.kind == :counted_short)
+    and (verdict.status != :waiting) == every one in assembled.devices {
+      if coverage.is_involved(one.device, found.shelf, assembled) { is_heard_from(one, found) }
     }
-  }
 }
 
-// A shortage is never called a loss while a device involved has a gap in what it has uploaded.
+spec fn is_heard_from(tracked: Tracked, found: Discrepancy) -> Bool {
+  progress = tracked.progress
+  progress.gaps.is_empty()
+    and progress.conflicts.is_empty()
+    and (tracked.device.is_retired
+      or (progress.complete_to is some(at)
+        and at >= found.until + time_to_log(tracked.device, found)))
+}
+
+spec fn time_to_log(device: Device, found: Discrepancy) -> Duration {
+  if device.place == found.shelf.place { 0s } else { 30m }
+}
+
+// A shortage is never called a loss while a device involved has a gap or a conflict in what it has
+// uploaded, or is in service and hasn't uploaded up to the shortage.
 pub proof fn no_loss_behind_a_gap(
   devices: [Device],
   uploaded: [Record],
@@ -101,11 +123,24 @@ pub proof fn no_loss_behind_a_gap(
   claim if Festival.of(devices, uploaded, decided) returns assembled {
     every verdict in judge(assembled, suggested) {
       every device in devices {
-        if verdict.status == :loss
-            and Links.of(assembled).involves(verdict.discrepancy.shelf, device) {
+        (shortage, sent) = (verdict.discrepancy, festival.sent_by(device, uploaded))
+        if verdict.status == :loss and coverage.is_involved(device, shortage.shelf, assembled) {
           festival.has_no_gap(device, uploaded)
+            and timeline.is_whole(sent)
+            and (device.is_retired
+              or timeline.is_complete_to(shortage.at + time_to_log(device, shortage), sent))
         }
       }
+    }
+  }
+
+  if Festival.of(devices, uploaded, decided) returns assembled {
+    prove every books in assembled.ledgers {
+      every one in books.discrepancies { one.kind == :oversold or one.until == one.at }
+    }
+
+    prove every one in assembled.ledgers.flat_map(books => books.discrepancies) {
+      one.kind == :oversold or one.until == one.at
     }
   }
 }
