@@ -3,7 +3,8 @@ import ./codes { Code }
 import ./decisions { Standing }
 import ./festival { Festival, Logged, Tracked }
 import ./ledger { Shelf }
-import ./records { Device }
+import ./records { Device, Record }
+import ./timeline
 import ./transfers { Route, Transfer }
 
 // The places that handle each product, and the pairs of places that have traded.
@@ -59,12 +60,17 @@ fn is_finished(tracked: Tracked) -> Bool {
 
 // The time up to which these devices have all uploaded everything, if there is one.
 pub fn complete_to(devices: [Tracked]) -> Moment? {
-  // It's never ahead of a device that's in service or has a gap.
+  // It's never ahead of a device that's in service, or has a gap or a conflict.
   claim every one in devices {
-    if result is some(shown) and (not one.device.is_retired or not one.progress.gaps.is_empty()) {
+    if result is some(shown)
+        and (not one.device.is_retired
+          or not one.progress.gaps.is_empty()
+          or not one.progress.conflicts.is_empty()) {
       one.progress.complete_to is some(reached) and shown <= reached
     }
   }
+
+  claim result is none or any one in devices { one.progress.complete_to == result }
 
   awaited = devices.filter(tracked => not is_finished(tracked))
   if awaited.is_empty() {
@@ -102,6 +108,38 @@ pub spec fn Links.follow(self, assembled: Festival) -> Bool {
       @involves(shelf, device) == is_involved(device, shelf, assembled)
     }
   }
+}
+
+// One of the devices has uploaded everything up to `at`. So has each of the others, unless it was
+// retired with no gap or conflict.
+pub spec fn are_complete_to(
+  at: Moment,
+  devices: [Device],
+  uploaded: [Record],
+  is_chosen: fn(Device) -> Bool,
+) -> Bool {
+  (any device in devices {
+    is_chosen(device) and timeline.is_complete_to(at, festival.sent_by(device, uploaded))
+  })
+    and every device in devices {
+      sent = festival.sent_by(device, uploaded)
+      if is_chosen(device) {
+        timeline.is_complete_to(at, sent) or (device.is_retired and timeline.is_whole(sent))
+      }
+    }
+}
+
+// The same, going by each device's progress.
+pub spec fn have_reached(at: Moment, tracked: [Tracked], is_chosen: fn(Device) -> Bool) -> Bool {
+  (any one in tracked { is_chosen(one.device) and one.progress.complete_to == at })
+    and every one in tracked {
+      if is_chosen(one.device)
+          and (not one.device.is_retired
+            or not one.progress.gaps.is_empty()
+            or not one.progress.conflicts.is_empty()) {
+        one.progress.complete_to is some(reached) and at <= reached
+      }
+    }
 }
 
 // The record shows that `place` handles the shelf's product, or has traded with the shelf's place.

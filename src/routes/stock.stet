@@ -7,8 +7,10 @@ import server/verbs { Verbs }
 import /src/access { Manager }
 import /src/codes { Code }
 import /src/coverage { Links }
+import /src/decisions { Decision }
 import /src/festival { Festival }
 import /src/ledger { Discrepancy, Kind, Ledger, Shelf }
+import /src/records { Device, Record }
 import /src/storage
 import /src/suggestions
 import /src/timeline { Progress }
@@ -62,12 +64,32 @@ Balance is Json { writes_null = true }
 
 fn list_balances(manager: Manager, request: http.Request, filter: Filter) -> Items<Balance> {
   assembled = assemble(manager, request)
-  (links, now) = (Links.of(assembled), Clock.now())
+  Items { items: balances(assembled, filter, Clock.now()) }
+}
+
+fn balances(assembled: Festival, filter: Filter, now: Moment) -> List<Balance> {
+  claim result.map(one => (one.shelf(), one.quantity))
+    == assembled.ledgers
+      .filter(one => filter.allows(one.shelf))
+      .map(one => (one.shelf, one.quantity))
+
+  claim every balance in result { balance.follows_progress(assembled) }
+
+  links = Links.of(assembled)
   wanted = assembled.ledgers.filter(one => filter.allows(one.shelf))
-  Items { items: wanted.map(one => Balance.of(one, assembled, links, now)) }
+  wanted.map(one => Balance.of(one, assembled, links, now))
 }
 
 fn Balance.of(books: Ledger, assembled: Festival, links: Links, now: Moment) -> Balance {
+  proved require links.follow(assembled)
+  claim result.shelf() == books.shelf and result.quantity == books.quantity
+  claim result.follows_progress(assembled)
+
+  // Only part of a minute is rounded away.
+  claim if result.minutes_behind is some(minutes) {
+    result.current_to is some(at) and (now - at).seconds() < 60 * (minutes + 1)
+  }
+
   involved = assembled.devices.filter(one => links.involves(books.shelf, one.device))
   current_to = coverage.complete_to(involved.filter(one => one.device.place == books.shelf.place))
   Balance {
@@ -82,6 +104,46 @@ fn Balance.of(books: Ledger, assembled: Festival, links: Links, now: Moment) -> 
     devices_with_gaps: involved
       .filter(one => not one.progress.is_unbroken())
       .map(one => one.device.id),
+  }
+}
+
+spec fn Balance.shelf(self) -> Shelf { Shelf { place: @place, product: @product } }
+
+spec fn Balance.follows_progress(self, assembled: Festival) -> Bool {
+  (if @current_to is some(at) {
+    coverage.have_reached(at, assembled.devices, device => device.place == @place)
+  })
+    and if @settled_to is some(at) {
+      coverage.have_reached(
+        at,
+        assembled.devices,
+        device => coverage.is_involved(device, @shelf(), assembled),
+      )
+    }
+}
+
+// A balance is never shown as more current than its handhelds' records are.
+pub proof fn no_balance_ahead_of_its_records(
+  devices: [Device],
+  uploaded: [Record],
+  decided: [Decision],
+  filter: Filter,
+  now: Moment,
+) {
+  claim if Festival.of(devices, uploaded, decided) returns assembled {
+    every balance in balances(assembled, filter, now) {
+      (if balance.current_to is some(at) {
+        coverage.are_complete_to(at, devices, uploaded, device => device.place == balance.place)
+      })
+        and if balance.settled_to is some(at) {
+          coverage.are_complete_to(
+            at,
+            devices,
+            uploaded,
+            device => coverage.is_involved(device, balance.shelf(), assembled),
+          )
+        }
+    }
   }
 }
 
