@@ -16,6 +16,8 @@ pub data Part {
 
 // `shelf` is one of its ends.
 pub fn Part.move_at(self, shelf: Shelf) -> Move {
+  claim @moves_as(result, shelf)
+
   if shelf == @route.source() {
     Move { amount: -@quantity, time: @left }
   } else {
@@ -25,6 +27,8 @@ pub fn Part.move_at(self, shelf: Shelf) -> Move {
 
 // What no report has taken over. `confirmation` is the standing's position.
 pub fn unreported(standing: Standing, confirmation: Size) -> Part? {
+  claim if result is some(part) { part.is_timed_by(standing.decision.window, confirmation) }
+
   if standing.moves == 0 { return none }
 
   window = standing.decision.window
@@ -44,6 +48,9 @@ pub fn reported(transfer: Transfer, shares: [Share]) -> List<Part> {
   proved require decisions.shared(shares) <= transfer.load()
   claim every part in result { part.route == transfer.route and part.quantity > 0 }
   claim result.sum(part => part.quantity) == transfer.load()
+  claim every part in result {
+    any share in shares { part.is_timed_by(share.window, share.confirmation) }
+  }
 
   (route, left, arrived) = (transfer.route, transfer.left(), transfer.arrived())
   var parts = shares.map(share => Part {
@@ -117,10 +124,59 @@ fn sellable_from(logged: Stamp, window: Window) -> Stamp {
 const before_any_record = Moment.from_seconds(-100_000_000_000)
 
 fn opened_at(window: Window) -> Moment { window.after else before_any_record }
-fn start(window: Window) -> Stamp { ahead_of_records(opened_at(window) + 1us) }
+fn start(window: Window) -> Stamp { ahead_of_records(min(opened_at(window) + 1us, window.by)) }
 fn end(window: Window) -> Stamp { ahead_of_records(window.by) }
 
 fn is_inside(logged: Stamp, window: Window) -> Bool { opened_at(window) < logged.at < window.by }
 
 // With no device, this sorts ahead of any sale or count at that time.
 fn ahead_of_records(at: Moment) -> Stamp { Stamp { at, device: "", number: 0 } }
+
+// ## Terms for the claims
+
+spec fn is_timed_by(time: RoughTime, window: Window, number: Int) -> Bool {
+  own = time.confirmation else return true
+  own.number == number
+    and own.start == start(window)
+    and own.end == end(window)
+    and (time.likely == own.start or time.likely == own.end)
+}
+
+spec fn Part.is_timed_by(self, window: Window, number: Int) -> Bool {
+  is_timed_by(@left, window, number) and is_timed_by(@arrived, window, number)
+}
+
+pub spec fn Part.is_of_one(self, standings: [Standing]) -> Bool {
+  any number, one in standings {
+    @route == one.decision.route and @is_timed_by(one.decision.window, number)
+  }
+}
+
+spec fn Part.moves_as(self, move: Move, shelf: Shelf) -> Bool {
+  if shelf.place == @route.from and shelf.product == @route.product {
+    move.amount == -@quantity and move.time == @left
+  } else {
+    move.amount == @quantity and move.time == @arrived
+  }
+}
+
+pub proof fn moves_are_consistent(
+  parts: [Part],
+  moves: [Move],
+  shelf: Shelf,
+  standings: [Standing],
+) {
+  require moves.size == parts.size,
+    every i, part in parts { part.is_of_one(standings) and part.moves_as(moves[i], shelf) }
+  claim placing.are_consistent(moves)
+
+  prove every i, move in moves {
+    if move.time.confirmation is some(own) {
+      own.number < standings.size
+        and parts[i].route == standings[own.number].decision.route
+        and is_timed_by(move.time, standings[own.number].decision.window, own.number)
+    }
+  }
+
+  prove every one in standings { start(one.decision.window) <= end(one.decision.window) }
+}

@@ -180,6 +180,7 @@ fn Books.add_trolleys(edit self, paired: [Transfer], shares: [List<Share>], stan
 
   var parts = List<Part>()
   for index, transfer in paired {
+    invariant every part in parts { part.is_of_one(standings) }
     invariant every shelf: Shelf {
       every end: End {
         end.booked(@at(shelf)) + end.in_parts(parts, shelf)
@@ -203,6 +204,7 @@ fn Books.add_trolleys(edit self, paired: [Transfer], shares: [List<Share>], stan
   }
 
   for index, standing in standings {
+    invariant every part in parts { part.is_of_one(standings) }
     invariant every shelf: Shelf {
       every end: End {
         end.booked(@at(shelf)) + end.in_parts(parts, shelf)
@@ -213,10 +215,11 @@ fn Books.add_trolleys(edit self, paired: [Transfer], shares: [List<Share>], stan
     if confirmed.unreported(standing, index) is some(part) { parts.push(part) }
   }
 
-  @add_parts(parts)
+  @add_parts(parts, proof_only(standings))
 }
 
-fn Books.add_parts(edit self, parts: [Part]) {
+fn Books.add_parts(edit self, parts: [Part], standings: ProofOnly<List<Standing>>) {
+  proved require every part in parts { part.is_of_one(standings) }
   claim every shelf: Shelf { only_adds_moves(@at(shelf), (old self).at(shelf)) }
   claim every shelf: Shelf {
     every end: End {
@@ -234,7 +237,7 @@ fn Books.add_parts(edit self, parts: [Part]) {
       }
     }
 
-    @add_confirmed(shelf, own)
+    @add_confirmed(shelf, own, standings)
   }
 }
 
@@ -284,7 +287,13 @@ fn Books.add_transfer(edit self, transfer: Transfer) {
 }
 
 // This comes last, since it compares the counts with all that's been booked.
-fn Books.add_confirmed(edit self, shelf: Shelf, parts: [Part]) {
+fn Books.add_confirmed(
+  edit self,
+  shelf: Shelf,
+  parts: [Part],
+  standings: ProofOnly<List<Standing>>,
+) {
+  proved require every part in parts { part.is_of_one(standings) }
   proved require every part in parts { part.route.touches(shelf) }
   claim every other: Shelf { only_adds_moves(@at(other), (old self).at(other)) }
   claim every other: Shelf {
@@ -295,7 +304,9 @@ fn Books.add_confirmed(edit self, shelf: Shelf, parts: [Part]) {
     }
   }
 
-  stamps = placing.place(parts.map(part => part.move_at(shelf)), @steps.get_or_insert(shelf, []))
+  moves = parts.map(part => part.move_at(shelf))
+  proof confirmed.moves_are_consistent(parts, moves, shelf, standings)
+  stamps = placing.place(moves, @steps.get_or_insert(shelf, []))
   for index, part in parts {
     invariant every other: Shelf {
       every end: End {

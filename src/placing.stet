@@ -28,6 +28,8 @@ pub data Move { amount: Int, time: RoughTime }
 // When to book each of one shelf's `moves`, given all of its other steps. Each has to go after any
 // record that has the same stamp.
 pub fn place(moves: [Move], booked: [Step]) -> List<Stamp> {
+  proved require are_consistent(moves)
+
   var steps =
     booked + moves.map(move => Step { stamp: move.time.likely, change: :moved(move.amount) })
   steps.sort_by(step => step.stamp)
@@ -47,6 +49,8 @@ type Counts { stamps: List<Stamp> = [], surpluses: List<Int> = [] }
 
 // `steps` are in the order of their stamps, and have the confirmed stock at its likely time.
 fn Counts.of(steps: [Step]) -> Counts {
+  claim result.stamps == steps.filter(step => step.change is :counted(_)).map(step => step.stamp)
+
   var counts = Counts {}, booked: Int? = none
   for step in steps {
     match step.change {
@@ -66,6 +70,9 @@ fn Counts.of(steps: [Step]) -> Counts {
 }
 
 fn Counts.next_after(self, stamp: Stamp) -> Size {
+  proved require @are_in_order()
+  claim result == @position(stamp)
+
   @stamps.partition_point(count => count <= stamp)
 }
 
@@ -81,6 +88,18 @@ fn Counts.just_before(self, count: Size, preferred: Stamp) -> Stamp {
 data Lot { amount: Int, first: Size, likely: Size, last: Size, confirmation: Size? }
 
 fn Counts.lots(self, moves: [Move]) -> List<Lot> {
+  proved require @are_in_order()
+  claim result.size == moves.size and are_within(@stamps.size, result)
+  claim every i, lot in result {
+    lot.amount == moves[i].amount and lot.likely == @position(moves[i].time.likely)
+  }
+
+  claim every accounted: Map<Size, Size> {
+    every count: Int {
+      freed_by_lots(count, result, accounted) == @freed_by_moves(count, moves, accounted)
+    }
+  }
+
   moves.map(move => Lot {
     amount: move.amount,
     first: @next_after(move.time.earliest),
@@ -98,22 +117,99 @@ data Trolley { confirmation: Size, amount: Int, early: Int, first: Size, due: Si
 
 // In the order in which they take a count's shortage.
 fn Counts.trolleys(self, moves: [Move]) -> List<Trolley> {
+  proved require @are_in_order() and are_consistent(moves)
+  claim are_distinct(result)
+  claim every accounted: Map<Size, Size> {
+    every count: Int {
+      freed_by_trolleys(count, result, accounted) == @freed_by_moves(count, moves, accounted)
+    }
+  }
+
+  claim if every move in moves { @position(move.time.likely) > 0 } {
+    every one in result { one.follows_first_count() }
+  }
+
   var stock = Map<Confirmation, List<Move>>()
-  for move in moves {
+  for done, move in moves {
+    invariant every confirmation, own in stock {
+      own.size > 0 and every one in own { moves.has(one) and one.time.confirmation == confirmation }
+    }
+
+    invariant every accounted: Map<Size, Size> {
+      every count: Int {
+        stock.entry_list().sum(one => @freed_by_moves(count, one.value, accounted))
+          == @freed_by_moves(count, moves[..done], accounted)
+      }
+    }
+
     if move.time.confirmation is some(one) { stock.get_or_insert(one, []).push(move) }
   }
 
-  stock.entry_list()
+  spec entries = stock.entry_list()
+  prove every one in entries {
+    one.value.size > 0 and moves.has(one.value[0]) and one.value[0].time.confirmation == one.key
+  }
+
+  prove every j in 0..entries.size {
+    every i in 0..j { entries[i].key.number != entries[j].key.number }
+  }
+
+  ranked = stock.entry_list()
     .sorted_by(one => (-one.value.sum(move => move.amount.abs()), one.key.end, one.key.number))
-    .map(one => @trolley(one.key, one.value))
+  prove is_permutation(ranked, entries)
+  prove every j in 0..ranked.size {
+    every i in 0..j { ranked[i].key.number != ranked[j].key.number }
+  }
+
+  prove every one in ranked {
+    one.value.size > 0
+      and every move in one.value { moves.has(move) and move.time.confirmation == one.key }
+  }
+
+  prove every one in ranked { are_consistent(one.value) }
+  trolleys = ranked.map(one => @trolley(one.key, one.value))
+  prove every accounted: Map<Size, Size> {
+    every count: Int {
+      freed_by_trolleys(count, trolleys, accounted)
+        == ranked.sum(one => @freed_by_moves(count, one.value, accounted))
+    }
+  }
+
+  trolleys
 }
 
 fn Counts.trolley(self, confirmation: Confirmation, moves: [Move]) -> Trolley {
+  proved require @are_in_order() and are_consistent(moves) and moves.size > 0
+  proved require every move in moves { move.time.confirmation == confirmation }
+  claim result.confirmation == confirmation.number
+  claim every accounted: Map<Size, Size> {
+    every count: Int {
+      result.freed(count, accounted) == @freed_by_moves(count, moves, accounted)
+    }
+  }
+
+  claim if every move in moves { @position(move.time.likely) > 0 } { result.follows_first_count() }
+
+  prove @position(confirmation.start) <= @position(confirmation.end)
   due = @next_after(confirmation.end)
+  early = moves.filter(move => @next_after(move.time.likely) < due)
+  prove identical(early[..], moves.filter(move => @position(move.time.likely) < due))
+  prove every accounted: Map<Size, Size> {
+    every count: Int { @moves_as_one(count, confirmation, moves, accounted) }
+  } by {
+    a_trolley_moves_as_one(self, count, confirmation, moves, accounted)
+  }
+
+  prove (every move in moves { move.amount > 0 }) or every move in moves { move.amount < 0 }
+  prove moves.sum(move => move.amount) != 0
+  prove if @position(confirmation.start) == 0 {
+    every move in early { @position(move.time.likely) == 0 }
+  }
+
   Trolley {
     confirmation: confirmation.number,
     amount: moves.sum(move => move.amount),
-    early: moves.filter(move => @next_after(move.time.likely) < due).sum(move => move.amount),
+    early: early.sum(move => move.amount),
     first: @next_after(confirmation.start),
     due,
     past: if @stamps.get(due)?.at == confirmation.end.at { due + 1 } else { due },
@@ -127,11 +223,34 @@ fn Counts.trolley(self, confirmation: Confirmation, moves: [Move]) -> Trolley {
 type Plan { surpluses: List<Int>, accounted: Map<Size, Size> = Map(), chosen: List<Size> = [] }
 
 fn choose_counts(surpluses: [Int], lots: [Lot], trolleys: [Trolley]) -> Plan {
+  proved require are_made_of(trolleys, lots)
   claim total(result.surpluses) <= total(surpluses)
+
+  // Those are the surpluses with each lot just before its chosen count.
+  claim result.chosen.size == lots.size and result.surpluses.size == surpluses.size
+  claim every count in 0..surpluses.size {
+    result.surpluses[count] == surpluses[count] + freed(count, lots, result.chosen)
+  }
+
+  claim if has_opening_count(surpluses, lots, trolleys) {
+    every count in result.chosen { count > 0 }
+  }
+
+  claim if are_within(surpluses.size, lots) {
+    every count in result.chosen { count <= surpluses.size }
+  }
 
   // A report that's dated outside its window shouldn't change what a count accounts for.
   var plan = Plan { surpluses, accounted: accounted_without_reports(surpluses, lots, trolleys) }
-  for trolley in trolleys {
+  for done, trolley in trolleys {
+    invariant plan.surpluses.size == surpluses.size
+    invariant every count in 0..surpluses.size {
+      plan.surpluses[count]
+        == surpluses[count] + freed_by_trolleys(count, trolleys[..done], plan.accounted)
+    }
+
+    invariant if has_opening_count(surpluses, lots, trolleys) { plan.surpluses[0] == 0 }
+
     if plan.accounted.get(trolley.confirmation) is some(count) {
       trolley.book_before(count, edit plan.surpluses)
     }
@@ -152,6 +271,12 @@ fn accounted_without_reports(
   lots: [Lot],
   trolleys: [Trolley],
 ) -> Map<Size, Size> {
+  proved require are_distinct(trolleys)
+  claim every _, count in result { count < surpluses.size }
+  claim if has_opening_count(surpluses, lots, trolleys) {
+    every _, count in result { count > 0 }
+  }
+
   var plan = Plan { surpluses }
   for trolley in trolleys {
     shift(edit plan.surpluses, trolley.early, trolley.first, trolley.due)
@@ -172,10 +297,37 @@ fn Lot.could_be_elsewhere(self, surpluses: [Int]) -> Bool {
 }
 
 fn Plan.place_the_rest(edit self, lots: [Lot], trolleys: [Trolley]) {
+  proved require are_made_of(trolleys, lots) and @chosen.is_empty()
+  proved require every _, count in @accounted { count < @surpluses.size }
   claim total(@surpluses) <= total(old @surpluses)
+  claim @chosen.size == lots.size and @surpluses.size == (old @surpluses).size
+  claim every count in 0..@surpluses.size {
+    @surpluses[count] == (old self).unplanned(count, trolleys) + freed(count, lots, @chosen)
+  }
+
+  claim if has_opening_count(old @surpluses, lots, trolleys) and (old self).spares_first_count() {
+    every count in @chosen { count > 0 }
+  }
+
+  claim if are_within(@surpluses.size, lots) {
+    every count in @chosen { count <= @surpluses.size }
+  }
 
   @account_for(trolleys)
-  for lot in lots {
+  for done, lot in lots {
+    invariant @chosen.size == done and @surpluses.size == (old @surpluses).size
+    invariant every count in 0..@surpluses.size {
+      @surpluses[count]
+        == (old self).unplanned(count, trolleys)
+          + freed(count, lots, @chosen)
+          + freed_by_lots(count, lots[done..], @accounted)
+    }
+
+    invariant if has_opening_count(old @surpluses, lots, trolleys)
+        and (old self).spares_first_count() {
+      @spares_first_count() and every count in @chosen { count > 0 }
+    }
+
     if lot.confirmation is some(number) and @accounted.get(number) is some(count) {
       @chosen.push(count)
     } else {
@@ -187,15 +339,32 @@ fn Plan.place_the_rest(edit self, lots: [Lot], trolleys: [Trolley]) {
 // A count inside a window that's out by the whole trolley shows that it had moved. The counts go in
 // order, so that no later one has a say.
 fn Plan.account_for(edit self, trolleys: [Trolley]) {
+  proved require are_distinct(trolleys)
+  proved require every _, count in @accounted { count < @surpluses.size }
   claim total(@surpluses) <= total(old @surpluses)
+  claim @surpluses.size == (old @surpluses).size
+  claim every _, count in @accounted { count < @surpluses.size }
+  claim every count in 0..@surpluses.size {
+    @unplanned(count, trolleys) == (old self).unplanned(count, trolleys)
+  }
+
+  claim if has_opening_count(old @surpluses, [], trolleys) and (old self).spares_first_count() {
+    @spares_first_count()
+  }
 
   for count in 0..@surpluses.size {
     for trolley in trolleys {
       if trolley.first <= count < trolley.past
           and trolley.fits(count, @surpluses[count])
           and not @accounted.has(trolley.confirmation) {
+        spec before = self
         trolley.book_before(count, edit @surpluses)
         @accounted[trolley.confirmation] = count
+        prove every other in 0..@surpluses.size {
+          @unplanned(other, trolleys) == before.unplanned(other, trolleys)
+        } by {
+          one_more_is_accounted(other, trolleys, trolley, before.accounted, @accounted)
+        }
       }
     }
   }
@@ -210,6 +379,15 @@ fn Trolley.fits(self, count: Size, surplus: Int) -> Bool {
 }
 
 fn Trolley.book_before(self, count: Size, edit surpluses: List<Int>) {
+  claim surpluses.size == (old surpluses).size
+  claim every other in 0..surpluses.size {
+    surpluses[other] == (old surpluses)[other] + @frees(other, count)
+  }
+
+  claim if count < surpluses.size and @fits(count, (old surpluses)[count]) {
+    total(surpluses) <= total(old surpluses)
+  }
+
   shift(edit surpluses, @early, @first, count)
   shift(edit surpluses, @amount - @early, @due, count)
 }
@@ -238,6 +416,12 @@ fn choose_count(
     0 <= surpluses[i] <= (old surpluses)[i] or (old surpluses)[i] <= surpluses[i] <= 0
   }
 
+  claim every i in 0..surpluses.size {
+    surpluses[i] == (old surpluses)[i] + shifted(i, amount, likely, result)
+  }
+
+  claim result == likely or result >= surpluses.size or is_out_by((old surpluses)[result], amount)
+
   if not has_room(surpluses, likely, -amount) { return likely }
 
   for other in first..=last {
@@ -260,5 +444,166 @@ fn is_out_by(surplus: Int, amount: Int) -> Bool {
   if amount > 0 { surplus >= amount } else { surplus <= amount }
 }
 
+// ## Terms for the claims
+
+// Confirmed stock is likely to be at one end of its window, and one confirmation's moves all have
+// the same window and go the same way.
+pub spec fn are_consistent(moves: [Move]) -> Bool {
+  every a in moves {
+    a.amount != 0 and every b in moves {
+      if a.time.confirmation is some(own)
+          and b.time.confirmation is some(other)
+          and own.number == other.number {
+        own == other
+          and own.start <= own.end
+          and (a.time.likely == own.start or a.time.likely == own.end)
+          and (a.amount > 0) == (b.amount > 0)
+      }
+    }
+  }
+}
+
+spec fn Counts.are_in_order(self) -> Bool { @stamps.sorted((a, b) => a < b) }
+spec fn Counts.position(self, stamp: Stamp) -> Int { @stamps.count(count => count <= stamp) }
+
+spec fn Counts.freed_by_moves(self, count: Int, moves: [Move], accounted: Map<Size, Size>) -> Int {
+  moves.sum(
+    move => if move.time.confirmation is some(own) and accounted.get(own.number) is some(chosen) {
+      shifted(count, move.amount, @position(move.time.likely), chosen)
+    } else {
+      0
+    }
+  )
+}
+
 // How far all of the counts are from the books.
 spec fn total(surpluses: [Int]) -> Int { surpluses.sum(one => max(one, -one)) }
+
+// What it adds to a count's surplus to book `amount` just before the count `to`, instead of `from`.
+spec fn shifted(count: Int, amount: Int, from: Int, to: Int) -> Int {
+  (if count == from { amount } else { 0 }) - if count == to { amount } else { 0 }
+}
+
+// The same for all of the lots that have a chosen count.
+spec fn freed(count: Int, lots: [Lot], chosen: [Size]) -> Int {
+  last = chosen.last() else return 0
+  lot = lots.get(chosen.size - 1) else return 0
+  freed(count, lots, chosen[..chosen.size - 1]) + shifted(count, lot.amount, lot.likely, last)
+}
+
+spec fn Trolley.frees(self, count: Int, chosen: Int) -> Int {
+  shifted(count, @early, @first, chosen) + shifted(count, @amount - @early, @due, chosen)
+}
+
+spec fn Trolley.freed(self, count: Int, accounted: Map<Size, Size>) -> Int {
+  chosen = accounted.get(@confirmation) else return 0
+  @frees(count, chosen)
+}
+
+spec fn freed_by_trolleys(count: Int, trolleys: [Trolley], accounted: Map<Size, Size>) -> Int {
+  trolleys.sum(trolley => trolley.freed(count, accounted))
+}
+
+spec fn Lot.freed(self, count: Int, accounted: Map<Size, Size>) -> Int {
+  number = @confirmation else return 0
+  chosen = accounted.get(number) else return 0
+  shifted(count, @amount, @likely, chosen)
+}
+
+spec fn freed_by_lots(count: Int, lots: [Lot], accounted: Map<Size, Size>) -> Int {
+  lots.sum(lot => lot.freed(count, accounted))
+}
+
+// The count's surplus with the trolleys put back at their likely times.
+spec fn Plan.unplanned(self, count: Int, trolleys: [Trolley]) -> Int {
+  (@surpluses.get(count) else 0) - freed_by_trolleys(count, trolleys, @accounted)
+}
+
+spec fn are_distinct(trolleys: [Trolley]) -> Bool {
+  every j in 0..trolleys.size {
+    every i in 0..j { trolleys[i].confirmation != trolleys[j].confirmation }
+  }
+}
+
+spec fn are_made_of(trolleys: [Trolley], lots: [Lot]) -> Bool {
+  are_distinct(trolleys) and every accounted: Map<Size, Size> {
+    every count: Int {
+      freed_by_trolleys(count, trolleys, accounted) == freed_by_lots(count, lots, accounted)
+    }
+  }
+}
+
+spec fn are_within(size: Int, lots: [Lot]) -> Bool {
+  every lot in lots { lot.likely <= size and lot.last <= size }
+}
+
+// Stock that went ahead of an opening count would give it books to differ from.
+spec fn has_opening_count(surpluses: [Int], lots: [Lot], trolleys: [Trolley]) -> Bool {
+  surpluses.size > 0
+    and surpluses[0] == 0
+    and (every lot in lots { lot.amount != 0 and lot.likely > 0 })
+    and every one in trolleys { one.follows_first_count() }
+}
+
+spec fn Trolley.follows_first_count(self) -> Bool {
+  @amount != 0 and @due > 0 and (@first > 0 or @early == 0)
+}
+
+spec fn Plan.spares_first_count(self) -> Bool {
+  @surpluses.size > 0 and @surpluses[0] == 0 and every _, count in @accounted { count > 0 }
+}
+
+proof fn one_more_is_accounted(
+  count: Int,
+  trolleys: [Trolley],
+  trolley: Trolley,
+  before: Map<Size, Size>,
+  after: Map<Size, Size>,
+) {
+  require are_distinct(trolleys), trolleys.has(trolley), not before.has(trolley.confirmation)
+  require every other: Size {
+    other == trolley.confirmation or after.get(other) == before.get(other)
+  }
+
+  claim freed_by_trolleys(count, trolleys, after)
+    == freed_by_trolleys(count, trolleys, before) + trolley.freed(count, after)
+
+  if trolleys.find_where(one => one == trolley) is some(at) {
+    sum_differs_at(trolleys, at, one => one.freed(count, after), one => one.freed(count, before))
+  }
+}
+
+spec fn Counts.moves_as_one(
+  self,
+  count: Int,
+  own: Confirmation,
+  moves: [Move],
+  accounted: Map<Size, Size>,
+) -> Bool {
+  (first, due) = (@position(own.start), @position(own.end))
+  early = moves.filter(move => @position(move.time.likely) < due).sum(move => move.amount)
+  @freed_by_moves(count, moves, accounted) == match accounted.get(own.number) {
+    some(chosen) => shifted(count, early, first, chosen)
+      + shifted(count, moves.sum(move => move.amount) - early, due, chosen)
+    none => 0
+  }
+}
+
+proof fn a_trolley_moves_as_one(
+  counts: Counts,
+  count: Int,
+  own: Confirmation,
+  moves: [Move],
+  accounted: Map<Size, Size>,
+) {
+  require counts.position(own.start) <= counts.position(own.end)
+  require every move in moves {
+    move.time.confirmation == own and (move.time.likely == own.start or move.time.likely == own.end)
+  }
+
+  claim counts.moves_as_one(count, own, moves, accounted)
+
+  if moves.size > 0 {
+    a_trolley_moves_as_one(counts, count, own, moves[..moves.size - 1], accounted)
+  }
+}
