@@ -121,7 +121,8 @@ fn sellable_from(logged: Stamp, window: Window) -> Stamp {
 
 // ## Windows as stamps
 
-const before_any_record = Moment.from_seconds(-100_000_000_000)
+// Postgres stores no time before 4714 BC.
+const before_any_record = Moment.from_seconds(-300_000_000_000)
 
 fn opened_at(window: Window) -> Moment { window.after else before_any_record }
 fn start(window: Window) -> Stamp { ahead_of_records(min(opened_at(window) + 1us, window.by)) }

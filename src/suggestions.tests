@@ -80,10 +80,12 @@ test "one late report can stand for two confirmations, up to its quantity" {
 }
 
 test "a confirmed trolley isn't suggested again when an earlier sale from it turns up" {
-  known = log("store", [(0, delivery(500))]) + log("bar", [(60, sale(10))], first: 2)
+  start = each(0, -3_514_446_720)  // The second is the earliest time that Postgres stores.
+  known = log("store", [(start, delivery(500))]) + log("bar", [(start + 60, sale(10))], first: 2)
   before = Festival.of(crew(), known)
   decided = [suggest(before)[0].decide("id", 24, before)]
-  expect suggest(Festival.of(crew(), known + log("bar", [(50, sale(14))]), decided)).is_empty()
+  earlier = log("bar", [(start + 50, sale(14))])
+  expect suggest(Festival.of(crew(), known + earlier, decided)).is_empty()
 }
 
 test "a dismissal moves nothing, and brings up the next source" {
