@@ -161,14 +161,17 @@ spec fn Part.moves_as(self, move: Move, shelf: Shelf) -> Bool {
   }
 }
 
+pub spec fn are_moves_of(moves: [Move], parts: [Part], shelf: Shelf) -> Bool {
+  moves.size == parts.size and every i, part in parts { part.moves_as(moves[i], shelf) }
+}
+
 pub proof fn moves_are_consistent(
   parts: [Part],
   moves: [Move],
   shelf: Shelf,
   standings: [Standing],
 ) {
-  require moves.size == parts.size,
-    every i, part in parts { part.is_of_one(standings) and part.moves_as(moves[i], shelf) }
+  require are_moves_of(moves, parts, shelf), every part in parts { part.is_of_one(standings) }
   claim placing.are_consistent(moves)
 
   prove every i, move in moves {

@@ -4,7 +4,7 @@ import ./codes { Code }
 import ./confirmed { Part }
 import ./decisions { Decision, Share, Standing }
 import ./ledger { Change, Ledger, Shelf, Step }
-import ./placing
+import ./placing { Move }
 import ./records { Device, Record, Stamp }
 import ./timeline { Progress, Timeline }
 import ./transfers { Report, Role, Route, Transfer }
@@ -304,10 +304,21 @@ fn Books.add_confirmed(
     }
   }
 
+  claim any moves: List<Move> {
+    any stamps: List<Stamp> {
+      confirmed.are_moves_of(moves, parts, shelf)
+        and placing.are_well_placed(stamps, moves, (old self).at(shelf))
+        and on_the_shelf(@at(shelf))
+          == on_the_shelf((old self).at(shelf)) + placing.steps_at(moves, stamps)
+    }
+  }
+
   moves = parts.map(part => part.move_at(shelf))
   proof confirmed.moves_are_consistent(parts, moves, shelf, standings)
   stamps = placing.place(moves, @steps.get_or_insert(shelf, []))
   for index, part in parts {
+    invariant on_the_shelf(@at(shelf))
+      == on_the_shelf((old self).at(shelf)) + placing.steps_at(moves, stamps[..index])
     invariant every other: Shelf {
       every end: End {
         end.booked(@at(other))
@@ -328,6 +339,8 @@ fn Books.add_confirmed(
 // The stock could be sold from `earliest`, and is in the books from `latest`.
 fn Books.add_arrival(edit self, shelf: Shelf, quantity: Int, earliest: Stamp, latest: Stamp) {
   proved require quantity > 0
+  claim on_the_shelf(@at(shelf))
+    == on_the_shelf((old self).at(shelf)) + [Step { stamp: latest, change: :moved(quantity) }]
   claim every other: Shelf { only_adds_moves(@at(other), (old self).at(other)) }
   claim every other: Shelf {
     every end: End {
@@ -457,17 +470,19 @@ spec fn Books.hold(self, logged: [Logged]) -> Bool {
     and every route: Route { @on(route) == reported_on(route, logged) }
 }
 
+spec fn on_the_shelf(steps: [Step]) -> [Step] {
+  steps.filter(step => step.change is not :on_the_way(_))
+}
+
 spec fn only_adds_moves(steps: [Step], earlier: [Step]) -> Bool {
   earlier.is_prefix_of(steps)
     and every i in earlier.size..steps.size { steps[i].change is not :counted(_) }
 }
 
-// The ledger follows those steps in order of time, and any that tie in the order given.
 spec fn is_account_of(books: Ledger, steps: [Step]) -> Bool {
   opaque
   any sorted: List<Step> {
-    sorted.sorted((a, b) => a.stamp < b.stamp)
-      and keeps_ties(sorted, steps, (a, b) => a.stamp < b.stamp)
+    ledger.is_in_order(sorted, steps)
       and books.quantity == ledger.book_quantity(sorted)
       and books.lists_every_difference(sorted)
   }

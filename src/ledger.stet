@@ -178,6 +178,33 @@ spec fn found_by_counts(steps: [Step], sign: Int) -> Int {
   found_by_counts(earlier, sign) + max(sign * (counted - book_quantity(earlier)), 0)
 }
 
+// How much more than the books each count found.
+pub spec fn differences(steps: [Step]) -> [Int] {
+  claim result.size == counts_in(steps).size
+
+  last = steps.last() else return []
+  earlier = steps[..steps.size - 1]
+  :counted(counted) = last.change else return differences(earlier)
+  differences(earlier) + [if has_books(earlier) { counted - book_quantity(earlier) } else { 0 }]
+}
+
+pub spec fn counts_in(steps: [Step]) -> [Step] { steps.filter(step => step.change is :counted(_)) }
+
+// `sorted` has the same steps in order of time, and any that tie in the order given.
+pub spec fn is_in_order(sorted: [Step], steps: [Step]) -> Bool {
+  sorted.sorted((a, b) => a.stamp < b.stamp)
+    and keeps_ties(sorted, steps, (a, b) => a.stamp < b.stamp)
+}
+
+// No count comes after another step with the same stamp.
+pub spec fn counts_lead(steps: [Step]) -> Bool {
+  every j in 0..steps.size {
+    every i in 0..j {
+      if steps[j].change is :counted(_) { steps[i].stamp != steps[j].stamp }
+    }
+  }
+}
+
 spec fn Discrepancy.is_sound(self, shelf: Shelf) -> Bool {
   @shelf == shelf and @quantity > 0 and (@kind == :oversold or @until == @at)
 }

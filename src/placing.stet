@@ -1,5 +1,7 @@
 // Chooses when confirmed stock is booked. Its time is only roughly known, and on the wrong side of
 // a count it would move twice, or not at all.
+part proofs/placing
+
 import ./ledger { Step }
 import ./records { Stamp }
 
@@ -29,17 +31,40 @@ pub data Move { amount: Int, time: RoughTime }
 // record that has the same stamp.
 pub fn place(moves: [Move], booked: [Step]) -> List<Stamp> {
   proved require are_consistent(moves)
+  claim result.size == moves.size and are_well_placed(result, moves, booked)
 
   var steps =
     booked + moves.map(move => Step { stamp: move.time.likely, change: :moved(move.amount) })
   steps.sort_by(step => step.stamp)
   counts = Counts.of(steps)
 
-  chosen = choose_counts(counts.surpluses, counts.lots(moves), counts.trolleys(moves)).chosen
-  List.filled_by(
+  lots = counts.lots(moves)
+  plan = choose_counts(counts.surpluses, lots, counts.trolleys(moves))
+  stamps = List.filled_by(
     moves.size,
-    index => counts.just_before(chosen[index], moves[index].time.preferred),
+    index => counts.just_before(plan.chosen[index], moves[index].time.preferred),
   )
+
+  prove if ledger.counts_lead(booked) { are_well_placed(stamps, moves, booked) } by {
+    sorts_its_counts(steps, booked, likely_steps(moves))
+    prove counts.are_apart()
+    prove every i, stamp in stamps { counts.position(stamp) == plan.chosen[i] }
+    prove every placed: List<Step> {
+      if ledger.is_in_order(placed, booked + steps_at(moves, stamps)) {
+        plan.is_carried_out_by(placed, counts)
+      }
+    } by {
+      the_ledger_follows_the_plan(plan, counts, moves, lots, stamps, booked, steps, placed)
+    }
+
+    prove every likely: List<Step> {
+      if ledger.is_in_order(likely, booked + likely_steps(moves)) { identical(likely, steps) }
+    } by {
+      stable_sorts_agree(likely, steps, booked + likely_steps(moves), (a, b) => a.stamp < b.stamp)
+    }
+  }
+
+  stamps
 }
 
 // ## Times as positions among the counts
@@ -49,10 +74,15 @@ type Counts { stamps: List<Stamp> = [], surpluses: List<Int> = [] }
 
 // `steps` are in the order of their stamps, and have the confirmed stock at its likely time.
 fn Counts.of(steps: [Step]) -> Counts {
-  claim result.stamps == steps.filter(step => step.change is :counted(_)).map(step => step.stamp)
+  claim result.stamps == ledger.counts_in(steps).map(step => step.stamp)
+  claim result.surpluses == ledger.differences(steps)
 
   var counts = Counts {}, booked: Int? = none
-  for step in steps {
+  for done, step in steps {
+    invariant counts.surpluses == ledger.differences(steps[..done])
+    invariant (booked is not none) == ledger.has_books(steps[..done])
+      and (booked else 0) == ledger.book_quantity(steps[..done])
+
     match step.change {
       :moved(amount) => booked = (booked else 0) + amount
       :on_the_way(_) => {}
@@ -78,6 +108,8 @@ fn Counts.next_after(self, stamp: Stamp) -> Size {
 
 // As near to `preferred` as can be, between that count and the one before.
 fn Counts.just_before(self, count: Size, preferred: Stamp) -> Stamp {
+  claim if @are_apart() and count <= @stamps.size { @position(result) == count }
+
   var stamp = preferred
   if @stamps.get(count - 1) is some(previous) { stamp = max(stamp, previous) }
   next = @stamps.get(count) else return stamp
@@ -461,6 +493,33 @@ pub spec fn are_consistent(moves: [Move]) -> Bool {
       }
     }
   }
+}
+
+// With the moves booked at `stamps`, the counts differ from the books by no more in all than they
+// do with the moves at their likely times.
+pub spec fn are_well_placed(stamps: [Stamp], moves: [Move], booked: [Step]) -> Bool {
+  opaque
+  every placed: List<Step> {
+    every likely: List<Step> {
+      if ledger.counts_lead(booked)
+          and ledger.is_in_order(placed, booked + steps_at(moves, stamps))
+          and ledger.is_in_order(likely, booked + likely_steps(moves)) {
+        total(ledger.differences(placed)) <= total(ledger.differences(likely))
+      }
+    }
+  }
+}
+
+pub spec fn steps_at(moves: [Move], stamps: [Stamp]) -> [Step] {
+  claim every step in result { step.change is :moved(_) and stamps.has(step.stamp) }
+
+  stamp = stamps.last() else return []
+  move = moves.get(stamps.size - 1) else return []
+  steps_at(moves, stamps[..stamps.size - 1]) + [Step { stamp, change: :moved(move.amount) }]
+}
+
+spec fn likely_steps(moves: [Move]) -> [Step] {
+  moves.map(move => Step { stamp: move.time.likely, change: :moved(move.amount) })
 }
 
 spec fn Counts.are_in_order(self) -> Bool { @stamps.sorted((a, b) => a < b) }
