@@ -38,8 +38,8 @@ pub fn place(moves: [Move], booked: [Step]) -> List<Stamp> {
   steps.sort_by(step => step.stamp)
   counts = Counts.of(steps)
 
-  lots = counts.lots(moves)
-  plan = choose_counts(counts.surpluses, lots, counts.trolleys(moves))
+  (lots, trolleys) = (counts.lots(moves), counts.trolleys(moves))
+  plan = choose_counts(counts.surpluses, lots, trolleys)
   stamps = List.filled_by(
     moves.size,
     index => counts.just_before(plan.chosen[index], moves[index].time.preferred),
@@ -55,6 +55,14 @@ pub fn place(moves: [Move], booked: [Step]) -> List<Stamp> {
       }
     } by {
       the_ledger_follows_the_plan(plan, counts, moves, lots, stamps, booked, steps, placed)
+    }
+
+    prove every placed: List<Step> {
+      if have_no_early_or_excess(moves) and plan.is_carried_out_by(placed, counts) {
+        none_follows_its_count(placed, moves, stamps)
+      }
+    } by {
+      a_count_keeps_its_trolleys(plan, counts, moves, lots, trolleys, stamps, placed)
     }
 
     prove every likely: List<Step> {
@@ -132,6 +140,9 @@ fn Counts.lots(self, moves: [Move]) -> List<Lot> {
     }
   }
 
+  claim every i, lot in result { lot.confirmation == moves[i].time.confirmation?.number }
+  claim if have_no_early_or_excess(moves) { have_no_excess(result) }
+
   moves.map(move => Lot {
     amount: move.amount,
     first: @next_after(move.time.earliest),
@@ -161,10 +172,22 @@ fn Counts.trolleys(self, moves: [Move]) -> List<Trolley> {
     every one in result { one.follows_first_count() }
   }
 
+  claim every move in moves {
+    if move.time.confirmation is some(own) {
+      any one in result { @is_trolley_of(one, own, all_of(own, moves)) }
+    }
+  }
+
+  claim if have_no_early_or_excess(moves) { are_not_early(result) }
+
   var stock = Map<Confirmation, List<Move>>()
   for done, move in moves {
-    invariant every confirmation, own in stock {
-      own.size > 0 and every one in own { moves.has(one) and one.time.confirmation == confirmation }
+    invariant every _, own in stock { own.size > 0 }
+    invariant every confirmation: Confirmation {
+      identical(
+        stock.get(confirmation) else [],
+        moves[..done].filter(one => one.time.confirmation == confirmation),
+      )
     }
 
     invariant every accounted: Map<Size, Size> {
@@ -178,6 +201,10 @@ fn Counts.trolleys(self, moves: [Move]) -> List<Trolley> {
   }
 
   spec entries = stock.entry_list()
+  prove every one in entries {
+    identical(one.value, moves.filter(move => move.time.confirmation == one.key))
+  }
+
   prove every one in entries {
     one.value.size > 0 and moves.has(one.value[0]) and one.value[0].time.confirmation == one.key
   }
@@ -199,7 +226,15 @@ fn Counts.trolleys(self, moves: [Move]) -> List<Trolley> {
   }
 
   prove every one in ranked { are_consistent(one.value) }
+  prove every move in moves {
+    if move.time.confirmation is some(own) {
+      any one in ranked { one.key == own }
+    }
+  }
+
+  prove every one in ranked { one.value.sum(move => move.amount) == all_of(one.key, moves) }
   trolleys = ranked.map(one => @trolley(one.key, one.value))
+  prove every i, one in ranked { @is_trolley_of(trolleys[i], one.key, all_of(one.key, moves)) }
   prove every accounted: Map<Size, Size> {
     every count: Int {
       freed_by_trolleys(count, trolleys, accounted)
@@ -213,7 +248,8 @@ fn Counts.trolleys(self, moves: [Move]) -> List<Trolley> {
 fn Counts.trolley(self, confirmation: Confirmation, moves: [Move]) -> Trolley {
   proved require @are_in_order() and are_consistent(moves) and moves.size > 0
   proved require every move in moves { move.time.confirmation == confirmation }
-  claim result.confirmation == confirmation.number
+  claim @is_trolley_of(result, confirmation, moves.sum(move => move.amount))
+  claim if have_no_early_or_excess(moves) { result.is_not_early() }
   claim every accounted: Map<Size, Size> {
     every count: Int {
       result.freed(count, accounted) == @freed_by_moves(count, moves, accounted)
@@ -272,6 +308,10 @@ fn choose_counts(surpluses: [Int], lots: [Lot], trolleys: [Trolley]) -> Plan {
     every count in result.chosen { count <= surpluses.size }
   }
 
+  // All that a count accounts for goes just before that count.
+  claim result.keeps_to_its_counts(lots)
+  claim if are_not_early(trolleys) and have_no_excess(lots) { result.is_settled(trolleys) }
+
   // A report that's dated outside its window shouldn't change what a count accounts for.
   var plan = Plan { surpluses, accounted: accounted_without_reports(surpluses, lots, trolleys) }
   for done, trolley in trolleys {
@@ -309,15 +349,31 @@ fn accounted_without_reports(
     every _, count in result { count > 0 }
   }
 
+  claim if are_not_early(trolleys) and have_no_excess(lots) {
+    every count, surplus in surpluses {
+      every one in trolleys {
+        one.is_settled_at(count, surplus + freed_by_trolleys(count, trolleys, result), result)
+      }
+    }
+  }
+
   var plan = Plan { surpluses }
   for trolley in trolleys {
+    invariant if are_not_early(trolleys) { plan.surpluses == surpluses }
+
     shift(edit plan.surpluses, trolley.early, trolley.first, trolley.due)
   }
 
   for lot in lots {
+    invariant if are_not_early(trolleys) and have_no_excess(lots) { plan.surpluses == surpluses }
+
     if lot.confirmation is none and lot.could_be_elsewhere(surpluses) {
       shift(edit plan.surpluses, lot.amount, lot.likely, surpluses.size)
     }
+  }
+
+  prove if are_not_early(trolleys) {
+    identical(trolleys.map(trolley => Trolley { ..trolley, early: 0 }), trolleys)
   }
 
   plan.account_for(trolleys.map(trolley => Trolley { ..trolley, early: 0 }))
@@ -345,8 +401,12 @@ fn Plan.place_the_rest(edit self, lots: [Lot], trolleys: [Trolley]) {
     every count in @chosen { count <= @surpluses.size }
   }
 
+  claim @keeps_to_its_counts(lots)
+  claim if (old self).can_be_settled(trolleys) { @is_settled(trolleys) }
+
   @account_for(trolleys)
   for done, lot in lots {
+    invariant if (old self).can_be_settled(trolleys) { @is_settled(trolleys) }
     invariant @chosen.size == done and @surpluses.size == (old @surpluses).size
     invariant every count in 0..@surpluses.size {
       @surpluses[count]
@@ -384,8 +444,26 @@ fn Plan.account_for(edit self, trolleys: [Trolley]) {
     @spares_first_count()
   }
 
+  claim if (old self).can_be_settled(trolleys) { @is_settled(trolleys) }
+
+  spec is_new = are_not_early(trolleys) and @accounted.is_empty()
+  spec was_settled = are_not_early(trolleys) and @is_settled(trolleys)
   for count in 0..@surpluses.size {
-    for trolley in trolleys {
+    invariant if was_settled { @is_settled(trolleys) }
+    invariant if is_new {
+      @is_settled_before(count, trolleys) and every _, other in @accounted { other < count }
+    }
+
+    for done, trolley in trolleys {
+      invariant if was_settled { @is_settled(trolleys) }
+      invariant if is_new {
+        @is_settled_before(count, trolleys) and every _, other in @accounted { other <= count }
+      }
+
+      invariant if is_new {
+        every one in trolleys[..done] { one.is_settled_at(count, @surpluses[count], @accounted) }
+      }
+
       if trolley.first <= count < trolley.past
           and trolley.fits(count, @surpluses[count])
           and not @accounted.has(trolley.confirmation) {
@@ -495,17 +573,51 @@ pub spec fn are_consistent(moves: [Move]) -> Bool {
   }
 }
 
-// With the moves booked at `stamps`, the counts differ from the books by no more in all than they
-// do with the moves at their likely times.
+// This holds if each count has a stamp of its own, as it does if no two devices have the same id.
 pub spec fn are_well_placed(stamps: [Stamp], moves: [Move], booked: [Step]) -> Bool {
   opaque
   every placed: List<Step> {
-    every likely: List<Step> {
-      if ledger.counts_lead(booked)
-          and ledger.is_in_order(placed, booked + steps_at(moves, stamps))
-          and ledger.is_in_order(likely, booked + likely_steps(moves)) {
-        total(ledger.differences(placed)) <= total(ledger.differences(likely))
+    if ledger.counts_lead(booked) and ledger.is_in_order(placed, booked + steps_at(moves, stamps)) {
+      differs_no_more(placed, booked + likely_steps(moves))
+        and if have_no_early_or_excess(moves) { none_follows_its_count(placed, moves, stamps) }
+    }
+  }
+}
+
+// The counts differ from the books by no more in all than they would with the `other` steps.
+spec fn differs_no_more(placed: [Step], other: [Step]) -> Bool {
+  every sorted: List<Step> {
+    if ledger.is_in_order(sorted, other) {
+      total(ledger.differences(placed)) <= total(ledger.differences(sorted))
+    }
+  }
+}
+
+// No count inside a window is left out by the whole trolley, with some of that booked after it.
+spec fn none_follows_its_count(placed: [Step], moves: [Move], stamps: [Stamp]) -> Bool {
+  every index, count in ledger.counts_in(placed) {
+    every i, move in moves {
+      if move.time.confirmation is some(own)
+          and own.start < count.stamp <= own.end
+          and covers(ledger.differences(placed)[index], all_of(own, moves)) {
+        stamps.get(i) is some(stamp) and stamp < count.stamp
       }
+    }
+  }
+}
+
+spec fn covers(surplus: Int, amount: Int) -> Bool { 0 < amount <= surplus or surplus <= amount < 0 }
+
+spec fn all_of(confirmation: Confirmation, moves: [Move]) -> Int {
+  moves.filter(move => move.time.confirmation == confirmation).sum(move => move.amount)
+}
+
+// No report has brought stock forward, or has an excess whose time is in doubt.
+spec fn have_no_early_or_excess(moves: [Move]) -> Bool {
+  every move in moves {
+    match move.time.confirmation {
+      some(own) => move.time.likely == own.end
+      none => move.time.earliest == move.time.likely and move.time.likely == move.time.latest
     }
   }
 }
@@ -610,6 +722,56 @@ spec fn Trolley.follows_first_count(self) -> Bool {
 
 spec fn Plan.spares_first_count(self) -> Bool {
   @surpluses.size > 0 and @surpluses[0] == 0 and every _, count in @accounted { count > 0 }
+}
+
+spec fn Counts.is_trolley_of(self, trolley: Trolley, own: Confirmation, amount: Int) -> Bool {
+  trolley.confirmation == own.number
+    and trolley.amount == amount
+    and trolley.first == @position(own.start)
+    and trolley.due == @position(own.end)
+}
+
+spec fn Trolley.is_not_early(self) -> Bool { @early == 0 and @due <= @past <= @due + 1 }
+
+spec fn are_not_early(trolleys: [Trolley]) -> Bool {
+  every one in trolleys { one.is_not_early() }
+}
+
+spec fn have_no_excess(lots: [Lot]) -> Bool {
+  every lot in lots {
+    lot.confirmation is not none or (lot.first == lot.likely and lot.likely == lot.last)
+  }
+}
+
+// If the count is inside its window and out by all of it, that or an earlier one accounts for it.
+spec fn Trolley.is_settled_at(self, count: Int, surplus: Int, accounted: Map<Size, Size>) -> Bool {
+  if @first <= count < @due and covers(surplus, @amount) {
+    accounted.get(@confirmation) is some(chosen) and chosen <= count
+  }
+}
+
+spec fn Plan.is_settled_before(self, end: Int, trolleys: [Trolley]) -> Bool {
+  every count, surplus in @surpluses {
+    every one in trolleys {
+      count >= end or one.is_settled_at(count, surplus, @accounted)
+    }
+  }
+}
+
+spec fn Plan.is_settled(self, trolleys: [Trolley]) -> Bool {
+  @is_settled_before(@surpluses.size, trolleys)
+}
+
+spec fn Plan.can_be_settled(self, trolleys: [Trolley]) -> Bool {
+  are_not_early(trolleys) and (@accounted.is_empty() or @is_settled(trolleys))
+}
+
+spec fn Plan.keeps_to_its_counts(self, lots: [Lot]) -> Bool {
+  every i, chosen in @chosen {
+    if lots.get(i)?.confirmation is some(number) and @accounted.get(number) is some(count) {
+      chosen == count
+    }
+  }
 }
 
 proof fn one_more_is_accounted(

@@ -73,6 +73,39 @@ proof fn the_ledger_follows_the_plan(
   }
 }
 
+proof fn a_count_keeps_its_trolleys(
+  plan: Plan,
+  counts: Counts,
+  moves: [Move],
+  lots: [Lot],
+  trolleys: [Trolley],
+  stamps: [Stamp],
+  placed: [Step],
+) {
+  require counts.are_in_order(),
+    plan.is_carried_out_by(placed, counts),
+    plan.is_settled(trolleys),
+    plan.keeps_to_its_counts(lots)
+  require lots.size == moves.size, stamps.size == moves.size, plan.chosen.size == moves.size
+  require every i, lot in lots { lot.confirmation == moves[i].time.confirmation?.number }
+  require every i, stamp in stamps { counts.position(stamp) == plan.chosen[i] }
+  require every move in moves {
+    if move.time.confirmation is some(own) {
+      any one in trolleys { counts.is_trolley_of(one, own, all_of(own, moves)) }
+    }
+  }
+
+  claim none_follows_its_count(placed, moves, stamps)
+
+  prove every stamp: Stamp {
+    every index, count in ledger.counts_in(placed) {
+      (stamp < count.stamp) == (counts.position(stamp) <= index)
+    }
+  } by {
+    position_splits_the_counts(counts.stamps, stamp)
+  }
+}
+
 // ## A count's difference, without sorting the steps
 
 spec fn amount_of(step: Step) -> Int {
