@@ -1,10 +1,11 @@
 // A confirmed trolley has to stay settled, whenever its reports are logged.
 import random
 import ./codes { Code }
+import ./decisions { Decision }
 import ./festival { Festival }
 import ./ledger { Discrepancy }
 import ./records { Device, Entry, Quantity, Record }
-import ./samples { Pause, Sketch, Small, count, crew, delivery, log, sale, sketched, trolley }
+import ./samples { Pause, Site, Sketch, Small, count, crew, delivery, log, sale, sketched, trolley }
 import ./suggestions
 
 // Each place has a second handheld, whose times aren't held back by the first one's.
@@ -199,6 +200,168 @@ test "a confirmed trolley moves once at each end, whatever is uploaded afterward
     ])
     expect assembled.ledgers.map(one => one.quantity) == [day.bar, day.store]
     expect discrepancies(assembled) == []
+  }
+}
+
+// ## Several trolleys, and real losses
+
+const case_size = 24
+
+type Cases = Int where 1 <= it <= 3
+type Loss = Int where 1 <= it <= 80
+type Dated = never_sent | early | truly | late
+
+type Happening =
+  | count_store
+  | sell(Site, Small)
+  | lose(Site, Loss)
+  | send(Site, Cases, Dated)
+  | night
+
+data Unlogged { to: Site, quantity: Int, went: Moment, report: Dated }
+
+// The real stock, and true records of all but the trolleys and losses. The store supplies the two
+// bars, which count each morning and night. `uncounted` is what's been lost since the last count.
+type Weekend {
+  held: [Int; 3] = [0, 1_000_000, 0],
+  uncounted: [Int; 3] = [0; 3],
+  losses: List<(Code, Moment, Int)> = [],
+  today: List<Unlogged> = [],
+  minutes: Int = 0,
+  devices: List<Device>,
+  logged: List<Record> = [],
+  decided: List<Decision> = [],
+}
+
+fn Weekend.new() -> Weekend {
+  var weekend = Weekend { devices: crew() }
+  for site in Site.all { weekend.count(site) }
+  weekend
+}
+
+fn Weekend.log(edit self, site: Site, entry: Entry) {
+  number = @logged.count(one => one.device == site.id) + 1
+  @logged += log(site.id, [(@minutes, entry)], first: number)
+}
+
+fn Weekend.count(edit self, site: Site) {
+  @log(site, count(@held[Int(site)]))
+  lost = replace(edit @uncounted[Int(site)], 0)
+  if lost > 0 { @losses.push((site.id, samples.minute(@minutes), lost)) }
+}
+
+// A bar gets one trolley a day, and loses less than a case, or its records wouldn't show each one.
+// The store loses up to `most_lost` between two counts.
+fn Weekend.play_day(edit self, happenings: [Happening], most_lost: Int) {
+  for happening in happenings {
+    @minutes += 20
+    match happening {
+      :count_store => @count(:store)
+      :sell(site, wanted) => if @held[Int(site)] >= wanted {
+        @held[Int(site)] -= wanted
+        @log(site, sale(wanted))
+      }
+      :lose(site, drawn) => {
+        limit = if site == :store { most_lost } else { case_size - 1 }
+        lost = min(min(drawn, @held[Int(site)]), limit - @uncounted[Int(site)])
+        @held[Int(site)] -= lost
+        @uncounted[Int(site)] += lost
+      }
+      :send(to, cases, report) => if to != :store and @today.all(one => one.to != to) {
+        quantity = cases * case_size
+        @held[Int(Site.store)] -= quantity
+        @held[Int(to)] += quantity
+        @today.push(Unlogged { to, quantity, went: samples.minute(@minutes), report })
+      }
+      :night => {}
+    }
+  }
+
+  for pause in [20, 600] {
+    @minutes += pause
+    for bar in [Site.bar, :tent] { @count(bar) }
+  }
+
+  for unlogged in replace(edit @today, []) { @confirm(unlogged) }
+}
+
+// The manager goes by that bar and the store. The store's counts come later, if a loss would draw
+// the suggestion to the wrong time.
+fn Weekend.confirm(edit self, unlogged: Unlogged) {
+  known = @logged.filter(one => one.device == "store" or one.device == unlogged.to.id)
+  uncounted =
+    known.filter(one => one.device != "store" or one.number == 1 or one.entry is not :count(_))
+  decision = @decide(unlogged, known) else @decide(unlogged, uncounted) else panic("not suggested")
+  @decided.push(decision)
+
+  at = match unlogged.report {
+    :never_sent => return
+    :early => decision.window.after.map(after => after - 10m) else unlogged.went
+    :truly => unlogged.went
+    :late => decision.window.by + 30m
+  }
+
+  device = Code.of("late-{@decided.size}") else panic("not a code")
+  places: List<Code?> = ["store", none, unlogged.to.id]
+  @devices.push(Device { id: device, place: places[@logged.size % 3] })
+  @logged.push(Record {
+    device,
+    number: 1,
+    at,
+    entry: trolley("store", unlogged.to.id, unlogged.quantity),
+  })
+}
+
+fn Weekend.decide(self, unlogged: Unlogged, known: [Record]) -> Decision? {
+  seen = Festival.of(@devices, known, @decided.filter(one => one.route.to == unlogged.to.id))
+  suggested = suggestions.suggest(seen)
+  suggestion = try suggested.first_where(
+    one => one.route.from == "store"
+      and one.route.to == unlogged.to.id
+      and is_within(unlogged.went, one.window)
+  )
+  suggestion.decide("{@decided.size}", Quantity.of(unlogged.quantity), seen)
+}
+
+fn Weekend.assemble(self) -> Festival { Festival.of(@devices, @logged, @decided) }
+
+test "among confirmed trolleys, smaller losses are listed just as they happened" (
+  happenings: List<Happening>,
+) {
+  var weekend = Weekend()
+  for day in happenings.split_where(one => one is :night) {
+    weekend.play_day(day, most_lost: case_size - 1)
+
+    assembled = weekend.assemble()
+    expect assembled.ledgers.map(one => one.quantity)
+      == Site.all.map(site => weekend.held[Int(site)] + weekend.uncounted[Int(site)])
+    expect discrepancies(assembled).all(one => one.kind == :counted_short)
+    expect discrepancies(assembled).map(one => (one.shelf.place, one.at, one.quantity))
+      == weekend.losses.sorted()
+  }
+}
+
+test "a loss of any size may be listed late, but never early, twice or not at all" (
+  happenings: List<Happening>,
+) {
+  var weekend = Weekend()
+  for day in happenings.split_where(one => one is :night) {
+    weekend.play_day(day, most_lost: 1_000)
+  }
+
+  weekend.play_day([:count_store], most_lost: 0)
+
+  found = discrepancies(weekend.assemble())
+  expect found.all(one => one.kind != :oversold)
+  for site in Site.all {
+    var listed = 0
+    losses = weekend.losses.filter(((place, _, _)) => place == site.id)
+    for one in found.filter(each_one => each_one.shelf.place == site.id) {
+      listed += if one.kind == :counted_short { one.quantity } else { -one.quantity }
+      expect listed <= losses.sum(((_, at, lost)) => if at <= one.at { lost } else { 0 })
+    }
+
+    expect listed == losses.sum(((_, _, lost)) => lost)
   }
 }
 
