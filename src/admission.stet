@@ -17,6 +17,13 @@ pub type Refusal =
 pub Refusal is Json
 
 pub fn refusal(record: Record, device: Device, places: Set<Text>, now: Moment) -> Refusal? {
+  claim result is not none or record.at <= now + 5m
+
+  // A place's handheld can't move stock between two others.
+  claim if result is none and record.entry is :transfer(load) and device.place is some(own) {
+    (load.from == own) != (load.to == own)
+  }
+
   if record.at > now + max_clock_lead { return :in_the_future }
 
   match record.entry {

@@ -394,6 +394,10 @@ test "whatever fails, a confirmation that's sent again moves its stock once" {
 
 // ## Who may do what
 
+fn saved_records() -> List<List<Text?>> {
+  test_db.rows("select record::text from record order by 1")
+}
+
 fn saved_rows() -> List<List<Text?>> {
   test_db.rows("""
     select place::text from place union all select device::text from device
@@ -415,10 +419,10 @@ fn expect_manager_only(handhelds: [TestClient], method: Str, path: Str, body: St
   expect saved_rows() != before
 }
 
-test "only the manager changes places, devices and decisions" {
+test "only the manager changes places, devices and decisions, and that loses no record" {
   with_server(() => {
     handhelds = [oversell(), add_device("runner", none)]
-    id = first_suggestion()
+    (id, uploaded) = (first_suggestion(), saved_records())
     expect_manager_only(handhelds, "POST", "/places", `{"id":"tent","name":"Tent"}`, 200)
     expect_manager_only(handhelds, "POST", "/places", `{"id":"bar","name":"My bar"}`, 200)
     expect_manager_only(handhelds, "POST", "/devices", `{"id":"bar-2","place":"bar"}`, 201)
@@ -428,6 +432,7 @@ test "only the manager changes places, devices and decisions" {
     expect_manager_only(handhelds, "DELETE", "/decisions/{id}", "", 204)
     expect_manager_only(handhelds, "POST", "/suggestions/{id}/dismiss", "", 204)
     expect_manager_only(handhelds, "POST", "/devices/bar/retire", "", 204)
+    expect uploaded.size == 2 and saved_records() == uploaded
   })
 }
 
