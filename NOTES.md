@@ -2,7 +2,7 @@
 
 ## Open questions
 - **Should a report's excess follow the confirmed stock?** The rule for counts names only confirmed stock, so the excess still needs both counts to agree. If 24 are confirmed and 30 reported late, and the store counts 170 and then 169, it shows a loss of 6 and then 5 over.
-- **Is a partly reported confirmation one trolley?** It's taken as one, so a count has to be out by all of it. With 24 confirmed and 20 reported late, a shortage of 20 is a smaller shortage.
+- **Is a partly reported confirmation one trolley?** It's taken as one, so a count has to be out by all of it. With 24 confirmed and 20 reported late, a shortage of 20 is a smaller shortage. But the 20 and the 4 can then each cross that count by the rule for other confirmed stock, so a real loss of 15 is listed as 11 until the next count. Should they only move together?
 - **Which gives way, the order of trolleys or the total?** They can clash when a report dated outside its window has put other stock ahead of the count. If the order would then add to the shelf's total, that stock keeps its part of each count on that shelf, and trolleys have to fit what's left. Only then can a later count change what an earlier one accounts for.
 
 ## What must always hold

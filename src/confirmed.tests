@@ -402,6 +402,12 @@ test "the source's count shows whether the trolley had left" {
   expect books_after([("store", 900, counted)]) == "bar 14, store 76"
 }
 
+test "a logged trolley's part of a count isn't taken for the confirmed one" {
+  logged = trolley("store", "tent", 24)
+  expect books_after([("store", 800, logged), ("store", 900, count(each(52, 76)))])
+    == "bar 14, store 52, tent 24"
+}
+
 test "a real shortage beside the trolley is still listed" {
   expect books_after([("store", 900, count(each(61, 85))), ("runner", each(710, 1085), load())])
     == "bar 14, store 61, store counted_short 15"

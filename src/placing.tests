@@ -214,6 +214,11 @@ test "a confirmation that's partly reported still goes by its whole quantity" {
   expect listed_after([leaves(6, :late(4)), leaves(5)], [-6, -6]) == [0, -1]
 }
 
+test "a split confirmation's parts can still move one by one, if no later count disagrees" {
+  expect listed_after([leaves(6, :late(5))], [-3]) == [-2]
+  expect listed_after([leaves(6, :late(5))], [-5, -1]) == [0, 0]
+}
+
 test "a report's excess doesn't hide a shortage from a confirmed trolley" {
   expect listed_after([leaves(4, :early(6))], [-4]) == [0]
   expect listed_after([leaves(4, :late(6)), leaves(4, lasts: 2)], [-6, -4]) == [0, 0]
