@@ -1,0 +1,194 @@
+// Terms and lemmas for how a plan's surpluses follow its lots and trolleys.
+part of placing
+
+spec fn Counts.are_in_order(self) -> Bool { @stamps.sorted((a, b) => a < b) }
+spec fn Counts.position(self, stamp: Stamp) -> Int { @stamps.count(count => count <= stamp) }
+
+spec fn Counts.freed_by_moves(self, count: Int, moves: [Move], accounted: Map<Size, Size>) -> Int {
+  moves.sum(
+    move => if move.time.confirmation is some(own) and accounted.get(own.number) is some(chosen) {
+      shifted(count, move.amount, @position(move.time.likely), chosen)
+    } else {
+      0
+    }
+  )
+}
+
+// What it adds to a count's surplus to book `amount` just before the count `to`, instead of `from`.
+spec fn shifted(count: Int, amount: Int, from: Int, to: Int) -> Int {
+  (if count == from { amount } else { 0 }) - if count == to { amount } else { 0 }
+}
+
+// The same for all of the lots that have a chosen count.
+spec fn freed(count: Int, lots: [Lot], chosen: [Size]) -> Int {
+  last = chosen.last() else return 0
+  lot = lots.get(chosen.size - 1) else return 0
+  freed(count, lots, chosen[..chosen.size - 1]) + shifted(count, lot.amount, lot.likely, last)
+}
+
+spec fn Trolley.frees(self, count: Int, chosen: Int) -> Int {
+  shifted(count, @early, @first, chosen) + shifted(count, @amount - @early, @due, chosen)
+}
+
+spec fn Trolley.freed(self, count: Int, accounted: Map<Size, Size>) -> Int {
+  chosen = accounted.get(@confirmation) else return 0
+  @frees(count, chosen)
+}
+
+spec fn freed_by_trolleys(count: Int, trolleys: [Trolley], accounted: Map<Size, Size>) -> Int {
+  trolleys.sum(trolley => trolley.freed(count, accounted))
+}
+
+spec fn Lot.freed(self, count: Int, accounted: Map<Size, Size>) -> Int {
+  number = @confirmation else return 0
+  chosen = accounted.get(number) else return 0
+  shifted(count, @amount, @likely, chosen)
+}
+
+spec fn freed_by_lots(count: Int, lots: [Lot], accounted: Map<Size, Size>) -> Int {
+  lots.sum(lot => lot.freed(count, accounted))
+}
+
+// The count's surplus with the trolleys put back at their likely times.
+spec fn Plan.unplanned(self, count: Int, trolleys: [Trolley]) -> Int {
+  (@surpluses.get(count) else 0) - freed_by_trolleys(count, trolleys, @accounted)
+}
+
+spec fn are_distinct(trolleys: [Trolley]) -> Bool {
+  every j in 0..trolleys.size {
+    every i in 0..j { trolleys[i].confirmation != trolleys[j].confirmation }
+  }
+}
+
+spec fn are_made_of(trolleys: [Trolley], lots: [Lot]) -> Bool {
+  are_distinct(trolleys) and every accounted: Map<Size, Size> {
+    every count: Int {
+      freed_by_trolleys(count, trolleys, accounted) == freed_by_lots(count, lots, accounted)
+    }
+  }
+}
+
+spec fn are_within(size: Int, lots: [Lot]) -> Bool {
+  every lot in lots { lot.likely <= size and lot.last <= size }
+}
+
+// Stock that went ahead of an opening count would give it books to differ from.
+spec fn has_opening_count(surpluses: [Int], lots: [Lot], trolleys: [Trolley]) -> Bool {
+  surpluses.size > 0
+    and surpluses[0] == 0
+    and (every lot in lots { lot.amount != 0 and lot.likely > 0 })
+    and every one in trolleys { one.follows_first_count() }
+}
+
+spec fn Trolley.follows_first_count(self) -> Bool {
+  @amount != 0 and @due > 0 and (@first > 0 or @early == 0)
+}
+
+spec fn Plan.spares_first_count(self) -> Bool {
+  @surpluses.size > 0 and @surpluses[0] == 0 and every _, count in @accounted { count > 0 }
+}
+
+spec fn Counts.is_trolley_of(self, trolley: Trolley, own: Confirmation, amount: Int) -> Bool {
+  trolley.confirmation == own.number
+    and trolley.amount == amount
+    and trolley.first == @position(own.start)
+    and trolley.due == @position(own.end)
+}
+
+spec fn Trolley.is_not_early(self) -> Bool { @early == 0 and @due <= @past <= @due + 1 }
+
+spec fn are_not_early(trolleys: [Trolley]) -> Bool {
+  every one in trolleys { one.is_not_early() }
+}
+
+spec fn have_no_excess(lots: [Lot]) -> Bool {
+  every lot in lots {
+    lot.confirmation is not none or (lot.first == lot.likely and lot.likely == lot.last)
+  }
+}
+
+// If the count is inside its window and out by all of it, that or an earlier one accounts for it.
+spec fn Trolley.is_settled_at(self, count: Int, surplus: Int, accounted: Map<Size, Size>) -> Bool {
+  if @first <= count < @due and covers(surplus, @amount) {
+    accounted.get(@confirmation) is some(chosen) and chosen <= count
+  }
+}
+
+spec fn Plan.is_settled_before(self, end: Int, trolleys: [Trolley]) -> Bool {
+  every count, surplus in @surpluses {
+    every one in trolleys {
+      count >= end or one.is_settled_at(count, surplus, @accounted)
+    }
+  }
+}
+
+spec fn Plan.is_settled(self, trolleys: [Trolley]) -> Bool {
+  @is_settled_before(@surpluses.size, trolleys)
+}
+
+spec fn Plan.can_be_settled(self, trolleys: [Trolley]) -> Bool {
+  are_not_early(trolleys) and (@accounted.is_empty() or @is_settled(trolleys))
+}
+
+spec fn Plan.keeps_to_its_counts(self, lots: [Lot]) -> Bool {
+  every i, chosen in @chosen {
+    if lots.get(i)?.confirmation is some(number) and @accounted.get(number) is some(count) {
+      chosen == count
+    }
+  }
+}
+
+proof fn one_more_is_accounted(
+  count: Int,
+  trolleys: [Trolley],
+  trolley: Trolley,
+  before: Map<Size, Size>,
+  after: Map<Size, Size>,
+) {
+  require are_distinct(trolleys), trolleys.has(trolley), not before.has(trolley.confirmation)
+  require every other: Size {
+    other == trolley.confirmation or after.get(other) == before.get(other)
+  }
+
+  claim freed_by_trolleys(count, trolleys, after)
+    == freed_by_trolleys(count, trolleys, before) + trolley.freed(count, after)
+
+  if trolleys.find_where(one => one == trolley) is some(at) {
+    sum_differs_at(trolleys, at, one => one.freed(count, after), one => one.freed(count, before))
+  }
+}
+
+spec fn Counts.moves_as_one(
+  self,
+  count: Int,
+  own: Confirmation,
+  moves: [Move],
+  accounted: Map<Size, Size>,
+) -> Bool {
+  (first, due) = (@position(own.start), @position(own.end))
+  early = moves.filter(move => @position(move.time.likely) < due).sum(move => move.amount)
+  @freed_by_moves(count, moves, accounted) == match accounted.get(own.number) {
+    some(chosen) => shifted(count, early, first, chosen)
+      + shifted(count, moves.sum(move => move.amount) - early, due, chosen)
+    none => 0
+  }
+}
+
+proof fn a_trolley_moves_as_one(
+  counts: Counts,
+  count: Int,
+  own: Confirmation,
+  moves: [Move],
+  accounted: Map<Size, Size>,
+) {
+  require counts.position(own.start) <= counts.position(own.end)
+  require every move in moves {
+    move.time.confirmation == own and (move.time.likely == own.start or move.time.likely == own.end)
+  }
+
+  claim counts.moves_as_one(count, own, moves, accounted)
+
+  if moves.size > 0 {
+    a_trolley_moves_as_one(counts, count, own, moves[..moves.size - 1], accounted)
+  }
+}
