@@ -64,6 +64,8 @@ fn Record.is_before(self, other: Record) -> Bool {
 
 // Sorts by device and then by number.
 pub fn in_order(records: [Record]) -> List<Record> {
+  claim is_permutation(result, records)
+
   var sorted = copy records
   sorted.sort_with((a, b) => a.is_before(b))
   sorted
