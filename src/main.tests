@@ -195,13 +195,14 @@ test "a device can fill each quota, and a batch that would pass one is refused w
     expect refused.status() == 409 and refused.contains("over_quota")
     expect stored("bar") == quota - 1
 
-    // Only one of these gets the last place.
-    statuses = tasks.map_index(2, i => upload(bar, [(0, entry)], first: quota + i).status())
-    expect statuses.sorted() == [200, 409] and stored("bar") == quota
+    // Only one of these gets the last place. They only overlap if enough connections are open.
+    _ = tasks.map_index(4, _ => upload(store, []).status())
+    statuses = tasks.map_index(4, i => upload(bar, [(0, entry)], first: quota + i).status())
+    expect statuses.sorted() == [200, 409, 409, 409] and stored("bar") == quota
 
     expect upload(bar, [(0, entry)]).int_at("saved") == 1  // A repeat needs no room.
     expect upload(store, [(0, entry)]).int_at("saved") == 1
-    expect upload(bar, [(0, :check_in)], first: quota + 2).status()
+    expect upload(bar, [(0, :check_in)], first: quota + 4).status()
       == if entry is :transfer(_) { 200 } else { 409 }
   })
 }
