@@ -73,12 +73,24 @@ Records can't always tell a trolley from a loss, so one rule decides. A source's
 
 ## What's proved, and what's only tested
 
-These are proved of the code that works out the stock, whenever it returns an answer:
-- The same records, devices and decisions give the same balances, in whatever order the records come.
-- Pairing puts each report in exactly one transfer, whose quantity is what one of its reports said. Two ends' reports that are at most 30 minutes apart, and don't name different trips, are never both left unpaired. That it picks the right partners, and that each transfer is then booked once, is only tested.
-- Nothing is called a loss while a device involved is missing a number below one that it has uploaded. The place's own devices and the runners' are always involved. Which other places' are is only tested.
-- A balance is the last count plus what was booked since. Turning records into those bookings is only tested.
-- Choosing which side of a count confirmed stock goes on never adds to the total by which a shelf's counts differ from the books with the stock at its likeliest time. The first choice is checked for that on every call, and the one that replaces it if it fails is proved. Working out those differences, and booking the stock on the chosen side, are only tested.
-- The time up to which some devices are complete is never ahead of one that's in service or has a gap. Each device's own time, and choosing the devices for a balance, are only tested.
+The numbers are those of the rules in NOTES.md. The proofs about stock start from the devices, records and decisions as they're loaded, stop short of the JSON, and hold whenever the code returns an answer.
 
-The rest is only tested: finding discrepancies, suggestions, that a confirmed trolley moves once and stays settled when its report takes the confirmation's place, the rule for which count accounts for it (against a plain model, on drawn trolleys and counts), repeated uploads, who may call what, and the SQL and HTTP, including races, crashes and lost replies. test/weekend.py compares the built server with a simulated festival, and slow/limits.py fills a device's quotas. Inputs' ranges and arithmetic overflow are checked at run time.
+1. **Order of uploads.** The same records, devices and decisions give the same balances, in whatever order the records come. Each of a device's numbers counts once, however often it's sent, unless it's voided.
+   - Only tested: which version of a conflict counts.
+2. **A trolley moves once.** Each report that counts is in exactly one transfer. No transfer has two reports from one end or names two trips, and no two transfers are left apart that could be one and have reports within 30 minutes. A late report takes a confirmation's place as far as both quantities allow. What trolleys take from each shelf, and what they bring to it, is exactly the sum of its transfers and of what its confirmations still move.
+   - Only tested: which partner is picked if several fit, the time at which a trolley is booked or can be sold from, and that a confirmation stays settled when its report arrives.
+3. **No loss behind a gap.** Nothing is called a loss while a device involved has a gap or a conflict in its uploaded records, or is in service and hasn't uploaded up to the shortage, or 30 minutes past it if it isn't the place's own. The place's devices and the runners' are involved. So are another place's, once a record that counts shows it handling the product, or a report or a confirmation shows the two trading.
+   - Only tested: that a shortage does become a loss when nothing holds it back or explains it.
+4. **A saved record is kept.** This is only tested, with races, crashes, lost replies and each of the manager's writes.
+5. **Nothing appears or vanishes.** Each delivery, sale and count that counts is booked once, on its own shelf, and nothing else but trolleys is. A balance is the last count plus what was booked since. A count below the books is listed as short by just that much. What a count finds above them, unless it's the opening stock, is covered by what's listed as oversold or over since the count before. Every discrepancy is given a status.
+   - Only tested: how much is oversold, and the lists' filters.
+6. **How current a balance is.** If a balance has a `current_to`, each of the place's devices has uploaded a record dated then or later, with no gap or conflict up to it. A retired device with no gap or conflict is let off, so long as some device has. The same goes for `settled_to` and the devices involved. `minutes_behind` is short by under a minute at most, and the check on each uploaded record refuses one dated over 5 minutes ahead.
+   - Only tested: that those times are as late as they can be.
+7. **Who may do what.** Every route requires the manager's role, apart from `POST /records`, `GET /progress` and `GET /healthz`. The check on each uploaded record refuses a place's report of a trolley between two others.
+   - Only tested: which token gets which role, and that a record is saved as its sender's.
+8. **A count accounts for a trolley.** If a count inside a confirmation's window, and before its very end, is left out by the whole trolley, none of that stock is booked after it, whatever is counted later. That's proved for a shelf where no report has brought confirmed stock forward, and none outside its window holds more than was confirmed.
+   - Only tested: other shelves, and which of several trolleys a count takes.
+9. **The total never grows.** At the times when confirmed stock is booked, a shelf's counts differ from the books by no more in all than they would with that stock at its likeliest time. The first choice of times is checked for that on every call. It's proved that this check measures the ledger's real differences, and that the choice which replaces it keeps the rule.
+   - The proofs of 8 and 9 are about the step that books a shelf's confirmed stock, and rely on no two counts having the same device and number. That the step comes last, and that it gets each stock's likeliest time, is only tested.
+
+Suggestions, the quotas, and the SQL and HTTP are only tested too. Drawn tests compare balances' times and the rule for counts with plain models, and days of confirmed trolleys and losses with the real stock. test/weekend.py compares the built server with a simulated festival, and slow/limits.py times it with a device's quotas full. Inputs' ranges, arithmetic overflow, and that a decision's two places differ are checked at run time.
