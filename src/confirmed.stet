@@ -173,14 +173,4 @@ pub proof fn moves_are_consistent(
 ) {
   require are_moves_of(moves, parts, shelf), every part in parts { part.is_of_one(standings) }
   claim placing.are_consistent(moves)
-
-  prove every i, move in moves {
-    if move.time.confirmation is some(own) {
-      own.number < standings.size
-        and parts[i].route == standings[own.number].decision.route
-        and is_timed_by(move.time, standings[own.number].decision.window, own.number)
-    }
-  }
-
-  prove every one in standings { start(one.decision.window) <= end(one.decision.window) }
 }

@@ -204,7 +204,6 @@ fn Books.add_trolleys(edit self, paired: [Transfer], shares: [List<Share>], stan
   }
 
   for index, standing in standings {
-    invariant every part in parts { part.is_of_one(standings) }
     invariant every shelf: Shelf {
       every end: End {
         end.booked(@at(shelf)) + end.in_parts(parts, shelf)

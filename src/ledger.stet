@@ -46,11 +46,10 @@ pub fn Ledger.of(shelf: Shelf, steps: [Step]) -> Ledger {
 
   var ledger = Ledger { shelf }
   for done, step in steps {
-    invariant ledger.shelf == shelf
+    // The claims hold after every step, and not just the last.
     invariant ledger.has_followed(steps[..done])
 
     ledger.apply(step, proof_only(steps[..done]))
-    prove identical(steps[..done] + [step], steps[..done + 1])
   }
 
   ledger

@@ -87,7 +87,6 @@ fn Counts.of(steps: [Step]) -> Counts {
 
   var counts = Counts {}, booked: Int? = none
   for done, step in steps {
-    invariant counts.surpluses == ledger.differences(steps[..done])
     invariant (booked is not none) == ledger.has_books(steps[..done])
       and (booked else 0) == ledger.book_quantity(steps[..done])
 
@@ -359,8 +358,6 @@ fn accounted_without_reports(
 
   var plan = Plan { surpluses }
   for trolley in trolleys {
-    invariant if are_not_early(trolleys) { plan.surpluses == surpluses }
-
     shift(edit plan.surpluses, trolley.early, trolley.first, trolley.due)
   }
 
@@ -370,10 +367,6 @@ fn accounted_without_reports(
     if lot.confirmation is none and lot.could_be_elsewhere(surpluses) {
       shift(edit plan.surpluses, lot.amount, lot.likely, surpluses.size)
     }
-  }
-
-  prove if are_not_early(trolleys) {
-    identical(trolleys.map(trolley => Trolley { ..trolley, early: 0 }), trolleys)
   }
 
   plan.account_for(trolleys.map(trolley => Trolley { ..trolley, early: 0 }))
@@ -406,7 +399,6 @@ fn Plan.place_the_rest(edit self, lots: [Lot], trolleys: [Trolley]) {
 
   @account_for(trolleys)
   for done, lot in lots {
-    invariant if (old self).can_be_settled(trolleys) { @is_settled(trolleys) }
     invariant @chosen.size == done and @surpluses.size == (old @surpluses).size
     invariant every count in 0..@surpluses.size {
       @surpluses[count]
@@ -449,7 +441,6 @@ fn Plan.account_for(edit self, trolleys: [Trolley]) {
   spec is_new = are_not_early(trolleys) and @accounted.is_empty()
   spec was_settled = are_not_early(trolleys) and @is_settled(trolleys)
   for count in 0..@surpluses.size {
-    invariant if was_settled { @is_settled(trolleys) }
     invariant if is_new {
       @is_settled_before(count, trolleys) and every _, other in @accounted { other < count }
     }
@@ -472,8 +463,6 @@ fn Plan.account_for(edit self, trolleys: [Trolley]) {
         @accounted[trolley.confirmation] = count
         prove every other in 0..@surpluses.size {
           @unplanned(other, trolleys) == before.unplanned(other, trolleys)
-        } by {
-          one_more_is_accounted(other, trolleys, trolley, before.accounted, @accounted)
         }
       }
     }

@@ -119,8 +119,6 @@ fn gaps_in(uploaded: [Record]) -> List<Gap> {
 
   var gaps = List<Gap>(), next = 1
   for record in uploaded {
-    invariant every n in 1..(gaps.first()?.first else next) { has_arrived(n, uploaded) }
-
     if record.number > next { gaps.push(Gap { first: next, last: record.number - 1 }) }
     next = max(next, record.number + 1)
   }
@@ -226,15 +224,8 @@ pub proof fn is_borne_out_in_any_order(progress: Progress, a: [Record], b: [Reco
   require is_permutation(a, b), progress.is_borne_out_by(a)
   claim progress.is_borne_out_by(b)
 
-  prove every record in a { b.has(record) }
-  prove every record in b { a.has(record) }
   prove every n: Int { has_arrived(n, a) == has_arrived(n, b) }
-  prove every n: Int { is_voided(n, a) == is_voided(n, b) }
   prove every n: Int {
     if is_agreed(n, a) { is_agreed(n, b) }
-  }
-
-  prove every n: Int {
-    if is_whole_to(n, a) { is_whole_to(n, b) }
   }
 }

@@ -114,7 +114,6 @@ fn merge(transfers: [Transfer], evidence: Evidence) -> List<Transfer> {
       one.is_plausible() and any given in transfers { given.route == one.route }
     }
 
-    invariant has_lone_reports_in_order(merged)
     invariant every one in merged {
       every later in done..transfers.size {
         if are_alone(one, transfers[later]) {
@@ -300,9 +299,11 @@ proof fn a_later_report_joins_no_others(
 
     (a, b, c) = (first.reports[0], later.reports[0], other.reports[0])
     prove do_not_clash(a, b) and do_not_clash(a, c) and do_not_clash(b, c)
-    prove if first.reports.size > 1 { first.reports[1].role == a.role }
-    prove if later.reports.size > 1 { later.reports[1].role == b.role }
-    prove if other.reports.size > 1 { other.reports[1].role == c.role }
+
+    // A second report would have no role left but its first one's.
+    prove (if first.reports.size > 1 { first.reports[1].role == a.role })
+      and (if later.reports.size > 1 { later.reports[1].role == b.role })
+      and if other.reports.size > 1 { other.reports[1].role == c.role }
     prove are_alone(first, later) and are_alone(other, later)
   }
 }

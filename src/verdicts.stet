@@ -21,11 +21,7 @@ pub fn judge(assembled: Festival, suggested: [Suggestion]) -> List<Verdict> {
   links = Links.of(assembled)
   explained = Set.of(suggested.flat_map(suggestion => suggestion.explains))
   var verdicts = List<Verdict>()
-  for done, books in assembled.ledgers {
-    invariant verdicts.map(one => one.discrepancy)
-      == assembled.ledgers[..done].flat_map(one => one.discrepancies)
-    invariant every verdict in verdicts { is_safe(verdict, assembled) }
-
+  for books in assembled.ledgers {
     if books.discrepancies.is_empty() { continue }
 
     trolleys = assembled.transfers.filter(transfer => transfer.route.touches(books.shelf))

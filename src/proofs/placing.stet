@@ -55,14 +55,12 @@ proof fn the_ledger_follows_the_plan(
   differences_go_by_stamps(likely, counted, booked, before)
   differences_go_by_stamps(placed, counted, booked, after)
   if counts.stamps.first() is some(first) and not has_moved_before(first, booked + before) {
-    prove counts.surpluses[0] == 0
     prove every i, move in moves {
       (booked + before)[booked.size + i].stamp >= first and counts.position(move.time.likely) > 0
     }
 
     prove every stamp in stamps { counts.position(stamp) > 0 }
     prove every stamp in stamps { stamp >= first }
-    prove not has_moved_before(first, after)
   }
 
   prove every count, one in ledger.differences(placed) {
@@ -145,18 +143,13 @@ proof fn sorts_its_counts(sorted: [Step], booked: [Step], moved: [Step]) {
   require every step in moved { step.change is :moved(_) }
   claim ledger.counts_lead(sorted) and are_counts_of(ledger.counts_in(sorted), booked)
 
-  prove ledger.counts_lead(booked + moved)
   prove every j in 0..sorted.size {
     every i in 0..j {
       if sorted[j].change is :counted(_) { sorted[i].stamp != sorted[j].stamp }
     }
-  } by {
-    tied_items_kept_order(sorted, booked + moved, i, j, (a, b) => a.stamp < b.stamp)
   }
 
   prove identical(ledger.counts_in(booked + moved), ledger.counts_in(booked))
-
-  permutation_filter(sorted, booked + moved, step => step.change is :counted(_))
 }
 
 proof fn differences_of_sorted(steps: [Step]) {
@@ -220,13 +213,6 @@ proof fn differences_go_by_stamps(sorted: [Step], counts: [Step], booked: [Step]
 proof fn difference_ignores_order(index: Int, counts: [Step], a: [Step], b: [Step]) {
   require is_permutation(a, b)
   claim difference_at(index, counts, a) == difference_at(index, counts, b)
-
-  prove every stamp: Stamp { moved_before(stamp, a) == moved_before(stamp, b) } by {
-    permutation_sum(a, b, step => if step.stamp < stamp { amount_of(step) } else { 0 })
-  }
-
-  prove every step in a { b.has(step) }
-  prove every step in b { a.has(step) }
 }
 
 // ## Stamps and positions

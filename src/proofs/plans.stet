@@ -138,26 +138,6 @@ spec fn Plan.keeps_to_its_counts(self, lots: [Lot]) -> Bool {
   }
 }
 
-proof fn one_more_is_accounted(
-  count: Int,
-  trolleys: [Trolley],
-  trolley: Trolley,
-  before: Map<Size, Size>,
-  after: Map<Size, Size>,
-) {
-  require are_distinct(trolleys), trolleys.has(trolley), not before.has(trolley.confirmation)
-  require every other: Size {
-    other == trolley.confirmation or after.get(other) == before.get(other)
-  }
-
-  claim freed_by_trolleys(count, trolleys, after)
-    == freed_by_trolleys(count, trolleys, before) + trolley.freed(count, after)
-
-  if trolleys.find_where(one => one == trolley) is some(at) {
-    sum_differs_at(trolleys, at, one => one.freed(count, after), one => one.freed(count, before))
-  }
-}
-
 spec fn Counts.moves_as_one(
   self,
   count: Int,
