@@ -90,7 +90,7 @@ The numbers are those of the rules in NOTES.md. The proofs about stock start fro
    - Only tested: which token gets which role, and that a record is saved as its sender's.
 8. **A count accounts for a trolley.** If a count inside a confirmation's window, and before its very end, is left out by the whole trolley, none of that stock is booked after it, whatever is counted later. That's proved for a shelf where no report has brought confirmed stock forward, and none outside its window holds more than was confirmed.
    - Only tested: other shelves, and which of several trolleys a count takes.
-9. **The total never grows.** At the times when confirmed stock is booked, a shelf's counts differ from the books by no more in all than they would with that stock at its likeliest time. The first choice of times is checked for that on every call. It's proved that this check measures the ledger's real differences, and that the choice which replaces it keeps the rule.
+9. **The total never grows.** At the times when confirmed stock is booked, a shelf's counts differ from the books by no more in all than they would with that stock at its likeliest time. The first choice of times is checked for that on every call. It's proved that this check never understates the ledger's real differences, and that the choice which replaces it keeps the rule.
    - The proofs of 8 and 9 are about the step that books a shelf's confirmed stock, and rely on no two counts having the same device and number. That the step comes last, and that it gets each stock's likeliest time, is only tested.
 
 Suggestions, the quotas, and the SQL and HTTP are only tested too. Drawn tests compare balances' times and the rule for counts with plain models, and days of confirmed trolleys and losses with the real stock. test/weekend.py compares the built server with a simulated festival, and slow/limits.py times it with a device's quotas full. Inputs' ranges, arithmetic overflow, and that a decision's two places differ are checked at run time.
