@@ -144,6 +144,17 @@ test "a clock may be set back to any date" {
   })
 }
 
+test "a date that's too early to store doesn't hold up the rest of its batch" {
+  with_server(() => {
+    bar = open_place("bar")
+    body = `{"records":[{"number":1,"at":"-004713-11-23T23:59:59.999999Z","type":"check_in"},`
+      + `{"number":2,"at":"-004713-11-24T00:00:00Z","type":"check_in"}]}`
+    expect bar.post("/records", body).body
+      == `{"saved":1,"refused":[{"number":1,"reason":"too_old"}],"conflicts":[]}`
+    expect bar.get("/progress").json_at("gaps") == `[{"first":1,"last":1}]`
+  })
+}
+
 test "whatever fails, a saved record is kept, and overlapping retries save it once" {
   set_time_limit(5m)
   with_server(() => {
