@@ -19,6 +19,9 @@ pub Refusal is Json
 pub fn refusal(record: Record, device: Device, places: Set<Text>, now: Moment) -> Refusal? {
   claim result is not none or record.at <= now + 5m
 
+  // Postgres can store its time, which starts in 4714 BC, so it can't fail its batch.
+  claim result is not none or record.at >= Moment.from_seconds(-210_866_803_200)
+
   // A place's handheld can't move stock between two others.
   claim if result is none and record.entry is :transfer(load) and device.place is some(own) {
     (load.from == own) != (load.to == own)
