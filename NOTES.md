@@ -19,7 +19,7 @@
 ## Other rules
 Records
 - A device's numbers outrank its clock. A record that's dated before the one it follows is taken to be at the same time. Ties between devices go by device id.
-- A record that's dated over 5 minutes ahead of the server is refused. A refused record isn't stored, so its number is a gap until it's sent again, corrected or as a check-in.
+- A record that's dated over 5 minutes ahead of the server, or before 4714 BC, is refused. A refused record isn't stored, so its number is a gap until it's sent again, corrected or as a check-in.
 - A runner can't deliver, sell or count. A place's handheld can only report transfers to or from that place, and can't be moved to another.
 - A batch that's malformed, or would pass a quota, is refused whole.
 - If a number is used for different records, all are kept, and the earliest dated counts. It's treated as a gap until the device voids that number.

@@ -6,8 +6,12 @@ import ./records { Device, Record }
 // A record from the future would make its device look current when it isn't.
 const max_clock_lead = 5m
 
+// Postgres stores no time before 4714 BC, and would refuse the whole batch.
+const earliest_time = Moment.from_seconds(-210_866_803_200)
+
 pub type Refusal =
   | in_the_future
+  | too_old
   | needs_a_place
   | unknown_place
   | same_place
@@ -28,6 +32,7 @@ pub fn refusal(record: Record, device: Device, places: Set<Text>, now: Moment) -
   }
 
   if record.at > now + max_clock_lead { return :in_the_future }
+  if record.at < earliest_time { return :too_old }
 
   match record.entry {
     :delivery(_) | :sale(_) | :count(_) => if device.place is none { return :needs_a_place }
