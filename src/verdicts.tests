@@ -74,6 +74,18 @@ test "a trolley that may not have arrived by the count isn't a loss" {
   expect called(uploaded, ["store", "runner"]) == status
 }
 
+test "nor is one that left at the very time of the count, or just half an hour before" {
+  (sent, status) = each((60, "unexplained"), (30, "unexplained"), (29, "loss"))
+  uploaded = log("store", [(0, delivery(24)), (sent, trolley("store", "tent", 24))])
+    + log("tent", [(0, count(5)), (60, count(5))])
+  expect called(uploaded, ["store", "runner"]) == status
+}
+
+test "a handheld that logs a trolley and then counts in the same minute can still show a loss" {
+  uploaded = log("store", [(0, count(100)), (60, trolley("store", "bar", 24)), (60, count(46))])
+  expect called(uploaded, ["bar", "runner"]) == "loss"
+}
+
 test "if any one record is missing, nothing at its place is a loss" (
   sketches: List<Sketch>,
   choice: u8,
