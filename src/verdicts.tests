@@ -86,6 +86,37 @@ test "a handheld that logs a trolley and then counts in the same minute can stil
   expect called(uploaded, ["bar", "runner"]) == "loss"
 }
 
+test "a logged trolley is never called a loss, whenever its ends count" {
+  (from, to): (Code, Code) = each(("store", "tent"), ("tent", "store"))
+  (walk, reporters) = (each(0, 1, 30), each(1..8))
+
+  // It leaves, passes the runner and arrives. Both ends count after `stage` of those.
+  times = [60, 100, 100 + each(0, walk), 100 + walk, 170]
+  witnesses: List<Code> = [from, "runner", to]
+  stage = each(0..4)
+  counted = times[stage + each(0, 1)]
+
+  var logged: List<(Code, Int, Entry)> = [(from, 0, count(100)), (to, 0, count(0))]
+  for done in 0..4 {
+    if done == stage {
+      logged.push((from, counted, count(if stage > 0 { 76 } else { 100 })))
+      logged.push((to, counted, count(if stage == 3 { 24 } else { 0 })))
+    }
+
+    if (reporters & (1 << done)) != 0 {
+      logged.push((witnesses[done], times[done + 1], trolley(from, to, 24)))
+    }
+  }
+
+  var uploaded = List<Record>()
+  for (device, minutes, entry) in logged + [(from, 300, count(76)), (to, 300, count(24))] {
+    uploaded += log(device, [(minutes, entry)], uploaded.count(one => one.device == device) + 1)
+  }
+
+  statuses = called(uploaded, ["store", "tent", "runner"])
+  expect not statuses.contains("loss") and not statuses.contains("waiting")
+}
+
 test "if any one record is missing, nothing at its place is a loss" (
   sketches: List<Sketch>,
   choice: u8,
