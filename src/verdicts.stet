@@ -80,7 +80,10 @@ fn may_be_miscounted(transfer: Transfer, shortage: Discrepancy) -> Bool {
 
   if place == transfer.route.to and not transfer.is_reported_by(:receiver) { to += pairing_window }
 
-  was_moving = from < shortage.at < to or (shortage.since is some(since) and from < since < to)
+  // This end's own report is in order with its counts, and nothing shows that it took any time.
+  if from == to { return false }
+
+  was_moving = from <= shortage.at <= to or (shortage.since is some(since) and from <= since <= to)
   was_moving and transfer.quantity() <= shortage.quantity
 }
 
