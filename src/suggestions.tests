@@ -98,6 +98,17 @@ test "a dismissal moves nothing, and brings up the next source" {
   expect after.ledgers == before.ledgers
 }
 
+test "a source that's dismissed for its shortage isn't suggested again for its stock" {
+  uploaded = log("store", [(0, count(100)), (30, count(76))]) + log("bar", [(60, sale(24))])
+  before = Festival.of(crew(), uploaded)
+  decided = [suggest(before)[0].decide("id", none, before)]
+  expect suggest(Festival.of(crew(), uploaded, decided)) == []
+
+  // The bar's next discrepancy is another matter.
+  later = log("bar", [(70, delivery(1)), (80, sale(6))], first: 2)
+  expect suggest(Festival.of(crew(), uploaded + later, decided)).map(one => one.quantity) == [5]
+}
+
 fn total(assembled: Festival, kinds: [ledger.Kind]) -> Int {
   assembled.ledgers
     .flat_map(one => one.discrepancies)
