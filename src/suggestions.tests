@@ -109,6 +109,20 @@ test "a source that's dismissed for its shortage isn't suggested again for its s
   expect suggest(Festival.of(crew(), uploaded + later, decided)).map(one => one.quantity) == [5]
 }
 
+test "a dismissed source is never suggested for that discrepancy again" (sketches: List<Sketch>) {
+  uploaded = sketched(sketches)
+
+  // The manager may not have seen the counts yet.
+  for known in [uploaded, uploaded.filter(one => one.entry is not :count(_))] {
+    before = Festival.of(crew(), known)
+    for dismissed in suggest(before) {
+      after = Festival.of(crew(), uploaded, [dismissed.decide("id", none, before)])
+      expect suggest(after)
+        .all(one => one.route != dismissed.route or not one.explains.has(dismissed.explains[0]))
+    }
+  }
+}
+
 fn total(assembled: Festival, kinds: [ledger.Kind]) -> Int {
   assembled.ledgers
     .flat_map(one => one.discrepancies)
