@@ -50,5 +50,5 @@ Suggestions and decisions
 - Counts can overrule those times, unless the report is inside the window. README.md has the rule for a count that accounts for a trolley. For that, a window ends at `by`, and a count at that very time is inside it. Stock whose own window has ended takes its part of a shortage first.
 - Other confirmed stock, and any excess, goes to the other side of a count if that takes its whole quantity off the discrepancy of each count that it affects. That can be anywhere in the window. At the source, and for the excess, it can be as far out as the report.
 - Withdrawing a decision leaves the books as if it had never been made.
-- A dismissal holds for those places and that product, over the time of the discrepancy.
+- A dismissal holds for those places and that product, over the time of the destination's discrepancy, which is listed as its window.
 - Repeating a decision changes nothing. Of two that are made at once about one product at the same place, one gets 409 and can be tried again.

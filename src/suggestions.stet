@@ -14,18 +14,25 @@ pub data Suggestion {
   route: Route,
   quantity: Int,
   window: Window,
+  needed: Window,  // It goes by the destination alone, and `window` by the source's counts too.
   reason: Reason,
   explains: List<Discrepancy>,  // The destination's come first.
 }
 
 // `confirmed` is the quantity that really moved, or none to dismiss the suggestion.
 pub fn Suggestion.decide(self, id: Str, confirmed: Quantity?, assembled: Festival) -> Decision {
-  known_reports = decisions.known_reports(assembled.transfers, @route, @window)
-  Decision { id, route: @route, window: @window, confirmed, known_reports }
+  window = if confirmed is none { @needed } else { @window }
+  known_reports = decisions.known_reports(assembled.transfers, @route, window)
+  Decision { id, route: @route, window, confirmed, known_reports }
 }
 
 // Stock that reached a shelf unlogged. `unmet` is how much still has no suggested source.
 data Need { shown_by: List<Discrepancy>, unmet: Int }
+
+fn Need.window(self) -> Window {
+  (first, last) = (@shown_by[0], @shown_by[@shown_by.size - 1])
+  Window { after: first.since, by: first.at, until: last.until }
+}
 
 // Stock that may have left a shelf unlogged: before a count that was short, or since the last one.
 data Offer { source: read Ledger, shortage: Discrepancy?, taken: Int = 0 }
@@ -44,7 +51,9 @@ fn History.of(assembled: Festival) -> History {
 
 fn History.is_dismissed(self, suggestion: Suggestion) -> Bool {
   on_route = @decided.get(suggestion.route) else return false
-  on_route.any(decision => decision.dismisses(suggestion.route, suggestion.window))
+  [suggestion.needed, suggestion.window].any(
+    window => on_route.any(decision => decision.dismisses(suggestion.route, window))
+  )
 }
 
 pub fn suggest(assembled: Festival) -> List<Suggestion> {
@@ -120,7 +129,8 @@ fn best(need: Need, offers: [Offer], is_exact: Bool, history: History) -> (Int, 
 // The source has to have had the stock at the time.
 fn meet(need: Need, offer: Offer, history: History) -> Suggestion? {
   arrival = need.shown_by[0]
-  window = try window_of(need, offer)
+  needed = need.window()
+  window = try window_of(needed, offer)
   var available = offer.source.spare_at(window.by)
   if offer.shortage is some(shortage) { available = min(available, shortage.quantity) }
   quantity = min(need.unmet, available - offer.taken)
@@ -137,28 +147,28 @@ fn meet(need: Need, offer: Offer, history: History) -> Suggestion? {
       route,
       quantity,
       window,
+      needed,
       reason: :counted_short,
       explains: need.shown_by + [shortage],
     }
   }
 
   reason: Reason = if history.trips.has(route) { :usual_supplier } else { :had_stock }
-  Suggestion { route, quantity, window, reason, explains: need.shown_by }
+  Suggestion { route, quantity, window, needed, reason, explains: need.shown_by }
 }
 
 // The trolley has to fit between the counts at both ends.
-fn window_of(need: Need, offer: Offer) -> Window? {
-  (first, last) = (need.shown_by[0], need.shown_by[need.shown_by.size - 1])
-  var window = Window { after: offer.source.counted_at, by: first.at, until: last.until }
+fn window_of(needed: Window, offer: Offer) -> Window? {
+  var window = Window { ..needed, after: offer.source.counted_at }
   if offer.shortage is some(shortage) {
     window = Window {
       after: shortage.since,
-      by: min(first.at, shortage.at),
-      until: min(last.until, shortage.at),
+      by: min(needed.by, shortage.at),
+      until: min(needed.until, shortage.at),
     }
   }
 
-  if first.since is some(since) { window.after = max(since, window.after else since) }
+  if needed.after is some(since) { window.after = max(since, window.after else since) }
   if window.after is some(after) and after >= window.by { return none }
   window
 }
