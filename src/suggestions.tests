@@ -46,6 +46,22 @@ test "the same stock isn't suggested to two places" {
   expect suggested(uploaded) == "10 store to bar had_stock, 2 store to tent had_stock"
 }
 
+test "a run of overselling can take a trolley that left after it began" {
+  store = log("store", [(0, count(200)), (1320, count(176)), (2760, count(128))])
+  expect suggested(store + log("bar", [(600, sale(24)), (2000, sale(48))]))
+    == "24 store to bar counted_short, 48 store to bar counted_short"
+}
+
+test "a stray sale doesn't hide the trolley that came after it" {
+  // The store can't have supplied that sale, since it had nothing missing, or nothing to send.
+  (opening, later) = each((200, count(200)), (0, delivery(200)))
+  store = log("store", [(0, count(opening)), (700, later), (1320, count(152))])
+  bar = log("bar", [(600, sale(1)), (800, each(sale(48), count(48)))])
+  expect suggested(store + bar) == "48 store to bar counted_short"
+  expect suggested(store + bar + log("tent", [(0, delivery(99))]))
+    == "1 tent to bar had_stock, 48 store to bar counted_short"
+}
+
 // ## Decisions
 
 fn confirm_all(assembled: Festival) -> List<Decision> {
