@@ -1,5 +1,5 @@
-import ./records { Record }
-import ./samples { Sketch, sketched, count, crew, delivery, log, sale, trolley }
+import ./records { Entry, Record }
+import ./samples { Sketch, Small, sketched, count, crew, delivery, log, sale, trolley }
 
 fn suggested(uploaded: [Record]) -> Text {
   suggest(Festival.of(crew(), uploaded))
@@ -60,6 +60,39 @@ test "a stray sale doesn't hide the trolley that came after it" {
   expect suggested(store + bar) == "48 store to bar counted_short"
   expect suggested(store + bar + log("tent", [(0, delivery(99))]))
     == "1 tent to bar had_stock, 48 store to bar counted_short"
+}
+
+type Errand = restock | count_store | send | sell | find_stray
+
+test "when a bar's stock has all shown up, each trolley from the store is suggested" (
+  errands: List<(Errand, Small)>,
+) {
+  var store: List<(Int, Entry)> = [(0, count(0))], bar: List<(Int, Entry)> = [(0, count(0))]
+  var in_store = 0, in_bar = 0, sent = 0
+  for index, (errand, wanted) in errands {
+    match errand {
+      :restock => {
+        in_store += wanted
+        store.push((index + 1, delivery(wanted)))
+      }
+      :count_store => store.push((index + 1, count(in_store)))
+      :send => if in_store >= wanted {
+        in_store -= wanted
+        in_bar += wanted
+        sent += wanted
+      }
+      :sell => if in_bar >= wanted {
+        in_bar -= wanted
+        bar.push((index + 1, sale(wanted)))
+      }
+      :find_stray => in_bar += wanted
+    }
+  }
+
+  store.push((errands.size + 1, count(in_store)))
+  bar.push((errands.size + 1, count(in_bar)))
+  found = suggest(Festival.of(crew(), log("store", store) + log("bar", bar)))
+  expect found.all(one => one.reason == :counted_short) and found.sum(one => one.quantity) == sent
 }
 
 // ## Decisions
