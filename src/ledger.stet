@@ -23,6 +23,9 @@ pub data Discrepancy {
   until: Moment,
 }
 
+// One sale's part in the run of overselling that's at position `run` among the discrepancies.
+pub data Oversale { run: Int, at: Moment, quantity: Int }
+
 // What the books showed just before a step.
 data Level { at: Moment, quantity: Int, is_count: Bool }
 
@@ -31,6 +34,7 @@ pub type Ledger {
   pub readonly quantity: Int = 0,  // It's negative if more has left than is known to have come.
   pub readonly counted_at: Moment? = none,
   pub readonly discrepancies: List<Discrepancy> = [],
+  pub readonly oversales: List<Oversale> = [],
   on_the_way: Int = 0,
   oversold: Int = 0,  // The least that has come in unlogged since the last count.
   is_overselling: Bool = false,
@@ -110,6 +114,8 @@ fn Ledger.note_overselling(edit self, at: Moment) {
     @note(:oversold, excess, at)
     @is_overselling = true
   }
+
+  @oversales.push(Oversale { run: @discrepancies.size - 1, at, quantity: excess })
 }
 
 fn Ledger.take_count(edit self, counted: CountedQuantity, at: Moment) {

@@ -26,8 +26,14 @@ pub fn Suggestion.decide(self, id: Str, confirmed: Quantity?, assembled: Festiva
   Decision { id, route: @route, window, confirmed, known_reports }
 }
 
-// Stock that reached a shelf unlogged. `unmet` is how much still has no suggested source.
-data Need { shown_by: List<Discrepancy>, unmet: Int }
+// Stock that reached a shelf unlogged.
+data Need { shown_by: List<Discrepancy>, signs: List<Sign> }
+
+// A sale or a count that showed some of a need. `unmet` is how much still has no suggested source.
+data Sign { at: Moment, unmet: Int }
+
+// What a need still lacks from one of its signs on, and when that would have had to arrive.
+data Demand { need: read Need, quantity: Int, window: Window }
 
 fn Need.window(self) -> Window {
   (first, last) = (@shown_by[0], @shown_by[@shown_by.size - 1])
@@ -36,6 +42,18 @@ fn Need.window(self) -> Window {
 
 // Stock that may have left a shelf unlogged: before a count that was short, or since the last one.
 data Offer { source: read Ledger, shortage: Discrepancy?, taken: Int = 0 }
+
+// Every need gets a turn at one kind of offer before the next kind. So a shortage of exactly what
+// turned up elsewhere is matched before any other need can split it.
+type Round = exact_shortages | shortages | uncounted_stock
+
+fn Round.allows(self, offer: Offer, wanted: Int) -> Bool {
+  match self {
+    :exact_shortages => offer.shortage?.quantity == wanted
+    :shortages => offer.shortage is not none
+    :uncounted_stock => offer.shortage is none
+  }
+}
 
 // How often each route has been used, and what the manager has said about it.
 type History { trips: Map<Route, Int>, decided: Map<Route, List<Decision>> }
@@ -65,17 +83,12 @@ pub fn suggest(assembled: Festival) -> List<Suggestion> {
     offers.get_or_insert(source.shelf.product, []).append(offers_of(source))
   }
 
-  // A shortage of exactly what turned up elsewhere is matched before any other need can split it.
   var found = List<Suggestion>()
-  for is_exact in [true, false] {
+  for round in Round.all {
     for edit need in needs {
       edit on_offer =
         offers.get(need.shown_by[0].shelf.product) else panic("each shelf makes an offer")
-      while best(need, on_offer, is_exact, history) is some((index, suggestion)) {
-        need.unmet -= suggestion.quantity
-        on_offer[index].taken += suggestion.quantity
-        found.push(suggestion)
-      }
+      found.append(need.take_from(edit on_offer, round, history))
     }
   }
 
@@ -84,22 +97,62 @@ pub fn suggest(assembled: Festival) -> List<Suggestion> {
 
 // What a count finds left over after overselling is taken to be the rest of the same trolley.
 fn needs_of(destination: Ledger) -> List<Need> {
+  runs = destination.oversales.group_by(one => one.run)
   var needs = List<Need>()
-  for found in destination.discrepancies {
-    if found.kind == :counted_short { continue }
+  for index, found in destination.discrepancies {
+    signs: List<Sign> = match found.kind {
+      :oversold => runs[index].map(one => Sign { at: one.at, unmet: one.quantity })
+      :counted_over => [Sign { at: found.at, unmet: found.quantity }]
+      :counted_short => continue
+    }
 
     if found.kind == :counted_over
         and needs.last() is some(last)
         and last.shown_by[0].since == found.since {
       edit need = needs[needs.size - 1]
       need.shown_by.push(found)
-      need.unmet += found.quantity
+      need.signs.append(signs)
     } else {
-      needs.push(Need { shown_by: [found], unmet: found.quantity })
+      needs.push(Need { shown_by: [found], signs })
     }
   }
 
   needs
+}
+
+// A source that can't have supplied one sign may have been restocked or counted before the next.
+fn Need.take_from(
+  edit self,
+  edit offers: List<Offer>,
+  round: Round,
+  history: History,
+) -> List<Suggestion> {
+  var found = List<Suggestion>(), window = @window()
+  var wanted = @signs.sum(sign => sign.unmet), supplied = 0
+  for position in 0..@signs.size {
+    // The last few sales of a run would often add up to a shortage by chance.
+    is_tried = position == 0 or round != :exact_shortages
+    window.by = @signs[position].at
+    while is_tried and wanted > 0 {
+      demand = Demand { need: self, quantity: wanted, window }
+      (index, suggestion) = best(demand, offers, round, history) else break
+      offers[index].taken += suggestion.quantity
+      wanted -= suggestion.quantity
+      supplied += suggestion.quantity
+      found.push(suggestion)
+    }
+
+    edit sign = @signs[position]
+    used = min(supplied, sign.unmet)
+    supplied -= used
+    sign.unmet -= used
+    wanted -= sign.unmet
+
+    // A confirmation covers sales from its window's very start, and this one needs another source.
+    window.after = sign.at + 1us
+  }
+
+  found
 }
 
 fn offers_of(source: Ledger) -> List<Offer> {
@@ -112,11 +165,11 @@ fn offers_of(source: Ledger) -> List<Offer> {
 }
 
 // Returns the likeliest suggestion, and the position of its offer.
-fn best(need: Need, offers: [Offer], is_exact: Bool, history: History) -> (Int, Suggestion)? {
+fn best(demand: Demand, offers: [Offer], round: Round, history: History) -> (Int, Suggestion)? {
   var possible = List<(Int, Suggestion)>()
   for index, offer in offers {
-    if is_exact and offer.shortage?.quantity != need.unmet { continue }
-    if meet(need, offer, history) is some(suggestion) and not history.is_dismissed(suggestion) {
+    if not round.allows(offer, demand.quantity) { continue }
+    if meet(demand, offer, history) is some(suggestion) and not history.is_dismissed(suggestion) {
       possible.push((index, suggestion))
     }
   }
@@ -127,13 +180,12 @@ fn best(need: Need, offers: [Offer], is_exact: Bool, history: History) -> (Int, 
 }
 
 // The source has to have had the stock at the time.
-fn meet(need: Need, offer: Offer, history: History) -> Suggestion? {
-  arrival = need.shown_by[0]
-  needed = need.window()
-  window = try window_of(needed, offer)
+fn meet(demand: Demand, offer: Offer, history: History) -> Suggestion? {
+  arrival = demand.need.shown_by[0]
+  window = try window_of(demand.window, offer)
   var available = offer.source.spare_at(window.by)
   if offer.shortage is some(shortage) { available = min(available, shortage.quantity) }
-  quantity = min(need.unmet, available - offer.taken)
+  quantity = min(demand.quantity, available - offer.taken)
   if quantity <= 0 or offer.source.shelf == arrival.shelf { return none }
 
   route = Route {
@@ -142,19 +194,14 @@ fn meet(need: Need, offer: Offer, history: History) -> Suggestion? {
     product: arrival.shelf.product,
   }
 
+  var explains = demand.need.shown_by.filter(found => found.until >= demand.window.by)
+  var reason: Reason = if history.trips.has(route) { :usual_supplier } else { :had_stock }
   if offer.shortage is some(shortage) {
-    return Suggestion {
-      route,
-      quantity,
-      window,
-      needed,
-      reason: :counted_short,
-      explains: need.shown_by + [shortage],
-    }
+    explains.push(shortage)
+    reason = :counted_short
   }
 
-  reason: Reason = if history.trips.has(route) { :usual_supplier } else { :had_stock }
-  Suggestion { route, quantity, window, needed, reason, explains: need.shown_by }
+  Suggestion { route, quantity, window, needed: demand.need.window(), reason, explains }
 }
 
 // The trolley has to fit between the counts at both ends.

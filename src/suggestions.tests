@@ -137,6 +137,13 @@ test "a confirmed trolley isn't suggested again when an earlier sale from it tur
   expect suggest(Festival.of(crew(), known + earlier, decided)).is_empty()
 }
 
+test "confirming a later trolley doesn't cover the stray sale before it" {
+  uploaded = log("store", [(700, delivery(200))]) + log("bar", [(600, sale(1)), (800, sale(10))])
+  before = Festival.of(crew(), uploaded)
+  bar = Festival.of(crew(), uploaded, [suggest(before)[0].decide("id", 24, before)]).ledgers[0]
+  expect bar.discrepancies.map(one => (one.quantity, one.until)) == [(1, samples.minute(600))]
+}
+
 test "a dismissal moves nothing, and brings up the next source" {
   uploaded = log("store", [(0, count(50)), (90, count(40))])
     + log("tent", [(0, delivery(50))])
