@@ -1,0 +1,44 @@
+// Records can't be removed, so no handheld's may make a list too slow to answer.
+import tasks
+import /src/records { Count, Entry, Goods, Load, Record }
+import /src/samples { Small, crew, delivery, log, minute }
+import /src/verdicts
+
+type Act = deliver | sell | count | send | receive
+type Habit = List<(Act, Small)> where 1 <= it.size <= 4
+
+// What stays the same each time that the bar repeats its habit.
+type Rut = product | product_and_time | time
+
+fn repeated(habit: Habit, rut: Rut, size: Int) -> List<Record> {
+  List.filled_by(size, index => {
+    (act, quantity) = habit[index % habit.size]
+    name = if rut == :time { "drink-{index / habit.size}" } else { "lager" }
+    product = Code.of(name) else panic("not a code")
+    entry: Entry = match act {
+      :deliver => :delivery(Goods { product, quantity })
+      :sell => :sale(Goods { product, quantity })
+      :count => :count(Count { product, quantity })
+      :send => :transfer(Load { from: "bar", to: "store", product, quantity })
+      :receive => :transfer(Load { from: "store", to: "bar", product, quantity })
+    }
+
+    at = minute(if rut == :product { 1 + index } else { 1 })
+    Record { device: "bar", number: 1 + index, at, entry }
+  })
+}
+
+// In a test, CPU time is a count of calls and loop passes, so it's the same on every machine.
+test "whatever a handheld keeps repeating, the work stays in proportion" (
+  habit: Habit,
+  rut: Rut,
+  is_stocked: Bool,
+) {
+  set_time_limit(5m)
+  uploaded = log("store", [(0, delivery(if is_stocked { 1_000_000 } else { 1 }))])
+    + repeated(habit, rut, 6_000)
+  _ = tasks.isolated(limits: tasks.Limits { cpu: :total(100ms) }, () => {
+    assembled = Festival.of(crew(), uploaded)
+    verdicts.judge(assembled, suggestions_by_id(assembled).values()).size
+  })
+}
