@@ -63,7 +63,7 @@ Ids, products and trips are 1 to 40 of `a-z`, `0-9`, `-` and `_`. Quantities are
 | `GET /decisions` | What was confirmed or dismissed. `moves` is the part that no late report has taken over |
 | `DELETE /decisions/:id` | Withdraws one |
 
-The lists, apart from devices, take `?place=` and `?product=`. Each is worked out afresh from all of the records, which takes about a second for 300,000. Pairing takes time in the square of the reports of one product between two places, which is about 4 seconds for 20,000. NOTES.md has the finer rules.
+The lists, apart from devices, take `?place=` and `?product=`. Each is worked out afresh from all of the records, which takes about a second for 300,000. Pairing compares the senders', runners' and receivers' reports of one product between two places with each other, which takes a few seconds for 20,000 of each. NOTES.md has the finer rules.
 
 ### Confirmed trolleys and counts
 

@@ -31,7 +31,7 @@ fn fits(transfer: Transfer, route: Route, window: Window) -> Bool {
   not is_early and transfer.first_reported().at <= window.until + pairing_window
 }
 
-fn report_names(transfer: Transfer) -> List<Text> {
+pub fn report_names(transfer: Transfer) -> List<Text> {
   transfer.reports.map(report => "{report.stamp.device}/{report.stamp.number}")
 }
 

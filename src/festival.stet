@@ -9,7 +9,8 @@ import ./records { Device, Record, Stamp }
 import ./timeline { Progress, Timeline }
 import ./transfers { Report, Role, Route, Transfer }
 
-pub data Tracked { device: Device, progress: Progress }
+// This is copied for each balance and discrepancy, and a device may have very many gaps.
+pub data Tracked { device: Device, progress: Frozen<Progress> }
 
 pub data Festival {
   devices: List<Tracked>,
@@ -77,7 +78,7 @@ fn assemble(devices: [Device], sorted: [Record], decided: [Decision]) -> Festiva
     own = timeline_of(device, by_device)
     prove if own.progress.gaps.is_empty() { has_no_gap(device, sorted) }
     books.add_records(own.records, device.place)
-    tracked.push(Tracked { device, progress: own.progress })
+    tracked.push(Tracked { device, progress: Frozen.of(own.progress) })
   }
 
   paired = books.paired_reports()

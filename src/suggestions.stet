@@ -6,6 +6,9 @@ import ./ledger { Discrepancy, Ledger }
 import ./records { Quantity }
 import ./transfers { Route, Window }
 
+// Without a limit, a source's counts would take time in the square of their number.
+const max_offers_tried = 100
+
 // Why the source is suspected, likeliest first.
 pub type Reason = counted_short | usual_supplier | had_stock
 pub Reason is Json
@@ -43,6 +46,10 @@ fn Need.window(self) -> Window {
 // Stock that may have left a shelf unlogged: before a count that was short, or since the last one.
 data Offer { source: read Ledger, shortage: Discrepancy?, taken: Int = 0 }
 
+fn Offer.after(self) -> Moment? {
+  if @shortage is some(shortage) { shortage.since } else { @source.counted_at }
+}
+
 // Every need gets a turn at one kind of offer before the next kind. So a shortage of exactly what
 // turned up elsewhere is matched before any other need can split it.
 type Round = exact_shortages | shortages | uncounted_stock
@@ -78,9 +85,9 @@ pub fn suggest(assembled: Festival) -> List<Suggestion> {
   history = History.of(assembled)
   var needs =
     assembled.ledgers.flat_map(one => needs_of(one)).sorted_by(need => need.shown_by[0].at)
-  var offers = Map<Text, List<Offer>>()
+  var offers = Map<Text, List<List<Offer>>>()
   for source in assembled.ledgers {
-    offers.get_or_insert(source.shelf.product, []).append(offers_of(source))
+    offers.get_or_insert(source.shelf.product, []).push(offers_of(source))
   }
 
   var found = List<Suggestion>()
@@ -123,7 +130,7 @@ fn needs_of(destination: Ledger) -> List<Need> {
 // A source that can't have supplied one sign may have been restocked or counted before the next.
 fn Need.take_from(
   edit self,
-  edit offers: List<Offer>,
+  edit offers: List<List<Offer>>,
   round: Round,
   history: History,
 ) -> List<Suggestion> {
@@ -135,8 +142,8 @@ fn Need.take_from(
     window.by = @signs[position].at
     while is_tried and wanted > 0 {
       demand = Demand { need: self, quantity: wanted, window }
-      (index, suggestion) = best(demand, offers, round, history) else break
-      offers[index].taken += suggestion.quantity
+      (source, index, suggestion) = best(demand, offers, round, history) else break
+      offers[source][index].taken += suggestion.quantity
       wanted -= suggestion.quantity
       supplied += suggestion.quantity
       found.push(suggestion)
@@ -155,27 +162,49 @@ fn Need.take_from(
   found
 }
 
+// In order of time.
 fn offers_of(source: Ledger) -> List<Offer> {
-  var offers: List<Offer> = [Offer { source, shortage: none }]
+  var offers = List<Offer>()
   for found in source.discrepancies {
     if found.kind == :counted_short { offers.push(Offer { source, shortage: found }) }
   }
 
+  offers.push(Offer { source, shortage: none })
   offers
 }
 
-// Returns the likeliest suggestion, and the position of its offer.
-fn best(demand: Demand, offers: [Offer], round: Round, history: History) -> (Int, Suggestion)? {
-  var possible = List<(Int, Suggestion)>()
-  for index, offer in offers {
-    if not round.allows(offer, demand.quantity) { continue }
-    if meet(demand, offer, history) is some(suggestion) and not history.is_dismissed(suggestion) {
-      possible.push((index, suggestion))
+// The range of one source's offers that are worth trying for that window.
+fn in_reach(offers: [Offer], window: Window) -> (Int, Int) {
+  ended = offers.partition_point(
+    offer => offer.shortage is some(shortage)
+      and window.after is some(after)
+      and shortage.at <= after
+  )
+  begun = offers.partition_point(offer => not (offer.after() is some(after) and after >= window.by))
+  (max(ended, begun - max_offers_tried), begun)
+}
+
+// `offers` has a list for each source. Returns the likeliest suggestion, and where its offer is.
+fn best(
+  demand: Demand,
+  offers: [List<Offer>],
+  round: Round,
+  history: History,
+) -> (Int, Int, Suggestion)? {
+  var possible = List<(Int, Int, Suggestion)>()
+  for source, own in offers {
+    if own[0].source.shelf == demand.need.shown_by[0].shelf { continue }
+
+    (first, past) = in_reach(own, demand.window)
+    for index in first..past {
+      if not round.allows(own[index], demand.quantity) { continue }
+      suggestion = meet(demand, own[index], history) else continue
+      if not history.is_dismissed(suggestion) { possible.push((source, index, suggestion)) }
     }
   }
 
   possible.min_by(
-    ((_, one)) => (Int(one.reason), -one.quantity, -(history.trips.get(one.route) else 0))
+    ((_, _, one)) => (Int(one.reason), -one.quantity, -(history.trips.get(one.route) else 0))
   )
 }
 
@@ -186,7 +215,7 @@ fn meet(demand: Demand, offer: Offer, history: History) -> Suggestion? {
   var available = offer.source.spare_at(window.by)
   if offer.shortage is some(shortage) { available = min(available, shortage.quantity) }
   quantity = min(demand.quantity, available - offer.taken)
-  if quantity <= 0 or offer.source.shelf == arrival.shelf { return none }
+  if quantity <= 0 { return none }
 
   route = Route {
     from: offer.source.shelf.place,
@@ -206,13 +235,10 @@ fn meet(demand: Demand, offer: Offer, history: History) -> Suggestion? {
 
 // The trolley has to fit between the counts at both ends.
 fn window_of(needed: Window, offer: Offer) -> Window? {
-  var window = Window { ..needed, after: offer.source.counted_at }
+  var window = Window { ..needed, after: offer.after() }
   if offer.shortage is some(shortage) {
-    window = Window {
-      after: shortage.since,
-      by: min(needed.by, shortage.at),
-      until: min(needed.until, shortage.at),
-    }
+    window.by = min(needed.by, shortage.at)
+    window.until = min(needed.until, shortage.at)
   }
 
   if needed.after is some(since) { window.after = max(since, window.after else since) }

@@ -62,6 +62,12 @@ test "a stray sale doesn't hide the trolley that came after it" {
     == "1 tent to bar had_stock, 48 store to bar counted_short"
 }
 
+test "a source's last 100 shortages are tried, and not the ones before" {
+  counts = List.filled_by(102, minutes => (minutes, count(500 - minutes)))
+  found = suggest(Festival.of(crew(), log("store", counts) + log("bar", [(101, sale(200))])))
+  expect found.map(one => one.window.by) == List.filled_by(100, n => samples.minute(2 + n))
+}
+
 type Errand = restock | count_store | send | sell | find_stray
 
 test "when a bar's stock has all shown up, each trolley from the store is suggested" (

@@ -108,7 +108,9 @@ fn merge(transfers: [Transfer], evidence: Evidence) -> List<Transfer> {
     }
   }
 
-  var merged = List<Transfer>()
+  // For each role, the positions in `merged` that began with another. Only those are searched, so
+  // that one handheld's reports aren't compared with each other.
+  var merged = List<Transfer>(), open_to = List.filled(Role.all.size, List<Size>())
   for done, transfer in transfers {
     invariant every one in merged {
       one.is_plausible() and any given in transfers { given.route == one.route }
@@ -124,7 +126,11 @@ fn merge(transfers: [Transfer], evidence: Evidence) -> List<Transfer> {
 
     invariant if evidence == :same_time { are_all_different(merged) }
 
-    match merged.find_where(earlier => can_merge(earlier, transfer, evidence)) {
+    invariant open_to.size == Role.all.size
+      and every role: Role { lists_all_open_to(role, open_to[Int(role)], merged) }
+
+    own = transfer.reports[0].role
+    match open_to[Int(own)].first_where(earlier => can_merge(merged[earlier], transfer, evidence)) {
       some(index) => {
         spec before = merged
         merged[index].reports.extend(transfer.reports)
@@ -137,7 +143,13 @@ fn merge(transfers: [Transfer], evidence: Evidence) -> List<Transfer> {
           a_later_report_joins_no_others(before[index], transfer, merged[index], before[other])
         }
       }
-      none => merged.push(transfer)
+      none => {
+        for role in Role.all {
+          if role != own { open_to[Int(role)].push(merged.size) }
+        }
+
+        merged.push(transfer)
+      }
     }
   }
 
@@ -227,6 +239,10 @@ spec fn are_all_different(transfers: [Transfer]) -> Bool {
   every j in 0..transfers.size {
     every i in 0..j { not could_be_joined(transfers[i], transfers[j]) }
   }
+}
+
+spec fn lists_all_open_to(role: Role, positions: [Size], transfers: [Transfer]) -> Bool {
+  every index, one in transfers { one.reports[0].role == role or positions.has(index) }
 }
 
 spec fn has_lone_reports_in_order(transfers: [Transfer]) -> Bool {

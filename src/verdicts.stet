@@ -3,7 +3,7 @@ import json { Json }
 import ./coverage { Links }
 import ./decisions { Decision }
 import ./festival { Festival, Tracked }
-import ./ledger { Discrepancy, Kind }
+import ./ledger { Discrepancy, Kind, Ledger, Shelf }
 import ./records { Device, Record }
 import ./suggestions { Suggestion }
 import ./timeline
@@ -20,11 +20,12 @@ pub fn judge(assembled: Festival, suggested: [Suggestion]) -> List<Verdict> {
 
   links = Links.of(assembled)
   explained = Set.of(suggested.flat_map(suggestion => suggestion.explains))
+  journeys = journeys_by_shelf(assembled.transfers)
   var verdicts = List<Verdict>()
   for books in assembled.ledgers {
     if books.discrepancies.is_empty() { continue }
 
-    trolleys = assembled.transfers.filter(transfer => transfer.route.touches(books.shelf))
+    moving = smallest_moving(journeys.get(books.shelf) else [], books)
     spec earlier = verdicts.map(one => one.discrepancy)
     for index, discrepancy in books.discrepancies {
       invariant verdicts.map(one => one.discrepancy) == earlier + books.discrepancies[..index]
@@ -34,7 +35,7 @@ pub fn judge(assembled: Festival, suggested: [Suggestion]) -> List<Verdict> {
         not waiting_for.is_empty(),
         explained.has(discrepancy),
         discrepancy.kind,
-        trolleys.any(transfer => may_be_miscounted(transfer, discrepancy)),
+        may_be_miscounted(discrepancy, moving),
       )
       verdicts.push(Verdict { discrepancy, status, waiting_for })
     }
@@ -70,21 +71,54 @@ fn may_hold_more(tracked: Tracked, discrepancy: Discrepancy) -> Bool {
   complete_to < discrepancy.until + margin
 }
 
-// A trolley that was moving during a count may be in the books on the wrong side of that count.
-fn may_be_miscounted(transfer: Transfer, shortage: Discrepancy) -> Bool {
-  var from = transfer.first_reported().at, to = transfer.last_reported().at
-  place = shortage.shelf.place
-  if place == transfer.route.from and not transfer.is_reported_by(:sender) {
-    from -= pairing_window
+// ## Trolleys that were moving during a count
+
+// When a trolley may have been moving, as far as one of its ends can tell.
+data Journey { from: Moment, to: Moment, quantity: Int }
+
+fn journeys_by_shelf(reported: [Transfer]) -> Map<Shelf, List<Journey>> {
+  var journeys = Map<Shelf, List<Journey>>()
+  for transfer in reported {
+    (first, last) = (transfer.first_reported().at, transfer.last_reported().at)
+    left = if transfer.is_reported_by(:sender) { first } else { first - pairing_window }
+    arrived = if transfer.is_reported_by(:receiver) { last } else { last + pairing_window }
+    ends = [(transfer.route.source(), left, last), (transfer.route.destination(), first, arrived)]
+    for (shelf, from, to) in ends {
+      // This end's own report is in order with its counts, and nothing shows that it took any time.
+      if from == to { continue }
+
+      journeys.get_or_insert(shelf, []).push(Journey { from, to, quantity: transfer.quantity() })
+    }
   }
 
-  if place == transfer.route.to and not transfer.is_reported_by(:receiver) { to += pairing_window }
+  journeys
+}
 
-  // This end's own report is in order with its counts, and nothing shows that it took any time.
-  if from == to { return false }
+// The least that any moving trolley held, at each time that the shelf's discrepancies name.
+fn smallest_moving(journeys: [Journey], books: Ledger) -> Map<Moment, Int> {
+  times = books.discrepancies.map(one => one.at) + books.discrepancies.filter_map(one => one.since)
+  by_start = journeys.sorted_by(one => one.from)
+  var smallest = Map<Moment, Int>(), moving = Heap<Journey>(), started = 0
+  for at in times.sorted() {
+    while by_start.get(started) is some(next) and next.from <= at {
+      moving.push(next, holds_less)
+      started += 1
+    }
 
-  was_moving = from <= shortage.at <= to or (shortage.since is some(since) and from <= since <= to)
-  was_moving and transfer.quantity() <= shortage.quantity
+    while moving.peek() is some(least) and least.to < at { _ = moving.pop(holds_less) }
+    if moving.peek() is some(least) { smallest[at] = least.quantity }
+  }
+
+  smallest
+}
+
+fn holds_less(a: Journey, b: Journey) -> Bool { a.quantity < b.quantity }
+
+// A trolley that was moving during a count may be in the books on the wrong side of that count.
+fn may_be_miscounted(shortage: Discrepancy, moving: Map<Moment, Int>) -> Bool {
+  [shortage.at, shortage.since else shortage.at].any(
+    counted => moving.get(counted) is some(quantity) and quantity <= shortage.quantity
+  )
 }
 
 // ## The rule about gaps

@@ -13,7 +13,7 @@ import /src/festival { Festival }
 import /src/records { Quantity }
 import /src/storage { DecisionRow }
 import /src/suggestions { Reason, Suggestion }
-import /src/transfers { Window }
+import /src/transfers { Route, Window }
 import ./stock { DiscrepancyView, Filter, Items }
 
 pub fn add_routes(edit router: http.Router<Text>) {
@@ -30,13 +30,20 @@ pub fn add_routes(edit router: http.Router<Text>) {
 // ## Suggestions
 
 // Suggestions aren't stored, so an id is a hash of what the manager was shown. It changes if a
-// report arrives that could be of the same trolley, but not as more sales add to the quantity.
+// report arrives on its route, but not as more sales add to the quantity.
 fn suggestions_by_id(assembled: Festival) -> Map<Text, Suggestion> {
   decided = Set.of(assembled.standings.map(one => one.decision.id))
-  var by_id = Map<Text, Suggestion>()
+  var reported = Map<Route, Text>()
+  for transfer in assembled.transfers {
+    edit hash = reported.get_or_insert(transfer.route, "")
+    hash = short_hash("{hash} {decisions.report_names(transfer)}")
+  }
+
+  // Suggestions with the same route and time take one chain of hashes in turn.
+  var by_id = Map<Text, Suggestion>(), chains = Map<Text, Text>()
   for suggestion in suggestions.suggest(assembled) {
-    known = decisions.known_reports(assembled.transfers, suggestion.route, suggestion.window)
-    var id = short_hash("{suggestion.route} {suggestion.window.by} {known}")
+    shown = "{suggestion.route} {suggestion.window.by} {reported.get(suggestion.route) else ""}"
+    edit id = chains.get_or_insert(shown, short_hash(shown))
     while decided.has(id) or by_id.has(id) { id = short_hash(id) }
     by_id[id] = suggestion
   }

@@ -232,7 +232,7 @@ fn list_devices(manager: Manager, request: http.Request) -> Items<DeviceView> {
     id: one.device.id,
     place: one.device.place,
     is_retired: one.device.is_retired,
-    progress: one.progress,
+    progress: one.progress.value,
   })
 
   Items { items }

@@ -1,10 +1,6 @@
 #!/usr/bin/env python3
 """Has handhelds upload the records that are costliest to make sense of, within their quotas, and
-expects each of the manager's lists to answer. Run it as limits.py says."""
-import pathlib
-import sys
-
-sys.path.append(str(pathlib.Path(__file__).resolve().parent.parent / "test"))
+expects each of the manager's lists to answer."""
 from harness import add_device, add_place, call, listed, record, server
 
 MOST = 1_000_000_000
