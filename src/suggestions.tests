@@ -123,6 +123,16 @@ test "late reports take a confirmation's place, but an earlier trolley doesn't" 
   expect bar_balance(known + log("runner", [(6, load)]), decided) == 0
 }
 
+test "a late report takes a confirmation's place even if it's paired with a known report" {
+  load = trolley("store", "bar", 24)
+  known = log("store", [(0, delivery(100))])
+    + log("store", [(110, load)], first: 3)
+    + log("bar", [(120, load), (200, sale(48))])
+  decided = confirm_all(Festival.of(crew(), known))
+  after = Festival.of(crew(), known + log("store", [(100, load)], first: 2), decided)
+  expect after.ledgers.map(one => one.quantity) == [0, 52] and after.standings[0].moves == 0
+}
+
 test "one late report can stand for two confirmations, up to its quantity" {
   early = log("store", [(0, delivery(500))]) + log("bar", [(60, sale(10))])
   known = early + log("bar", [(70, sale(14))], first: 2)
