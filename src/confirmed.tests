@@ -203,6 +203,40 @@ test "a confirmed trolley moves once at each end, whatever is uploaded afterward
   }
 }
 
+type Walk = Int where 0 <= it <= 30
+
+// `is_late` says which of the sender's, runner's and receiver's reports come after the
+// confirmation.
+data Trip { pause: Pause, walk: Walk, is_late: [Bool; 3] }
+
+test "however late reports are paired, each of a run of trolleys moves once" (
+  trips: List<Trip>,
+  has_runner: Bool,
+) {
+  var known = log("store", [(0, delivery(1_000_000))]), late = List<Record>(), left = 1
+  for index, trip in trips {
+    left += trip.pause
+    witnesses: List<Code> = ["store", "runner", "bar"]
+    for stage, device in witnesses {
+      if device == "runner" and not has_runner { continue }
+      report = log(device, [(left + trip.walk * stage / 2, load())], first: index + 2)
+      if trip.is_late[stage] { late += report } else { known += report }
+    }
+  }
+
+  // One more trolley is never reported. The bar sells it all, and the manager confirms what's
+  // missing.
+  sent = 24 * (trips.size + 1)
+  known += log("bar", [(left + 60, sale(sent))], first: trips.size + 2)
+  before = Festival.of(crew(), known)
+  suggestion = suggestions.suggest(before)[0]
+  decided = [suggestion.decide("id", Quantity.of(suggestion.quantity), before)]
+
+  after = Festival.of(crew(), known + late, decided)
+  expect after.ledgers.map(one => one.quantity) == [0, 1_000_000 - sent]
+  expect discrepancies(after) == []
+}
+
 // ## Several trolleys, and real losses
 
 const case_size = 24
