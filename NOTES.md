@@ -46,7 +46,8 @@ Suggestions and decisions
 - A source that can't have supplied a run's first sales can still supply the later ones, or what the next count finds left. Only about its last 100 shortages before each are tried.
 - A suggestion gets a new id whenever a report arrives with the same places and product, so the manager has to look again before deciding.
 - A report that arrives after a confirmation takes its place, up to the report's quantity, if it has the same places and product and is within 30 minutes of the suggestion's window. If it names another source, the manager has to withdraw the confirmation.
-- Such a report keeps its own time at an end if that's after the window's `after` and before its `by`. Otherwise the confirmed stock reaches the destination within the window, and leaves the source on the same side of each count as `by`.
+- If a late report is paired with one that the manager had seen, each trolley that was seen keeps one transfer, and any that's left over takes the confirmation's place.
+- A report that takes a confirmation's place keeps its own time at an end if that's after the window's `after` and before its `by`. Otherwise the confirmed stock reaches the destination within the window, and leaves the source on the same side of each count as `by`.
 - The bar may sell from a report inside the window for 30 minutes before it's logged. An earlier sale is listed as overselling, though the confirmation alone had covered it.
 - What a report holds beyond the confirmed quantity is on the report's side of each count, or just past `after` if the report is earlier. With no count in between, it arrives with the rest.
 - Counts can overrule those times, unless the report is inside the window. README.md has the rule for a count that accounts for a trolley. For that, a window ends at `by`, and a count at that very time is inside it. Stock whose own window has ended takes its part of a shortage first.

@@ -237,6 +237,48 @@ test "however late reports are paired, each of a run of trolleys moves once" (
   expect discrepancies(after) == []
 }
 
+// Each report has a handheld of its own, so that trolleys can overtake each other. A runner's
+// report is either known or never sent.
+fn expect_each_to_move_once(trips: [(Trip, Cases)]) {
+  var known = log("store", [(0, delivery(1_000_000))]), late = List<Record>()
+  var devices = crew(), left = 1, sent = 0
+  for index, (trip, cases) in trips {
+    left += trip.pause
+    sent += cases * case_size
+    places: List<Code?> = ["store", none, "bar"]
+    for stage, place in places {
+      device = Code.of("trip-{index}-{stage}") else panic("not a code")
+      devices.push(Device { id: device, place })
+      report = log(device, [(left + trip.walk * stage / 2, load(cases * case_size))])
+      if not trip.is_late[stage] { known += report } else if place is not none { late += report }
+    }
+  }
+
+  if sent == 0 { return }
+
+  known += log("bar", [(left + 60, sale(sent))])
+  before = Festival.of(devices, known)
+  decided =
+    suggestions.suggest(before).map(one => one.decide("id", Quantity.of(one.quantity), before))
+  after = Festival.of(devices, known + late, decided)
+  expect after.ledgers.map(one => one.quantity) == [0, 1_000_000 - sent]
+}
+
+test "so does each of a run of different sizes, once both ends have reported" (
+  trips: List<(Trip, Cases)>,
+) {
+  expect_each_to_move_once(trips)
+}
+
+test "the manager may have seen a large trolley's report paired with a small one's" {
+  expect_each_to_move_once([
+    (Trip { pause: 0, walk: 1, is_late: [false, true, true] }, 1),
+    (Trip { pause: 20, walk: 22, is_late: [false, false, false] }, 1),
+    (Trip { pause: 0, walk: 22, is_late: [true, false, true] }, 1),
+    (Trip { pause: 0, walk: 0, is_late: [false, true, true] }, 2),
+  ])
+}
+
 // ## Several trolleys, and real losses
 
 const case_size = 24

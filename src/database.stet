@@ -47,5 +47,6 @@ pub Migrations is db.Schema {
           known_reports text[] not null)
         """,
     ),
+    db.step("add_known_sizes", "alter table decision add column known_sizes bigint[]"),
   ]
 }

@@ -1,6 +1,6 @@
 // What the manager has said about suggested transfers.
 import ./records { Quantity }
-import ./transfers { Route, Transfer, Window, pairing_window }
+import ./transfers { Report, Route, Transfer, Window, pairing_window }
 
 pub data Decision {
   id: Text,  // The suggestion's.
@@ -9,6 +9,8 @@ pub data Decision {
   confirmed: Quantity?,  // It's none if the suggestion was dismissed.
   // These reports were in the books already, so the manager didn't mean their trolleys.
   known_reports: List<Text>,
+  // How many of them, in turn, were of each trolley. Older decisions were saved without this.
+  known_sizes: List<Int>?,
 } where route.from != route.to
 
 // `moves` is how much of what was confirmed no late report has taken over.
@@ -31,12 +33,29 @@ fn fits(transfer: Transfer, route: Route, window: Window) -> Bool {
   not is_early and transfer.first_reported().at <= window.until + pairing_window
 }
 
+fn name_of(report: Report) -> Text { "{report.stamp.device}/{report.stamp.number}" }
+
 pub fn report_names(transfer: Transfer) -> List<Text> {
-  transfer.reports.map(report => "{report.stamp.device}/{report.stamp.number}")
+  transfer.reports.map(report => name_of(report))
 }
 
-pub fn known_reports(reported: [Transfer], route: Route, window: Window) -> List<Text> {
-  reported.filter(one => fits(one, route, window)).flat_map(one => report_names(one))
+// `reported` is all that the manager could see.
+pub fn Decision.new(
+  id: Str,
+  route: Route,
+  window: Window,
+  confirmed: Quantity?,
+  reported: [Transfer],
+) -> Decision {
+  known = reported.filter(one => fits(one, route, window))
+  Decision {
+    id,
+    route,
+    window,
+    confirmed,
+    known_reports: known.flat_map(one => report_names(one)),
+    known_sizes: known.map(one => Int(one.reports.size)),
+  }
 }
 
 // A confirmed trolley's own report may still turn up, and then takes the confirmation's place.
@@ -59,7 +78,8 @@ pub fn standings(decided: [Decision], reported: [Transfer]) -> (List<Standing>, 
 
     invariant every i in 0..reported.size {
       every share in shares[i] {
-        share.confirmation < confirmation and share.is_of(by_end[share.confirmation], reported[i])
+        share.confirmation < confirmation
+          and share.is_of(by_end[share.confirmation], reported[i], reported)
       }
     }
 
@@ -77,6 +97,7 @@ pub fn standings(decided: [Decision], reported: [Transfer]) -> (List<Standing>, 
 
     var moves: Int = decision.confirmed else 0
     known = Set.of(decision.known_reports)
+    extra = split_off(reported, decision, known)
     for index, transfer in reported {
       invariant shares.size == reported.size and unclaimed.size == reported.size
       invariant every i in 0..reported.size {
@@ -86,7 +107,7 @@ pub fn standings(decided: [Decision], reported: [Transfer]) -> (List<Standing>, 
       invariant every i in 0..reported.size {
         every share in shares[i] {
           share.confirmation <= confirmation
-            and share.is_of(by_end[share.confirmation], reported[i])
+            and share.is_of(by_end[share.confirmation], reported[i], reported)
         }
       }
 
@@ -108,9 +129,9 @@ pub fn standings(decided: [Decision], reported: [Transfer]) -> (List<Standing>, 
       }
 
       if moves == 0 { break }
-      if not may_replace(transfer, decision, known) { continue }
 
-      taken_over = min(moves, unclaimed[index])
+      room = unseen(transfer, decision, known, extra.get(index))
+      taken_over = min(moves, min(unclaimed[index], room))
       moves -= taken_over
       unclaimed[index] -= taken_over
       if taken_over > 0 {
@@ -124,28 +145,123 @@ pub fn standings(decided: [Decision], reported: [Transfer]) -> (List<Standing>, 
   (found, shares)
 }
 
-fn may_replace(transfer: Transfer, decision: Decision, known: Set<Text>) -> Bool {
+// How much of the transfer could be what was confirmed. `extra` is what `split_off` found of it.
+fn unseen(transfer: Transfer, decision: Decision, known: Set<Text>, extra: Quantity?) -> Size {
   proved require every name: Text { known.has(name) == decision.known_reports.has(name) }
-  claim result == is_late_report(transfer, decision)
+  claim result
+    == if is_late_report(transfer, decision) {
+      transfer.load()
+    } else if is_near(transfer, decision) {
+      extra else 0
+    } else {
+      0
+    }
 
-  fits(transfer, decision.route, decision.window)
-    and not report_names(transfer).any(name => known.has(name))
+  if not fits(transfer, decision.route, decision.window) { return 0 }
+  if report_names(transfer).any(name => known.has(name)) {
+    extra else 0
+  } else {
+    transfer.quantity()
+  }
+}
+
+// A late report can take a known one's partner, so the known reports may now be in more transfers
+// than the manager saw. Returns how much of those is extra, by their positions.
+fn split_off(reported: [Transfer], decision: Decision, known: Set<Text>) -> Map<Size, Quantity> {
+  proved require every name: Text { known.has(name) == decision.known_reports.has(name) }
+  claim result.is_empty() or has_mixed_reports(reported, decision)
+
+  var found = Map<Text, Report>(), holders = Map<Text, Size>(), is_mixed = false
+  for index, transfer in reported {
+    invariant if is_mixed { has_mixed_reports(reported, decision) }
+
+    if transfer.route != decision.route { continue }
+
+    own = transfer.reports.filter(report => known.has(name_of(report)))
+    if 0 < own.size < transfer.reports.size { is_mixed = true }
+    for report in own {
+      found[name_of(report)] = report
+      holders[name_of(report)] = index
+    }
+  }
+
+  if not is_mixed { return Map() }
+  left_over(decision.trolleys_seen(found), holders, reported)
+}
+
+// `found` has the known reports that haven't been voided since.
+fn Decision.trolleys_seen(self, found: Map<Text, Report>) -> List<Transfer> {
+  // Pairing them again gives the same, unless a late record has moved one's time.
+  sizes =
+    @known_sizes else return transfers.pair(@route, found.values().sorted_by(one => one.stamp))
+
+  var seen = List<Transfer>(), first = 0
+  for size in sizes {
+    reports = @known_reports[first..first + size]
+      .filter(name => found.has(name))
+      .map(name => copy found[name])
+    if reports.size > 0 { seen.push(Transfer { route: @route, reports }) }
+    first += size
+  }
+
+  seen
+}
+
+// Each trolley that was `seen` keeps the transfer with its most trusted report. If that's taken, it
+// keeps its quantity of the most similar one. `holders` has each known report's transfer.
+fn left_over(
+  seen: [Transfer],
+  holders: Map<Text, Size>,
+  reported: [Transfer],
+) -> Map<Size, Quantity> {
+  var left = Map.of(holders.values(), index => (index, reported[index].quantity()))
+  var displaced = List<(Size, Quantity)>()
+  for trolley in seen {
+    holder = holders[name_of(trolley.most_trusted())]
+    if left.swap_remove(holder) is none { displaced.push((holder, trolley.quantity())) }
+  }
+
+  for (holder, quantity) in displaced {
+    similar = left.keys().min_by(index => (left[index] != quantity, (index - holder).abs(), index))
+      else break
+    match Quantity.of(left[similar] - quantity) {
+      some(rest) => left[similar] = rest
+      none => _ = left.swap_remove(similar)
+    }
+  }
+
+  left
 }
 
 // ## Terms for the claims
 
-// It has the decision's route, is within half an hour of its window, and the manager didn't know of
-// it.
-spec fn is_late_report(transfer: Transfer, decision: Decision) -> Bool {
+// It has the decision's route, and is within half an hour of its window.
+spec fn is_near(transfer: Transfer, decision: Decision) -> Bool {
   opaque
   transfer.route == decision.route
     and (any report in transfer.reports { report.stamp.at <= decision.window.until + 30m })
-    and (if decision.window.after is some(after) {
+    and if decision.window.after is some(after) {
       any report in transfer.reports { report.stamp.at >= after - 30m }
-    })
-    and every report in transfer.reports {
-      not decision.known_reports.has("{report.stamp.device}/{report.stamp.number}")
     }
+}
+
+spec fn was_known(report: Report, decision: Decision) -> Bool {
+  decision.known_reports.has("{report.stamp.device}/{report.stamp.number}")
+}
+
+spec fn is_late_report(transfer: Transfer, decision: Decision) -> Bool {
+  opaque
+  is_near(transfer, decision)
+    and every report in transfer.reports { not was_known(report, decision) }
+}
+
+// A report that the manager knew of is paired with one that came later.
+spec fn has_mixed_reports(reported: [Transfer], decision: Decision) -> Bool {
+  opaque
+  any transfer in reported {
+    (any report in transfer.reports { was_known(report, decision) })
+      and any report in transfer.reports { not was_known(report, decision) }
+  }
 }
 
 pub spec fn shared(shares: [Share]) -> Int { shares.sum(share => share.quantity) }
@@ -158,8 +274,11 @@ spec fn taken_from(confirmation: Int, shares: [List<Share>]) -> Int {
   }))
 }
 
-spec fn Share.is_of(self, decision: Decision, transfer: Transfer) -> Bool {
-  @quantity > 0 and @window == decision.window and is_late_report(transfer, decision)
+spec fn Share.is_of(self, decision: Decision, transfer: Transfer, reported: [Transfer]) -> Bool {
+  @quantity > 0
+    and @window == decision.window
+    and is_near(transfer, decision)
+    and (is_late_report(transfer, decision) or has_mixed_reports(reported, decision))
 }
 
 // What was confirmed is split between what it still moves and its late reports' shares. No report
@@ -169,7 +288,7 @@ pub spec fn are_shared_out(found: [Standing], reported: [Transfer], shares: [Lis
     and (every i in 0..reported.size {
       shared(shares[i]) <= reported[i].load() and every share in shares[i] {
         share.confirmation < found.size
-          and share.is_of(found[share.confirmation].decision, reported[i])
+          and share.is_of(found[share.confirmation].decision, reported[i], reported)
       }
     })
     and every n, one in found {

@@ -335,6 +335,20 @@ test "a confirmed transfer moves once, even after its report turns up" {
   })
 }
 
+test "a decision remembers which reports were one trolley, even if their times move" {
+  with_server(() => {
+    (store, bar, load) = (open_place("store"), open_place("bar"), trolley("store", "bar", 24))
+    _ = upload(store, [(0, delivery(100)), (1, load)])
+    _ = upload(bar, [(2, load), (90, sale(48))], first: 3)
+    expect confirm(first_suggestion(), 24).status() == 204
+
+    // The bar's clock went back, so its known report is now at minute 32.
+    _ = upload(store, [(2, load)], first: 3)
+    _ = upload(bar, [(31, load), (32, :check_in)])
+    expect balances() == "bar 0, store 52"
+  })
+}
+
 test "a suggestion can't be confirmed once a report has overtaken it" {
   with_server(() => {
     _ = oversell()

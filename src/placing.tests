@@ -73,6 +73,7 @@ fn listed(trips: [Trip], tallies: [Tally]) -> List<Int> {
       },
       confirmed: Quantity.of(trip.quantity),
       known_reports: [],
+      known_sizes: [],
     })
 
     if trip.reported() is some((at, quantity)) {

@@ -37,6 +37,7 @@ pub data DecisionRow is Row {
   moved_until: Moment,
   confirmed: Quantity?,
   known_reports: List<Text>,
+  known_sizes: List<Int>?,
 }
 
 pub fn DecisionRow.of(decision: Decision) -> DecisionRow {
@@ -50,6 +51,7 @@ pub fn DecisionRow.of(decision: Decision) -> DecisionRow {
     moved_until: decision.window.until,
     confirmed: decision.confirmed,
     known_reports: decision.known_reports,
+    known_sizes: decision.known_sizes,
   }
 }
 
@@ -60,6 +62,7 @@ fn DecisionRow.decision(self) -> Decision {
     window: Window { after: @moved_after, by: @moved_by, until: @moved_until },
     confirmed: @confirmed,
     known_reports: @known_reports,
+    known_sizes: @known_sizes,
   }
 }
 

@@ -25,8 +25,7 @@ pub data Suggestion {
 // `confirmed` is the quantity that really moved, or none to dismiss the suggestion.
 pub fn Suggestion.decide(self, id: Str, confirmed: Quantity?, assembled: Festival) -> Decision {
   window = if confirmed is none { @needed } else { @window }
-  known_reports = decisions.known_reports(assembled.transfers, @route, window)
-  Decision { id, route: @route, window, confirmed, known_reports }
+  Decision(id, @route, window, confirmed, assembled.transfers)
 }
 
 // Stock that reached a shelf unlogged.

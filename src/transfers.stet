@@ -36,7 +36,11 @@ pub fn Transfer.quantity(self) -> Quantity {
   claim any report in @reports { report.quantity == result }
   claim result == @load()
 
-  (@reports.min_by(report => Int(report.role)) else panic("a transfer has a report")).quantity
+  @most_trusted().quantity
+}
+
+pub fn Transfer.most_trusted(self) -> read Report {
+  @reports.min_by(report => Int(report.role)) else panic("a transfer has a report")
 }
 
 pub fn Transfer.is_disputed(self) -> Bool { @reports.any(report => report.quantity != @quantity()) }
