@@ -1,6 +1,11 @@
 # Notes
 
 ## Open questions
+- **Should pairing prefer the fewest trolleys?** It goes by the strongest evidence and then the earliest report, so two trolleys that both ends report can move as three. Say that the store logs 24 and then 24 as trip b, and the bar logs 24 and then 24 as trip a, all within minutes. The unlabeled ones pair, and 72 move. A disputed quantity can likewise pair with the next trolley's. Preferring the fewest would move too little when there really were three.
+- **Should a corrected report keep its own date?** If one is voided and entered again two hours later, it's taken at the time of the void, so without a trip it's a second trolley beside the other end's report. Likewise, sales on a clock that went back after a count are taken at that count's time, so no trolley is suggested for them, and their source shows a loss. Trusting those dates would put records out of their numbered order.
+- **Are two reports from one end with the same trip one trolley?** They're taken as two, in case a label is used again. So a docket that both of a bar's handhelds log moves twice.
+- **Should a count move a logged trolley, as it does a confirmed one?** It doesn't. If only the store logs 24, and the bar counts before they arrive, it's 24 short (unexplained). Its next count is 24 over, and a second trolley is suggested.
+- **How large can a festival be?** The lists answer for 3 million records, and give 507 at 4 million, for good. Only each device has a quota, so some 20 full ones would do that. A quota for the whole festival would refuse uploads instead.
 - **Should a report's excess follow the confirmed stock?** The rule for counts names only confirmed stock, so the excess still needs both counts to agree. If 24 are confirmed and 30 reported late, and the store counts 170 and then 169, it shows a loss of 6 and then 5 over.
 - **Is a partly reported confirmation one trolley?** It's taken as one, so a count has to be out by all of it. With 24 confirmed and 20 reported late, a shortage of 20 is a smaller shortage. But the 20 and the 4 can then each cross that count by the rule for other confirmed stock, so a real loss of 15 is listed as 11 until the next count. Should they only move together?
 - **Which gives way, the order of trolleys or the total?** They can clash when a report dated outside its window has put other stock ahead of the count. If the order would then add to the shelf's total, that stock keeps its part of each count on that shelf, and trolleys have to fit what's left. Only then can a later count change what an earlier one accounts for.
@@ -23,7 +28,7 @@ Records
 - A runner can't deliver, sell or count. A place's handheld can only report transfers to or from that place, and can't be moved to another.
 - A batch that's malformed, or would pass a quota, is refused whole.
 - If a number is used for different records, all are kept, and the earliest dated counts. It's treated as a gap until the device voids that number.
-- A void can't be undone. Products aren't registered, so a misspelled one is a new product.
+- A void can't be undone, and works even if another record with its number is the one that counts. Products aren't registered, so a misspelled one is a new product.
 
 Transfers
 - Reports of one product between the same places are paired first by trip, at any distance in time, then by equal quantity within 30 minutes, and then by that time alone. Unlabeled reports that are further apart are different trolleys.

@@ -63,7 +63,7 @@ Ids, products and trips are 1 to 40 of `a-z`, `0-9`, `-` and `_`. Quantities are
 | `GET /decisions` | What was confirmed or dismissed. `moves` is the part that no late report has taken over |
 | `DELETE /decisions/:id` | Withdraws one |
 
-The lists, apart from devices, take `?place=` and `?product=`. Each is worked out afresh from all of the records, which takes about a second for 300,000. Pairing compares the senders', runners' and receivers' reports of one product between two places with each other, which takes a few seconds for 20,000 of each. NOTES.md has the finer rules.
+The lists, apart from devices, take `?place=` and `?product=`. Each is worked out afresh from all of the records, which takes about a second for 300,000, and runs out of memory between 3 and 4 million. Pairing compares the senders', runners' and receivers' reports of one product between two places with each other, which takes a few seconds for 20,000 of each. NOTES.md has the finer rules.
 
 ### Confirmed trolleys and counts
 
@@ -79,6 +79,7 @@ The numbers are those of the rules in NOTES.md. The proofs about stock start fro
    - Only tested: which version of a conflict counts.
 2. **A trolley moves once.** Each report that counts is in exactly one transfer. No transfer has two reports from one end or names two trips, and no two transfers are left apart that could be one and have reports within 30 minutes. A transfer whose reports are all late takes a confirmation's place as far as both quantities allow. One that the manager knew of doesn't, so long as no known report is paired with a late one. What trolleys take from each shelf, and what they bring to it, is exactly the sum of its transfers and of what its confirmations still move.
    - Only tested: which partner is picked if several fit, which transfer takes a confirmation's place once late reports are paired with known ones, the time at which a trolley is booked or can be sold from, and that a confirmation stays settled when its report arrives.
+   - Pairing doesn't always find the fewest trolleys, unless both ends give each one's `trip`. NOTES.md has the cases.
 3. **No loss behind a gap.** Nothing is called a loss while a device involved has a gap or a conflict in its uploaded records, or is in service and hasn't uploaded up to the shortage, or 30 minutes past it if it isn't the place's own. The place's devices and the runners' are involved. So are another place's, once a record that counts shows it handling the product, or a report or a confirmation shows the two trading.
    - Only tested: that a shortage does become a loss when nothing holds it back or explains it.
 4. **A saved record is kept.** This is only tested, with races, crashes, lost replies and each of the manager's writes.
@@ -87,10 +88,10 @@ The numbers are those of the rules in NOTES.md. The proofs about stock start fro
 6. **How current a balance is.** If a balance has a `current_to`, each of the place's devices has uploaded a record dated then or later, with no gap or conflict up to it. A retired device with no gap or conflict is let off, so long as some device has. The same goes for `settled_to` and the devices involved. `minutes_behind` is short by under a minute at most, and the check on each uploaded record refuses one dated over 5 minutes ahead.
    - Only tested: that those times are as late as they can be.
 7. **Who may do what.** Every route requires the manager's role, apart from `POST /records`, `GET /progress` and `GET /healthz`. The check on each uploaded record refuses a place's report of a trolley between two others.
-   - Only tested: which token gets which role, and that a record is saved as its sender's.
+   - Only tested: which token gets which role, that the role which routes require is set to the manager's, that uploads go through that check, and that a record is saved as its sender's.
 8. **A count accounts for a trolley.** If a count inside a confirmation's window, and before its very end, is left out by the whole trolley, none of that stock is booked after it, whatever is counted later. That's proved for a shelf where no report has brought confirmed stock forward, and none outside its window holds more than was confirmed.
    - Only tested: other shelves, and which of several trolleys a count takes.
 9. **The total never grows.** At the times when confirmed stock is booked, a shelf's counts differ from the books by no more in all than they would with that stock at its likeliest time. The first choice of times is checked for that on every call. It's proved that this check never understates the ledger's real differences, and that the choice which replaces it keeps the rule.
    - The proofs of 8 and 9 are about the step that books a shelf's confirmed stock, and rely on no two counts having the same device and number. That the step comes last, and that it gets each stock's likeliest time, is only tested.
 
-Suggestions, the quotas, and the SQL and HTTP are only tested too. Drawn tests compare balances' times and the rule for counts with plain models, and days of confirmed trolleys and losses with the real stock. test/weekend.py compares the built server with a simulated festival, and slow/limits.py times it with a device's quotas full. Inputs' ranges, arithmetic overflow, and that a decision's two places differ are checked at run time.
+Suggestions, the quotas, and the SQL and HTTP are only tested too. Drawn tests compare balances' times and the rule for counts with plain models, and days of confirmed trolleys and losses with the real stock. Another limits the work that one handheld's records can cause. test/weekend.py compares the built server with a simulated festival, test/floods.py gives it the costliest records that are known, and slow/limits.py times it with a device's quotas full. Inputs' ranges, arithmetic overflow, and that a decision's two places differ are checked at run time.
