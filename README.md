@@ -79,7 +79,7 @@ The numbers are those of the rules in NOTES.md. The proofs about stock start fro
    - Only tested: which version of a conflict counts.
 2. **A trolley moves once.** Each report that counts is in exactly one transfer. No transfer has two reports from one end or names two trips, and no two transfers are left apart that could be one and have reports within 30 minutes. A transfer whose reports are all late takes a confirmation's place as far as both quantities allow. One that the manager knew of doesn't, so long as no known report is paired with a late one. What trolleys take from each shelf, and what they bring to it, is exactly the sum of its transfers and of what its confirmations still move.
    - Only tested: which partner is picked if several fit, which transfer takes a confirmation's place once late reports are paired with known ones, the time at which a trolley is booked or can be sold from, and that a confirmation stays settled when its report arrives.
-   - Pairing doesn't always find the fewest trolleys, unless both ends give each one's `trip`. NOTES.md has the cases.
+   - That still lets a report take another trolley's partner, and leave two reports apart. NOTES.md has the cases.
 3. **No loss behind a gap.** Nothing is called a loss while a device involved has a gap or a conflict in its uploaded records, or is in service and hasn't uploaded up to the shortage, or 30 minutes past it if it isn't the place's own. The place's devices and the runners' are involved. So are another place's, once a record that counts shows it handling the product, or a report or a confirmation shows the two trading.
    - Only tested: that a shortage does become a loss when nothing holds it back or explains it.
 4. **A saved record is kept.** This is only tested, with races, crashes, lost replies and each of the manager's writes.
