@@ -7,8 +7,9 @@ import time
 import server/db { Schema }
 import server/scenarios { Reply, TestClient, anonymous, as_user, kill, start }
 import server/test_db
+import ./codes { Code }
 import ./records { Entry }
-import ./samples { count, delivery, sale, trolley }
+import ./samples { count, delivery, sale, trolley, void }
 
 with scenarios
 
@@ -622,8 +623,9 @@ fn store_lost(quantity: Int, day: Int) -> Finding {
   ("loss", "store", "counted_short", quantity, time_text(on_day(day, 22)))
 }
 
-// `actions` come after 24 are confirmed from the store, between 12:00 and 23:00 on day 1.
-fn expect_outcome(actions: [Action], left: Str, found: [Finding], to_confirm: Str = "") {
+// `actions` come after the store's delivery of 200 at 10:00 on day 1, and the bar's count of 0 at
+// 12:00.
+fn after_actions(actions: [Action], scene: fn()) {
   with_server(() => {
     crew: Map<Text, TestClient> = Map.of_pairs([
       ("store", open_place("store")),
@@ -636,8 +638,6 @@ fn expect_outcome(actions: [Action], left: Str, found: [Finding], to_confirm: St
     opening: List<Action> = [
       :log(("store", on_day(1, 10), delivery(200))),
       :log(("bar", on_day(1, 12), count(0))),
-      bar_counts(1, 24),
-      :confirm(24),
     ]
     for action in opening + actions {
       match action {
@@ -653,6 +653,14 @@ fn expect_outcome(actions: [Action], left: Str, found: [Finding], to_confirm: St
       upload_each(crew, edit numbers, [(device, on_day(4, 12), :check_in)])
     }
 
+    scene()
+  })
+}
+
+// `actions` come after 24 are confirmed from the store, between 12:00 and 23:00 on day 1.
+fn expect_outcome(actions: [Action], left: Str, found: [Finding], to_confirm: Str = "") {
+  opening: List<Action> = [bar_counts(1, 24), :confirm(24)]
+  after_actions(opening + actions, () => {
     expect balances() == left
     expect findings() == found
     expect suggested() == to_confirm
@@ -734,4 +742,75 @@ test "a real loss of a trolley's size is listed a count late" {
     store_lost(6, day: 1),
     store_lost(24, day: 2),
   ])
+}
+
+// ## Corrections
+
+// `time` is on day 1, and 18_30 is half past six.
+fn logs(device: Str, time: Int, take entry: Entry) -> Action {
+  :log((device, on_day(1, time / 100, time % 100), entry))
+}
+
+fn reports(device: Str, time: Int, quantity: Int, trip: Code? = none) -> Action {
+  logs(device, time, trolley("store", "bar", quantity, trip))
+}
+
+// Each one's quantity, and the device and number of each of its reports.
+fn listed_transfers() -> Text {
+  doc = json.parse(manager().get("/transfers").body)
+  lines = doc.at("items").items().map(one => {
+    names = one.at("reports")
+      .items()
+      .map(report => "{report.at("device").text()}/{report.at("number").int()}")
+    dispute = if one.at("is_disputed").bool() { " disputed" } else { "" }
+    "{one.at("quantity").int()}{dispute} by {names.join(" ")}"
+  })
+
+  lines.join(", ")
+}
+
+fn expect_books(actions: [Action], moved: Str, left: Str, found: [Finding] = []) {
+  after_actions(actions, () => {
+    expect balances() == left
+    expect listed_transfers() == moved
+    expect findings() == found
+  })
+}
+
+test "a report that's corrected two hours later is still the same trolley" {
+  expect_books(
+    [
+      reports("store", 18_00, 24),
+      reports("bar", 18_10, 42),
+      logs("bar", 18_30, sale(4)),
+      logs("bar", 19_00, count(20)),
+      logs("bar", 20_10, void(2)),
+      reports("bar", 18_10, 24),
+    ],
+    "24 by store/2 bar/6",
+    "bar 20, store 176",
+  )
+}
+
+fn voided_count() -> List<Action> {
+  [logs("store", 18_00, count(20)), logs("store", 19_00, sale(10)), logs("store", 20_00, void(2))]
+}
+
+test "a corrected count keeps the sales since" {
+  expect_books(voided_count() + [logs("store", 18_00, count(190))], "", "bar 0, store 180", [
+    ("loss", "store", "counted_short", 10, time_text(on_day(1, 18))),
+  ])
+}
+
+test "a corrected count can be corrected in turn" {
+  twice = [
+    logs("store", 18_00, count(190)),
+    logs("store", 21_00, void(5)),
+    logs("store", 18_00, count(200)),
+  ]
+  expect_books(voided_count() + twice, "", "bar 0, store 190")
+}
+
+test "a count with another date isn't a correction" {
+  expect_books(voided_count() + [logs("store", 18_01, count(190))], "", "bar 0, store 190")
 }
