@@ -1,5 +1,6 @@
 import random
-import ./samples { Sketch, count, crew, delivery, log, sale, sketched, trolley }
+import ./records { Entry, Goods }
+import ./samples { Sketch, count, crew, delivery, log, sale, sketched, trolley, void }
 
 fn balances(uploaded: [Record]) -> Text {
   Festival.of(crew(), uploaded).ledgers.map(one => "{one.shelf.place} {one.quantity}").join(", ")
@@ -46,4 +47,64 @@ test "transfers never change the festival's total" (sketches: List<Sketch>) {
   })
 
   expect Festival.of(crew(), uploaded).ledgers.sum(one => one.quantity) == total
+}
+
+// ## Corrections
+
+fn mistyped(entry: Entry) -> Entry {
+  match entry {
+    :delivery(goods) => :delivery(Goods { product: "larger", quantity: goods.quantity })
+    :sale(_) => sale(99)
+    :count(_) => count(99)
+    :transfer(load) => trolley(load.to, load.from, 99, "wrong")
+    :check_in | :void(_) => entry
+  }
+}
+
+// `to_correct` has what each mistake should have been, under the mistake's number.
+type Typist { typed: List<Record> = [], to_correct: List<Record> = [] }
+
+fn Typist.enter(edit self, meant: Record, is_wrong: Bool = false) {
+  record = Record { ..copy meant, number: @typed.count(one => one.device == meant.device) + 1 }
+  if is_wrong { @to_correct.push(record) }
+  @typed.push(
+    if is_wrong { Record { ..copy record, entry: mistyped(record.entry) } } else { record }
+  )
+}
+
+fn Typist.correct(edit self, index: Size, now: Moment, is_wrong: Bool) {
+  meant = @to_correct.remove(index)
+  @enter(Record { ..copy meant, at: now, entry: void(meant.number) })
+  @enter(meant, is_wrong)
+}
+
+// The same records, with about half of them mistyped, and corrected later in one or more tries.
+fn with_corrections(meant: [Record], edit rng: random.Rng) -> List<Record> {
+  var typist = Typist {}
+  for index, record in meant {
+    typist.enter(record, is_wrong: rng.below(2) == 0)
+    while typist.to_correct.size > 0 and (index == meant.size - 1 or rng.below(4) == 0) {
+      typist.correct(rng.below(typist.to_correct.size), record.at, is_wrong: rng.below(3) == 0)
+    }
+  }
+
+  typist.typed
+}
+
+test "corrected records give the books that there'd have been with no mistake" (
+  sketches: List<Sketch>,
+  has_ties: Bool,
+  seed: u32,
+) {
+  var rng = random.new(seed)
+  meant = sketched(sketches.map(one => if has_ties {
+    Sketch { ..one, pause: one.pause / 30 }
+  } else {
+    one
+  }))
+
+  typed = with_corrections(meant, edit rng)
+  var uploaded = typed + typed[..typed.size / 2]
+  rng.shuffle(edit uploaded)
+  expect Festival.of(crew(), uploaded).ledgers == Festival.of(crew(), meant).ledgers
 }
