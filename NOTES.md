@@ -2,7 +2,6 @@
 
 ## Open questions
 - **Should pairing prefer the fewest trolleys?** It goes by the strongest evidence and then the earliest report, so two trolleys that both ends report can move as three. Say that the store logs 24 and then 24 as trip b, and the bar logs 24 and then 24 as trip a, all within minutes. The unlabeled ones pair, and 72 move. A disputed quantity can likewise pair with the next trolley's. Preferring the fewest would move too little when there really were three.
-- **Should a corrected report keep its own date?** If one is voided and entered again two hours later, it's taken at the time of the void, so without a trip it's a second trolley beside the other end's report. Likewise, sales on a clock that went back after a count are taken at that count's time, so no trolley is suggested for them, and their source shows a loss. Trusting those dates would put records out of their numbered order.
 - **Are two reports from one end with the same trip one trolley?** They're taken as two, in case a label is used again. So a docket that both of a bar's handhelds log moves twice.
 - **Should a count move a logged trolley, as it does a confirmed one?** It doesn't. If only the store logs 24, and the bar counts before they arrive, it's 24 short (unexplained). Its next count is 24 over, and a second trolley is suggested.
 - **How large can a festival be?** The lists answer for 3 million records, and give 507 at 4 million, for good. Only each device has a quota, so some 20 full ones would do that. A quota for the whole festival would refuse uploads instead.
@@ -23,7 +22,8 @@
 
 ## Other rules
 Records
-- A device's numbers outrank its clock. A record that's dated before the one it follows is taken to be at the same time. Ties between devices go by device id.
+- A device's numbers outrank its clock, except for a correction. A record that's dated before the one it follows is taken to be at the same time. Ties between devices go by device id.
+- A correction may match any of the records that had the voided number, by the date that was sent. If a record is voided and corrected twice over, both corrections count, in its place and in order of number.
 - A record that's dated over 5 minutes ahead of the server, or before 4714 BC, is refused. A refused record isn't stored, so its number is a gap until it's sent again, corrected or as a check-in.
 - A runner can't deliver, sell or count. A place's handheld can only report transfers to or from that place, and can't be moved to another.
 - A batch that's malformed, or would pass a quota, is refused whole.

@@ -43,6 +43,8 @@ Each record has a `number`, counted from 1 on its device, a time `at`, and a `ty
 | `check_in` | | Nothing else has happened so far. Send one now and then, so that the device isn't waited for |
 | `void` | `record` | The earlier record with that number was a mistake |
 
+To correct a record, void it, and give the very next number to a record with the same `type` and exactly the same `at`. That takes the voided record's place in the device's order, whatever its other fields, and can be corrected in turn.
+
 Ids, products and trips are 1 to 40 of `a-z`, `0-9`, `-` and `_`. Quantities are whole units, up to a billion. A device can store 200,000 records, of which 20,000 may be transfers.
 
 ## For the manager
@@ -70,6 +72,12 @@ The lists, apart from devices, take `?place=` and `?product=`. Each is worked ou
 Records can't always tell a trolley from a loss, so one rule decides. A source's counts are taken in order of time. If one inside a confirmation's window is short by at least the whole confirmed quantity, that stock left before the count, whatever later counts show. Where several trolleys could account for a count, the largest that fits goes first, then the one whose window ends first, and no part of the shortage is used twice. The same goes for a count at the destination that's over. The rule also holds once a report takes the confirmation's place, unless it's dated inside the window. It never adds to the total by which a shelf's counts differ from the books, and NOTES.md has the one case where the order of trolleys gives way to that.
 
 **A real loss of a trolley's size may be listed a count late.** Say that the store holds 200, loses 30 and counts 170, then sends the confirmed 24 and counts 146 the next night. It shows a loss of 6 on the first night, and 24 on the second. Until that second count, its balance is 24 too high.
+
+## Limits
+
+Where the records can't settle an answer, a simple rule does, and it can be wrong.
+
+- **A correction can't change a date or a type.** A count of 18:00 that's voided at 20:00 and entered again as 18:01 is taken at 20:00, and wipes out the sales in between. So is one that isn't numbered just after its void.
 
 ## What's proved, and what's only tested
 

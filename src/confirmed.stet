@@ -131,7 +131,7 @@ fn end(window: Window) -> Stamp { ahead_of_records(window.by) }
 fn is_inside(logged: Stamp, window: Window) -> Bool { opened_at(window) < logged.at < window.by }
 
 // With no device, this sorts ahead of any sale or count at that time.
-fn ahead_of_records(at: Moment) -> Stamp { Stamp { at, device: "", number: 0 } }
+fn ahead_of_records(at: Moment) -> Stamp { Stamp { at, device: "", slot: 0, number: 0 } }
 
 // ## Terms for the claims
 

@@ -144,7 +144,7 @@ pub spec fn have_reached(at: Moment, tracked: [Tracked], is_chosen: fn(Device) -
 
 // The record shows that `place` handles the shelf's product, or has traded with the shelf's place.
 spec fn connects(logged: Logged, place: Code, shelf: Shelf) -> Bool {
-  match logged.record.entry {
+  match logged.entry() {
     :delivery(goods) | :sale(goods) => logged.place == place and goods.product == shelf.product
     :count(count) => logged.place == place and count.product == shelf.product
     :transfer(load) => (load.from == place

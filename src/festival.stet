@@ -2,10 +2,11 @@
 // records, so one that arrives late has the same effect as if it had come on time.
 import ./codes { Code }
 import ./confirmed { Part }
+import ./corrections { Slotted }
 import ./decisions { Decision, Share, Standing }
 import ./ledger { Change, Ledger, Shelf, Step }
 import ./placing { Move }
-import ./records { Device, Record, Stamp }
+import ./records { Device, Entry, Record, Stamp }
 import ./timeline { Progress, Timeline }
 import ./transfers { Report, Role, Route, Transfer }
 
@@ -94,27 +95,27 @@ fn timeline_of(device: Device, by_device: Map<Code, List<Record>>) -> Timeline {
 
 type Books { steps: Map<Shelf, List<Step>> = Map(), reports: Map<Route, List<Report>> = Map() }
 
-fn Books.add_records(edit self, counted: [Record], place: Code?) {
-  claim @adds(counted.map(record => Logged { record, place }), old self)
+fn Books.add_records(edit self, counted: [Slotted], place: Code?) {
+  claim @adds(counted.map(slotted => Logged { slotted, place }), old self)
 
-  for done, record in counted {
-    invariant @adds(counted[..done].map(one => Logged { record: one, place }), old self)
+  for done, slotted in counted {
+    invariant @adds(counted[..done].map(one => Logged { slotted: one, place }), old self)
 
-    @add_record(record, place)
+    @add_record(slotted, place)
   }
 }
 
-fn Books.add_record(edit self, record: Record, place: Code?) {
+fn Books.add_record(edit self, slotted: Slotted, place: Code?) {
   claim every shelf: Shelf {
-    @at(shelf) == (old self).at(shelf) + Logged { record, place }.steps_at(shelf)
+    @at(shelf) == (old self).at(shelf) + Logged { slotted, place }.steps_at(shelf)
   }
 
   claim every route: Route {
-    @on(route) == (old self).on(route) + Logged { record, place }.reports_on(route)
+    @on(route) == (old self).on(route) + Logged { slotted, place }.reports_on(route)
   }
 
-  stamp = record.stamp()
-  match record.entry {
+  stamp = slotted.stamp()
+  match slotted.record.entry {
     :delivery(goods) => @add(own_shelf(place, goods.product), stamp, :moved(goods.quantity))
     :sale(goods) => @add(own_shelf(place, goods.product), stamp, :moved(-goods.quantity))
     :count(count) => @add(own_shelf(place, count.product), stamp, :counted(count.quantity))
@@ -125,6 +126,7 @@ fn Books.add_record(edit self, record: Record, place: Code?) {
         role: Role.of(load, place),
         quantity: load.quantity,
         trip: load.trip,
+        replaces: slotted.replaces,
       }
 
       @reports.get_or_insert(route, []).push(report)
@@ -407,17 +409,19 @@ pub spec fn Tracked.is_borne_out_by(self, uploaded: [Record]) -> Bool {
 // ## Terms for the claims about booking
 
 // A record that counts, and its device's place.
-pub spec data Logged { record: Record, place: Code? }
+pub spec data Logged { slotted: Slotted, place: Code? }
+
+pub spec fn Logged.entry(self) -> Entry { @slotted.record.entry }
 
 pub spec fn logged_by(devices: [Device], sorted: [Record]) -> [Logged] {
   devices.flat_map(
     device => timeline.those_that_count(sent_by(device, sorted))
-      .map(record => Logged { record, place: device.place })
+      .map(slotted => Logged { slotted, place: device.place })
   )
 }
 
 spec fn Logged.steps_at(self, shelf: Shelf) -> [Step] {
-  (product, change): (Code, Change) = match @record.entry {
+  (product, change): (Code, Change) = match @entry() {
     :delivery(goods) => (goods.product, :moved(goods.quantity))
     :sale(goods) => (goods.product, :moved(-goods.quantity))
     :count(count) => (count.product, :counted(count.quantity))
@@ -432,7 +436,7 @@ spec fn Logged.steps_at(self, shelf: Shelf) -> [Step] {
 }
 
 spec fn Logged.reports_on(self, route: Route) -> [Report] {
-  :transfer(load) = @record.entry else return []
+  :transfer(load) = @entry() else return []
   if load.from != route.from or load.to != route.to or load.product != route.product { return [] }
   role: Role = if @place is none {
     :runner
@@ -442,11 +446,20 @@ spec fn Logged.reports_on(self, route: Route) -> [Report] {
     :sender
   }
 
-  [Report { stamp: @stamp(), role, quantity: load.quantity, trip: load.trip }]
+  [
+    Report {
+      stamp: @stamp(),
+      role,
+      quantity: load.quantity,
+      trip: load.trip,
+      replaces: @slotted.replaces,
+    },
+  ]
 }
 
 spec fn Logged.stamp(self) -> Stamp {
-  Stamp { at: @record.at, device: @record.device, number: @record.number }
+  record = @slotted.record
+  Stamp { at: record.at, device: record.device, slot: @slotted.slot, number: record.number }
 }
 
 spec fn recorded_at(shelf: Shelf, logged: [Logged]) -> [Step] {
@@ -557,7 +570,7 @@ pub spec fn Festival.has_shelf(self, place: Code, product: Code) -> Bool {
 // Each shelf that a record names has a ledger, and each trolley that one names has a transfer.
 pub proof fn no_record_is_left_out(assembled: Festival, logged: [Logged], one: Logged) {
   require assembled.pairs_everything(logged), assembled.books_everything(logged), logged.has(one)
-  claim match one.record.entry {
+  claim match one.entry() {
     :delivery(goods) | :sale(goods) => if one.place is some(place) {
       assembled.has_shelf(place, goods.product)
     }
@@ -570,7 +583,7 @@ pub proof fn no_record_is_left_out(assembled: Festival, logged: [Logged], one: L
     :check_in | :void(_) => true
   }
 
-  match one.record.entry {
+  match one.entry() {
     :delivery(goods) | :sale(goods) => if one.place is some(place) {
       prove recorded_at(Shelf { place, product: goods.product }, logged).size > 0
     }

@@ -3,7 +3,10 @@ import ./samples { minute }
 // The changes are a minute apart, from minute 0.
 fn ledger_of(changes: [Change]) -> Ledger {
   steps = List.filled_by(changes.size, index => {
-    Step { stamp: Stamp { at: minute(index), device: "a", number: index }, change: changes[index] }
+    Step {
+      stamp: Stamp { at: minute(index), device: "a", slot: index, number: index },
+      change: changes[index],
+    }
   })
 
   Ledger.of(Shelf { place: "bar", product: "lager" }, steps)

@@ -35,10 +35,22 @@ pub data Device is Row { id: Code, place: Code?, is_retired: Bool = false }
 // A device numbers its records from 1, and `at` is by its own clock.
 pub data Record { device: Code, number: RecordNumber, at: Moment, entry: Entry }
 
-// A record's place in the order of events at the whole festival.
-pub data Stamp is Ordered { at: Moment, device: Text, number: Int }
+// A record's place in the order of events at the whole festival. `slot` is its place in its
+// device's order, which is its number unless it's a correction.
+pub data Stamp is Ordered { at: Moment, device: Text, slot: Int, number: Int }
 
-pub fn Record.stamp(self) -> Stamp { Stamp { at: @at, device: @device, number: @number } }
+pub type Kind = delivery | sale | count | transfer | check_in | void
+
+pub fn Entry.kind(self) -> Kind {
+  match self {
+    :delivery(_) => :delivery
+    :sale(_) => :sale
+    :count(_) => :count
+    :transfer(_) => :transfer
+    :check_in => :check_in
+    :void(_) => :void
+  }
+}
 
 fn Entry.sort_key(self) -> (Int, Int, Str, Str, Str, Str) {
   match self {

@@ -1,5 +1,6 @@
 // Makes sense of one device's records: which of them count, when each happened, and what's missing.
 import json { Json }
+import ./corrections { Slotted, is_voided }
 import ./records { Record }
 
 // The numbers from `first` to `last` haven't arrived, though a later one has.
@@ -18,31 +19,24 @@ pub Progress is Json { writes_null = true }
 
 pub fn Progress.is_unbroken(self) -> Bool { @gaps.is_empty() and @conflicts.is_empty() }
 
-// `records` has one for each number that counts, and their times never go back.
-pub data Timeline { records: List<Record>, progress: Progress }
+// `records` has one for each number that counts, in the device's order. Their times never go back.
+pub data Timeline { records: List<Slotted>, progress: Progress }
 
 // `uploaded` is one device's records, as `records.in_order` sorts them.
 pub fn Timeline.of(uploaded: [Record]) -> Timeline {
   claim if result.progress.gaps.is_empty() { is_numbered_from_one(uploaded) }
   claim if is_by_number(uploaded) { result.progress.is_borne_out_by(uploaded) }
-  claim result.records == those_that_count(uploaded)
+  claim if is_by_number(uploaded) { result.records == those_that_count(uploaded) }
   claim if is_by_number(uploaded) { has_each_number_once(result.records, uploaded) }
 
-  voided = voided_numbers(uploaded)
+  voided = corrections.voided_numbers(uploaded)
   gaps = gaps_in(uploaded)
   numbered = by_number(uploaded)
-  var counted = List<Record>(), conflicts = List<Int>()
+  var conflicts = List<Int>()
   var complete_to: Moment? = none
   for done, versions in numbered {
-    invariant counted == one_of_each(numbered[..done], uploaded)
     invariant if is_by_number(uploaded) and conflicts.is_empty() {
       every i in 0..done { is_agreed(numbered[i][0].number, uploaded) }
-    }
-
-    invariant if counted.last() is some(last) {
-      any i in 0..done {
-        numbered[i][0].at == last.at and not is_voided(numbered[i][0].number, uploaded)
-      }
     }
 
     invariant if is_by_number(uploaded) and complete_to is some(reached) {
@@ -53,14 +47,10 @@ pub fn Timeline.of(uploaded: [Record]) -> Timeline {
     if voided.has(record.number) { continue }
     if versions.any(version => version != record) { conflicts.push(record.number) }
 
-    // Numbers are trusted over clocks, which a flat battery can set back.
-    at = if counted.last() is some(previous) { max(previous.at, record.at) } else { record.at }
-    counted.push(Record { ..copy record, at })
-
     follows_gap = gaps.first() is some(gap) and gap.first < record.number
     if not follows_gap and conflicts.is_empty() {
       prove if is_by_number(uploaded) { is_whole_to(record.number, uploaded) }
-      complete_to = at
+      complete_to = max(record.at, complete_to else record.at)
     }
   }
 
@@ -76,8 +66,37 @@ pub fn Timeline.of(uploaded: [Record]) -> Timeline {
     }
   }
 
+  counted =
+    without_voided(corrections.in_device_order(numbered, uploaded), voided, proof_only(uploaded))
   last_number: Int = if uploaded.last() is some(last) { last.number } else { 0 }
   Timeline { records: counted, progress: Progress { last_number, gaps, conflicts, complete_to } }
+}
+
+fn without_voided(
+  ordered: [Slotted],
+  voided: Set<Int>,
+  uploaded: ProofOnly<List<Record>>,
+) -> List<Slotted> {
+  proved require every number: Int { voided.has(number) == is_voided(number, uploaded) }
+  claim result == not_voided(ordered, uploaded)
+
+  var counted = List<Slotted>(), first_try = 0
+  for done, one in ordered {
+    invariant counted == not_voided(ordered[..done], uploaded)
+    invariant first_try == start_of_mistakes(ordered[..done], uploaded)
+
+    record = one.record
+    if done > 0 and ordered[done - 1].slot != one.slot { first_try = done }
+    if voided.has(record.number) { continue }
+
+    // The order is trusted over the clock, which a flat battery can set back.
+    at = if counted.last() is some(last) { max(last.record.at, record.at) } else { record.at }
+    replaces = ordered[first_try..done].map(mistake => Int(mistake.record.number))
+    counted.push(Slotted { record: Record { ..copy record, at }, slot: one.slot, replaces })
+    first_try = done + 1
+  }
+
+  counted
 }
 
 // The records that were sent under each number.
@@ -98,17 +117,6 @@ fn by_number(uploaded: [Record]) -> List<[Record]> {
   }
 
   uploaded.chunks_by(record => record.number)
-}
-
-fn voided_numbers(uploaded: [Record]) -> Set<Int> {
-  claim every number: Int { result.has(number) == is_voided(number, uploaded) }
-
-  var numbers = Set<Int>()
-  for record in uploaded {
-    if record.entry is :void(void) { numbers.add(void.record) }
-  }
-
-  numbers
 }
 
 fn gaps_in(uploaded: [Record]) -> List<Gap> {
@@ -136,10 +144,6 @@ pub spec fn is_by_number(uploaded: [Record]) -> Bool {
 
 spec fn has_arrived(number: Int, uploaded: [Record]) -> Bool {
   any record in uploaded { record.number == number }
-}
-
-spec fn is_voided(number: Int, uploaded: [Record]) -> Bool {
-  any record in uploaded { record.entry is :void(void) and void.record == number }
 }
 
 // The number isn't in conflict.
@@ -181,42 +185,73 @@ pub spec fn Progress.is_borne_out_by(self, uploaded: [Record]) -> Bool {
     and if @complete_to is some(at) { is_complete_to(at, uploaded) }
 }
 
-pub spec fn those_that_count(uploaded: [Record]) -> [Record] {
-  one_of_each(uploaded.chunks_by(record => record.number), uploaded)
+pub spec fn those_that_count(uploaded: [Record]) -> [Slotted] {
+  opaque
+  ordered = corrections.by_slot(uploaded.chunks_by(record => record.number), uploaded)
+  if ordered.size > Size.max_items() { return [] }  // Only a proof's list can be that long.
+  not_voided(ordered, uploaded)
 }
 
-// The first version of each number that isn't voided, dated no earlier than the one before.
-spec fn one_of_each(numbered: [[Record]], uploaded: [Record]) -> [Record] {
+// Where the voided records at the end begin, as far as they have one slot.
+spec fn start_of_mistakes(ordered: [Slotted], uploaded: [Record]) -> Int {
+  claim 0 <= result <= ordered.size
+
+  last = ordered.last() else return 0
+  earlier = ordered[..ordered.size - 1]
+  if not is_voided(last.record.number, uploaded) { return ordered.size }
+  if earlier.last()?.slot == last.slot {
+    start_of_mistakes(earlier, uploaded)
+  } else {
+    earlier.size
+  }
+}
+
+// Each is dated no earlier than the one before, and replaces those just ahead of it in its slot.
+spec fn not_voided(ordered: [Slotted], uploaded: [Record]) -> [Slotted] {
   claim every number: Int {
-    result.count(one => one.number == number)
+    result.count(one => one.record.number == number)
       == if is_voided(number, uploaded) {
         0
       } else {
-        numbered.count(versions => versions.first()?.number == number)
+        ordered.count(one => one.record.number == number)
       }
   }
 
   claim every one in result {
-    any versions in numbered {
-      versions.first() is some(sent) and one == Record { ..sent, at: max(sent.at, one.at) }
-    }
+    any sent in ordered { is_redated(one.record, sent.record) }
   }
 
-  versions = numbered.last() else return []
-  earlier = one_of_each(numbered[..numbered.size - 1], uploaded)
-  record = versions.first() else return earlier
+  last = ordered.last() else return []
+  ahead = ordered[..ordered.size - 1]
+  (earlier, record) = (not_voided(ahead, uploaded), last.record)
   if is_voided(record.number, uploaded) { return earlier }
-  earlier + [Record { ..record, at: max(record.at, earlier.last()?.at else record.at) }]
+  first_try = if ahead.last()?.slot == last.slot {
+    start_of_mistakes(ahead, uploaded)
+  } else {
+    ahead.size
+  }
+
+  earlier + [
+    Slotted {
+      record: Record { ..record, at: max(record.at, earlier.last()?.record.at else record.at) },
+      slot: last.slot,
+      replaces: ahead[first_try..].map(mistake => Int(mistake.record.number)),
+    },
+  ]
+}
+
+spec fn is_redated(record: Record, sent: Record) -> Bool {
+  record == Record { ..sent, at: max(sent.at, record.at) }
 }
 
 // However often a number is sent, it counts once, unless it's voided. Nothing else counts.
-spec fn has_each_number_once(counted: [Record], uploaded: [Record]) -> Bool {
+spec fn has_each_number_once(counted: [Slotted], uploaded: [Record]) -> Bool {
   (every sent in uploaded {
-    counted.count(one => one.number == sent.number)
+    counted.count(one => one.record.number == sent.number)
       == if is_voided(sent.number, uploaded) { 0 } else { 1 }
   })
     and every one in counted {
-      any sent in uploaded { one == Record { ..sent, at: max(sent.at, one.at) } }
+      any sent in uploaded { is_redated(one.record, sent) }
     }
 }
 

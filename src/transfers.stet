@@ -26,7 +26,14 @@ pub fn Role.of(load: Load, device_place: Code?) -> Role {
   if place == load.to { :receiver } else { :sender }
 }
 
-pub data Report { stamp: Stamp, role: Role, quantity: Quantity, trip: Code? }
+// If it's a correction, `replaces` has the numbers under which it was entered before.
+pub data Report {
+  stamp: Stamp,
+  role: Role,
+  quantity: Quantity,
+  trip: Code?,
+  replaces: List<Int> = [],
+}
 
 // One trolley, and every report of it.
 pub data Transfer { route: Route, reports: List<Report> } where reports.size > 0

@@ -2,7 +2,7 @@ import ./samples { minute }
 
 fn report(role: Role, minutes: Int, quantity: Int = 24, trip: Code? = none) -> Report {
   Report {
-    stamp: Stamp { at: minute(minutes), device: role.name, number: 1 },
+    stamp: Stamp { at: minute(minutes), device: role.name, slot: 1, number: 1 },
     role,
     quantity,
     trip,
