@@ -814,3 +814,13 @@ test "a corrected count can be corrected in turn" {
 test "a count with another date isn't a correction" {
   expect_books(voided_count() + [logs("store", 18_01, count(190))], "", "bar 0, store 190")
 }
+
+// The manager sees one trolley, and confirms another.
+fn one_seen_and_one_confirmed(trip: Code? = none) -> List<Action> {
+  [reports("store", 20_00, 24, trip), logs("bar", 20_20, sale(48)), :confirm(24)]
+}
+
+test "correcting a report that the manager saw doesn't make it the confirmed trolley's" {
+  corrected = [logs("store", 22_00, void(2)), reports("store", 20_00, 24, "a")]
+  expect_books(one_seen_and_one_confirmed() + corrected, "24 by store/4", "bar 0, store 152")
+}
