@@ -5,7 +5,9 @@ import ./decisions { Decision }
 import ./festival { Festival }
 import ./ledger { Discrepancy }
 import ./records { Device, Entry, Quantity, Record }
-import ./samples { Pause, Site, Sketch, Small, count, crew, delivery, log, sale, sketched, trolley }
+import ./samples {
+  Pause, Site, Sketch, Small, count, crew, delivery, log, sale, sketched, trolley, void,
+}
 import ./suggestions
 
 // Each place has a second handheld, whose times aren't held back by the first one's.
@@ -113,6 +115,43 @@ test "reports outside their windows bring back nothing that any confirmation exp
     for explained in suggested.flat_map(each_one => each_one.explains) {
       expect left_of(explained, after) <= left_of(explained, confirmed)
     }
+  }
+}
+
+// Voids the record, and enters it again under a new number.
+fn enter_again(record: Record, edit uploaded: List<Record>) {
+  next = uploaded.count(one => one.device == record.device) + 1
+  uploaded.push(Record { ..copy record, number: next, entry: void(record.number) })
+  uploaded.push(Record { ..copy record, number: next + 1 })
+}
+
+fn correct_some_reports(edit uploaded: List<Record>, edit rng: random.Rng) {
+  for record in copy uploaded {
+    is_voided =
+      uploaded.any(one => one.device == record.device and one.entry == void(record.number))
+    if record.entry is :transfer(_) and not is_voided and rng.below(2) == 0 {
+      enter_again(record, edit uploaded)
+    }
+  }
+}
+
+test "entering reports again changes nothing, before a confirmation or after it" (
+  earlier: List<Sketch>,
+  later: List<Sketch>,
+  seed: u32,
+) {
+  var uploaded = sketched(earlier + later), rng = random.new(seed)
+  correct_some_reports(edit uploaded, edit rng)
+
+  // The manager may see a correction without the record that it corrects.
+  before = Festival.of(crew(), uploaded[..earlier.size] + uploaded[earlier.size + later.size..])
+  decided =
+    suggestions.suggest(before).map(one => one.decide("id", Quantity.of(one.quantity), before))
+  settled = Festival.of(crew(), uploaded, decided)
+  for _ in 0..2 {
+    correct_some_reports(edit uploaded, edit rng)
+    after = Festival.of(crew(), uploaded, decided)
+    expect after.standings == settled.standings and after.ledgers == settled.ledgers
   }
 }
 
