@@ -35,6 +35,18 @@ fn fits(transfer: Transfer, route: Route, window: Window) -> Bool {
 
 fn name_of(report: Report) -> Text { "{report.stamp.device}/{report.stamp.number}" }
 
+// The name under which the manager knew of the report. It may have been corrected since.
+fn known_as(report: Report, known: Set<Text>) -> Text? {
+  claim (result is not none)
+    == (known.has("{report.stamp.device}/{report.stamp.number}")
+      or any number in report.replaces { known.has("{report.stamp.device}/{number}") })
+
+  name = name_of(report)
+  if known.has(name) { return name }
+  number = try report.replaces.last_where(one => known.has("{report.stamp.device}/{one}"))
+  "{report.stamp.device}/{number}"
+}
+
 pub fn report_names(transfer: Transfer) -> List<Text> {
   transfer.reports.map(report => name_of(report))
 }
@@ -158,15 +170,17 @@ fn unseen(transfer: Transfer, decision: Decision, known: Set<Text>, extra: Quant
     }
 
   if not fits(transfer, decision.route, decision.window) { return 0 }
-  if report_names(transfer).any(name => known.has(name)) {
+  prove is_near(transfer, decision)
+  if transfer.reports.any(report => known_as(report, known) is not none) {
     extra else 0
   } else {
     transfer.quantity()
   }
 }
 
-// A late report can take a known one's partner, so the known reports may now be in more transfers
-// than the manager saw. Returns how much of those is extra, by their positions.
+// A late report can take a known one's partner, and a correction can part two. So the known reports
+// may now be in more transfers than the manager saw. Returns how much of those is extra, by their
+// positions.
 fn split_off(reported: [Transfer], decision: Decision, known: Set<Text>) -> Map<Size, Quantity> {
   proved require every name: Text { known.has(name) == decision.known_reports.has(name) }
   claim result.is_empty() or has_mixed_reports(reported, decision)
@@ -177,11 +191,11 @@ fn split_off(reported: [Transfer], decision: Decision, known: Set<Text>) -> Map<
 
     if transfer.route != decision.route { continue }
 
-    own = transfer.reports.filter(report => known.has(name_of(report)))
-    if 0 < own.size < transfer.reports.size { is_mixed = true }
-    for report in own {
-      found[name_of(report)] = report
+    for report in transfer.reports {
+      name = known_as(report, known) else continue
+      found[name] = report
       holders[name_of(report)] = index
+      if transfer.reports.any(other => not known.has(name_of(other))) { is_mixed = true }
     }
   }
 
@@ -189,7 +203,7 @@ fn split_off(reported: [Transfer], decision: Decision, known: Set<Text>) -> Map<
   left_over(decision.trolleys_seen(found), holders, reported)
 }
 
-// `found` has the known reports that haven't been voided since.
+// `found` has what's become of each known report, unless it was voided and not corrected.
 fn Decision.trolleys_seen(self, found: Map<Text, Report>) -> List<Transfer> {
   // Pairing them again gives the same, unless a late record has moved one's time.
   sizes =
@@ -197,14 +211,26 @@ fn Decision.trolleys_seen(self, found: Map<Text, Report>) -> List<Transfer> {
 
   var seen = List<Transfer>(), first = 0
   for size in sizes {
-    reports = @known_reports[first..first + size]
-      .filter(name => found.has(name))
-      .map(name => copy found[name])
-    if reports.size > 0 { seen.push(Transfer { route: @route, reports }) }
+    if still_together(@route, @known_reports[first..first + size], found) is some(one) {
+      seen.push(one)
+    }
+
     first += size
   }
 
   seen
+}
+
+// What's left of the trolley that had these reports. A correction may show that one was another's.
+fn still_together(route: Route, names: [Text], found: Map<Text, Report>) -> Transfer? {
+  reports = names.filter(name => found.has(name)).map(name => copy found[name])
+  if reports.is_empty() { return none }
+
+  unchanged = reports.filter(report => names.has(name_of(report)))
+  if unchanged.size == reports.size or unchanged.is_empty() { return Transfer { route, reports } }
+  paired = transfers.pair(route, reports)
+  copy (paired.first_where(one => one.reports.has(unchanged[0]))
+    else panic("each report has a transfer"))
 }
 
 // Each trolley that was `seen` keeps the transfer with its most trusted report. If that's taken, it
@@ -245,8 +271,15 @@ spec fn is_near(transfer: Transfer, decision: Decision) -> Bool {
     }
 }
 
-spec fn was_known(report: Report, decision: Decision) -> Bool {
+spec fn is_named_by(report: Report, decision: Decision) -> Bool {
   decision.known_reports.has("{report.stamp.device}/{report.stamp.number}")
+}
+
+// The manager knew of it, or of a record that it corrects.
+spec fn was_known(report: Report, decision: Decision) -> Bool {
+  is_named_by(report, decision) or any number in report.replaces {
+    decision.known_reports.has("{report.stamp.device}/{number}")
+  }
 }
 
 spec fn is_late_report(transfer: Transfer, decision: Decision) -> Bool {
@@ -255,12 +288,12 @@ spec fn is_late_report(transfer: Transfer, decision: Decision) -> Bool {
     and every report in transfer.reports { not was_known(report, decision) }
 }
 
-// A report that the manager knew of is paired with one that came later.
+// A report that the manager knew of has been corrected, or is paired with one that came later.
 spec fn has_mixed_reports(reported: [Transfer], decision: Decision) -> Bool {
   opaque
   any transfer in reported {
     (any report in transfer.reports { was_known(report, decision) })
-      and any report in transfer.reports { not was_known(report, decision) }
+      and any report in transfer.reports { not is_named_by(report, decision) }
   }
 }
 

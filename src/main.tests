@@ -824,3 +824,26 @@ test "correcting a report that the manager saw doesn't make it the confirmed tro
   corrected = [logs("store", 22_00, void(2)), reports("store", 20_00, 24, "a")]
   expect_books(one_seen_and_one_confirmed() + corrected, "24 by store/4", "bar 0, store 152")
 }
+
+test "a correction can show that a report which the manager saw was the confirmed trolley's" {
+  quantity = each(24, 12)
+  corrected = [logs("bar", 22_00, void(2)), reports("bar", 20_10, quantity, "b")]
+  expect_books(
+    [reports("bar", 20_10, 24, "a")] + one_seen_and_one_confirmed("a") + corrected,
+    "24 by store/2, {quantity} by bar/5",
+    "bar 0, store 152",
+  )
+}
+
+test "a confirmed trolley's own report can be corrected" {
+  corrected = [
+    reports("store", 20_10, 42),
+    logs("store", 23_00, void(3)),
+    reports("store", 20_10, 24),
+  ]
+  expect_books(
+    one_seen_and_one_confirmed() + corrected,
+    "24 by store/2, 24 by store/5",
+    "bar 0, store 152",
+  )
+}
