@@ -847,3 +847,35 @@ test "a confirmed trolley's own report can be corrected" {
     "bar 0, store 152",
   )
 }
+
+// ## Two trolleys that both ends report
+
+test "two trolleys move as two, though each end labels a different one" {
+  expect_books(
+    [
+      reports("store", 20_00, 24),
+      reports("store", 20_02, 24, "b"),
+      reports("bar", 20_10, 24),
+      reports("bar", 20_12, 24, "a"),
+    ],
+    "24 by store/2 bar/3, 24 by store/3 bar/2",
+    "bar 48, store 152",
+  )
+}
+
+test "a disputed trolley gets its report back, if the next one then has its own quantity" {
+  (last, moved, left) = each(
+    (24, "24 disputed by store/2 bar/2, 24 by store/3 bar/3", "bar 48, store 152"),
+    (12, "48 by store/2, 24 by bar/2 store/3, 12 by bar/3", "bar 84, store 116"),
+  )
+  expect_books(
+    [
+      reports("store", 20_00, 48),
+      reports("store", 20_35, 24),
+      reports("bar", 20_10, 24),
+      reports("bar", 20_45, last),
+    ],
+    moved,
+    left,
+  )
+}
