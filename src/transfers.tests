@@ -1,3 +1,4 @@
+import random
 import ./samples { minute }
 
 fn report(role: Role, minutes: Int, quantity: Int = 24, trip: Code? = none) -> Report {
@@ -60,4 +61,111 @@ test "trolleys that both ends report each move once, however they overlap" (trip
   }
 
   expect moved(reports).sorted() == trips.map(trip => Int(trip.cases)).sorted()
+}
+
+test "two trolleys move as two, whichever ends label them, and even if one is disputed" (
+  first: Trip,
+  second: Trip,
+  miscounted: Cases,
+) {
+  for labels in 0..16 {
+    for disputed in 0..2 {
+      var reports = List<Report>()
+      for index, trip in [first, second] {
+        (left, label) = (index * 2 * trip.since_last, Code.of("trip-{index}"))
+        sent = if index == disputed { miscounted } else { trip.cases }
+        reports.push(report(:sender, left, sent, label))
+        reports.push(report(:receiver, left + trip.walk, trip.cases, label))
+      }
+
+      for index in 0..4 {
+        if (labels & (1 << index)) == 0 { reports[index].trip = none }
+      }
+
+      expect moved(reports).sorted() == [Int(first.cases), second.cases].sorted()
+    }
+  }
+}
+
+// ## The rules in their own words
+
+fn is_near(a: Report, b: Report) -> Bool { (a.stamp.at - b.stamp.at).seconds().abs() <= 30 * 60 }
+fn shares_trip(a: Report, b: Report) -> Bool { a.trip is not none and a.trip == b.trip }
+
+fn is_compatible(a: Report, b: Report) -> Bool {
+  a.role != b.role and (a.trip is none or b.trip is none or a.trip == b.trip)
+}
+
+fn joined(groups: [List<Report>], is_linked: fn(Report, Report) -> Bool) -> List<List<Report>> {
+  var done = List<List<Report>>()
+  for group in groups {
+    partner = done.find_where(
+      other => other.all(a => group.all(b => is_compatible(a, b)))
+        and other.any(a => group.any(b => is_linked(a, b)))
+    )
+    if partner is some(index) { done[index].extend(group) } else { done.push(group) }
+  }
+
+  done
+}
+
+fn joined_by_time(groups: [List<Report>]) -> List<List<Report>> {
+  joined(joined(groups, (a, b) => is_near(a, b) and a.quantity == b.quantity), is_near)
+}
+
+fn plainly_paired(reports: [Report]) -> List<List<Report>> {
+  alone: List<List<Report>> = reports.sorted_by(one => one.stamp).map(one => [one])
+  groups = joined_by_time(joined(alone, shares_trip))
+  var lone = groups.filter(group => group.size == 1), done = List<List<Report>>()
+  for group in groups.filter(one => one.size > 1) {
+    (a, b) = (group[0], group[1])
+    var choices = List<(Int, Int)>()
+    for i, x in lone.map(one => copy one[0]) {
+      for j, y in lone.map(one => copy one[0]) {
+        if group.size == 2
+            and not shares_trip(a, b)
+            and i != j
+            and is_near(a, x)
+            and is_compatible(a, x)
+            and is_near(b, y)
+            and is_compatible(b, y)
+            and (a.quantity != b.quantity or a.quantity == x.quantity or b.quantity == y.quantity) {
+          choices.push((i, j))
+        }
+      }
+    }
+
+    if choices.min_by(((i, j)) => (min(i, j), max(i, j))) is some((i, j)) {
+      done.push(lone[i] + [a])
+      done.push(lone[j] + [b])
+      lone.remove(max(i, j))
+      lone.remove(min(i, j))
+    } else {
+      done.push(group)
+    }
+  }
+
+  joined_by_time(done + lone)
+}
+
+// There are few values of each field, so that reports compete for each other.
+fn drawn_report(number: Int, edit rng: random.Rng) -> Report {
+  trips: List<Code?> = [none, none, "a", "b", "c"]
+  var drawn =
+    report(Role.all[rng.below(3)], 10 * rng.below(9), 1 + rng.below(2), trips[rng.below(5)])
+  drawn.stamp.number = number
+  drawn
+}
+
+fn stamps_in(groups: [List<Report>]) -> List<List<Stamp>> {
+  groups.map(group => group.map(one => one.stamp).sorted()).sorted()
+}
+
+test "pairing follows the rules' own words" (seed: u32) {
+  var rng = random.new(seed)
+  for size in 4..16 {
+    reports =
+      List.filled_by(size, number => drawn_report(number, edit rng)).sorted_by(one => one.stamp)
+    expect stamps_in(paired(reports).map(one => one.reports)) == stamps_in(plainly_paired(reports))
+  }
 }
