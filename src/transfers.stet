@@ -167,6 +167,109 @@ fn merge(transfers: [Transfer], evidence: Evidence) -> List<Transfer> {
   merged
 }
 
+// One trolley's dispatch may have been paired with another's receipt, which leaves two reports
+// alone. `transfers` are in order of time.
+fn pair_anew(take transfers: List<Transfer>) -> List<Transfer> {
+  proved require every one in transfers { one.is_plausible() }
+  proved require has_lone_reports_in_order(transfers) and are_all_different(transfers)
+  claim every one in result {
+    one.is_plausible() and any given in transfers { given.route == one.route }
+  }
+
+  claim are_all_different(result)
+  claim every report: Report { times_used(result, report) == times_used(transfers, report) }
+
+  var lone = transfers.filter(one => one.reports.size == 1), paired = List<Transfer>()
+  joint = transfers.filter(one => one.reports.size != 1)
+  for done, transfer in joint {
+    invariant every one in lone { one.reports.size == 1 and transfers.has(one) }
+    invariant has_lone_reports_in_order(lone)
+    invariant every one in paired {
+      one.reports.size > 1
+        and one.is_plausible()
+        and any given in transfers { given.route == one.route }
+    }
+
+    invariant every report: Report {
+      times_used(paired, report) + times_used(lone, report) + times_used(joint[done..], report)
+        == times_used(transfers, report)
+    }
+
+    match new_partners(transfer, lone) {
+      some((first, second)) => {
+        paired.push(pair_of(transfer.only(0), lone[first]))
+        paired.push(pair_of(transfer.only(1), lone[second]))
+        lone.remove(max(first, second))
+        lone.remove(min(first, second))
+      }
+      none => paired.push(transfer)
+    }
+  }
+
+  if paired.size == joint.size { return transfers }
+
+  // A third report that clashed with the old pair may fit a new one.
+  merge(merge(paired + lone, :same_quantity), :same_time)
+}
+
+// The positions in `lone` of the reports that take this transfer's two, if it gives them up.
+fn new_partners(transfer: Transfer, lone: [Transfer]) -> (Size, Size)? {
+  claim if result is some((first, second)) {
+    transfer.reports.size == 2
+      and first != second
+      and first < lone.size
+      and could_be_one_trolley(transfer.reports[0], lone[first].reports[0])
+      and second < lone.size
+      and could_be_one_trolley(transfer.reports[1], lone[second].reports[0])
+  }
+
+  [a, b] = transfer.reports else return none
+  if Evidence.same_trip.links(a, b) { return none }
+
+  first = try earliest_partner(a, lone, :same_time)
+  second = try earliest_partner(b, lone, :same_time)
+  var choices = List<(Size, Size)>()
+  if a.quantity != b.quantity { choices.push((first, second)) }
+  if earliest_partner(a, lone, :same_quantity) is some(equal) { choices.push((equal, second)) }
+  if earliest_partner(b, lone, :same_quantity) is some(equal) { choices.push((first, equal)) }
+  (i, j) = try choices.min_by(((x, y)) => (min(x, y), max(x, y)))
+  if i == j { panic("a report that fits both would have joined them") }
+  (i, j)
+}
+
+fn earliest_partner(report: Report, lone: [Transfer], evidence: Evidence) -> Size? {
+  claim if result is some(index) {
+    index < lone.size
+      and do_not_clash(report, lone[index].reports[0])
+      and evidence.links(report, lone[index].reports[0])
+  }
+
+  first = lone.partition_point(one => one.reports[0].stamp.at < report.stamp.at - pairing_window)
+  past = lone.partition_point(one => one.reports[0].stamp.at <= report.stamp.at + pairing_window)
+  for index in first..past {
+    other = lone[index].reports[0]
+    if not are_different_trolleys(report, other) and evidence.links(report, other) { return index }
+  }
+
+  none
+}
+
+fn Transfer.only(self, index: Size) -> Transfer {
+  Transfer { route: @route, reports: [@reports[index]] }
+}
+
+fn pair_of(a: Transfer, b: Transfer) -> Transfer {
+  proved require are_alone(a, b) and could_be_one_trolley(a.reports[0], b.reports[0])
+  claim result.route == a.route and result.reports.size == 2 and result.is_plausible()
+  claim every report: Report { times_used([result], report) == times_used([a, b], report) }
+
+  is_first = a.reports[0].stamp < b.reports[0].stamp
+  Transfer {
+    route: a.route,
+    reports: if is_first { a.reports + b.reports } else { b.reports + a.reports },
+  }
+}
+
 // The strongest evidence goes first, so that a weak match can't take a report from a strong one.
 pub fn pair(route: Route, reports: [Report]) -> List<Transfer> {
   // No report is dropped, or counted toward two transfers.
@@ -192,7 +295,7 @@ pub fn pair(route: Route, reports: [Report]) -> List<Transfer> {
   alone = reports
     .sorted_by(report => report.stamp.at)
     .map(report => Transfer { route, reports: [report] })
-  merge(merge(merge(alone, :same_trip), :same_quantity), :same_time)
+  pair_anew(merge(merge(merge(alone, :same_trip), :same_quantity), :same_time))
 }
 
 // ## Terms for the claims
