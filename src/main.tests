@@ -879,3 +879,31 @@ test "a disputed trolley gets its report back, if the next one then has its own 
     left,
   )
 }
+
+test "trolleys that the manager saw leave a confirmation whole when they're paired anew" {
+  (second, late, moved, left) = each(
+    (12, 24, "24 by store/2 bar/4, 24 disputed by store/3 bar/2", "bar 12, store 128"),
+    (24, 30, "30 disputed by store/2 bar/4, 24 by store/3 bar/2", "bar 6, store 122"),
+  )
+  expect_books(
+    [
+      reports("store", 20_00, 24),
+      reports("store", 20_02, second, "b"),
+      reports("bar", 20_10, 24),
+      logs("bar", 20_11, sale(48 + second)),
+      :confirm(24),
+      reports("bar", 20_12, late, "a"),
+    ],
+    moved,
+    left,
+  )
+}
+
+test "a confirmed trolley moves once if its reports are paired anew with a known one's" {
+  late = [reports("store", 20_02, 24, "b"), reports("bar", 20_22, 24, "a")]
+  expect_books(
+    [reports("bar", 20_10, 24)] + one_seen_and_one_confirmed() + late,
+    "24 by store/2 bar/4, 24 by store/3 bar/2",
+    "bar 0, store 152",
+  )
+}
