@@ -318,6 +318,37 @@ test "the manager may have seen a large trolley's report paired with a small one
   ])
 }
 
+test "late reports that only complete the trolleys that were seen leave a confirmation whole" (
+  seed: u32,
+) {
+  var rng = random.new(seed)
+  trips: List<Code?> = [none, none, "a", "b"]
+  for _ in 0..50 {
+    var known = log("store", [(0, delivery(1_000))]) + log("bar-2", [(99, sale(500))])
+    var late = List<Record>()
+    for end in [Site.store, :bar] {
+      for number in 2..4 {
+        entry = trolley("store", "bar", 12 + 12 * rng.below(2), trips[rng.below(4)])
+        report = log(end.id, [(10 * rng.below(6), entry)], first: number)
+        if rng.below(3) == 0 { late += report } else { known += report }
+      }
+    }
+
+    before = Festival.of(full_crew(), known)
+    decided = [suggestions.suggest(before)[0].decide("id", 24, before)]
+    after = Festival.of(full_crew(), known + late, decided)
+
+    // What the manager saw as a dispute may have been two trolleys.
+    if before.transfers.any(one => one.is_disputed()) { continue }
+
+    seen = before.transfers.flat_map(one => one.reports)
+    if after.transfers.size == before.transfers.size
+        and after.transfers.all(one => one.reports.any(report => seen.has(report))) {
+      expect after.standings[0].moves == 24
+    }
+  }
+}
+
 // ## Several trolleys, and real losses
 
 const case_size = 24
