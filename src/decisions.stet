@@ -178,6 +178,9 @@ fn unseen(transfer: Transfer, decision: Decision, known: Set<Text>, extra: Quant
   }
 }
 
+// A report that the manager knew of, and the position of the transfer that has it now.
+data Known { report: Report, holder: Size }
+
 // A late report can take a known one's partner, and a correction can part two. So the known reports
 // may now be in more transfers than the manager saw. Returns how much of those is extra, by their
 // positions.
@@ -185,7 +188,7 @@ fn split_off(reported: [Transfer], decision: Decision, known: Set<Text>) -> Map<
   proved require every name: Text { known.has(name) == decision.known_reports.has(name) }
   claim result.is_empty() or has_mixed_reports(reported, decision)
 
-  var found = Map<Text, Report>(), holders = Map<Text, Size>(), is_mixed = false
+  var found = Map<Text, Known>(), is_mixed = false
   for index, transfer in reported {
     invariant if is_mixed { has_mixed_reports(reported, decision) }
 
@@ -193,28 +196,24 @@ fn split_off(reported: [Transfer], decision: Decision, known: Set<Text>) -> Map<
 
     for report in transfer.reports {
       name = known_as(report, known) else continue
-      found[name] = report
-      holders[name_of(report)] = index
+      found[name] = Known { report, holder: index }
       if transfer.reports.any(other => not known.has(name_of(other))) { is_mixed = true }
     }
   }
 
   if not is_mixed { return Map() }
-  left_over(decision.trolleys_seen(found), holders, reported)
+  left_over(decision.trolleys_seen(found), found.values(), reported)
 }
 
 // `found` has what's become of each known report, unless it was voided and not corrected.
-fn Decision.trolleys_seen(self, found: Map<Text, Report>) -> List<Transfer> {
-  // Pairing them again gives the same, unless a late record has moved one's time.
-  sizes =
-    @known_sizes else return transfers.pair(@route, found.values().sorted_by(one => one.stamp))
+fn Decision.trolleys_seen(self, found: Map<Text, Known>) -> List<List<Known>> {
+  // Pairing them again gives much the same, unless a late record has moved one's time.
+  sizes = @known_sizes else return paired_again(@route, found.values())
 
-  var seen = List<Transfer>(), first = 0
+  var seen = List<List<Known>>(), first = 0
   for size in sizes {
-    if still_together(@route, @known_reports[first..first + size], found) is some(one) {
-      seen.push(one)
-    }
-
+    trolley = still_together(@route, @known_reports[first..first + size], found)
+    if trolley.size > 0 { seen.push(trolley) }
     first += size
   }
 
@@ -222,32 +221,42 @@ fn Decision.trolleys_seen(self, found: Map<Text, Report>) -> List<Transfer> {
 }
 
 // What's left of the trolley that had these reports. A correction may show that one was another's.
-fn still_together(route: Route, names: [Text], found: Map<Text, Report>) -> Transfer? {
-  reports = names.filter(name => found.has(name)).map(name => copy found[name])
-  if reports.is_empty() { return none }
-
-  unchanged = reports.filter(report => names.has(name_of(report)))
-  if unchanged.size == reports.size or unchanged.is_empty() { return Transfer { route, reports } }
-  paired = transfers.pair(route, reports)
-  copy (paired.first_where(one => one.reports.has(unchanged[0]))
-    else panic("each report has a transfer"))
+fn still_together(route: Route, names: [Text], found: Map<Text, Known>) -> List<Known> {
+  trolley = names.filter(name => found.has(name)).map(name => copy found[name])
+  unchanged = trolley.filter(one => names.has(name_of(one.report)))
+  if unchanged.size == trolley.size or unchanged.is_empty() { return trolley }
+  paired_again(route, trolley).first_where(part => part.has(unchanged[0]))
+    else panic("each report is paired")
 }
 
-// Each trolley that was `seen` keeps the transfer with its most trusted report. If that's taken, it
-// keeps its quantity of the most similar one. `holders` has each known report's transfer.
-fn left_over(
-  seen: [Transfer],
-  holders: Map<Text, Size>,
-  reported: [Transfer],
-) -> Map<Size, Quantity> {
-  var left = Map.of(holders.values(), index => (index, reported[index].quantity()))
-  var displaced = List<(Size, Quantity)>()
+fn paired_again(route: Route, known: [Known]) -> List<List<Known>> {
+  by_stamp = Map.of(known, one => (one.report.stamp, one))
+  transfers.pair(route, known.map(one => one.report).sorted_by(report => report.stamp))
+    .map(transfer => transfer.reports.map(report => copy by_stamp[report.stamp]))
+}
+
+// Each trolley that was `seen` keeps the transfer with its most trusted report. If two want the
+// same one, either may keep another of its own instead. Otherwise the later keeps its quantity of
+// the most similar one.
+fn left_over(seen: [List<Known>], known: [Known], reported: [Transfer]) -> Map<Size, Quantity> {
+  var left = Map.of(known, one => (one.holder, reported[one.holder].quantity()))
+  var keepers = Map<Size, List<Known>>(), displaced = List<List<Known>>()
   for trolley in seen {
-    holder = holders[name_of(trolley.most_trusted())]
-    if left.swap_remove(holder) is none { displaced.push((holder, trolley.quantity())) }
+    holder = most_trusted(trolley).holder
+    if left.swap_remove(holder) is none {
+      displaced.push(trolley)
+    } else {
+      keepers[holder] = trolley
+    }
   }
 
-  for (holder, quantity) in displaced {
+  for trolley in displaced {
+    (holder, quantity) = (most_trusted(trolley).holder, most_trusted(trolley).report.quantity)
+    if (another_of(trolley, left) else another_of(keepers[holder], left)) is some(own) {
+      _ = left.swap_remove(own)
+      continue
+    }
+
     similar = left.keys().min_by(index => (left[index] != quantity, (index - holder).abs(), index))
       else break
     match Quantity.of(left[similar] - quantity) {
@@ -257,6 +266,16 @@ fn left_over(
   }
 
   left
+}
+
+// A transfer that's `left`, and has a report that gave the trolley's quantity.
+fn another_of(trolley: [Known], left: Map<Size, Quantity>) -> Size? {
+  quantity = most_trusted(trolley).report.quantity
+  trolley.first_where(one => one.report.quantity == quantity and left.has(one.holder))?.holder
+}
+
+fn most_trusted(trolley: [Known]) -> read Known {
+  trolley.min_by(one => Int(one.report.role)) else panic("a trolley has a report")
 }
 
 // ## Terms for the claims

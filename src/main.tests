@@ -907,3 +907,18 @@ test "a confirmed trolley moves once if its reports are paired anew with a known
     "bar 0, store 152",
   )
 }
+
+test "a late report that takes a disputed one's partner leaves a confirmation whole" {
+  expect_books(
+    [
+      reports("store", 20_00, 24),
+      reports("store", 20_35, 24),
+      reports("bar", 20_10, 20),
+      logs("bar", 21_00, sale(68)),
+      :confirm(24),
+      reports("bar-2", 20_01, 24),
+    ],
+    "24 by store/2 bar-2/1, 20 disputed by bar/2 store/3",
+    "bar 0, store 132",
+  )
+}
