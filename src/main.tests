@@ -922,3 +922,41 @@ test "a late report that takes a disputed one's partner leaves a confirmation wh
     "bar 0, store 132",
   )
 }
+
+// ## A docket that two of a place's handhelds log
+
+test "a docket moves once if two handhelds at the bar log it, and twice if one does" {
+  (device, moved, left) = each(
+    ("bar-2", "24 by store/2 bar/2 bar-2/1", "bar 24, store 176"),
+    ("bar", "24 by store/2 bar/2, 24 by bar/3", "bar 48, store 152"),
+  )
+  expect_books(
+    [
+      reports("store", 20_00, 24, "d7"),
+      reports("bar", 20_10, 24, "d7"),
+      reports(device, 20_12, 24, "d7"),
+    ],
+    moved,
+    left,
+  )
+}
+
+test "a confirmed trolley moves once if its docket is logged twice" {
+  confirmed: List<Action> = [logs("bar", 20_20, sale(24)), :confirm(24)]
+  late = [reports("bar", 20_45, 24, "d7"), reports("bar-2", 21_10, 24, "d7")]
+  expect_books(confirmed + late, "24 by bar/3 bar-2/1", "bar 0, store 176")
+}
+
+test "a docket that the manager saw isn't the confirmed trolley when it's logged again" {
+  (time, moved) = each((20_05, "24 by bar-2/1 bar/2"), (20_15, "24 by bar/2 bar-2/1"))
+  expect_books(
+    [
+      reports("bar", 20_10, 24, "d7"),
+      logs("bar", 20_20, sale(48)),
+      :confirm(24),
+      reports("bar-2", time, 24, "d7"),
+    ],
+    moved,
+    "bar 0, store 152",
+  )
+}
