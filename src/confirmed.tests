@@ -155,6 +155,29 @@ test "entering reports again changes nothing, before a confirmation or after it"
   }
 }
 
+test "a second handheld that logs the same dockets changes nothing" (
+  earlier: List<Sketch>,
+  later: List<Sketch>,
+  seed: u32,
+) {
+  var uploaded = sketched(earlier + later), repeats = List<Record>(), rng = random.new(seed)
+  for index, edit record in uploaded {
+    if edit record.entry is :transfer(one) { one.trip = Code.of("trip-{index}") }
+    if record.entry is :transfer(_) and record.device != "runner" and rng.below(2) == 0 {
+      repeats.push(Record { ..copy record, device: "{record.device}-2" })
+    }
+  }
+
+  before = Festival.of(full_crew(), uploaded[..earlier.size])
+  decided =
+    suggestions.suggest(before).map(one => one.decide("id", Quantity.of(one.quantity), before))
+  (once, twice) = (
+    Festival.of(full_crew(), uploaded, decided),
+    Festival.of(full_crew(), uploaded + repeats, decided),
+  )
+  expect twice.standings == once.standings and twice.ledgers == once.ledgers
+}
+
 // ## Against what really happened
 
 type Chore = count_store | count_bar | sell_at_store | sell_at_bar | deliver

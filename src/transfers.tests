@@ -113,8 +113,23 @@ fn joined_by_time(groups: [List<Report>]) -> List<List<Report>> {
   joined(joined(groups, (a, b) => is_near(a, b) and a.quantity == b.quantity), is_near)
 }
 
+fn plain_dockets(reports: [Report]) -> List<List<Report>> {
+  var found = List<List<Report>>()
+  for one in reports.sorted_by(each_one => each_one.stamp) {
+    same = found.find_where(
+      group => one.role != :runner and one.role == group[0].role and shares_trip(one, group[0])
+        and one.quantity == group[0].quantity and is_near(one, group[0])
+        and group.all(other => other.stamp.device != one.stamp.device)
+    )
+    if same is some(index) { found[index].push(one) } else { found.push([one]) }
+  }
+
+  found
+}
+
 fn plainly_paired(reports: [Report]) -> List<List<Report>> {
-  alone: List<List<Report>> = reports.sorted_by(one => one.stamp).map(one => [one])
+  stands_for = Map.of(plain_dockets(reports), group => (group[0].stamp, group))
+  alone: List<List<Report>> = stands_for.map((_, group) => [group[0]])
   groups = joined_by_time(joined(alone, shares_trip))
   var lone = groups.filter(group => group.size == 1), done = List<List<Report>>()
   for group in groups.filter(one => one.size > 1) {
@@ -145,7 +160,7 @@ fn plainly_paired(reports: [Report]) -> List<List<Report>> {
     }
   }
 
-  joined_by_time(done + lone)
+  joined_by_time(done + lone).map(group => group.flat_map(one => stands_for[one.stamp]))
 }
 
 // There are few values of each field, so that reports compete for each other.
@@ -161,11 +176,22 @@ fn stamps_in(groups: [List<Report>]) -> List<List<Stamp>> {
   groups.map(group => group.map(one => one.stamp).sorted()).sorted()
 }
 
-test "pairing follows the rules' own words" (seed: u32) {
+test "pairing follows the rules' own words" (seed: u32, has_repeats: Bool) {
   var rng = random.new(seed)
   for size in 4..16 {
-    reports =
-      List.filled_by(size, number => drawn_report(number, edit rng)).sorted_by(one => one.stamp)
+    var reports = List.filled_by(size, number => drawn_report(number, edit rng))
+    for _ in 0..if has_repeats { size } else { 0 } {
+      var again = copy reports[rng.below(reports.size)]
+      again.stamp = Stamp {
+        at: again.stamp.at + 10m * rng.below(5),
+        device: "{again.role.name}-{rng.below(2)}",
+        slot: 1,
+        number: reports.size,
+      }
+      reports.push(again)
+    }
+
+    reports.sort_by(one => one.stamp)
     expect stamps_in(paired(reports).map(one => one.reports)) == stamps_in(plainly_paired(reports))
   }
 }
