@@ -1,7 +1,6 @@
 # Notes
 
 ## Open questions
-- **Are two reports from one end with the same trip one trolley?** They're taken as two, in case a label is used again. So a docket that both of a bar's handhelds log moves twice.
 - **Should a count move a logged trolley, as it does a confirmed one?** It doesn't. If only the store logs 24, and the bar counts before they arrive, it's 24 short (unexplained). Its next count is 24 over, and a second trolley is suggested.
 - **How large can a festival be?** The lists answer for 3 million records, and give 507 at 4 million, for good. Only each device has a quota, so some 20 full ones would do that. A quota for the whole festival would refuse uploads instead.
 - **Should a report's excess follow the confirmed stock?** The rule for counts names only confirmed stock, so the excess still needs both counts to agree. If 24 are confirmed and 30 reported late, and the store counts 170 and then 169, it shows a loss of 6 and then 5 over.
@@ -33,7 +32,8 @@ Transfers
 - Reports of one product between the same places are paired first by trip, at any distance in time, then by equal quantity within 30 minutes, and then by that time alone. Unlabeled reports that are further apart are different trolleys.
 - After that, a transfer of just two reports that share no trip gives them up to two lone ones, if that makes two pairs. Each must be within 30 minutes, with no clash of roles or trips. If the old pair's quantities were equal, one new pair's must be. The earliest transfer goes first, and takes the choice with the earliest lone report.
 - A lone report that fits one of those new pairs then joins it.
-- A transfer has at most one sender's, one runner's and one receiver's report. So two from the same end are two trolleys, even with one label.
+- Reports by different handhelds of one place are one trolley if they have the same places, product, trip and quantity, and are within 30 minutes of the earliest. That one stands for them in pairing and booking, and the others are listed last. Any of them can be the one that's near a confirmation's window.
+- Otherwise a transfer has at most one sender's, one runner's and one receiver's report. So two with no trip, or by one handheld, or by two runners, are two trolleys.
 - If reports disagree, the transfer is marked as disputed, and moves the receiver's quantity, or else the runner's.
 - Each end books a transfer at the time of its own report, except as below for confirmed ones. Without one, the source goes by the first report and the destination by the last. A bar may sell from it from the first.
 

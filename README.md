@@ -79,6 +79,7 @@ Where the records can't settle an answer, a simple rule does, and it can be wron
 
 - **A correction can't change a date or a type.** A count of 18:00 that's voided at 20:00 and entered again as 18:01 is taken at 20:00, and wipes out the sales in between. So is one that isn't numbered just after its void.
 - **Pairing prefers two trolleys to three.** A pair that shares no trip gives up its reports to two lone ones that fit them. If there really were three trolleys, one doesn't move. Longer chains stay as they are, so three trolleys can still move as four. Giving the `trip` at both ends avoids each.
+- **A docket only moves once if a place's handhelds agree on it.** They have to give the same `trip` and quantity, within 30 minutes of the first. Otherwise it moves twice, as it does if one handheld or two runners log it twice. Two real trolleys that agree like that move as one.
 
 ## What's proved, and what's only tested
 
@@ -86,8 +87,8 @@ The numbers are those of the rules in NOTES.md. The proofs about stock start fro
 
 1. **Order of uploads.** The same records, devices and decisions give the same balances, in whatever order the records come. Each of a device's numbers counts once, however often it's sent, unless it's voided.
    - Only tested: which version of a conflict counts.
-2. **A trolley moves once.** Each report that counts is in exactly one transfer. No transfer has two reports from one end or names two trips, and no two transfers are left apart that could be one and have reports within 30 minutes. A transfer whose reports are all late takes a confirmation's place as far as both quantities allow. One that the manager knew of doesn't, so long as no known report is paired with a late one. What trolleys take from each shelf, and what they bring to it, is exactly the sum of its transfers and of what its confirmations still move.
-   - Only tested: which partner is picked if several fit, which transfer takes a confirmation's place once late reports are paired with known ones, the time at which a trolley is booked or can be sold from, and that a confirmation stays settled when its report arrives.
+2. **A trolley moves once.** Each report that counts is in exactly one transfer. No transfer names two trips, or has two reports from one end, unless different handhelds of a place logged the same trip and quantity within 30 minutes of the earliest. Such repeats aside, no two transfers are left apart that have reports within 30 minutes, and no clash of roles or trips. A transfer whose reports are all late takes a confirmation's place as far as both quantities allow. One that the manager knew of doesn't, so long as no known report is paired with a late one. What trolleys take from each shelf, and what they bring to it, is exactly the sum of its transfers and of what its confirmations still move.
+   - Only tested: that each repeated docket is found, which partner is picked if several fit, which transfer takes a confirmation's place once late reports are paired with known ones, the time at which a trolley is booked or can be sold from, and that a confirmation stays settled when its report arrives.
    - That still lets a report take another trolley's partner, and leave two reports apart. That such a pair then gives up its reports is only tested.
 3. **No loss behind a gap.** Nothing is called a loss while a device involved has a gap or a conflict in its uploaded records, or is in service and hasn't uploaded up to the shortage, or 30 minutes past it if it isn't the place's own. The place's devices and the runners' are involved. So are another place's, once a record that counts shows it handling the product, or a report or a confirmation shows the two trading.
    - Only tested: that a shortage does become a loss when nothing holds it back or explains it.

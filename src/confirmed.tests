@@ -562,6 +562,11 @@ test "a report at the very edge of the window is outside it" {
     == "bar 14, store 76"
 }
 
+test "a report keeps the confirmation's place if another handheld logged its docket earlier" {
+  docket = trolley("store", "bar", 24, "d7")
+  expect books_after([("store", 700, docket), ("store-2", 680, docket)]) == "bar 14, store 76"
+}
+
 test "the source's count shows whether the trolley had left" {
   counted = count(each(76, 100))
   expect books_after([("store", 710, load()), ("store", each(715, 720, 900), counted)])

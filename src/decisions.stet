@@ -28,9 +28,11 @@ pub fn Decision.dismisses(self, route: Route, window: Window) -> Bool {
 }
 
 fn fits(transfer: Transfer, route: Route, window: Window) -> Bool {
-  if transfer.route != route { return false }
-  is_early = window.after is some(after) and transfer.last_reported().at < after - pairing_window
-  not is_early and transfer.first_reported().at <= window.until + pairing_window
+  transfer.route == route
+    and transfer.has_report(
+      one => not (window.after is some(after) and one.stamp.at < after - pairing_window)
+    )
+    and transfer.has_report(one => one.stamp.at <= window.until + pairing_window)
 }
 
 fn name_of(report: Report) -> Text { "{report.stamp.device}/{report.stamp.number}" }
@@ -48,7 +50,7 @@ fn known_as(report: Report, known: Set<Text>) -> Text? {
 }
 
 pub fn report_names(transfer: Transfer) -> List<Text> {
-  transfer.reports.map(report => name_of(report))
+  transfer.all_reports().map(report => name_of(report))
 }
 
 // `reported` is all that the manager could see.
@@ -66,7 +68,7 @@ pub fn Decision.new(
     window,
     confirmed,
     known_reports: known.flat_map(one => report_names(one)),
-    known_sizes: known.map(one => Int(one.reports.size)),
+    known_sizes: known.map(one => Int(one.all_reports().size)),
   }
 }
 
@@ -171,7 +173,7 @@ fn unseen(transfer: Transfer, decision: Decision, known: Set<Text>, extra: Quant
 
   if not fits(transfer, decision.route, decision.window) { return 0 }
   prove is_near(transfer, decision)
-  if transfer.reports.any(report => known_as(report, known) is not none) {
+  if transfer.has_report(report => known_as(report, known) is not none) {
     extra else 0
   } else {
     transfer.quantity()
@@ -194,10 +196,10 @@ fn split_off(reported: [Transfer], decision: Decision, known: Set<Text>) -> Map<
 
     if transfer.route != decision.route { continue }
 
-    for report in transfer.reports {
+    for report in transfer.all_reports() {
       name = known_as(report, known) else continue
       found[name] = Known { report, holder: index }
-      if transfer.reports.any(other => not known.has(name_of(other))) { is_mixed = true }
+      if transfer.has_report(other => not known.has(name_of(other))) { is_mixed = true }
     }
   }
 
@@ -232,7 +234,7 @@ fn still_together(route: Route, names: [Text], found: Map<Text, Known>) -> List<
 fn paired_again(route: Route, known: [Known]) -> List<List<Known>> {
   by_stamp = Map.of(known, one => (one.report.stamp, one))
   transfers.pair(route, known.map(one => one.report).sorted_by(report => report.stamp))
-    .map(transfer => transfer.reports.map(report => copy by_stamp[report.stamp]))
+    .map(transfer => transfer.all_reports().map(report => copy by_stamp[report.stamp]))
 }
 
 // Each trolley that was `seen` keeps the transfer with its most trusted report. If two want the
@@ -284,9 +286,11 @@ fn most_trusted(trolley: [Known]) -> read Known {
 spec fn is_near(transfer: Transfer, decision: Decision) -> Bool {
   opaque
   transfer.route == decision.route
-    and (any report in transfer.reports { report.stamp.at <= decision.window.until + 30m })
+    and (any report in transfer.reports + transfer.repeats {
+      report.stamp.at <= decision.window.until + 30m
+    })
     and if decision.window.after is some(after) {
-      any report in transfer.reports { report.stamp.at >= after - 30m }
+      any report in transfer.reports + transfer.repeats { report.stamp.at >= after - 30m }
     }
 }
 
@@ -304,15 +308,15 @@ spec fn was_known(report: Report, decision: Decision) -> Bool {
 spec fn is_late_report(transfer: Transfer, decision: Decision) -> Bool {
   opaque
   is_near(transfer, decision)
-    and every report in transfer.reports { not was_known(report, decision) }
+    and every report in transfer.reports + transfer.repeats { not was_known(report, decision) }
 }
 
 // A report that the manager knew of has been corrected, or is paired with one that came later.
 spec fn has_mixed_reports(reported: [Transfer], decision: Decision) -> Bool {
   opaque
   any transfer in reported {
-    (any report in transfer.reports { was_known(report, decision) })
-      and any report in transfer.reports { not is_named_by(report, decision) }
+    (any report in transfer.reports + transfer.repeats { was_known(report, decision) })
+      and any report in transfer.reports + transfer.repeats { not is_named_by(report, decision) }
   }
 }
 

@@ -35,19 +35,23 @@ pub data Report {
   replaces: List<Int> = [],
 }
 
-// One trolley, and every report of it.
-pub data Transfer { route: Route, reports: List<Report> } where reports.size > 0
+// One trolley, and every report of it. If several handhelds of one place logged its docket, the
+// earliest stands for them in `reports`, and the rest are `repeats`.
+pub data Transfer { route: Route, reports: List<Report>, repeats: List<Report> = [] }
+  where reports.size > 0
+
+pub fn Transfer.all_reports(self) -> List<Report> { @reports + @repeats }
+
+pub fn Transfer.has_report(self, is_wanted: fn(Report) -> Bool) -> Bool {
+  @reports.any(is_wanted) or @repeats.any(is_wanted)
+}
 
 pub fn Transfer.quantity(self) -> Quantity {
   // However many report it, it moves what one of them said.
   claim any report in @reports { report.quantity == result }
   claim result == @load()
 
-  @most_trusted().quantity
-}
-
-pub fn Transfer.most_trusted(self) -> read Report {
-  @reports.min_by(report => Int(report.role)) else panic("a transfer has a report")
+  (@reports.min_by(report => Int(report.role)) else panic("a transfer has a report")).quantity
 }
 
 pub fn Transfer.is_disputed(self) -> Bool { @reports.any(report => report.quantity != @quantity()) }
@@ -78,6 +82,67 @@ pub fn Transfer.arrived(self) -> Stamp {
 // When stock moved that nobody logged. It all went later than `after`. Some had gone by `by`, and
 // if it took several trolleys, the last had gone by `until`.
 pub data Window { after: Moment?, by: Moment, until: Moment }
+
+// ## Dockets that are logged more than once
+
+// On one route, the role says which place logged it.
+data Docket { role: Role, trip: Code, quantity: Quantity }
+
+fn Report.docket(self) -> Docket? {
+  if @role == :runner { return none }
+  Docket { role: @role, trip: try @trip, quantity: @quantity }
+}
+
+fn Transfer.is_repeated_by(self, report: Report) -> Bool {
+  report.docket() is not none
+    and report.docket() == @reports[0].docket()
+    and Evidence.same_time.links(@reports[0], report)
+    and not @has_report(one => one.stamp.device == report.stamp.device)
+}
+
+// A transfer for each report, except that a repeat joins the earliest that it can.
+fn gather_repeats(route: Route, reports: [Report]) -> List<Transfer> {
+  proved require reports.sorted((a, b) => a.stamp.at < b.stamp.at)
+  claim every one in result { one.route == route and one.is_plausible() }
+  claim has_lone_reports_in_order(result)
+  claim every report: Report {
+    times_used(result, report) == reports.count(one => one == report)
+  }
+
+  // `positions` has each docket's transfers. A device tries each of them just once.
+  var alone = List<Transfer>(), positions = Map<Docket, List<Size>>()
+  var tried = Map<(Docket, Text), Size>()
+  for done, report in reports {
+    invariant every one in alone {
+      one.route == route
+        and one.reports.size == 1
+        and one.is_plausible()
+        and every later in done..reports.size { one.reports[0].stamp.at <= reports[later].stamp.at }
+    }
+
+    invariant has_lone_reports_in_order(alone)
+    invariant every other: Report {
+      times_used(alone, other) == reports[..done].count(one => one == other)
+    }
+
+    if report.docket() is some(docket) {
+      edit same = positions.get_or_insert(docket, [])
+      edit next = tried.get_or_insert((docket, report.stamp.device), 0)
+      if same[next..].find_where(index => alone[index].is_repeated_by(report)) is some(skipped) {
+        alone[same[next + skipped]].repeats.push(report)
+        next += skipped + 1
+        continue
+      }
+
+      same.push(alone.size)
+      next = same.size
+    }
+
+    alone.push(Transfer { route, reports: [report] })
+  }
+
+  alone
+}
 
 // ## Pairing
 
@@ -145,6 +210,7 @@ fn merge(transfers: [Transfer], evidence: Evidence) -> List<Transfer> {
       some(index) => {
         spec before = merged
         merged[index].reports.extend(transfer.reports)
+        merged[index].repeats.extend(transfer.repeats)
         prove every other in 0..merged.size {
           if evidence == :same_time and other != index {
             not could_be_joined(merged[index], merged[other])
@@ -197,8 +263,9 @@ fn pair_anew(take transfers: List<Transfer>) -> List<Transfer> {
 
     match new_partners(transfer, lone) {
       some((first, second)) => {
-        paired.push(pair_of(transfer.only(0), lone[first]))
-        paired.push(pair_of(transfer.only(1), lone[second]))
+        (a, b) = transfer.halves()
+        paired.push(pair_of(a, lone[first]))
+        paired.push(pair_of(b, lone[second]))
         lone.remove(max(first, second))
         lone.remove(min(first, second))
       }
@@ -254,19 +321,43 @@ fn earliest_partner(report: Report, lone: [Transfer], evidence: Evidence) -> Siz
   none
 }
 
-fn Transfer.only(self, index: Size) -> Transfer {
-  Transfer { route: @route, reports: [@reports[index]] }
+// Each report takes its repeats with it.
+fn Transfer.halves(self) -> (Transfer, Transfer) {
+  proved require @reports.size == 2 and @is_plausible()
+  claim result.0.route == @route and result.0.reports == [@reports[0]] and result.0.is_plausible()
+  claim result.1.route == @route and result.1.reports == [@reports[1]] and result.1.is_plausible()
+  claim every report: Report {
+    result.0.times_listed(report) + result.1.times_listed(report) == @times_listed(report)
+  }
+
+  role = @reports[0].role
+  (
+    Transfer {
+      route: @route,
+      reports: [@reports[0]],
+      repeats: @repeats.filter(one => one.role == role),
+    },
+    Transfer {
+      route: @route,
+      reports: [@reports[1]],
+      repeats: @repeats.filter(one => one.role != role),
+    },
+  )
 }
 
 fn pair_of(a: Transfer, b: Transfer) -> Transfer {
+  proved require a.is_plausible() and b.is_plausible()
   proved require are_alone(a, b) and could_be_one_trolley(a.reports[0], b.reports[0])
   claim result.route == a.route and result.reports.size == 2 and result.is_plausible()
-  claim every report: Report { times_used([result], report) == times_used([a, b], report) }
+  claim every report: Report {
+    result.times_listed(report) == a.times_listed(report) + b.times_listed(report)
+  }
 
   is_first = a.reports[0].stamp < b.reports[0].stamp
   Transfer {
     route: a.route,
     reports: if is_first { a.reports + b.reports } else { b.reports + a.reports },
+    repeats: a.repeats + b.repeats,
   }
 }
 
@@ -292,9 +383,7 @@ pub fn pair(route: Route, reports: [Report]) -> List<Transfer> {
   // Reports of different trolleys aren't taken for one.
   claim every one in result { one.route == route and one.is_plausible() }
 
-  alone = reports
-    .sorted_by(report => report.stamp.at)
-    .map(report => Transfer { route, reports: [report] })
+  alone = gather_repeats(route, reports.sorted_by(report => report.stamp.at))
   pair_anew(merge(merge(merge(alone, :same_trip), :same_quantity), :same_time))
 }
 
@@ -307,8 +396,12 @@ pub spec fn Transfer.load(self) -> Int {
   (@reports.first_where(report => report.role == :runner) else @reports[0]).quantity
 }
 
+spec fn Transfer.times_listed(self, report: Report) -> Int {
+  @reports.count(one => one == report) + @repeats.count(one => one == report)
+}
+
 spec fn times_used(transfers: [Transfer], report: Report) -> Int {
-  transfers.sum(transfer => transfer.reports.count(one => one == report))
+  transfers.sum(transfer => transfer.times_listed(report))
 }
 
 spec fn are_alone(a: Transfer, b: Transfer) -> Bool { a.reports.size == 1 and b.reports.size == 1 }
@@ -328,11 +421,35 @@ spec fn are_close(a: Report, b: Report) -> Bool {
   a.stamp.at - b.stamp.at <= 30m and b.stamp.at - a.stamp.at <= 30m
 }
 
-// None of its reports clash, and each is close to another or shares its trip.
-spec fn Transfer.is_plausible(self) -> Bool {
-  (every j in 0..@reports.size {
-    every i in 0..j { do_not_clash(@reports[i], @reports[j]) }
+// Another handheld of the same place logged the same docket, up to half an hour later.
+spec fn is_repeat_of(repeat: Report, first: Report) -> Bool {
+  first.role != :runner
+    and repeat.role == first.role
+    and repeat.stamp.device != first.stamp.device
+    and first.trip is not none
+    and repeat.trip == first.trip
+    and repeat.quantity == first.quantity
+    and first.stamp.at <= repeat.stamp.at
+    and are_close(first, repeat)
+}
+
+spec fn Transfer.has_true_repeats(self) -> Bool {
+  (every repeat in @repeats {
+    any first in @reports { is_repeat_of(repeat, first) }
   })
+    and every j in 0..@repeats.size {
+      every i in 0..j {
+        @repeats[i].role != @repeats[j].role or @repeats[i].stamp.device != @repeats[j].stamp.device
+      }
+    }
+}
+
+// Apart from repeats, none of its reports clash, and each is close to another or shares its trip.
+spec fn Transfer.is_plausible(self) -> Bool {
+  @has_true_repeats()
+    and (every j in 0..@reports.size {
+      every i in 0..j { do_not_clash(@reports[i], @reports[j]) }
+    })
     and (@reports.size == 1 or every a in @reports {
       any b in @reports {
         a.role != b.role and (are_close(a, b) or (a.trip is not none and a.trip == b.trip))

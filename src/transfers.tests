@@ -27,6 +27,30 @@ test "two reports from the same end are two trolleys" {
   expect moved([report(role, 0), report(role, 1)]) == [24, 24]
 }
 
+fn from_handheld(device: Str, take one: Report) -> Report {
+  one.stamp.device = device
+  one
+}
+
+test "a place's handhelds log one trolley if the docket is the same, within half an hour of the first" {
+  role = each(Role.sender, :receiver)
+  first = report(role, 0, trip: "a")
+  second = from_handheld("second", report(role, each(0, 30), trip: "a"))
+  expect moved([first, second]) == [24]
+  expect moved([first, second, from_handheld("third", report(role, 31, trip: "a"))]) == [24, 24]
+}
+
+test "other reports from one end stay apart" {
+  (first, second) = each(
+    (report(:receiver, 0), report(:receiver, 1)),
+    (report(:receiver, 0, trip: "a"), report(:receiver, 1)),
+    (report(:receiver, 0, trip: "a"), report(:receiver, 1, trip: "b")),
+    (report(:receiver, 0, trip: "a"), report(:receiver, 1, 12, "a")),
+    (report(:runner, 0, trip: "a"), report(:runner, 1, trip: "a")),
+  )
+  expect moved([first, from_handheld("second", second)]).size == 2
+}
+
 test "a trip's label outweighs the time" {
   expect moved([report(:sender, 0, trip: "a"), report(:receiver, 600, trip: "a")]) == [24]
   expect moved([report(:sender, 0, trip: "a"), report(:receiver, 1, trip: "b")]) == [24, 24]
@@ -117,8 +141,11 @@ fn plain_dockets(reports: [Report]) -> List<List<Report>> {
   var found = List<List<Report>>()
   for one in reports.sorted_by(each_one => each_one.stamp) {
     same = found.find_where(
-      group => one.role != :runner and one.role == group[0].role and shares_trip(one, group[0])
-        and one.quantity == group[0].quantity and is_near(one, group[0])
+      group => one.role != :runner
+        and one.role == group[0].role
+        and shares_trip(one, group[0])
+        and one.quantity == group[0].quantity
+        and is_near(one, group[0])
         and group.all(other => other.stamp.device != one.stamp.device)
     )
     if same is some(index) { found[index].push(one) } else { found.push([one]) }
@@ -188,10 +215,12 @@ test "pairing follows the rules' own words" (seed: u32, has_repeats: Bool) {
         slot: 1,
         number: reports.size,
       }
+
       reports.push(again)
     }
 
     reports.sort_by(one => one.stamp)
-    expect stamps_in(paired(reports).map(one => one.reports)) == stamps_in(plainly_paired(reports))
+    expect stamps_in(paired(reports).map(one => one.all_reports()))
+      == stamps_in(plainly_paired(reports))
   }
 }

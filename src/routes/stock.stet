@@ -211,7 +211,7 @@ fn TransferView.of(transfer: Transfer) -> TransferView {
     product: transfer.route.product,
     quantity: transfer.quantity(),
     is_disputed: transfer.is_disputed(),
-    reports: transfer.reports.map(report => ReportView {
+    reports: transfer.all_reports().map(report => ReportView {
       device: report.stamp.device,
       number: report.stamp.number,
       at: report.stamp.at,
