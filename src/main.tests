@@ -960,3 +960,14 @@ test "a docket that the manager saw isn't the confirmed trolley when it's logged
     "bar 0, store 152",
   )
 }
+
+// ## A report with more or less than was confirmed
+
+fn sold_and_confirmed() -> List<Action> { [logs("bar", 23_00, sale(24)), :confirm(24)] }
+
+test "a count that's out by a report's excess too accounts for it" {
+  late = [store_counts(1, 170), reports("store", 23_10, 30), store_counts(2, 169)]
+  expect_books(sold_and_confirmed() + late, "30 by store/3", "bar 6, store 169", [
+    store_lost(1, day: 2),
+  ])
+}
