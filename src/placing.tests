@@ -1,4 +1,5 @@
 // Confirmed stock has to be on the side of each count that the manager's rule gives.
+import random
 import ./codes { Code }
 import ./decisions { Decision }
 import ./festival { Festival }
@@ -18,7 +19,7 @@ type Report = unreported | early(Cases) | late(Cases)
 data Trip { is_leaving: Bool, quantity: Cases, opens: Hours, lasts: Hours, report: Report }
 
 // A count at the store, on the half hour, and how far it is from the one before.
-data Tally { hour: Hours, change: Difference }
+data Tally { hour: Hours, change: Int }
 
 fn Trip.after(self) -> Int { 60 * @opens }
 fn Trip.by(self) -> Int { @after() + 60 * (1 + @lasts) }
@@ -28,6 +29,8 @@ fn Trip.amount(self, quantity: Int) -> Int {
 }
 
 fn Tally.at(self) -> Int { 60 * @hour + 30 }
+
+fn Trip.has_inside(self, tally: Tally) -> Bool { @after() < tally.at() < @by() }
 
 // When it was reported, and how much.
 fn Trip.reported(self) -> (Int, Int)? {
@@ -91,7 +94,7 @@ fn listed(trips: [Trip], tallies: [Tally]) -> List<Int> {
   )
 }
 
-// The same by the rule's own words, and the trips that no count accounted for.
+// The same by the rule's own words, and the trips that no count accounted for in full.
 fn by_the_rule(trips: [Trip], tallies: [Tally]) -> (List<Int>, List<Trip>) {
   var waiting = trips.sorted_by(trip => (-trip.quantity, trip.by()))
   var differences = List<Int>(), unaccounted = List<Trip>()
@@ -101,11 +104,21 @@ fn by_the_rule(trips: [Trip], tallies: [Tally]) -> (List<Int>, List<Trip>) {
     unaccounted.extend(gone)
 
     var difference: Int = tally.change - gone.sum(trip => trip.amount(trip.quantity))
+    var accounted = List<Trip>()
     while waiting.find_where(
       trip => trip.after() < tally.at() and trip.amount(difference) >= trip.quantity
     ) is some(index) {
       trip = waiting.remove(index)
       difference -= trip.amount(trip.quantity)
+      if trip.excess() > 0 { accounted.push(trip) }
+    }
+
+    for trip in accounted.sorted_by(one => -one.excess()) {
+      if trip.amount(difference) >= trip.excess() {
+        difference -= trip.amount(trip.excess())
+      } else {
+        unaccounted.push(trip)
+      }
     }
 
     differences.push(difference)
@@ -137,15 +150,15 @@ fn at_likely_times(trips: [Trip], tallies: [Tally]) -> List<Int> {
 
 fn total_of(differences: [Int]) -> Int { differences.sum(one => one.abs()) }
 
-fn in_order(drawn: [Tally]) -> List<Tally> {
-  var tallies = drawn.sorted_by(tally => tally.hour)
+fn in_order(drawn: [(Hours, Difference)]) -> List<Tally> {
+  var tallies = drawn.map(((hour, change)) => Tally { hour, change }).sorted_by(tally => tally.hour)
   tallies.dedup_by(tally => tally.hour)
   tallies
 }
 
 test "a count accounts for the trolleys that fit it, whatever is counted later" (
   drawn: List<Trip>,
-  counted: List<Tally>,
+  counted: List<(Hours, Difference)>,
 ) {
   tallies = in_order(counted)
   for size in 1..=min(drawn.size, 6) {
@@ -157,7 +170,7 @@ test "a count accounts for the trolleys that fit it, whatever is counted later" 
 
 test "reports outside the window don't change what a count accounts for" (
   drawn: List<Trip>,
-  counted: List<Tally>,
+  counted: List<(Hours, Difference)>,
 ) {
   (whole, tallies) = (drawn.filter(trip => trip.excess() == 0), in_order(counted))
   for size in 1..=min(whole.size, 6) {
@@ -171,9 +184,43 @@ test "reports outside the window don't change what a count accounts for" (
   }
 }
 
+// Each trip's whole load also moves, just before one of the counts inside its window.
+fn with_loads(trips: [Trip], take tallies: List<Tally>, edit rng: random.Rng) -> List<Tally> {
+  for trip in trips {
+    inside =
+      List.filled_by(tallies.size, index => index).filter(index => trip.has_inside(tallies[index]))
+    tallies[inside[rng.below(inside.size)]].change += trip.amount(trip.quantity + trip.excess())
+  }
+
+  tallies
+}
+
+test "a count accounts for its trolleys' excesses if they fit, whatever is counted later" (
+  drawn: List<Trip>,
+  counted: List<(Hours, Difference)>,
+  seed: u32,
+) {
+  var rng = random.new(seed)
+  losses = in_order(counted)
+  counted_in = drawn.filter(trip => losses.any(tally => trip.has_inside(tally)))
+  for size in 1..=min(counted_in.size, 6) {
+    trips = counted_in[..size]
+    tallies = with_loads(trips, losses, edit rng)
+    (expected, unaccounted) = by_the_rule(trips, tallies)
+    if not unaccounted.is_empty() { continue }
+
+    for known in 0..=tallies.size {
+      if total_of(expected[..known]) <= total_of(at_likely_times(trips, tallies[..known]))
+          and trips.all(trip => known == tallies.size or trip.report is not :early(_)) {
+        expect listed(trips, tallies[..known]) == expected[..known]
+      }
+    }
+  }
+}
+
 test "placing confirmed stock never adds to a shelf's discrepancies" (
   drawn: List<Trip>,
-  counted: List<Tally>,
+  counted: List<(Hours, Difference)>,
 ) {
   tallies = in_order(counted)
   for size in 1..=min(drawn.size, 6) {
