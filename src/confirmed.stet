@@ -67,10 +67,10 @@ pub fn reported(transfer: Transfer, shares: [Share]) -> List<Part> {
     parts.push(Part {
       route,
       quantity: excess,
-      left: excess_time(left, share),
+      left: excess_time(left, shares),
       // With no count in between, it comes in with the rest of its trolley.
       arrived: RoughTime {
-        ..excess_time(arrived, share),
+        ..excess_time(arrived, shares),
         preferred: arrival(arrived, share).preferred,
       },
       sellable_from: max(transfer.first_reported(), start(share.window)),
@@ -84,8 +84,12 @@ fn as_confirmed(window: Window, confirmation: Size) -> RoughTime {
   RoughTime {
     ..RoughTime.exactly(end(window)),
     earliest: start(window),
-    confirmation: Confirmation { number: confirmation, start: start(window), end: end(window) },
+    confirmation: numbered(window, confirmation),
   }
+}
+
+fn numbered(window: Window, number: Size) -> Confirmation {
+  Confirmation { number, start: start(window), end: end(window) }
 }
 
 // The window is when the destination needed the stock, so it never arrives outside that.
@@ -106,9 +110,15 @@ fn departure(logged: Stamp, share: Share) -> RoughTime {
 }
 
 // Nothing needed the excess by the window's end, so a late report's own time is the likely one.
-fn excess_time(logged: Stamp, share: Share) -> RoughTime {
-  likely = max(logged, start(share.window))
-  RoughTime { ..departure(logged, share), likely, confirmation: none }
+fn excess_time(logged: Stamp, shares: [Share]) -> RoughTime {
+  last = shares[shares.size - 1]
+  if is_inside(logged, last.window) { return RoughTime.exactly(logged) }
+  RoughTime {
+    ..departure(logged, last),
+    likely: max(logged, start(last.window)),
+    confirmation: none,
+    excess_of: shares.map(share => numbered(share.window, share.confirmation)),
+  }
 }
 
 // Staff may sell first and log afterwards, even inside the window.

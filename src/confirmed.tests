@@ -616,6 +616,14 @@ test "a count doesn't move a report that's dated inside the window" {
     == "bar 14, store 52, store counted_short 24"
 }
 
+test "nor does it move that report's excess, though it accounts for the rest" {
+  expect books_after([
+    ("runner", 710, load(10)),
+    ("store", 900, count(84)),
+    ("store", 1000, load(20)),
+  ]) == "bar 20, store 64, store counted_short 6"
+}
+
 test "a count just outside the window only moves the trolley if the next count agrees" {
   expect books_after([
     ("store", 710, load()),

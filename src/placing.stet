@@ -18,6 +18,8 @@ pub data RoughTime {
   preferred: Stamp,
   // It's none for a report's excess, and if a report inside the window gives the time.
   confirmation: Confirmation? = none,
+  // For an excess whose report is outside the window, the confirmations whose place that took.
+  excess_of: List<Confirmation> = [],
 }
 
 pub fn RoughTime.exactly(stamp: Stamp) -> RoughTime {
@@ -38,7 +40,8 @@ pub fn place(moves: [Move], booked: [Step]) -> List<Stamp> {
   steps.sort_by(step => step.stamp)
   counts = Counts.of(steps)
 
-  (lots, trolleys) = (counts.lots(moves), counts.trolleys(moves))
+  lots = counts.lots(moves)
+  trolleys = counts.trolleys(moves) + counts.excesses(moves, lots)
   plan = choose_counts(counts.surpluses, lots, trolleys)
   stamps = List.filled_by(
     moves.size,
@@ -123,8 +126,13 @@ fn Counts.just_before(self, count: Size, preferred: Stamp) -> Stamp {
   min(stamp, Stamp { ..copy next, number: next.number - 1 })
 }
 
-// A move, with the count that comes next after each of its times.
-data Lot { amount: Int, first: Size, likely: Size, last: Size, confirmation: Size? }
+// What moves as one: the stock of the confirmation with that number, or the excess that's at that
+// position among the moves.
+type Stock = confirmed(Size) | excess(Size)
+
+// A move, with the count that comes next after each of its times. It has no `stock` if a report
+// inside the window gives its time.
+data Lot { amount: Int, first: Size, likely: Size, last: Size, stock: Stock? }
 
 fn Counts.lots(self, moves: [Move]) -> List<Lot> {
   proved require @are_in_order()
@@ -133,35 +141,94 @@ fn Counts.lots(self, moves: [Move]) -> List<Lot> {
     lot.amount == moves[i].amount and lot.likely == @position(moves[i].time.likely)
   }
 
-  claim every accounted: Map<Size, Size> {
+  claim every accounted: Map<Stock, Size> {
     every count: Int {
-      freed_by_lots(count, result, accounted) == @freed_by_moves(count, moves, accounted)
+      freed_by_confirmed(count, result, accounted) == @freed_by_moves(count, moves, accounted)
     }
   }
 
-  claim every i, lot in result { lot.confirmation == moves[i].time.confirmation?.number }
+  claim every i, lot in result { lot.stock == moves[i].stock(i) }
   claim if have_no_early_or_excess(moves) { have_no_excess(result) }
 
-  moves.map(move => Lot {
-    amount: move.amount,
-    first: @next_after(move.time.earliest),
-    likely: @next_after(move.time.likely),
-    last: @next_after(move.time.latest),
-    confirmation: move.time.confirmation?.number,
+  List.filled_by(moves.size, index => Lot {
+    amount: moves[index].amount,
+    first: @next_after(moves[index].time.earliest),
+    likely: @next_after(moves[index].time.likely),
+    last: @next_after(moves[index].time.latest),
+    stock: moves[index].stock(index),
   })
 }
 
-// All of one confirmation's stock, however reports have split it. The counts in `first..past` are
-// inside its window. It's likely to be just before `due`, except that an early report puts `early`
-// of it just before `first`.
-data Trolley { confirmation: Size, amount: Int, early: Int, first: Size, due: Size, past: Size }
-  where 0 <= early <= amount or amount <= early <= 0
+fn Move.stock(self, position: Size) -> Stock? {
+  if @time.confirmation is some(own) { return :confirmed(own.number) }
+  if @time.excess_of.is_empty() { none } else { :excess(position) }
+}
+
+// All of one confirmation's stock, however reports have split it, or else a report's excess. The
+// counts in `first..past` may account for it. It's likely to be just before `due`, except that an
+// early report puts `early` of it just before `first`.
+data Trolley {
+  stock: Stock,
+  amount: Int,
+  early: Int,
+  first: Size,
+  due: Size,
+  past: Size,
+  excess_of: List<Stock> = [],
+} where 0 <= early <= amount or amount <= early <= 0
+
+// They take what the confirmed stock leaves of a count's shortage, the largest first.
+fn Counts.excesses(self, moves: [Move], lots: [Lot]) -> List<Trolley> {
+  proved require @are_in_order()
+  proved require every i, lot in lots {
+    if lot.stock is some(:excess(position)) { position == i }
+  }
+
+  claim are_distinct(result) and every one in result { one.is_excess_among(lots) }
+  claim every accounted: Map<Stock, Size> {
+    every count: Int {
+      freed_by_trolleys(count, result, accounted) + freed_by_confirmed(count, lots, accounted)
+        == freed_by_lots(count, lots, accounted)
+    }
+  }
+
+  var found = List<Trolley>()
+  for index, lot in lots {
+    invariant are_distinct(found) and every one in found {
+      one.is_excess_among(lots) and one.stock is :excess(position) and position < index
+    }
+
+    invariant every accounted: Map<Stock, Size> {
+      every count: Int {
+        freed_by_trolleys(count, found, accounted)
+            + freed_by_confirmed(count, lots[..index], accounted)
+          == freed_by_lots(count, lots[..index], accounted)
+      }
+    }
+
+    if lot.stock is not some(:excess(_)) { continue }
+
+    confirmations = moves[index].time.excess_of
+    start = confirmations.map(one => one.start).min() else panic("an excess has a confirmation")
+    found.push(Trolley {
+      stock: :excess(index),
+      amount: lot.amount,
+      early: 0,
+      first: @next_after(start),
+      due: lot.likely,
+      past: lot.last + 1,
+      excess_of: confirmations.map(one => Stock.confirmed(one.number)),
+    })
+  }
+
+  found.sorted_by(one => -one.amount.abs())
+}
 
 // In the order in which they take a count's shortage.
 fn Counts.trolleys(self, moves: [Move]) -> List<Trolley> {
   proved require @are_in_order() and are_consistent(moves)
-  claim are_distinct(result)
-  claim every accounted: Map<Size, Size> {
+  claim are_distinct(result) and every one in result { one.stock is :confirmed(_) }
+  claim every accounted: Map<Stock, Size> {
     every count: Int {
       freed_by_trolleys(count, result, accounted) == @freed_by_moves(count, moves, accounted)
     }
@@ -177,7 +244,7 @@ fn Counts.trolleys(self, moves: [Move]) -> List<Trolley> {
     }
   }
 
-  claim if have_no_early_or_excess(moves) { are_not_early(result) }
+  claim if have_no_early_or_excess(moves) { are_plain(result) }
 
   var stock = Map<Confirmation, List<Move>>()
   for done, move in moves {
@@ -189,7 +256,7 @@ fn Counts.trolleys(self, moves: [Move]) -> List<Trolley> {
       )
     }
 
-    invariant every accounted: Map<Size, Size> {
+    invariant every accounted: Map<Stock, Size> {
       every count: Int {
         stock.entry_list().sum(one => @freed_by_moves(count, one.value, accounted))
           == @freed_by_moves(count, moves[..done], accounted)
@@ -234,7 +301,7 @@ fn Counts.trolleys(self, moves: [Move]) -> List<Trolley> {
   prove every one in ranked { one.value.sum(move => move.amount) == all_of(one.key, moves) }
   trolleys = ranked.map(one => @trolley(one.key, one.value))
   prove every i, one in ranked { @is_trolley_of(trolleys[i], one.key, all_of(one.key, moves)) }
-  prove every accounted: Map<Size, Size> {
+  prove every accounted: Map<Stock, Size> {
     every count: Int {
       freed_by_trolleys(count, trolleys, accounted)
         == ranked.sum(one => @freed_by_moves(count, one.value, accounted))
@@ -248,8 +315,8 @@ fn Counts.trolley(self, confirmation: Confirmation, moves: [Move]) -> Trolley {
   proved require @are_in_order() and are_consistent(moves) and moves.size > 0
   proved require every move in moves { move.time.confirmation == confirmation }
   claim @is_trolley_of(result, confirmation, moves.sum(move => move.amount))
-  claim if have_no_early_or_excess(moves) { result.is_not_early() }
-  claim every accounted: Map<Size, Size> {
+  claim if have_no_early_or_excess(moves) { result.is_plain() }
+  claim every accounted: Map<Stock, Size> {
     every count: Int {
       result.freed(count, accounted) == @freed_by_moves(count, moves, accounted)
     }
@@ -261,7 +328,7 @@ fn Counts.trolley(self, confirmation: Confirmation, moves: [Move]) -> Trolley {
   due = @next_after(confirmation.end)
   early = moves.filter(move => @next_after(move.time.likely) < due)
   prove identical(early[..], moves.filter(move => @position(move.time.likely) < due))
-  prove every accounted: Map<Size, Size> {
+  prove every accounted: Map<Stock, Size> {
     every count: Int { @moves_as_one(count, confirmation, moves, accounted) }
   } by {
     a_trolley_moves_as_one(self, count, confirmation, moves, accounted)
@@ -274,7 +341,7 @@ fn Counts.trolley(self, confirmation: Confirmation, moves: [Move]) -> Trolley {
   }
 
   Trolley {
-    confirmation: confirmation.number,
+    stock: :confirmed(confirmation.number),
     amount: moves.sum(move => move.amount),
     early: early.sum(move => move.amount),
     first: @next_after(confirmation.start),
@@ -286,8 +353,8 @@ fn Counts.trolley(self, confirmation: Confirmation, moves: [Move]) -> Trolley {
 // ## Choosing a count
 
 // `surpluses` follow the stock as it's moved. `accounted` has the count that accounts for a
-// confirmation, and `chosen` has the one that each lot goes just before.
-type Plan { surpluses: List<Int>, accounted: Map<Size, Size> = Map(), chosen: List<Size> = [] }
+// trolley, and `chosen` has the one that each lot goes just before.
+type Plan { surpluses: List<Int>, accounted: Map<Stock, Size> = Map(), chosen: List<Size> = [] }
 
 fn choose_counts(surpluses: [Int], lots: [Lot], trolleys: [Trolley]) -> Plan {
   proved require are_made_of(trolleys, lots)
@@ -309,7 +376,7 @@ fn choose_counts(surpluses: [Int], lots: [Lot], trolleys: [Trolley]) -> Plan {
 
   // All that a count accounts for goes just before that count.
   claim result.keeps_to_its_counts(lots)
-  claim if are_not_early(trolleys) and have_no_excess(lots) { result.is_settled(trolleys) }
+  claim if are_plain(trolleys) and have_no_excess(lots) { result.is_settled(trolleys) }
 
   // A report that's dated outside its window shouldn't change what a count accounts for.
   var plan = Plan { surpluses, accounted: accounted_without_reports(surpluses, lots, trolleys) }
@@ -322,7 +389,7 @@ fn choose_counts(surpluses: [Int], lots: [Lot], trolleys: [Trolley]) -> Plan {
 
     invariant if has_opening_count(surpluses, lots, trolleys) { plan.surpluses[0] == 0 }
 
-    if plan.accounted.get(trolley.confirmation) is some(count) {
+    if plan.accounted.get(trolley.stock) is some(count) {
       trolley.book_before(count, edit plan.surpluses)
     }
   }
@@ -341,14 +408,14 @@ fn accounted_without_reports(
   surpluses: [Int],
   lots: [Lot],
   trolleys: [Trolley],
-) -> Map<Size, Size> {
+) -> Map<Stock, Size> {
   proved require are_distinct(trolleys)
   claim every _, count in result { count < surpluses.size }
   claim if has_opening_count(surpluses, lots, trolleys) {
     every _, count in result { count > 0 }
   }
 
-  claim if are_not_early(trolleys) and have_no_excess(lots) {
+  claim if are_plain(trolleys) {
     every count, surplus in surpluses {
       every one in trolleys {
         one.is_settled_at(count, surplus + freed_by_trolleys(count, trolleys, result), result)
@@ -356,20 +423,29 @@ fn accounted_without_reports(
     }
   }
 
-  var plan = Plan { surpluses }
-  for trolley in trolleys {
-    shift(edit plan.surpluses, trolley.early, trolley.first, trolley.due)
-  }
-
-  for lot in lots {
-    invariant if are_not_early(trolleys) and have_no_excess(lots) { plan.surpluses == surpluses }
-
-    if lot.confirmation is none and lot.could_be_elsewhere(surpluses) {
-      shift(edit plan.surpluses, lot.amount, lot.likely, surpluses.size)
+  var plan = Plan { surpluses }, supposed = List<Trolley>(), set_aside = List<Trolley>()
+  for done, trolley in trolleys {
+    invariant plan.surpluses.size == surpluses.size and supposed.size == done
+    invariant every i, one in supposed { one.stock == trolleys[i].stock }
+    invariant if are_plain(trolleys) {
+      plan.surpluses == surpluses and identical(supposed[..], trolleys[..done])
     }
+
+    invariant if has_opening_count(surpluses, lots, trolleys) {
+      has_opening_count(plan.surpluses, [], supposed)
+    }
+
+    var due = trolley.due
+    if trolley.stock is :excess(index) and lots[index].could_be_elsewhere(surpluses) {
+      due = surpluses.size
+      if trolley.due == lots[index].last { set_aside.push(trolley) }
+    }
+
+    trolley.book_before(due, edit plan.surpluses)
+    supposed.push(Trolley { ..copy trolley, early: 0, due })
   }
 
-  plan.account_for(trolleys.map(trolley => Trolley { ..trolley, early: 0 }))
+  plan.account_for(supposed, set_aside)
   plan.accounted
 }
 
@@ -397,7 +473,7 @@ fn Plan.place_the_rest(edit self, lots: [Lot], trolleys: [Trolley]) {
   claim @keeps_to_its_counts(lots)
   claim if (old self).can_be_settled(trolleys) { @is_settled(trolleys) }
 
-  @account_for(trolleys)
+  @account_for(trolleys, set_aside: [])
   for done, lot in lots {
     invariant @chosen.size == done and @surpluses.size == (old @surpluses).size
     invariant every count in 0..@surpluses.size {
@@ -412,7 +488,7 @@ fn Plan.place_the_rest(edit self, lots: [Lot], trolleys: [Trolley]) {
       @spares_first_count() and every count in @chosen { count > 0 }
     }
 
-    if lot.confirmation is some(number) and @accounted.get(number) is some(count) {
+    if lot.stock is some(stock) and @accounted.get(stock) is some(count) {
       @chosen.push(count)
     } else {
       @chosen.push(choose_count(edit @surpluses, lot.amount, lot.first, lot.likely, lot.last))
@@ -421,8 +497,9 @@ fn Plan.place_the_rest(edit self, lots: [Lot], trolleys: [Trolley]) {
 }
 
 // A count inside a window that's out by the whole trolley shows that it had moved. The counts go in
-// order, so that no later one has a say.
-fn Plan.account_for(edit self, trolleys: [Trolley]) {
+// order, so that no later one has a say. `set_aside` has excesses that are left out of the
+// surpluses, and can't be later than they're due.
+fn Plan.account_for(edit self, trolleys: [Trolley], set_aside: [Trolley]) {
   proved require are_distinct(trolleys)
   proved require every _, count in @accounted { count < @surpluses.size }
   claim total(@surpluses) <= total(old @surpluses)
@@ -438,8 +515,8 @@ fn Plan.account_for(edit self, trolleys: [Trolley]) {
 
   claim if (old self).can_be_settled(trolleys) { @is_settled(trolleys) }
 
-  spec is_new = are_not_early(trolleys) and @accounted.is_empty()
-  spec was_settled = are_not_early(trolleys) and @is_settled(trolleys)
+  spec is_new = are_plain(trolleys) and @accounted.is_empty()
+  spec was_settled = are_plain(trolleys) and @is_settled(trolleys)
   for count in 0..@surpluses.size {
     invariant if is_new {
       @is_settled_before(count, trolleys) and every _, other in @accounted { other < count }
@@ -457,16 +534,26 @@ fn Plan.account_for(edit self, trolleys: [Trolley]) {
 
       if trolley.first <= count < trolley.past
           and trolley.fits(count, @surpluses[count])
-          and not @accounted.has(trolley.confirmation) {
+          and not @accounted.has(trolley.stock)
+          and (trolley.stock is :confirmed(_) or @takes_excess(count, trolley, set_aside)) {
         spec before = self
         trolley.book_before(count, edit @surpluses)
-        @accounted[trolley.confirmation] = count
+        @accounted[trolley.stock] = count
         prove every other in 0..@surpluses.size {
           @unplanned(other, trolleys) == before.unplanned(other, trolleys)
         }
       }
     }
   }
+}
+
+// An excess only goes with its own trolley, and after any other that's due by then.
+fn Plan.takes_excess(self, count: Size, excess: Trolley, set_aside: [Trolley]) -> Bool {
+  if not excess.excess_of.any(stock => @accounted.get(stock) == count) { return false }
+  ahead = set_aside.filter(
+    one => one.due == count and one.stock != excess.stock and not @accounted.has(one.stock)
+  )
+  excess.fits(count, @surpluses[count] - ahead.sum(one => one.amount))
 }
 
 // Whether that count would be out by the whole trolley, if none of it were booked just before.
@@ -602,7 +689,9 @@ spec fn have_no_early_or_excess(moves: [Move]) -> Bool {
   every move in moves {
     match move.time.confirmation {
       some(own) => move.time.likely == own.end
-      none => move.time.earliest == move.time.likely and move.time.likely == move.time.latest
+      none => move.time.earliest == move.time.likely
+        and move.time.likely == move.time.latest
+        and move.time.excess_of.is_empty()
     }
   }
 }

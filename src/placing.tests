@@ -276,6 +276,27 @@ test "an excess that no other count can take uses up its part of a shortage" {
   expect listed_after([leaves(4, :late(6)), leaves(4, lasts: 2)], [0, -9]) == [0, -3]
 }
 
+test "an excess goes with its trolley if the count is out by that too, at either end" {
+  report = each(Report.early(6), :late(6))
+  expect listed_after([leaves(4, report)], [-7, -1]) == [-1, -1]
+  expect listed_after([arrives(4, report)], [7, 1]) == [1, 1]
+}
+
+test "otherwise an excess needs both counts to agree" {
+  expect listed_after([leaves(4, :late(6))], [-5, -1]) == [-1, 1]
+  expect listed_after([leaves(4, :late(6))], [-2, -5]) == [-2, 1]
+  expect listed_after([leaves(4, :late(6))], [-2, -4]) == [0, 0]
+}
+
+test "every confirmed trolley takes its part of a shortage before any excess" {
+  expect listed_after([leaves(4, :late(6)), leaves(3)], [-7, -3]) == [0, -1]
+}
+
+test "an excess that's overdue takes its part of a shortage before the next trolley's" {
+  next = Trip { ..leaves(4, :late(6), lasts: 0), opens: 2 }
+  expect listed_after([leaves(4, :late(6)), next], [-4, -6]) == [0, 0]
+}
+
 test "a trolley that was reported early gives way to a larger one" {
   expect listed_after([arrives(3, :early(3)), arrives(6)], [6, 3]) == [0, 0]
 }

@@ -85,7 +85,10 @@ proof fn a_count_keeps_its_trolleys(
     plan.is_settled(trolleys),
     plan.keeps_to_its_counts(lots)
   require lots.size == moves.size, stamps.size == moves.size, plan.chosen.size == moves.size
-  require every i, lot in lots { lot.confirmation == moves[i].time.confirmation?.number }
+  require every i, lot in lots {
+    if moves[i].time.confirmation is some(own) { lot.stock == Stock.confirmed(own.number) }
+  }
+
   require every i, stamp in stamps { counts.position(stamp) == plan.chosen[i] }
   require every move in moves {
     if move.time.confirmation is some(own) {

@@ -4,9 +4,10 @@ part of placing
 spec fn Counts.are_in_order(self) -> Bool { @stamps.sorted((a, b) => a < b) }
 spec fn Counts.position(self, stamp: Stamp) -> Int { @stamps.count(count => count <= stamp) }
 
-spec fn Counts.freed_by_moves(self, count: Int, moves: [Move], accounted: Map<Size, Size>) -> Int {
+spec fn Counts.freed_by_moves(self, count: Int, moves: [Move], accounted: Map<Stock, Size>) -> Int {
   moves.sum(
-    move => if move.time.confirmation is some(own) and accounted.get(own.number) is some(chosen) {
+    move => if move.time.confirmation is some(own)
+        and accounted.get(:confirmed(own.number)) is some(chosen) {
       shifted(count, move.amount, @position(move.time.likely), chosen)
     } else {
       0
@@ -30,23 +31,27 @@ spec fn Trolley.frees(self, count: Int, chosen: Int) -> Int {
   shifted(count, @early, @first, chosen) + shifted(count, @amount - @early, @due, chosen)
 }
 
-spec fn Trolley.freed(self, count: Int, accounted: Map<Size, Size>) -> Int {
-  chosen = accounted.get(@confirmation) else return 0
+spec fn Trolley.freed(self, count: Int, accounted: Map<Stock, Size>) -> Int {
+  chosen = accounted.get(@stock) else return 0
   @frees(count, chosen)
 }
 
-spec fn freed_by_trolleys(count: Int, trolleys: [Trolley], accounted: Map<Size, Size>) -> Int {
+spec fn freed_by_trolleys(count: Int, trolleys: [Trolley], accounted: Map<Stock, Size>) -> Int {
   trolleys.sum(trolley => trolley.freed(count, accounted))
 }
 
-spec fn Lot.freed(self, count: Int, accounted: Map<Size, Size>) -> Int {
-  number = @confirmation else return 0
-  chosen = accounted.get(number) else return 0
+spec fn Lot.freed(self, count: Int, accounted: Map<Stock, Size>) -> Int {
+  stock = @stock else return 0
+  chosen = accounted.get(stock) else return 0
   shifted(count, @amount, @likely, chosen)
 }
 
-spec fn freed_by_lots(count: Int, lots: [Lot], accounted: Map<Size, Size>) -> Int {
+spec fn freed_by_lots(count: Int, lots: [Lot], accounted: Map<Stock, Size>) -> Int {
   lots.sum(lot => lot.freed(count, accounted))
+}
+
+spec fn freed_by_confirmed(count: Int, lots: [Lot], accounted: Map<Stock, Size>) -> Int {
+  lots.sum(lot => if lot.stock is some(:confirmed(_)) { lot.freed(count, accounted) } else { 0 })
 }
 
 // The count's surplus with the trolleys put back at their likely times.
@@ -56,12 +61,12 @@ spec fn Plan.unplanned(self, count: Int, trolleys: [Trolley]) -> Int {
 
 spec fn are_distinct(trolleys: [Trolley]) -> Bool {
   every j in 0..trolleys.size {
-    every i in 0..j { trolleys[i].confirmation != trolleys[j].confirmation }
+    every i in 0..j { trolleys[i].stock != trolleys[j].stock }
   }
 }
 
 spec fn are_made_of(trolleys: [Trolley], lots: [Lot]) -> Bool {
-  are_distinct(trolleys) and every accounted: Map<Size, Size> {
+  are_distinct(trolleys) and every accounted: Map<Stock, Size> {
     every count: Int {
       freed_by_trolleys(count, trolleys, accounted) == freed_by_lots(count, lots, accounted)
     }
@@ -89,28 +94,38 @@ spec fn Plan.spares_first_count(self) -> Bool {
 }
 
 spec fn Counts.is_trolley_of(self, trolley: Trolley, own: Confirmation, amount: Int) -> Bool {
-  trolley.confirmation == own.number
+  trolley.stock == :confirmed(own.number)
     and trolley.amount == amount
     and trolley.first == @position(own.start)
     and trolley.due == @position(own.end)
 }
 
-spec fn Trolley.is_not_early(self) -> Bool { @early == 0 and @due <= @past <= @due + 1 }
+spec fn Trolley.is_excess_among(self, lots: [Lot]) -> Bool {
+  @stock is :excess(_) and @early == 0 and any lot in lots {
+    lot.stock == @stock and lot.amount == @amount and lot.likely == @due
+  }
+}
 
-spec fn are_not_early(trolleys: [Trolley]) -> Bool {
-  every one in trolleys { one.is_not_early() }
+// It's confirmed stock, and no report has brought it forward.
+spec fn Trolley.is_plain(self) -> Bool {
+  @stock is :confirmed(_) and @early == 0 and @due <= @past <= @due + 1
+}
+
+spec fn are_plain(trolleys: [Trolley]) -> Bool {
+  every one in trolleys { one.is_plain() }
 }
 
 spec fn have_no_excess(lots: [Lot]) -> Bool {
   every lot in lots {
-    lot.confirmation is not none or (lot.first == lot.likely and lot.likely == lot.last)
+    lot.stock is some(:confirmed(_))
+      or (lot.stock is none and lot.first == lot.likely and lot.likely == lot.last)
   }
 }
 
 // If the count is inside its window and out by all of it, that or an earlier one accounts for it.
-spec fn Trolley.is_settled_at(self, count: Int, surplus: Int, accounted: Map<Size, Size>) -> Bool {
+spec fn Trolley.is_settled_at(self, count: Int, surplus: Int, accounted: Map<Stock, Size>) -> Bool {
   if @first <= count < @due and covers(surplus, @amount) {
-    accounted.get(@confirmation) is some(chosen) and chosen <= count
+    accounted.get(@stock) is some(chosen) and chosen <= count
   }
 }
 
@@ -127,12 +142,12 @@ spec fn Plan.is_settled(self, trolleys: [Trolley]) -> Bool {
 }
 
 spec fn Plan.can_be_settled(self, trolleys: [Trolley]) -> Bool {
-  are_not_early(trolleys) and (@accounted.is_empty() or @is_settled(trolleys))
+  are_plain(trolleys) and (@accounted.is_empty() or @is_settled(trolleys))
 }
 
 spec fn Plan.keeps_to_its_counts(self, lots: [Lot]) -> Bool {
   every i, chosen in @chosen {
-    if lots.get(i)?.confirmation is some(number) and @accounted.get(number) is some(count) {
+    if lots.get(i)?.stock is some(stock) and @accounted.get(stock) is some(count) {
       chosen == count
     }
   }
@@ -143,11 +158,11 @@ spec fn Counts.moves_as_one(
   count: Int,
   own: Confirmation,
   moves: [Move],
-  accounted: Map<Size, Size>,
+  accounted: Map<Stock, Size>,
 ) -> Bool {
   (first, due) = (@position(own.start), @position(own.end))
   early = moves.filter(move => @position(move.time.likely) < due).sum(move => move.amount)
-  @freed_by_moves(count, moves, accounted) == match accounted.get(own.number) {
+  @freed_by_moves(count, moves, accounted) == match accounted.get(:confirmed(own.number)) {
     some(chosen) => shifted(count, early, first, chosen)
       + shifted(count, moves.sum(move => move.amount) - early, due, chosen)
     none => 0
@@ -159,7 +174,7 @@ proof fn a_trolley_moves_as_one(
   count: Int,
   own: Confirmation,
   moves: [Move],
-  accounted: Map<Size, Size>,
+  accounted: Map<Stock, Size>,
 ) {
   require counts.position(own.start) <= counts.position(own.end)
   require every move in moves {
