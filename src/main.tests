@@ -971,3 +971,10 @@ test "a count that's out by a report's excess too accounts for it" {
     store_lost(1, day: 2),
   ])
 }
+
+test "a partly reported confirmation hides no part of a loss" {
+  late = [store_counts(1, 185), reports("store", 23_10, 20)]
+  expect_books(sold_and_confirmed() + late, "20 by store/3", "bar 0, store 161", [
+    store_lost(15, day: 1),
+  ])
+}
