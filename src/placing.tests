@@ -184,6 +184,26 @@ test "reports outside the window don't change what a count accounts for" (
   }
 }
 
+// An early report still brings just its own part to the destination.
+test "the counts show the same, however much of each trolley was reported" (
+  drawn: List<Trip>,
+  counted: List<(Hours, Difference)>,
+) {
+  tallies = in_order(counted)
+  for size in 1..=min(drawn.size, 6) {
+    whole = drawn[..size].map(trip => match trip.report {
+      :late(quantity) => Trip { ..trip, report: :late(max(quantity, trip.quantity)) }
+      :early(quantity) if trip.is_leaving => Trip {
+        ..trip,
+        report: :early(max(quantity, trip.quantity)),
+      }
+      else => trip
+    })
+
+    expect listed(drawn[..size], tallies) == listed(whole, tallies)
+  }
+}
+
 // Each trip's whole load also moves, just before one of the counts inside its window.
 fn with_loads(trips: [Trip], take tallies: List<Tally>, edit rng: random.Rng) -> List<Tally> {
   for trip in trips {
