@@ -3,7 +3,6 @@
 ## Open questions
 - **Should a count move a logged trolley, as it does a confirmed one?** It doesn't. If only the store logs 24, and the bar counts before they arrive, it's 24 short (unexplained). Its next count is 24 over, and a second trolley is suggested.
 - **How large can a festival be?** The lists answer for 3 million records, and give 507 at 4 million, for good. Only each device has a quota, so some 20 full ones would do that. A quota for the whole festival would refuse uploads instead.
-- **Is a partly reported confirmation one trolley?** It's taken as one, so a count has to be out by all of it. With 24 confirmed and 20 reported late, a shortage of 20 is a smaller shortage. But the 20 and the 4 can then each cross that count by the rule for other confirmed stock, so a real loss of 15 is listed as 11 until the next count. Should they only move together?
 - **Which gives way, the order of trolleys or the total?** They can clash when a report dated outside its window has put other stock ahead of the count. If the order would then add to the shelf's total, that stock keeps its part of each count on that shelf, and trolleys have to fit what's left. Only then can a later count change what an earlier one accounts for.
 
 ## What must always hold
@@ -59,6 +58,7 @@ Suggestions and decisions
 - Counts can overrule those times, unless the report is inside the window. README.md has the rule for a count that accounts for a trolley. For that, a window ends at `by`, and a count at that very time is inside it. Stock whose own window has ended takes its part of a shortage first.
 - A count that accounts for a trolley takes its report's excess too, if it's still out by that much once every trolley that fits has had its part, and any excess that's overdue. The largest excess goes first. One whose report took several confirmations' places can go with any of them.
 - Other confirmed stock, and any other excess, goes to the other side of a count if that takes its whole quantity off the discrepancy of each count that it affects. That can be anywhere in the window. At the source, and for the excess, it can be as far out as the report.
+- Counts only move a confirmation's parts together, to a time that's open to them all. Otherwise each stays where its window and reports put it. A part that's reported inside the window keeps its time, and the rest go without it.
 - Withdrawing a decision leaves the books as if it had never been made.
 - A dismissal holds for those places and that product, over the time of the destination's discrepancy, which is listed as its window.
 - Repeating a decision changes nothing. Of two that are made at once about one product at the same place, one gets 409 and can be tried again.

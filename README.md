@@ -71,6 +71,8 @@ The lists, apart from devices, take `?place=` and `?product=`. Each is worked ou
 
 Records can't always tell a trolley from a loss, so one rule decides. A source's counts are taken in order of time. If one inside a confirmation's window is short by at least the whole confirmed quantity, that stock left before the count, whatever later counts show. Where several trolleys could account for a count, the largest that fits goes first, then the one whose window ends first, and no part of the shortage is used twice. The same goes for a count at the destination that's over. The rule also holds once a report takes the confirmation's place, unless it's dated inside the window. If that report holds more than was confirmed, and the count is out by the excess as well, it accounts for that too, whatever later counts show. The rule never adds to the total by which a shelf's counts differ from the books, and NOTES.md has the one case where the order of trolleys gives way to that.
 
+A partly reported confirmation is one trolley, so a count takes all of its parts or none, apart from any that's reported inside the window.
+
 **A real loss of a trolley's size may be listed a count late.** Say that the store holds 200, loses 30 and counts 170, then sends the confirmed 24 and counts 146 the next night. It shows a loss of 6 on the first night, and 24 on the second. Until that second count, its balance is 24 too high. A real loss can likewise pass for a report's excess.
 
 ## Limits

@@ -624,6 +624,16 @@ test "nor does it move that report's excess, though it accounts for the rest" {
   ]) == "bar 20, store 64, store counted_short 6"
 }
 
+test "a part that's reported inside the window doesn't hold the rest back" {
+  expect books_after([("store", 900, count(85)), ("store", 1000, load(20))])
+    == "bar 14, store 65, store counted_short 11"
+}
+
+test "a part that nobody reported keeps the rest inside the window" {
+  expect books_after([("store", 1090, count(96)), ("store", 1105, load(20))])
+    == "bar 14, store 96, store counted_over 20"
+}
+
 test "a count just outside the window only moves the trolley if the next count agrees" {
   expect books_after([
     ("store", 710, load()),

@@ -130,13 +130,13 @@ fn Counts.just_before(self, count: Size, preferred: Stamp) -> Stamp {
 // position among the moves.
 type Stock = confirmed(Size) | excess(Size)
 
-// A move, with the count that comes next after each of its times. It has no `stock` if a report
-// inside the window gives its time.
-data Lot { amount: Int, first: Size, likely: Size, last: Size, stock: Stock? }
+// A move, with the count that comes next after its likely time. It has no `stock` if a report
+// inside the window gives that time.
+data Lot { amount: Int, likely: Size, stock: Stock? }
 
 fn Counts.lots(self, moves: [Move]) -> List<Lot> {
   proved require @are_in_order()
-  claim result.size == moves.size and are_within(@stamps.size, result)
+  claim result.size == moves.size and are_within(@stamps.size, result, [])
   claim every i, lot in result {
     lot.amount == moves[i].amount and lot.likely == @position(moves[i].time.likely)
   }
@@ -148,13 +148,10 @@ fn Counts.lots(self, moves: [Move]) -> List<Lot> {
   }
 
   claim every i, lot in result { lot.stock == moves[i].stock(i) }
-  claim if have_no_early_or_excess(moves) { have_no_excess(result) }
 
   List.filled_by(moves.size, index => Lot {
     amount: moves[index].amount,
-    first: @next_after(moves[index].time.earliest),
     likely: @next_after(moves[index].time.likely),
-    last: @next_after(moves[index].time.latest),
     stock: moves[index].stock(index),
   })
 }
@@ -166,7 +163,8 @@ fn Move.stock(self, position: Size) -> Stock? {
 
 // All of one confirmation's stock, however reports have split it, or else a report's excess. The
 // counts in `first..past` may account for it. It's likely to be just before `due`, except that an
-// early report puts `early` of it just before `first`.
+// early report puts `early` of it just before `first`. All of it could be just before any count
+// from `earliest` to `latest`.
 data Trolley {
   stock: Stock,
   amount: Int,
@@ -174,8 +172,10 @@ data Trolley {
   first: Size,
   due: Size,
   past: Size,
+  earliest: Size,
+  latest: Size,
   excess_of: List<Stock> = [],
-} where 0 <= early <= amount or amount <= early <= 0
+} where (0 <= early <= amount or amount <= early <= 0) and (early == 0 or first < due)
 
 // They take what the confirmed stock leaves of a count's shortage, the largest first.
 fn Counts.excesses(self, moves: [Move], lots: [Lot]) -> List<Trolley> {
@@ -185,6 +185,7 @@ fn Counts.excesses(self, moves: [Move], lots: [Lot]) -> List<Trolley> {
   }
 
   claim are_distinct(result) and every one in result { one.is_excess_among(lots) }
+  claim are_within(@stamps.size, [], result)
   claim every accounted: Map<Stock, Size> {
     every count: Int {
       freed_by_trolleys(count, result, accounted) + freed_by_confirmed(count, lots, accounted)
@@ -208,16 +209,18 @@ fn Counts.excesses(self, moves: [Move], lots: [Lot]) -> List<Trolley> {
 
     if lot.stock is not some(:excess(_)) { continue }
 
-    confirmations = moves[index].time.excess_of
-    start = confirmations.map(one => one.start).min() else panic("an excess has a confirmation")
+    time = moves[index].time
+    start = time.excess_of.map(one => one.start).min() else panic("an excess has a confirmation")
     found.push(Trolley {
       stock: :excess(index),
       amount: lot.amount,
       early: 0,
       first: @next_after(start),
       due: lot.likely,
-      past: lot.last + 1,
-      excess_of: confirmations.map(one => Stock.confirmed(one.number)),
+      past: @next_after(time.latest) + 1,
+      earliest: @next_after(time.earliest),
+      latest: @next_after(time.latest),
+      excess_of: time.excess_of.map(one => Stock.confirmed(one.number)),
     })
   }
 
@@ -228,6 +231,7 @@ fn Counts.excesses(self, moves: [Move], lots: [Lot]) -> List<Trolley> {
 fn Counts.trolleys(self, moves: [Move]) -> List<Trolley> {
   proved require @are_in_order() and are_consistent(moves)
   claim are_distinct(result) and every one in result { one.stock is :confirmed(_) }
+  claim are_within(@stamps.size, [], result)
   claim every accounted: Map<Stock, Size> {
     every count: Int {
       freed_by_trolleys(count, result, accounted) == @freed_by_moves(count, moves, accounted)
@@ -316,6 +320,7 @@ fn Counts.trolley(self, confirmation: Confirmation, moves: [Move]) -> Trolley {
   proved require every move in moves { move.time.confirmation == confirmation }
   claim @is_trolley_of(result, confirmation, moves.sum(move => move.amount))
   claim if have_no_early_or_excess(moves) { result.is_plain() }
+  claim result.latest <= @stamps.size
   claim every accounted: Map<Stock, Size> {
     every count: Int {
       result.freed(count, accounted) == @freed_by_moves(count, moves, accounted)
@@ -347,6 +352,8 @@ fn Counts.trolley(self, confirmation: Confirmation, moves: [Move]) -> Trolley {
     first: @next_after(confirmation.start),
     due,
     past: if @stamps.get(due)?.at == confirmation.end.at { due + 1 } else { due },
+    earliest: moves.map(move => @next_after(move.time.earliest)).max() else panic("it has a move"),
+    latest: moves.map(move => @next_after(move.time.latest)).min() else panic("it has a move"),
   }
 }
 
@@ -370,16 +377,16 @@ fn choose_counts(surpluses: [Int], lots: [Lot], trolleys: [Trolley]) -> Plan {
     every count in result.chosen { count > 0 }
   }
 
-  claim if are_within(surpluses.size, lots) {
+  claim if are_within(surpluses.size, lots, trolleys) {
     every count in result.chosen { count <= surpluses.size }
   }
 
   // All that a count accounts for goes just before that count.
   claim result.keeps_to_its_counts(lots)
-  claim if are_plain(trolleys) and have_no_excess(lots) { result.is_settled(trolleys) }
+  claim if are_plain(trolleys) { result.is_settled(trolleys) }
 
   // A report that's dated outside its window shouldn't change what a count accounts for.
-  var plan = Plan { surpluses, accounted: accounted_without_reports(surpluses, lots, trolleys) }
+  var plan = Plan { surpluses, accounted: accounted_without_reports(surpluses, trolleys) }
   for done, trolley in trolleys {
     invariant plan.surpluses.size == surpluses.size
     invariant every count in 0..surpluses.size {
@@ -404,14 +411,10 @@ fn choose_counts(surpluses: [Int], lots: [Lot], trolleys: [Trolley]) -> Plan {
 }
 
 // Each trolley starts at its window's end, and any excess that could be elsewhere is left out.
-fn accounted_without_reports(
-  surpluses: [Int],
-  lots: [Lot],
-  trolleys: [Trolley],
-) -> Map<Stock, Size> {
+fn accounted_without_reports(surpluses: [Int], trolleys: [Trolley]) -> Map<Stock, Size> {
   proved require are_distinct(trolleys)
   claim every _, count in result { count < surpluses.size }
-  claim if has_opening_count(surpluses, lots, trolleys) {
+  claim if has_opening_count(surpluses, [], trolleys) {
     every _, count in result { count > 0 }
   }
 
@@ -431,14 +434,14 @@ fn accounted_without_reports(
       plan.surpluses == surpluses and identical(supposed[..], trolleys[..done])
     }
 
-    invariant if has_opening_count(surpluses, lots, trolleys) {
+    invariant if has_opening_count(surpluses, [], trolleys) {
       has_opening_count(plan.surpluses, [], supposed)
     }
 
     var due = trolley.due
-    if trolley.stock is :excess(index) and lots[index].could_be_elsewhere(surpluses) {
+    if trolley.stock is :excess(_) and trolley.could_be_elsewhere(surpluses) {
       due = surpluses.size
-      if trolley.due == lots[index].last { set_aside.push(trolley) }
+      if trolley.due == trolley.latest { set_aside.push(trolley) }
     }
 
     trolley.book_before(due, edit plan.surpluses)
@@ -449,8 +452,8 @@ fn accounted_without_reports(
   plan.accounted
 }
 
-fn Lot.could_be_elsewhere(self, surpluses: [Int]) -> Bool {
-  @likely < @last or surpluses[@first..@likely].any(surplus => is_out_by(surplus, @amount))
+fn Trolley.could_be_elsewhere(self, surpluses: [Int]) -> Bool {
+  @due < @latest or surpluses[@earliest..@due].any(surplus => is_out_by(surplus, @amount))
 }
 
 fn Plan.place_the_rest(edit self, lots: [Lot], trolleys: [Trolley]) {
@@ -466,7 +469,7 @@ fn Plan.place_the_rest(edit self, lots: [Lot], trolleys: [Trolley]) {
     every count in @chosen { count > 0 }
   }
 
-  claim if are_within(@surpluses.size, lots) {
+  claim if are_within(@surpluses.size, lots, trolleys) {
     every count in @chosen { count <= @surpluses.size }
   }
 
@@ -474,26 +477,47 @@ fn Plan.place_the_rest(edit self, lots: [Lot], trolleys: [Trolley]) {
   claim if (old self).can_be_settled(trolleys) { @is_settled(trolleys) }
 
   @account_for(trolleys, set_aside: [])
-  for done, lot in lots {
-    invariant @chosen.size == done and @surpluses.size == (old @surpluses).size
+  for index in in_order_of(lots, trolleys) {
+    invariant @surpluses.size == (old @surpluses).size
+      and total(@surpluses) <= total(old @surpluses)
     invariant every count in 0..@surpluses.size {
-      @surpluses[count]
-        == (old self).unplanned(count, trolleys)
-          + freed(count, lots, @chosen)
-          + freed_by_lots(count, lots[done..], @accounted)
+      @unplanned(count, trolleys) == (old self).unplanned(count, trolleys)
     }
 
     invariant if has_opening_count(old @surpluses, lots, trolleys)
         and (old self).spares_first_count() {
-      @spares_first_count() and every count in @chosen { count > 0 }
+      @spares_first_count()
     }
 
-    if lot.stock is some(stock) and @accounted.get(stock) is some(count) {
-      @chosen.push(count)
-    } else {
-      @chosen.push(choose_count(edit @surpluses, lot.amount, lot.first, lot.likely, lot.last))
+    invariant if are_within(@surpluses.size, lots, trolleys) {
+      every _, count in @accounted { count <= @surpluses.size }
+    }
+
+    invariant if (old self).can_be_settled(trolleys) { @is_settled(trolleys) }
+
+    trolley = trolleys[index]
+    if not @accounted.has(trolley.stock) and trolley.cross_counts(edit @surpluses) is some(count) {
+      @accounted[trolley.stock] = count
     }
   }
+
+  for done, lot in lots {
+    invariant @chosen.size == done
+    invariant every count: Int {
+      freed(count, lots, @chosen) == freed_by_lots(count, lots[..done], @accounted)
+    }
+
+    @chosen.push(
+      if lot.stock is some(stock) { @accounted.get(stock) else lot.likely } else { lot.likely }
+    )
+  }
+}
+
+// The positions of the trolleys, in the order of their first lots.
+fn in_order_of(lots: [Lot], trolleys: [Trolley]) -> List<Size> {
+  var positions = Map<Stock, Size>()
+  for index, trolley in trolleys { positions[trolley.stock] = index }
+  lots.filter_map(lot => positions.swap_remove(try lot.stock))
 }
 
 // A count inside a window that's out by the whole trolley shows that it had moved. The counts go in
@@ -580,40 +604,37 @@ fn shift(edit surpluses: List<Int>, amount: Int, from: Size, to: Size) {
   if to < surpluses.size { surpluses[to] -= amount }
 }
 
-// The position of the count that the stock moved just before, which is past the end if it moved
-// after them all. It only leaves `likely` if that brings both counts nearer the books by
-// the whole amount.
-fn choose_count(
-  edit surpluses: List<Int>,
-  amount: Int,
-  first: Size,
-  likely: Size,
-  last: Size,
-) -> Size {
-  claim result == likely or first <= result <= last
-
+// Books all of it just before one count, if that brings each count that it affects nearer the books
+// by all that moves. Returns that count's position, which is past the end if it's after them all.
+fn Trolley.cross_counts(self, edit surpluses: List<Int>) -> Size? {
   // It never makes a count differ from the books by more, or the other way.
   claim surpluses.size == (old surpluses).size
   claim every i in 0..surpluses.size {
     0 <= surpluses[i] <= (old surpluses)[i] or (old surpluses)[i] <= surpluses[i] <= 0
   }
 
-  claim every i in 0..surpluses.size {
-    surpluses[i] == (old surpluses)[i] + shifted(i, amount, likely, result)
+  claim if result is none { surpluses == old surpluses }
+  claim if result is some(count) {
+    @earliest <= count <= @latest
+      and (count >= surpluses.size or (old surpluses)[count] != 0)
+      and every i in 0..surpluses.size { surpluses[i] == (old surpluses)[i] + @frees(i, count) }
   }
 
-  claim result == likely or result >= surpluses.size or is_out_by((old surpluses)[result], amount)
+  for count in @earliest..=@latest {
+    invariant surpluses == old surpluses
 
-  if not has_room(surpluses, likely, -amount) { return likely }
-
-  for other in first..=last {
-    if other == likely or not has_room(surpluses, other, amount) { continue }
-
-    shift(edit surpluses, amount, likely, other)
-    return other
+    early = if count == @first { 0 } else { @early }
+    rest = if count == @due { 0 } else { @amount - @early }
+    if early + rest != 0
+        and has_room(surpluses, count, early + rest)
+        and (early == 0 or has_room(surpluses, @first, -early))
+        and (rest == 0 or has_room(surpluses, @due, -rest)) {
+      @book_before(count, edit surpluses)
+      return count
+    }
   }
 
-  likely
+  none
 }
 
 // Whether that count is out by at least `amount`. After the last count, anything may have moved.

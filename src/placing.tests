@@ -46,11 +46,8 @@ fn Trip.excess(self) -> Int {
   max(quantity - @quantity, 0)
 }
 
-// If no count accounts for it, a report may bring its arrival forward, or split it in two.
-fn Trip.is_placed_by_its_report(self) -> Bool {
-  (at, quantity) = @reported() else return false
-  quantity < @quantity or (at < @after() and not @is_leaving)
-}
+// If no count accounts for it, a report may bring its arrival forward.
+fn Trip.is_placed_by_its_report(self) -> Bool { @report is :early(_) and not @is_leaving }
 
 // How much more than the books the service says that each count found.
 fn listed(trips: [Trip], tallies: [Tally]) -> List<Int> {
@@ -226,14 +223,12 @@ test "a count accounts for its trolleys' excesses if they fit, whatever is count
   for size in 1..=min(counted_in.size, 6) {
     trips = counted_in[..size]
     tallies = with_loads(trips, losses, edit rng)
-    (expected, unaccounted) = by_the_rule(trips, tallies)
-    if not unaccounted.is_empty() { continue }
-
     for known in 0..=tallies.size {
-      if total_of(expected[..known]) <= total_of(at_likely_times(trips, tallies[..known]))
-          and trips.all(trip => known == tallies.size or trip.report is not :early(_)) {
-        expect listed(trips, tallies[..known]) == expected[..known]
-      }
+      (expected, unaccounted) = by_the_rule(trips, tallies[..known])
+      if unaccounted.any(trip => trip.excess() > 0 or trip.is_placed_by_its_report()) { continue }
+      if total_of(expected) > total_of(at_likely_times(trips, tallies[..known])) { continue }
+
+      expect listed(trips, tallies[..known]) == expected
     }
   }
 }
@@ -282,9 +277,18 @@ test "a confirmation that's partly reported still goes by its whole quantity" {
   expect listed_after([leaves(6, :late(4)), leaves(5)], [-6, -6]) == [0, -1]
 }
 
-test "a split confirmation's parts can still move one by one, if no later count disagrees" {
-  expect listed_after([leaves(6, :late(5))], [-3]) == [-2]
-  expect listed_after([leaves(6, :late(5))], [-5, -1]) == [0, 0]
+test "a split confirmation's parts only move together" {
+  expect listed_after([leaves(6, :late(5))], [-3]) == [-3]
+  expect listed_after([leaves(6, :late(5))], [-5, -1]) == [-5, 5]
+  expect listed_after([leaves(6, :late(5))], [-6, -1]) == [0, -1]
+  expect listed_after([leaves(1), leaves(3, :late(1))], [-2]) == [-1]
+}
+
+test "a part that was reported early stays ahead of a count, unless it can rejoin the rest" {
+  expect listed_after([arrives(6, :early(4))], [5]) == [1]
+  expect listed_after([arrives(6, :early(4))], [0, 6]) == [0, 0]
+  expect listed_after([arrives(6, :early(4), lasts: 2)], [0, 4, 2]) == [-4, 4, 0]
+  expect listed_after([arrives(6, :early(4), lasts: 2)], [4, 2, 0]) == [0, 2, -2]
 }
 
 test "a report's excess doesn't hide a shortage from a confirmed trolley" {
@@ -306,6 +310,7 @@ test "otherwise an excess needs both counts to agree" {
   expect listed_after([leaves(4, :late(6))], [-5, -1]) == [-1, 1]
   expect listed_after([leaves(4, :late(6))], [-2, -5]) == [-2, 1]
   expect listed_after([leaves(4, :late(6))], [-2, -4]) == [0, 0]
+  expect listed_after([arrives(5, :late(6))], [1]) == [0]
 }
 
 test "every confirmed trolley takes its part of a shortage before any excess" {

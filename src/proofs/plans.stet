@@ -73,8 +73,8 @@ spec fn are_made_of(trolleys: [Trolley], lots: [Lot]) -> Bool {
   }
 }
 
-spec fn are_within(size: Int, lots: [Lot]) -> Bool {
-  every lot in lots { lot.likely <= size and lot.last <= size }
+spec fn are_within(size: Int, lots: [Lot], trolleys: [Trolley]) -> Bool {
+  (every lot in lots { lot.likely <= size }) and every one in trolleys { one.latest <= size }
 }
 
 // Stock that went ahead of an opening count would give it books to differ from.
@@ -113,13 +113,6 @@ spec fn Trolley.is_plain(self) -> Bool {
 
 spec fn are_plain(trolleys: [Trolley]) -> Bool {
   every one in trolleys { one.is_plain() }
-}
-
-spec fn have_no_excess(lots: [Lot]) -> Bool {
-  every lot in lots {
-    lot.stock is some(:confirmed(_))
-      or (lot.stock is none and lot.first == lot.likely and lot.likely == lot.last)
-  }
 }
 
 // If the count is inside its window and out by all of it, that or an earlier one accounts for it.
