@@ -117,6 +117,19 @@ test "a repeat isn't a conflict, but a different record with the same number is"
   })
 }
 
+test "a reply doesn't list a conflict that was voided" {
+  with_server(() => {
+    bar = open_place("bar")
+    clashing = (5, Entry.check_in)
+    _ = upload(bar, [(0, count(0))])
+    expect upload(bar, [clashing]).json_at("conflicts") == "[1]"
+
+    if each(false, true) { _ = upload(bar, [(10, void(1))], first: 2) }
+    expect upload(bar, [clashing, (10, void(1))]).json_at("conflicts") == "[]"
+    expect upload(bar, [clashing]).json_at("conflicts") == "[]"
+  })
+}
+
 test "a malformed batch is refused whole" {
   with_server(() => {
     bar = open_place("bar")
