@@ -1,6 +1,7 @@
 // These tests run the real server beside an empty database, on a simulated network and clock.
 import json
 import keys { FakeKeys }
+import random
 import sql
 import tasks
 import time
@@ -127,6 +128,26 @@ test "a reply doesn't list a conflict that was voided" {
     if each(false, true) { _ = upload(bar, [(10, void(1))], first: 2) }
     expect upload(bar, [clashing, (10, void(1))]).json_at("conflicts") == "[]"
     expect upload(bar, [clashing]).json_at("conflicts") == "[]"
+  })
+}
+
+// There are few numbers, so that they're often used twice.
+test "a reply lists just those of its numbers that are still conflicts" (seed: u32) {
+  with_server(() => {
+    crew = [open_place("bar"), open_place("store")]
+    var rng = random.new(seed)
+    for _ in 0..20 {
+      (device, first) = (crew[rng.below(2)], 1 + rng.below(4))
+      var entries = List<(Int, Entry)>()
+      for number in first..=first + rng.below(3) {
+        voided = 1 + rng.below(10)
+        entries.push((rng.below(2), if voided < number { void(voided) } else { :check_in }))
+      }
+
+      listed = upload(device, entries, first).json_at("conflicts")
+      open = json.decode<List<Int>>(device.get("/progress").json_at("conflicts"))
+      expect listed == json.encode(open.filter(number => first <= number < first + entries.size))
+    }
   })
 }
 
