@@ -30,7 +30,7 @@ In a shell with the same `MANAGER_TOKEN`:
 
 ## For a handheld
 
-`POST /records` takes up to 1,000 records in any order, and is safe to repeat. Its reply says how many are `saved`, which were `refused` and why, and which numbers are `conflicts`, having been used for different records. `GET /progress` lists the gaps that are left to send.
+`POST /records` takes up to 1,000 records in any order, and is safe to repeat. Its reply says how many are `saved`, which were `refused` and why, and which of its numbers are still `conflicts`, having been used for different records and not voided. `GET /progress` lists the gaps that are left to send.
 
 Each record has a `number`, counted from 1 on its device, a time `at`, and a `type`:
 

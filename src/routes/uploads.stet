@@ -52,12 +52,23 @@ fn upload(handheld: Handheld, edit tx: Tx, batch: Batch) -> Receipt {
   _ = tx.insert_all(own, rows, on_conflict: "(device, number, at, entry) do nothing")
   check_quota(handheld, edit tx)
 
-  numbers: List<Int> = rows.map(saved => saved.number)
-  conflicts = tx.all<Int>("""
-    select number from {own} where number = any({numbers})
-    group by number having count(*) > 1 order by number
-    """)
+  conflicts = open_conflicts(handheld, edit tx, rows.map(saved => saved.number))
   Receipt { saved: rows.size, refused, conflicts }
+}
+
+// Those of `numbers` that were used for different records, and haven't been voided.
+fn open_conflicts(handheld: Handheld, edit tx: Tx, numbers: List<Int>) -> List<Int> {
+  own = access.own_records(handheld)
+  reused = tx.all<Int>("""
+    select number from {own} where number = any({numbers}) group by number having count(*) > 1
+    """)
+  if reused.is_empty() { return reused }  // Finding the voids reads all of the device's records.
+
+  tx.all<Int>("""
+    select number from {own} where number = any({reused})
+    except select (entry->>'record')::bigint from {own} where entry->>'type' = 'void'
+    order by number
+    """)
 }
 
 data Usage is Row { records: Int, transfers: Int }
