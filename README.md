@@ -89,9 +89,10 @@ The numbers are those of the rules in NOTES.md. The proofs about stock start fro
 
 1. **Order of uploads.** The same records, devices and decisions give the same balances, in whatever order the records come. Each of a device's numbers counts once, however often it's sent, unless it's voided.
    - Only tested: which version of a conflict counts.
-2. **A trolley moves once.** Each report that counts is in exactly one transfer. No transfer names two trips, or has two reports from one end, unless different handhelds of a place logged the same trip and quantity within 30 minutes of the earliest. Such repeats aside, no two transfers are left apart that have reports within 30 minutes, and no clash of roles or trips. A transfer whose reports are all late takes a confirmation's place as far as both quantities allow. One that the manager knew of doesn't, so long as no known report is paired with a late one. What trolleys take from each shelf, and what they bring to it, is exactly the sum of its transfers and of what its confirmations still move.
-   - Only tested: that each repeated docket is found, which partner is picked if several fit, which transfer takes a confirmation's place once late reports are paired with known ones, the time at which a trolley is booked or can be sold from, and that a confirmation stays settled when its report arrives.
-   - That still lets a report take another trolley's partner, and leave two reports apart. That such a pair then gives up its reports is only tested.
+2. **A trolley moves once.** Each report that counts is in exactly one transfer. No transfer names two trips, or has two reports from one end, unless different handhelds of a place logged the same trip and quantity within 30 minutes of the earliest. Such repeats aside, no two transfers are left apart that have reports within 30 minutes, and no clash of roles or trips. A transfer whose reports are all late takes a confirmation's place as far as both quantities allow. One that has all the remaining reports of a trolley that the decision lists as seen never does, whatever reports or corrections have joined it. Nor does any with a known report, so long as none is corrected or paired with a late one. What trolleys take from each shelf, and what they bring to it, is exactly the sum of its transfers and of what its confirmations still move.
+   - Only tested: that each repeated docket is found, which partner is picked if several fit, that a decision lists the trolleys that were near its window, which transfer takes a confirmation's place once a seen trolley's reports are parted, the time at which a trolley is booked or can be sold from, and that a confirmation stays settled when its report arrives.
+   - A decision that was saved without its reports' trolleys counts as having seen one, as far as that proof goes.
+   - The proof still lets a report take another trolley's partner, and leave two reports apart. That such a pair then gives up its reports is only tested.
 3. **No loss behind a gap.** Nothing is called a loss while a device involved has a gap or a conflict in its uploaded records, or is in service and hasn't uploaded up to the shortage, or 30 minutes past it if it isn't the place's own. The place's devices and the runners' are involved. So are another place's, once a record that counts shows it handling the product, or a report or a confirmation shows the two trading.
    - Only tested: that a shortage does become a loss when nothing holds it back or explains it.
 4. **A saved record is kept.** This is only tested, with races, crashes, lost replies and each of the manager's writes.

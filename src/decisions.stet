@@ -1,4 +1,6 @@
 // What the manager has said about suggested transfers.
+part proofs/decisions
+
 import ./records { Quantity }
 import ./transfers { Report, Route, Transfer, Window, pairing_window }
 
@@ -38,10 +40,11 @@ fn fits(transfer: Transfer, route: Route, window: Window) -> Bool {
 fn name_of(report: Report) -> Text { "{report.stamp.device}/{report.stamp.number}" }
 
 // The name under which the manager knew of the report. It may have been corrected since.
-fn known_as(report: Report, known: Set<Text>) -> Text? {
-  claim (result is not none)
-    == (known.has("{report.stamp.device}/{report.stamp.number}")
-      or any number in report.replaces { known.has("{report.stamp.device}/{number}") })
+fn Decision.name_for(self, report: Report, known: Set<Text>) -> Text? {
+  proved require every name: Text { known.has(name) == @known_reports.has(name) }
+  claim (result is not none) == was_known(report, self)
+  claim every name: Text { goes_by(report, name, self) == (result == name) }
+  claim if result is some(name) { known.has(name) }
 
   name = name_of(report)
   if known.has(name) { return name }
@@ -92,8 +95,7 @@ pub fn standings(decided: [Decision], reported: [Transfer]) -> (List<Standing>, 
 
     invariant every i in 0..reported.size {
       every share in shares[i] {
-        share.confirmation < confirmation
-          and share.is_of(by_end[share.confirmation], reported[i], reported)
+        share.confirmation < confirmation and share.is_of(by_end[share.confirmation], i, reported)
       }
     }
 
@@ -121,7 +123,7 @@ pub fn standings(decided: [Decision], reported: [Transfer]) -> (List<Standing>, 
       invariant every i in 0..reported.size {
         every share in shares[i] {
           share.confirmation <= confirmation
-            and share.is_of(by_end[share.confirmation], reported[i], reported)
+            and share.is_of(by_end[share.confirmation], i, reported)
         }
       }
 
@@ -173,7 +175,7 @@ fn unseen(transfer: Transfer, decision: Decision, known: Set<Text>, extra: Quant
 
   if not fits(transfer, decision.route, decision.window) { return 0 }
   prove is_near(transfer, decision)
-  if transfer.has_report(report => known_as(report, known) is not none) {
+  if transfer.has_report(report => decision.name_for(report, known) is not none) {
     extra else 0
   } else {
     transfer.quantity()
@@ -189,31 +191,69 @@ data Known { report: Report, holder: Size }
 fn split_off(reported: [Transfer], decision: Decision, known: Set<Text>) -> Map<Size, Quantity> {
   proved require every name: Text { known.has(name) == decision.known_reports.has(name) }
   claim result.is_empty() or has_mixed_reports(reported, decision)
+  claim every index, _ in result { not is_seen_trolley(index, decision, reported) }
 
-  var found = Map<Text, Known>(), is_mixed = false
+  found = decision.find_known(reported, known)
+  is_mixed =
+    found.any((_, one) => reported[one.holder].has_report(report => not known.has(name_of(report))))
+  if not is_mixed { return Map() }
+
+  seen = decision.trolleys_seen(found)
+  extra = left_over(seen, found.values(), reported)
+  prove every index, _ in extra { not is_seen_trolley(index, decision, reported) } by {
+    a_seen_trolley_is_listed(index, decision, reported, found, seen)
+  }
+
+  extra
+}
+
+// What's become of each known report, by its name then, unless it was voided and not corrected.
+fn Decision.find_known(self, reported: [Transfer], known: Set<Text>) -> Map<Text, Known> {
+  proved require every name: Text { known.has(name) == @known_reports.has(name) }
+  claim are_found(result, self, reported)
+
+  var found = Map<Text, Known>()
   for index, transfer in reported {
-    invariant if is_mixed { has_mixed_reports(reported, decision) }
+    invariant every name, one in found {
+      known.has(name) and one.holder < reported.size and holds(reported[one.holder], name, self)
+    }
 
-    if transfer.route != decision.route { continue }
+    invariant every i in 0..index {
+      every name: Text {
+        if holds(reported[i], name, self) { found.has(name) }
+      }
+    }
 
-    for report in transfer.all_reports() {
-      name = known_as(report, known) else continue
-      found[name] = Known { report, holder: index }
-      if transfer.has_report(other => not known.has(name_of(other))) { is_mixed = true }
+    if transfer.route != @route { continue }
+
+    reports = transfer.all_reports()
+    for done, report in reports {
+      invariant every i in 0..done {
+        every name: Text {
+          if goes_by(reports[i], name, self) { found.has(name) }
+        }
+      }
+
+      if @name_for(report, known) is some(name) { found[name] = Known { report, holder: index } }
     }
   }
 
-  if not is_mixed { return Map() }
-  left_over(decision.trolleys_seen(found), found.values(), reported)
+  found
 }
 
-// `found` has what's become of each known report, unless it was voided and not corrected.
 fn Decision.trolleys_seen(self, found: Map<Text, Known>) -> List<List<Known>> {
+  claim lists_those_seen(result, self, found)
+
   // Pairing them again gives much the same, unless a late record has moved one's time.
   sizes = @known_sizes else return paired_again(@route, found.values())
 
   var seen = List<List<Known>>(), first = 0
-  for size in sizes {
+  for done, size in sizes {
+    invariant first == sizes[..done].sum()
+    invariant every nth in 0..done {
+      has_trolley_of(seen, names_in(nth, sizes, @known_reports), found)
+    }
+
     trolley = still_together(@route, @known_reports[first..first + size], found)
     if trolley.size > 0 { seen.push(trolley) }
     first += size
@@ -224,6 +264,9 @@ fn Decision.trolleys_seen(self, found: Map<Text, Known>) -> List<List<Known>> {
 
 // What's left of the trolley that had these reports. A correction may show that one was another's.
 fn still_together(route: Route, names: [Text], found: Map<Text, Known>) -> List<Known> {
+  claim is_made_of(result, names, found)
+  claim if any name in names { found.has(name) } { result.size > 0 }
+
   trolley = names.filter(name => found.has(name)).map(name => copy found[name])
   unchanged = trolley.filter(one => names.has(name_of(one.report)))
   if unchanged.size == trolley.size or unchanged.is_empty() { return trolley }
@@ -232,6 +275,12 @@ fn still_together(route: Route, names: [Text], found: Map<Text, Known>) -> List<
 }
 
 fn paired_again(route: Route, known: [Known]) -> List<List<Known>> {
+  claim every trolley in result {
+    every one in trolley { known.has(one) }
+  }
+
+  claim known.is_empty() or result.size > 0
+
   by_stamp = Map.of(known, one => (one.report.stamp, one))
   transfers.pair(route, known.map(one => one.report).sorted_by(report => report.stamp))
     .map(transfer => transfer.all_reports().map(report => copy by_stamp[report.stamp]))
@@ -241,6 +290,10 @@ fn paired_again(route: Route, known: [Known]) -> List<List<Known>> {
 // same one, either may keep another of its own instead. Otherwise the later keeps its quantity of
 // the most similar one.
 fn left_over(seen: [List<Known>], known: [Known], reported: [Transfer]) -> Map<Size, Quantity> {
+  claim every trolley in seen {
+    any one in trolley { not result.has(one.holder) }
+  }
+
   var left = Map.of(known, one => (one.holder, reported[one.holder].quantity()))
   var keepers = Map<Size, List<Known>>(), displaced = List<List<Known>>()
   for trolley in seen {
@@ -320,6 +373,55 @@ spec fn has_mixed_reports(reported: [Transfer], decision: Decision) -> Bool {
   }
 }
 
+// The decision has this name for the report, and none for a later correction of it.
+spec fn goes_by(report: Report, name: Text, decision: Decision) -> Bool {
+  opaque
+
+  claim if result { was_known(report, decision) }
+
+  if is_named_by(report, decision) { return name == "{report.stamp.device}/{report.stamp.number}" }
+  report.replaces.last_where(one => decision.known_reports.has("{report.stamp.device}/{one}"))
+      is some(number)
+    and name == "{report.stamp.device}/{number}"
+}
+
+spec fn holds(transfer: Transfer, name: Text, decision: Decision) -> Bool {
+  transfer.route == decision.route
+    and any report in transfer.reports + transfer.repeats { goes_by(report, name, decision) }
+}
+
+// The transfer at `index` has some of these reports, and no other transfer has any.
+spec fn holds_alone(index: Int, names: [Text], decision: Decision, reported: [Transfer]) -> Bool {
+  0 <= index < reported.size
+    and (any name in names { holds(reported[index], name, decision) })
+    and every other in 0..reported.size {
+      every name in names { other == index or not holds(reported[other], name, decision) }
+    }
+}
+
+// The names of the reports of the `nth` trolley that the manager saw.
+spec fn names_in(nth: Int, sizes: [Int], names: [Text]) -> [Text] {
+  size = sizes.get(nth) else return []
+  first = sizes[..nth].sum()
+  if 0 <= first <= first + size <= names.size { names[first..first + size] } else { [] }
+}
+
+// It has all that's left of a trolley that the manager saw, whatever reports have joined it. An
+// older decision doesn't say which trolley each of its reports was of.
+spec fn is_seen_trolley(index: Int, decision: Decision, reported: [Transfer]) -> Bool {
+  opaque
+
+  claim if result {
+    0 <= index < reported.size and not is_late_report(reported[index], decision)
+  }
+
+  sizes =
+    decision.known_sizes else return holds_alone(index, decision.known_reports, decision, reported)
+  any nth in 0..sizes.size {
+    holds_alone(index, names_in(nth, sizes, decision.known_reports), decision, reported)
+  }
+}
+
 pub spec fn shared(shares: [Share]) -> Int { shares.sum(share => share.quantity) }
 
 spec fn taken_from(confirmation: Int, shares: [List<Share>]) -> Int {
@@ -330,11 +432,13 @@ spec fn taken_from(confirmation: Int, shares: [List<Share>]) -> Int {
   }))
 }
 
-spec fn Share.is_of(self, decision: Decision, transfer: Transfer, reported: [Transfer]) -> Bool {
+spec fn Share.is_of(self, decision: Decision, index: Int, reported: [Transfer]) -> Bool {
+  transfer = reported.get(index) else return false
   @quantity > 0
     and @window == decision.window
     and is_near(transfer, decision)
     and (is_late_report(transfer, decision) or has_mixed_reports(reported, decision))
+    and not is_seen_trolley(index, decision, reported)
 }
 
 // What was confirmed is split between what it still moves and its late reports' shares. No report
@@ -344,7 +448,7 @@ pub spec fn are_shared_out(found: [Standing], reported: [Transfer], shares: [Lis
     and (every i in 0..reported.size {
       shared(shares[i]) <= reported[i].load() and every share in shares[i] {
         share.confirmation < found.size
-          and share.is_of(found[share.confirmation].decision, reported[i], reported)
+          and share.is_of(found[share.confirmation].decision, i, reported)
       }
     })
     and every n, one in found {

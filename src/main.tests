@@ -854,6 +854,14 @@ fn one_seen_and_one_confirmed(trip: Code? = none) -> List<Action> {
   [reports("store", 20_00, 24, trip), logs("bar", 20_20, sale(48)), :confirm(24)]
 }
 
+test "a trolley that the manager saw doesn't become the confirmed one when its other end reports" {
+  after_actions(one_seen_and_one_confirmed() + [reports("bar", 20_25, 24)], () => {
+    expect listed_transfers() == "24 by store/2 bar/3"
+    expect manager().get("/decisions").int_at("items.0.moves") == 24
+    expect balances() == "bar 0, store 152" and findings() == []
+  })
+}
+
 test "correcting a report that the manager saw doesn't make it the confirmed trolley's" {
   corrected = [logs("store", 22_00, void(2)), reports("store", 20_00, 24, "a")]
   expect_books(one_seen_and_one_confirmed() + corrected, "24 by store/4", "bar 0, store 152")
