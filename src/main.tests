@@ -666,6 +666,7 @@ fn after_actions(actions: [Action], scene: fn()) {
       ("bar", open_place("bar")),
       ("tent", open_place("tent")),
       ("bar-2", add_device("bar-2", "bar")),
+      ("store-2", add_device("store-2", "store")),
     ])
 
     var numbers = Map<Text, Int>()
@@ -962,6 +963,21 @@ test "a late report that takes a disputed one's partner leaves a confirmation wh
     ],
     "24 by store/2 bar-2/1, 20 disputed by bar/2 store/3",
     "bar 0, store 132",
+  )
+}
+
+test "a confirmed trolley's report keeps its place if the other new pair is outside the window" {
+  expect_books(
+    [
+      logs("bar", 20_20, sale(24)),
+      reports("bar", 20_45, 24),
+      reports("store", 20_55, 24),
+      :confirm(24),
+      reports("store-2", 20_18, 48),
+      reports("bar", 21_05, 24),
+    ],
+    "24 disputed by store-2/1 bar/3, 24 by store/2 bar/4",
+    "bar 24, store 152",
   )
 }
 
