@@ -372,6 +372,30 @@ test "late reports that only complete the trolleys that were seen leave a confir
   }
 }
 
+test "a late report near the window takes the confirmation's place, however it's paired" (
+  seed: u32,
+) {
+  var rng = random.new(seed)
+  for _ in 0..50 {
+    // The window is from minute 200 to 400, and all four reports are near one of its edges.
+    start = [140, 400][rng.below(2)]
+    times = List.filled_by(4, _ => start + 10 * rng.below(7))
+    known = log("store", [(0, delivery(1_000)), (times[0], load())])
+      + log("bar", [(200, count(0)), (400, sale(99))])
+      + log("bar-2", [(times[1], load())])
+    late = log("store-2", [(times[2], load(24 + rng.below(2)))])
+      + log("bar-3", [(times[3], load(24 + rng.below(2)))])
+
+    devices = full_crew() + [Device { id: "bar-3", place: "bar" }]
+    before = Festival.of(devices, known)
+    after =
+      Festival.of(devices, known + late, [suggestions.suggest(before)[0].decide("id", 24, before)])
+    if before.transfers.size == 1 and times[2..].any(time => 170 <= time <= 430) {
+      expect after.standings[0].moves == 0
+    }
+  }
+}
+
 // ## Several trolleys, and real losses
 
 const case_size = 24
