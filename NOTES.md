@@ -50,7 +50,7 @@ Suggestions and decisions
 - A source that can't have supplied a run's first sales can still supply the later ones, or what the next count finds left. Only about its last 100 shortages before each are tried.
 - A suggestion gets a new id whenever a report arrives with the same places and product, so the manager has to look again before deciding.
 - A report that arrives after a confirmation takes its place, up to the report's quantity, if it has the same places and product and is within 30 minutes of the suggestion's window. If it names another source, the manager has to withdraw the confirmation.
-- If a late report is paired with one that the manager had seen, each trolley that was seen keeps one transfer, and any that's left over takes the confirmation's place.
+- If a late report is paired with one that the manager had seen, each trolley that was seen keeps one transfer, and any that's left over takes the confirmation's place. A seen trolley keeps one that's far from the window, if that frees a late report near it.
 - A correction of a report that the manager had seen is still that report, whatever its quantity. If it no longer fits its partner, it's left over.
 - A report that takes a confirmation's place keeps its own time at an end if that's after the window's `after` and before its `by`. Otherwise the confirmed stock reaches the destination within the window, and leaves the source on the same side of each count as `by`.
 - The bar may sell from a report inside the window for 30 minutes before it's logged. An earlier sale is listed as overselling, though the confirmation alone had covered it.

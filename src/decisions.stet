@@ -29,12 +29,18 @@ pub fn Decision.dismisses(self, route: Route, window: Window) -> Bool {
     and @route == route
 }
 
+fn is_too_early(report: Report, window: Window) -> Bool {
+  window.after is some(after) and report.stamp.at < after - pairing_window
+}
+
+fn is_too_late(report: Report, window: Window) -> Bool {
+  report.stamp.at > window.until + pairing_window
+}
+
 fn fits(transfer: Transfer, route: Route, window: Window) -> Bool {
   transfer.route == route
-    and transfer.has_report(
-      one => not (window.after is some(after) and one.stamp.at < after - pairing_window)
-    )
-    and transfer.has_report(one => one.stamp.at <= window.until + pairing_window)
+    and transfer.has_report(one => not is_too_early(one, window))
+    and transfer.has_report(one => not is_too_late(one, window))
 }
 
 fn name_of(report: Report) -> Text { "{report.stamp.device}/{report.stamp.number}" }
@@ -199,7 +205,7 @@ fn split_off(reported: [Transfer], decision: Decision, known: Set<Text>) -> Map<
   if not is_mixed { return Map() }
 
   seen = decision.trolleys_seen(found)
-  extra = left_over(seen, found.values(), reported)
+  extra = left_over(seen, found.values(), reported, decision.window)
   prove every index, _ in extra { not is_seen_trolley(index, decision, reported) } by {
     a_seen_trolley_is_listed(index, decision, reported, found, seen)
   }
@@ -286,10 +292,14 @@ fn paired_again(route: Route, known: [Known]) -> List<List<Known>> {
     .map(transfer => transfer.all_reports().map(report => copy by_stamp[report.stamp]))
 }
 
-// Each trolley that was `seen` keeps the transfer with its most trusted report. If two want the
-// same one, either may keep another of its own instead. Otherwise the later keeps its quantity of
-// the most similar one.
-fn left_over(seen: [List<Known>], known: [Known], reported: [Transfer]) -> Map<Size, Quantity> {
+// Each trolley that was `seen` keeps a transfer. If two want the same one, either may keep another
+// of its own instead. Otherwise the later keeps its quantity of the most similar one.
+fn left_over(
+  seen: [List<Known>],
+  known: [Known],
+  reported: [Transfer],
+  window: Window,
+) -> Map<Size, Quantity> {
   claim every trolley in seen {
     any one in trolley { not result.has(one.holder) }
   }
@@ -297,7 +307,7 @@ fn left_over(seen: [List<Known>], known: [Known], reported: [Transfer]) -> Map<S
   var left = Map.of(known, one => (one.holder, reported[one.holder].quantity()))
   var keepers = Map<Size, List<Known>>(), displaced = List<List<Known>>()
   for trolley in seen {
-    holder = most_trusted(trolley).holder
+    holder = wanted_by(trolley, reported, window)
     if left.swap_remove(holder) is none {
       displaced.push(trolley)
     } else {
@@ -306,7 +316,8 @@ fn left_over(seen: [List<Known>], known: [Known], reported: [Transfer]) -> Map<S
   }
 
   for trolley in displaced {
-    (holder, quantity) = (most_trusted(trolley).holder, most_trusted(trolley).report.quantity)
+    (holder, quantity) =
+      (wanted_by(trolley, reported, window), most_trusted(trolley).report.quantity)
     if (another_of(trolley, left) else another_of(keepers[holder], left)) is some(own) {
       _ = left.swap_remove(own)
       continue
@@ -321,6 +332,23 @@ fn left_over(seen: [List<Known>], known: [Known], reported: [Transfer]) -> Map<S
   }
 
   left
+}
+
+// The transfer with the trolley's most trusted report, unless that has another trolley's report
+// from near the window, and leaves one that's too far from it to take the confirmation's place.
+fn wanted_by(trolley: [Known], reported: [Transfer], window: Window) -> Size {
+  claim any one in trolley { one.holder == result }
+
+  holder = most_trusted(trolley).holder
+  distant = trolley.first_where(
+    one => not fits(reported[one.holder], reported[holder].route, window)
+  ) else return holder
+  is_needed = reported[holder].has_report(
+    report => not is_too_early(report, window)
+      and not is_too_late(report, window)
+      and trolley.all(one => one.report != report)
+  )
+  if is_needed { distant.holder } else { holder }
 }
 
 // A transfer that's `left`, and has a report that gave the trolley's quantity.
