@@ -245,38 +245,48 @@ fn pair_anew(take transfers: List<Transfer>) -> List<Transfer> {
   claim are_all_different(result)
   claim every report: Report { times_used(result, report) == times_used(transfers, report) }
 
-  var lone = transfers.filter(one => one.reports.size == 1), paired = List<Transfer>()
+  var lone = transfers.filter(one => one.reports.size == 1)
+  var kept = List<Transfer>(), made = List<Transfer>()
   joint = transfers.filter(one => one.reports.size != 1)
   for done, transfer in joint {
     invariant every one in lone { one.reports.size == 1 and transfers.has(one) }
-    invariant has_lone_reports_in_order(lone)
-    invariant every one in paired {
+    invariant has_lone_reports_in_order(lone) and are_all_different(lone)
+    invariant every one in kept { one.reports.size > 1 and transfers.has(one) }
+    invariant every one in made {
       one.reports.size > 1
         and one.is_plausible()
         and any given in transfers { given.route == one.route }
     }
 
     invariant every report: Report {
-      times_used(paired, report) + times_used(lone, report) + times_used(joint[done..], report)
+      times_used(kept, report)
+          + times_used(made, report)
+          + times_used(lone, report)
+          + times_used(joint[done..], report)
         == times_used(transfers, report)
     }
 
     match new_partners(transfer, lone) {
       some((first, second)) => {
         (a, b) = transfer.halves()
-        paired.push(pair_of(a, lone[first]))
-        paired.push(pair_of(b, lone[second]))
+        made.push(pair_of(a, lone[first]))
+        made.push(pair_of(b, lone[second]))
         lone.remove(max(first, second))
         lone.remove(min(first, second))
       }
-      none => paired.push(transfer)
+      none => kept.push(transfer)
     }
   }
 
-  if paired.size == joint.size { return transfers }
+  if made.is_empty() { return transfers }
 
   // A third report that clashed with the old pair may fit a new one.
-  merge(merge(paired + lone, :same_quantity), :same_time)
+  if made.any(one => lone.any(third => can_merge(one, third, :same_time))) {
+    return merge(merge(kept + made + lone, :same_quantity), :same_time)
+  }
+
+  proof new_pairs_are_different(transfers, kept, made, lone)
+  kept + made + lone
 }
 
 // The positions in `lone` of the reports that take this transfer's two, if it gives them up.
@@ -552,5 +562,33 @@ proof fn a_later_report_joins_no_others(
       and (if later.reports.size > 1 { later.reports[1].role == b.role })
       and if other.reports.size > 1 { other.reports[1].role == c.role }
     prove are_alone(first, later) and are_alone(other, later)
+  }
+}
+
+proof fn new_pairs_are_different(
+  given: [Transfer],
+  kept: [Transfer],
+  made: [Transfer],
+  lone: [Transfer],
+) {
+  require are_all_different(given), are_all_different(lone)
+  require every one in lone { one.reports.size == 1 and given.has(one) }
+  require every one in kept { given.has(one) }
+  require every one in kept + made { one.reports.size > 1 and one.is_plausible() }
+  require every one in made {
+    every third in lone { not could_be_joined(one, third) }
+  }
+
+  claim are_all_different(kept + made + lone)
+
+  // Two pairs would need four roles.
+  prove every a in kept + made {
+    every b in kept + made { not could_be_joined(a, b) }
+  } by {
+    prove do_not_clash(a.reports[0], a.reports[1]) and do_not_clash(b.reports[0], b.reports[1])
+  }
+
+  prove every one in kept {
+    every third in lone { not could_be_joined(one, third) }
   }
 }

@@ -1,16 +1,9 @@
 #!/usr/bin/env python3
 """Has handhelds upload the records that are costliest to make sense of, within their quotas, and
 expects each of the manager's lists to answer."""
-from harness import add_device, add_place, call, listed, record, server
+from harness import flood, listed, record, server
 
 MOST = 1_000_000_000
-
-
-def flood(place, records):
-    add_place(place)
-    token = add_device(place, place)
-    for first in range(0, len(records), 1000):
-        call("POST", "/records", {"records": records[first : first + 1000]}, token)
 
 
 def expect_listed(place, balances, discrepancies, suggestions):

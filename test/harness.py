@@ -47,6 +47,13 @@ def add_device(device, place):
     return call("POST", "/devices", {"id": device, "place": place}, status=201)["token"]
 
 
+def flood(place, records):
+    add_place(place)
+    token = add_device(place, place)
+    for first in range(0, len(records), 1000):
+        call("POST", "/records", {"records": records[first : first + 1000]}, token)
+
+
 def record(number, second, kind, **fields):
     at = START + datetime.timedelta(seconds=second)
     return {"number": number, "at": at.isoformat(), "type": kind, **fields}

@@ -1,10 +1,10 @@
 // Records can't be removed, so no handheld's may make a list too slow to answer.
 import tasks
 import /src/records { Count, Entry, Goods, Load, Record }
-import /src/samples { Small, crew, delivery, log, minute }
+import /src/samples { Small, crew, delivery, log, minute, void }
 import /src/verdicts
 
-type Act = deliver | sell | count | send | receive
+type Act = deliver | sell | count | send | receive | log_docket | void_last | void_first
 type Habit = List<(Act, Small)> where 1 <= it.size <= 4
 
 // What stays the same each time that the bar repeats its habit.
@@ -21,6 +21,9 @@ fn repeated(habit: Habit, rut: Rut, size: Int) -> List<Record> {
       :count => :count(Count { product, quantity })
       :send => :transfer(Load { from: "bar", to: "store", product, quantity })
       :receive => :transfer(Load { from: "store", to: "bar", product, quantity })
+      :log_docket => :transfer(Load { from: "store", to: "bar", product, quantity, trip: "d7" })
+      :void_last => if index == 0 { :check_in } else { void(index) }
+      :void_first => if index == 0 { :check_in } else { void(1) }
     }
 
     at = minute(if rut == :product { 1 + index } else { 1 })
