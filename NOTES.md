@@ -1,9 +1,7 @@
 # Notes
 
 ## Open questions
-- **Should a count move a logged trolley, as it does a confirmed one?** It doesn't. If only the store logs 24, and the bar counts before they arrive, it's 24 short (unexplained). Its next count is 24 over, and a second trolley is suggested.
-- **How large can a festival be?** The lists answer for 3 million records, and give 507 at 4 million, for good. Only each device has a quota, so some 20 full ones would do that. A quota for the whole festival would refuse uploads instead.
-- **Which gives way, the order of trolleys or the total?** They can clash when a report dated outside its window has put other stock ahead of the count. If the order would then add to the shelf's total, that stock keeps its part of each count on that shelf, and trolleys have to fit what's left. Only then can a later count change what an earlier one accounts for.
+- **Has the manager seen a trolley that was over 30 minutes outside the window?** A decision only lists the nearer ones. Say that the bar sells 24 at 20:20, the store reports 24 at 21:00, and the manager confirms 24. If the bar then reports 24 at 20:45, that pair takes the confirmation's place, so 24 move and not 48. Taking it as seen would move one trolley twice whenever the store had just logged it late.
 
 ## What must always hold
 1. The same records and decisions give the same balances, in whatever order they're uploaded, and however often.
@@ -50,7 +48,7 @@ Suggestions and decisions
 - A source that can't have supplied a run's first sales can still supply the later ones, or what the next count finds left. Only about its last 100 shortages before each are tried.
 - A suggestion gets a new id whenever a report arrives with the same places and product, so the manager has to look again before deciding.
 - A report that arrives after a confirmation takes its place, up to the report's quantity, if it has the same places and product and is within 30 minutes of the suggestion's window. If it names another source, the manager has to withdraw the confirmation.
-- If a late report is paired with one that the manager had seen, each trolley that was seen keeps one transfer, and any that's left over takes the confirmation's place. A seen trolley keeps one that's far from the window, if that frees a late report near it.
+- If a late report is paired with one that the manager had seen, each trolley that was seen keeps one transfer, and any that's left over near the window takes the confirmation's place. A seen trolley keeps one that's far from the window, if that frees a late report near it.
 - A correction of a report that the manager had seen is still that report, whatever its quantity. If it no longer fits its partner, it's left over.
 - A report that takes a confirmation's place keeps its own time at an end if that's after the window's `after` and before its `by`. Otherwise the confirmed stock reaches the destination within the window, and leaves the source on the same side of each count as `by`.
 - The bar may sell from a report inside the window for 30 minutes before it's logged. An earlier sale is listed as overselling, though the confirmation alone had covered it.
@@ -59,6 +57,7 @@ Suggestions and decisions
 - A count that accounts for a trolley takes its report's excess too, if it's still out by that much once every trolley that fits has had its part, and any excess that's overdue. The largest excess goes first. One whose report took several confirmations' places can go with any of them.
 - Other confirmed stock, and any other excess, goes to the other side of a count if that takes its whole quantity off the discrepancy of each count that it affects. That can be anywhere in the window. At the source, and for the excess, it can be as far out as the report.
 - Counts only move a confirmation's parts together, to a time that's open to them all. Otherwise each stays where its window and reports put it. A part that's reported inside the window keeps its time, and the rest go without it.
+- A shelf's total outranks the order of trolleys, and the rules for excesses and parts. They can clash when a report dated outside its window has put other stock ahead of the count. If they'd then add to the total, that stock keeps its part of each count on that shelf, and the rest has to fit what's left. Only then can a later count change what an earlier one accounts for.
 - Withdrawing a decision leaves the books as if it had never been made.
 - A dismissal holds for those places and that product, over the time of the destination's discrepancy, which is listed as its window.
 - Repeating a decision changes nothing. Of two that are made at once about one product at the same place, one gets 409 and can be tried again.

@@ -65,11 +65,11 @@ Ids, products and trips are 1 to 40 of `a-z`, `0-9`, `-` and `_`. Quantities are
 | `GET /decisions` | What was confirmed or dismissed. `moves` is the part that no late report has taken over |
 | `DELETE /decisions/:id` | Withdraws one |
 
-The lists, apart from devices, take `?place=` and `?product=`. Each is worked out afresh from all of the records, which takes about a second for 300,000, and runs out of memory between 3 and 4 million. Pairing compares the senders', runners' and receivers' reports of one product between two places with each other, which takes a few seconds for 20,000 of each. NOTES.md has the finer rules.
+The lists, apart from devices, take `?place=` and `?product=`. Each is worked out afresh from all of the records, which takes about a second for 300,000. NOTES.md has the finer rules.
 
 ### Confirmed trolleys and counts
 
-Records can't always tell a trolley from a loss, so one rule decides. A source's counts are taken in order of time. If one inside a confirmation's window is short by at least the whole confirmed quantity, that stock left before the count, whatever later counts show. Where several trolleys could account for a count, the largest that fits goes first, then the one whose window ends first, and no part of the shortage is used twice. The same goes for a count at the destination that's over. The rule also holds once a report takes the confirmation's place, unless it's dated inside the window. If that report holds more than was confirmed, and the count is out by the excess as well, it accounts for that too, whatever later counts show. The rule never adds to the total by which a shelf's counts differ from the books, and NOTES.md has the one case where the order of trolleys gives way to that.
+Records can't always tell a trolley from a loss, so one rule decides. A source's counts are taken in order of time. If one inside a confirmation's window is short by at least the whole confirmed quantity, that stock left before the count, whatever later counts show. Where several trolleys could account for a count, the largest that fits goes first, then the one whose window ends first, and no part of the shortage is used twice. The same goes for a count at the destination that's over. The rule also holds once a report takes the confirmation's place, unless it's dated inside the window. If that report holds more than was confirmed, and the count is out by the excess as well, it accounts for that too, whatever later counts show. The rule never adds to the total by which a shelf's counts differ from the books, and NOTES.md has the one case where the order of trolleys, or an excess, gives way to that.
 
 A partly reported confirmation is one trolley, so a count takes all of its parts or none, apart from any that's reported inside the window.
 
@@ -77,18 +77,21 @@ A partly reported confirmation is one trolley, so a count takes all of its parts
 
 ## Limits
 
-Where the records can't settle an answer, a simple rule does, and it can be wrong.
-
 - **A correction can't change a date or a type.** A count of 18:00 that's voided at 20:00 and entered again as 18:01 is taken at 20:00, and wipes out the sales in between. So is one that isn't numbered just after its void.
 - **Pairing prefers two trolleys to three.** A pair that shares no trip gives up its reports to two lone ones that fit them. If there really were three trolleys, one doesn't move. Longer chains stay as they are, so three trolleys can still move as four. Giving the `trip` at both ends avoids each.
 - **A docket only moves once if a place's handhelds agree on it.** They have to give the same `trip` and quantity, within 30 minutes of the first. Otherwise it moves twice, as it does if one handheld or two runners log it twice. Two real trolleys that agree like that move as one.
+- **A confirmation is taken as one trolley.** If 24 really went as 20 before a count and 4 after it, that count is listed as 20 short, unless the 20 are reported inside the window.
+- **Sales on a clock that went back are taken at the time of the record before.** If that's a count, no trolley is suggested for them, and their source shows a loss.
+- **A count doesn't move a logged trolley.** If only the store logs 24, and the bar counts before they arrive, it's 24 short (unexplained). Its next count is 24 over, and a second trolley is suggested.
+- **There's no quota for the whole festival.** The lists answer for 3 million records, and give 507 at 4 million, for good. Some 20 full devices would do that.
+- **Pairing slows down if two ends both send thousands of reports** of one product between the same places. If few of them match, 20,000 against 2,000 take 2 seconds, and against 20,000 the lists time out.
 
 ## What's proved, and what's only tested
 
 The numbers are those of the rules in NOTES.md. The proofs about stock start from the devices, records and decisions as they're loaded, stop short of the JSON, and hold whenever the code returns an answer.
 
 1. **Order of uploads.** The same records, devices and decisions give the same balances, in whatever order the records come. Each of a device's numbers counts once, however often it's sent, unless it's voided.
-   - Only tested: which version of a conflict counts.
+   - Only tested: which version of a conflict counts, and that corrections give the books that there'd have been with no mistake.
 2. **A trolley moves once.** Each report that counts is in exactly one transfer. No transfer names two trips, or has two reports from one end, unless different handhelds of a place logged the same trip and quantity within 30 minutes of the earliest. Such repeats aside, no two transfers are left apart that have reports within 30 minutes, and no clash of roles or trips. A transfer whose reports are all late takes a confirmation's place as far as both quantities allow. One that has all the remaining reports of a trolley that the decision lists as seen never does, whatever reports or corrections have joined it. Nor does any with a known report, so long as none is corrected or paired with a late one. What trolleys take from each shelf, and what they bring to it, is exactly the sum of its transfers and of what its confirmations still move.
    - Only tested: that each repeated docket is found, which partner is picked if several fit, that a decision lists the trolleys that were near its window, which transfer takes a confirmation's place once a seen trolley's reports are parted, the time at which a trolley is booked or can be sold from, and that a confirmation stays settled when its report arrives.
    - A decision that was saved without its reports' trolleys counts as having seen one, as far as that proof goes.
@@ -103,8 +106,8 @@ The numbers are those of the rules in NOTES.md. The proofs about stock start fro
 7. **Who may do what.** Every route requires the manager's role, apart from `POST /records`, `GET /progress` and `GET /healthz`. The check on each uploaded record refuses a place's report of a trolley between two others.
    - Only tested: which token gets which role, that the role which routes require is set to the manager's, that uploads go through that check, and that a record is saved as its sender's.
 8. **A count accounts for a trolley.** If a count inside a confirmation's window, and before its very end, is left out by the whole trolley, none of that stock is booked after it, whatever is counted later. That's proved for a shelf where no report has brought confirmed stock forward, and none outside its window holds more than was confirmed.
-   - Only tested: other shelves, and which of several trolleys a count takes.
+   - Only tested: other shelves, which of several trolleys a count takes, that an excess goes with its trolley, and that a confirmation's parts only move together.
 9. **The total never grows.** At the times when confirmed stock is booked, a shelf's counts differ from the books by no more in all than they would with that stock at its likeliest time. The first choice of times is checked for that on every call. It's proved that this check never understates the ledger's real differences, and that the choice which replaces it keeps the rule.
    - The proofs of 8 and 9 are about the step that books a shelf's confirmed stock, and rely on no two counts having the same device and number. That the step comes last, and that it gets each stock's likeliest time, is only tested.
 
-Suggestions, the quotas, and the SQL and HTTP are only tested too. Drawn tests compare balances' times and the rule for counts with plain models, and days of confirmed trolleys and losses with the real stock. Another limits the work that one handheld's records can cause. test/weekend.py compares the built server with a simulated festival, test/floods.py gives it the costliest records that are known, and slow/limits.py times it with a device's quotas full. Inputs' ranges, arithmetic overflow, and that a decision's two places differ are checked at run time.
+Suggestions, the quotas, and the SQL and HTTP are only tested too. Drawn tests compare pairing, balances' times and the rule for counts with plain models, and days of confirmed trolleys and losses with the real stock. Another limits the work that one handheld's records can cause. test/weekend.py compares the built server with a simulated festival, test/floods.py and test/repeats.py give it one handheld's costliest records that are known, and slow/limits.py times it with a device's quotas full. Inputs' ranges, arithmetic overflow, and that a decision's two places differ are checked at run time.

@@ -863,6 +863,19 @@ test "a trolley that the manager saw doesn't become the confirmed one when its o
   })
 }
 
+test "a trolley that was over half an hour outside the window doesn't count as seen" {
+  expect_books(
+    [
+      logs("bar", 20_20, sale(24)),
+      reports("store", 21_00, 24),
+      :confirm(24),
+      reports("bar", 20_45, 24),
+    ],
+    "24 by bar/3 store/2",
+    "bar 0, store 176",
+  )
+}
+
 test "correcting a report that the manager saw doesn't make it the confirmed trolley's" {
   corrected = [logs("store", 22_00, void(2)), reports("store", 20_00, 24, "a")]
   expect_books(one_seen_and_one_confirmed() + corrected, "24 by store/4", "bar 0, store 152")
