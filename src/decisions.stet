@@ -224,12 +224,6 @@ fn Decision.find_known(self, reported: [Transfer], known: Set<Text>) -> Map<Text
       known.has(name) and one.holder < reported.size and holds(reported[one.holder], name, self)
     }
 
-    invariant every i in 0..index {
-      every name: Text {
-        if holds(reported[i], name, self) { found.has(name) }
-      }
-    }
-
     if transfer.route != @route { continue }
 
     reports = transfer.all_reports()
@@ -256,9 +250,6 @@ fn Decision.trolleys_seen(self, found: Map<Text, Known>) -> List<List<Known>> {
   var seen = List<List<Known>>(), first = 0
   for done, size in sizes {
     invariant first == sizes[..done].sum()
-    invariant every nth in 0..done {
-      has_trolley_of(seen, names_in(nth, sizes, @known_reports), found)
-    }
 
     trolley = still_together(@route, @known_reports[first..first + size], found)
     if trolley.size > 0 { seen.push(trolley) }

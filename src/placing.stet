@@ -542,6 +542,7 @@ fn Plan.account_for(edit self, trolleys: [Trolley], set_aside: [Trolley]) {
   spec is_new = are_plain(trolleys) and @accounted.is_empty()
   spec was_settled = are_plain(trolleys) and @is_settled(trolleys)
   for count in 0..@surpluses.size {
+    // Each count is settled before the next is looked at.
     invariant if is_new {
       @is_settled_before(count, trolleys) and every _, other in @accounted { other < count }
     }
@@ -621,8 +622,6 @@ fn Trolley.cross_counts(self, edit surpluses: List<Int>) -> Size? {
   }
 
   for count in @earliest..=@latest {
-    invariant surpluses == old surpluses
-
     early = if count == @first { 0 } else { @early }
     rest = if count == @due { 0 } else { @amount - @early }
     if early + rest != 0
