@@ -83,7 +83,7 @@ A partly reported confirmation is one trolley, so a count takes all of its parts
 - **A confirmation is taken as one trolley.** If 24 really went as 20 before a count and 4 after it, that count is listed as 20 short, unless the 20 are reported inside the window.
 - **Sales on a clock that went back are taken at the time of the record before.** If that's a count, no trolley is suggested for them, and their source shows a loss.
 - **A count doesn't move a logged trolley.** If only the store logs 24, and the bar counts before they arrive, it's 24 short (unexplained). Its next count is 24 over, and a second trolley is suggested.
-- **There's no quota for the whole festival.** The lists answer for 3 million records, and give 507 at 4 million, for good. Some 20 full devices would do that.
+- **There's no quota for the whole festival.** The lists answer for 2 million records. At 3 million they may give 503, and at 4 million they give 507, for good. Some 15 to 20 full devices would do that.
 - **Pairing slows down if two ends both send thousands of reports** of one product between the same places. If few of them match, 20,000 against 2,000 take 2 seconds, and against 20,000 the lists time out.
 
 ## What's proved, and what's only tested
