@@ -1,18 +1,21 @@
 # Notes
 
 ## Open questions
-- **Has the manager seen a trolley that was over 30 minutes outside the window?** A decision only lists the nearer ones. Say that the bar sells 24 at 20:20, the store reports 24 at 21:00, and the manager confirms 24. If the bar then reports 24 at 20:45, that pair takes the confirmation's place, so 24 move and not 48. Taking it as seen would move one trolley twice whenever the store had just logged it late.
+None.
 
 ## What must always hold
-1. The same records and decisions give the same balances, in whatever order they're uploaded, and however often.
+1. The same records, decisions and rulings give the same balances, in whatever order they're uploaded, and however often.
 2. A trolley that both ends report moves its quantity once. One that the manager confirmed moves once at each end, and its own report brings back nothing that the confirmation explained, so it's never confirmed again.
 3. A shortage is never called a loss while a device involved still has a gap in its numbered records.
 4. A record that a handheld was told is saved is never lost.
 5. No stock appears or vanishes in a balance without a record or a listed discrepancy to show for it.
 6. A balance is never shown as more current than its handhelds' records are.
-7. Only the manager sees the stock or confirms a transfer, and a handheld only reports as itself.
+7. Only the manager sees the stock, confirms a transfer or rules on one, and a handheld only reports as itself.
 8. Confirmed stock that a count inside its window accounts for isn't booked again after that count, whatever is counted later.
 9. Moving confirmed stock across a count never adds to the total by which a shelf's counts differ from the books, compared with leaving it at the time that its window and reports give.
+10. Reports that the manager ruled to be one trolley move once, by the ruling's quantity if it has one, whatever is uploaded later. Every report that counts is in exactly one transfer.
+11. Withdrawing a ruling leaves the books as if it had never been made.
+12. One handheld can't stall the manager's lists.
 
 ## Other rules
 Records
@@ -29,9 +32,20 @@ Transfers
 - After that, a transfer of just two reports that share no trip gives them up to two lone ones, if that makes two pairs. Each must be within 30 minutes, with no clash of roles or trips. If the old pair's quantities were equal, one new pair's must be. The earliest transfer goes first, and takes the choice with the earliest lone report.
 - A lone report that fits one of those new pairs then joins it.
 - Reports by different handhelds of one place are one trolley if they have the same places, product, trip and quantity, and are within 30 minutes of the earliest. That one stands for them in pairing and booking, and the others are listed last. Any of them can be the one that's near a confirmation's window.
-- Otherwise a transfer has at most one sender's, one runner's and one receiver's report. So two with no trip, or by one handheld, or by two runners, are two trolleys.
+- Otherwise, unless it's ruled, a transfer has at most one sender's, one runner's and one receiver's report. So two with no trip, or by one handheld, or by two runners, are two trolleys.
 - If reports disagree, the transfer is marked as disputed, and moves the receiver's quantity, or else the runner's.
 - Each end books a transfer at the time of its own report, except as below for confirmed ones. Without one, the source goes by the first report and the destination by the last. A bar may sell from it from the first.
+
+Rulings
+- A ruling's reports are in one transfer, and two rulings are always two. The same reports in another order are the same ruling.
+- Other reports pair with a ruled transfer by the rules above. It has the time, quantity and trip of each report that the ruling names, and the ruling's own times and quantity. So a trip only clashes if none of those reports gives it.
+- A report repeats a named report's docket if it's within 30 minutes of any of those times, and its handheld has no report in the transfer.
+- When pairing anew, a ruled transfer only gives up a report that the ruling doesn't name. It counts as lone if its reports all have one role.
+- Of several reports in one role, the earliest stands for them in quantity and time, and the others are listed last. The transfer is still disputed if any of them disagree, unless the ruling has a quantity.
+- A ruling's times replace all of its reports' times, even a runner's, for booking, selling and matching with confirmations. They go ahead of any record of the same time.
+- A correction with the same places and product takes its report's place in a ruling, and so does a second correction of that report, or a later one that puts the places and product back. No new ruling can name it. If another ruling already did, it stays with that one.
+- Otherwise a report that stops counting drops out. A ruling is still listed with the reports that it was given.
+- Doubles go by the times of the reports, and not a ruling's. Two transfers' trips clash if both have some, and they share none.
 
 Balances and discrepancies
 - A balance can be negative. A count replaces it, and a count with nothing before it is the opening stock.
@@ -49,7 +63,9 @@ Suggestions and decisions
 - A suggestion gets a new id whenever a report arrives with the same places and product, so the manager has to look again before deciding.
 - A report that arrives after a confirmation takes its place, up to the report's quantity, if it has the same places and product and is within 30 minutes of the suggestion's window. If it names another source, the manager has to withdraw the confirmation.
 - If a late report is paired with one that the manager had seen, each trolley that was seen keeps one transfer, and any that's left over near the window takes the confirmation's place. A seen trolley keeps one that's far from the window, if that frees a late report near it.
-- A correction of a report that the manager had seen is still that report, whatever its quantity. If it no longer fits its partner, it's left over.
+- A correction of a report that the manager had seen is still that report, whatever its quantity. If it no longer fits its partner, it's left over. So is one that a ruling parts from its partner.
+- A ruled trolley counts as seen if it was near the window by the ruling's times or by its reports'.
+- Once a ruling is withdrawn, a decision that was made under it counts as having seen the trolleys that there'd have been without it. If one of its reports is ruled on again, the decision goes by what the manager really saw.
 - A report that takes a confirmation's place keeps its own time at an end if that's after the window's `after` and before its `by`. Otherwise the confirmed stock reaches the destination within the window, and leaves the source on the same side of each count as `by`.
 - The bar may sell from a report inside the window for 30 minutes before it's logged. An earlier sale is listed as overselling, though the confirmation alone had covered it.
 - What a report holds beyond the confirmed quantity is on the report's side of each count, or just past `after` if the report is earlier. With no count in between, it arrives with the rest.
@@ -60,4 +76,4 @@ Suggestions and decisions
 - A shelf's total outranks the order of trolleys, and the rules for excesses and parts. They can clash when a report dated outside its window has put other stock ahead of the count. If they'd then add to the total, that stock keeps its part of each count on that shelf, and the rest has to fit what's left. Only then can a later count change what an earlier one accounts for.
 - Withdrawing a decision leaves the books as if it had never been made.
 - A dismissal holds for those places and that product, over the time of the destination's discrepancy, which is listed as its window.
-- Repeating a decision changes nothing. Of two that are made at once about one product at the same place, one gets 409 and can be tried again.
+- Repeating a decision changes nothing. Of two that are made at once about one product at the same place, one gets 409 and can be tried again. So does a decision that's made just as a ruling there is made or withdrawn.
