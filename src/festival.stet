@@ -7,6 +7,7 @@ import ./decisions { Decision, Share, Standing }
 import ./ledger { Change, Ledger, Shelf, Step }
 import ./placing { Move }
 import ./records { Device, Entry, Record, Stamp }
+import ./rulings { Ruling }
 import ./timeline { Progress, Timeline }
 import ./transfers { Report, Role, Route, Transfer }
 
@@ -20,7 +21,12 @@ pub data Festival {
   ledgers: List<Ledger>,
 }
 
-pub fn Festival.of(devices: [Device], uploaded: [Record], decided: [Decision] = []) -> Festival {
+pub fn Festival.of(
+  devices: [Device],
+  uploaded: [Record],
+  decided: [Decision] = [],
+  ruled: [Ruling] = [],
+) -> Festival {
   claim shows_every_gap(result.devices, devices, uploaded)
   claim every one in result.devices { one.is_borne_out_by(uploaded) }
   claim result.pairs_everything(logged_by(devices, records.in_order(uploaded)))
@@ -38,25 +44,26 @@ pub fn Festival.of(devices: [Device], uploaded: [Record], decided: [Decision] = 
     )
   }
 
-  assemble(devices, sorted, decided)
+  assemble(devices, sorted, decided, ruled)
 }
 
-// The same records give the same balances, in whatever order they're uploaded.
+// The same records, decisions and rulings give the same balances, in any order of upload.
 pub proof fn upload_order_is_ignored(
   devices: [Device],
   a: [Record],
   b: [Record],
   decided: [Decision],
+  ruled: [Ruling],
 ) {
   require is_permutation(a, b)
-  claim if Festival.of(devices, a, decided) returns assembled {
-    identical(Festival.of(devices, b, decided), assembled)
+  claim if Festival.of(devices, a, decided, ruled) returns assembled {
+    identical(Festival.of(devices, b, decided, ruled), assembled)
   }
 
   records.sorting_forgets_upload_order(a, b)
 }
 
-fn assemble(devices: [Device], sorted: [Record], decided: [Decision]) -> Festival {
+fn assemble(devices: [Device], sorted: [Record], decided: [Decision], ruled: [Ruling]) -> Festival {
   proved require every device in devices { timeline.is_by_number(sent_by(device, sorted)) }
   claim shows_every_gap(result.devices, devices, sorted)
   claim every one in result.devices { one.is_borne_out_by(sorted) }
@@ -82,7 +89,7 @@ fn assemble(devices: [Device], sorted: [Record], decided: [Decision]) -> Festiva
     tracked.push(Tracked { device, progress: Frozen.of(own.progress) })
   }
 
-  paired = books.paired_reports()
+  paired = books.paired_reports(ruled)
   (standings, shares) = decisions.standings(decided, paired)
   books.add_trolleys(paired, shares, standings)
 
@@ -139,9 +146,10 @@ fn own_shelf(place: Code?, product: Code) -> Shelf {
   Shelf { place: place else panic("a runner's upload of this record is refused"), product }
 }
 
-fn Books.paired_reports(self) -> List<Transfer> {
+fn Books.paired_reports(self, ruled: [Ruling]) -> List<Transfer> {
   claim every route: Route { transfers.are_paired(result, route, @on(route)) }
 
+  rulings_on = ruled.group_by(ruling => ruling.route)
   var paired = List<Transfer>()
   for route, reports in @reports {
     invariant every one in paired { not _rest.has(one.route) }
@@ -149,7 +157,8 @@ fn Books.paired_reports(self) -> List<Transfer> {
       _rest.has(other) or transfers.are_paired(paired, other, @on(other))
     }
 
-    on_route = transfers.pair(route, reports)
+    (free, named) = rulings.apply(rulings_on.get(route) else [], reports)
+    on_route = transfers.pair(route, free, named)
     prove identical((paired + on_route).filter(one => one.route == route), on_route)
     prove every other: Route {
       other == route

@@ -3,6 +3,7 @@ import json { Json }
 import ./codes { Code }
 import ./ledger { Shelf }
 import ./records { Load, Quantity, Stamp }
+import ./rulings { Ruling }
 
 // How far apart two reports of one trolley may be, unless they share a trip's label. It allows for
 // the walk, for logging late and for clocks that differ.
@@ -35,10 +36,17 @@ pub data Report {
   replaces: List<Int> = [],
 }
 
-// One trolley, and every report of it. If several handhelds of one place logged its docket, the
+// A ruling, and the reports that it says are one trolley.
+pub data Ruled { ruling: Ruling, named: List<Report> } where named.size > 0
+
+// One trolley, and every report of it. If it has several in one role, by a docket or a ruling, the
 // earliest stands for them in `reports`, and the rest are `repeats`.
-pub data Transfer { route: Route, reports: List<Report>, repeats: List<Report> = [] }
-  where reports.size > 0
+pub data Transfer {
+  route: Route,
+  reports: List<Report>,
+  repeats: List<Report> = [],
+  ruled: Frozen<Ruled>? = none,
+} where reports.size > 0
 
 pub fn Transfer.all_reports(self) -> List<Report> { @reports + @repeats }
 
@@ -47,14 +55,21 @@ pub fn Transfer.has_report(self, is_wanted: fn(Report) -> Bool) -> Bool {
 }
 
 pub fn Transfer.quantity(self) -> Quantity {
-  // However many report it, it moves what one of them said.
-  claim any report in @reports { report.quantity == result }
+  // However many report it, it moves what the manager said, or else what one of them did.
+  claim match @ruled?.ruling.quantity {
+    some(ruled) => result == ruled
+    none => any report in @reports { report.quantity == result }
+  }
+
   claim result == @load()
 
+  if @ruled?.ruling.quantity is some(ruled) { return ruled }
   (@reports.min_by(report => Int(report.role)) else panic("a transfer has a report")).quantity
 }
 
-pub fn Transfer.is_disputed(self) -> Bool { @reports.any(report => report.quantity != @quantity()) }
+pub fn Transfer.is_disputed(self) -> Bool {
+  @ruled?.ruling.quantity is none and @has_report(report => report.quantity != @quantity())
+}
 
 pub fn Transfer.is_reported_by(self, role: Role) -> Bool {
   @reports.any(report => report.role == role)
@@ -142,6 +157,21 @@ fn gather_repeats(route: Route, reports: [Report]) -> List<Transfer> {
   }
 
   alone
+}
+
+// ## Ruled trolleys
+
+fn Ruled.transfer(self, route: Route) -> Transfer {
+  var reports = List<Report>(), repeats = List<Report>()
+  for report in @named.sorted_by(one => one.stamp) {
+    if reports.any(one => one.role == report.role) {
+      repeats.push(report)
+    } else {
+      reports.push(report)
+    }
+  }
+
+  Transfer { route, reports, repeats, ruled: Frozen.of(copy self) }
 }
 
 // ## Pairing
@@ -372,10 +402,11 @@ fn pair_of(a: Transfer, b: Transfer) -> Transfer {
 }
 
 // The strongest evidence goes first, so that a weak match can't take a report from a strong one.
-pub fn pair(route: Route, reports: [Report]) -> List<Transfer> {
+// `reports` are those that aren't `ruled`.
+pub fn pair(route: Route, reports: [Report], ruled: [Ruled] = []) -> List<Transfer> {
   // No report is dropped, or counted toward two transfers.
   claim every report: Report {
-    times_used(result, report) == reports.count(one => one == report)
+    times_used(result, report) == reports.count(one => one == report) + times_named(ruled, report)
   }
 
   // Two ends' reports of what could be one trolley never each move stock by themselves.
@@ -395,13 +426,15 @@ pub fn pair(route: Route, reports: [Report]) -> List<Transfer> {
 
   alone = gather_repeats(route, reports.sorted_by(report => report.stamp.at))
   pair_anew(merge(merge(merge(alone, :same_trip), :same_quantity), :same_time))
+    + ruled.map(one => one.transfer(route))
 }
 
 // ## Terms for the claims
 
-// What the receiver reported, or else the runner, or else the sender.
+// What the manager ruled, or else what the receiver reported, or the runner, or the sender.
 pub spec fn Transfer.load(self) -> Int {
   opaque
+  if @ruled?.ruling.quantity is some(ruled) { return ruled }
   if @reports.first_where(report => report.role == :receiver) is some(own) { return own.quantity }
   (@reports.first_where(report => report.role == :runner) else @reports[0]).quantity
 }
@@ -412,6 +445,10 @@ spec fn Transfer.times_listed(self, report: Report) -> Int {
 
 spec fn times_used(transfers: [Transfer], report: Report) -> Int {
   transfers.sum(transfer => transfer.times_listed(report))
+}
+
+pub spec fn times_named(ruled: [Ruled], report: Report) -> Int {
+  ruled.sum(one => one.named.count(named => named == report))
 }
 
 spec fn are_alone(a: Transfer, b: Transfer) -> Bool { a.reports.size == 1 and b.reports.size == 1 }

@@ -5,6 +5,7 @@ import ./decisions { Decision }
 import ./festival { Festival, Tracked }
 import ./ledger { Discrepancy, Kind, Ledger, Shelf }
 import ./records { Device, Record }
+import ./rulings { Ruling }
 import ./suggestions { Suggestion }
 import ./timeline
 import ./transfers { Transfer, pairing_window }
@@ -151,9 +152,10 @@ pub proof fn no_loss_behind_a_gap(
   devices: [Device],
   uploaded: [Record],
   decided: [Decision],
+  ruled: [Ruling],
   suggested: [Suggestion],
 ) {
-  claim if Festival.of(devices, uploaded, decided) returns assembled {
+  claim if Festival.of(devices, uploaded, decided, ruled) returns assembled {
     every verdict in judge(assembled, suggested) {
       every device in devices {
         (shortage, sent) = (verdict.discrepancy, festival.sent_by(device, uploaded))
@@ -167,7 +169,7 @@ pub proof fn no_loss_behind_a_gap(
     }
   }
 
-  if Festival.of(devices, uploaded, decided) returns assembled {
+  if Festival.of(devices, uploaded, decided, ruled) returns assembled {
     prove every books in assembled.ledgers {
       every one in books.discrepancies { one.kind == :oversold or one.until == one.at }
     }

@@ -11,6 +11,7 @@ import /src/decisions { Decision }
 import /src/festival { Festival }
 import /src/ledger { Discrepancy, Kind, Ledger, Shelf }
 import /src/records { Device, Record }
+import /src/rulings { Ruling }
 import /src/storage
 import /src/suggestions
 import /src/timeline { Progress }
@@ -127,10 +128,11 @@ pub proof fn no_balance_ahead_of_its_records(
   devices: [Device],
   uploaded: [Record],
   decided: [Decision],
+  ruled: [Ruling],
   filter: Filter,
   now: Moment,
 ) {
-  claim if Festival.of(devices, uploaded, decided) returns assembled {
+  claim if Festival.of(devices, uploaded, decided, ruled) returns assembled {
     every balance in balances(assembled, filter, now) {
       (if balance.current_to is some(at) {
         coverage.are_complete_to(at, devices, uploaded, device => device.place == balance.place)
