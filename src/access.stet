@@ -95,8 +95,23 @@ Decisions is tables.Shared { name = "decision" }
 
 pub fn decisions(_: Manager) -> sql.Rows<Decisions> { Decisions.rows().read_only() }
 
-// One decision changes what else is suggested, so they take turns, by locking the places.
 pub fn lock_decisions(_: Manager, edit tx: Tx) -> sql.Writable<Decisions, sql.Everyone> {
-  _ = tx.all<Text>("select id from {Places.rows()} order by id for update")
+  take_turn(edit tx)
   Decisions.rows()
+}
+
+pub type Rulings {}
+Rulings is tables.Shared { name = "ruling" }
+
+pub fn rulings(_: Manager) -> sql.Rows<Rulings> { Rulings.rows().read_only() }
+
+pub fn lock_rulings(_: Manager, edit tx: Tx) -> sql.Writable<Rulings, sql.Everyone> {
+  take_turn(edit tx)
+  Rulings.rows()
+}
+
+// A decision or a ruling changes what else is suggested, and which reports are free to rule on. So
+// they take turns, by locking the places.
+fn take_turn(edit tx: Tx) {
+  _ = tx.all<Text>("select id from {Places.rows()} order by id for update")
 }

@@ -48,5 +48,19 @@ pub Migrations is db.Schema {
         """,
     ),
     db.step("add_known_sizes", "alter table decision add column known_sizes bigint[]"),
+    // Each report is a device, and the number at the same position.
+    db.step(
+      "create_ruling",
+      """
+        create table ruling (
+          id text primary key,
+          from_place text not null references place,
+          to_place text not null references place,
+          product text not null,
+          devices text[] not null,
+          numbers bigint[] not null check (cardinality(numbers) = cardinality(devices)),
+          quantity bigint check (quantity >= 1))
+        """,
+    ),
   ]
 }

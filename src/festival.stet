@@ -127,7 +127,6 @@ fn Books.add_record(edit self, slotted: Slotted, place: Code?) {
     :sale(goods) => @add(own_shelf(place, goods.product), stamp, :moved(-goods.quantity))
     :count(count) => @add(own_shelf(place, count.product), stamp, :counted(count.quantity))
     :transfer(load) => {
-      route = Route { from: load.from, to: load.to, product: load.product }
       report = Report {
         stamp,
         role: Role.of(load, place),
@@ -136,7 +135,7 @@ fn Books.add_record(edit self, slotted: Slotted, place: Code?) {
         replaces: slotted.replaces,
       }
 
-      @reports.get_or_insert(route, []).push(report)
+      @reports.get_or_insert(Route.of(load), []).push(report)
     }
     :check_in | :void(_) => {}
   }

@@ -12,6 +12,7 @@ import ./access { Role }
 import ./database
 import ./routes/places
 import ./routes/review
+import ./routes/ruling
 import ./routes/stock
 import ./routes/uploads
 import ./routes/devices
@@ -29,6 +30,7 @@ fn add_routes(edit router: http.Router<Text>) {
   uploads.add_routes(edit router)
   stock.add_routes(edit router)
   review.add_routes(edit router)
+  ruling.add_routes(edit router)
   router.health("/healthz", () => true)
 }
 

@@ -9,7 +9,7 @@ import server/db { Schema }
 import server/scenarios { Reply, TestClient, anonymous, as_user, kill, start }
 import server/test_db
 import ./codes { Code }
-import ./records { Entry }
+import ./records { Entry, Load }
 import ./samples { count, delivery, sale, trolley, void }
 
 with scenarios
@@ -235,7 +235,7 @@ test "a device can fill each quota, and a batch that would pass one is refused w
   set_time_limit(5m)
   (quota, entry) = each((200_000, sale(1)), (20_000, trolley("store", "bar", 1)))
   with_busy_bar(quota - 1, entry, () => {
-    bar = with_token("bar", manager().post("/devices/bar/token", "").text_at("token"))
+    bar = new_token_for("bar")
     store = open_place("store")
     refused = upload(bar, [(0, entry), (0, entry)], first: quota)
     expect refused.status() == 409 and refused.contains("over_quota")
@@ -331,6 +331,7 @@ test "only the manager sees the stock" {
     bar = open_place("bar")
     for path in [
       "/balances", "/discrepancies", "/transfers", "/devices", "/suggestions", "/decisions",
+      "/rulings",
     ] {
       expect bar.get(path).status() == 403 and anonymous().get(path).status() == 401
     }
@@ -463,6 +464,7 @@ fn saved_rows() -> List<List<Text?>> {
   test_db.rows("""
     select place::text from place union all select device::text from device
     union all select record::text from record union all select decision::text from decision
+    union all select ruling::text from ruling
     order by 1
     """)
 }
@@ -523,7 +525,7 @@ test "a handheld only reports as itself, and only while it's in service" {
 fn clock(hour: Int, minutes: Int = 0) -> Int { (hour - 24) * 60 + minutes }
 
 // A device, a time and what it logged.
-type Logged = (Str, Int, Entry)
+type Logged = (Text, Int, Entry)
 
 fn reported(device: Str, minutes: Int, quantity: Int = 24) -> Logged {
   (device, minutes, trolley("store", "bar", quantity))
@@ -539,7 +541,7 @@ fn expect_settled(before: [Logged], after: [Logged], left: Str, moves: Int = 0) 
     ])
 
     var numbers = Map<Text, Int>()
-    opening = [
+    opening: List<Logged> = [
       ("store", clock(10), delivery(100)),
       ("bar", clock(12), count(0)),
       ("bar", clock(18), sale(10)),
@@ -619,7 +621,7 @@ test "a report that's over half an hour late is another trolley" {
 // Day 4 is the one before a scene.
 fn on_day(day: Int, hour: Int, minutes: Int = 0) -> Int { clock(hour + 24 * (day - 4), minutes) }
 
-type Action = log(Logged) | confirm(Int)
+type Action = log(Logged) | confirm(Int) | rule(Text) | withdraw(Text)
 
 fn store_counts(day: Int, quantity: Int) -> Action {
   :log(("store", on_day(day, 22), count(quantity)))
@@ -681,6 +683,8 @@ fn after_actions(actions: [Action], scene: fn()) {
           expect suggested() == "{quantity} from store"
           expect confirm(first_suggestion(), quantity).status() == 204
         }
+        :rule(body) => expect rule(body).status() == 204
+        :withdraw(id) => expect manager().delete("/rulings/{id}").status() == 204
       }
     }
 
@@ -790,7 +794,7 @@ fn reports(device: Str, time: Int, quantity: Int, trip: Code? = none) -> Action 
   logs(device, time, trolley("store", "bar", quantity, trip))
 }
 
-// Each one's quantity, and the device and number of each of its reports.
+// Each one's quantity, the device and number of each of its reports, and any ruling.
 fn listed_transfers() -> Text {
   doc = json.parse(manager().get("/transfers").body)
   lines = doc.at("items").items().map(one => {
@@ -798,7 +802,8 @@ fn listed_transfers() -> Text {
       .items()
       .map(report => "{report.at("device").text()}/{report.at("number").int()}")
     dispute = if one.at("is_disputed").bool() { " disputed" } else { "" }
-    "{one.at("quantity").int()}{dispute} by {names.join(" ")}"
+    ruled = one.at("ruling").opt_text().map(id => " as {id}") else ""
+    "{one.at("quantity").int()}{dispute} by {names.join(" ")}{ruled}"
   })
 
   lines.join(", ")
@@ -1048,4 +1053,166 @@ test "a partly reported confirmation hides no part of a loss" {
   expect_books(sold_and_confirmed() + late, "20 by store/3", "bar 0, store 161", [
     store_lost(15, day: 1),
   ])
+}
+
+// ## Rulings
+
+// `names` are as in "store/2 bar/3".
+fn ruling_body(id: Str, names: Str, quantity: Int? = none) -> Text {
+  named = names.words().map(name => {
+    (device, number) = name.cut('/')
+    `{"device":` + "{json.quote(device)},\"number\":{number else ""}}"
+  })
+
+  head = json.object().put("id", id).put("quantity", quantity).finish()
+  head.trim_suffix("}") + `,"reports":[` + named.join(",") + "]}"
+}
+
+fn rule(body: Str) -> Reply { manager().post("/rulings", body) }
+
+fn rules(id: Str, names: Str, quantity: Int? = none) -> Action {
+  :rule(ruling_body(id, names, quantity))
+}
+
+fn bar_lost(quantity: Int, time: Int) -> Finding {
+  ("loss", "bar", "counted_short", quantity, time_text(on_day(1, time / 100, time % 100)))
+}
+
+// The store logs a trolley at 20:00, and the bar at `time`.
+fn logged_apart(time: Int = 20_31) -> List<Action> {
+  [reports("store", 20_00, 24), reports("bar", time, 24), logs("bar", 22_00, count(24))]
+}
+
+test "two reports that are ruled to be one trolley move once, until that's withdrawn" {
+  logged = logged_apart(each(20_31, 21_00, 21_01))
+  ruled = logged + [rules("r", "store/2 bar/2")]
+  if each(true, false) {
+    expect_books(ruled, "24 by store/2 bar/2 as r", "bar 24, store 176")
+  } else {
+    unruled = each(logged, ruled + [Action.withdraw("r")])
+    expect_books(unruled, "24 by store/2, 24 by bar/2", "bar 24, store 152", [bar_lost(24, 22_00)])
+  }
+}
+
+fn disputed_trolley() -> List<Action> {
+  [
+    reports("store", 20_00, 48),
+    logs("store", 22_00, count(152)),
+    reports("bar", 20_10, 24),
+    logs("bar", 22_30, count(24)),
+  ]
+}
+
+test "a disputed trolley's loss is the sender's" {
+  expect_books(disputed_trolley(), "24 disputed by store/2 bar/2", "bar 24, store 152", [
+    store_lost(24, day: 1),
+  ])
+}
+
+test "a ruling's quantity ends a dispute, and the loss that it moves still waits for a gap" {
+  after_actions(disputed_trolley() + [rules("r", "store/2 bar/2", 48)], () => {
+    expect listed_transfers() == "48 by store/2 bar/2 as r"
+    listed = manager().get("/transfers")
+    expect [0, 1].map(i => listed.int_at("items.0.reports.{i}.quantity")) == [48, 24]
+    expect balances() == "bar 24, store 152" and findings() == [bar_lost(24, 22_30)]
+
+    _ = upload(new_token_for("store"), [(on_day(4, 13), :check_in)], first: 6)
+    found = manager().get("/discrepancies")
+    expect found.text_at("items.0.status") == "waiting"
+    expect found.json_at("items.0.waiting_for") == `["store"]`
+  })
+}
+
+fn new_token_for(device: Str) -> TestClient {
+  with_token(device, manager().post("/devices/{device}/token", "").text_at("token"))
+}
+
+test "a ruling is listed once, however often it's sent, and outlasts a restart" {
+  after_actions(logged_apart() + [rules("r", "store/2 bar/2")], () => {
+    expect rule(ruling_body("r", each("store/2 bar/2", "bar/2 store/2"))).status() == 204
+    kill()
+    start([])
+    expect manager().get("/rulings?place=bar&product=lager").json_at("items")
+      == `[{"id":"r","from":"store","to":"bar","product":"lager",`
+        + `"reports":[{"device":"store","number":2},{"device":"bar","number":2}],"is_lapsed":false}]`
+    for filter in ["place=tent", "product=cider"] {
+      expect manager().get("/rulings?{filter}").json_at("items") == "[]"
+    }
+  })
+}
+
+test "a ruling that's refused changes nothing" {
+  cider: Entry = :transfer(Load { from: "store", to: "bar", product: "cider", quantity: 24 })
+  others = [
+    reports("store-2", 21_00, 24),
+    logs("store-2", 21_01, cider),
+    logs("store-2", 21_02, trolley("store", "tent", 24)),
+    reports("store-2", 21_03, 24),
+    logs("store-2", 21_04, void(4)),
+  ]
+  after_actions(logged_apart() + others + [rules("r", "store/2 bar/2")], () => {
+    before = saved_rows()
+    for body in [
+      ruling_body("r", "store/2 bar/2", 24),
+      ruling_body("r", "store/2"),
+      ruling_body("s", "store-2/1 bar/2"),
+      ruling_body("s", "store/1"),
+      ruling_body("s", "store-2/1 store-2/99"),
+      ruling_body("s", "nobody/1"),
+      ruling_body("s", "store-2/4"),
+      ruling_body("s", "store-2/1 store-2/2"),
+      ruling_body("s", "store-2/1 store-2/3"),
+    ] {
+      expect rule(body).status() == 409
+    }
+
+    for body in [
+      ruling_body("s", ""),
+      ruling_body("s", List.filled_by(21, i => "store-2/{i + 1}").join(" ")),
+      ruling_body("s", "store-2/1", 0),
+      ruling_body("s", "store-2/1 store-2/1"),
+      ruling_body("s", "store-2/0"),
+      ruling_body("Not a code", "store-2/1"),
+    ] {
+      expect rule(body).status() == 400
+    }
+
+    expect manager().delete("/rulings/s").status() == 404
+    expect saved_rows() == before
+  })
+}
+
+test "only the manager makes or withdraws a ruling, and that loses no record" {
+  after_actions(logged_apart(), () => {
+    (handhelds, uploaded) = ([new_token_for("bar"), add_device("runner", none)], saved_records())
+    expect_manager_only(handhelds, "POST", "/rulings", ruling_body("r", "bar/2"), 204)
+    expect_manager_only(handhelds, "DELETE", "/rulings/r", "", 204)
+    expect saved_records() == uploaded
+  })
+}
+
+test "of rulings that are made at once, only one gets a report or an id" {
+  (asked, statuses): (List<(Str, Str)>, List<Int>) = each(
+    ([("a", "bar/2"), ("b", "bar/2"), ("c", "store/2 bar/2")], [204, 409, 409]),
+    ([("a", "bar/2"), ("a", "store/2")], [204, 409]),
+    ([("a", "bar/2"), ("a", "bar/2"), ("b", "store/2")], [204, 204, 204]),
+  )
+  after_actions(logged_apart(), () => {
+    // They only overlap if enough connections are open.
+    _ = tasks.map_index(4, _ => manager().delete("/rulings/none").status())
+    replies = tasks.map(asked, ((id, names)) => rule(ruling_body(id, names)).status())
+    expect replies.sorted() == statuses
+    expect manager().get("/rulings").int_at("items.size") == if statuses.has(409) { 1 } else { 2 }
+  })
+}
+
+test "whatever fails, a ruling that's sent again is made once" {
+  set_time_limit(5m)
+  after_actions(logged_apart(), () => {
+    body = ruling_body("r", "store/2 bar/2")
+    reply = simulate(() => rule(body))
+    if reply.end is :status(204) { expect test_db.rows("select id from ruling") == [["r"]] }
+
+    expect rule(body).status() == 204 and listed_transfers() == "24 by store/2 bar/2 as r"
+  })
 }

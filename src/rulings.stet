@@ -1,6 +1,7 @@
 // What the manager has ruled about reported trolleys.
 import ./codes { Code }
-import ./records { Quantity, RecordNumber }
+import ./records { Quantity, Record }
+import ./timeline { Timeline }
 import ./transfers { Report, Route, Ruled }
 
 // Which record a report is.
@@ -12,6 +13,19 @@ pub fn Name.of(report: Report) -> Name {
 
 // These reports are of one trolley. They all had this route when the ruling was made.
 pub data Ruling { id: Code, route: Route, reports: List<Name>, quantity: Quantity? = none }
+
+// The route of each of one device's reports that count. `records.in_order` has sorted its records.
+pub fn routes_reported(sorted: [Record]) -> Map<Name, Route> {
+  var routes = Map<Name, Route>()
+  for slotted in Timeline.of(sorted).records {
+    record = slotted.record
+    if record.entry is :transfer(load) {
+      routes[Name { device: record.device, number: record.number }] = Route.of(load)
+    }
+  }
+
+  routes
+}
 
 // Splits one route's reports into those that no ruling names, and each ruling's. `rulings` are that
 // route's too, and one with no reports left is left out.

@@ -7,6 +7,7 @@ import ./codes { Code }
 import ./decisions { Decision }
 import ./festival { Festival }
 import ./records { Device, Entry, Quantity, Record, RecordNumber }
+import ./rulings { Name, Ruling }
 import ./transfers { Route, Window }
 
 pub data RecordRow is Row {
@@ -71,15 +72,56 @@ pub fn load_decisions(manager: Manager, edit tx: Tx) -> List<Decision> {
   rows.map(row => row.decision())
 }
 
+pub data RulingRow is Row {
+  id: Code,
+  from_place: Code,
+  to_place: Code,
+  product: Code,
+  devices: List<Text>,
+  numbers: List<Int>,
+  quantity: Quantity?,
+}
+
+pub fn RulingRow.of(ruling: Ruling) -> RulingRow {
+  RulingRow {
+    id: ruling.id,
+    from_place: ruling.route.from,
+    to_place: ruling.route.to,
+    product: ruling.route.product,
+    devices: ruling.reports.map(name => name.device),
+    numbers: ruling.reports.map(name => name.number),
+    quantity: ruling.quantity,
+  }
+}
+
+fn RulingRow.ruling(self) -> Ruling {
+  Ruling {
+    id: @id,
+    route: Route { from: @from_place, to: @to_place, product: @product },
+    reports: List.filled_by(@devices.size, i => Name { device: @devices[i], number: @numbers[i] }),
+    quantity: @quantity,
+  }
+}
+
+pub fn load_rulings(manager: Manager, edit tx: Tx) -> List<Ruling> {
+  tx.all<RulingRow>("select * from {access.rulings(manager)} order by id").map(row => row.ruling())
+}
+
 // All that the stock is worked out from.
-pub type Stored { devices: List<Device>, records: List<Record>, decisions: List<Decision> }
+pub type Stored {
+  devices: List<Device>,
+  records: List<Record>,
+  decisions: List<Decision>,
+  pub readonly rulings: List<Ruling>,
+}
 
 pub fn load(manager: Manager, edit tx: Tx) -> Stored {
   Stored {
     decisions: load_decisions(manager, edit tx),
+    rulings: load_rulings(manager, edit tx),
     records: load_records(edit tx, access.all_records(manager)),
     devices: tx.all<Device>("select * from {access.devices(manager)} order by id"),
   }
 }
 
-pub fn Stored.assemble(self) -> Festival { Festival.of(@devices, @records, @decisions) }
+pub fn Stored.assemble(self) -> Festival { Festival.of(@devices, @records, @decisions, @rulings) }

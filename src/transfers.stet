@@ -11,6 +11,10 @@ pub const pairing_window = 30m
 
 pub data Route is Ordered { from: Code, to: Code, product: Code }
 
+pub fn Route.of(load: Load) -> Route {
+  Route { from: load.from, to: load.to, product: load.product }
+}
+
 pub fn Route.source(self) -> Shelf { Shelf { place: @from, product: @product } }
 pub fn Route.destination(self) -> Shelf { Shelf { place: @to, product: @product } }
 

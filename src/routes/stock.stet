@@ -197,6 +197,7 @@ data TransferView is Json {
   product: Code,
   quantity: Int,
   is_disputed: Bool,
+  ruling: Code?,
   reports: List<ReportView>,
 }
 
@@ -213,6 +214,7 @@ fn TransferView.of(transfer: Transfer) -> TransferView {
     product: transfer.route.product,
     quantity: transfer.quantity(),
     is_disputed: transfer.is_disputed(),
+    ruling: transfer.ruled?.ruling.id,
     reports: transfer.all_reports().map(report => ReportView {
       device: report.stamp.device,
       number: report.stamp.number,
