@@ -1216,3 +1216,28 @@ test "whatever fails, a ruling that's sent again is made once" {
     expect rule(body).status() == 204 and listed_transfers() == "24 by store/2 bar/2 as r"
   })
 }
+
+test "a ruled report still pairs with another, until that has a ruling of its own" {
+  first: List<Action> = [
+    reports("store", 20_00, 24),
+    reports("bar", 20_20, 12),
+    rules("a", "store/2"),
+  ]
+  (actions, moved, left) = each(
+    (first, "12 disputed by store/2 bar/2 as a", "bar 12, store 188"),
+    (first + [rules("b", "bar/2")], "24 by store/2 as a, 12 by bar/2 as b", "bar 36, store 164"),
+  )
+  expect_books(actions, moved, left)
+}
+
+fn logged_twice_at_the_bar() -> List<Action> {
+  [reports("bar", 20_10, 24), reports("bar-2", 20_12, 24)]
+}
+
+fn ruled_and_then_sent() -> List<Action> {
+  logged_twice_at_the_bar() + [rules("r", "bar/2 bar-2/1"), reports("store", 20_00, 24)]
+}
+
+test "the other end's report joins a ruled trolley" {
+  expect_books(ruled_and_then_sent(), "24 by store/2 bar/2 bar-2/1 as r", "bar 24, store 176")
+}

@@ -79,6 +79,13 @@ pub fn Transfer.is_reported_by(self, role: Role) -> Bool {
   @reports.any(report => report.role == role)
 }
 
+// Each has a trip, and they have none in common. Only a ruled transfer can have several.
+pub fn Transfer.is_on_another_trip(self, other: Transfer) -> Bool {
+  @has_report(one => one.trip is not none)
+    and other.has_report(one => one.trip is not none)
+    and not @has_report(a => other.has_report(b => Evidence.same_trip.links(a, b)))
+}
+
 pub fn Transfer.first_reported(self) -> Stamp {
   (@reports.min_by(report => report.stamp) else panic("a transfer has a report")).stamp
 }
@@ -165,9 +172,57 @@ fn gather_repeats(route: Route, reports: [Report]) -> List<Transfer> {
 
 // ## Ruled trolleys
 
-fn Ruled.transfer(self, route: Route) -> Transfer {
+fn Ruled.first_named(self) -> Stamp {
+  (@named.min_by(report => report.stamp) else panic("a ruling has a report")).stamp
+}
+
+fn Ruled.is_close_to(self, report: Report) -> Bool {
+  @named.any(one => Evidence.same_time.links(one, report))
+}
+
+// It has the time, the quantity and the trip of each report that it names, and its own quantity.
+fn Ruled.links(self, report: Report, evidence: Evidence) -> Bool {
+  match evidence {
+    :same_trip => @named.any(one => evidence.links(one, report))
+    :same_quantity => @is_close_to(report)
+      and (@ruling.quantity == report.quantity
+        or @named.any(one => one.quantity == report.quantity))
+    :same_time => @is_close_to(report)
+  }
+}
+
+// `own` has its named reports, and the repeats so far.
+fn Ruled.is_repeated_by(self, report: Report, own: [Report]) -> Bool {
+  not own.any(one => one.stamp.device == report.stamp.device)
+    and @named.any(one => one.docket() == report.docket())
+    and @is_close_to(report)
+}
+
+// A transfer for each ruling, with any repeats of its dockets. Also returns the other `reports`.
+fn gather_ruled(route: Route, ruled: [Ruled], reports: [Report]) -> (List<Transfer>, List<Report>) {
+  var own = ruled.map(one => one.named), others = List<Report>()
+  for report in reports {
+    match first_repeated(report, ruled, own) {
+      some(index) => own[index].push(report)
+      none => others.push(report)
+    }
+  }
+
+  (List.filled_by(ruled.size, index => ruled[index].transfer(route, own[index])), others)
+}
+
+fn first_repeated(report: Report, ruled: [Ruled], own: [List<Report>]) -> Size? {
+  if report.docket() is none { return none }
+  for index, one in ruled {
+    if one.is_repeated_by(report, own[index]) { return index }
+  }
+
+  none
+}
+
+fn Ruled.transfer(self, route: Route, own: [Report]) -> Transfer {
   var reports = List<Report>(), repeats = List<Report>()
-  for report in @named.sorted_by(one => one.stamp) {
+  for report in own.sorted_by(one => one.stamp) {
     if reports.any(one => one.role == report.role) {
       repeats.push(report)
     } else {
@@ -196,8 +251,22 @@ fn are_different_trolleys(a: Report, b: Report) -> Bool {
 }
 
 fn can_merge(a: Transfer, b: Transfer, evidence: Evidence) -> Bool {
+  if a.ruled is not none { return a.can_take(b, evidence) }
+  if b.ruled is not none { return b.can_take(a, evidence) }
   a.reports.all(x => b.reports.all(y => not are_different_trolleys(x, y)))
     and a.reports.any(x => b.reports.any(y => evidence.links(x, y)))
+}
+
+// Whether `other` can join this ruled transfer. Roles come first, since that rules out all of one
+// handheld's reports cheaply.
+fn Transfer.can_take(self, other: Transfer, evidence: Evidence) -> Bool {
+  @ruled is some(ruled)
+    and other.ruled is none
+    and not other.reports.any(report => @is_reported_by(report.role))
+    and not @is_on_another_trip(other)
+    and other.reports.any(
+      report => ruled.links(report, evidence) or @reports.any(one => evidence.links(one, report))
+    )
 }
 
 // Each joins the earliest that it can. Joining the nearest could strand two reports of a run of
@@ -245,6 +314,7 @@ fn merge(transfers: [Transfer], evidence: Evidence) -> List<Transfer> {
         spec before = merged
         merged[index].reports.extend(transfer.reports)
         merged[index].repeats.extend(transfer.repeats)
+        if transfer.ruled is not none { merged[index].ruled = transfer.ruled }
         prove every other in 0..merged.size {
           if evidence == :same_time and other != index {
             not could_be_joined(merged[index], merged[other])
@@ -267,6 +337,17 @@ fn merge(transfers: [Transfer], evidence: Evidence) -> List<Transfer> {
   merged
 }
 
+// A ruled transfer's times may be far apart, so a report that joins it can bring another in reach.
+fn merge_fully(transfers: [Transfer], evidence: Evidence) -> List<Transfer> {
+  merged = merge(transfers, evidence)
+  is_open = merged.any(
+    one => one.ruled is not none
+      and one.reports.size == 2
+      and merged.any(third => one.can_take(third, evidence))
+  )
+  if is_open { merge(merged, evidence) } else { merged }
+}
+
 // One trolley's dispatch may have been paired with another's receipt, which leaves two reports
 // alone. `transfers` are in order of time.
 fn pair_anew(take transfers: List<Transfer>) -> List<Transfer> {
@@ -282,6 +363,9 @@ fn pair_anew(take transfers: List<Transfer>) -> List<Transfer> {
   var lone = transfers.filter(one => one.reports.size == 1)
   var kept = List<Transfer>(), made = List<Transfer>()
   joint = transfers.filter(one => one.reports.size != 1)
+
+  // A ruled transfer may be close to a report that's far from its first.
+  reach = if transfers.any(one => one.ruled is not none) { forever } else { pairing_window }
   for done, transfer in joint {
     invariant every one in lone { one.reports.size == 1 and transfers.has(one) }
     invariant has_lone_reports_in_order(lone) and are_all_different(lone)
@@ -300,7 +384,7 @@ fn pair_anew(take transfers: List<Transfer>) -> List<Transfer> {
         == times_used(transfers, report)
     }
 
-    match new_partners(transfer, lone) {
+    match new_partners(transfer, lone, reach) {
       some((first, second)) => {
         (a, b) = transfer.halves()
         made.push(pair_of(a, lone[first]))
@@ -324,7 +408,7 @@ fn pair_anew(take transfers: List<Transfer>) -> List<Transfer> {
 }
 
 // The positions in `lone` of the reports that take this transfer's two, if it gives them up.
-fn new_partners(transfer: Transfer, lone: [Transfer]) -> (Size, Size)? {
+fn new_partners(transfer: Transfer, lone: [Transfer], reach: Duration) -> (Size, Size)? {
   claim if result is some((first, second)) {
     transfer.reports.size == 2
       and first != second
@@ -334,38 +418,55 @@ fn new_partners(transfer: Transfer, lone: [Transfer]) -> (Size, Size)? {
       and could_be_one_trolley(transfer.reports[1], lone[second].reports[0])
   }
 
-  [a, b] = transfer.reports else return none
-  if Evidence.same_trip.links(a, b) { return none }
+  if not transfer.can_be_halved() { return none }
+  (a, b) = transfer.halves()
+  if can_merge(a, b, :same_trip) { return none }
 
-  first = try earliest_partner(a, lone, :same_time)
-  second = try earliest_partner(b, lone, :same_time)
+  first = try earliest_partner(a, lone, :same_time, reach)
+  second = try earliest_partner(b, lone, :same_time, reach)
   var choices = List<(Size, Size)>()
-  if a.quantity != b.quantity { choices.push((first, second)) }
-  if earliest_partner(a, lone, :same_quantity) is some(equal) { choices.push((equal, second)) }
-  if earliest_partner(b, lone, :same_quantity) is some(equal) { choices.push((first, equal)) }
+  if not can_merge(a, b, :same_quantity) { choices.push((first, second)) }
+  if earliest_partner(a, lone, :same_quantity, reach) is some(equal) {
+    choices.push((equal, second))
+  }
+
+  if earliest_partner(b, lone, :same_quantity, reach) is some(equal) {
+    choices.push((first, equal))
+  }
+
   (i, j) = try choices.min_by(((x, y)) => (min(x, y), max(x, y)))
   if i == j { panic("a report that fits both would have joined them") }
   (i, j)
 }
 
-fn earliest_partner(report: Report, lone: [Transfer], evidence: Evidence) -> Size? {
-  claim if result is some(index) {
-    index < lone.size
-      and do_not_clash(report, lone[index].reports[0])
-      and evidence.links(report, lone[index].reports[0])
-  }
+fn earliest_partner(
+  half: Transfer,
+  lone: [Transfer],
+  evidence: Evidence,
+  reach: Duration,
+) -> Size? {
+  claim if result is some(index) { index < lone.size and can_merge(half, lone[index], evidence) }
 
-  first = lone.partition_point(one => one.reports[0].stamp.at < report.stamp.at - pairing_window)
-  past = lone.partition_point(one => one.reports[0].stamp.at <= report.stamp.at + pairing_window)
+  at = half.reports[0].stamp.at
+  first = lone.partition_point(one => one.reports[0].stamp.at < at - reach)
+  past = lone.partition_point(one => one.reports[0].stamp.at <= at + reach)
   for index in first..past {
-    other = lone[index].reports[0]
-    if not are_different_trolleys(report, other) and evidence.links(report, other) { return index }
+    if can_merge(half, lone[index], evidence) { return index }
   }
 
   none
 }
 
-// Each report takes its repeats with it.
+// The reports that a ruling names stay together.
+fn Transfer.can_be_halved(self) -> Bool {
+  @reports.size == 2 and not @reports.all(report => @is_ruled_in(report.role))
+}
+
+fn Transfer.is_ruled_in(self, role: Role) -> Bool {
+  @ruled is some(ruled) and ruled.named.any(one => one.role == role)
+}
+
+// Each report takes its repeats with it, and any ruling that names one of them.
 fn Transfer.halves(self) -> (Transfer, Transfer) {
   proved require @reports.size == 2 and @is_plausible()
   claim result.0.route == @route and result.0.reports == [@reports[0]] and result.0.is_plausible()
@@ -380,11 +481,13 @@ fn Transfer.halves(self) -> (Transfer, Transfer) {
       route: @route,
       reports: [@reports[0]],
       repeats: @repeats.filter(one => one.role == role),
+      ruled: if @is_ruled_in(role) { @ruled } else { none },
     },
     Transfer {
       route: @route,
       reports: [@reports[1]],
       repeats: @repeats.filter(one => one.role != role),
+      ruled: if @is_ruled_in(role) { none } else { @ruled },
     },
   )
 }
@@ -402,6 +505,7 @@ fn pair_of(a: Transfer, b: Transfer) -> Transfer {
     route: a.route,
     reports: if is_first { a.reports + b.reports } else { b.reports + a.reports },
     repeats: a.repeats + b.repeats,
+    ruled: a.ruled else b.ruled,
   }
 }
 
@@ -428,9 +532,17 @@ pub fn pair(route: Route, reports: [Report], ruled: [Ruled] = []) -> List<Transf
   // Reports of different trolleys aren't taken for one.
   claim every one in result { one.route == route and one.is_plausible() }
 
-  alone = gather_repeats(route, reports.sorted_by(report => report.stamp.at))
-  pair_anew(merge(merge(merge(alone, :same_trip), :same_quantity), :same_time))
-    + ruled.map(one => one.transfer(route))
+  gathered = gather(route, reports, ruled)
+  pair_anew(merge_fully(merge_fully(merge_fully(gathered, :same_trip), :same_quantity), :same_time))
+}
+
+// A transfer for each ruling and each docket, and for each other report, in order of time.
+fn gather(route: Route, reports: [Report], ruled: [Ruled]) -> List<Transfer> {
+  sorted = reports.sorted_by(report => report.stamp.at)
+  if ruled.is_empty() { return gather_repeats(route, sorted) }
+
+  (named, others) = gather_ruled(route, ruled.sorted_by(one => one.first_named()), sorted)
+  (named + gather_repeats(route, others)).sorted_by(one => one.first_reported())
 }
 
 // ## Terms for the claims

@@ -224,3 +224,94 @@ test "pairing follows the rules' own words" (seed: u32, has_repeats: Bool) {
       == stamps_in(plainly_paired(reports))
   }
 }
+
+// ## Rulings
+
+fn ruled_as(id: Code, named: [Report], quantity: Quantity? = none) -> Ruled {
+  route = Route { from: "store", to: "bar", product: "lager" }
+  Ruled { ruling: Ruling { id, route, reports: [], quantity }, named }
+}
+
+fn paired_with(ruled: [Ruled], reports: [Report]) -> List<Transfer> {
+  pair(ruled[0].ruling.route, reports, ruled)
+}
+
+test "a report pairs with any that a ruling names, though it doesn't stand for its role" {
+  ruled = ruled_as("r", [report(:sender, 0, trip: "a"), report(:sender, 100, trip: "b")])
+  (other, size) = each(
+    (report(:receiver, 130), 1),
+    (report(:receiver, 131), 2),
+    (report(:receiver, 50), 2),
+    (report(:receiver, 999, trip: "b"), 1),
+    (report(:receiver, 0, trip: "c"), 2),
+    (report(:sender, 0), 2),
+  )
+  expect paired_with([ruled], [other]).size == size
+}
+
+test "a ruling's quantity is paired ahead of an earlier report" {
+  ruled = ruled_as("r", [report(:sender, 0, 48)], quantity: 24)
+  transfers = paired_with([ruled], [report(:receiver, 5, 12), report(:receiver, 10, 24)])
+  expect transfers.map(one => Int(one.quantity())) == [24, 12]
+}
+
+test "a report that joins a ruled transfer can bring an earlier one with it" {
+  ruled = ruled_as("r", [report(:sender, 0), report(:sender, 200)])
+  expect paired_with([ruled], [report(:runner, 150, 1), report(:receiver, 175, 2)]).size == 1
+}
+
+test "a named report's docket moves once, unless the same handheld logs it again" {
+  docket = report(:receiver, 100, trip: "a")
+  ruled = ruled_as("r", [docket, from_handheld("second", report(:receiver, 500))])
+  (device, minutes, size) = each(
+    ("third", 70, 1),
+    ("third", 130, 1),
+    ("third", 131, 2),
+    ("second", 100, 2),
+    ("receiver", 101, 2),
+  )
+  repeat = from_handheld(device, report(:receiver, minutes, trip: "a"))
+  transfers = paired_with([ruled], [repeat])
+  expect transfers.size == size and transfers[0].arrived().at == minute(min(minutes, 100))
+}
+
+test "a ruling on one report alone changes no pairing" (seed: u32) {
+  var rng = random.new(seed)
+  for size in 4..16 {
+    reports =
+      List.filled_by(size, number => drawn_report(number, edit rng)).sorted_by(one => one.stamp)
+    for named in reports {
+      after = paired_with([ruled_as("r", [named])], reports.filter(one => one != named))
+      expect stamps_in(after.map(one => one.all_reports())) == stamps_in(plainly_paired(reports))
+    }
+  }
+}
+
+// Whether a report that's left apart from this ruled transfer should have joined it.
+fn belongs_with(transfer: Transfer, ruled: Ruled, other: Transfer) -> Bool {
+  trips = transfer.all_reports().filter_map(one => one.trip)
+  other.reports.all(
+    one => transfer.reports.all(own => own.role != one.role)
+      and (trips.is_empty() or trips.has(one.trip else trips[0]))
+  ) and other.reports.any(one => (ruled.named + transfer.reports).any(own => is_near(own, one)))
+}
+
+test "rulings stay whole and apart, and no report that fits one is left out of it" (seed: u32) {
+  var rng = random.new(seed)
+  for size in 6..20 {
+    var reports = List.filled_by(size, number => drawn_report(number, edit rng))
+    for edit one in reports { one.stamp.at += 90m * rng.below(2) }
+    every_stamp = reports.map(one => one.stamp).sorted()
+    ids: List<Code> = ["q", "r", "s"]
+    ruled = ids.map(id => ruled_as(id, reports.split_off(reports.size - 1 - rng.below(2))))
+
+    transfers = paired_with(ruled, reports.sorted_by(one => one.stamp))
+    expect transfers.flat_map(one => one.all_reports()).map(one => one.stamp).sorted()
+      == every_stamp
+    for one in ruled {
+      [own] = transfers.filter(other => other.ruled?.value == one) else panic("not one transfer")
+      expect one.named.all(named => own.all_reports().has(named))
+      expect not transfers.any(other => other.ruled is none and belongs_with(own, one, other))
+    }
+  }
+}
