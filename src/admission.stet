@@ -20,6 +20,12 @@ pub type Refusal =
 
 pub Refusal is Json
 
+pub fn date_refusal(at: Moment, now: Moment) -> Refusal? {
+  if at > now + max_clock_lead { return :in_the_future }
+  if at < earliest_time { return :too_old }
+  none
+}
+
 pub fn refusal(record: Record, device: Device, places: Set<Text>, now: Moment) -> Refusal? {
   claim result is not none or record.at <= now + 5m
 
@@ -31,8 +37,7 @@ pub fn refusal(record: Record, device: Device, places: Set<Text>, now: Moment) -
     (load.from == own) != (load.to == own)
   }
 
-  if record.at > now + max_clock_lead { return :in_the_future }
-  if record.at < earliest_time { return :too_old }
+  if date_refusal(record.at, now) is some(reason) { return reason }
 
   match record.entry {
     :delivery(_) | :sale(_) | :count(_) => if device.place is none { return :needs_a_place }

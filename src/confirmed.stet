@@ -2,7 +2,7 @@
 import ./decisions { Share, Standing }
 import ./ledger { Shelf }
 import ./placing { Confirmation, Move, RoughTime }
-import ./records { Stamp }
+import ./records { Stamp, ahead_of_records }
 import ./transfers { Route, Transfer, Window, pairing_window }
 
 // Some or all of a confirmed trolley's load.
@@ -139,9 +139,6 @@ fn start(window: Window) -> Stamp { ahead_of_records(min(opened_at(window) + 1us
 fn end(window: Window) -> Stamp { ahead_of_records(window.by) }
 
 fn is_inside(logged: Stamp, window: Window) -> Bool { opened_at(window) < logged.at < window.by }
-
-// With no device, this sorts ahead of any sale or count at that time.
-fn ahead_of_records(at: Moment) -> Stamp { Stamp { at, device: "", slot: 0, number: 0 } }
 
 // ## Terms for the claims
 

@@ -62,5 +62,12 @@ pub Migrations is db.Schema {
           quantity bigint check (quantity >= 1))
         """,
     ),
+    db.step(
+      "add_ruling_times",
+      """
+        alter table ruling add column left_at timestamptz, add column arrived_at timestamptz,
+          add check ((left_at is null) = (arrived_at is null) and left_at <= arrived_at)
+        """,
+    ),
   ]
 }

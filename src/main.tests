@@ -785,9 +785,11 @@ test "a real loss of a trolley's size is listed a count late" {
 
 // ## Corrections
 
-// `time` is on day 1, and 18_30 is half past six.
+// 18_30 is half past six.
+fn day_one(time: Int) -> Int { on_day(1, time / 100, time % 100) }
+
 fn logs(device: Str, time: Int, take entry: Entry) -> Action {
-  :log((device, on_day(1, time / 100, time % 100), entry))
+  :log((device, day_one(time), entry))
 }
 
 fn reports(device: Str, time: Int, quantity: Int, trip: Code? = none) -> Action {
@@ -1058,13 +1060,24 @@ test "a partly reported confirmation hides no part of a loss" {
 // ## Rulings
 
 // `names` are as in "store/2 bar/3".
-fn ruling_body(id: Str, names: Str, quantity: Int? = none) -> Text {
+fn ruling_body(
+  id: Str,
+  names: Str,
+  quantity: Int? = none,
+  left: Int? = none,
+  arrived: Int? = none,
+) -> Text {
   named = names.words().map(name => {
     (device, number) = name.cut('/')
     `{"device":` + "{json.quote(device)},\"number\":{number else ""}}"
   })
 
-  head = json.object().put("id", id).put("quantity", quantity).finish()
+  head = json.object()
+    .put("id", id)
+    .put("quantity", quantity)
+    .put("left", left.map(at => time_text(at)))
+    .put("arrived", arrived.map(at => time_text(at)))
+    .finish()
   head.trim_suffix("}") + `,"reports":[` + named.join(",") + "]}"
 }
 
@@ -1075,7 +1088,7 @@ fn rules(id: Str, names: Str, quantity: Int? = none) -> Action {
 }
 
 fn bar_lost(quantity: Int, time: Int) -> Finding {
-  ("loss", "bar", "counted_short", quantity, time_text(on_day(1, time / 100, time % 100)))
+  ("loss", "bar", "counted_short", quantity, time_text(day_one(time)))
 }
 
 // The store logs a trolley at 20:00, and the bar at `time`.
@@ -1154,6 +1167,7 @@ test "a ruling that's refused changes nothing" {
     before = saved_rows()
     for body in [
       ruling_body("r", "store/2 bar/2", 24),
+      ruling_body("r", "store/2 bar/2", left: 0, arrived: 0),
       ruling_body("r", "store/2"),
       ruling_body("s", "store-2/1 bar/2"),
       ruling_body("s", "store/1"),
@@ -1172,6 +1186,12 @@ test "a ruling that's refused changes nothing" {
       ruling_body("s", "store-2/1", 0),
       ruling_body("s", "store-2/1 store-2/1"),
       ruling_body("s", "store-2/0"),
+      ruling_body("s", "store-2/1", left: 0),
+      ruling_body("s", "store-2/1", arrived: 0),
+      ruling_body("s", "store-2/1", left: 1, arrived: 0),
+      ruling_body("s", "store-2/1", left: 0, arrived: 9 * 60 + 6),
+      ruling_body("s", "store-2/1", left: 0, arrived: 1)
+        .replace(time_text(0), "-004713-11-23T00:00:00Z"),
       ruling_body("Not a code", "store-2/1"),
     ] {
       expect rule(body).status() == 400
@@ -1240,4 +1260,94 @@ fn ruled_and_then_sent() -> List<Action> {
 
 test "the other end's report joins a ruled trolley" {
   expect_books(ruled_and_then_sent(), "24 by store/2 bar/2 bar-2/1 as r", "bar 24, store 176")
+}
+
+// ## A ruling's times
+
+fn times(id: Str, names: Str, left: Int, arrived: Int) -> Action {
+  :rule(ruling_body(id, names, left: day_one(left), arrived: day_one(arrived)))
+}
+
+fn sold_before_it_was_logged() -> List<Action> {
+  [logs("bar", 20_00, sale(10)), reports("bar", 20_05, 24)]
+}
+
+test "a trolley that's logged after its first sale is suggested as missing" {
+  after_actions(sold_before_it_was_logged(), () => {
+    expect findings() == [("likely_transfer", "bar", "oversold", 10, time_text(day_one(20_00)))]
+    expect suggested() == "10 from store"
+  })
+}
+
+test "a ruling's times cover that sale, and are shown" {
+  left = each(19_45, 20_00)
+  ruling = ruling_body("r", "bar/3", left: day_one(left), arrived: day_one(20_00))
+  after_actions(sold_before_it_was_logged() + [Action.rule(ruling), :rule(ruling)], () => {
+    expect findings() == [] and suggested() == "" and balances() == "bar 14, store 176"
+    for listed in [manager().get("/transfers"), manager().get("/rulings")] {
+      expect listed.text_at("items.0.left") == time_text(day_one(left))
+      expect listed.text_at("items.0.arrived") == time_text(day_one(20_00))
+    }
+
+    expect manager().get("/transfers").text_at("items.0.reports.0.at") == time_text(day_one(20_05))
+  })
+}
+
+fn timed_and_then_sent(time: Int) -> List<Action> {
+  sold_before_it_was_logged() + [times("r", "bar/3", 19_45, 20_00), reports("store", time, 24)]
+}
+
+test "a report joins a ruled trolley within half an hour of the ruling's times or its reports'" {
+  (time, moved, left) = each(
+    (19_15, "24 by store/2 bar/3 as r", "bar 14, store 176"),
+    (19_14, "24 by store/2, 24 by bar/3 as r", "bar 38, store 152"),
+    (20_35, "24 by bar/3 store/2 as r", "bar 14, store 176"),
+  )
+  expect_books(timed_and_then_sent(time), moved, left)
+}
+
+test "a docket that's repeated near a ruling's times moves once" {
+  expect_books(
+    [
+      reports("bar", 22_00, 24, "d7"),
+      times("r", "bar/2", 20_00, 20_10),
+      reports("bar-2", 20_40, 24, "d7"),
+    ],
+    "24 by bar-2/1 bar/2 as r",
+    "bar 24, store 176",
+  )
+}
+
+test "each end books a ruled trolley ahead of a count at the ruling's time" {
+  counted = [
+    logs("store", 19_59, count(200)),
+    logs("store", 20_00, count(176)),
+    logs("bar", 20_09, count(0)),
+    logs("bar", 20_10, count(24)),
+  ]
+  expect_books(
+    counted[..]
+      + [reports("store-2", each(13_00, 23_00), 24), times("r", "store-2/1", 20_00, 20_10)],
+    "24 by store-2/1 as r",
+    "bar 24, store 176",
+  )
+}
+
+test "a ruled trolley is only moving between the ruling's times" {
+  (time, status) = each((19_59, "loss"), (20_05, "unexplained"), (20_11, "loss"))
+  (device, name) = each(("store", "store/2"), ("bar-2", "bar-2/1"))
+  counted = [
+    logs("bar", 13_00, delivery(100)),
+    logs("bar", time, count(if time > 20_10 { 94 } else { 70 })),
+    reports(device, 21_00, 24),
+  ]
+  after_actions(counted[..] + [times("r", name, 20_00, 20_10)], () => {
+    expect findings() == [(status, "bar", "counted_short", 30, time_text(day_one(time)))]
+  })
+}
+
+test "a ruling may be dated up to five minutes ahead" {
+  after_actions(logged_apart(), () => {
+    expect rule(ruling_body("r", "bar/2", left: 0, arrived: 9 * 60 + 5)).status() == 204
+  })
 }

@@ -39,6 +39,9 @@ pub data Record { device: Code, number: RecordNumber, at: Moment, entry: Entry }
 // device's order, which is its number unless it's a correction.
 pub data Stamp is Ordered { at: Moment, device: Text, slot: Int, number: Int }
 
+// With no device, this sorts ahead of any sale or count at that time.
+pub fn ahead_of_records(at: Moment) -> Stamp { Stamp { at, device: "", slot: 0, number: 0 } }
+
 pub type Kind = delivery | sale | count | transfer | check_in | void
 
 pub fn Entry.kind(self) -> Kind {

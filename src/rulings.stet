@@ -11,8 +11,16 @@ pub fn Name.of(report: Report) -> Name {
   Name { device: report.stamp.device, number: report.stamp.number }
 }
 
+pub data Times { left: Moment, arrived: Moment } where left <= arrived
+
 // These reports are of one trolley. They all had this route when the ruling was made.
-pub data Ruling { id: Code, route: Route, reports: List<Name>, quantity: Quantity? = none }
+pub data Ruling {
+  id: Code,
+  route: Route,
+  reports: List<Name>,
+  quantity: Quantity? = none,
+  times: Times? = none,
+}
 
 // The route of each of one device's reports that count. `records.in_order` has sorted its records.
 pub fn routes_reported(sorted: [Record]) -> Map<Name, Route> {

@@ -25,6 +25,11 @@ test "the earliest of each role stands for it, and a ruling's quantity outranks 
 
 fn id_of(number: Int) -> Code { Code.of("r-{number}") else panic("not a code") }
 
+fn drawn_times(edit rng: random.Rng) -> Times {
+  left = samples.minute(rng.below(300))
+  Times { left, arrived: left + 10m * rng.below(5) }
+}
+
 // About half of the reports are named, up to three to a ruling.
 fn drawn_rulings(listed: [Transfer], edit rng: random.Rng) -> List<Ruling> {
   var made = List<Ruling>()
@@ -38,6 +43,7 @@ fn drawn_rulings(listed: [Transfer], edit rng: random.Rng) -> List<Ruling> {
         route,
         reports: names.split_off(max(names.size - 1 - rng.below(3), 0)),
         quantity: Quantity.of(rng.below(2) * rng.below(20)),
+        times: if rng.below(2) == 0 { drawn_times(edit rng) } else { none },
       })
     }
   }

@@ -7,7 +7,7 @@ import ./codes { Code }
 import ./decisions { Decision }
 import ./festival { Festival }
 import ./records { Device, Entry, Quantity, Record, RecordNumber }
-import ./rulings { Name, Ruling }
+import ./rulings { Name, Ruling, Times }
 import ./transfers { Route, Window }
 
 pub data RecordRow is Row {
@@ -80,6 +80,8 @@ pub data RulingRow is Row {
   devices: List<Text>,
   numbers: List<Int>,
   quantity: Quantity?,
+  left_at: Moment?,
+  arrived_at: Moment?,
 }
 
 pub fn RulingRow.of(ruling: Ruling) -> RulingRow {
@@ -91,6 +93,8 @@ pub fn RulingRow.of(ruling: Ruling) -> RulingRow {
     devices: ruling.reports.map(name => name.device),
     numbers: ruling.reports.map(name => name.number),
     quantity: ruling.quantity,
+    left_at: ruling.times?.left,
+    arrived_at: ruling.times?.arrived,
   }
 }
 
@@ -100,6 +104,11 @@ fn RulingRow.ruling(self) -> Ruling {
     route: Route { from: @from_place, to: @to_place, product: @product },
     reports: List.filled_by(@devices.size, i => Name { device: @devices[i], number: @numbers[i] }),
     quantity: @quantity,
+    times: if (@left_at, @arrived_at) is (some(left), some(arrived)) {
+      Times { left, arrived }
+    } else {
+      none
+    },
   }
 }
 

@@ -2,8 +2,8 @@
 import json { Json }
 import ./codes { Code }
 import ./ledger { Shelf }
-import ./records { Load, Quantity, Stamp }
-import ./rulings { Ruling }
+import ./records { Load, Quantity, Stamp, ahead_of_records }
+import ./rulings { Ruling, Times }
 
 // How far apart two reports of one trolley may be, unless they share a trip's label. It allows for
 // the walk, for logging late and for clocks that differ.
@@ -75,9 +75,7 @@ pub fn Transfer.is_disputed(self) -> Bool {
   @ruled?.ruling.quantity is none and @has_report(report => report.quantity != @quantity())
 }
 
-pub fn Transfer.is_reported_by(self, role: Role) -> Bool {
-  @reports.any(report => report.role == role)
-}
+fn Transfer.is_reported_by(self, role: Role) -> Bool { @reports.any(report => report.role == role) }
 
 // Each has a trip, and they have none in common. Only a ruled transfer can have several.
 pub fn Transfer.is_on_another_trip(self, other: Transfer) -> Bool {
@@ -86,21 +84,32 @@ pub fn Transfer.is_on_another_trip(self, other: Transfer) -> Bool {
     and not @has_report(a => other.has_report(b => Evidence.same_trip.links(a, b)))
 }
 
+// If a ruling gives these, they stand for all of its reports' times, except in pairing.
+pub fn Transfer.ruled_times(self) -> Times? { @ruled?.ruling.times }
+
+pub fn Transfer.is_timed_by(self, role: Role) -> Bool {
+  if @ruled_times() is none { @is_reported_by(role) } else { role != :runner }
+}
+
 pub fn Transfer.first_reported(self) -> Stamp {
+  if @ruled_times() is some(times) { return ahead_of_records(times.left) }
   (@reports.min_by(report => report.stamp) else panic("a transfer has a report")).stamp
 }
 
 pub fn Transfer.last_reported(self) -> Stamp {
+  if @ruled_times() is some(times) { return ahead_of_records(times.arrived) }
   (@reports.max_by(report => report.stamp) else panic("a transfer has a report")).stamp
 }
 
 // Each end goes by its own report if it made one, since that's in order with its sales and counts.
 pub fn Transfer.left(self) -> Stamp {
+  if @ruled_times() is not none { return @first_reported() }
   own = @reports.first_where(report => report.role == :sender) else return @first_reported()
   own.stamp
 }
 
 pub fn Transfer.arrived(self) -> Stamp {
+  if @ruled_times() is not none { return @last_reported() }
   own = @reports.first_where(report => report.role == :receiver) else return @last_reported()
   own.stamp
 }
@@ -177,10 +186,13 @@ fn Ruled.first_named(self) -> Stamp {
 }
 
 fn Ruled.is_close_to(self, report: Report) -> Bool {
-  @named.any(one => Evidence.same_time.links(one, report))
+  at = report.stamp.at
+  @named.any(one => are_in_reach(one.stamp.at, at))
+    or (@ruling.times is some(times)
+      and (are_in_reach(times.left, at) or are_in_reach(times.arrived, at)))
 }
 
-// It has the time, the quantity and the trip of each report that it names, and its own quantity.
+// It has the time, the quantity and the trip of each report that it names, and its own.
 fn Ruled.links(self, report: Report, evidence: Evidence) -> Bool {
   match evidence {
     :same_trip => @named.any(one => evidence.links(one, report))
@@ -237,8 +249,12 @@ fn Ruled.transfer(self, route: Route, own: [Report]) -> Transfer {
 
 type Evidence = same_trip | same_quantity | same_time
 
+fn are_in_reach(a: Moment, b: Moment) -> Bool {
+  a - b <= pairing_window and b - a <= pairing_window
+}
+
 fn Evidence.links(self, a: Report, b: Report) -> Bool {
-  is_close = a.stamp.at - b.stamp.at <= pairing_window and b.stamp.at - a.stamp.at <= pairing_window
+  is_close = are_in_reach(a.stamp.at, b.stamp.at)
   match self {
     :same_trip => a.trip is not none and a.trip == b.trip
     :same_quantity => is_close and a.quantity == b.quantity

@@ -81,8 +81,8 @@ fn journeys_by_shelf(reported: [Transfer]) -> Map<Shelf, List<Journey>> {
   var journeys = Map<Shelf, List<Journey>>()
   for transfer in reported {
     (first, last) = (transfer.first_reported().at, transfer.last_reported().at)
-    left = if transfer.is_reported_by(:sender) { first } else { first - pairing_window }
-    arrived = if transfer.is_reported_by(:receiver) { last } else { last + pairing_window }
+    left = if transfer.is_timed_by(:sender) { first } else { first - pairing_window }
+    arrived = if transfer.is_timed_by(:receiver) { last } else { last + pairing_window }
     ends = [(transfer.route.source(), left, last), (transfer.route.destination(), first, arrived)]
     for (shelf, from, to) in ends {
       // This end's own report is in order with its counts, and nothing shows that it took any time.

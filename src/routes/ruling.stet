@@ -5,9 +5,10 @@ import server/db { Tx }
 import server/http
 import server/verbs { Verbs }
 import /src/access { Manager }
+import /src/admission
 import /src/codes { Code }
 import /src/records { Quantity, RecordNumber }
-import /src/rulings { Name, Ruling }
+import /src/rulings { Name, Ruling, Times }
 import /src/storage { RulingRow }
 import /src/transfers { Route }
 import ./stock { Filter, Items }
@@ -25,26 +26,51 @@ pub fn add_routes(edit router: http.Router<Text>) {
 
 data SentName { device: Code, number: RecordNumber }
 type SentNames = List<SentName> where 1 <= it.size <= max_reports
-data NewRuling is Json { id: Code, reports: SentNames, quantity: Quantity? }
+
+data NewRuling is Json {
+  id: Code,
+  reports: SentNames,
+  quantity: Quantity?,
+  left: Moment?,
+  arrived: Moment?,
+}
+
+fn NewRuling.times(self, now: Moment) -> Times? {
+  if @left is none and @arrived is none { return none }
+
+  (some(left), some(arrived)) =
+    (@left, @arrived) else fail error.bad_request("Give both times or neither.")
+  if left > arrived {
+    fail error.bad_request("It can't have arrived before it left.")
+  }
+
+  if [left, arrived].any(at => admission.date_refusal(at, now) is not none) {
+    fail error.bad_request("A time is in the future, or too old to store.")
+  }
+
+  Times { left, arrived }
+}
 
 fn add_ruling(manager: Manager, edit tx: Tx, new: NewRuling) {
   names = new.reports.map(one => Name { device: one.device, number: one.number })
   if Set.of(names).size < names.size { fail error.bad_request("A report is named twice.") }
+  times = new.times(Clock.now())
 
   rows = access.lock_rulings(manager, edit tx)
   made = storage.load_rulings(manager, edit tx)
   if made.first_where(one => one.id == new.id) is some(earlier) {
-    if earlier.reports.sorted() == names.sorted() and earlier.quantity == new.quantity { return }
+    if earlier.reports.sorted() == names.sorted()
+        and earlier.quantity == new.quantity
+        and earlier.times == times {
+      return
+    }
+
     fail error.conflict("Another ruling has that id. Withdraw it first.", code: "id_taken")
   }
 
   route = route_of(names, made, manager, edit tx)
-  tx.insert(rows, RulingRow.of(Ruling {
-    id: new.id,
-    route,
-    reports: names,
-    quantity: new.quantity,
-  }))
+  ruling = Ruling { id: new.id, route, reports: names, quantity: new.quantity, times }
+  tx.insert(rows, RulingRow.of(ruling))
 }
 
 // Fails unless these are reports of one route, which no ruling has yet. It reads a device at a
@@ -83,6 +109,8 @@ data RulingView is Json {
   product: Code,
   reports: List<Name>,
   quantity: Quantity?,
+  left: Moment?,
+  arrived: Moment?,
   is_lapsed: Bool,
 }
 
@@ -98,6 +126,8 @@ fn list_rulings(manager: Manager, request: http.Request, filter: Filter) -> Item
     product: one.route.product,
     reports: one.reports,
     quantity: one.quantity,
+    left: one.times?.left,
+    arrived: one.times?.arrived,
     is_lapsed: not in_force.has(one.id),
   })
 

@@ -198,6 +198,8 @@ data TransferView is Json {
   quantity: Int,
   is_disputed: Bool,
   ruling: Code?,
+  left: Moment?,
+  arrived: Moment?,
   reports: List<ReportView>,
 }
 
@@ -215,6 +217,8 @@ fn TransferView.of(transfer: Transfer) -> TransferView {
     quantity: transfer.quantity(),
     is_disputed: transfer.is_disputed(),
     ruling: transfer.ruled?.ruling.id,
+    left: transfer.ruled_times()?.left,
+    arrived: transfer.ruled_times()?.arrived,
     reports: transfer.all_reports().map(report => ReportView {
       device: report.stamp.device,
       number: report.stamp.number,
