@@ -6,7 +6,8 @@ import ./festival { Festival }
 import ./ledger { Discrepancy }
 import ./records { Device, Entry, Quantity, Record }
 import ./samples {
-  Pause, Site, Sketch, Small, count, crew, delivery, log, sale, sketched, trolley, void,
+  Pause, Site, Sketch, Small, correct_some_reports, count, crew, delivery, log, sale, sketched,
+  trolley,
 }
 import ./suggestions
 
@@ -114,23 +115,6 @@ test "reports outside their windows bring back nothing that any confirmation exp
 
     for explained in suggested.flat_map(each_one => each_one.explains) {
       expect left_of(explained, after) <= left_of(explained, confirmed)
-    }
-  }
-}
-
-// Voids the record, and enters it again under a new number.
-fn enter_again(record: Record, edit uploaded: List<Record>) {
-  next = uploaded.count(one => one.device == record.device) + 1
-  uploaded.push(Record { ..copy record, number: next, entry: void(record.number) })
-  uploaded.push(Record { ..copy record, number: next + 1 })
-}
-
-fn correct_some_reports(edit uploaded: List<Record>, edit rng: random.Rng) {
-  for record in copy uploaded {
-    is_voided =
-      uploaded.any(one => one.device == record.device and one.entry == void(record.number))
-    if record.entry is :transfer(_) and not is_voided and rng.below(2) == 0 {
-      enter_again(record, edit uploaded)
     }
   }
 }

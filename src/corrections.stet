@@ -72,6 +72,22 @@ pub fn in_device_order(numbered: [[Record]], uploaded: [Record]) -> List<Slotted
   slotted
 }
 
+// The numbers that directly correct each one, even if they've been voided in turn. `uploaded` is in
+// order of number.
+pub fn by_original(uploaded: [Record]) -> Map<Int, List<Int>> {
+  mistakes = mistakes_in(uploaded)
+  numbered = uploaded.chunks_by(record => record.number)
+  var found = Map<Int, List<Int>>()
+  for index in 1..numbered.size {
+    record = numbered[index][0]
+    if corrected_by(record, numbered[index - 1], mistakes, proof_only(uploaded)) is some(number) {
+      found.get_or_insert(number, []).push(record.number)
+    }
+  }
+
+  found
+}
+
 // The number that `record` corrects. `previous` has each version of the last number below its own.
 fn corrected_by(
   record: Record,

@@ -7,7 +7,7 @@ import ./decisions { Decision, Share, Standing }
 import ./ledger { Change, Ledger, Shelf, Step }
 import ./placing { Move }
 import ./records { Device, Entry, Record, Stamp }
-import ./rulings { Ruling }
+import ./rulings { Corrected, Ruling }
 import ./timeline { Progress, Timeline }
 import ./transfers { Report, Role, Route, Transfer }
 
@@ -89,7 +89,7 @@ fn assemble(devices: [Device], sorted: [Record], decided: [Decision], ruled: [Ru
     tracked.push(Tracked { device, progress: Frozen.of(own.progress) })
   }
 
-  paired = books.paired_reports(ruled)
+  paired = books.paired_reports(ruled, Corrected.of(ruled, sorted))
   (standings, shares) = decisions.standings(decided, paired)
   books.add_trolleys(paired, shares, standings)
 
@@ -145,7 +145,7 @@ fn own_shelf(place: Code?, product: Code) -> Shelf {
   Shelf { place: place else panic("a runner's upload of this record is refused"), product }
 }
 
-fn Books.paired_reports(self, ruled: [Ruling]) -> List<Transfer> {
+fn Books.paired_reports(self, ruled: [Ruling], corrected: Corrected) -> List<Transfer> {
   claim every route: Route { transfers.are_paired(result, route, @on(route)) }
 
   rulings_on = ruled.group_by(ruling => ruling.route)
@@ -156,7 +156,7 @@ fn Books.paired_reports(self, ruled: [Ruling]) -> List<Transfer> {
       _rest.has(other) or transfers.are_paired(paired, other, @on(other))
     }
 
-    (free, named) = rulings.apply(rulings_on.get(route) else [], reports)
+    (free, named) = rulings.apply(rulings_on.get(route) else [], reports, corrected)
     on_route = transfers.pair(route, free, named)
     prove identical((paired + on_route).filter(one => one.route == route), on_route)
     prove every other: Route {

@@ -1351,3 +1351,42 @@ test "a ruling may be dated up to five minutes ahead" {
     expect rule(ruling_body("r", "bar/2", left: 0, arrived: 9 * 60 + 5)).status() == 204
   })
 }
+
+// ## Corrections of ruled reports
+
+fn ruled_and_corrected() -> List<Action> {
+  ruled_and_then_sent() + [logs("bar", 21_00, void(2)), reports("bar", 20_10, 30)]
+}
+
+test "a correction takes its report's place in a ruling, and no other ruling can have it" {
+  after_actions(ruled_and_corrected(), () => {
+    expect rule(ruling_body("s", "bar/4")).status() == 409
+    expect listed_transfers() == "30 disputed by store/2 bar/4 bar-2/1 as r"
+    expect balances() == "bar 30, store 170"
+    expect manager().get("/rulings").json_at("items.0.is_lapsed") == "false"
+  })
+}
+
+test "a ruling lapses once none of its reports count, and can still be repeated" {
+  voided = [logs("bar", 21_10, void(4)), logs("bar-2", 21_10, void(1))]
+  after_actions(ruled_and_corrected() + voided + [rules("r", "bar/2 bar-2/1")], () => {
+    expect listed_transfers() == "24 by store/2" and balances() == "bar 24, store 176"
+    expect manager().get("/rulings?place=bar").json_at("items.0.is_lapsed") == "true"
+  })
+}
+
+test "a correction to another place drops out of a ruling, and is free to rule on" {
+  elsewhere = [
+    reports("store", 20_00, 24),
+    rules("r", "store/2", 48),
+    logs("store", 21_00, void(2)),
+    logs("store", 20_00, trolley("store", "tent", 24)),
+    rules("s", "store/4"),
+  ]
+  back = [logs("store", 22_00, void(4)), reports("store", 20_00, 24)]
+  (actions, moved, left) = each(
+    (copy elsewhere[..], "24 by store/4 as s", "bar 0, store 176, tent 24"),
+    (elsewhere[..] + back, "48 by store/6 as r", "bar 48, store 152"),
+  )
+  expect_books(actions, moved, left)
+}

@@ -1,7 +1,7 @@
 import random
 import ./festival { Festival }
-import ./records { Record }
-import ./samples { Sketch, crew, log, sketched, trolley }
+import ./records { Entry, Record }
+import ./samples { Sketch, crew, log, sketched, trolley, void }
 import ./transfers { Transfer }
 
 fn to_the_bar() -> Route { Route { from: "store", to: "bar", product: "lager" } }
@@ -19,6 +19,47 @@ test "the earliest of each role stands for it, and a ruling's quantity outranks 
   [transfer] = Festival.of(crew(), uploaded, [], ruled).transfers else panic("not one trolley")
   expect transfer.quantity() == moved and transfer.is_disputed() == (quantity is none)
   expect transfer.arrived().at == samples.minute(100)
+}
+
+// ## Corrections
+
+fn load(quantity: Int) -> Entry { trolley("store", "bar", quantity) }
+
+// For each transfer, its ruling and its reports' numbers.
+fn holders(uploaded: [Record], ruled: [Ruling]) -> Text {
+  listed = Festival.of(crew(), uploaded, [], ruled).transfers
+  listed
+    .map(
+      one => "{one.ruled?.ruling.id else "none"} {one.all_reports().map(report => report.stamp.number)}"
+    )
+    .join(", ")
+}
+
+fn on_number(id: Code, number: Int) -> Ruling { Ruling { ..ruling_on([("bar", number)]), id } }
+
+fn corrected_twice_over() -> List<Record> {
+  log("bar", [(0, load(1)), (9, void(1)), (0, load(3)), (9, void(1)), (0, load(5))])
+}
+
+test "a ruled report that's corrected twice over still moves once" {
+  expect holders(corrected_twice_over(), [on_number("r", 1)]) == "r [3, 5]"
+}
+
+test "a correction stays with the ruling that named it before its void arrived" {
+  expect holders(corrected_twice_over(), [on_number("r", 1), on_number("s", 3)]) == "s [3], r [5]"
+}
+
+test "a correction follows the very record that it corrects" {
+  later = log("bar", [(9, void(3)), (0, load(7)), (9, void(5)), (0, load(9))], first: 6)
+  ruled = [on_number("r", 3), on_number("s", 5)]
+  expect holders(corrected_twice_over() + later, ruled) == "r [7], s [9]"
+  expect holders(corrected_twice_over() + later[..1], ruled[..1]) == "none [5]"
+}
+
+test "a report drops out if another record with its number counts" {
+  clashing = log("bar", [(0, each(samples.sale(1), trolley("tent", "bar", 1)))])
+  listed = holders(log("bar", [(9, load(1))]) + clashing, [on_number("r", 1)])
+  expect listed == if clashing[0].entry is :sale(_) { "" } else { "none [1]" }
 }
 
 // ## Drawn rulings
@@ -73,4 +114,14 @@ test "ruled reports move once, whatever is uploaded later and in whatever order"
 
   rng.shuffle(edit uploaded)
   expect Festival.of(crew(), uploaded, [], ruled) == assembled
+}
+
+test "entering reports again changes nothing that was ruled" (sketches: List<Sketch>, seed: u32) {
+  var uploaded = sketched(sketches), rng = random.new(seed)
+  ruled = drawn_rulings(Festival.of(crew(), uploaded).transfers, edit rng)
+  before = Festival.of(crew(), uploaded, [], ruled)
+  for _ in 0..2 {
+    samples.correct_some_reports(edit uploaded, edit rng)
+    expect Festival.of(crew(), uploaded, [], ruled).ledgers == before.ledgers
+  }
 }

@@ -1,4 +1,5 @@
 // Short ways for tests to write records. Everything is lager, and times are minutes from a start.
+import random
 import ./codes { Code }
 import ./records { Count, Device, Entry, Goods, Load, Record, Void }
 
@@ -64,4 +65,21 @@ pub fn sketched(sketches: [Sketch]) -> List<Record> {
   }
 
   made
+}
+
+// Voids the record, and enters it again under a new number.
+fn enter_again(record: Record, edit uploaded: List<Record>) {
+  next = uploaded.count(one => one.device == record.device) + 1
+  uploaded.push(Record { ..copy record, number: next, entry: void(record.number) })
+  uploaded.push(Record { ..copy record, number: next + 1 })
+}
+
+pub fn correct_some_reports(edit uploaded: List<Record>, edit rng: random.Rng) {
+  for record in copy uploaded {
+    is_voided =
+      uploaded.any(one => one.device == record.device and one.entry == void(record.number))
+    if record.entry is :transfer(_) and not is_voided and rng.below(2) == 0 {
+      enter_again(record, edit uploaded)
+    }
+  }
 }

@@ -40,7 +40,7 @@ pub data Report {
   replaces: List<Int> = [],
 }
 
-// A ruling, and the reports that it says are one trolley.
+// A ruling, and the reports that it says are one trolley. Some may correct those that it was given.
 pub data Ruled { ruling: Ruling, named: List<Report> } where named.size > 0
 
 // One trolley, and every report of it. If it has several in one role, by a docket or a ruling, the

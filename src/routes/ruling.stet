@@ -8,7 +8,7 @@ import /src/access { Manager }
 import /src/admission
 import /src/codes { Code }
 import /src/records { Quantity, RecordNumber }
-import /src/rulings { Name, Ruling, Times }
+import /src/rulings { Corrected, Name, Ruling, Times }
 import /src/storage { RulingRow }
 import /src/transfers { Route }
 import ./stock { Filter, Items }
@@ -80,11 +80,11 @@ fn route_of(names: [Name], made: [Ruling], manager: Manager, edit tx: Tx) -> Rou
   for device, own in names.group_by(name => name.device) {
     rows = access.all_records(manager).where("device = {device}")
     sorted = records.in_order(storage.load_records(edit tx, rows))
-    reported = rulings.routes_reported(sorted)
+    (reported, corrected) = (rulings.routes_reported(sorted), Corrected.of(made, sorted))
     for name in own {
       route = reported.get(name)
         else fail error.conflict("Each has to be a report that counts.", code: "not_a_report")
-      if made.any(other => other.reports.has(name)) {
+      if rulings.is_taken(name, route, made, corrected) {
         fail error.conflict("Another ruling has one of those reports.", code: "ruled")
       }
 
