@@ -29,18 +29,27 @@ pub fn Decision.dismisses(self, route: Route, window: Window) -> Bool {
     and @route == route
 }
 
-fn is_too_early(report: Report, window: Window) -> Bool {
-  window.after is some(after) and report.stamp.at < after - pairing_window
+fn is_too_early(at: Moment, window: Window) -> Bool {
+  window.after is some(after) and at < after - pairing_window
 }
 
-fn is_too_late(report: Report, window: Window) -> Bool {
-  report.stamp.at > window.until + pairing_window
+fn is_too_late(at: Moment, window: Window) -> Bool { at > window.until + pairing_window }
+
+fn is_reported_near(transfer: Transfer, window: Window) -> Bool {
+  transfer.has_report(one => not is_too_early(one.stamp.at, window))
+    and transfer.has_report(one => not is_too_late(one.stamp.at, window))
+}
+
+// A ruling's times put it too far from the window.
+fn is_ruled_away(transfer: Transfer, window: Window) -> Bool {
+  transfer.ruled_times() is some(times)
+    and (is_too_early(times.arrived, window) or is_too_late(times.left, window))
 }
 
 fn fits(transfer: Transfer, route: Route, window: Window) -> Bool {
   transfer.route == route
-    and transfer.has_report(one => not is_too_early(one, window))
-    and transfer.has_report(one => not is_too_late(one, window))
+    and not is_ruled_away(transfer, window)
+    and (transfer.ruled_times() is not none or is_reported_near(transfer, window))
 }
 
 fn name_of(report: Report) -> Text { "{report.stamp.device}/{report.stamp.number}" }
@@ -70,7 +79,10 @@ pub fn Decision.new(
   confirmed: Quantity?,
   reported: [Transfer],
 ) -> Decision {
-  known = reported.filter(one => fits(one, route, window))
+  // A ruling's times may be replaced, so its reports' times count too.
+  known = reported.filter(
+    one => fits(one, route, window) or (one.route == route and is_reported_near(one, window))
+  )
   Decision {
     id,
     route,
@@ -191,17 +203,19 @@ fn unseen(transfer: Transfer, decision: Decision, known: Set<Text>, extra: Quant
 // A report that the manager knew of, and the position of the transfer that has it now.
 data Known { report: Report, holder: Size }
 
-// A late report can take a known one's partner, and a correction can part two. So the known reports
-// may now be in more transfers than the manager saw. Returns how much of those is extra, by their
-// positions.
+// A late report can take a known one's partner, and a correction or a ruling can part two. So the
+// known reports may now be in more transfers than the manager saw. Returns how much of those is
+// extra, by their positions.
 fn split_off(reported: [Transfer], decision: Decision, known: Set<Text>) -> Map<Size, Quantity> {
   proved require every name: Text { known.has(name) == decision.known_reports.has(name) }
   claim result.is_empty() or has_mixed_reports(reported, decision)
   claim every index, _ in result { not is_seen_trolley(index, decision, reported) }
 
   found = decision.find_known(reported, known)
-  is_mixed =
-    found.any((_, one) => reported[one.holder].has_report(report => not known.has(name_of(report))))
+  is_mixed = found.any(
+    (_, one) => reported[one.holder].ruled is not none
+      or reported[one.holder].has_report(report => not known.has(name_of(report)))
+  )
   if not is_mixed { return Map() }
 
   seen = decision.trolleys_seen(found)
@@ -326,17 +340,19 @@ fn left_over(
 }
 
 // The transfer with the trolley's most trusted report, unless that has another trolley's report
-// from near the window, and leaves one that's too far from it to take the confirmation's place.
+// from near the window, and leaves one that's too far from it to take the confirmation's place. One
+// that's ruled to have gone at another time comes last, since the confirmation counted on this one.
 fn wanted_by(trolley: [Known], reported: [Transfer], window: Window) -> Size {
   claim any one in trolley { one.holder == result }
 
-  holder = most_trusted(trolley).holder
+  timely = trolley.filter(one => not is_ruled_away(reported[one.holder], window))
+  holder = most_trusted(if timely.is_empty() { trolley } else { timely[..] }).holder
   distant = trolley.first_where(
     one => not fits(reported[one.holder], reported[holder].route, window)
   ) else return holder
   is_needed = reported[holder].has_report(
-    report => not is_too_early(report, window)
-      and not is_too_late(report, window)
+    report => (reported[holder].ruled_times() is not none
+        or not (is_too_early(report.stamp.at, window) or is_too_late(report.stamp.at, window)))
       and trolley.all(one => one.report != report)
   )
   if is_needed { distant.holder } else { holder }
@@ -354,9 +370,16 @@ fn most_trusted(trolley: [Known]) -> read Known {
 
 // ## Terms for the claims
 
-// It has the decision's route, and is within half an hour of its window.
+// It has the decision's route, and is within half an hour of its window, by a ruling's times or
+// else by its reports'.
 spec fn is_near(transfer: Transfer, decision: Decision) -> Bool {
   opaque
+  if transfer.ruled?.ruling.times is some(times) {
+    return transfer.route == decision.route
+      and times.left <= decision.window.until + 30m
+      and if decision.window.after is some(after) { times.arrived >= after - 30m }
+  }
+
   transfer.route == decision.route
     and (any report in transfer.reports + transfer.repeats {
       report.stamp.at <= decision.window.until + 30m
@@ -383,12 +406,14 @@ spec fn is_late_report(transfer: Transfer, decision: Decision) -> Bool {
     and every report in transfer.reports + transfer.repeats { not was_known(report, decision) }
 }
 
-// A report that the manager knew of has been corrected, or is paired with one that came later.
+// A report that the manager knew of has been corrected, is paired with one that came later, or is
+// in a ruled transfer.
 spec fn has_mixed_reports(reported: [Transfer], decision: Decision) -> Bool {
   opaque
   any transfer in reported {
     (any report in transfer.reports + transfer.repeats { was_known(report, decision) })
-      and any report in transfer.reports + transfer.repeats { not is_named_by(report, decision) }
+      and (transfer.ruled is not none
+        or any report in transfer.reports + transfer.repeats { not is_named_by(report, decision) })
   }
 }
 

@@ -1390,3 +1390,53 @@ test "a correction to another place drops out of a ruling, and is free to rule o
   )
   expect_books(actions, moved, left)
 }
+
+// ## Rulings and confirmations
+
+fn expect_confirmation(actions: [Action], moves: Int, left: Str) {
+  after_actions(actions, () => {
+    expect manager().get("/decisions").int_at("items.0.moves") == moves
+    expect balances() == left and findings() == [] and suggested() == ""
+  })
+}
+
+test "a ruling's times decide whether a report takes a confirmation's place" {
+  (time, ruled, moves, left): (Int, List<Action>, Int, Str) = each(
+    (21_30, [], 24, "bar 24, store 152"),
+    (21_30, [times("r", "store/2", 20_00, 20_10)], 0, "bar 0, store 176"),
+    (21_30, [times("r", "store/2", 20_50, 23_00)], 0, "bar 0, store 176"),
+    (21_30, [times("r", "store/2", 10_30, 11_30)], 0, "bar 0, store 176"),
+    (20_00, [times("r", "store/2", 20_51, 21_00)], 24, "bar 24, store 152"),
+  )
+  logged: List<Action> = [logs("bar", 20_20, sale(24)), :confirm(24), reports("store", time, 24)]
+  expect_confirmation(logged + ruled, moves, left)
+}
+
+// Both ends report 24, and the bar sells 48.
+fn one_of_two_reported(time: Int = 20_10) -> List<Action> {
+  [reports("store", 20_00, 24), reports("bar", time, 24), logs("bar", 20_20, sale(48))]
+}
+
+fn parted() -> List<Action> { [rules("a", "store/2"), rules("b", "bar/2")] }
+
+test "if a trolley that the manager saw is parted, the one left over is the confirmed one" {
+  seen = one_of_two_reported() + [Action.confirm(24)]
+  expect_confirmation(seen + parted(), 0, "bar 0, store 152")
+}
+
+test "a trolley that the manager saw isn't the confirmed one just because it's ruled on" {
+  ruling =
+    each(rules("r", "store/2"), rules("r", "store/2 bar/2"), times("r", "bar/2", 19_00, 19_10))
+  expect_confirmation(one_of_two_reported() + [Action.confirm(24), ruling], 24, "bar 0, store 152")
+}
+
+test "a confirmation stays whole if a seen trolley's other part is ruled to have gone later" {
+  (late, other) = each(("store/2", "bar/2"), ("bar/2", "store/2"))
+  ruled: List<Action> = [:confirm(24), rules("a", other), times("b", late, 23_00, 23_10)]
+  expect_confirmation(one_of_two_reported() + ruled, 24, "bar 24, store 128")
+}
+
+test "trolleys that were parted before a confirmation were seen as two" {
+  later: List<Action> = [logs("bar", 20_30, sale(24)), :confirm(24)]
+  expect_confirmation(one_of_two_reported() + parted() + later, 24, "bar 0, store 128")
+}
