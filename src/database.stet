@@ -69,5 +69,6 @@ pub Migrations is db.Schema {
           add check ((left_at is null) = (arrived_at is null) and left_at <= arrived_at)
         """,
     ),
+    db.step("add_decision_sight", "alter table decision add column sight jsonb"),
   ]
 }

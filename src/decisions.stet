@@ -1,8 +1,10 @@
 // What the manager has said about suggested transfers.
 part proofs/decisions
 
+import json { Json }
 import ./records { Quantity }
-import ./transfers { Report, Route, Transfer, Window, pairing_window }
+import ./rulings { Name }
+import ./transfers { Report, Route, Ruled, Transfer, Window, pairing_window }
 
 pub data Decision {
   id: Text,  // The suggestion's.
@@ -13,7 +15,12 @@ pub data Decision {
   known_reports: List<Text>,
   // How many of them, in turn, were of each trolley. Older decisions were saved without this.
   known_sizes: List<Int>?,
+  sight: Frozen<Sight>? = none,  // It's only kept if one of the route's trolleys was ruled.
 } where route.from != route.to
+
+// All of a route's reports as they were at a decision, to pair again if a ruling is withdrawn.
+pub data Sight { free: List<Report>, ruled: List<Ruled> }
+pub Sight is Json { is_saved = true }
 
 // `moves` is how much of what was confirmed no late report has taken over.
 pub data Standing { decision: Decision, moves: Size }
@@ -79,10 +86,10 @@ pub fn Decision.new(
   confirmed: Quantity?,
   reported: [Transfer],
 ) -> Decision {
+  on_route = reported.filter(one => one.route == route)
+
   // A ruling's times may be replaced, so its reports' times count too.
-  known = reported.filter(
-    one => fits(one, route, window) or (one.route == route and is_reported_near(one, window))
-  )
+  known = on_route.filter(one => fits(one, route, window) or is_reported_near(one, window))
   Decision {
     id,
     route,
@@ -90,7 +97,45 @@ pub fn Decision.new(
     confirmed,
     known_reports: known.flat_map(one => report_names(one)),
     known_sizes: known.map(one => Int(one.all_reports().size)),
+    sight: Sight.of(on_route).map(sight => Frozen.of(copy sight)),
   }
+}
+
+fn Sight.of(on_route: [Transfer]) -> Sight? {
+  ruled = on_route.filter_map(one => one.ruled?.value)
+  if ruled.is_empty() { return none }
+
+  named = Set.of(ruled.flat_map(one => one.named).map(report => Name.of(report)))
+  reports = on_route.flat_map(one => one.all_reports())
+  Sight {
+    free: reports.filter(one => not named.has(Name.of(one))).sorted_by(one => one.stamp),
+    ruled,
+  }
+}
+
+// The decision as it would have been made without the rulings that have been withdrawn since.
+// `still_ruled` has the reports that today's rulings name. A ruling can only be changed by making
+// it again, so it stands while any of its reports is there.
+pub fn Decision.without_withdrawn(self, still_ruled: Set<Name>) -> Decision {
+  claim @sight is not none or result == self
+  claim result.id == @id and result.route == @route and result.window == @window
+  claim result.confirmed == @confirmed
+
+  sight = @sight else return copy self
+  var free = copy sight.free, standing = List<Ruled>()
+  for one in sight.ruled {
+    names = one.ruling.reports + one.named.map(report => Name.of(report))
+    if names.any(name => still_ruled.has(name)) {
+      standing.push(one)
+    } else {
+      free.extend(one.named)
+    }
+  }
+
+  if standing.size == sight.ruled.size { return copy self }
+
+  seen = transfers.pair(@route, free.sorted_by(one => one.stamp), standing)
+  Decision(@id, @route, @window, @confirmed, seen.sorted_by(one => one.first_reported().at))
 }
 
 // A confirmed trolley's own report may still turn up, and then takes the confirmation's place.

@@ -1440,3 +1440,52 @@ test "trolleys that were parted before a confirmation were seen as two" {
   later: List<Action> = [logs("bar", 20_30, sale(24)), :confirm(24)]
   expect_confirmation(one_of_two_reported() + parted() + later, 24, "bar 0, store 128")
 }
+
+test "a confirmation outlasts a ruling that it was made under, as if that was never made" {
+  logged = [reports("store", 20_00, 24), reports("bar", 20_31, 24), logs("bar", 20_40, sale(72))]
+  (before, after): (List<Action>, List<Action>) =
+    each(([], []), ([rules("r", "store/2 bar/2", 48)], [:withdraw("r")]))
+
+  // A late report that joins one of the two mustn't make the other look left over.
+  late = [reports("store-2", 20_50, 24)]
+  expect_confirmation(
+    logged[..] + before + [Action.confirm(24)] + after + late,
+    24,
+    "bar 0, store 128",
+  )
+}
+
+test "a report that a withdrawn ruling had put far from a window was still seen" {
+  logged: List<Action> = [
+    reports("store", 20_00, 24),
+    times("r", "store/2", 23_00, 23_10),
+    logs("bar", 20_20, sale(24)),
+    :confirm(24),
+    :withdraw("r"),
+  ]
+  again: List<Action> = each([], [rules("s", "store/2")])
+  expect_confirmation(logged + again, 24, "bar 24, store 152")
+}
+
+test "a ruling that's made again leaves whole a confirmation that was made under it" {
+  later: List<Action> = [
+    logs("bar", 20_30, sale(24)),
+    :confirm(24),
+    :withdraw("a"),
+    rules("c", "store/2", 24),
+  ]
+  expect_confirmation(one_of_two_reported() + parted() + later, 24, "bar 0, store 128")
+}
+
+test "a ruling that's made while a confirmation is worked out has that tried again" {
+  after_actions(sold_before_it_was_logged(), () => {
+    // They only overlap if enough connections are open.
+    _ = tasks.map_index(4, _ => manager().delete("/rulings/none").status())
+    id = first_suggestion()
+    ruling = ruling_body("r", "bar/3", left: day_one(19_45), arrived: day_one(20_00))
+    statuses =
+      tasks.map_index(2, i => (if i == 0 { rule(ruling) } else { confirm(id, 24) }).status())
+    expect statuses == [204, 409] and balances() == "bar 14, store 176"
+    expect confirm(id, 24).status() == 404
+  })
+}

@@ -23,6 +23,8 @@ pub data Ruling {
   times: Times? = none,
 }
 
+pub fn names_in(rulings: [Ruling]) -> Set<Name> { Set.of(rulings.flat_map(one => one.reports)) }
+
 // The route of each of one device's reports that count. `records.in_order` has sorted its records.
 pub fn routes_reported(sorted: [Record]) -> Map<Name, Route> {
   var routes = Map<Name, Route>()

@@ -1,8 +1,10 @@
+import json
 import random
+import ./decisions { Decision, Sight }
 import ./festival { Festival }
 import ./records { Entry, Record }
 import ./samples { Sketch, crew, log, sketched, trolley, void }
-import ./transfers { Transfer }
+import ./transfers { Transfer, Window }
 
 fn to_the_bar() -> Route { Route { from: "store", to: "bar", product: "lager" } }
 
@@ -92,7 +94,7 @@ fn drawn_rulings(listed: [Transfer], edit rng: random.Rng) -> List<Ruling> {
   made
 }
 
-fn names_in(listed: [Transfer]) -> List<Name> {
+fn reports_in(listed: [Transfer]) -> List<Name> {
   listed.flat_map(one => one.all_reports()).map(one => Name.of(one)).sorted()
 }
 
@@ -104,11 +106,11 @@ test "ruled reports move once, whatever is uploaded later and in whatever order"
   var uploaded = sketched(earlier + later), rng = random.new(seed)
   ruled = drawn_rulings(Festival.of(crew(), uploaded[..earlier.size]).transfers, edit rng)
   assembled = Festival.of(crew(), uploaded, [], ruled)
-  expect names_in(assembled.transfers) == names_in(Festival.of(crew(), uploaded).transfers)
+  expect reports_in(assembled.transfers) == reports_in(Festival.of(crew(), uploaded).transfers)
 
   for ruling in ruled {
     own = assembled.transfers.filter(one => one.ruled?.ruling.id == ruling.id)
-    expect own.size == 1 and ruling.reports.all(name => names_in(own).has(name))
+    expect own.size == 1 and ruling.reports.all(name => reports_in(own).has(name))
     expect own[0].quantity() == (ruling.quantity else own[0].quantity())
   }
 
@@ -124,4 +126,51 @@ test "entering reports again changes nothing that was ruled" (sketches: List<Ske
     samples.correct_some_reports(edit uploaded, edit rng)
     expect Festival.of(crew(), uploaded, [], ruled).ledgers == before.ledgers
   }
+}
+
+// Trolleys from the store to the bar, which both ends and a runner may log, close enough to
+// compete.
+fn busy_route(size: Int, edit rng: random.Rng) -> List<Record> {
+  var made = log("store", [(0, samples.delivery(1_000))]), minutes = 0
+  (devices, trips): (List<Code>, List<Code?>) = (["store", "runner", "bar"], [none, none, "a", "b"])
+  for _ in 0..size {
+    minutes += 10 * rng.below(5)
+    (device, entry) =
+      (devices[rng.below(3)], trolley("store", "bar", 1 + rng.below(2), trips[rng.below(4)]))
+    made += log(device, [(minutes, entry)], first: made.count(one => one.device == device) + 1)
+  }
+
+  made
+}
+
+test "a withdrawn ruling leaves no trace, even in a confirmation that was made under it" (
+  seed: u32,
+) {
+  var rng = random.new(seed)
+  for _ in 0..20 {
+    uploaded = busy_route(12, edit rng)
+    known = uploaded.filter(_ => rng.below(4) > 0)
+    made = drawn_rulings(Festival.of(crew(), known).transfers, edit rng)
+    kept = made.filter(_ => rng.below(2) == 0)
+
+    by = samples.minute(rng.below(240))
+    window = Window { after: by - 1m * (1 + rng.below(120)), by, until: by }
+    [withdrawn, never_made] = [made, kept].map(ruled => {
+      decision =
+        Decision("d", to_the_bar(), window, 3, Festival.of(crew(), known, [], ruled).transfers)
+      Festival.of(crew(), uploaded, [decision.without_withdrawn(names_in(kept))], kept)
+    }) else panic("not two")
+
+    expect withdrawn == never_made
+  }
+}
+
+test "what a decision saw reads back, whatever its dates" {
+  at = each(Moment.from_seconds(-210_866_803_200), Moment.epoch() + 1us)
+  uploaded = [Record { device: "bar", number: 1, at, entry: load(1) }]
+  ruled = [Ruling { ..on_number("r", 1), times: Times { left: at, arrived: at } }]
+  seen = Festival.of(crew(), uploaded, [], ruled).transfers
+  decision = Decision("d", to_the_bar(), Window { after: none, by: at, until: at }, 1, seen)
+  sight = decision.sight else panic("it saw a ruling")
+  expect json.decode<Sight>(json.encode(sight.value)) == sight.value
 }

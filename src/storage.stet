@@ -4,7 +4,7 @@ import sql { Row }
 import server/db { Tx }
 import ./access { Manager }
 import ./codes { Code }
-import ./decisions { Decision }
+import ./decisions { Decision, Sight }
 import ./festival { Festival }
 import ./records { Device, Entry, Quantity, Record, RecordNumber }
 import ./rulings { Name, Ruling, Times }
@@ -39,6 +39,7 @@ pub data DecisionRow is Row {
   confirmed: Quantity?,
   known_reports: List<Text>,
   known_sizes: List<Int>?,
+  sight: json.AsText<Sight>?,
 }
 
 pub fn DecisionRow.of(decision: Decision) -> DecisionRow {
@@ -53,6 +54,7 @@ pub fn DecisionRow.of(decision: Decision) -> DecisionRow {
     confirmed: decision.confirmed,
     known_reports: decision.known_reports,
     known_sizes: decision.known_sizes,
+    sight: decision.sight.map(sight => json.AsText(copy sight.value)),
   }
 }
 
@@ -64,6 +66,7 @@ fn DecisionRow.decision(self) -> Decision {
     confirmed: @confirmed,
     known_reports: @known_reports,
     known_sizes: @known_sizes,
+    sight: @sight.map(sight => Frozen.of(copy sight.value)),
   }
 }
 
@@ -120,7 +123,7 @@ pub fn load_rulings(manager: Manager, edit tx: Tx) -> List<Ruling> {
 pub type Stored {
   devices: List<Device>,
   records: List<Record>,
-  decisions: List<Decision>,
+  pub readonly decisions: List<Decision>,
   pub readonly rulings: List<Ruling>,
 }
 
@@ -133,4 +136,8 @@ pub fn load(manager: Manager, edit tx: Tx) -> Stored {
   }
 }
 
-pub fn Stored.assemble(self) -> Festival { Festival.of(@devices, @records, @decisions, @rulings) }
+pub fn Stored.assemble(self) -> Festival {
+  still_ruled = rulings.names_in(@rulings)
+  decided = @decisions.map(one => one.without_withdrawn(still_ruled))
+  Festival.of(@devices, @records, decided, @rulings)
+}

@@ -11,6 +11,7 @@ import /src/codes { Code }
 import /src/decisions { Decision, Standing }
 import /src/festival { Festival }
 import /src/records { Quantity }
+import /src/rulings { Ruling }
 import /src/storage { DecisionRow }
 import /src/suggestions { Reason, Suggestion }
 import /src/transfers { Route, Window }
@@ -100,8 +101,9 @@ fn dismiss(manager: Manager, request: http.Request, id: Code) { decide(manager, 
 // Assembling a large festival takes longer than a transaction may idle, so that comes first. An
 // upload in the meantime does no harm, since the decision treats it as a late report.
 fn decide(manager: Manager, request: http.Request, id: Str, confirmed: Quantity?) {
-  assembled = stock.assemble(manager, request)
+  stored = db.snapshot(tx => storage.load(manager, edit tx))
   proposed = request.compute(() => {
+    assembled = stored.assemble()
     by_id = suggestions_by_id(assembled)
     by_id.get(id).map(suggestion => suggestion.decide(id, confirmed, assembled))
   })
@@ -115,8 +117,13 @@ fn decide(manager: Manager, request: http.Request, id: Str, confirmed: Quantity?
     }
 
     decision = proposed else fail error.new(404, "That isn't suggested now.", code: "not_suggested")
-    if decided.any(other => may_overtake(other, decision, assembled)) {
+    if decided.any(other => may_overtake(other, decision, stored.decisions)) {
       fail error.conflict("Another decision came first. Try again.", code: "overtaken")
+    }
+
+    ruled = storage.load_rulings(manager, edit tx)
+    if rulings_about(decision, ruled) != rulings_about(decision, stored.rulings) {
+      fail error.conflict("A ruling has just changed. Try again.", code: "overtaken")
     }
 
     tx.insert(rows, DecisionRow.of(decision))
@@ -124,10 +131,16 @@ fn decide(manager: Manager, request: http.Request, id: Str, confirmed: Quantity?
 }
 
 // A decision that was made since the festival was assembled may account for the same stock.
-fn may_overtake(other: Decision, decision: Decision, assembled: Festival) -> Bool {
-  (other.route.touches(decision.route.source())
-      or other.route.touches(decision.route.destination()))
-    and not assembled.standings.any(standing => standing.decision == other)
+fn may_overtake(other: Decision, decision: Decision, earlier: [Decision]) -> Bool {
+  shares_a_shelf(other.route, decision.route) and not earlier.has(other)
+}
+
+fn rulings_about(decision: Decision, ruled: [Ruling]) -> List<Ruling> {
+  ruled.filter(one => shares_a_shelf(one.route, decision.route))
+}
+
+fn shares_a_shelf(a: Route, b: Route) -> Bool {
+  a.touches(b.source()) or a.touches(b.destination())
 }
 
 fn withdraw(manager: Manager, edit tx: Tx, id: Code) {
