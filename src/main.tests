@@ -331,7 +331,7 @@ test "only the manager sees the stock" {
     bar = open_place("bar")
     for path in [
       "/balances", "/discrepancies", "/transfers", "/devices", "/suggestions", "/decisions",
-      "/rulings",
+      "/rulings", "/doubles",
     ] {
       expect bar.get(path).status() == 403 and anonymous().get(path).status() == 401
     }
@@ -1487,5 +1487,33 @@ test "a ruling that's made while a confirmation is worked out has that tried aga
       tasks.map_index(2, i => (if i == 0 { rule(ruling) } else { confirm(id, 24) }).status())
     expect statuses == [204, 409] and balances() == "bar 14, store 176"
     expect confirm(id, 24).status() == 404
+  })
+}
+
+// ## Doubles
+
+test "two transfers that may be one trolley are a double, until they're ruled on" {
+  ruled = logged_apart() + [rules("r", "store/2 bar/2")]
+  (actions, doubles) = each(
+    (logged_apart(), 1),
+    (logged_apart(21_00), 1),
+    (logged_apart(21_01), 0),
+    (ruled, 0),
+    (ruled + [Action.withdraw("r")], 1),
+    (timed_and_then_sent(19_14), 1),
+    (logged_twice_at_the_bar(), 1),
+    (one_of_two_reported() + [Action.confirm(24)] + parted(), 0),
+  )
+  after_actions(actions, () => {
+    (listed, reported) =
+      (manager().get("/doubles?place=bar&product=lager"), manager().get("/transfers"))
+    expect listed.int_at("items.size") == doubles
+    if doubles == 1 {
+      expect listed.json_at("items.0.transfers") == reported.json_at("items")
+    }
+
+    for filter in ["place=tent", "product=cider"] {
+      expect manager().get("/doubles?{filter}").json_at("items") == "[]"
+    }
   })
 }

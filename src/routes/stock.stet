@@ -8,6 +8,7 @@ import /src/access { Manager }
 import /src/codes { Code }
 import /src/coverage { Links }
 import /src/decisions { Decision }
+import /src/doubles
 import /src/festival { Festival }
 import /src/ledger { Discrepancy, Kind, Ledger, Shelf }
 import /src/records { Device, Record }
@@ -26,6 +27,7 @@ pub fn add_routes(edit router: http.Router<Text>) {
     group.read("GET /balances", list_balances)
     group.read("GET /discrepancies", list_discrepancies)
     group.read("GET /transfers", list_transfers)
+    group.read("GET /doubles", list_doubles)
     group.read("GET /devices", list_devices)
   })
 }
@@ -207,6 +209,18 @@ fn list_transfers(manager: Manager, request: http.Request, filter: Filter) -> It
   wanted = assemble(manager, request).transfers.filter(one => filter.allows_route(one.route))
 
   Items { items: wanted.map(one => TransferView.of(one)) }
+}
+
+data DoubleView is Json { transfers: List<TransferView> }
+
+fn list_doubles(manager: Manager, request: http.Request, filter: Filter) -> Items<DoubleView> {
+  wanted = assemble(manager, request).transfers.filter(one => filter.allows_route(one.route))
+  found = request.compute(() => doubles.find(wanted))
+  Items {
+    items: found.map(((a, b)) => DoubleView {
+      transfers: [TransferView.of(a), TransferView.of(b)],
+    }),
+  }
 }
 
 fn TransferView.of(transfer: Transfer) -> TransferView {
