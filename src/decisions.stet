@@ -324,7 +324,8 @@ fn still_together(route: Route, names: [Text], found: Map<Text, Known>) -> List<
   claim if any name in names { found.has(name) } { result.size > 0 }
 
   trolley = names.filter(name => found.has(name)).map(name => copy found[name])
-  unchanged = trolley.filter(one => names.has(name_of(one.report)))
+  listed = Set.of(names)
+  unchanged = trolley.filter(one => listed.has(name_of(one.report)))
   if unchanged.size == trolley.size or unchanged.is_empty() { return trolley }
   paired_again(route, trolley).first_where(part => part.has(unchanged[0]))
     else panic("each report is paired")
@@ -392,15 +393,18 @@ fn wanted_by(trolley: [Known], reported: [Transfer], window: Window) -> Size {
 
   timely = trolley.filter(one => not is_ruled_away(reported[one.holder], window))
   holder = most_trusted(if timely.is_empty() { trolley } else { timely[..] }).holder
-  distant = trolley.first_where(
-    one => not fits(reported[one.holder], reported[holder].route, window)
-  ) else return holder
+
+  // Sets keep this from taking time in the square of a ruled report's corrections.
+  holders = Set.of(trolley.map(one => one.holder)).keys()
+  distant = holders.first_where(index => not fits(reported[index], reported[holder].route, window))
+    else return holder
+  own = Set.of(trolley.map(one => one.report.stamp))
   is_needed = reported[holder].has_report(
     report => (reported[holder].ruled_times() is not none
         or not (is_too_early(report.stamp.at, window) or is_too_late(report.stamp.at, window)))
-      and trolley.all(one => one.report != report)
+      and not own.has(report.stamp)
   )
-  if is_needed { distant.holder } else { holder }
+  if is_needed { distant } else { holder }
 }
 
 // A transfer that's `left`, and has a report that gave the trolley's quantity.

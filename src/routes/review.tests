@@ -1,6 +1,8 @@
 // Records can't be removed, so no handheld's may make a list too slow to answer.
 import tasks
+import /src/doubles
 import /src/records { Count, Entry, Goods, Load, Record }
+import /src/rulings { Name }
 import /src/samples { Small, crew, delivery, log, minute, void }
 import /src/verdicts
 
@@ -44,4 +46,33 @@ test "whatever a handheld keeps repeating, the work stays in proportion" (
     assembled = Festival.of(crew(), uploaded)
     verdicts.judge(assembled, suggestions_by_id(assembled).values()).size
   })
+}
+
+// The manager rules on the bar's first report, confirms a trolley, and rules on the store's report.
+fn expect_little_work_when_ruled(habit: Habit, rut: Rut, size: Int, limit: Duration) {
+  load = samples.trolley("store", "bar", 1)
+  uploaded = log("store", [(0, delivery(1_000_000)), (1, load)])
+    + log("bar", [(1, load)])
+    + repeated(habit, rut, size)[1..]
+
+  route = Route { from: "store", to: "bar", product: "lager" }
+  times = rulings.Times { left: minute(999), arrived: minute(999) }
+  first = Ruling { id: "a", route, reports: [Name { device: "bar", number: 1 }] }
+  second = Ruling { id: "b", route, reports: [Name { device: "store", number: 2 }], times }
+  window = Window { after: none, by: minute(2), until: minute(2) }
+  _ = tasks.isolated(limits: tasks.Limits { cpu: :total(limit) }, () => {
+    seen = Festival.of(crew(), uploaded, [], [first]).transfers
+    decided = [Decision("d", route, window, 1, seen)]
+    doubles.find(Festival.of(crew(), uploaded, decided, [first, second]).transfers).size
+  })
+}
+
+test "so it does with rulings and doubles" (habit: Habit, rut: Rut) {
+  set_time_limit(5m)
+  expect_little_work_when_ruled(habit, rut, 6_000, 100ms)
+}
+
+test "so it does if a ruled report is corrected thousands of times over" {
+  set_time_limit(5m)
+  expect_little_work_when_ruled([(:void_first, 1), (:receive, 1)], :product_and_time, 30_000, 200ms)
 }
