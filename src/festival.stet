@@ -32,6 +32,7 @@ pub fn Festival.of(
   claim result.pairs_everything(logged_by(devices, records.in_order(uploaded)))
   claim result.books_everything(logged_by(devices, records.in_order(uploaded)))
   claim result.follows(decided)
+  claim result.follows_rulings(ruled, logged_by(devices, records.in_order(uploaded)))
 
   sorted = records.in_order(uploaded)
   prove every one: Tracked {
@@ -70,6 +71,7 @@ fn assemble(devices: [Device], sorted: [Record], decided: [Decision], ruled: [Ru
   claim result.pairs_everything(logged_by(devices, sorted))
   claim result.books_everything(logged_by(devices, sorted))
   claim result.follows(decided)
+  claim result.follows_rulings(ruled, logged_by(devices, sorted))
 
   by_device = sorted.group_by(record => record.device)
   var tracked = List<Tracked>(), books = Books {}
@@ -147,6 +149,7 @@ fn own_shelf(place: Code?, product: Code) -> Shelf {
 
 fn Books.paired_reports(self, ruled: [Ruling], corrected: Corrected) -> List<Transfer> {
   claim every route: Route { transfers.are_paired(result, route, @on(route)) }
+  claim every route: Route { is_ruled_on(route, ruled, @on(route), result) }
 
   rulings_on = ruled.group_by(ruling => ruling.route)
   var paired = List<Transfer>()
@@ -156,8 +159,15 @@ fn Books.paired_reports(self, ruled: [Ruling], corrected: Corrected) -> List<Tra
       _rest.has(other) or transfers.are_paired(paired, other, @on(other))
     }
 
-    (free, named) = rulings.apply(rulings_on.get(route) else [], reports, corrected)
+    invariant every other: Route {
+      _rest.has(other) or is_ruled_on(other, ruled, @on(other), paired)
+    }
+
+    own = rulings_on.get(route) else []
+    prove identical(own[..], ruled.filter(one => one.route == route))
+    (free, named) = rulings.apply(own, reports, corrected)
     on_route = transfers.pair(route, free, named)
+    proof rulings.pairing_follows(own, reports, named, on_route)
     prove identical((paired + on_route).filter(one => one.route == route), on_route)
     prove every other: Route {
       other == route
@@ -174,6 +184,16 @@ fn Books.paired_reports(self, ruled: [Ruling], corrected: Corrected) -> List<Tra
   by_time = paired.sorted_by(transfer => transfer.first_reported().at)
   prove every route: Route { transfers.are_paired(by_time, route, @on(route)) } by {
     transfers.are_paired_in_any_order(by_route, by_time, route, @on(route))
+  }
+
+  prove every route: Route { is_ruled_on(route, ruled, @on(route), by_time) } by {
+    permutation_filter(by_route, by_time, one => one.route == route)
+    rulings.are_followed_in_any_order(
+      ruled.filter(one => one.route == route),
+      @on(route),
+      by_route.filter(one => one.route == route),
+      by_time.filter(one => one.route == route),
+    )
   }
 
   by_time
@@ -545,6 +565,20 @@ spec fn Festival.adds_its_trolleys(self, steps: [Step], recorded: [Step], shelf:
 pub spec fn Festival.pairs_everything(self, logged: [Logged]) -> Bool {
   every route: Route {
     transfers.are_paired(@transfers, route, reported_on(route, logged))
+  }
+}
+
+spec fn is_ruled_on(route: Route, ruled: [Ruling], reports: [Report], paired: [Transfer]) -> Bool {
+  rulings.are_followed(
+    ruled.filter(one => one.route == route),
+    reports,
+    paired.filter(one => one.route == route),
+  )
+}
+
+pub spec fn Festival.follows_rulings(self, ruled: [Ruling], logged: [Logged]) -> Bool {
+  every route: Route {
+    is_ruled_on(route, ruled, reported_on(route, logged), @transfers)
   }
 }
 

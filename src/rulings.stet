@@ -3,7 +3,7 @@ import ./codes { Code }
 import ./corrections
 import ./records { Quantity, Record }
 import ./timeline { Timeline }
-import ./transfers { Report, Route, Ruled }
+import ./transfers { Report, Route, Ruled, Transfer }
 
 // Which record a report is.
 pub data Name is Ordered { device: Text, number: Int }
@@ -45,9 +45,25 @@ pub fn apply(
   reports: [Report],
   corrected: Corrected,
 ) -> (List<Report>, List<Ruled>) {
+  claim every report: Report {
+    result.0.count(one => one == report) + transfers.times_named(result.1, report)
+      == reports.count(one => one == report)
+  }
+
+  claim are_applied(rulings, reports, result.1)
+
   holders = holders_of(rulings, corrected)
   var free = List<Report>(), named = List.filled(rulings.size, List<Report>())
-  for report in reports {
+  for done, report in reports {
+    invariant named.size == rulings.size and every other: Report {
+      free.count(one => one == other) + named.sum(own => own.count(one => one == other))
+        == reports[..done].count(one => one == other)
+    }
+
+    invariant every one in reports[..done] {
+      if holders.get(Name.of(one)) is some(index) { named[index].has(one) }
+    }
+
     match holders.get(Name.of(report)) {
       some(index) => named[index].push(report)
       none => free.push(report)
@@ -56,6 +72,17 @@ pub fn apply(
 
   var ruled = List<Ruled>()
   for index, ruling in rulings {
+    invariant every report: Report {
+      transfers.times_named(ruled, report)
+        == named[..index].sum(own => own.count(one => one == report))
+    }
+
+    invariant every one in ruled { rulings[..index].has(one.ruling) }
+    invariant if have_different_ids(rulings) { have_different_rulings(ruled) }
+    invariant every i in 0..index {
+      named[i].is_empty() or any one in ruled { one.ruling == rulings[i] and one.named == named[i] }
+    }
+
     if named[index].size > 0 { ruled.push(Ruled { ruling, named: named[index] }) }
   }
 
@@ -93,6 +120,13 @@ fn Corrected.successors(self, name: Name) -> List<Name> {
 // Which of one route's `rulings` has each record, by its position. That's the one that names it, or
 // else the one that has the record which it corrects.
 fn holders_of(rulings: [Ruling], corrected: Corrected) -> Map<Name, Size> {
+  claim every _, index in result { index < rulings.size }
+  claim every ruling in rulings {
+    every name in ruling.reports {
+      result.get(name) is some(index) and rulings[index].reports.has(name)
+    }
+  }
+
   var holders = Map<Name, Size>()
   for index, ruling in rulings {
     for name in ruling.reports { holders[name] = index }
@@ -109,4 +143,106 @@ fn holders_of(rulings: [Ruling], corrected: Corrected) -> Map<Name, Size> {
   }
 
   holders
+}
+
+// ## Terms for the claims
+
+spec fn Ruling.names(self, report: Report) -> Bool {
+  any name in @reports {
+    name.device == report.stamp.device and name.number == report.stamp.number
+  }
+}
+
+spec fn Ruling.alone_names(self, report: Report, rulings: [Ruling]) -> Bool {
+  @names(report) and every other in rulings { other == self or not other.names(report) }
+}
+
+spec fn have_different_ids(rulings: [Ruling]) -> Bool {
+  every j in 0..rulings.size {
+    every i in 0..j { rulings[i].id != rulings[j].id }
+  }
+}
+
+spec fn have_different_rulings(ruled: [Ruled]) -> Bool {
+  every j in 0..ruled.size {
+    every i in 0..j { ruled[i].ruling != ruled[j].ruling }
+  }
+}
+
+pub spec fn are_applied(rulings: [Ruling], reports: [Report], ruled: [Ruled]) -> Bool {
+  (every one in ruled { rulings.has(one.ruling) })
+    and (if have_different_ids(rulings) { have_different_rulings(ruled) })
+    and every ruling in rulings {
+      every report in reports {
+        if ruling.alone_names(report, rulings) {
+          any one in ruled { one.ruling == ruling and one.named.has(report) }
+        }
+      }
+    }
+}
+
+// Of one route's transfers, each that's ruled has one of the `rulings`, and no other has the same.
+// A report that a ruling names is in that ruling's transfer.
+pub spec fn are_followed(rulings: [Ruling], reports: [Report], paired: [Transfer]) -> Bool {
+  opaque
+  (every one in paired {
+    if one.ruled is some(ruled) { rulings.has(ruled.ruling) }
+  })
+    and (if have_different_ids(rulings) {
+      every ruling: Ruling { paired.count(one => one.ruled?.ruling == ruling) <= 1 }
+    })
+    and every ruling in rulings {
+      every report in reports {
+        if ruling.alone_names(report, rulings) {
+          any one in paired {
+            one.ruled?.ruling == ruling and (one.reports.has(report) or one.repeats.has(report))
+          }
+        }
+      }
+    }
+}
+
+pub proof fn pairing_follows(
+  rulings: [Ruling],
+  reports: [Report],
+  ruled: [Ruled],
+  paired: [Transfer],
+) {
+  require are_applied(rulings, reports, ruled), every one in paired { one.is_plausible() }
+  require every given: Ruled {
+    transfers.times_ruled(paired, given) == ruled.count(one => one == given)
+  }
+
+  claim are_followed(rulings, reports, paired)
+
+  prove every one in paired {
+    if one.ruled is some(own) { ruled.has(own.value) }
+  } by {
+    prove if one.ruled is some(own) { transfers.times_ruled(paired, own.value) > 0 }
+  }
+
+  prove every given in ruled {
+    any one in paired { one.is_ruled_as(given) }
+  } by {
+    prove transfers.times_ruled(paired, given) > 0
+  }
+
+  prove every ruling: Ruling {
+    if have_different_rulings(ruled) { paired.count(one => one.ruled?.ruling == ruling) <= 1 }
+  } by {
+    if ruled.first_where(one => one.ruling == ruling) is some(given) {
+      count_same(paired, one => one.ruled?.ruling == ruling, one => one.is_ruled_as(given))
+      prove ruled.count(one => one == given) == 1
+    }
+  }
+}
+
+pub proof fn are_followed_in_any_order(
+  rulings: [Ruling],
+  reports: [Report],
+  a: [Transfer],
+  b: [Transfer],
+) {
+  require is_permutation(a, b), are_followed(rulings, reports, a)
+  claim are_followed(rulings, reports, b)
 }

@@ -138,7 +138,10 @@ fn Transfer.is_repeated_by(self, report: Report) -> Bool {
 // A transfer for each report, except that a repeat joins the earliest that it can.
 fn gather_repeats(route: Route, reports: [Report]) -> List<Transfer> {
   proved require reports.sorted((a, b) => a.stamp.at < b.stamp.at)
-  claim every one in result { one.route == route and one.is_plausible() }
+  claim every one in result {
+    one.route == route and one.ruled is none and one.is_plausible()
+  }
+
   claim has_lone_reports_in_order(result)
   claim every report: Report {
     times_used(result, report) == reports.count(one => one == report)
@@ -150,6 +153,7 @@ fn gather_repeats(route: Route, reports: [Report]) -> List<Transfer> {
   for done, report in reports {
     invariant every one in alone {
       one.route == route
+        and one.ruled is none
         and one.reports.size == 1
         and one.is_plausible()
         and every later in done..reports.size { one.reports[0].stamp.at <= reports[later].stamp.at }
@@ -212,8 +216,31 @@ fn Ruled.is_repeated_by(self, report: Report, own: [Report]) -> Bool {
 
 // A transfer for each ruling, with any repeats of its dockets. Also returns the other `reports`.
 fn gather_ruled(route: Route, ruled: [Ruled], reports: [Report]) -> (List<Transfer>, List<Report>) {
+  proved require reports.sorted((a, b) => a.stamp.at < b.stamp.at)
+  claim result.1.sorted((a, b) => a.stamp.at < b.stamp.at)
+  claim result.0.size == ruled.size and every i, one in result.0 {
+    one.route == route and one.is_ruled_as(ruled[i]) and one.is_plausible()
+  }
+
+  claim every given: Ruled {
+    times_ruled(result.0, given) == ruled.count(one => one == given)
+  }
+
+  claim every report: Report {
+    times_used(result.0, report) + result.1.count(one => one == report)
+      == times_named(ruled, report) + reports.count(one => one == report)
+  }
+
   var own = ruled.map(one => one.named), others = List<Report>()
-  for report in reports {
+  for done, report in reports {
+    invariant own.size == ruled.size and every i, one in ruled { one.is_gathered_in(own[i]) }
+    invariant others.sorted((a, b) => a.stamp.at < b.stamp.at)
+      and every one in others { reports[..done].has(one) }
+    invariant every other: Report {
+      own.sum(group => group.count(one => one == other)) + others.count(one => one == other)
+        == times_named(ruled, other) + reports[..done].count(one => one == other)
+    }
+
     match first_repeated(report, ruled, own) {
       some(index) => own[index].push(report)
       none => others.push(report)
@@ -224,6 +251,10 @@ fn gather_ruled(route: Route, ruled: [Ruled], reports: [Report]) -> (List<Transf
 }
 
 fn first_repeated(report: Report, ruled: [Ruled], own: [List<Report>]) -> Size? {
+  claim if result is some(index) {
+    index < ruled.size and any one in ruled[index].named { one.role == report.role }
+  }
+
   if report.docket() is none { return none }
   for index, one in ruled {
     if one.is_repeated_by(report, own[index]) { return index }
@@ -233,8 +264,25 @@ fn first_repeated(report: Report, ruled: [Ruled], own: [List<Report>]) -> Size? 
 }
 
 fn Ruled.transfer(self, route: Route, own: [Report]) -> Transfer {
+  proved require @is_gathered_in(own)
+  claim result.route == route and result.is_ruled_as(self) and result.is_plausible()
+  claim every report: Report {
+    result.times_listed(report) == own.count(one => one == report)
+  }
+
   var reports = List<Report>(), repeats = List<Report>()
-  for report in own.sorted_by(one => one.stamp) {
+  sorted = own.sorted_by(one => one.stamp)
+  for done, report in sorted {
+    invariant have_different_roles(reports)
+    invariant every repeat in repeats {
+      own.has(repeat) and any one in reports { one.role == repeat.role }
+    }
+
+    invariant every other: Report {
+      reports.count(one => one == other) + repeats.count(one => one == other)
+        == sorted[..done].count(one => one == other)
+    }
+
     if reports.any(one => one.role == report.role) {
       repeats.push(report)
     } else {
@@ -276,6 +324,8 @@ fn can_merge(a: Transfer, b: Transfer, evidence: Evidence) -> Bool {
 // Whether `other` can join this ruled transfer. Roles come first, since that rules out all of one
 // handheld's reports cheaply.
 fn Transfer.can_take(self, other: Transfer, evidence: Evidence) -> Bool {
+  claim if result { other.ruled is none and share_no_role(self, other) }
+
   @ruled is some(ruled)
     and other.ruled is none
     and not other.reports.any(report => @is_reported_by(report.role))
@@ -297,6 +347,7 @@ fn merge(transfers: [Transfer], evidence: Evidence) -> List<Transfer> {
   claim has_lone_reports_in_order(result)
   claim if evidence == :same_time { are_all_different(result) }
   claim every report: Report { times_used(result, report) == times_used(transfers, report) }
+  claim every ruled: Ruled { times_ruled(result, ruled) == times_ruled(transfers, ruled) }
   claim every j in 0..result.size {
     every i in 0..j {
       if are_alone(result[i], result[j]) { not can_merge(result[i], result[j], evidence) }
@@ -320,6 +371,9 @@ fn merge(transfers: [Transfer], evidence: Evidence) -> List<Transfer> {
     }
 
     invariant if evidence == :same_time { are_all_different(merged) }
+    invariant every ruled: Ruled {
+      times_ruled(merged, ruled) == times_ruled(transfers[..done], ruled)
+    }
 
     invariant open_to.size == Role.all.size
       and every role: Role { lists_all_open_to(role, open_to[Int(role)], merged) }
@@ -337,7 +391,9 @@ fn merge(transfers: [Transfer], evidence: Evidence) -> List<Transfer> {
               and not could_be_joined(merged[other], merged[index])
           }
         } by {
-          a_later_report_joins_no_others(before[index], transfer, merged[index], before[other])
+          if merged[index].ruled is none and before[other].ruled is none {
+            a_later_report_joins_no_others(before[index], transfer, merged[index], before[other])
+          }
         }
       }
       none => {
@@ -355,6 +411,17 @@ fn merge(transfers: [Transfer], evidence: Evidence) -> List<Transfer> {
 
 // A ruled transfer's times may be far apart, so a report that joins it can bring another in reach.
 fn merge_fully(transfers: [Transfer], evidence: Evidence) -> List<Transfer> {
+  proved require every one in transfers { one.is_plausible() }
+  proved require has_lone_reports_in_order(transfers)
+  claim every one in result {
+    one.is_plausible() and any given in transfers { given.route == one.route }
+  }
+
+  claim has_lone_reports_in_order(result)
+  claim if evidence == :same_time { are_all_different(result) }
+  claim every report: Report { times_used(result, report) == times_used(transfers, report) }
+  claim every ruled: Ruled { times_ruled(result, ruled) == times_ruled(transfers, ruled) }
+
   merged = merge(transfers, evidence)
   is_open = merged.any(
     one => one.ruled is not none
@@ -375,6 +442,7 @@ fn pair_anew(take transfers: List<Transfer>) -> List<Transfer> {
 
   claim are_all_different(result)
   claim every report: Report { times_used(result, report) == times_used(transfers, report) }
+  claim every ruled: Ruled { times_ruled(result, ruled) == times_ruled(transfers, ruled) }
 
   var lone = transfers.filter(one => one.reports.size == 1)
   var kept = List<Transfer>(), made = List<Transfer>()
@@ -400,16 +468,26 @@ fn pair_anew(take transfers: List<Transfer>) -> List<Transfer> {
         == times_used(transfers, report)
     }
 
-    match new_partners(transfer, lone, reach) {
-      some((first, second)) => {
-        (a, b) = transfer.halves()
+    invariant every ruled: Ruled {
+      times_ruled(kept, ruled)
+          + times_ruled(made, ruled)
+          + times_ruled(lone, ruled)
+          + times_ruled(joint[done..], ruled)
+        == times_ruled(transfers, ruled)
+    }
+
+    if transfer.can_be_halved() {
+      (a, b) = transfer.halves()
+      if new_partners(a, b, lone, reach) is some((first, second)) {
         made.push(pair_of(a, lone[first]))
         made.push(pair_of(b, lone[second]))
         lone.remove(max(first, second))
         lone.remove(min(first, second))
+        continue
       }
-      none => kept.push(transfer)
     }
+
+    kept.push(transfer)
   }
 
   if made.is_empty() { return transfers }
@@ -423,19 +501,16 @@ fn pair_anew(take transfers: List<Transfer>) -> List<Transfer> {
   kept + made + lone
 }
 
-// The positions in `lone` of the reports that take this transfer's two, if it gives them up.
-fn new_partners(transfer: Transfer, lone: [Transfer], reach: Duration) -> (Size, Size)? {
+// The positions in `lone` of the reports that take a transfer's two halves, if it gives them up.
+fn new_partners(a: Transfer, b: Transfer, lone: [Transfer], reach: Duration) -> (Size, Size)? {
   claim if result is some((first, second)) {
-    transfer.reports.size == 2
-      and first != second
+    first != second
       and first < lone.size
-      and could_be_one_trolley(transfer.reports[0], lone[first].reports[0])
+      and may_be_paired(a, lone[first])
       and second < lone.size
-      and could_be_one_trolley(transfer.reports[1], lone[second].reports[0])
+      and may_be_paired(b, lone[second])
   }
 
-  if not transfer.can_be_halved() { return none }
-  (a, b) = transfer.halves()
   if can_merge(a, b, :same_trip) { return none }
 
   first = try earliest_partner(a, lone, :same_time, reach)
@@ -461,7 +536,9 @@ fn earliest_partner(
   evidence: Evidence,
   reach: Duration,
 ) -> Size? {
-  claim if result is some(index) { index < lone.size and can_merge(half, lone[index], evidence) }
+  claim if result is some(index) {
+    index < lone.size and (evidence == :same_trip or may_be_paired(half, lone[index]))
+  }
 
   at = half.reports[0].stamp.at
   first = lone.partition_point(one => one.reports[0].stamp.at < at - reach)
@@ -479,17 +556,23 @@ fn Transfer.can_be_halved(self) -> Bool {
 }
 
 fn Transfer.is_ruled_in(self, role: Role) -> Bool {
+  claim result == @has_named(role)
+
   @ruled is some(ruled) and ruled.named.any(one => one.role == role)
 }
 
 // Each report takes its repeats with it, and any ruling that names one of them.
 fn Transfer.halves(self) -> (Transfer, Transfer) {
   proved require @reports.size == 2 and @is_plausible()
+  proved require not (@has_named(@reports[0].role) and @has_named(@reports[1].role))
   claim result.0.route == @route and result.0.reports == [@reports[0]] and result.0.is_plausible()
   claim result.1.route == @route and result.1.reports == [@reports[1]] and result.1.is_plausible()
   claim every report: Report {
     result.0.times_listed(report) + result.1.times_listed(report) == @times_listed(report)
   }
+
+  claim (result.0.ruled == @ruled and result.1.ruled is none)
+    or (result.0.ruled is none and result.1.ruled == @ruled)
 
   role = @reports[0].role
   (
@@ -510,11 +593,13 @@ fn Transfer.halves(self) -> (Transfer, Transfer) {
 
 fn pair_of(a: Transfer, b: Transfer) -> Transfer {
   proved require a.is_plausible() and b.is_plausible()
-  proved require are_alone(a, b) and could_be_one_trolley(a.reports[0], b.reports[0])
+  proved require a.reports.size == 1 and b.reports.size == 1 and may_be_paired(a, b)
   claim result.route == a.route and result.reports.size == 2 and result.is_plausible()
   claim every report: Report {
     result.times_listed(report) == a.times_listed(report) + b.times_listed(report)
   }
+
+  claim result.ruled == (a.ruled else b.ruled)
 
   is_first = a.reports[0].stamp < b.reports[0].stamp
   Transfer {
@@ -533,7 +618,12 @@ pub fn pair(route: Route, reports: [Report], ruled: [Ruled] = []) -> List<Transf
     times_used(result, report) == reports.count(one => one == report) + times_named(ruled, report)
   }
 
-  // Two ends' reports of what could be one trolley never each move stock by themselves.
+  // Each ruling has a transfer of its own.
+  claim every given: Ruled {
+    times_ruled(result, given) == ruled.count(one => one == given)
+  }
+
+  // Unless one is ruled, two ends' reports of what could be one trolley never each move stock.
   claim every j in 0..result.size {
     every i in 0..j {
       if are_alone(result[i], result[j]) {
@@ -545,7 +635,7 @@ pub fn pair(route: Route, reports: [Report], ruled: [Ruled] = []) -> List<Transf
   // Nor do any two transfers, however many reports each has.
   claim are_all_different(result)
 
-  // Reports of different trolleys aren't taken for one.
+  // Reports of different trolleys aren't taken for one, and a ruled transfer has its named reports.
   claim every one in result { one.route == route and one.is_plausible() }
 
   gathered = gather(route, reports, ruled)
@@ -554,10 +644,21 @@ pub fn pair(route: Route, reports: [Report], ruled: [Ruled] = []) -> List<Transf
 
 // A transfer for each ruling and each docket, and for each other report, in order of time.
 fn gather(route: Route, reports: [Report], ruled: [Ruled]) -> List<Transfer> {
+  claim every one in result { one.route == route and one.is_plausible() }
+  claim has_lone_reports_in_order(result)
+  claim every report: Report {
+    times_used(result, report) == reports.count(one => one == report) + times_named(ruled, report)
+  }
+
+  claim every given: Ruled {
+    times_ruled(result, given) == ruled.count(one => one == given)
+  }
+
   sorted = reports.sorted_by(report => report.stamp.at)
   if ruled.is_empty() { return gather_repeats(route, sorted) }
 
-  (named, others) = gather_ruled(route, ruled.sorted_by(one => one.first_named()), sorted)
+  by_time = ruled.sorted_by(one => one.first_named())
+  (named, others) = gather_ruled(route, by_time, sorted)
   (named + gather_repeats(route, others)).sorted_by(one => one.first_reported())
 }
 
@@ -583,7 +684,45 @@ pub spec fn times_named(ruled: [Ruled], report: Report) -> Int {
   ruled.sum(one => one.named.count(named => named == report))
 }
 
-spec fn are_alone(a: Transfer, b: Transfer) -> Bool { a.reports.size == 1 and b.reports.size == 1 }
+pub spec fn Transfer.is_ruled_as(self, given: Ruled) -> Bool {
+  @ruled is some(own) and own.value == given
+}
+
+pub spec fn times_ruled(transfers: [Transfer], given: Ruled) -> Int {
+  transfers.count(one => one.is_ruled_as(given))
+}
+
+spec fn Transfer.has_named(self, role: Role) -> Bool {
+  @ruled is some(ruled) and any one in ruled.named { one.role == role }
+}
+
+spec fn Ruled.is_gathered_in(self, own: [Report]) -> Bool {
+  (every one in @named { own.has(one) }) and every report in own {
+    any one in @named { one.role == report.role }
+  }
+}
+
+spec fn have_different_roles(reports: [Report]) -> Bool {
+  every j in 0..reports.size {
+    every i in 0..j { reports[i].role != reports[j].role }
+  }
+}
+
+spec fn share_no_role(a: Transfer, b: Transfer) -> Bool {
+  every x in a.reports {
+    every y in b.reports { x.role != y.role }
+  }
+}
+
+spec fn are_unruled(a: Transfer, b: Transfer) -> Bool { a.ruled is none and b.ruled is none }
+
+spec fn are_alone(a: Transfer, b: Transfer) -> Bool {
+  are_unruled(a, b) and a.reports.size == 1 and b.reports.size == 1
+}
+
+spec fn may_be_paired(a: Transfer, b: Transfer) -> Bool {
+  could_be_joined(a, b) or ((a.ruled is none) != (b.ruled is none) and share_no_role(a, b))
+}
 
 spec fn could_be_one_trolley(a: Report, b: Report) -> Bool {
   a.role != b.role
@@ -612,19 +751,31 @@ spec fn is_repeat_of(repeat: Report, first: Report) -> Bool {
     and are_close(first, repeat)
 }
 
+// Each repeats a docket, unless a ruling names a report in its role.
 spec fn Transfer.has_true_repeats(self) -> Bool {
   (every repeat in @repeats {
-    any first in @reports { is_repeat_of(repeat, first) }
+    any first in @reports {
+      is_repeat_of(repeat, first) or (first.role == repeat.role and @has_named(repeat.role))
+    }
   })
     and every j in 0..@repeats.size {
       every i in 0..j {
-        @repeats[i].role != @repeats[j].role or @repeats[i].stamp.device != @repeats[j].stamp.device
+        @repeats[i].role != @repeats[j].role
+          or @repeats[i].stamp.device != @repeats[j].stamp.device
+          or @has_named(@repeats[i].role)
       }
     }
 }
 
-// Apart from repeats, none of its reports clash, and each is close to another or shares its trip.
-spec fn Transfer.is_plausible(self) -> Bool {
+// Apart from repeats, none of its reports clash, and each is close to another or shares its trip. A
+// ruled one only has to have its named reports, and one report standing for each of its roles.
+pub spec fn Transfer.is_plausible(self) -> Bool {
+  if @ruled is some(ruled) {
+    return @has_true_repeats()
+      and have_different_roles(@reports)
+      and every one in ruled.named { @reports.has(one) or @repeats.has(one) }
+  }
+
   @has_true_repeats()
     and (every j in 0..@reports.size {
       every i in 0..j { do_not_clash(@reports[i], @reports[j]) }
@@ -637,9 +788,10 @@ spec fn Transfer.is_plausible(self) -> Bool {
 }
 
 spec fn could_be_joined(a: Transfer, b: Transfer) -> Bool {
-  (every x in a.reports {
-    every y in b.reports { do_not_clash(x, y) }
-  })
+  are_unruled(a, b)
+    and (every x in a.reports {
+      every y in b.reports { do_not_clash(x, y) }
+    })
     and any x in a.reports {
       any y in b.reports { are_close(x, y) }
     }
@@ -706,6 +858,7 @@ proof fn a_later_report_joins_no_others(
   both: Transfer,
   other: Transfer,
 ) {
+  require are_unruled(first, later), are_unruled(both, other)
   require first.is_plausible(), later.is_plausible(), other.is_plausible()
   require identical(both.reports, first.reports + later.reports)
   require could_be_joined(first, later),
@@ -754,7 +907,7 @@ proof fn new_pairs_are_different(
   prove every a in kept + made {
     every b in kept + made { not could_be_joined(a, b) }
   } by {
-    prove do_not_clash(a.reports[0], a.reports[1]) and do_not_clash(b.reports[0], b.reports[1])
+    prove a.reports[0].role != a.reports[1].role and b.reports[0].role != b.reports[1].role
   }
 
   prove every one in kept {
