@@ -634,7 +634,6 @@ pub proof fn no_record_is_left_out(assembled: Festival, logged: [Logged], one: L
     }
     :transfer(load) => {
       route = Route { from: load.from, to: load.to, product: load.product }
-      prove reported_on(route, logged).size > 0
       transfers.a_report_has_a_transfer(assembled.transfers, route, reported_on(route, logged))
       prove End.source.carried(assembled.transfers, assembled.standings, Shelf {
         place: load.from,

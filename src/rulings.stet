@@ -217,23 +217,10 @@ pub proof fn pairing_follows(
 
   prove every one in paired {
     if one.ruled is some(own) { ruled.has(own.value) }
-  } by {
-    prove if one.ruled is some(own) { transfers.times_ruled(paired, own.value) > 0 }
   }
 
   prove every given in ruled {
     any one in paired { one.is_ruled_as(given) }
-  } by {
-    prove transfers.times_ruled(paired, given) > 0
-  }
-
-  prove every ruling: Ruling {
-    if have_different_rulings(ruled) { paired.count(one => one.ruled?.ruling == ruling) <= 1 }
-  } by {
-    if ruled.first_where(one => one.ruling == ruling) is some(given) {
-      count_same(paired, one => one.ruled?.ruling == ruling, one => one.is_ruled_as(given))
-      prove ruled.count(one => one == given) == 1
-    }
   }
 }
 

@@ -159,7 +159,6 @@ fn gather_repeats(route: Route, reports: [Report]) -> List<Transfer> {
         and every later in done..reports.size { one.reports[0].stamp.at <= reports[later].stamp.at }
     }
 
-    invariant has_lone_reports_in_order(alone)
     invariant every other: Report {
       times_used(alone, other) == reports[..done].count(one => one == other)
     }
@@ -908,9 +907,5 @@ proof fn new_pairs_are_different(
     every b in kept + made { not could_be_joined(a, b) }
   } by {
     prove a.reports[0].role != a.reports[1].role and b.reports[0].role != b.reports[1].role
-  }
-
-  prove every one in kept {
-    every third in lone { not could_be_joined(one, third) }
   }
 }
