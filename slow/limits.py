@@ -52,6 +52,19 @@ with server():
     timed("POST", f"/suggestions/{suggestion['id']}/confirm", {"quantity": MOST}, status=204)
     assert listed("/decisions")[0]["moves"] == MOST
 
+    # The largest ruling, and a confirmation that keeps all of its route's reports.
+    names = [{"device": BAR, "number": number} for number in range(1, 21)]
+    at = record(0, 1, "check_in")["at"]
+    ruling = {"id": "r" * 40, "reports": names, "quantity": MOST, "left": at, "arrived": at}
+    call("DELETE", f"/decisions/{suggestion['id']}", status=204)
+    timed("POST", "/rulings", ruling, status=204)
+    assert len(listed("/transfers")) == 19_981 and listed("/doubles") == []
+    assert [item["is_lapsed"] for item in listed("/rulings")] == [False]
+    [suggestion] = [item for item in listed("/suggestions") if item["to"] == BAR]
+    timed("POST", f"/suggestions/{suggestion['id']}/confirm", {"quantity": MOST}, status=204)
+    timed("DELETE", f"/rulings/{ruling['id']}", status=204)
+    assert listed("/decisions")[0]["moves"] == MOST
+
     # Any of the cellar's counts might show that any of the runner's trolleys had left by then.
     for place in ["cellar", "tent"]:
         add_place(place)

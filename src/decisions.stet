@@ -15,7 +15,7 @@ pub data Decision {
   known_reports: List<Text>,
   // How many of them, in turn, were of each trolley. Older decisions were saved without this.
   known_sizes: List<Int>?,
-  sight: Frozen<Sight>? = none,  // It's only kept if one of the route's trolleys was ruled.
+  sight: Frozen<Sight>? = none,  // Only a confirmation on a route with a ruled trolley has one.
 } where route.from != route.to
 
 // All of a route's reports as they were at a decision, to pair again if a ruling is withdrawn.
@@ -97,7 +97,11 @@ pub fn Decision.new(
     confirmed,
     known_reports: known.flat_map(one => report_names(one)),
     known_sizes: known.map(one => Int(one.all_reports().size)),
-    sight: Sight.of(on_route).map(sight => Frozen.of(copy sight)),
+    sight: if confirmed is none {
+      none
+    } else {
+      Sight.of(on_route).map(one => Frozen.of(copy one))
+    },
   }
 }
 
