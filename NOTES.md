@@ -1,7 +1,7 @@
 # Notes
 
 ## Open questions
-None.
+- **Is a ruling that's withdrawn and then replaced "never made"?** Say that the manager parts a pair, confirms a third trolley, and then withdraws one of the two rulings to make it again with a quantity. Had the first never been made, the confirmation would have seen one trolley, and the parted report would take its place. That would break rule 2, so the confirmation goes by what the manager really saw, for as long as one of that ruling's reports is ruled.
 
 ## What must always hold
 1. The same records, decisions and rulings give the same balances, in whatever order they're uploaded, and however often.
@@ -14,7 +14,7 @@ None.
 8. Confirmed stock that a count inside its window accounts for isn't booked again after that count, whatever is counted later.
 9. Moving confirmed stock across a count never adds to the total by which a shelf's counts differ from the books, compared with leaving it at the time that its window and reports give.
 10. Reports that the manager ruled to be one trolley move once, by the ruling's quantity if it has one, whatever is uploaded later. Every report that counts is in exactly one transfer.
-11. Withdrawing a ruling leaves the books as if it had never been made.
+11. Withdrawing a ruling leaves the books as if it had never been made. The open question has the one case where rule 2 comes first.
 12. One handheld can't stall the manager's lists.
 
 ## Other rules
@@ -44,7 +44,7 @@ Rulings
 - Of several reports in one role, the earliest stands for them in quantity and time, and the others are listed last. The transfer is still disputed if any of them disagree, unless the ruling has a quantity.
 - A ruling's times replace all of its reports' times, even a runner's, for booking, selling and matching with confirmations. They go ahead of any record of the same time.
 - A correction with the same places and product takes its report's place in a ruling, and so does a second correction of that report, or a later one that puts the places and product back. No new ruling can name it. If another ruling already did, it stays with that one.
-- Otherwise a report that stops counting drops out. A ruling is still listed with the reports that it was given.
+- Otherwise a report that stops counting drops out, though no other ruling can name its number. A ruling is still listed with the reports that it was given.
 - Doubles go by the times of the reports, and not a ruling's. Two transfers' trips clash if both have some, and they share none.
 
 Balances and discrepancies
@@ -65,6 +65,7 @@ Suggestions and decisions
 - If a late report is paired with one that the manager had seen, each trolley that was seen keeps one transfer, and any that's left over near the window takes the confirmation's place. A seen trolley keeps one that's far from the window, if that frees a late report near it.
 - A correction of a report that the manager had seen is still that report, whatever its quantity. If it no longer fits its partner, it's left over. So is one that a ruling parts from its partner.
 - A ruled trolley counts as seen if it was near the window by the ruling's times or by its reports'.
+- If a seen trolley is parted, it doesn't keep a part that a ruling's times put far from the window, so long as it has another.
 - Once a ruling is withdrawn, a decision that was made under it counts as having seen the trolleys that there'd have been without it. If one of its reports is ruled on again, the decision goes by what the manager really saw.
 - A report that takes a confirmation's place keeps its own time at an end if that's after the window's `after` and before its `by`. Otherwise the confirmed stock reaches the destination within the window, and leaves the source on the same side of each count as `by`.
 - The bar may sell from a report inside the window for 30 minutes before it's logged. An earlier sale is listed as overselling, though the confirmation alone had covered it.

@@ -1,6 +1,6 @@
 # Festival Stock Out of Signal
 
-An HTTP service that assembles festival bars' stock from handhelds that upload late and out of order. It merges the reports of each trolley, finds when a bar sold more than it could have held, suggests the transfers that nobody logged, and shows how current each balance is. One Postgres database (14 or later) holds one festival.
+An HTTP service that assembles festival bars' stock from handhelds that upload late and out of order. It merges the reports of each trolley, finds when a bar sold more than it could have held, suggests the transfers that nobody logged, lets the manager put reported ones right, and shows how current each balance is. One Postgres database (14 or later) holds one festival.
 
 ## Running it
 
@@ -57,7 +57,11 @@ Ids, products and trips are 1 to 40 of `a-z`, `0-9`, `-` and `_`. Quantities are
 | `POST /devices/:id/retire` | Ends its token, and stops waiting for it unless it has a gap or a conflict |
 | `GET /devices` | Each one's gaps and conflicts, and how far its records are complete |
 | `GET /balances` | Each product at each place. `current_to` and `minutes_behind` go by the place's own handhelds, and `settled_to` by all that are involved. Null means that there are none, or that one has no complete records yet |
-| `GET /transfers` | Each reported trolley, with its reports |
+| `GET /transfers` | Each reported trolley, with its reports. A ruled one has its `ruling`, and that ruling's `left` and `arrived` if it gave them |
+| `GET /doubles` | Transfers that may be one trolley, two to an item, as `transfers` |
+| `POST /rulings` | Says that some reports are one trolley |
+| `GET /rulings` | Each ruling as it was made. `is_lapsed` means that it has no reports left |
+| `DELETE /rulings/:id` | Withdraws one |
 | `GET /discrepancies` | Where stock was `oversold`, `counted_short` or `counted_over`. The status is `waiting` (for the devices that it names), `likely_transfer`, `loss` or `unexplained` |
 | `GET /suggestions` | Likely missing transfers, with the reason for each and what it explains |
 | `POST /suggestions/:id/confirm` | Books the transfer, with the `quantity` given. It's 404 if it's no longer suggested |
@@ -66,6 +70,19 @@ Ids, products and trips are 1 to 40 of `a-z`, `0-9`, `-` and `_`. Quantities are
 | `DELETE /decisions/:id` | Withdraws one |
 
 The lists, apart from devices, take `?place=` and `?product=`. Each is worked out afresh from all of the records, which takes about a second for 300,000. NOTES.md has the finer rules.
+
+### Rulings
+
+    api $MANAGER_TOKEN /rulings '{"id": "late-log", "reports": [{"device": "store-1", "number": 2}, {"device": "bar-1", "number": 2}]}'
+
+A ruling says that 1 to 20 reports are one trolley, whatever their times, roles, trips and quantities. Two rulings are always two trolleys, so to part a wrong pair, rule on each report alone. Other reports still pair with a ruled trolley, and a correction takes its report's place if it keeps the places and product.
+
+- A `quantity` moves at both ends, and ends any dispute.
+- With `left` and `arrived`, it's booked, sold from and matched with confirmations as if its two ends had reported it then, ahead of any other record of that time.
+- It's 400 if it names a report twice, gives only one time, has `left` after `arrived`, or is dated over 5 minutes ahead or before 4714 BC.
+- It's 409 unless each report counts, all have the same places and product, and no other ruling has any of them. Sending it again changes nothing, and a different one with its id gets 409. To change one, withdraw it first.
+
+Two transfers are a double if they have the same places, product and quantity, no handheld in common, no clash of trips, and reports within 60 minutes of each other, and aren't both ruled. The one with the earliest report takes the earliest that fits, and none is listed twice. That changes no stock or status.
 
 ### Confirmed trolleys and counts
 
@@ -78,22 +95,23 @@ A partly reported confirmation is one trolley, so a count takes all of its parts
 ## Limits
 
 - **A correction can't change a date or a type.** A count of 18:00 that's voided at 20:00 and entered again as 18:01 is taken at 20:00, and wipes out the sales in between. So is one that isn't numbered just after its void.
-- **Pairing prefers two trolleys to three.** A pair that shares no trip gives up its reports to two lone ones that fit them. If there really were three trolleys, one doesn't move. Longer chains stay as they are, so three trolleys can still move as four. Giving the `trip` at both ends avoids each.
-- **A docket only moves once if a place's handhelds agree on it.** They have to give the same `trip` and quantity, within 30 minutes of the first. Otherwise it moves twice, as it does if one handheld or two runners log it twice. Two real trolleys that agree like that move as one.
+- **Pairing prefers two trolleys to three.** A pair that shares no trip gives up its reports to two lone ones that fit them. If there really were three trolleys, one doesn't move. Longer chains stay as they are, so three trolleys can still move as four. Giving the `trip` at both ends avoids each, and rulings put each right.
+- **A docket only moves once if a place's handhelds agree on it.** They have to give the same `trip` and quantity, within 30 minutes of the first. Otherwise it moves twice, as it does if one handheld or two runners log it twice. Two real trolleys that agree like that move as one. Rulings put either right.
 - **A confirmation is taken as one trolley.** If 24 really went as 20 before a count and 4 after it, that count is listed as 20 short, unless the 20 are reported inside the window.
 - **A trolley that was over 30 minutes outside a window doesn't count as seen.** Say that the bar sells 24 at 20:20, the store reports 24 at 21:00, and the manager confirms 24. If the bar then reports 24 at 20:45, that pair takes the confirmation's place, so 24 move and not 48. Taking it as seen would move one trolley twice whenever the store had just logged it late.
 - **Sales on a clock that went back are taken at the time of the record before.** If that's a count, no trolley is suggested for them, and their source shows a loss.
 - **A count doesn't move a logged trolley.** If only the store logs 24, and the bar counts before they arrive, it's 24 short (unexplained). Its next count is 24 over, and a second trolley is suggested.
 - **There's no quota for the whole festival.** The lists answer for 2 million records. At 3 million they may give 503, and at 4 million they give 507, for good. Some 15 to 20 full devices would do that.
-- **Pairing slows down if two ends both send thousands of reports** of one product between the same places. If few of them match, 20,000 against 2,000 take 2 seconds, and against 20,000 the lists time out.
+- **Pairing slows down if two ends both send thousands of reports** of one product between the same places. If few of them match, 20,000 against 2,000 take 2 seconds, and against 20,000 the lists time out. Finding doubles takes 9 seconds if two of a place's handhelds each log 20,000 on different trips within an hour.
+- **A confirmation on a route with a ruled trolley keeps a copy of that route's reports,** so that the ruling can be withdrawn. With 20,000 reports, each such confirmation adds about 0.1 seconds to the lists.
 
 ## What's proved, and what's only tested
 
-The numbers are those of the rules in NOTES.md. The proofs about stock start from the devices, records and decisions as they're loaded, stop short of the JSON, and hold whenever the code returns an answer.
+The numbers are those of the rules in NOTES.md. The proofs about stock start from the devices, records, decisions and rulings as they're loaded, stop short of the JSON, and hold whenever the code returns an answer.
 
-1. **Order of uploads.** The same records, devices and decisions give the same balances, in whatever order the records come. Each of a device's numbers counts once, however often it's sent, unless it's voided.
+1. **Order of uploads.** The same records, devices, decisions and rulings give the same balances, in whatever order the records come. Each of a device's numbers counts once, however often it's sent, unless it's voided.
    - Only tested: which version of a conflict counts, and that corrections give the books that there'd have been with no mistake.
-2. **A trolley moves once.** Each report that counts is in exactly one transfer. No transfer names two trips, or has two reports from one end, unless different handhelds of a place logged the same trip and quantity within 30 minutes of the earliest. Such repeats aside, no two transfers are left apart that have reports within 30 minutes, and no clash of roles or trips. A transfer whose reports are all late takes a confirmation's place as far as both quantities allow. One that has all the remaining reports of a trolley that the decision lists as seen never does, whatever reports or corrections have joined it. Nor does any with a known report, so long as none is corrected or paired with a late one. What trolleys take from each shelf, and what they bring to it, is exactly the sum of its transfers and of what its confirmations still move.
+2. **A trolley moves once.** Each report that counts is in exactly one transfer. Unless it's ruled, no transfer names two trips, or has two reports from one end, unless different handhelds of a place logged the same trip and quantity within 30 minutes of the earliest. Such repeats aside, no two unruled transfers are left apart that have reports within 30 minutes, and no clash of roles or trips. A transfer whose reports are all late takes a confirmation's place as far as both quantities allow. One that has all the remaining reports of a trolley that the decision lists as seen never does, whatever reports or corrections have joined it. Nor does any with a known report, so long as none is corrected, paired with a late one or in a ruled transfer. What trolleys take from each shelf, and what they bring to it, is exactly the sum of its transfers and of what its confirmations still move.
    - Only tested: that each repeated docket is found, which partner is picked if several fit, that a decision lists the trolleys that were near its window, which transfer takes a confirmation's place once a seen trolley's reports are parted, the time at which a trolley is booked or can be sold from, and that a confirmation stays settled when its report arrives.
    - A decision that was saved without its reports' trolleys counts as having seen one, as far as that proof goes.
    - The proof still lets a report take another trolley's partner, and leave two reports apart. That such a pair then gives up its reports is only tested.
@@ -110,5 +128,9 @@ The numbers are those of the rules in NOTES.md. The proofs about stock start fro
    - Only tested: other shelves, which of several trolleys a count takes, that an excess goes with its trolley, and that a confirmation's parts only move together.
 9. **The total never grows.** At the times when confirmed stock is booked, a shelf's counts differ from the books by no more in all than they would with that stock at its likeliest time. The first choice of times is checked for that on every call. It's proved that this check never understates the ledger's real differences, and that the choice which replaces it keeps the rule.
    - The proofs of 8 and 9 are about the step that books a shelf's confirmed stock, and rely on no two counts having the same device and number. That the step comes last, and that it gets each stock's likeliest time, is only tested.
+10. **Ruled reports move once.** Each report that counts, and that one ruling on its route names, is in that ruling's transfer and in no other. No ruling has two transfers, no transfer has two rulings, and a transfer is only ruled by a ruling that was made on its route. It moves the ruling's quantity, if there is one, at both ends. A ruling's times decide whether it's near a confirmation's window.
+    - Only tested: that no two rulings name one report or share an id, that a correction takes its report's place, which other reports join a ruled transfer, which report stands for a role, and that it's booked at the ruling's times.
+11. **Withdrawing a ruling.** This is only tested, with drawn rulings and a confirmation that was made under them. It's proved that taking a ruling out of a decision leaves its places, product, window and quantity alone.
+12. **No handheld stalls the lists.** This is only tested, as below.
 
-Suggestions, the quotas, and the SQL and HTTP are only tested too. Drawn tests compare pairing, balances' times and the rule for counts with plain models, and days of confirmed trolleys and losses with the real stock. Another limits the work that one handheld's records can cause. test/weekend.py compares the built server with a simulated festival, test/floods.py and test/repeats.py give it one handheld's costliest records that are known, and slow/limits.py times it with a device's quotas full. Inputs' ranges, arithmetic overflow, and that a decision's two places differ are checked at run time.
+Suggestions, doubles, the quotas, and the SQL and HTTP are only tested too. Drawn tests compare pairing, doubles, balances' times and the rule for counts with plain models, and days of confirmed trolleys and losses with the real stock. Another limits the work that one handheld's records can cause. test/weekend.py compares the built server with a simulated festival, test/floods.py, test/repeats.py and test/rulings.py give it one handheld's costliest records that are known, and slow/limits.py times it with a device's quotas full. Inputs' ranges, arithmetic overflow, and that a decision's two places differ are checked at run time.
