@@ -1,7 +1,7 @@
 # Notes
 
 ## Open questions
-- **Is a ruling that's withdrawn and then replaced "never made"?** Say that the manager parts a pair, confirms a third trolley, and then withdraws one of the two rulings to make it again with a quantity. Had the first never been made, the confirmation would have seen one trolley, and the parted report would take its place. That would break rule 2, so the confirmation goes by what the manager really saw, for as long as one of that ruling's reports is ruled.
+- **Should a shortage behind a retired handheld's gap ever be a loss?** It no longer waits, but SPEC.md and rule 3 forbid calling it a loss, since the missing records may be sales. So it's `unexplained`, unless a transfer is likely. The same goes for a conflict. If the handheld was a runner's, nothing at the festival is called a loss until it's put back in service and its gap is filled.
 
 ## What must always hold
 1. The same records, decisions and rulings give the same balances, in whatever order they're uploaded, and however often.
@@ -14,8 +14,11 @@
 8. Confirmed stock that a count inside its window accounts for isn't booked again after that count, whatever is counted later.
 9. Moving confirmed stock across a count never adds to the total by which a shelf's counts differ from the books, compared with leaving it at the time that its window and reports give.
 10. Reports that the manager ruled to be one trolley move once, by the ruling's quantity if it has one, whatever is uploaded later. Every report that counts is in exactly one transfer.
-11. Withdrawing a ruling leaves the books as if it had never been made. The open question has the one case where rule 2 comes first.
+11. Withdrawing a ruling leaves the books as if it had never been made. README.md's limits have the one case where rule 2 comes first.
 12. One handheld can't stall the manager's lists.
+13. No discrepancy waits for a retired handheld, and each that's waiting names one in service.
+14. Retiring a handheld moves no stock, and ends the wait for no other.
+15. Ruling on a trolley just as it's listed never has another take a confirmation's place.
 
 ## Other rules
 Records
@@ -52,8 +55,7 @@ Balances and discrepancies
 - Sending more than was held counts as overselling. A run of it is one discrepancy, until stock arrives or is counted.
 - Only a count below the books can be a loss. Overselling that nothing accounts for is unexplained.
 - The devices involved in a shortage are the place's own, every runner's, and those of each place that handles the product or has traded with the place. A confirmed trolley is a trade, even if nobody reported it.
-- A lost handheld's gap keeps its shortages waiting for good, even once it's retired.
-- A discrepancy also waits for each involved device in service to be complete up to its time, or 30 minutes past that if the device isn't the place's own.
+- A discrepancy waits for each involved device in service to have no gap or conflict, and to be complete up to its time, or 30 minutes past that if the device isn't the place's own.
 - A shortage is unexplained, and not a loss, if a trolley no larger than it may have been moving during that count or the one before.
 - A status isn't final. A later record, device or decision can change it.
 
@@ -64,6 +66,7 @@ Suggestions and decisions
 - A report that arrives after a confirmation takes its place, up to the report's quantity, if it has the same places and product and is within 30 minutes of the suggestion's window. If it names another source, the manager has to withdraw the confirmation.
 - If a late report is paired with one that the manager had seen, each trolley that was seen keeps one transfer, and any that's left over near the window takes the confirmation's place. A seen trolley keeps one that's far from the window, if that frees a late report near it.
 - A correction of a report that the manager had seen is still that report, whatever its quantity. If it no longer fits its partner, it's left over. So is one that a ruling parts from its partner.
+- A ruling only parts a seen trolley's reports if they'd be in one transfer without the rulings made since the confirmation. A part that something else split off, such as a void, is never left over because of a ruling.
 - A ruled trolley counts as seen if it was near the window by the ruling's times or by its reports'.
 - If a seen trolley is parted, it doesn't keep a part that a ruling's times put far from the window, so long as it has another.
 - Once a ruling is withdrawn, a decision that was made under it counts as having seen the trolleys that there'd have been without it. If one of its reports is ruled on again, the decision goes by what the manager really saw.

@@ -99,6 +99,7 @@ A partly reported confirmation is one trolley, so a count takes all of its parts
 - **A docket only moves once if a place's handhelds agree on it.** They have to give the same `trip` and quantity, within 30 minutes of the first. Otherwise it moves twice, as it does if one handheld or two runners log it twice. Two real trolleys that agree like that move as one. Rulings put either right.
 - **A confirmation is taken as one trolley.** If 24 really went as 20 before a count and 4 after it, that count is listed as 20 short, unless the 20 are reported inside the window.
 - **A trolley that was over 30 minutes outside a window doesn't count as seen.** Say that the bar sells 24 at 20:20, the store reports 24 at 21:00, and the manager confirms 24. If the bar then reports 24 at 20:45, that pair takes the confirmation's place, so 24 move and not 48. Taking it as seen would move one trolley twice whenever the store had just logged it late.
+- **A ruling that's withdrawn and then replaced isn't "never made".** Say that the manager parts a pair, confirms a third trolley, and then withdraws one of the two rulings to make it again with a quantity. Had the first never been made, the confirmation would have seen one trolley, and the parted report would take its place. So the confirmation goes by what the manager really saw, for as long as one of that ruling's reports is ruled.
 - **Sales on a clock that went back are taken at the time of the record before.** If that's a count, no trolley is suggested for them, and their source shows a loss.
 - **A count doesn't move a logged trolley.** If only the store logs 24, and the bar counts before they arrive, it's 24 short (unexplained). Its next count is 24 over, and a second trolley is suggested.
 - **There's no quota for the whole festival.** The lists answer for 2 million records. At 3 million they may give 503, and at 4 million they give 507, for good. Some 15 to 20 full devices would do that.
