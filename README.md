@@ -54,7 +54,7 @@ Ids, products and trips are 1 to 40 of `a-z`, `0-9`, `-` and `_`. Quantities are
 | `POST /places` | Adds or renames a place |
 | `POST /devices` | Registers a handheld, and returns its token. Leave out `place` for a runner's |
 | `POST /devices/:id/token` | Replaces its token, and puts it back in service |
-| `POST /devices/:id/retire` | Ends its token, and stops waiting for it unless it has a gap or a conflict |
+| `POST /devices/:id/retire` | Ends its token, and stops waiting for it. Its records still count. If it left a gap or a conflict, a shortage that it's involved in is `unexplained` and not a `loss` |
 | `GET /devices` | Each one's gaps and conflicts, and how far its records are complete |
 | `GET /balances` | Each product at each place. `current_to` and `minutes_behind` go by the place's own handhelds, and `settled_to` by all that are involved. Null means that there are none, or that one has no complete records yet |
 | `GET /transfers` | Each reported trolley, with its reports. A ruled one has its `ruling`, and that ruling's `left` and `arrived` if it gave them |

@@ -1517,3 +1517,121 @@ test "two transfers that may be one trolley are a double, until they're ruled on
     }
   })
 }
+
+// ## Retired handhelds
+
+// The store takes in 200 at 10:00, and the bar counts 0 at 12:00 and then logs `at_bar`. Both check
+// in at 23:00, unless the store is quiet. Returns the store's handheld.
+fn open_for_a_day(at_bar: [(Int, Entry)], is_store_quiet: Bool = false) -> TestClient {
+  (store, bar) = (open_place("store"), open_place("bar"))
+  _ = upload(store, [(clock(10), delivery(200))])
+  if not is_store_quiet { check_in(store, 2, clock(23)) }
+
+  _ = upload(bar, [(clock(12), count(0))] + at_bar)
+  check_in(bar, at_bar.size + 2, clock(23))
+  store
+}
+
+fn check_in(device: TestClient, number: Int, minutes: Int) {
+  expect upload(device, [(minutes, :check_in)], first: number).int_at("saved") == 1
+}
+
+// It checks in on the hour from 13:00, under each number in turn.
+fn add_runner(numbers: [Int]) {
+  runner = add_device("runner", none)
+  for index, number in numbers { check_in(runner, number, clock(13 + index)) }
+}
+
+fn retire(device: Str) {
+  expect manager().post("/devices/{device}/retire", "").status() == 204
+}
+
+fn only_verdict() -> Text {
+  [(status, _, kind, quantity, _)] = findings() else panic("not one discrepancy")
+  awaited = manager().get("/discrepancies").json_at("items.0.waiting_for")
+  "{kind} {quantity} {status} {awaited}"
+}
+
+test "a retired runner's gap or conflict is still shown, but isn't waited for" {
+  (second, field, shown) = each((3, "gaps", `[{"first":2,"last":2}]`), (1, "conflicts", "[1]"))
+  with_server(() => {
+    _ = open_for_a_day([(clock(20), sale(10))])
+    add_runner([1, second])
+    expect only_verdict() == `oversold 10 waiting ["runner"]`
+
+    retire("runner")
+    expect only_verdict() == "oversold 10 likely_transfer []"
+    kill()
+    start([])
+    expect only_verdict() == "oversold 10 likely_transfer []"
+    expect manager().get("/devices").json_at("items.1.progress.{field}") == shown
+
+    expect confirm(first_suggestion(), 24).status() == 204
+    expect balances() == "bar 14, store 176" and findings() == []
+  })
+}
+
+test "overselling that has no source is unexplained once the runner is retired" {
+  with_server(() => {
+    _ = open_for_a_day([(clock(20), :sale(records.Goods { product: "cider", quantity: 10 }))])
+    add_runner([1, 3])
+    expect only_verdict() == `oversold 10 waiting ["runner"]`
+    retire("runner")
+    expect only_verdict() == "oversold 10 unexplained []"
+  })
+}
+
+test "retiring the runner doesn't end the wait for the store" {
+  with_server(() => {
+    store = open_for_a_day([(clock(20), sale(10))], is_store_quiet: true)
+    add_runner([1, 3])
+    expect only_verdict() == `oversold 10 waiting ["runner","store"]`
+    retire("runner")
+    expect only_verdict() == `oversold 10 waiting ["store"]`
+    check_in(store, 2, clock(23))
+    expect only_verdict() == "oversold 10 likely_transfer []"
+  })
+}
+
+test "a handheld that's put back in service is waited for again" {
+  with_server(() => {
+    _ = open_for_a_day([(clock(20), sale(10))])
+    add_runner([1, 3])
+    retire("runner")
+    runner = new_token_for("runner")
+    expect only_verdict() == `oversold 10 waiting ["runner"]`
+
+    check_in(runner, 2, clock(13, 30))
+    check_in(runner, 4, clock(23))
+    expect only_verdict() == "oversold 10 likely_transfer []"
+  })
+}
+
+test "a shortage is a loss once the runner is retired, unless it left a gap or a conflict" {
+  (numbers, status): (List<Int>, Str) =
+    each(([1], "loss"), ([1, 3], "unexplained"), ([1, 1], "unexplained"))
+  with_server(() => {
+    _ = open_for_a_day([(clock(19), trolley("store", "bar", 24)), (clock(22), count(20))])
+    add_runner(numbers)
+    expect only_verdict() == `counted_short 4 waiting ["runner"]`
+    retire("runner")
+    expect only_verdict() == "counted_short 4 {status} []"
+  })
+}
+
+test "a retired handheld's records still count, and its gap still holds back a balance's time" {
+  with_server(() => {
+    _ = open_for_a_day([])
+    second = add_device("bar-2", "bar")
+    _ = upload(second, [(clock(19), sale(4))])
+    _ = upload(second, [(clock(20), sale(6))], first: 3)
+    expect only_verdict() == `oversold 10 waiting ["bar-2"]`
+
+    retire("bar-2")
+    expect only_verdict() == "oversold 10 likely_transfer []"
+    balance = manager().get("/balances?place=bar")
+    expect balance.int_at("items.0.quantity") == -10
+    expect balance.text_at("items.0.current_to") == time_text(clock(19))
+    expect balance.json_at("items.0.devices_with_gaps") == `["bar-2"]`
+  })
+}

@@ -18,6 +18,7 @@ pub data Verdict { discrepancy: Discrepancy, status: Status, waiting_for: List<T
 pub fn judge(assembled: Festival, suggested: [Suggestion]) -> List<Verdict> {
   claim result.map(one => one.discrepancy) == assembled.ledgers.flat_map(one => one.discrepancies)
   claim every verdict in result { is_safe(verdict, assembled) }
+  claim every verdict in result { names_those_awaited(verdict, assembled) }
 
   links = Links.of(assembled)
   explained = Set.of(suggested.flat_map(suggestion => suggestion.explains))
@@ -32,11 +33,12 @@ pub fn judge(assembled: Festival, suggested: [Suggestion]) -> List<Verdict> {
       invariant verdicts.map(one => one.discrepancy) == earlier + books.discrepancies[..index]
 
       waiting_for = awaited(discrepancy, assembled.devices, links)
+      lacks_records = is_behind_a_gap(discrepancy.shelf, assembled.devices, links)
       status = status_of(
         not waiting_for.is_empty(),
         explained.has(discrepancy),
         discrepancy.kind,
-        may_be_miscounted(discrepancy, moving),
+        lacks_records or may_be_miscounted(discrepancy, moving),
       )
       verdicts.push(Verdict { discrepancy, status, waiting_for })
     }
@@ -52,24 +54,29 @@ table status_of(is_waiting: Bool, is_suggested: Bool, kind: Kind, is_doubtful: B
   false | false | _              | _     => :unexplained
 }
 
-// The ids of the devices whose missing records could still explain the discrepancy.
+// The ids of the devices in service whose missing records could still explain the discrepancy.
 fn awaited(discrepancy: Discrepancy, devices: [Tracked], links: Links) -> List<Text> {
   devices
     .filter(
-      one => links.involves(discrepancy.shelf, one.device) and may_hold_more(one, discrepancy)
+      one => links.involves(discrepancy.shelf, one.device) and may_upload_more(one, discrepancy)
     )
     .map(one => "{one.device.id}")
 }
 
 // A device that has gone quiet shows no gap, but may have any number of records left to upload.
-fn may_hold_more(tracked: Tracked, discrepancy: Discrepancy) -> Bool {
-  if not tracked.progress.is_unbroken() { return true }
+fn may_upload_more(tracked: Tracked, discrepancy: Discrepancy) -> Bool {
   if tracked.device.is_retired { return false }
+  if not tracked.progress.is_unbroken() { return true }
 
   // The other end of a trolley may log it a while after it left.
   margin = if tracked.device.place == discrepancy.shelf.place { 0s } else { pairing_window }
   complete_to = tracked.progress.complete_to else return true
   complete_to < discrepancy.until + margin
+}
+
+// A retired device isn't waited for, but the records that it never sent may explain a shortage.
+fn is_behind_a_gap(shelf: Shelf, devices: [Tracked], links: Links) -> Bool {
+  devices.any(one => not one.progress.is_unbroken() and links.involves(shelf, one.device))
 }
 
 // ## Trolleys that were moving during a count
@@ -122,15 +129,34 @@ fn may_be_miscounted(shortage: Discrepancy, moving: Map<Moment, Int>) -> Bool {
   )
 }
 
-// ## The rule about gaps
+// ## The rules about gaps and waiting
 
-// It waits just as long as a device involved hasn't been heard from in full.
+// It waits just as long as a device involved is in service, and hasn't been heard from in full.
+// It's only a loss if the retired ones have been too.
 spec fn is_safe(verdict: Verdict, assembled: Festival) -> Bool {
   found = verdict.discrepancy
   (verdict.status != :loss or found.kind == :counted_short)
-    and (verdict.status != :waiting) == every one in assembled.devices {
-      if coverage.is_involved(one.device, found.shelf, assembled) { is_heard_from(one, found) }
+    and (verdict.status != :waiting)
+      == every one in assembled.devices { not is_awaited(one, found, assembled) }
+    and every one in assembled.devices {
+      if verdict.status == :loss and coverage.is_involved(one.device, found.shelf, assembled) {
+        is_heard_from(one, found)
+      }
     }
+}
+
+spec fn names_those_awaited(verdict: Verdict, assembled: Festival) -> Bool {
+  (verdict.status == :waiting) == (verdict.waiting_for.size > 0) and every id: Text {
+    verdict.waiting_for.has(id) == any one in assembled.devices {
+      one.device.id == id and is_awaited(one, verdict.discrepancy, assembled)
+    }
+  }
+}
+
+spec fn is_awaited(tracked: Tracked, found: Discrepancy, assembled: Festival) -> Bool {
+  not tracked.device.is_retired
+    and coverage.is_involved(tracked.device, found.shelf, assembled)
+    and not is_heard_from(tracked, found)
 }
 
 spec fn is_heard_from(tracked: Tracked, found: Discrepancy) -> Bool {

@@ -1,3 +1,4 @@
+import random
 import ./codes { Code }
 import ./records { Device, Entry, Record }
 import ./samples { Sketch, count, crew, delivery, log, sale, sketched, trolley }
@@ -30,8 +31,15 @@ test "a shortage is a loss once everyone involved has been heard from" {
 test "a gap or a conflict holds a loss back, even if it's later or its device is retired" {
   heard = short_bar() + check_in("runner", 90)
   expect called(heard + check_in("bar", 500, 4)) == "waiting bar"
-  expect called(heard + check_in("runner", 500, each(1, 3)), retired: ["runner"])
-    == "waiting runner"
+  expect called(heard + check_in("runner", 500, each(1, 3)), retired: ["runner"]) == "unexplained"
+}
+
+test "a retired handheld's gap only holds back the losses that it's involved in" {
+  heard = short_bar() + check_in("runner", 90) + check_in("tent", 90, 3)
+  expect called(heard, retired: ["tent"]) == "loss"
+  expect called(heard + log("tent", [(0, delivery(5))]), retired: ["tent"]) == "unexplained"
+  expect called(heard + log("tent", [(30, sale(24))]), retired: ["tent"])
+    == "likely_transfer, likely_transfer"
 }
 
 test "another place's gap only matters if it handles the product or has traded with this one" {
@@ -133,6 +141,28 @@ test "if any one record is missing, nothing at its place is a loss" (
   for verdict in verdicts_on(uploaded, crew()) {
     if missing.device == "runner" or missing.device == verdict.discrepancy.shelf.place {
       expect verdict.status == :waiting and verdict.waiting_for == ["{missing.device}"]
+    }
+  }
+}
+
+test "retiring a handheld ends the wait for it alone, and moves no stock" (
+  sketches: List<Sketch>,
+  seed: u32,
+) {
+  var rng = random.new(seed), devices = crew(), turns = [0, 1, 2, 3]
+  uploaded = sketched(sketches).filter(_ => rng.below(8) > 0)
+  rng.shuffle(edit turns)
+  for index in turns {
+    (before, earlier) = (Festival.of(devices, uploaded), verdicts_on(uploaded, devices))
+    devices[index].is_retired = true
+    after = Festival.of(devices, uploaded)
+    expect after.ledgers == before.ledgers and after.transfers == before.transfers
+    expect suggestions.suggest(after) == suggestions.suggest(before)
+
+    for nth, verdict in verdicts_on(uploaded, devices) {
+      expect verdict.waiting_for == earlier[nth].waiting_for.filter(id => id != devices[index].id)
+      expect (verdict.status == :waiting) == (verdict.waiting_for.size > 0)
+      expect earlier[nth].status == :waiting or verdict == earlier[nth]
     }
   }
 }
