@@ -117,6 +117,17 @@ fn Sight.of(on_route: [Transfer]) -> Sight? {
   }
 }
 
+// Its transfers under just the rulings that are kept. It's none if they all are.
+fn Sight.paired_under(self, route: Route, is_kept: fn(Ruled) -> Bool) -> List<Transfer>? {
+  var free = copy @free, kept = List<Ruled>()
+  for one in @ruled {
+    if is_kept(one) { kept.push(one) } else { free.extend(one.named) }
+  }
+
+  if kept.size == @ruled.size { return none }
+  transfers.pair(route, free.sorted_by(one => one.stamp), kept)
+}
+
 // The decision as it would have been made without the rulings that have been withdrawn since.
 // `still_ruled` has the reports that today's rulings name. A ruling can only be changed by making
 // it again, so it stands while any of its reports is there.
@@ -126,19 +137,11 @@ pub fn Decision.without_withdrawn(self, still_ruled: Set<Name>) -> Decision {
   claim result.confirmed == @confirmed
 
   sight = @sight else return copy self
-  var free = copy sight.free, standing = List<Ruled>()
-  for one in sight.ruled {
+  seen = sight.paired_under(@route, one => {
     names = one.ruling.reports + one.named.map(report => Name.of(report))
-    if names.any(name => still_ruled.has(name)) {
-      standing.push(one)
-    } else {
-      free.extend(one.named)
-    }
-  }
+    names.any(name => still_ruled.has(name))
+  }) else return copy self
 
-  if standing.size == sight.ruled.size { return copy self }
-
-  seen = transfers.pair(@route, free.sorted_by(one => one.stamp), standing)
   Decision(@id, @route, @window, @confirmed, seen.sorted_by(one => one.first_reported().at))
 }
 
@@ -261,19 +264,67 @@ fn split_off(reported: [Transfer], decision: Decision, known: Set<Text>) -> Map<
   claim every index, _ in result { not is_seen_trolley(index, decision, reported) }
 
   found = decision.find_known(reported, known)
-  is_mixed = found.any(
-    (_, one) => reported[one.holder].ruled is not none
-      or reported[one.holder].has_report(report => not known.has(name_of(report)))
-  )
-  if not is_mixed { return Map() }
+  mixed = mixed_holders(found.values(), reported, known)
+  is_ruled_on = reported.any(one => one.ruled is not none and one.route == decision.route)
+  if mixed.is_empty() and not is_ruled_on { return Map() }
 
   seen = decision.trolleys_seen(found)
-  extra = left_over(seen, found.values(), reported, decision.window)
+  var extra = left_over(seen, found.values(), reported, decision.window)
   prove every index, _ in extra { not is_seen_trolley(index, decision, reported) } by {
     a_seen_trolley_is_listed(index, decision, reported, found, seen)
   }
 
+  if extra.is_empty() { return extra }
+
+  unruled = decision.without_later_rulings(reported)
+    else return if mixed.is_empty() { Map() } else { extra }
+  before = decision.find_known(unruled, known)
+  if mixed.size > 0 and mixed_holders(before.values(), unruled, known).size > 0 { return extra }
+
+  // Nothing would be left over but for the rulings, so only what they parted is.
+  for names in decision.names_by_trolley() {
+    own = names.filter(name => found.has(name))
+    if own.any(name => mixed.has(found[name].holder)) { continue }
+
+    for _, together in own.group_by(name => before[name].holder) {
+      part = together.map(name => copy found[name])
+      if part.all(one => extra.has(one.holder)) {
+        _ = extra.swap_remove(wanted_by(part, reported, decision.window))
+      }
+    }
+  }
+
   extra
+}
+
+// Those of their transfers that have a late report or a correction.
+fn mixed_holders(found: [Known], reported: [Transfer], known: Set<Text>) -> Set<Size> {
+  var holders = Set.of(found.map(one => one.holder))
+  holders.retain(index => reported[index].has_report(report => not known.has(name_of(report))))
+  holders
+}
+
+// The route's transfers as they'd be without the rulings made since the decision, if there are any.
+// A ruling can only be changed by making it again, so one with the same reports isn't new.
+fn Decision.without_later_rulings(self, reported: [Transfer]) -> List<Transfer>? {
+  today = try Sight.of(reported.filter(one => one.route == @route))
+  var earlier = Set<List<Name>>()
+  if @sight is some(sight) {
+    earlier.extend(sight.ruled.map(one => one.ruling.reports.sorted()))
+  }
+
+  today.paired_under(@route, one => earlier.has(one.ruling.reports.sorted()))
+}
+
+fn Decision.names_by_trolley(self) -> List<List<Text>> {
+  sizes = @known_sizes else return [@known_reports]
+  var trolleys = List<List<Text>>(), first = 0
+  for size in sizes {
+    trolleys.push(@known_reports[first..first + size])
+    first += size
+  }
+
+  trolleys
 }
 
 // What's become of each known report, by its name then, unless it was voided and not corrected.

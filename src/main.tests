@@ -667,6 +667,7 @@ fn after_actions(actions: [Action], scene: fn()) {
       ("store", open_place("store")),
       ("bar", open_place("bar")),
       ("tent", open_place("tent")),
+      ("carrier", add_device("carrier", none)),
       ("bar-2", add_device("bar-2", "bar")),
       ("store-2", add_device("store-2", "store")),
     ])
@@ -1428,6 +1429,73 @@ test "a trolley that the manager saw isn't the confirmed one just because it's r
   ruling =
     each(rules("r", "store/2"), rules("r", "store/2 bar/2"), times("r", "bar/2", 19_00, 19_10))
   expect_confirmation(one_of_two_reported() + [Action.confirm(24), ruling], 24, "bar 0, store 152")
+}
+
+// The manager sees trolleys of 24 and 6. A runner's void then parts the first one's two ends.
+fn parted_by_a_void() -> List<Action> {
+  [
+    reports("store", 20_00, 24),
+    reports("carrier", 20_25, 24),
+    reports("bar", 20_50, 24),
+    reports("store", 20_55, 6, "t"),
+    reports("bar", 20_56, 6, "t"),
+    logs("bar", 21_10, sale(54)),
+    :confirm(24),
+    logs("carrier", 21_20, void(1)),
+  ]
+}
+
+test "a part that a void split off isn't left over because of a ruling" {
+  ruled: List<Action> = each(
+    [],
+    [rules("r", "store/3 bar/3")],
+    [rules("r", "store/3")],
+    [rules("r", "store/2")],
+    parted(),
+    [times("r", "store/2", 20_00, 20_10)],
+    [reports("carrier", 23_00, 6), rules("r", "store/3 bar/3 carrier/3")],
+  )
+  expect_confirmation(parted_by_a_void() + ruled, 24, "bar 24, store 122")
+}
+
+test "a ruling that parts one trolley leaves no part of another over" {
+  ruled = parted_by_a_void() + [rules("a", "store/3"), rules("b", "bar/3")]
+  (more, moves, left): (List<Action>, Int, Str) = each(
+    // The store's 6 pair with the bar's 24, unless those are ruled on too.
+    ([], 24, "bar 24, store 122"),
+    ([rules("c", "bar/2")], 18, "bar 24, store 122"),
+    ([rules("c", "store/2 bar/2")], 18, "bar 0, store 146"),
+  )
+  expect_confirmation(ruled + more, moves, left)
+}
+
+test "a part that a void split off is left over once it's ruled to go with a late report" {
+  ruled = [reports("bar-2", 21_05, 24, "u"), rules("r", "store/2 bar-2/1")]
+  expect_confirmation(parted_by_a_void() + ruled, 0, "bar 0, store 146")
+}
+
+test "a ruling can part a seen trolley that an earlier one's times had joined" {
+  seen: List<Action> = [
+    reports("store", 19_00, 24),
+    reports("bar", 20_10, 24),
+    times("a", "store/2", 20_00, 20_10),
+    logs("bar", 20_20, sale(48)),
+    :confirm(24),
+  ]
+  again: List<Action> = each([], [:withdraw("a"), times("c", "store/2", 20_01, 20_10)])
+  expect_confirmation(seen + again + [rules("b", "bar/2")], 0, "bar 0, store 152")
+}
+
+test "a part that a withdrawal split off isn't left over once it's ruled on as it's listed" {
+  logged: List<Action> = [
+    reports("store", 20_00, 24),
+    reports("bar", 20_31, 24),
+    rules("r", "store/2 bar/2"),
+    logs("bar", 20_40, sale(48)),
+    :confirm(24),
+    :withdraw("r"),
+  ]
+  expect_confirmation(logged + parted()[..each(0..3)], 24, "bar 24, store 128")
 }
 
 test "a confirmation stays whole if a seen trolley's other part is ruled to have gone later" {

@@ -165,6 +165,38 @@ test "a withdrawn ruling leaves no trace, even in a confirmation that was made u
   }
 }
 
+fn grouping(assembled: Festival) -> List<List<Name>> {
+  assembled.transfers.map(one => reports_in([one])).sorted()
+}
+
+test "a ruling that regroups no reports leaves a confirmation as it was" (seed: u32) {
+  var rng = random.new(seed)
+  for _ in 0..10 {
+    // Some reports come after the confirmation, and some that it saw stop counting.
+    logged = busy_route(12, edit rng)
+    known = logged.filter(_ => rng.below(12) > 0)
+    uploaded = logged.filter(one => rng.below(if one.device == "runner" { 2 } else { 12 }) > 0)
+    made =
+      drawn_rulings(Festival.of(crew(), known).transfers, edit rng).filter(_ => rng.below(3) == 0)
+    seen = Festival.of(crew(), known, [], made[..rng.below(made.size + 1)]).transfers
+    decided = [Decision("d", to_the_bar(), all_day(), 50, seen)]
+
+    before = Festival.of(crew(), uploaded, decided, made)
+    for listed in before.transfers.filter(one => one.ruled is none) {
+      after = Festival.of(crew(), uploaded, decided, made + [as_listed(listed)])
+      if grouping(after) == grouping(before) { expect after.standings == before.standings }
+    }
+  }
+}
+
+fn all_day() -> Window {
+  Window { after: none, by: samples.minute(999), until: samples.minute(999) }
+}
+
+fn as_listed(transfer: Transfer) -> Ruling {
+  Ruling { id: "as-listed", route: transfer.route, reports: reports_in([transfer]) }
+}
+
 test "what a decision saw reads back, whatever its dates" {
   at = each(Moment.from_seconds(-210_866_803_200), Moment.epoch() + 1us)
   uploaded = [Record { device: "bar", number: 1, at, entry: load(1) }]
