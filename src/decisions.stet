@@ -282,13 +282,16 @@ fn split_off(reported: [Transfer], decision: Decision, known: Set<Text>) -> Map<
   if mixed.size > 0 and mixed_holders(before.values(), unruled, known).size > 0 { return extra }
 
   // Nothing would be left over but for the rulings, so only what they parted is.
+  as_listed = ruled_as_listed(reported, unruled)
   for names in decision.names_by_trolley() {
     own = names.filter(name => found.has(name))
     if own.any(name => mixed.has(found[name].holder)) { continue }
 
     for _, together in own.group_by(name => before[name].holder) {
       part = together.map(name => copy found[name])
-      if part.all(one => extra.has(one.holder)) {
+      if part.any(one => as_listed.has(one.holder)) {
+        for one in part { _ = extra.swap_remove(one.holder) }
+      } else if part.all(one => extra.has(one.holder)) {
         _ = extra.swap_remove(wanted_by(part, reported, decision.window))
       }
     }
@@ -296,6 +299,24 @@ fn split_off(reported: [Transfer], decision: Decision, known: Set<Text>) -> Map<
 
   extra
 }
+
+// The positions of the transfers whose rulings only repeat one of those that are `unruled`. Such a
+// ruling can still draw in another trolley's report, but the manager didn't part that one.
+fn ruled_as_listed(reported: [Transfer], unruled: [Transfer]) -> Set<Size> {
+  quantities = Map.of(unruled, one => (sorted_names(one.all_reports()), one.quantity()))
+  var positions = Set<Size>()
+  for index, transfer in reported {
+    ruled = transfer.ruled else continue
+    listed = quantities.get(sorted_names(ruled.named)) else continue
+    if ruled.ruling.times is none and (ruled.ruling.quantity else listed) == listed {
+      positions.add(index)
+    }
+  }
+
+  positions
+}
+
+fn sorted_names(reports: [Report]) -> List<Name> { reports.map(report => Name.of(report)).sorted() }
 
 // Those of their transfers that have a late report or a correction.
 fn mixed_holders(found: [Known], reported: [Transfer], known: Set<Text>) -> Set<Size> {

@@ -1498,6 +1498,23 @@ test "a part that a withdrawal split off isn't left over once it's ruled on as i
   expect_confirmation(logged + parted()[..each(0..3)], 24, "bar 24, store 128")
 }
 
+test "a ruling on a trolley as it's listed leaves none over, though it draws in another's report" {
+  seen: List<Action> = [
+    reports("store", 20_00, 24),
+    reports("bar", 20_10, 12),
+    reports("store", 20_20, 24, "t"),
+    reports("carrier", 21_00, 12, "t"),
+    logs("bar", 21_10, sale(48)),
+    :confirm(24),
+  ]
+  quantity: Int? = each(none, 12)
+  ruled = [rules("r", "store/3 carrier/1", quantity), rules("s", "store/2")]
+  after_actions(seen + ruled[..each(1, 2)], () => {
+    expect manager().get("/transfers").int_at("items.1.reports.size") == 3
+    expect manager().get("/decisions").int_at("items.0.moves") == 24
+  })
+}
+
 test "a confirmation stays whole if a seen trolley's other part is ruled to have gone later" {
   (late, other) = each(("store/2", "bar/2"), ("bar/2", "store/2"))
   ruled: List<Action> = [:confirm(24), rules("a", other), times("b", late, 23_00, 23_10)]

@@ -58,3 +58,18 @@ with server():
     for ruling in ["fickle", "later"]:
         call("DELETE", f"/rulings/{ruling}", status=204)
     expect_listed("fickle", 19_000, 0, [1])
+
+    # A void parts one of 20,000 trolleys that the manager saw, and another is ruled on.
+    add_place("busy")
+    busy, runner = add_device("busy", "busy"), add_device("runner", None)
+    upload(store, [record(503, 2700, "delivery", product="busy-wine", quantity=1_000_000)])
+    upload(store, [report(504, 3000, "busy")])
+    upload(runner, [report(1, 4500, "busy")])
+    upload(busy, [report(n, 6000, "busy") for n in range(1, 20_001)])
+    upload(busy, [record(20_001, 7000, "sale", product="busy-wine", quantity=20_001)])
+    [suggestion] = listed("/suggestions?place=busy")
+    timed("POST", f"/suggestions/{suggestion['id']}/confirm", {"quantity": 1}, status=204)
+    upload(runner, [record(2, 8000, "void", record=1)])
+    rule("as-listed", ("busy", 2))
+    rule("joined", ("busy", 3), ("busy", 4))
+    expect_listed("busy", 20_000, 1, [1])
