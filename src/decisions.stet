@@ -260,11 +260,15 @@ data Known { report: Report, holder: Size }
 // extra, by their positions.
 fn split_off(reported: [Transfer], decision: Decision, known: Set<Text>) -> Map<Size, Quantity> {
   proved require every name: Text { known.has(name) == decision.known_reports.has(name) }
-  claim result.is_empty() or has_mixed_reports(reported, decision)
+  claim every index, _ in result { may_be_left_over(index, decision, reported) }
   claim every index, _ in result { not is_seen_trolley(index, decision, reported) }
 
   found = decision.find_known(reported, known)
-  mixed = mixed_holders(found.values(), reported, known)
+  mixed = mixed_holders(found, reported, known)
+  prove mixed.is_empty() or has_mixed_reports(reported, decision) by {
+    prove mixed.is_empty() or mixed.has(mixed.keys()[0])
+  }
+
   is_ruled_on = reported.any(one => one.ruled is not none and one.route == decision.route)
   if mixed.is_empty() and not is_ruled_on { return Map() }
 
@@ -279,25 +283,84 @@ fn split_off(reported: [Transfer], decision: Decision, known: Set<Text>) -> Map<
   unruled = decision.without_later_rulings(reported)
     else return if mixed.is_empty() { Map() } else { extra }
   before = decision.find_known(unruled, known)
-  if mixed.size > 0 and mixed_holders(before.values(), unruled, known).size > 0 { return extra }
+  if mixed.size > 0 and mixed_holders(before, unruled, known).size > 0 { return extra }
 
   // Nothing would be left over but for the rulings, so only what they parted is.
   as_listed = ruled_as_listed(reported, unruled)
-  for names in decision.names_by_trolley() {
-    own = names.filter(name => found.has(name))
-    if own.any(name => mixed.has(found[name].holder)) { continue }
+  trolleys = decision.names_by_trolley()
+  spec given = extra
+  for done, names in trolleys {
+    invariant every index, _ in extra { given.has(index) }
+    invariant mixed.size > 0
+      or every earlier in trolleys[..done] { each_part_keeps_one(earlier, found, before, extra) }
 
-    for _, together in own.group_by(name => before[name].holder) {
-      part = together.map(name => copy found[name])
-      if part.any(one => as_listed.has(one.holder)) {
-        for one in part { _ = extra.swap_remove(one.holder) }
-      } else if part.all(one => extra.has(one.holder)) {
-        _ = extra.swap_remove(wanted_by(part, reported, decision.window))
-      }
+    if names.any(name => found.get(name) is some(one) and mixed.has(one.holder)) { continue }
+
+    keep_one_each(edit extra, parts_of(names, found, before), as_listed, reported, decision.window)
+  }
+
+  prove every index, _ in extra {
+    if mixed.size == 0 { is_parted(index, decision, reported, unruled) }
+  } by {
+    if mixed.size == 0 {
+      what_is_left_was_parted(index, trolleys, decision, reported, unruled, found, before, extra)
     }
   }
 
   extra
+}
+
+// What's left of a seen trolley, grouped by the transfers that had its reports `before` the
+// rulings.
+fn parts_of(names: [Text], found: Map<Text, Known>, before: Map<Text, Known>) -> List<List<Known>> {
+  claim are_parts_of(result, names, found, before)
+
+  var parts = Map<Size, List<Known>>()
+  for done, name in names {
+    invariant every earlier in names[..done] {
+      if found.has(earlier) { before.get(earlier) is some(one) and parts.has(one.holder) }
+    }
+
+    invariant every whole, part in parts {
+      every one in part { came_from(one.holder, whole, names, found, before) }
+    }
+
+    if found.get(name) is some(one) { parts.get_or_insert(before[name].holder, []).push(one) }
+  }
+
+  parts.values()
+}
+
+// Each part keeps one of its transfers from being `extra`, or all of them if one is `as_listed`.
+fn keep_one_each(
+  edit extra: Map<Size, Quantity>,
+  parts: [List<Known>],
+  as_listed: Set<Size>,
+  reported: [Transfer],
+  window: Window,
+) {
+  claim every index, _ in extra { (old extra).has(index) }
+  claim every part in parts {
+    any one in part { not extra.has(one.holder) }
+  }
+
+  for done, part in parts {
+    invariant every earlier in parts[..done] {
+      any one in earlier { not extra.has(one.holder) }
+    }
+
+    if part.any(one => as_listed.has(one.holder)) {
+      spec given = extra
+      for at, one in part {
+        invariant every index, _ in extra { given.has(index) }
+        invariant at == 0 or not extra.has(part[0].holder)
+
+        _ = extra.swap_remove(one.holder)
+      }
+    } else if part.all(one => extra.has(one.holder)) {
+      _ = extra.swap_remove(wanted_by(part, reported, window))
+    }
+  }
 }
 
 // The positions of the transfers whose rulings only repeat one of those that are `unruled`. Such a
@@ -319,15 +382,24 @@ fn ruled_as_listed(reported: [Transfer], unruled: [Transfer]) -> Set<Size> {
 fn sorted_names(reports: [Report]) -> List<Name> { reports.map(report => Name.of(report)).sorted() }
 
 // Those of their transfers that have a late report or a correction.
-fn mixed_holders(found: [Known], reported: [Transfer], known: Set<Text>) -> Set<Size> {
-  var holders = Set.of(found.map(one => one.holder))
-  holders.retain(index => reported[index].has_report(report => not known.has(name_of(report))))
-  holders
+fn mixed_holders(found: Map<Text, Known>, reported: [Transfer], known: Set<Text>) -> Set<Size> {
+  claim every index in result {
+    any _, one in found { one.holder == index }
+  }
+
+  claim every index in result {
+    reported.get(index) is some(holder) and has_other_than(known, holder)
+  }
+
+  holders = Set.of(found.map((_, one) => one.holder)).keys()
+  Set.of(holders.filter(index => reported[index].has_report(one => not known.has(name_of(one)))))
 }
 
 // The route's transfers as they'd be without the rulings made since the decision, if there are any.
 // A ruling can only be changed by making it again, so one with the same reports isn't new.
 fn Decision.without_later_rulings(self, reported: [Transfer]) -> List<Transfer>? {
+  claim result is none or any one in reported { one.route == @route and one.ruled is not none }
+
   today = try Sight.of(reported.filter(one => one.route == @route))
   var earlier = Set<List<Name>>()
   if @sight is some(sight) {
@@ -338,9 +410,13 @@ fn Decision.without_later_rulings(self, reported: [Transfer]) -> List<Transfer>?
 }
 
 fn Decision.names_by_trolley(self) -> List<List<Text>> {
+  claim are_names_seen(result, self)
+
   sizes = @known_sizes else return [@known_reports]
   var trolleys = List<List<Text>>(), first = 0
-  for size in sizes {
+  for done, size in sizes {
+    invariant first == sizes[..done].sum()
+
     trolleys.push(@known_reports[first..first + size])
     first += size
   }
@@ -531,14 +607,61 @@ spec fn is_late_report(transfer: Transfer, decision: Decision) -> Bool {
     and every report in transfer.reports + transfer.repeats { not was_known(report, decision) }
 }
 
-// A report that the manager knew of has been corrected, is paired with one that came later, or is
-// in a ruled transfer.
+spec fn may_be_left_over(index: Int, decision: Decision, reported: [Transfer]) -> Bool {
+  opaque
+  has_mixed_reports(reported, decision) or is_parted_by_a_ruling(index, decision, reported)
+}
+
+// Without the rulings made since, each seen report in the transfer at `index` would be with another
+// of its own trolley's, which is now in a different transfer.
+spec fn is_parted_by_a_ruling(index: Int, decision: Decision, reported: [Transfer]) -> Bool {
+  decision.without_later_rulings(reported) returns _
+    and if decision.without_later_rulings(reported) returns paired {
+      paired is some(unruled) and is_parted(index, decision, reported, unruled)
+    }
+}
+
+spec fn is_parted(
+  index: Int,
+  decision: Decision,
+  reported: [Transfer],
+  unruled: [Transfer],
+) -> Bool {
+  opaque
+  names = decision.known_reports
+  sizes = decision.known_sizes else return lacks_partners(index, names, decision, reported, unruled)
+  every nth in 0..sizes.size {
+    lacks_partners(index, names_in(nth, sizes, names), decision, reported, unruled)
+  }
+}
+
+spec fn lacks_partners(
+  index: Int,
+  names: [Text],
+  decision: Decision,
+  reported: [Transfer],
+  unruled: [Transfer],
+) -> Bool {
+  every name in names {
+    if reported.get(index) is some(own) and holds(own, name, decision) {
+      any partner in names {
+        (any whole in unruled {
+          holds(whole, name, decision) and holds(whole, partner, decision)
+        })
+          and any other in 0..reported.size {
+            other != index and holds(reported[other], partner, decision)
+          }
+      }
+    }
+  }
+}
+
+// A report that the manager knew of has been corrected, or is paired with one that came later.
 spec fn has_mixed_reports(reported: [Transfer], decision: Decision) -> Bool {
   opaque
   any transfer in reported {
     (any report in transfer.reports + transfer.repeats { was_known(report, decision) })
-      and (transfer.ruled is not none
-        or any report in transfer.reports + transfer.repeats { not is_named_by(report, decision) })
+      and any report in transfer.reports + transfer.repeats { not is_named_by(report, decision) }
   }
 }
 
@@ -606,7 +729,7 @@ spec fn Share.is_of(self, decision: Decision, index: Int, reported: [Transfer]) 
   @quantity > 0
     and @window == decision.window
     and is_near(transfer, decision)
-    and (is_late_report(transfer, decision) or has_mixed_reports(reported, decision))
+    and (is_late_report(transfer, decision) or may_be_left_over(index, decision, reported))
     and not is_seen_trolley(index, decision, reported)
 }
 

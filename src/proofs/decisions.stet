@@ -48,3 +48,83 @@ proof fn a_seen_trolley_is_listed(
     }
   }
 }
+
+// ## Why a ruling only leaves over what it parted
+
+spec fn has_other_than(known: Set<Text>, transfer: Transfer) -> Bool {
+  any report in transfer.reports + transfer.repeats {
+    not known.has("{report.stamp.device}/{report.stamp.number}")
+  }
+}
+
+spec fn are_names_seen(trolleys: [List<Text>], decision: Decision) -> Bool {
+  names = decision.known_reports
+  sizes = decision.known_sizes else return trolleys.size == 1 and identical(trolleys[0], names)
+  trolleys.size == sizes.size
+    and every nth in 0..sizes.size { identical(trolleys[nth][..], names_in(nth, sizes, names)) }
+}
+
+// The transfer at `holder` has one of these reports that was in `whole` before the rulings.
+spec fn came_from(
+  holder: Int,
+  whole: Int,
+  names: [Text],
+  found: Map<Text, Known>,
+  before: Map<Text, Known>,
+) -> Bool {
+  any name in names {
+    found.get(name)?.holder == holder and before.get(name)?.holder == whole
+  }
+}
+
+spec fn are_parts_of(
+  parts: [List<Known>],
+  names: [Text],
+  found: Map<Text, Known>,
+  before: Map<Text, Known>,
+) -> Bool {
+  every name in names {
+    if found.has(name) {
+      before.has(name) and any part in parts {
+        every one in part {
+          came_from(one.holder, before[name].holder, names, found, before)
+        }
+      }
+    }
+  }
+}
+
+spec fn each_part_keeps_one(
+  names: [Text],
+  found: Map<Text, Known>,
+  before: Map<Text, Known>,
+  extra: Map<Size, Quantity>,
+) -> Bool {
+  every name in names {
+    if found.has(name) {
+      before.has(name) and any kept: Size {
+        came_from(kept, before[name].holder, names, found, before) and not extra.has(kept)
+      }
+    }
+  }
+}
+
+proof fn what_is_left_was_parted(
+  index: Size,
+  trolleys: [List<Text>],
+  decision: Decision,
+  reported: [Transfer],
+  unruled: [Transfer],
+  found: Map<Text, Known>,
+  before: Map<Text, Known>,
+  extra: Map<Size, Quantity>,
+) {
+  require are_found(found, decision, reported),
+    are_found(before, decision, unruled),
+    extra.has(index)
+  require every names in trolleys { each_part_keeps_one(names, found, before, extra) }
+  require are_names_seen(trolleys, decision)
+  claim is_parted(index, decision, reported, unruled)
+
+  prove every names in trolleys { lacks_partners(index, names, decision, reported, unruled) }
+}
