@@ -288,9 +288,7 @@ fn split_off(reported: [Transfer], decision: Decision, known: Set<Text>) -> Map<
   // Nothing would be left over but for the rulings, so only what they parted is.
   as_listed = ruled_as_listed(reported, unruled)
   trolleys = decision.names_by_trolley()
-  spec given = extra
   for done, names in trolleys {
-    invariant every index, _ in extra { given.has(index) }
     invariant mixed.size > 0
       or every earlier in trolleys[..done] { each_part_keeps_one(earlier, found, before, extra) }
 
@@ -344,11 +342,7 @@ fn keep_one_each(
     any one in part { not extra.has(one.holder) }
   }
 
-  for done, part in parts {
-    invariant every earlier in parts[..done] {
-      any one in earlier { not extra.has(one.holder) }
-    }
-
+  for part in parts {
     if part.any(one => as_listed.has(one.holder)) {
       spec given = extra
       for at, one in part {
@@ -414,9 +408,7 @@ fn Decision.names_by_trolley(self) -> List<List<Text>> {
 
   sizes = @known_sizes else return [@known_reports]
   var trolleys = List<List<Text>>(), first = 0
-  for done, size in sizes {
-    invariant first == sizes[..done].sum()
-
+  for size in sizes {
     trolleys.push(@known_reports[first..first + size])
     first += size
   }
