@@ -47,6 +47,10 @@ with server():
     assert [item["quantity"] for item in listed("/balances")] == [-160_000 * MOST, MOST]
     assert len(listed("/transfers")) == 20_000
     assert {item["status"] for item in listed("/discrepancies")} == {"waiting"}
+    for device in [STORE, BAR]:
+        timed("POST", f"/devices/{device}/retire", status=204)
+    statuses = {item["status"] for item in listed("/discrepancies")}
+    assert statuses == {"likely_transfer", "unexplained"}
 
     [suggestion] = [item for item in listed("/suggestions") if item["to"] == BAR]
     timed("POST", f"/suggestions/{suggestion['id']}/confirm", {"quantity": MOST}, status=204)

@@ -263,6 +263,8 @@ fn split_off(reported: [Transfer], decision: Decision, known: Set<Text>) -> Map<
   claim every index, _ in result { may_be_left_over(index, decision, reported) }
   claim every index, _ in result { not is_seen_trolley(index, decision, reported) }
 
+  if decision.confirmed is none { return Map() }
+
   found = decision.find_known(reported, known)
   mixed = mixed_holders(found, reported, known)
   prove mixed.is_empty() or has_mixed_reports(reported, decision) by {

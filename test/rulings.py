@@ -63,8 +63,8 @@ with server():
     add_place("busy")
     busy, runner = add_device("busy", "busy"), add_device("runner", None)
     upload(store, [record(503, 2700, "delivery", product="busy-wine", quantity=1_000_000)])
-    upload(store, [report(504, 3000, "busy")])
-    upload(runner, [report(1, 4500, "busy")])
+    upload(store, [report(504, 8700, "busy")])
+    upload(runner, [report(1, 7300, "busy")])
     upload(busy, [report(n, 6000, "busy") for n in range(1, 20_001)])
     upload(busy, [record(20_001, 7000, "sale", product="busy-wine", quantity=20_001)])
     [suggestion] = listed("/suggestions?place=busy")
