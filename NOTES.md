@@ -2,6 +2,7 @@
 
 ## Open questions
 - **Should a shortage behind a retired handheld's gap ever be a loss?** It no longer waits, but SPEC.md and rule 3 forbid calling it a loss, since the missing records may be sales. So it's `unexplained`, unless a transfer is likely. The same goes for a conflict. If the handheld was a runner's, nothing at the festival is called a loss until it's put back in service and its gap is filled.
+- **Should a ruling on a trolley just as it's listed be able to change the pairing?** It can on a crowded route, since a ruled transfer pairs by any of its reports' times with any of their quantities, and so can draw in another trolley's report. Transfers were to stay as they are, so it still does. Rule 15 then holds if both trolleys were seen, and are paired as they would be without later rulings. It can fail if a late report, a correction or another such ruling is involved, since a confirmation goes by the transfers as they're now paired. Ruling on the other trolley too gives it its report back.
 
 ## What must always hold
 1. The same records, decisions and rulings give the same balances, in whatever order they're uploaded, and however often.
@@ -18,7 +19,7 @@
 12. One handheld can't stall the manager's lists.
 13. No discrepancy waits for a retired handheld, and each that's waiting names one in service.
 14. Retiring a handheld moves no stock, and ends the wait for no other.
-15. Ruling on a trolley just as it's listed never has another take a confirmation's place.
+15. Ruling on a trolley just as it's listed never has another take a confirmation's place. The exceptions are the second open question, and README.md's limit on a ruling that's replaced.
 
 ## Other rules
 Records
@@ -66,7 +67,8 @@ Suggestions and decisions
 - A report that arrives after a confirmation takes its place, up to the report's quantity, if it has the same places and product and is within 30 minutes of the suggestion's window. If it names another source, the manager has to withdraw the confirmation.
 - If a late report is paired with one that the manager had seen, each trolley that was seen keeps one transfer, and any that's left over near the window takes the confirmation's place. A seen trolley keeps one that's far from the window, if that frees a late report near it.
 - A correction of a report that the manager had seen is still that report, whatever its quantity. If it no longer fits its partner, it's left over. So is one that a ruling parts from its partner.
-- A ruling only parts a seen trolley's reports if they'd be in one transfer without the rulings made since the confirmation. A part that something else split off, such as a void, is never left over because of a ruling.
+- A ruling only parts a seen trolley's reports if they'd be in one transfer without the rulings made since the confirmation. One that's made again with the same reports isn't new, and one that only repeats a transfer which there'd be without them parts nothing.
+- A part that a void or a withdrawal split off isn't left over because of a ruling, unless that pairs its own trolley with a late report.
 - A ruled trolley counts as seen if it was near the window by the ruling's times or by its reports'.
 - If a seen trolley is parted, it doesn't keep a part that a ruling's times put far from the window, so long as it has another.
 - Once a ruling is withdrawn, a decision that was made under it counts as having seen the trolleys that there'd have been without it. If one of its reports is ruled on again, the decision goes by what the manager really saw.

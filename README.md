@@ -99,12 +99,12 @@ A partly reported confirmation is one trolley, so a count takes all of its parts
 - **A docket only moves once if a place's handhelds agree on it.** They have to give the same `trip` and quantity, within 30 minutes of the first. Otherwise it moves twice, as it does if one handheld or two runners log it twice. Two real trolleys that agree like that move as one. Rulings put either right.
 - **A confirmation is taken as one trolley.** If 24 really went as 20 before a count and 4 after it, that count is listed as 20 short, unless the 20 are reported inside the window.
 - **A trolley that was over 30 minutes outside a window doesn't count as seen.** Say that the bar sells 24 at 20:20, the store reports 24 at 21:00, and the manager confirms 24. If the bar then reports 24 at 20:45, that pair takes the confirmation's place, so 24 move and not 48. Taking it as seen would move one trolley twice whenever the store had just logged it late.
-- **A ruling that's withdrawn and then replaced isn't "never made".** Say that the manager parts a pair, confirms a third trolley, and then withdraws one of the two rulings to make it again with a quantity. Had the first never been made, the confirmation would have seen one trolley, and the parted report would take its place. So the confirmation goes by what the manager really saw, for as long as one of that ruling's reports is ruled.
+- **A ruling that's withdrawn and then replaced isn't "never made".** Say that the manager parts a pair, confirms a third trolley, and then withdraws one of the two rulings to make it again with a quantity. Had the first never been made, the confirmation would have seen one trolley, and the parted report would take its place. So the confirmation goes by what the manager really saw, for as long as one of that ruling's reports is ruled. If the withdrawn ruling had joined two reports, ruling on either makes them one seen trolley again. One can then be left over, if a seen report is corrected or paired with a late one.
 - **Sales on a clock that went back are taken at the time of the record before.** If that's a count, no trolley is suggested for them, and their source shows a loss.
 - **A count doesn't move a logged trolley.** If only the store logs 24, and the bar counts before they arrive, it's 24 short (unexplained). Its next count is 24 over, and a second trolley is suggested.
 - **There's no quota for the whole festival.** The lists answer for 2 million records. At 3 million they may give 503, and at 4 million they give 507, for good. Some 15 to 20 full devices would do that.
 - **Pairing slows down if two ends both send thousands of reports** of one product between the same places. If few of them match, 20,000 against 2,000 take 2 seconds, and against 20,000 the lists time out. Finding doubles takes 9 seconds if two of a place's handhelds each log 20,000 on different trips within an hour.
-- **A confirmation on a route with a ruled trolley keeps a copy of that route's reports,** so that the ruling can be withdrawn. With 20,000 reports, each such confirmation adds about 0.1 seconds to the lists.
+- **A confirmation on a route with a ruled trolley keeps a copy of that route's reports,** so that the ruling can be withdrawn. With 20,000 reports, each such confirmation adds about 0.1 seconds to the lists. So does one on such a route whose seen trolley has been parted.
 
 ## What's proved, and what's only tested
 
@@ -112,11 +112,11 @@ The numbers are those of the rules in NOTES.md. The proofs about stock start fro
 
 1. **Order of uploads.** The same records, devices, decisions and rulings give the same balances, in whatever order the records come. Each of a device's numbers counts once, however often it's sent, unless it's voided.
    - Only tested: which version of a conflict counts, and that corrections give the books that there'd have been with no mistake.
-2. **A trolley moves once.** Each report that counts is in exactly one transfer. Unless it's ruled, no transfer names two trips, or has two reports from one end, unless different handhelds of a place logged the same trip and quantity within 30 minutes of the earliest. Such repeats aside, no two unruled transfers are left apart that have reports within 30 minutes, and no clash of roles or trips. A transfer whose reports are all late takes a confirmation's place as far as both quantities allow. One that has all the remaining reports of a trolley that the decision lists as seen never does, whatever reports or corrections have joined it. Nor does any with a known report, so long as none is corrected, paired with a late one or in a ruled transfer. What trolleys take from each shelf, and what they bring to it, is exactly the sum of its transfers and of what its confirmations still move.
-   - Only tested: that each repeated docket is found, which partner is picked if several fit, that a decision lists the trolleys that were near its window, which transfer takes a confirmation's place once a seen trolley's reports are parted, the time at which a trolley is booked or can be sold from, and that a confirmation stays settled when its report arrives.
+2. **A trolley moves once.** Each report that counts is in exactly one transfer. Unless it's ruled, no transfer names two trips, or has two reports from one end, unless different handhelds of a place logged the same trip and quantity within 30 minutes of the earliest. Such repeats aside, no two unruled transfers are left apart that have reports within 30 minutes, and no clash of roles or trips. A transfer whose reports are all late takes a confirmation's place as far as both quantities allow. One that has all the remaining reports of a trolley that the decision lists as seen never does, whatever reports or corrections have joined it. Nor does any with a known report, so long as none is corrected or paired with a late one, unless a ruling parted it. That means that each of its known reports is apart from another of the same trolley, which it would be with but for the rulings made since. What trolleys take from each shelf, and what they bring to it, is exactly the sum of its transfers and of what its confirmations still move.
+   - Only tested: that each repeated docket is found, which partner is picked if several fit, that a decision lists the trolleys that were near its window, what the transfers would be without the later rulings, which transfer takes a confirmation's place once a seen trolley's reports are parted, the time at which a trolley is booked or can be sold from, and that a confirmation stays settled when its report arrives.
    - A decision that was saved without its reports' trolleys counts as having seen one, as far as that proof goes.
    - The proof still lets a report take another trolley's partner, and leave two reports apart. That such a pair then gives up its reports is only tested.
-3. **No loss behind a gap.** Nothing is called a loss while a device involved has a gap or a conflict in its uploaded records, or is in service and hasn't uploaded up to the shortage, or 30 minutes past it if it isn't the place's own. The place's devices and the runners' are involved. So are another place's, once a record that counts shows it handling the product, or a report or a confirmation shows the two trading.
+3. **No loss behind a gap.** Nothing is called a loss while a device involved, even a retired one, has a gap or a conflict in its uploaded records, or is in service and hasn't uploaded up to the shortage, or 30 minutes past it if it isn't the place's own. The place's devices and the runners' are involved. So are another place's, once a record that counts shows it handling the product, or a report or a confirmation shows the two trading.
    - Only tested: that a shortage does become a loss when nothing holds it back or explains it.
 4. **A saved record is kept.** This is only tested, with races, crashes, lost replies and each of the manager's writes.
 5. **Nothing appears or vanishes.** Each delivery, sale and count that counts is booked once, on its own shelf, and nothing else but trolleys is. A balance is the last count plus what was booked since. A count below the books is listed as short by just that much. What a count finds above them, unless it's the opening stock, is covered by what's listed as oversold or over since the count before. Every discrepancy is given a status.
@@ -133,5 +133,9 @@ The numbers are those of the rules in NOTES.md. The proofs about stock start fro
     - Only tested: that no two rulings name one report or share an id, that a correction takes its report's place, which other reports join a ruled transfer, which report stands for a role, and that it's booked at the ruling's times.
 11. **Withdrawing a ruling.** This is only tested, with drawn rulings and a confirmation that was made under them. It's proved that taking a ruling out of a decision leaves its places, product, window and quantity alone.
 12. **No handheld stalls the lists.** This is only tested, as below.
+13. **No wait for a retired handheld.** A discrepancy names just those devices involved that are in service, and whose progress shows a gap or a conflict, or doesn't reach far enough. It's `waiting` if it names any, and not otherwise.
+    - Only tested: that retiring a device, or giving it a token, changes whether it's in service.
+14. **Retiring changes nothing else.** By 13, whether a device is waited for doesn't depend on which others are retired. That retiring one changes no balance, transfer or suggestion is only tested.
+15. **Ruling on a trolley as it's listed.** Beyond what 2 proves, this is only tested. A drawn test finds that a confirmation stays as it was whenever such a ruling regroups no reports. NOTES.md's open questions have what can happen if it does.
 
 Suggestions, doubles, the quotas, and the SQL and HTTP are only tested too. Drawn tests compare pairing, doubles, balances' times and the rule for counts with plain models, and days of confirmed trolleys and losses with the real stock. Another limits the work that one handheld's records can cause. test/weekend.py compares the built server with a simulated festival, test/floods.py, test/repeats.py and test/rulings.py give it one handheld's costliest records that are known, and slow/limits.py times it with a device's quotas full. Inputs' ranges, arithmetic overflow, and that a decision's two places differ are checked at run time.
