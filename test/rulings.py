@@ -71,5 +71,6 @@ with server():
     timed("POST", f"/suggestions/{suggestion['id']}/confirm", {"quantity": 1}, status=204)
     upload(runner, [record(2, 8000, "void", record=1)])
     rule("as-listed", ("busy", 2))
+    expect_listed("busy", 20_001, 1, [1])
     rule("joined", ("busy", 3), ("busy", 4))
     expect_listed("busy", 20_000, 1, [1])
