@@ -2,7 +2,7 @@
 
 ## Open questions
 - **Should a shortage behind a retired handheld's gap ever be a loss?** It no longer waits, but SPEC.md and rule 3 forbid calling it a loss, since the missing records may be sales. So it's `unexplained`, unless a transfer is likely. The same goes for a conflict. If the handheld was a runner's, nothing at the festival is called a loss until it's put back in service and its gap is filled.
-- **Should a ruling on a trolley just as it's listed be able to change the pairing?** It can on a crowded route, since a ruled transfer pairs by any of its reports' times with any of their quantities, and so can draw in another trolley's report. Transfers were to stay as they are, so it still does. Rule 15 then holds if both trolleys were seen, and are paired as they would be without later rulings. It can fail if a late report, a correction or another such ruling is involved, since a confirmation goes by the transfers as they're now paired. Ruling on the other trolley too gives it its report back.
+- **Should a ruling on a trolley just as it's listed be able to change the pairing?** It can on a crowded route, since a ruled transfer pairs by any of its reports' times with any of their quantities, and so can draw in another trolley's report. Transfers were to stay as they are, so it still does. That isn't taken to part a seen trolley. But rule 15 can still fail if a late report, a correction, a third trolley or another ruling is caught up in it, since a confirmation goes by the transfers as they're now paired. Ruling on the other trolley too gives it its report back.
 
 ## What must always hold
 1. The same records, decisions and rulings give the same balances, in whatever order they're uploaded, and however often.
