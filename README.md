@@ -108,24 +108,27 @@ A partly reported confirmation is one trolley, so a count takes all of its parts
 
 ## What's proved, and what's only tested
 
-The numbers are those of the rules in NOTES.md. The proofs about stock start from the devices, records, decisions and rulings as they're loaded, stop short of the JSON, and hold whenever the code returns an answer.
+The numbers are those of the rules in NOTES.md. The proofs about stock start from the devices, records, decisions and rulings as they're loaded, stop short of the JSON, and hold whenever the code returns an answer. They settle how much each trolley moves, but apart from 8 and 9, not when. One that's booked on the wrong side of a count can still give a wrong balance, or a false loss. REVIEWS.md has the cases that are known to go wrong.
 
 1. **Order of uploads.** The same records, devices, decisions and rulings give the same balances, in whatever order the records come. Each of a device's numbers counts once, however often it's sent, unless it's voided.
    - Only tested: which version of a conflict counts, and that corrections give the books that there'd have been with no mistake.
-2. **A trolley moves once.** Each report that counts is in exactly one transfer. Unless it's ruled, no transfer names two trips, or has two reports from one end, unless different handhelds of a place logged the same trip and quantity within 30 minutes of the earliest. Such repeats aside, no two unruled transfers are left apart that have reports within 30 minutes, and no clash of roles or trips. A transfer whose reports are all late takes a confirmation's place as far as both quantities allow. One that has all the remaining reports of a trolley that the decision lists as seen never does, whatever reports or corrections have joined it. Nor does any with a known report, so long as none is corrected or paired with a late one, unless a ruling parted it. That means that each of its known reports is apart from another of the same trolley, which it would be with but for the rulings made since. What trolleys take from each shelf, and what they bring to it, is exactly the sum of its transfers and of what its confirmations still move.
-   - Only tested: that each repeated docket is found, which partner is picked if several fit, that a decision lists the trolleys that were near its window, what the transfers would be without the later rulings, which transfer takes a confirmation's place once a seen trolley's reports are parted, the time at which a trolley is booked or can be sold from, and that a confirmation stays settled when its report arrives.
-   - A decision that was saved without its reports' trolleys counts as having seen one, as far as that proof goes.
-   - The proof still lets a report take another trolley's partner, and leave two reports apart. That such a pair then gives up its reports is only tested.
-3. **No loss behind a gap.** Nothing is called a loss while a device involved, even a retired one, has a gap or a conflict in its uploaded records, or is in service and hasn't uploaded up to the shortage, or 30 minutes past it if it isn't the place's own. The place's devices and the runners' are involved. So are another place's, once a record that counts shows it handling the product, or a report or a confirmation shows the two trading.
-   - Only tested: that a shortage does become a loss when nothing holds it back or explains it.
+2. **A trolley moves once.** Each report that counts is in exactly one transfer. Each transfer leaves its source once and reaches its destination once, and so does what a confirmation still moves.
+   - Pairing, where there's no ruling: no transfer names two trips, or has two reports from one end, apart from a docket that several of a place's handhelds logged. Such repeats aside, no two transfers are left apart that have reports within 30 minutes, and no clash of roles or trips.
+   - Confirmations: a confirmation lists the reports that the manager had seen near its window. A transfer near the window that has none of those takes the confirmation's place, as far as both quantities allow. A seen trolley never does while its reports are in one transfer.
+   - If a seen trolley is split, a part can only take that place if a later ruling split it off. That proof stops holding for all of a confirmation's seen trolleys once any one of their reports is corrected, or paired with an unseen one.
+   - Only tested, of pairing: that reports of one trip are paired when they're over 30 minutes apart, that each repeated docket is found, which partner is picked if several fit, and that a wrong pair gives up its reports to two lone ones.
+   - Only tested, of confirmations: which trolleys are listed as seen, working out whether a ruling split one, which part then takes the confirmation's place, and that a confirmed trolley settles its discrepancy and isn't suggested again.
+   - An old confirmation that was saved without its reports' trolleys counts as having seen just one, as far as these proofs go.
+3. **No loss behind a gap.** Nothing is called a loss while a device involved, even a retired one, has a gap or a conflict in its uploaded records, or is in service and hasn't uploaded up to the shortage, or 30 minutes past it if it isn't the place's own. The place's devices and the runners' are involved. So are another place's, once a record that counts shows it handling the product, or a report or a confirmation shows the two trading. So a place isn't involved if the only such record is the one in its gap.
+   - Only tested: that a shortage isn't a loss when a suggested or moving trolley may explain it, and that it does become one when nothing holds it back.
 4. **A saved record is kept.** This is only tested, with races, crashes, lost replies and each of the manager's writes.
 5. **Nothing appears or vanishes.** Each delivery, sale and count that counts is booked once, on its own shelf, and nothing else but trolleys is. A balance is the last count plus what was booked since. A count below the books is listed as short by just that much. What a count finds above them, unless it's the opening stock, is covered by what's listed as oversold or over since the count before. Every discrepancy is given a status.
-   - Only tested: how much is oversold, and the lists' filters.
-6. **How current a balance is.** If a balance has a `current_to`, each of the place's devices has uploaded a record dated then or later, with no gap or conflict up to it. A retired device with no gap or conflict is let off, so long as some device has. The same goes for `settled_to` and the devices involved. `minutes_behind` is short by under a minute at most, and the check on each uploaded record refuses one dated over 5 minutes ahead.
-   - Only tested: that those times are as late as they can be.
+   - Only tested: that overselling is listed, with its time and quantity, and the lists' filters.
+6. **How current a balance is.** If a balance has a `current_to`, each of the place's devices has uploaded a record dated then or later, with no gap or conflict up to it. A retired device with no gap or conflict is left out, though it may have had more to send, so long as one of the place's devices has reached that time. The same goes for `settled_to` and the devices involved. `minutes_behind` is short by under a minute at most, and the check on each uploaded record refuses one dated over 5 minutes ahead.
+   - Only tested: that those times are as late as they can be, and `devices_with_gaps`.
 7. **Who may do what.** Every route requires the manager's role, apart from `POST /records`, `GET /progress` and `GET /healthz`. The check on each uploaded record refuses a place's report of a trolley between two others.
    - Only tested: which token gets which role, that the role which routes require is set to the manager's, that uploads go through that check, and that a record is saved as its sender's.
-8. **A count accounts for a trolley.** If a count inside a confirmation's window, and before its very end, is left out by the whole trolley, none of that stock is booked after it, whatever is counted later. That's proved for a shelf where no report has brought confirmed stock forward, and none outside its window holds more than was confirmed.
+8. **A count accounts for a trolley.** Take a count inside a confirmation's window, and before its very end. If it still differs from the books by enough to be the whole trolley, none of that stock is booked after it, whatever is counted later. An opening count has no books to differ from. That's proved for a shelf where no report that took a confirmation's place is dated before the window, and none outside it holds more than was confirmed.
    - Only tested: other shelves, which of several trolleys a count takes, that an excess goes with its trolley, and that a confirmation's parts only move together.
 9. **The total never grows.** At the times when confirmed stock is booked, a shelf's counts differ from the books by no more in all than they would with that stock at its likeliest time. The first choice of times is checked for that on every call. It's proved that this check never understates the ledger's real differences, and that the choice which replaces it keeps the rule.
    - The proofs of 8 and 9 are about the step that books a shelf's confirmed stock, and rely on no two counts having the same device and number. That the step comes last, and that it gets each stock's likeliest time, is only tested.
@@ -133,9 +136,9 @@ The numbers are those of the rules in NOTES.md. The proofs about stock start fro
     - Only tested: that no two rulings name one report or share an id, that a correction takes its report's place, which other reports join a ruled transfer, which report stands for a role, and that it's booked at the ruling's times.
 11. **Withdrawing a ruling.** This is only tested, with drawn rulings and a confirmation that was made under them. It's proved that taking a ruling out of a decision leaves its places, product, window and quantity alone.
 12. **No handheld stalls the lists.** This is only tested, as below.
-13. **No wait for a retired handheld.** A discrepancy names just those devices involved that are in service, and whose progress shows a gap or a conflict, or doesn't reach far enough. It's `waiting` if it names any, and not otherwise.
-    - Only tested: that retiring a device, or giving it a token, changes whether it's in service.
-14. **Retiring changes nothing else.** By 13, whether a device is waited for doesn't depend on which others are retired. That retiring one changes no balance, transfer or suggestion is only tested.
-15. **Ruling on a trolley as it's listed.** Beyond what 2 proves, this is only tested. A drawn test finds that a confirmation stays as it was whenever such a ruling regroups no reports. NOTES.md's open questions have what can happen if it does.
+13. **No wait for a retired handheld.** A discrepancy names just those devices involved that are in service, and that `/devices` shows as having a gap or a conflict, or as not complete far enough. It's `waiting` if it names any, and not otherwise.
+    - Only tested: that retiring a device, or giving it a token, changes whether it's in service, and that one which has sent everything is shown as complete.
+14. **Retiring moves no stock.** A retired device's records still count, and by 13, the others are waited for by the same rule. That retiring one changes no quantity, transfer or suggestion is only tested. It can make a balance more current (6), and a shortage a loss (3).
+15. **Ruling on a trolley as it's listed.** Beyond what 2 proves, it's only tested that this leaves a confirmation as it was. It doesn't always hold if the ruling regroups reports, or names one from a withdrawn ruling that the confirmation was made under.
 
 Suggestions, doubles, the quotas, and the SQL and HTTP are only tested too. Drawn tests compare pairing, doubles, balances' times and the rule for counts with plain models, and days of confirmed trolleys and losses with the real stock. Another limits the work that one handheld's records can cause. test/weekend.py compares the built server with a simulated festival, test/floods.py, test/repeats.py and test/rulings.py give it one handheld's costliest records that are known, and slow/limits.py times it with a device's quotas full. Inputs' ranges, arithmetic overflow, and that a decision's two places differ are checked at run time.
