@@ -48,3 +48,60 @@ These follow README.md or NOTES.md, but could hurt a user.
 - **A clock that goes back moves a trolley twice, and `/doubles` misses it.** A runner checks in at 22:00, and then reports at 20:00 a trolley that both ends reported then too. 48 move.
 - **Records that slow the lists can't be taken out.** With 20,000 unmatched reports from each end, `/devices` took 26 seconds, even once one end was retired. With 4 million records, `/balances` gave 503.
 - README.md's limits on a correction's date, a docket that two handhelds dispute, a trolley outside a window and sales on a clock that went back are all as it says.
+
+## 2027-01-08, second review, at 7f63a32
+
+This one looked at suggestions among three or more places, pairing with some trips left out, and one handheld's records at a large festival. All of it was seen on the running server. The setting is as above, and a tent also counts 0 at 12:00 unless it takes a delivery. The code hasn't changed, so the five bugs above are still open.
+
+I found nothing wrong with README.md's example, misspelled fields, rulings dated to the nanosecond or before year 1, or uploads while the database's connections were being cut. I drew 6,300 honest days at three places, with one or two unlogged trolleys to confirm and then report late. Those with one gave no false loss. With two, 129 left a loss or something unexplained. The six smallest that I read were bug 2, or stock that was passed on where no count could show it. Of 72,000 drawn sets of two or three trolleys that both ends reported, the totals were only wrong where some of the ends' reports had a trip and others didn't.
+
+### Bugs, worst first
+
+**1. A runner's true report makes two trolleys move as three.**
+- Input: the store reports 24 at 20:00 with no trip, and 24 at 20:05 on trip `a`. The bar reports 24 at 20:10 with no trip, and 24 at 20:20 on `b`. A runner reports 24 at 20:15 on `b`. At 22:00 the store counts 152, and the bar 48.
+- Right: two transfers and no discrepancy, as there are until the runner uploads. Both ends reported both trolleys, so by SPEC.md each moves once. README.md's limit is for longer chains.
+- Seen: three transfers move 72, and `/doubles` is empty. The bar is 24 short, the store is 24 over, and a trolley back to the store is suggested. A ruling puts it right.
+
+**2. Confirming a trolley's true load makes a false loss if some of it was passed on.**
+- Input: 48 go from the store to the tent, and 24 of them on to the bar, all unlogged. The bar sells 24 at 20:00. At 22:00 the tent counts 24, and the store 152. From the store, 24 are suggested to each. The manager confirms the tent's, with the 48 that it held.
+- Right: 24 are suggested from the tent to the bar. The confirmation's window is 12:00 to 22:00, so the tent could have had them. That is suggested once a runner reports the 48 at 16:00.
+- Seen: the tent has a `loss` of 24, and the bar's 24 are `unexplained`. Nothing is suggested, so the manager can't book the second trolley.
+
+**3. Whether a shortage is a loss depends on a place's name.**
+- Input: the tent takes a delivery of 24 at 10:00, and counts 0 at 15:00. The bar sells 24 at 14:00. A kiosk counts 0 at 16:00, and sells 24 at 20:00. The store counts 176 at 22:00.
+- Right: 24 are suggested from the tent to the bar, and 24 from the store to the kiosk, which explains everything. That's the answer if the tent's id is `annex`.
+- Seen: with the id `tent`, the one suggestion is from the store to the bar. The tent has a `loss` of 24, and the kiosk's 24 are `unexplained`. Dismissing that suggestion brings out the right two.
+
+**4. A true receipt turns a likely transfer into a loss.**
+- Input: the store reports 48 to the tent at 20:00, and the tent reports them at 20:25. The bar sells 24 at 20:15. At 22:00 the tent counts 24, and the store 152.
+- Right: 24 are suggested from the tent to the bar, as they are without the tent's report. NOTES.md lets the tent sell from that trolley from 20:00.
+- Seen: nothing is suggested. The tent has a `loss` of 24, and the bar's 24 are `unexplained`.
+
+**5. One handheld within its quota can take `/discrepancies` down.**
+- Input: 40 places each take a delivery of 100 and have four handhelds, and there are 10 runners. None has uploaded anything else. One more place's handheld then uploads 200,000 counts, a second apart, of 0 and 1 in turn.
+- Right: an answer, by rule 12. README.md says that the lists answer for 2 million records.
+- Seen: 507, even once that handheld is retired. A filter for another place answers, and so does the whole list once the other 170 have checked in.
+- A second input only slows it. Each of 80 places is 1 short at each of 72 hourly counts. On the third day, a bar that has never counted sells 2 and takes a delivery of 1, 100,000 times. `/suggestions` and `/discrepancies` go from 0.1 seconds to over 20.
+
+**6. A dismissed source comes back inside the dismissal's window.**
+- Input: the bar counts 24 at 22:00, and the manager dismisses the store. A second handheld at the bar then uploads a count of 24 at 18:00.
+- Right: nothing is suggested. They're the same 24, and NOTES.md says that a dismissal holds over its listed window, which is 12:00 to 22:00.
+- Seen: 24 are suggested from the store between 12:00 and 18:00, and the surplus is `likely_transfer`.
+
+**7. Stock that's suggested for the evening hides a source for the afternoon.**
+- Input: the store's deliveries are 24 at 13:30 and 100 at 15:00, and it counts 52 at 22:00. The bar sells 1 at 13:00 and 48 at 20:00. The tent sells 24 at 14:00.
+- Right: the store is 72 short, so 24 are suggested to the tent and 48 to the bar. They are if the sale of 1 is left out.
+- Seen: only the bar's 48 are suggested. The tent's 24 are `unexplained` until those are confirmed.
+
+### For the owner to decide
+
+These follow README.md or NOTES.md, but could hurt a user.
+
+- **A prompt restock cancels a confirmation.** The bar sells 10 at 20:00, and the manager confirms 24 and sends 24 more, which the ends log at 20:20 and 20:30. Only 24 move. If the store then counts 152, it has a `loss` of 24.
+- **A confirmed trolley that's logged 31 minutes late moves twice.** The bar sells 24 at 20:00, they're confirmed, and a runner logs them at 20:31. `/doubles` is empty, and the bar's count of 0 is a `loss` of 24.
+- **Correcting a typo after a confirmation moves the difference twice.** The store logs 2 for 24 at 19:00, the bar sells 24 at 20:00, and the manager confirms the suggested 22. The store corrects its report. 46 move, and the bar's count of 0 is a `loss` of 22.
+- **A mistyped trip moves a trolley twice.** The store logs 24 on `17` at 20:00, and the bar on `71` at 20:05. `/doubles` is empty, and the bar's count of 24 is a `loss` of 24.
+- **A supplier's delivery that two handhelds log counts twice.** The store's second handheld logs the 200 at 10:01, and a count of 200 is a `loss` of 200.
+- **One spare can turns a moving trolley into a loss.** The bar holds 50, only the store logs 24 at 20:00, and the bar counts 51 at 20:05. That's a `loss` of 23.
+- **One can hides a large loss.** The bar oversells 1, and the store counts 100 short. All 100 are `likely_transfer`.
+- **A clock that was ahead for one record makes a false loss.** The bar holds 50. Its second handheld has a check-in misdated 23:00, then a sale of 30 at 14:00, and uploads after 23:00. The sale is taken at 23:00, so a count of 20 at 22:00 is a `loss` of 30. Nothing shows that its time was changed.
