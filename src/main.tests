@@ -659,9 +659,8 @@ fn store_lost(quantity: Int, day: Int) -> Finding {
   ("loss", "store", "counted_short", quantity, time_text(on_day(day, 22)))
 }
 
-// `actions` come after the store's delivery of 200 at 10:00 on day 1, and the bar's count of 0 at
-// 12:00.
-fn after_actions(actions: [Action], scene: fn()) {
+// `actions` come after the store's delivery of 200 on day 1, and the bar's count of 0 at 12:00.
+fn after_actions(actions: [Action], delivery_hour: Int = 10, scene: fn()) {
   with_server(() => {
     crew: Map<Text, TestClient> = Map.of_pairs([
       ("store", open_place("store")),
@@ -674,7 +673,7 @@ fn after_actions(actions: [Action], scene: fn()) {
 
     var numbers = Map<Text, Int>()
     opening: List<Action> = [
-      :log(("store", on_day(1, 10), delivery(200))),
+      :log(("store", on_day(1, delivery_hour), delivery(200))),
       :log(("bar", on_day(1, 12), count(0))),
     ]
     for action in opening + actions {
@@ -1718,5 +1717,63 @@ test "a retired handheld's records still count, and its gap still holds back a b
     expect balance.int_at("items.0.quantity") == -10
     expect balance.text_at("items.0.current_to") == time_text(clock(19))
     expect balance.json_at("items.0.devices_with_gaps") == `["bar-2"]`
+  })
+}
+
+// ## A bar that oversells twice
+
+fn oversold_twice() -> List<Action> {
+  [logs("bar", 14_00, sale(24)), logs("bar", 15_00, delivery(5)), logs("bar", 20_00, sale(29))]
+}
+
+fn suggestion_at(index: Int) -> Text { manager().get("/suggestions").text_at("items.{index}.id") }
+
+fn dismiss_first() {
+  expect manager().post("/suggestions/{first_suggestion()}/dismiss", "").status() == 204
+}
+
+fn bar_oversold(quantity: Int, time: Int, status: Str = "likely_transfer") -> Finding {
+  (status, "bar", "oversold", quantity, time_text(day_one(time)))
+}
+
+test "confirming the second overselling's source leaves the first to its own" {
+  after_actions(oversold_twice() + [logs("tent", 10_00, delivery(24))], delivery_hour: 19, () => {
+    expect suggested() == "24 from tent, 24 from store"
+    expect confirm(suggestion_at(1), 24).status() == 204
+    expect findings() == [bar_oversold(24, 14_00)] and suggested() == "24 from tent"
+
+    expect confirm(first_suggestion(), 24).status() == 204
+    expect balances() == "bar 0, store 176, tent 0" and findings() == []
+  })
+}
+
+test "it also leaves one that has no source, or whose source was dismissed" {
+  is_dismissed = each(false, true)
+  after_actions(oversold_twice(), delivery_hour: if is_dismissed { 10 } else { 19 }, () => {
+    if is_dismissed { dismiss_first() }
+    expect confirm(first_suggestion(), each(24, 48)).status() == 204
+    expect findings() == [bar_oversold(24, 14_00, "unexplained")] and suggested() == ""
+  })
+}
+
+test "it does so even if both sources were counted short before the first" {
+  counted = [
+    logs("tent", 10_00, delivery(24)),
+    logs("tent", 13_00, count(0)),
+    logs("store", 13_00, count(176)),
+  ]
+  after_actions(oversold_twice() + counted, () => {
+    expect suggested() == "24 from store, 24 from tent"
+    expect confirm(suggestion_at(1), 24).status() == 204
+    expect findings()[1..] == [bar_oversold(24, 14_00)] and suggested() == "24 from store"
+  })
+}
+
+test "one report can take the place of a confirmation for each overselling" {
+  after_actions(oversold_twice(), () => {
+    for _ in 0..2 { expect confirm(first_suggestion(), 24).status() == 204 }
+    _ = upload(add_device("store-3", "store"), [(day_one(13_00), trolley("store", "bar", 48))])
+    expect [0, 1].map(i => manager().get("/decisions").int_at("items.{i}.moves")) == [0, 0]
+    expect balances() == "bar 0, store 152" and findings() == []
   })
 }
