@@ -213,3 +213,70 @@ test "confirming suggestions never makes the books worse" (sketches: List<Sketch
     expect total(after, ledger.Kind.all) <= total(before, ledger.Kind.all)
   }
 }
+
+// ## What a confirmation settles
+
+fn ledger_at(shelf: ledger.Shelf, assembled: Festival) -> read Ledger {
+  assembled.ledgers.first_where(one => one.shelf == shelf) else panic("no such shelf")
+}
+
+// What was oversold at its destination before the first thing that it explains.
+fn oversold_before(suggestion: Suggestion, assembled: Festival) -> List<ledger.Oversale> {
+  books = ledger_at(suggestion.route.destination(), assembled)
+  run = books.discrepancies.find(suggestion.explains[0]) else panic("not listed")
+  books.oversales.filter(one => one.run < run or one.at < suggestion.window.by)
+}
+
+fn turned_up(books: Ledger) -> Int {
+  books.discrepancies.filter(one => one.kind != :counted_short).sum(one => one.quantity)
+}
+
+test "a confirmation settles what its suggestion explained, and nothing before that" (
+  sketches: List<Sketch>,
+  has_ties: Bool,
+) {
+  uploaded = sketched(sketches.map(one => Sketch {
+    ..one,
+    pause: one.pause / if has_ties { 30 } else { 1 },
+  }))
+
+  before = Festival.of(crew(), uploaded)
+  for one in suggest(before) {
+    (shelf, earlier) = (one.route.destination(), oversold_before(one, before))
+    for more in [0, 99] {
+      decided = [one.decide("id", Quantity.of(one.quantity + more), before)]
+      after = Festival.of(crew(), uploaded, decided)
+      expect ledger_at(shelf, after).oversales.first_items(earlier.size) == earlier
+      expect turned_up(ledger_at(shelf, after))
+        <= turned_up(ledger_at(shelf, before)) - one.quantity
+    }
+  }
+}
+
+test "nor does it settle what another source was confirmed for, once that's withdrawn" (
+  sketches: List<Sketch>,
+) {
+  uploaded = sketched(sketches)
+  before = Festival.of(crew(), uploaded)
+  for first in suggest(before).first_items(3) {
+    (shelf, explained) = (first.route.destination(), first.explains[0])
+    seen = Festival.of(crew(), uploaded, [first.decide("a", Quantity.of(first.quantity), before)])
+    second = suggest(seen)
+        .first_where(
+          one => one.route.destination() == shelf
+            and one.route != first.route
+            and one.explains[0].at > explained.until
+        )
+        .map(one => one.decide("b", Quantity.of(one.quantity), seen))
+      else continue
+    after = Festival.of(crew(), uploaded, [second])
+    expect ledger_at(shelf, after).discrepancies.has(explained)
+  }
+}
+
+test "nor a sale that's uploaded later, from before its source had the stock" {
+  known = log("store", [(1140, delivery(200))]) + log("bar", [(1200, sale(24))], first: 2)
+  uploaded = known + log("bar", [(840, sale(24))])
+  bar = Festival.of(crew(), uploaded, confirm_all(Festival.of(crew(), known))).ledgers[0]
+  expect bar.discrepancies.map(one => (one.quantity, one.until)) == [(24, samples.minute(840))]
+}
