@@ -20,6 +20,7 @@
 13. No discrepancy waits for a retired handheld, and each that's waiting names one in service.
 14. Retiring a handheld moves no stock, and ends the wait for no other.
 15. Ruling on a trolley just as it's listed never has another take a confirmation's place. The exceptions are the second open question, and README.md's limit on a ruling that's replaced.
+16. A confirmation never settles an earlier overselling that its source wasn't suggested for.
 
 ## Other rules
 Records
@@ -63,6 +64,9 @@ Balances and discrepancies
 Suggestions and decisions
 - A source has to have had the stock at the time, and not have been counted since with nothing missing. One that was counted short is preferred, then one that has supplied the place before.
 - A source that can't have supplied a run's first sales can still supply the later ones, or what the next count finds left. Only about its last 100 shortages before each are tried.
+- A suggestion's window opens just after the destination's last earlier oversale. If the source was counted short before that, the window ends at that count, and the confirmed stock reaches the destination after that oversale, even if it's reported inside the window.
+- Sales of one moment can't be told apart. So a suggestion also explains a run of overselling that ended at the moment when its own began.
+- Confirmed stock isn't sold from before its source had it, or while an earlier confirmation from another source was to cover the sales. Both go by what was known at the confirmation, and a report inside the window overrules them.
 - A suggestion gets a new id whenever a report arrives with the same places and product, so the manager has to look again before deciding.
 - A report that arrives after a confirmation takes its place, up to the report's quantity, if it has the same places and product and is within 30 minutes of the suggestion's window. If it names another source, the manager has to withdraw the confirmation.
 - If a late report is paired with one that the manager had seen, each trolley that was seen keeps one transfer, and any that's left over near the window takes the confirmation's place. A seen trolley keeps one that's far from the window, if that frees a late report near it.

@@ -1,5 +1,5 @@
 // What a confirmed trolley moves at each end, and roughly when, with or without its reports.
-import ./decisions { Share, Standing }
+import ./decisions { Cover, Share, Standing }
 import ./ledger { Shelf }
 import ./placing { Confirmation, Move, RoughTime }
 import ./records { Stamp, ahead_of_records }
@@ -25,6 +25,16 @@ pub fn Part.move_at(self, shelf: Shelf) -> Move {
   }
 }
 
+// It stays on the same side of each count, and between two it waits for the sales that it's for.
+fn Part.kept_for(take self, cover: Cover?) -> Part {
+  if cover?.from is some(from) {
+    @sellable_from = max(@sellable_from, ahead_of_records(from))
+    @arrived.preferred = max(@arrived.preferred, ahead_of_records(from))
+  }
+
+  self
+}
+
 // What no report has taken over. `confirmation` is the standing's position.
 pub fn unreported(standing: Standing, confirmation: Size) -> Part? {
   claim if result is some(part) { part.is_timed_by(standing.decision.window, confirmation) }
@@ -38,7 +48,7 @@ pub fn unreported(standing: Standing, confirmation: Size) -> Part? {
     left: as_confirmed(window, confirmation),
     arrived: as_confirmed(window, confirmation),
     sellable_from: ahead_of_records(opened_at(window)),
-  }
+  }.kept_for(standing.decision.cover)
 }
 
 // The load of a reported trolley that took the place of one or more confirmations.
@@ -53,13 +63,15 @@ pub fn reported(transfer: Transfer, shares: [Share]) -> List<Part> {
   }
 
   (route, left, arrived) = (transfer.route, transfer.left(), transfer.arrived())
-  var parts = shares.map(share => Part {
-    route,
-    quantity: share.quantity,
-    left: departure(left, share),
-    arrived: arrival(arrived, share),
-    sellable_from: sellable_from(transfer.first_reported(), share.window),
-  })
+  var parts = shares.map(
+    share => Part {
+      route,
+      quantity: share.quantity,
+      left: departure(left, share),
+      arrived: arrival(arrived, share),
+      sellable_from: sellable_from(transfer.first_reported(), share.window),
+    }.kept_for(cover_left(share, arrived))
+  )
 
   excess = transfer.quantity() - shares.sum(share => share.quantity)
   if excess > 0 {
@@ -78,6 +90,13 @@ pub fn reported(transfer: Transfer, shares: [Share]) -> List<Part> {
   }
 
   parts
+}
+
+// A report inside the window is taken at its word, unless an earlier overselling is past the
+// window's end. That would take the stock, and bring back what the confirmation explained.
+fn cover_left(share: Share, arrived: Stamp) -> Cover? {
+  from = try share.cover?.from
+  if is_inside(arrived, share.window) and from <= share.window.by { none } else { share.cover }
 }
 
 fn as_confirmed(window: Window, confirmation: Size) -> RoughTime {

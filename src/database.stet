@@ -70,5 +70,9 @@ pub Migrations is db.Schema {
         """,
     ),
     db.step("add_decision_sight", "alter table decision add column sight jsonb"),
+    db.step(
+      "add_decision_cover",
+      "alter table decision add column covers_from timestamptz, add column covers_until timestamptz",
+    ),
   ]
 }

@@ -16,7 +16,13 @@ pub data Decision {
   // How many of them, in turn, were of each trolley. Older decisions were saved without this.
   known_sizes: List<Int>?,
   sight: Frozen<Sight>? = none,  // Only a confirmation on a route with a ruled trolley has one.
+  cover: Cover? = none,          // Dismissals and older confirmations have none.
 } where route.from != route.to
+
+// Which of the destination's sales a confirmation is for. Its stock isn't sold before `from`, and
+// the last that it explained was at `until`. Both can be past the window, since that ends at the
+// source's count if it was short.
+pub data Cover { from: Moment?, until: Moment }
 
 // All of a route's reports as they were at a decision, to pair again if a ruling is withdrawn.
 pub data Sight { free: List<Report>, ruled: List<Ruled> }
@@ -27,7 +33,7 @@ pub data Standing { decision: Decision, moves: Size }
 
 // The part of a reported trolley that took the place of a confirmation with this window.
 // `confirmation` is its position among the standings.
-pub data Share { confirmation: Size, window: Window, quantity: Int }
+pub data Share { confirmation: Size, window: Window, cover: Cover?, quantity: Int }
 
 pub fn Decision.dismisses(self, route: Route, window: Window) -> Bool {
   @confirmed is none
@@ -85,6 +91,7 @@ pub fn Decision.new(
   window: Window,
   confirmed: Quantity?,
   reported: [Transfer],
+  cover: Cover? = none,
 ) -> Decision {
   on_route = reported.filter(one => one.route == route)
 
@@ -102,6 +109,7 @@ pub fn Decision.new(
     } else {
       Sight.of(on_route).map(one => Frozen.of(copy one))
     },
+    cover,
   }
 }
 
@@ -134,7 +142,7 @@ fn Sight.paired_under(self, route: Route, is_kept: fn(Ruled) -> Bool) -> List<Tr
 pub fn Decision.without_withdrawn(self, still_ruled: Set<Name>) -> Decision {
   claim @sight is not none or result == self
   claim result.id == @id and result.route == @route and result.window == @window
-  claim result.confirmed == @confirmed
+  claim result.confirmed == @confirmed and result.cover == @cover
 
   sight = @sight else return copy self
   seen = sight.paired_under(@route, one => {
@@ -142,7 +150,7 @@ pub fn Decision.without_withdrawn(self, still_ruled: Set<Name>) -> Decision {
     names.any(name => still_ruled.has(name))
   }) else return copy self
 
-  Decision(@id, @route, @window, @confirmed, seen.sorted_by(one => one.first_reported().at))
+  Decision(@id, @route, @window, @confirmed, seen.sorted_by(one => one.first_reported().at), @cover)
 }
 
 // A confirmed trolley's own report may still turn up, and then takes the confirmation's place.
@@ -221,7 +229,12 @@ pub fn standings(decided: [Decision], reported: [Transfer]) -> (List<Standing>, 
       moves -= taken_over
       unclaimed[index] -= taken_over
       if taken_over > 0 {
-        shares[index].push(Share { confirmation, window: decision.window, quantity: taken_over })
+        shares[index].push(Share {
+          confirmation,
+          window: decision.window,
+          cover: decision.cover,
+          quantity: taken_over,
+        })
       }
     }
 

@@ -98,6 +98,10 @@ fn assemble(devices: [Device], sorted: [Record], decided: [Decision], ruled: [Ru
   Festival { devices: tracked, transfers: paired, standings, ledgers: books.ledgers() }
 }
 
+pub fn Festival.ledger(self, shelf: Shelf) -> read Ledger {
+  @ledgers.first_where(one => one.shelf == shelf) else panic("nothing is booked on that shelf")
+}
+
 fn timeline_of(device: Device, by_device: Map<Code, List<Record>>) -> Timeline {
   Timeline.of(by_device.get(device.id) else return Timeline.of([]))
 }

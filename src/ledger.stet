@@ -66,6 +66,15 @@ pub fn Ledger.spare_at(self, at: Moment) -> Int {
   if is_counted_later { low.quantity } else { min(low.quantity, @quantity) }
 }
 
+// When it was last restocked from below `quantity`, before `by`.
+pub fn Ledger.stocked_at(self, quantity: Int, by: Moment) -> Moment? {
+  @lows.last_where(level => level.at < by and level.quantity < quantity)?.at
+}
+
+pub fn Ledger.last_oversale_before(self, at: Moment) -> Oversale? {
+  @oversales.get(@oversales.partition_point(one => one.at < at) - 1)
+}
+
 fn add_level(edit lows: List<Level>, level: Level) {
   while lows.last() is some(last) and not last.is_count and last.quantity >= level.quantity {
     _ = lows.pop()

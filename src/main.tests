@@ -1766,6 +1766,11 @@ test "it does so even if both sources were counted short before the first" {
     expect suggested() == "24 from store, 24 from tent"
     expect confirm(suggestion_at(1), 24).status() == 204
     expect findings()[1..] == [bar_oversold(24, 14_00)] and suggested() == "24 from store"
+
+    own = [(day_one(12_30), trolley("tent", "bar", 24)), (on_day(4, 12), Entry.check_in)]
+    _ = upload(add_device("runner", none), own)
+    expect manager().get("/decisions").int_at("items.0.moves") == 0
+    expect findings()[1..] == [bar_oversold(24, 14_00)]
   })
 }
 

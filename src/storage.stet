@@ -4,7 +4,7 @@ import sql { Row }
 import server/db { Tx }
 import ./access { Manager }
 import ./codes { Code }
-import ./decisions { Decision, Sight }
+import ./decisions { Cover, Decision, Sight }
 import ./festival { Festival }
 import ./records { Device, Entry, Quantity, Record, RecordNumber }
 import ./rulings { Name, Ruling, Times }
@@ -40,6 +40,8 @@ pub data DecisionRow is Row {
   known_reports: List<Text>,
   known_sizes: List<Int>?,
   sight: json.AsText<Sight>?,
+  covers_from: Moment?,
+  covers_until: Moment?,
 }
 
 pub fn DecisionRow.of(decision: Decision) -> DecisionRow {
@@ -55,6 +57,8 @@ pub fn DecisionRow.of(decision: Decision) -> DecisionRow {
     known_reports: decision.known_reports,
     known_sizes: decision.known_sizes,
     sight: decision.sight.map(sight => json.AsText(copy sight.value)),
+    covers_from: decision.cover?.from,
+    covers_until: decision.cover?.until,
   }
 }
 
@@ -67,6 +71,7 @@ fn DecisionRow.decision(self) -> Decision {
     known_reports: @known_reports,
     known_sizes: @known_sizes,
     sight: @sight.map(sight => Frozen.of(copy sight.value)),
+    cover: @covers_until.map(until => Cover { from: @covers_from, until }),
   }
 }
 

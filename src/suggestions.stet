@@ -1,6 +1,6 @@
 // Guesses the transfers that nobody logged, from stock that turned up where it shouldn't have been.
 import json { Json }
-import ./decisions { Decision }
+import ./decisions { Cover, Decision }
 import ./festival { Festival }
 import ./ledger { Discrepancy, Ledger }
 import ./records { Quantity }
@@ -17,19 +17,46 @@ pub data Suggestion {
   route: Route,
   quantity: Int,
   window: Window,
-  needed: Window,  // It goes by the destination alone, and `window` by the source's counts too.
+  needed: Window,    // It goes by the destination alone, and `window` by the source's counts too.
+  shown_at: Moment,  // The first sale or count that it explains.
   reason: Reason,
   explains: List<Discrepancy>,  // The destination's come first.
 }
 
 // `confirmed` is the quantity that really moved, or none to dismiss the suggestion.
 pub fn Suggestion.decide(self, id: Str, confirmed: Quantity?, assembled: Festival) -> Decision {
-  window = if confirmed is none { @needed } else { @window }
-  Decision(id, @route, window, confirmed, assembled.transfers)
+  if confirmed is none {
+    return Decision(id, @route, @needed, none, assembled.transfers)
+  }
+
+  Decision(id, @route, @window, confirmed, assembled.transfers, @cover(assembled))
+}
+
+// The stock isn't for an earlier overselling. Nor is it for the sales that may yet turn out to be
+// one: those before the source had it, and those that another source was confirmed for.
+fn Suggestion.cover(self, assembled: Festival) -> Cover {
+  var starts = List<Moment>()
+  if assembled.ledger(@route.destination()).last_oversale_before(@shown_at) is some(oversale) {
+    starts.push(oversale.at + 1us)
+  }
+
+  if assembled.ledger(@route.source()).stocked_at(@quantity, @window.by) is some(at) {
+    starts.push(at)
+  }
+
+  for standing in assembled.standings {
+    other = standing.decision
+    if other.confirmed is none or other.route == @route { continue }
+    if other.route.destination() == @route.destination() and other.window.by < @shown_at {
+      starts.push(min((other.cover?.until else other.window.until) + 1us, @shown_at))
+    }
+  }
+
+  Cover { from: starts.max(), until: @needed.until }
 }
 
 // Stock that reached a shelf unlogged.
-data Need { shown_by: List<Discrepancy>, signs: List<Sign> }
+data Need { destination: read Ledger, shown_by: List<Discrepancy>, signs: List<Sign> }
 
 // A sale or a count that showed some of a need. `unmet` is how much still has no suggested source.
 data Sign { at: Moment, unmet: Int }
@@ -39,7 +66,22 @@ data Demand { need: read Need, quantity: Int, window: Window }
 
 fn Need.window(self) -> Window {
   (first, last) = (@shown_by[0], @shown_by[@shown_by.size - 1])
-  Window { after: first.since, by: first.at, until: last.until }
+  @past_overselling(Window { after: first.since, by: first.at, until: last.until })
+}
+
+// A trolley from before an earlier overselling is that one's, so its report mustn't be taken for
+// this one.
+fn Need.past_overselling(self, window: Window) -> Window {
+  past = (@destination.last_oversale_before(window.by - 1us) else return window).at + 1us
+  Window { ..window, after: max(past, window.after else past) }
+}
+
+// An earlier run of overselling that only ended at the moment when this need began. Stock that's
+// there by that moment goes to its sales too.
+fn Need.tied_run(self) -> Discrepancy? {
+  began = @shown_by[0].at
+  run = @destination.discrepancies[(try @destination.last_oversale_before(began)).run]
+  if run.until == began { run } else { none }
 }
 
 // Stock that may have left a shelf unlogged: before a count that was short, or since the last one.
@@ -119,7 +161,7 @@ fn needs_of(destination: Ledger) -> List<Need> {
       need.shown_by.push(found)
       need.signs.append(signs)
     } else {
-      needs.push(Need { shown_by: [found], signs })
+      needs.push(Need { destination, shown_by: [found], signs })
     }
   }
 
@@ -133,7 +175,8 @@ fn Need.take_from(
   round: Round,
   history: History,
 ) -> List<Suggestion> {
-  var found = List<Suggestion>(), window = @window()
+  // A source that was counted short before an earlier overselling may still have supplied this one.
+  var found = List<Suggestion>(), window = Window { ..@window(), after: @shown_by[0].since }
   var wanted = @signs.sum(sign => sign.unmet), supplied = 0
   for position in 0..@signs.size {
     // The last few sales of a run would often add up to a shortage by chance.
@@ -222,14 +265,25 @@ fn meet(demand: Demand, offer: Offer, history: History) -> Suggestion? {
     product: arrival.shelf.product,
   }
 
-  var explains = demand.need.shown_by.filter(found => found.until >= demand.window.by)
+  var explains = copy demand.need.shown_by
+  if demand.need.tied_run() is some(run) { explains.insert(0, run) }
+  explains.retain(found => found.until >= demand.window.by)
+
   var reason: Reason = if history.trips.has(route) { :usual_supplier } else { :had_stock }
   if offer.shortage is some(shortage) {
     explains.push(shortage)
     reason = :counted_short
   }
 
-  Suggestion { route, quantity, window, needed: demand.need.window(), reason, explains }
+  Suggestion {
+    route,
+    quantity,
+    window: demand.need.past_overselling(window),
+    needed: demand.need.window(),
+    shown_at: demand.window.by,
+    reason,
+    explains,
+  }
 }
 
 // The trolley has to fit between the counts at both ends.

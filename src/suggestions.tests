@@ -216,15 +216,10 @@ test "confirming suggestions never makes the books worse" (sketches: List<Sketch
 
 // ## What a confirmation settles
 
-fn ledger_at(shelf: ledger.Shelf, assembled: Festival) -> read Ledger {
-  assembled.ledgers.first_where(one => one.shelf == shelf) else panic("no such shelf")
-}
-
-// What was oversold at its destination before the first thing that it explains.
+// What was oversold at its destination before the first sale or count that it explains.
 fn oversold_before(suggestion: Suggestion, assembled: Festival) -> List<ledger.Oversale> {
-  books = ledger_at(suggestion.route.destination(), assembled)
-  run = books.discrepancies.find(suggestion.explains[0]) else panic("not listed")
-  books.oversales.filter(one => one.run < run or one.at < suggestion.window.by)
+  first = max(suggestion.explains[0].at, suggestion.window.by)
+  assembled.ledger(suggestion.route.destination()).oversales.filter(one => one.at < first)
 }
 
 fn turned_up(books: Ledger) -> Int {
@@ -246,9 +241,13 @@ test "a confirmation settles what its suggestion explained, and nothing before t
     for more in [0, 99] {
       decided = [one.decide("id", Quantity.of(one.quantity + more), before)]
       after = Festival.of(crew(), uploaded, decided)
-      expect ledger_at(shelf, after).oversales.first_items(earlier.size) == earlier
-      expect turned_up(ledger_at(shelf, after))
-        <= turned_up(ledger_at(shelf, before)) - one.quantity
+      expect after.ledger(shelf).oversales.first_items(earlier.size) == earlier
+      expect before.ledger(shelf).discrepancies.all(
+        found => found.kind != :oversold
+          or found.at >= one.explains[0].at
+          or after.ledger(shelf).discrepancies.has(found)
+      )
+      expect turned_up(after.ledger(shelf)) <= turned_up(before.ledger(shelf)) - one.quantity
     }
   }
 }
@@ -270,7 +269,7 @@ test "nor does it settle what another source was confirmed for, once that's with
         .map(one => one.decide("b", Quantity.of(one.quantity), seen))
       else continue
     after = Festival.of(crew(), uploaded, [second])
-    expect ledger_at(shelf, after).discrepancies.has(explained)
+    expect after.ledger(shelf).discrepancies.has(explained)
   }
 }
 
@@ -279,4 +278,25 @@ test "nor a sale that's uploaded later, from before its source had the stock" {
   uploaded = known + log("bar", [(840, sale(24))])
   bar = Festival.of(crew(), uploaded, confirm_all(Festival.of(crew(), known))).ledgers[0]
   expect bar.discrepancies.map(one => (one.quantity, one.until)) == [(24, samples.minute(840))]
+}
+
+test "a confirmation for what a count found doesn't take over a withdrawn one's sales" {
+  uploaded = log("store", [(0, delivery(9))])
+    + log("tent", [(0, delivery(9))])
+    + log("bar", [(0, sale(1)), (1, delivery(1)), (1, sale(2)), (2, count(1))])
+  before = Festival.of(crew(), uploaded)
+  first = Suggestion {
+    ..suggest(before)[0],
+    route: Route { from: "tent", to: "bar", product: "lager" },
+  }
+
+  seen = Festival.of(crew(), uploaded, [first.decide("a", 1, before)])
+  expect Festival.of(crew(), uploaded, confirm_all(seen)).ledgers[0].oversales
+    == before.ledgers[0].oversales
+}
+
+test "a suggestion also explains an overselling that ended at the moment when its own began" {
+  bar = log("bar", [(10, sale(1)), (20, sale(1)), (20, delivery(5)), (20, sale(9))])
+  found = suggest(Festival.of(crew(), log("store", [(0, delivery(99))]) + bar))
+  expect found.map(one => one.explains.map(explained => explained.quantity)) == [[2], [2, 4]]
 }
