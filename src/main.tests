@@ -1782,3 +1782,35 @@ test "one report can take the place of a confirmation for each overselling" {
     expect balances() == "bar 0, store 152" and findings() == []
   })
 }
+
+// ## How long a dismissal holds
+
+fn first_window(path: Str) -> List<Text> {
+  listed = manager().get(path)
+  ["after", "by", "until"].map(field => "{listed.text_at("items.0.window.{field}")}")
+}
+
+fn window_of(after: Int, by: Int) -> List<Text> {
+  [after, by, by].map(time => time_text(day_one(time)))
+}
+
+test "a source that's dismissed for a can at lunchtime is suggested for the evening" {
+  after_actions([logs("bar", 13_00, sale(1))], () => {
+    dismiss_first()
+    expect first_window("/decisions") == window_of(12_00, 13_00)
+
+    closing = (day_one(23_00), Entry.check_in)
+    _ = upload(add_device("bar-3", "bar"), [(day_one(20_00), sale(48)), closing])
+    expect suggested() == "48 from store"
+
+    counted = [(day_one(18_00), count(200)), (day_one(22_00), count(152)), closing]
+    _ = upload(add_device("store-3", "store"), counted)
+    expect suggested() == "48 from store"
+    expect first_window("/suggestions") == window_of(18_00, 20_00)
+    expect findings() == [bar_oversold(49, 13_00), short_at_ten("store", 48)]
+  })
+}
+
+fn short_at_ten(place: Str, quantity: Int) -> Finding {
+  ("likely_transfer", place, "counted_short", quantity, time_text(day_one(22_00)))
+}
