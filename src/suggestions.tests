@@ -300,3 +300,51 @@ test "a suggestion also explains an overselling that ended at the moment when it
   found = suggest(Festival.of(crew(), log("store", [(0, delivery(99))]) + bar))
   expect found.map(one => one.explains.map(explained => explained.quantity)) == [[2], [2, 4]]
 }
+
+// ## How long a dismissal holds
+
+// Each sale that was oversold and each count that was over, with its quantity.
+fn signs_in(books: Ledger) -> List<(Moment, Int)> {
+  over = books.discrepancies.filter(one => one.kind == :counted_over)
+  books.oversales.map(one => (one.at, one.quantity)) + over.map(one => (one.at, one.quantity))
+}
+
+type Chore = sell | restock | count
+type Minutes = Int where 0 <= it <= 12
+
+test "a source with plenty is suggested for just what's outside its dismissals' windows" (
+  chores: List<(Chore, Small)>,
+  spans: [(Minutes, Minutes); 2],
+) {
+  var bar: List<(Int, Entry)> = [(0, count(0))]
+  for index, (chore, quantity) in chores {
+    bar.push(
+      (
+        index + 1,
+        match chore {
+          :sell => sale(quantity)
+          :restock => delivery(quantity)
+          :count => count(quantity)
+        },
+      )
+    )
+  }
+
+  route = Route { from: "store", to: "bar", product: "lager" }
+  windows =
+    spans.map(((start, length)) => (samples.minute(start), samples.minute(start + 1 + length)))
+  decided = windows.map(
+    ((after, until)) => Decision("id", route, Window { after, by: until, until }, none, [])
+  )
+  assembled =
+    Festival.of(crew(), log("store", [(0, delivery(1_000_000))]) + log("bar", bar), decided)
+
+  var open = signs_in(assembled.ledger(route.destination()))
+  open.retain(((at, _)) => not windows.any(((after, until)) => after < at <= until))
+  found = suggest(assembled)
+  expect found.sum(one => one.quantity) == open.sum(((_, quantity)) => quantity)
+  for one in found {
+    own = open.filter(((at, _)) => one.window.by <= at <= one.window.until)
+    expect one.quantity == own.sum(((_, quantity)) => quantity)
+  }
+}
