@@ -85,5 +85,5 @@ Suggestions and decisions
 - Counts only move a confirmation's parts together, to a time that's open to them all. Otherwise each stays where its window and reports put it. A part that's reported inside the window keeps its time, and the rest go without it.
 - A shelf's total outranks the order of trolleys, and the rules for excesses and parts. They can clash when a report dated outside its window has put other stock ahead of the count. If they'd then add to the total, that stock keeps its part of each count on that shelf, and the rest has to fit what's left. Only then can a later count change what an earlier one accounts for.
 - Withdrawing a decision leaves the books as if it had never been made.
-- A dismissal holds for those places and that product, over the time of the destination's discrepancy, which is listed as its window.
+- A dismissal holds for those places and that product over its listed window, from just past `after` up to `until`. That's the time of the destination's discrepancy as it was then. The source isn't suggested for a sale or a count in it, or for a trolley that must have left in it. It can be for any other, even in the same run of overselling.
 - Repeating a decision changes nothing. Of two that are made at once about one product at the same place, one gets 409 and can be tried again. So does a decision that's made just as a ruling there is made or withdrawn.

@@ -35,11 +35,9 @@ pub data Standing { decision: Decision, moves: Size }
 // `confirmation` is its position among the standings.
 pub data Share { confirmation: Size, window: Window, cover: Cover?, quantity: Int }
 
-pub fn Decision.dismisses(self, route: Route, window: Window) -> Bool {
-  @confirmed is none
-    and @window.by <= window.until
-    and window.by <= @window.until
-    and @route == route
+// It dismissed the route's source, or confirmed another for the same shelf.
+pub fn Decision.rules_out(self, route: Route) -> Bool {
+  @route.destination() == route.destination() and (@route == route) == (@confirmed is none)
 }
 
 fn is_too_early(at: Moment, window: Window) -> Bool {

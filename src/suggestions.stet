@@ -33,7 +33,7 @@ pub fn Suggestion.decide(self, id: Str, confirmed: Quantity?, assembled: Festiva
 }
 
 // The stock isn't for an earlier overselling. Nor is it for the sales that may yet turn out to be
-// one: those before the source had it, and those that another source was confirmed for.
+// one: those before the source had it, and those that the manager has said it didn't supply.
 fn Suggestion.cover(self, assembled: Festival) -> Cover {
   var starts = List<Moment>()
   if assembled.ledger(@route.destination()).last_oversale_before(@shown_at) is some(oversale) {
@@ -46,8 +46,7 @@ fn Suggestion.cover(self, assembled: Festival) -> Cover {
 
   for standing in assembled.standings {
     other = standing.decision
-    if other.confirmed is none or other.route == @route { continue }
-    if other.route.destination() == @route.destination() and other.window.by < @shown_at {
+    if other.rules_out(@route) and other.window.by < @shown_at {
       starts.push(min((other.cover?.until else other.window.until) + 1us, @shown_at))
     }
   }
@@ -59,10 +58,25 @@ fn Suggestion.cover(self, assembled: Festival) -> Cover {
 data Need { destination: read Ledger, shown_by: List<Discrepancy>, signs: List<Sign> }
 
 // A sale or a count that showed some of a need. `unmet` is how much still has no suggested source.
-data Sign { at: Moment, unmet: Int }
+// `unmet_onward` adds that of the later signs, as it was when the round began.
+data Sign { at: Moment, unmet: Int, unmet_onward: Int = 0 }
 
-// What a need still lacks from one of its signs on, and when that would have had to arrive.
-data Demand { need: read Need, quantity: Int, window: Window }
+// What a need still lacks for some of its signs, and when that would have had to arrive.
+data Demand { need: read Need, signs: [Sign], quantity: Int, window: Window }
+
+// The part of it that comes before any sign in one of the `dismissed` windows.
+fn Demand.short_of(self, dismissed: [Window]) -> Demand? {
+  barred = dismissed.filter_map(window => first_inside(window, @signs)).min() else return self
+  quantity = @quantity - @signs[barred].unmet_onward
+  if quantity <= 0 { return none }
+  window = Window { ..@window, until: @signs[barred - 1].at }
+  Demand { need: @need, signs: @signs[..barred], quantity, window }
+}
+
+fn first_inside(window: Window, signs: [Sign]) -> Size? {
+  first = signs.partition_point(sign => window.after is some(after) and sign.at <= after)
+  if window.has((try signs.get(first)).at) { first } else { none }
+}
 
 fn Need.window(self) -> Window {
   (first, last) = (@shown_by[0], @shown_by[@shown_by.size - 1])
@@ -74,14 +88,6 @@ fn Need.window(self) -> Window {
 fn Need.past_overselling(self, window: Window) -> Window {
   past = (@destination.last_oversale_before(window.by - 1us) else return window).at + 1us
   Window { ..window, after: max(past, window.after else past) }
-}
-
-// An earlier run of overselling that only ended at the moment when this need began. Stock that's
-// there by that moment goes to its sales too.
-fn Need.tied_run(self) -> Discrepancy? {
-  began = @shown_by[0].at
-  run = @destination.discrepancies[(try @destination.last_oversale_before(began)).run]
-  if run.until == began { run } else { none }
 }
 
 // Stock that may have left a shelf unlogged: before a count that was short, or since the last one.
@@ -103,23 +109,20 @@ fn Round.allows(self, offer: Offer, wanted: Int) -> Bool {
   }
 }
 
-// How often each route has been used, and what the manager has said about it.
-type History { trips: Map<Route, Int>, decided: Map<Route, List<Decision>> }
+// How often each route has been used, and when the manager has ruled it out.
+type History { trips: Map<Route, Int>, dismissed: Map<Route, List<Window>> }
 
 fn History.of(assembled: Festival) -> History {
-  var trips = Map<Route, Int>()
-  for transfer in assembled.transfers { trips.increment(transfer.route) }
-  History {
-    trips,
-    decided: assembled.standings.map(one => one.decision).group_by(one => one.route),
+  var history = History { trips: Map(), dismissed: Map() }
+  for transfer in assembled.transfers { history.trips.increment(transfer.route) }
+  for standing in assembled.standings {
+    one = standing.decision
+    if one.confirmed is none {
+      history.dismissed.get_or_insert(one.route, []).push(one.window)
+    }
   }
-}
 
-fn History.is_dismissed(self, suggestion: Suggestion) -> Bool {
-  on_route = @decided.get(suggestion.route) else return false
-  [suggestion.needed, suggestion.window].any(
-    window => on_route.any(decision => decision.dismisses(suggestion.route, window))
-  )
+  history
 }
 
 pub fn suggest(assembled: Festival) -> List<Suggestion> {
@@ -161,11 +164,20 @@ fn needs_of(destination: Ledger) -> List<Need> {
       need.shown_by.push(found)
       need.signs.append(signs)
     } else {
-      needs.push(Need { destination, shown_by: [found], signs })
+      var shown_by: List<Discrepancy> = [found]
+      if run_tied_with(found, destination) is some(run) { shown_by.insert(0, run) }
+      needs.push(Need { destination, shown_by, signs })
     }
   }
 
   needs
+}
+
+// An earlier run of overselling that only ended at the moment when `found` began. Stock that's
+// there by that moment goes to its sales too.
+fn run_tied_with(found: Discrepancy, destination: Ledger) -> Discrepancy? {
+  run = destination.discrepancies[(try destination.last_oversale_before(found.at)).run]
+  if run.until == found.at and run.since == found.since { run } else { none }
 }
 
 // A source that can't have supplied one sign may have been restocked or counted before the next.
@@ -177,13 +189,18 @@ fn Need.take_from(
 ) -> List<Suggestion> {
   // A source that was counted short before an earlier overselling may still have supplied this one.
   var found = List<Suggestion>(), window = Window { ..@window(), after: @shown_by[0].since }
-  var wanted = @signs.sum(sign => sign.unmet), supplied = 0
+  var wanted = 0, supplied = 0
+  for position in reverse 0..@signs.size {
+    wanted += @signs[position].unmet
+    @signs[position].unmet_onward = wanted
+  }
+
   for position in 0..@signs.size {
     // The last few sales of a run would often add up to a shortage by chance.
     is_tried = position == 0 or round != :exact_shortages
     window.by = @signs[position].at
     while is_tried and wanted > 0 {
-      demand = Demand { need: self, quantity: wanted, window }
+      demand = Demand { need: self, signs: @signs[position..], quantity: wanted, window }
       (source, index, suggestion) = best(demand, offers, round, history) else break
       offers[source][index].taken += suggestion.quantity
       wanted -= suggestion.quantity
@@ -228,20 +245,30 @@ fn in_reach(offers: [Offer], window: Window) -> (Int, Int) {
 
 // `offers` has a list for each source. Returns the likeliest suggestion, and where its offer is.
 fn best(
-  demand: Demand,
+  whole: Demand,
   offers: [List<Offer>],
   round: Round,
   history: History,
 ) -> (Int, Int, Suggestion)? {
   var possible = List<(Int, Int, Suggestion)>()
   for source, own in offers {
-    if own[0].source.shelf == demand.need.shown_by[0].shelf { continue }
+    (from, to) = (own[0].source.shelf, whole.need.destination.shelf)
+    if from == to { continue }
 
+    var dismissed: [Window] = []
+    if history.dismissed.size > 0 {
+      dismissed = history.dismissed.get(Route.between(from, to)) else []
+    }
+
+    demand = whole.short_of(dismissed) else continue
     (first, past) = in_reach(own, demand.window)
     for index in first..past {
       if not round.allows(own[index], demand.quantity) { continue }
       suggestion = meet(demand, own[index], history) else continue
-      if not history.is_dismissed(suggestion) { possible.push((source, index, suggestion)) }
+
+      // A count that was short can put the trolley inside a window that the sales are past.
+      if dismissed.any(window => window.has(suggestion.window.by)) { continue }
+      possible.push((source, index, suggestion))
     }
   }
 
@@ -252,23 +279,16 @@ fn best(
 
 // The source has to have had the stock at the time.
 fn meet(demand: Demand, offer: Offer, history: History) -> Suggestion? {
-  arrival = demand.need.shown_by[0]
   window = try window_of(demand.window, offer)
   var available = offer.source.spare_at(window.by)
   if offer.shortage is some(shortage) { available = min(available, shortage.quantity) }
   quantity = min(demand.quantity, available - offer.taken)
   if quantity <= 0 { return none }
 
-  route = Route {
-    from: offer.source.shelf.place,
-    to: arrival.shelf.place,
-    product: arrival.shelf.product,
-  }
-
-  var explains = copy demand.need.shown_by
-  if demand.need.tied_run() is some(run) { explains.insert(0, run) }
-  explains.retain(found => found.until >= demand.window.by)
-
+  route = Route.between(offer.source.shelf, demand.need.destination.shelf)
+  var explains = demand.need.shown_by.filter(
+    found => found.until >= demand.window.by and found.at <= demand.window.until
+  )
   var reason: Reason = if history.trips.has(route) { :usual_supplier } else { :had_stock }
   if offer.shortage is some(shortage) {
     explains.push(shortage)

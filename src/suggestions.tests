@@ -348,3 +348,19 @@ test "a source with plenty is suggested for just what's outside its dismissals' 
     expect one.quantity == own.sum(((_, quantity)) => quantity)
   }
 }
+
+test "a trolley that would have left inside a dismissal's window isn't suggested" {
+  known = log("store", [(0, count(100)), (30, count(76))]) + log("bar", [(60, sale(1))])
+  before = Festival.of(crew(), known)
+  uploaded = known + log("bar", [(70, delivery(1)), (80, sale(25))], first: 2)
+  found = suggest(Festival.of(crew(), uploaded, [suggest(before)[0].decide("id", none, before)]))
+  expect found.map(one => (one.quantity, one.reason)) == [(24, :had_stock)]
+}
+
+test "dismissing a source for the second overselling leaves it suggested for the first" {
+  uploaded = log("store", [(0, delivery(99))])
+    + log("bar", [(10, sale(3)), (20, delivery(1)), (30, sale(9))])
+  before = Festival.of(crew(), uploaded)
+  found = suggest(Festival.of(crew(), uploaded, [suggest(before)[1].decide("id", none, before)]))
+  expect found == suggest(before)[..1]
+}

@@ -15,6 +15,10 @@ pub fn Route.of(load: Load) -> Route {
   Route { from: load.from, to: load.to, product: load.product }
 }
 
+pub fn Route.between(source: Shelf, destination: Shelf) -> Route {
+  Route { from: source.place, to: destination.place, product: destination.product }
+}
+
 pub fn Route.source(self) -> Shelf { Shelf { place: @from, product: @product } }
 pub fn Route.destination(self) -> Shelf { Shelf { place: @to, product: @product } }
 
@@ -117,6 +121,10 @@ pub fn Transfer.arrived(self) -> Stamp {
 // When stock moved that nobody logged. It all went later than `after`. Some had gone by `by`, and
 // if it took several trolleys, the last had gone by `until`.
 pub data Window { after: Moment?, by: Moment, until: Moment }
+
+pub fn Window.has(self, at: Moment) -> Bool {
+  at <= @until and not (@after is some(after) and at <= after)
+}
 
 // ## Dockets that are logged more than once
 
