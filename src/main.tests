@@ -1814,3 +1814,30 @@ test "a source that's dismissed for a can at lunchtime is suggested for the even
 fn short_at_ten(place: Str, quantity: Int) -> Finding {
   ("likely_transfer", place, "counted_short", quantity, time_text(day_one(22_00)))
 }
+
+// ## Stock that's passed on
+
+test "the part of a confirmed trolley that went on to another bar is suggested" {
+  logged = [
+    logs("tent", 12_00, count(0)),
+    logs("bar", 20_00, sale(24)),
+    logs("tent", 22_00, count(24)),
+    logs("store", 22_00, count(152)),
+  ]
+  after_actions(logged, () => {
+    expect suggested() == "24 from store, 24 from store"
+    expect confirm(suggestion_at(1), 48).status() == 204
+    expect suggested() == "24 from tent"
+    expect findings() == [bar_oversold(24, 20_00), short_at_ten("tent", 24)]
+
+    expect confirm(first_suggestion(), 24).status() == 204
+    expect balances() == "bar 0, store 152, tent 24" and findings() == []
+  })
+}
+
+test "a trolley isn't suggested as its own source" {
+  load = trolley("tent", "bar", 24)
+  after_actions([logs(each("bar", "carrier"), 20_00, load), logs("tent", 20_05, load)], () => {
+    expect suggested() == "24 from store"
+  })
+}
