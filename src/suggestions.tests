@@ -1,5 +1,6 @@
 import ./records { Entry, Record }
 import ./samples { Sketch, Small, sketched, count, crew, delivery, log, sale, trolley }
+import ./codes
 
 fn suggested(uploaded: [Record]) -> Text {
   suggest(Festival.of(crew(), uploaded))
@@ -363,4 +364,77 @@ test "dismissing a source for the second overselling leaves it suggested for the
   before = Festival.of(crew(), uploaded)
   found = suggest(Festival.of(crew(), uploaded, [suggest(before)[1].decide("id", none, before)]))
   expect found == suggest(before)[..1]
+}
+
+// ## What a source has
+
+// The store sends a trolley to the tent. `logged` has when the store, the runner and the tent do.
+data Relay { quantity: Small, logged: [Minutes?; 3] }
+
+// Each report has a handheld of its own, so that trolleys can overtake each other.
+fn after_relays(relays: [Relay], others: [Record], decided: [Decision] = []) -> Festival {
+  var devices = crew(), uploaded = copy others
+  places: List<codes.Code?> = ["store", none, "tent"]
+  for index, relay in relays {
+    load = trolley("store", "tent", relay.quantity, codes.Code.of("trip-{index}"))
+    for stage, place in places {
+      id = codes.Code.of("trip-{index}-{stage}") else panic("not a code")
+      devices.push(records.Device { id, place })
+      if relay.logged[stage] is some(minutes) { uploaded += log(id, [(2 * minutes, load)]) }
+    }
+  }
+
+  Festival.of(devices, uploaded, decided)
+}
+
+fn suggested_from(place: Str, assembled: Festival) -> List<Suggestion> {
+  suggest(assembled).filter(one => one.route.from == place)
+}
+
+test "a place can pass on just what it could have sold itself" (
+  relays: [Relay; 2],
+  confirmed: (Minutes, Small)?,
+  wanted: Small,
+) {
+  route = Route { from: "store", to: "tent", product: "lager" }
+  var decided = List<Decision>()
+  if confirmed is some((opened, quantity)) {
+    by = samples.minute(30)
+    window = Window { after: samples.minute(2 * opened), by, until: by }
+    decided.push(Decision("id", route, window, quantity, []))
+  }
+
+  opening = log("store", [(-1, delivery(999)), (99, count(999))]) + log("tent", [(-1, count(0))])
+  for minutes in 1..30 by 4 {
+    sold = after_relays(relays, opening + log("tent", [(minutes, sale(wanted))], first: 2), decided)
+    passed = after_relays(relays, opening + log("bar", [(minutes, sale(wanted))]), decided)
+    expect suggested_from("tent", passed)
+        .filter(one => one.route.to == "bar")
+        .sum(one => one.quantity)
+      == wanted - turned_up(sold.ledger(route.destination()))
+  }
+}
+
+test "a place can only send back its own stock, and trolleys that had already left" (
+  relays: List<Relay>,
+  own: Minutes,
+) {
+  assembled = after_relays(relays, log("tent", [(-1, count(own))]))
+  found = suggested_from("tent", assembled)
+  for index, one in found {
+    left = assembled.transfers.filter(transfer => transfer.left().at < one.window.by)
+    expect found[..=index].sum(earlier => earlier.quantity)
+      <= own + left.sum(transfer => Int(transfer.quantity()))
+  }
+
+  sent = assembled.transfers.sum(transfer => Int(transfer.quantity()))
+  expect found.sum(one => one.quantity) >= min(own, sent)
+}
+
+test "a confirmed trolley that its source couldn't fill isn't suggested to go back" {
+  uploaded = log("store", [(0, delivery(24))]) + log("tent", [(10, count(0)), (60, sale(24))])
+  before = Festival.of(crew(), uploaded)
+  late: List<Record> = each([], log("runner", [(each(5, 30, 70), trolley("store", "tent", 48))]))
+  after = Festival.of(crew(), uploaded + late, [suggest(before)[0].decide("id", 48, before)])
+  expect after.ledgers[0].quantity == -24 and suggest(after) == []
 }
