@@ -63,6 +63,7 @@ Balances and discrepancies
 
 Suggestions and decisions
 - A source has to have had the stock at the time, and not have been counted since with nothing missing. One that was counted short is preferred, then one that has supplied the place before.
+- A source has any stock that it may sell from, even if its trolley isn't booked in yet. None is suggested to go back to a place before it's booked out of there, even by way of other places. A place is taken to pass on its other stock first.
 - A source that can't have supplied a run's first sales can still supply the later ones, or what the next count finds left. Only about its last 100 shortages before each are tried.
 - A suggestion's window opens just after the destination's last earlier oversale. If the source was counted short before that, the window ends at that count, and the confirmed stock reaches the destination after that oversale, even if it's reported inside the window.
 - Sales of one moment can't be told apart. So a suggestion also explains a run of overselling that ended at the moment when its own began.

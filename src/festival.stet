@@ -8,6 +8,7 @@ import ./ledger { Change, Ledger, Shelf, Step }
 import ./placing { Move }
 import ./records { Device, Entry, Record, Stamp }
 import ./rulings { Corrected, Ruling }
+import ./sendings { Sending }
 import ./timeline { Progress, Timeline }
 import ./transfers { Report, Role, Route, Transfer }
 
@@ -18,7 +19,8 @@ pub data Festival {
   devices: List<Tracked>,
   transfers: List<Transfer>,
   standings: List<Standing>,
-  ledgers: List<Ledger>,
+  sendings: List<Sending>,
+  ledgers: List<Ledger>,  // In order of shelf.
 }
 
 pub fn Festival.of(
@@ -95,18 +97,30 @@ fn assemble(devices: [Device], sorted: [Record], decided: [Decision], ruled: [Ru
   (standings, shares) = decisions.standings(decided, paired)
   books.add_trolleys(paired, shares, standings)
 
-  Festival { devices: tracked, transfers: paired, standings, ledgers: books.ledgers() }
+  Festival {
+    devices: tracked,
+    transfers: paired,
+    standings,
+    sendings: books.sendings,
+    ledgers: books.ledgers(),
+  }
 }
 
 pub fn Festival.ledger(self, shelf: Shelf) -> read Ledger {
-  @ledgers.first_where(one => one.shelf == shelf) else panic("nothing is booked on that shelf")
+  index = @ledgers.partition_point(one => one.shelf < shelf)
+  if @ledgers[index].shelf != shelf { panic("nothing is booked on that shelf") }
+  @ledgers[index]
 }
 
 fn timeline_of(device: Device, by_device: Map<Code, List<Record>>) -> Timeline {
   Timeline.of(by_device.get(device.id) else return Timeline.of([]))
 }
 
-type Books { steps: Map<Shelf, List<Step>> = Map(), reports: Map<Route, List<Report>> = Map() }
+type Books {
+  steps: Map<Shelf, List<Step>> = Map(),
+  reports: Map<Route, List<Report>> = Map(),
+  sendings: List<Sending> = [],
+}
 
 fn Books.add_records(edit self, counted: [Slotted], place: Code?) {
   claim @adds(counted.map(slotted => Logged { slotted, place }), old self)
@@ -318,6 +332,7 @@ fn Books.add_transfer(edit self, transfer: Transfer) {
   (route, quantity) = (transfer.route, Int(transfer.quantity()))
   @add(route.source(), transfer.left(), :moved(-quantity))
   @add_arrival(route.destination(), quantity, transfer.first_reported(), transfer.arrived())
+  @note_sending(route, quantity, transfer.first_reported(), transfer.left())
 }
 
 // This comes last, since it compares the counts with all that's been booked.
@@ -364,6 +379,7 @@ fn Books.add_confirmed(
     stamp = stamps[index]
     if shelf == part.route.source() {
       @add(shelf, stamp, :moved(-part.quantity))
+      @note_sending(part.route, part.quantity, part.sellable_from, stamp)
     } else {
       @add_arrival(shelf, part.quantity, min(part.sellable_from, stamp), stamp)
     }
@@ -387,6 +403,10 @@ fn Books.add_arrival(edit self, shelf: Shelf, quantity: Int, earliest: Stamp, la
   @add(shelf, earliest, :on_the_way(quantity))
   @add(shelf, latest, :moved(quantity))
   @add(shelf, latest, :on_the_way(-quantity))
+}
+
+fn Books.note_sending(edit self, route: Route, quantity: Int, sellable_from: Stamp, left: Stamp) {
+  @sendings.push(Sending { route, quantity, sellable_from: sellable_from.at, left: left.at })
 }
 
 fn Books.add(edit self, shelf: Shelf, take stamp: Stamp, change: Change) {

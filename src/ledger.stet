@@ -26,7 +26,7 @@ pub data Discrepancy {
 // One sale's part in the run of overselling that's at position `run` among the discrepancies.
 pub data Oversale { run: Int, at: Moment, quantity: Int }
 
-// What the books showed just before a step.
+// What was there to sell just before a step, whether it was booked in or on its way.
 data Level { at: Moment, quantity: Int, is_count: Bool }
 
 pub type Ledger {
@@ -39,6 +39,7 @@ pub type Ledger {
   oversold: Int = 0,  // The least that has come in unlogged since the last count.
   is_overselling: Bool = false,
   has_moved: Bool = false,
+  levels: List<Level> = [],
   lows: List<Level> = [],  // Each is lower than every later level up to the next count.
 }
 
@@ -57,6 +58,11 @@ pub fn Ledger.of(shelf: Shelf, steps: [Step]) -> Ledger {
   }
 
   ledger
+}
+
+// What was there to sell just before `at`.
+pub fn Ledger.held_at(self, at: Moment) -> Int {
+  @levels.get(@levels.partition_point(level => level.at < at))?.quantity else @quantity
 }
 
 // The most that could have left just before `at`, without running out before the next count.
@@ -89,7 +95,9 @@ fn Ledger.apply(edit self, step: Step, earlier: ProofOnly<List<Step>>) {
 
   prove every i in 0..=earlier.size { identical((earlier + [step])[..i], earlier[..i]) }
   is_count = step.change is :counted(_)
-  add_level(edit @lows, Level { at: step.stamp.at, quantity: @quantity, is_count })
+  level = Level { at: step.stamp.at, quantity: @quantity + @on_the_way, is_count }
+  @levels.push(level)
+  add_level(edit @lows, level)
 
   match step.change {
     :moved(amount) => {

@@ -2,8 +2,9 @@
 import json { Json }
 import ./decisions { Cover, Decision }
 import ./festival { Festival }
-import ./ledger { Discrepancy, Ledger }
+import ./ledger { Discrepancy, Ledger, Shelf }
 import ./records { Quantity }
+import ./sendings { Sendings }
 import ./transfers { Route, Window }
 
 // Without a limit, a source's counts would take time in the square of their number.
@@ -109,11 +110,22 @@ fn Round.allows(self, offer: Offer, wanted: Int) -> Bool {
   }
 }
 
-// How often each route has been used, and when the manager has ruled it out.
-type History { trips: Map<Route, Int>, dismissed: Map<Route, List<Window>> }
+// How each route has been used, and when the manager has ruled it out.
+type History {
+  assembled: read Festival,
+  sendings: Sendings,
+  trips: Map<Route, Int>,
+  dismissed: Map<Route, List<Window>>,
+}
 
 fn History.of(assembled: Festival) -> History {
-  var history = History { trips: Map(), dismissed: Map() }
+  var history = History {
+    assembled,
+    sendings: Sendings.of(assembled.sendings),
+    trips: Map(),
+    dismissed: Map(),
+  }
+
   for transfer in assembled.transfers { history.trips.increment(transfer.route) }
   for standing in assembled.standings {
     one = standing.decision
@@ -282,6 +294,15 @@ fn meet(demand: Demand, offer: Offer, history: History) -> Suggestion? {
   window = try window_of(demand.window, offer)
   var available = offer.source.spare_at(window.by)
   if offer.shortage is some(shortage) { available = min(available, shortage.quantity) }
+  if available <= offer.taken { return none }
+
+  // Stock can't come back before it has left.
+  others = history.sendings.other_stock(
+    demand.need.destination.shelf,
+    window.by,
+    shelf => history.assembled.ledger(shelf).held_at(window.by),
+  )
+  if others.get(offer.source.shelf) is some(other) { available = min(available, other) }
   quantity = min(demand.quantity, available - offer.taken)
   if quantity <= 0 { return none }
 

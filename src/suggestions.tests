@@ -438,3 +438,13 @@ test "a confirmed trolley that its source couldn't fill isn't suggested to go ba
   after = Festival.of(crew(), uploaded + late, [suggest(before)[0].decide("id", 48, before)])
   expect after.ledgers[0].quantity == -24 and suggest(after) == []
 }
+
+test "nor is stock that has been passed on in the meantime, unless there was other stock to send" {
+  (first, onward) = (trolley("store", "tent", 24), trolley("tent", "bar", 24))
+  (own, expected) = each((0, ""), (10, "10 bar to store had_stock"))
+  uploaded = log("runner", [(10, first), (15, onward)])
+    + log("store", [(30, first)])
+    + log("tent", [(0, count(own)), (each(15, 35), onward)])
+    + log("bar", [(each(20, 40), onward)])
+  expect suggested(uploaded) == expected
+}
