@@ -1841,3 +1841,36 @@ test "a trolley isn't suggested as its own source" {
     expect suggested() == "24 from store"
   })
 }
+
+// ## A gap that may hold a receipt
+
+// The store is 24 short, and the bar's handheld, which this returns, has sent only its number 2.
+fn short_behind_a_gap() -> TestClient {
+  (store, bar) = (open_place("store"), open_place("bar"))
+  _ = upload(store, [(clock(10), delivery(200)), (clock(22), count(176)), (clock(23), :check_in)])
+  check_in(bar, 2, clock(23))
+  bar
+}
+
+test "a shortage waits for the gap that holds its receipt, and its balance is as it was" {
+  with_server(() => {
+    bar = short_behind_a_gap()
+    expect only_verdict() == `counted_short 24 waiting ["bar"]`
+    balance = manager().get("/balances")
+    expect balance.text_at("items.0.settled_to") == time_text(clock(23))
+    expect balance.json_at("items.0.devices_with_gaps") == "[]"
+
+    _ = upload(bar, [(clock(20), trolley("store", "bar", 24))])
+    expect balances() == "bar 24, store 176" and findings() == []
+  })
+}
+
+test "it's unexplained if that handheld is retired, and a loss if the gap held no receipt" {
+  with_server(() => {
+    _ = short_behind_a_gap()
+    retire("bar")
+    expect only_verdict() == "counted_short 24 unexplained []"
+    check_in(new_token_for("bar"), 1, clock(13))
+    expect only_verdict() == "counted_short 24 loss []"
+  })
+}
