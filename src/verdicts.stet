@@ -139,7 +139,7 @@ spec fn is_safe(verdict: Verdict, assembled: Festival) -> Bool {
     and (verdict.status != :waiting)
       == every one in assembled.devices { not is_awaited(one, found, assembled) }
     and every one in assembled.devices {
-      if verdict.status == :loss and coverage.is_involved(one.device, found.shelf, assembled) {
+      if verdict.status == :loss and is_involved(one, found, assembled) {
         is_heard_from(one, found)
       }
     }
@@ -155,8 +155,14 @@ spec fn names_those_awaited(verdict: Verdict, assembled: Festival) -> Bool {
 
 spec fn is_awaited(tracked: Tracked, found: Discrepancy, assembled: Festival) -> Bool {
   not tracked.device.is_retired
-    and coverage.is_involved(tracked.device, found.shelf, assembled)
+    and is_involved(tracked, found, assembled)
     and not is_heard_from(tracked, found)
+}
+
+spec fn is_involved(tracked: Tracked, found: Discrepancy, assembled: Festival) -> Bool {
+  tracked.progress.gaps.size > 0
+    or tracked.progress.conflicts.size > 0
+    or coverage.is_involved(tracked.device, found.shelf, assembled)
 }
 
 spec fn is_heard_from(tracked: Tracked, found: Discrepancy) -> Bool {
@@ -172,8 +178,8 @@ spec fn time_to_log(device: Device, found: Discrepancy) -> Duration {
   if device.place == found.shelf.place { 0s } else { 30m }
 }
 
-// A shortage is never called a loss while a device involved has a gap or a conflict in what it has
-// uploaded, or is in service and hasn't uploaded up to the shortage.
+// A shortage is never called a loss while any device has a gap or a conflict in what it has
+// uploaded, or while one that's involved is in service and hasn't uploaded up to the shortage.
 pub proof fn no_loss_behind_a_gap(
   devices: [Device],
   uploaded: [Record],
@@ -185,10 +191,11 @@ pub proof fn no_loss_behind_a_gap(
     every verdict in judge(assembled, suggested) {
       every device in devices {
         (shortage, sent) = (verdict.discrepancy, festival.sent_by(device, uploaded))
-        if verdict.status == :loss and coverage.is_involved(device, shortage.shelf, assembled) {
+        if verdict.status == :loss {
           festival.has_no_gap(device, uploaded)
             and timeline.is_whole(sent)
             and (device.is_retired
+              or not coverage.is_involved(device, shortage.shelf, assembled)
               or timeline.is_complete_to(shortage.at + time_to_log(device, shortage), sent))
         }
       }
