@@ -1,13 +1,12 @@
 # Notes
 
 ## Open questions
-- **Should a shortage behind a retired handheld's gap ever be a loss?** It no longer waits, but SPEC.md and rule 3 forbid calling it a loss, since the missing records may be sales. So it's `unexplained`, unless a transfer is likely. The same goes for a conflict. If the handheld was a runner's, nothing at the festival is called a loss until it's put back in service and its gap is filled.
 - **Should a ruling on a trolley just as it's listed be able to change the pairing?** It can on a crowded route, since a ruled transfer pairs by any of its reports' times with any of their quantities, and so can draw in another trolley's report. Transfers were to stay as they are, so it still does. That isn't taken to part a seen trolley. But rule 15 can still fail if a late report, a correction, a third trolley or another ruling is caught up in it, since a confirmation goes by the transfers as they're now paired. Ruling on the other trolley too gives it its report back.
 
 ## What must always hold
 1. The same records, decisions and rulings give the same balances, in whatever order they're uploaded, and however often.
 2. A trolley that both ends report moves its quantity once. One that the manager confirmed moves once at each end, and its own report brings back nothing that the confirmation explained, so it's never confirmed again.
-3. A shortage is never called a loss while a device involved still has a gap in its numbered records.
+3. No shortage is called a loss while any handheld has a gap or a conflict, even a retired one.
 4. A record that a handheld was told is saved is never lost.
 5. No stock appears or vanishes in a balance without a record or a listed discrepancy to show for it.
 6. A balance is never shown as more current than its handhelds' records are.
@@ -56,7 +55,8 @@ Balances and discrepancies
 - A balance can be negative. A count replaces it, and a count with nothing before it is the opening stock.
 - Sending more than was held counts as overselling. A run of it is one discrepancy, until stock arrives or is counted.
 - Only a count below the books can be a loss. Overselling that nothing accounts for is unexplained.
-- The devices involved in a shortage are the place's own, every runner's, and those of each place that handles the product or has traded with the place. A confirmed trolley is a trade, even if nobody reported it.
+- The devices involved in a balance or a discrepancy are the place's own, every runner's, and those of each place that handles the product or has traded with the place. A confirmed trolley is a trade, even if nobody reported it.
+- A device with a gap or a conflict is also involved in every discrepancy, though not in every balance. If it's retired, what would be a loss is unexplained.
 - A discrepancy waits for each involved device in service to have no gap or conflict, and to be complete up to its time, or 30 minutes past that if the device isn't the place's own.
 - A shortage is unexplained, and not a loss, if a trolley no larger than it may have been moving during that count or the one before.
 - A status isn't final. A later record, device or decision can change it.

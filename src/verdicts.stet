@@ -23,6 +23,9 @@ pub fn judge(assembled: Festival, suggested: [Suggestion]) -> List<Verdict> {
   links = Links.of(assembled)
   explained = Set.of(suggested.flat_map(suggestion => suggestion.explains))
   journeys = journeys_by_shelf(assembled.transfers)
+
+  // A retired device isn't waited for, but the records that it never sent may explain any shortage.
+  lacks_records = assembled.devices.any(one => not one.progress.is_unbroken())
   var verdicts = List<Verdict>()
   for books in assembled.ledgers {
     if books.discrepancies.is_empty() { continue }
@@ -33,7 +36,6 @@ pub fn judge(assembled: Festival, suggested: [Suggestion]) -> List<Verdict> {
       invariant verdicts.map(one => one.discrepancy) == earlier + books.discrepancies[..index]
 
       waiting_for = awaited(discrepancy, assembled.devices, links)
-      lacks_records = is_behind_a_gap(discrepancy.shelf, assembled.devices, links)
       status = status_of(
         not waiting_for.is_empty(),
         explained.has(discrepancy),
@@ -56,27 +58,20 @@ table status_of(is_waiting: Bool, is_suggested: Bool, kind: Kind, is_doubtful: B
 
 // The ids of the devices in service whose missing records could still explain the discrepancy.
 fn awaited(discrepancy: Discrepancy, devices: [Tracked], links: Links) -> List<Text> {
-  devices
-    .filter(
-      one => links.involves(discrepancy.shelf, one.device) and may_upload_more(one, discrepancy)
-    )
-    .map(one => "{one.device.id}")
+  devices.filter(one => may_upload_more(one, discrepancy, links)).map(one => "{one.device.id}")
 }
 
-// A device that has gone quiet shows no gap, but may have any number of records left to upload.
-fn may_upload_more(tracked: Tracked, discrepancy: Discrepancy) -> Bool {
+// A gap may hold anything. A device that has gone quiet shows none, but may have any number of
+// records left to upload.
+fn may_upload_more(tracked: Tracked, discrepancy: Discrepancy, links: Links) -> Bool {
   if tracked.device.is_retired { return false }
   if not tracked.progress.is_unbroken() { return true }
+  if not links.involves(discrepancy.shelf, tracked.device) { return false }
 
   // The other end of a trolley may log it a while after it left.
   margin = if tracked.device.place == discrepancy.shelf.place { 0s } else { pairing_window }
   complete_to = tracked.progress.complete_to else return true
   complete_to < discrepancy.until + margin
-}
-
-// A retired device isn't waited for, but the records that it never sent may explain a shortage.
-fn is_behind_a_gap(shelf: Shelf, devices: [Tracked], links: Links) -> Bool {
-  devices.any(one => not one.progress.is_unbroken() and links.involves(shelf, one.device))
 }
 
 // ## Trolleys that were moving during a count

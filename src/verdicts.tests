@@ -34,18 +34,24 @@ test "a gap or a conflict holds a loss back, even if it's later or its device is
   expect called(heard + check_in("runner", 500, each(1, 3)), retired: ["runner"]) == "unexplained"
 }
 
-test "a retired handheld's gap only holds back the losses that it's involved in" {
+test "a retired handheld's gap holds back every loss, but no likely transfer" {
   heard = short_bar() + check_in("runner", 90) + check_in("tent", 90, 3)
-  expect called(heard, retired: ["tent"]) == "loss"
+  expect called(heard, retired: ["tent"]) == "unexplained"
   expect called(heard + log("tent", [(0, delivery(5))]), retired: ["tent"]) == "unexplained"
   expect called(heard + log("tent", [(30, sale(24))]), retired: ["tent"])
     == "likely_transfer, likely_transfer"
 }
 
-test "another place's gap only matters if it handles the product or has traded with this one" {
-  heard = short_bar() + check_in("runner", 90) + check_in("tent", 90, 3)
-  gin = records.Load { from: "tent", to: "bar", product: "gin", quantity: 1 }
+test "any place's gap or conflict is waited for" {
+  heard = short_bar() + check_in("runner", 90) + check_in("tent", 90)
   expect called(heard) == "loss"
+  expect called(heard + check_in("tent", 99, each(1, 3))) == "waiting tent"
+}
+
+test "a quiet place only matters if it handles the product or has traded with this one" {
+  heard = short_bar() + check_in("runner", 90)
+  gin = records.Load { from: "tent", to: "bar", product: "gin", quantity: 1 }
+  expect called(heard + check_in("tent", 0)) == "loss"
   expect called(heard + log("tent", [(0, delivery(5))])) == "waiting tent"
   expect called(heard + log("tent", [(0, :transfer(gin))])).starts_with("waiting tent,")
 }
@@ -58,7 +64,6 @@ test "a place has traded with this one once a trolley is confirmed, but not if i
     + log("bar", [(70, at_bar)], first: 3)
     + check_in("runner", 200)
     + log("tent", [(if at_tent is :sale(_) { 80 } else { 0 }, at_tent)])
-    + check_in("tent", 200, 3)
   before = Festival.of(crew(), uploaded)
 
   is_confirmed = each(true, false)
@@ -125,10 +130,7 @@ test "a logged trolley is never called a loss, whenever its ends count" {
   expect not statuses.contains("loss") and not statuses.contains("waiting")
 }
 
-test "if any one record is missing, nothing at its place is a loss" (
-  sketches: List<Sketch>,
-  choice: u8,
-) {
+test "if any one record is missing, everything waits for it" (sketches: List<Sketch>, choice: u8) {
   var uploaded = sketched(sketches)
   if uploaded.is_empty() { return }
 
@@ -139,9 +141,7 @@ test "if any one record is missing, nothing at its place is a loss" (
   expect verdicts_on(uploaded, crew()).all(verdict => verdict.status != :waiting)
   missing = uploaded.remove(Int(choice) % sketches.size)
   for verdict in verdicts_on(uploaded, crew()) {
-    if missing.device == "runner" or missing.device == verdict.discrepancy.shelf.place {
-      expect verdict.status == :waiting and verdict.waiting_for == ["{missing.device}"]
-    }
+    expect verdict.status == :waiting and verdict.waiting_for == ["{missing.device}"]
   }
 }
 
