@@ -1457,6 +1457,20 @@ test "a part that a void split off isn't left over because of a ruling" {
   expect_confirmation(parted_by_a_void() + ruled, 24, "bar 24, store 122")
 }
 
+test "nor is it because of another trolley's late report or correction" {
+  late = each(
+    [reports("carrier", 21_35, 6, "t"), logs("carrier", 21_40, :check_in)],
+    [logs("bar", 21_35, void(3)), reports("bar", 20_56, 6, "t")],
+    [logs("store", 21_35, void(3)), reports("store", 20_55, 5, "t")],
+  )
+  expect_confirmation(parted_by_a_void() + late, 24, "bar 24, store 122")
+}
+
+test "nor is it because its own report is entered again" {
+  again = [logs("bar", 21_35, void(2)), reports("bar", 20_50, 24)]
+  expect_confirmation(parted_by_a_void() + again, 24, "bar 24, store 122")
+}
+
 test "a ruling that parts one trolley leaves no part of another over" {
   ruled = parted_by_a_void() + [rules("a", "store/3"), rules("b", "bar/3")]
   (more, moves, left): (List<Action>, Int, Str) = each(
