@@ -197,6 +197,77 @@ fn as_listed(transfer: Transfer) -> Ruling {
   Ruling { id: "as-listed", route: transfer.route, reports: reports_in([transfer]) }
 }
 
+// A correction has the slot of the report that it corrects.
+fn slots_in(transfer: Transfer) -> List<(Text, Int)> {
+  transfer.all_reports().map(one => (one.stamp.device, one.stamp.slot)).sorted()
+}
+
+// How much of the confirmation each transfer takes, if it has a report of one of these trolleys.
+fn taken_by(trolleys: [Transfer], assembled: Festival) -> Map<List<(Text, Int)>, Int> {
+  own = trolleys.flat_map(one => slots_in(one))
+  (_, shares) = decisions.standings([assembled.standings[0].decision], assembled.transfers)
+  var taken = Map<List<(Text, Int)>, Int>()
+  for index, transfer in assembled.transfers {
+    if slots_in(transfer).any(slot => own.has(slot)) {
+      taken[slots_in(transfer)] = shares[index].sum(share => share.quantity)
+    }
+  }
+
+  taken
+}
+
+// A correction of the report, or another report of the same load.
+fn drawn_change(report: transfers.Report, edit rng: random.Rng) -> List<Record> {
+  (device, at) = (Code.of(report.stamp.device) else panic("not a code"), report.stamp.at)
+  if rng.below(2) == 0 {
+    entry = trolley("store", "bar", report.quantity, report.trip)
+    return [
+      Record { device: late_crew()[rng.below(3)].id, number: 1, at: at + 5m * rng.below(5), entry },
+    ]
+  }
+
+  entry =
+    trolley("store", "bar", 1 + rng.below(2), if rng.below(4) == 0 { "c" } else { report.trip })
+  [
+    Record { device, number: 98, at, entry: void(report.stamp.number) },
+    Record { device, number: 99, at, entry },
+  ]
+}
+
+fn late_crew() -> List<records.Device> {
+  places: List<Code?> = ["store", none, "bar"]
+  List.filled_by(3, index => records.Device { id: id_of(index), place: places[index] })
+}
+
+test "a change to one seen trolley leaves what the others take, if they pair as they did" (
+  seed: u32,
+) {
+  var rng = random.new(seed)
+  devices = crew() + late_crew()
+  for _ in 0..10 {
+    logged = busy_route(12, edit rng)
+    known = logged.filter(_ => rng.below(12) > 0)
+    uploaded = logged.filter(one => rng.below(if one.device == "runner" { 2 } else { 12 }) > 0)
+    made =
+      drawn_rulings(Festival.of(crew(), known).transfers, edit rng).filter(_ => rng.below(4) == 0)
+    seen = Festival.of(crew(), known, [], made[..rng.below(made.size + 1)]).transfers
+    decided = [Decision("d", to_the_bar(), all_day(), 999, seen)]
+
+    before = Festival.of(devices, uploaded, decided, made)
+    for changed in seen {
+      change = drawn_change(changed.reports[rng.below(changed.reports.size)], edit rng)
+      others = seen.filter(one => one != changed)
+      was = taken_by(others, before)
+      now = taken_by(others, Festival.of(devices, uploaded + change, decided, made))
+      if now.keys().sorted() != was.keys().sorted() { continue }
+
+      for slots, quantity in now {
+        if not slots.any(slot => slots_in(changed).has(slot)) { expect quantity == was[slots] }
+      }
+    }
+  }
+}
+
 test "what a decision saw reads back, whatever its dates" {
   at = each(Moment.from_seconds(-210_866_803_200), Moment.epoch() + 1us)
   uploaded = [Record { device: "bar", number: 1, at, entry: load(1) }]
