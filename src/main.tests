@@ -667,6 +667,7 @@ fn after_actions(actions: [Action], delivery_hour: Int = 10, scene: fn()) {
       ("bar", open_place("bar")),
       ("tent", open_place("tent")),
       ("carrier", add_device("carrier", none)),
+      ("carrier-2", add_device("carrier-2", none)),
       ("bar-2", add_device("bar-2", "bar")),
       ("store-2", add_device("store-2", "store")),
     ])
@@ -1525,6 +1526,23 @@ test "a ruling on a trolley as it's listed leaves none over, though it draws in 
   after_actions(seen + ruled[..each(1, 2)], () => {
     expect manager().get("/transfers").int_at("items.1.reports.size") == 3
     expect manager().get("/decisions").int_at("items.0.moves") == 24
+  })
+}
+
+test "ruling on one of two disputed trolleys as it's listed leaves both as they were" {
+  seen: List<Action> = [
+    logs("bar", 19_05, sale(24)),
+    reports("carrier", 19_20, 24),
+    reports("bar", 19_40, 6),
+    reports("carrier-2", 20_00, 24),
+    reports("store", 20_25, 6),
+    :confirm(24),
+  ]
+  quantity: Int? = each(none, 24)
+  after_actions(seen + [rules("r", "carrier-2/1 store/2", quantity)], () => {
+    expect manager().get("/decisions").int_at("items.0.moves") == 24
+    expect balances() == "bar 30, store 146"
+    expect listed_transfers().starts_with("6 disputed by carrier/1 bar/3, 24")
   })
 }
 
