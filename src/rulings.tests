@@ -169,7 +169,9 @@ fn grouping(assembled: Festival) -> List<List<Name>> {
   assembled.transfers.map(one => reports_in([one])).sorted()
 }
 
-test "a ruling that regroups no reports leaves a confirmation as it was" (seed: u32) {
+test "ruling on trolleys as they're listed changes no transfer, confirmation or ledger" (
+  seed: u32,
+) {
   var rng = random.new(seed)
   for _ in 0..10 {
     // Some reports come after the confirmation, and some that it saw stop counting.
@@ -182,19 +184,25 @@ test "a ruling that regroups no reports leaves a confirmation as it was" (seed: 
     decided = [Decision("d", to_the_bar(), all_day(), 50, seen)]
 
     before = Festival.of(crew(), uploaded, decided, made)
-    for listed in before.transfers.filter(one => one.ruled is none) {
-      after = Festival.of(crew(), uploaded, decided, made + [as_listed(listed)])
-      if grouping(after) == grouping(before) { expect after.standings == before.standings }
+    var open = before.transfers.filter(one => one.ruled is none), ruled = made
+    rng.shuffle(edit open)
+    for listed in open {
+      ruled.push(Ruling {
+        id: Code.of("as-listed-{ruled.size}") else panic("not a code"),
+        route: listed.route,
+        reports: reports_in([listed]),
+        quantity: if rng.below(2) == 0 { listed.quantity() } else { none },
+      })
+
+      after = Festival.of(crew(), uploaded, decided, ruled)
+      expect grouping(after) == grouping(before)
+      expect after.standings == before.standings and after.ledgers == before.ledgers
     }
   }
 }
 
 fn all_day() -> Window {
   Window { after: none, by: samples.minute(999), until: samples.minute(999) }
-}
-
-fn as_listed(transfer: Transfer) -> Ruling {
-  Ruling { id: "as-listed", route: transfer.route, reports: reports_in([transfer]) }
 }
 
 // A correction has the slot of the report that it corrects.
