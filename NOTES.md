@@ -1,7 +1,7 @@
 # Notes
 
 ## Open questions
-- **Should a ruling on a trolley just as it's listed be able to change the pairing?** It can on a crowded route, since a ruled transfer pairs by any of its reports' times with any of their quantities, and so can draw in another trolley's report. Transfers were to stay as they are, so it still does. That isn't taken to part a seen trolley. But rule 15 can still fail if a late report, a correction, a third trolley or another ruling is caught up in it, since a confirmation goes by the transfers as they're now paired. Ruling on the other trolley too gives it its report back.
+None.
 
 ## What must always hold
 1. The same records, decisions and rulings give the same balances, in whatever order they're uploaded, and however often.
@@ -18,7 +18,7 @@
 12. One handheld can't stall the manager's lists.
 13. No discrepancy waits for a retired handheld, and each that's waiting names one in service.
 14. Retiring a handheld moves no stock, and ends the wait for no other.
-15. Ruling on a trolley just as it's listed never has another take a confirmation's place. The exceptions are the second open question, and README.md's limit on a ruling that's replaced.
+15. Ruling on a trolley just as it's listed never has another take a confirmation's place. The exception is README.md's limit on a ruling that's replaced.
 16. A confirmation never settles an earlier overselling that its source wasn't suggested for.
 
 ## Other rules
@@ -42,8 +42,9 @@ Transfers
 
 Rulings
 - A ruling's reports are in one transfer, and two rulings are always two. The same reports in another order are the same ruling.
-- Other reports pair with a ruled transfer by the rules above. It has the time, quantity and trip of each report that the ruling names, and the ruling's own times and quantity. So a trip only clashes if none of those reports gives it.
-- A report repeats a named report's docket if it's within 30 minutes of any of those times, and its handheld has no report in the transfer.
+- A ruling with no times changes no pairing while its reports would be one transfer anyway, with any quantity that it gives and no other ruling. Otherwise it's enforced. Of several, the earliest made is enforced first, and the rest are looked at again.
+- Other reports pair with an enforced ruling's transfer by the rules above. It has the time, quantity and trip of each report that the ruling names, and the ruling's own times and quantity. So a trip only clashes if none of those reports gives it.
+- A report repeats the docket of one that an enforced ruling names if it's within 30 minutes of any of those times, and its handheld has no report in the transfer.
 - When pairing anew, a ruled transfer only gives up a report that the ruling doesn't name. It counts as lone if its reports all have one role.
 - Of several reports in one role, the earliest stands for them in quantity and time, and the others are listed last. The transfer is still disputed if any of them disagree, unless the ruling has a quantity.
 - A ruling's times replace all of its reports' times, even a runner's, for booking, selling and matching with confirmations. They go ahead of any record of the same time.

@@ -74,5 +74,6 @@ pub Migrations is db.Schema {
       "add_decision_cover",
       "alter table decision add column covers_from timestamptz, add column covers_until timestamptz",
     ),
+    db.step("add_ruling_turn", "alter table ruling add column turn bigint not null default 0"),
   ]
 }

@@ -1512,7 +1512,7 @@ test "a part that a withdrawal split off isn't left over once it's ruled on as i
   expect_confirmation(logged + parted()[..each(0..3)], 24, "bar 24, store 128")
 }
 
-test "a ruling on a trolley as it's listed leaves none over, though it draws in another's report" {
+test "a ruling on a trolley as it's listed leaves none over, and draws in no other's report" {
   seen: List<Action> = [
     reports("store", 20_00, 24),
     reports("bar", 20_10, 12),
@@ -1524,7 +1524,7 @@ test "a ruling on a trolley as it's listed leaves none over, though it draws in 
   quantity: Int? = each(none, 12)
   ruled = [rules("r", "store/3 carrier/1", quantity), rules("s", "store/2")]
   after_actions(seen + ruled[..each(1, 2)], () => {
-    expect manager().get("/transfers").int_at("items.1.reports.size") == 3
+    expect manager().get("/transfers").int_at("items.1.reports.size") == 2
     expect manager().get("/decisions").int_at("items.0.moves") == 24
   })
 }

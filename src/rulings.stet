@@ -21,6 +21,7 @@ pub data Ruling {
   reports: List<Name>,
   quantity: Quantity? = none,
   times: Times? = none,
+  turn: Int = 0,  // A later ruling has a higher one. Those that were saved without it go by id.
 }
 
 pub fn names_in(rulings: [Ruling]) -> Set<Name> { Set.of(rulings.flat_map(one => one.reports)) }

@@ -192,6 +192,7 @@ test "ruling on trolleys as they're listed changes no transfer, confirmation or 
         route: listed.route,
         reports: reports_in([listed]),
         quantity: if rng.below(2) == 0 { listed.quantity() } else { none },
+        turn: ruled.size + 1,
       })
 
       after = Festival.of(crew(), uploaded, decided, ruled)

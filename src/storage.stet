@@ -90,6 +90,7 @@ pub data RulingRow is Row {
   quantity: Quantity?,
   left_at: Moment?,
   arrived_at: Moment?,
+  turn: Int,
 }
 
 pub fn RulingRow.of(ruling: Ruling) -> RulingRow {
@@ -103,6 +104,7 @@ pub fn RulingRow.of(ruling: Ruling) -> RulingRow {
     quantity: ruling.quantity,
     left_at: ruling.times?.left,
     arrived_at: ruling.times?.arrived,
+    turn: ruling.turn,
   }
 }
 
@@ -117,6 +119,7 @@ fn RulingRow.ruling(self) -> Ruling {
     } else {
       none
     },
+    turn: @turn,
   }
 }
 

@@ -9,6 +9,10 @@ import ./rulings { Ruling, Times }
 // the walk, for logging late and for clocks that differ.
 pub const pairing_window = 30m
 
+// How many reports may be paired again, in all, to find which of a route's rulings regroup them.
+// Without a limit, one handheld's reports could be paired once for each ruling.
+const max_paired_again = 40_000
+
 pub data Route is Ordered { from: Code, to: Code, product: Code }
 
 pub fn Route.of(load: Load) -> Route {
@@ -194,6 +198,20 @@ fn gather_repeats(route: Route, reports: [Report]) -> List<Transfer> {
 
 fn Ruled.first_named(self) -> Stamp {
   (@named.min_by(report => report.stamp) else panic("a ruling has a report")).stamp
+}
+
+// The transfers that its reports would make by themselves, if they weren't ruled on.
+pub fn Ruled.paired_alone(self) -> List<Transfer> { pair_around(@ruling.route, @named, []) }
+
+// Whether it could be just a transfer that the manager saw listed.
+fn Ruled.may_be_as_listed(self) -> Bool {
+  @ruling.times is none and @paired_alone().any(one => @agrees_with(one))
+}
+
+fn Ruled.agrees_with(self, transfer: Transfer) -> Bool {
+  transfer.ruled is none
+    and (@ruling.quantity is none or @ruling.quantity == transfer.quantity())
+    and @named.all(one => transfer.reports.has(one) or transfer.repeats.has(one))
 }
 
 fn Ruled.is_close_to(self, report: Report) -> Bool {
@@ -617,8 +635,9 @@ fn pair_of(a: Transfer, b: Transfer) -> Transfer {
   }
 }
 
-// The strongest evidence goes first, so that a weak match can't take a report from a strong one.
-// `reports` are those that aren't `ruled`.
+// A ruling that the pairing agrees with already is only marked on its transfer. The earliest that
+// it doesn't agree with is enforced, and they're paired again. So a new ruling on a trolley as it's
+// listed is never enforced, and regroups nothing. `reports` are those that aren't `ruled`.
 pub fn pair(route: Route, reports: [Report], ruled: [Ruled] = []) -> List<Transfer> {
   // No report is dropped, or counted toward two transfers.
   claim every report: Report {
@@ -645,6 +664,54 @@ pub fn pair(route: Route, reports: [Report], ruled: [Ruled] = []) -> List<Transf
   // Reports of different trolleys aren't taken for one, and a ruled transfer has its named reports.
   claim every one in result { one.route == route and one.is_plausible() }
 
+  var enforced = List<Ruled>(), others = List<Ruled>()
+  for one in ruled.sorted_by(given => (given.ruling.turn, given.ruling.id[..])) {
+    if one.may_be_as_listed() { others.push(one) } else { enforced.push(one) }
+  }
+
+  var budget = max_paired_again
+  while others.size > 0 and budget >= 0 {
+    free = reports + others.flat_map(one => one.named)
+    var paired = pair_around(route, free, enforced)
+    at_odds = mark_rulings(edit paired, others) else return paired
+    enforced.push(others.remove(at_odds))
+    budget -= free.size
+  }
+
+  pair_around(route, reports, enforced + others)
+}
+
+// Marks each ruling on the transfer that agrees with it, and stops at the first that has none.
+// Returns that one's position.
+fn mark_rulings(edit paired: List<Transfer>, ruled: [Ruled]) -> Size? {
+  var holders = Map<Stamp, Size>()
+  for index, transfer in paired {
+    for report in transfer.all_reports() { holders[report.stamp] = index }
+  }
+
+  for position, one in ruled {
+    index = holders[one.named[0].stamp]
+    if not one.agrees_with(paired[index]) { return position }
+    paired[index].ruled = Frozen.of(copy one)
+  }
+
+  none
+}
+
+// Each of the rulings starts as a transfer, which other reports may join. The strongest evidence
+// goes first, so that a weak match can't take a report from a strong one.
+fn pair_around(route: Route, reports: [Report], ruled: [Ruled]) -> List<Transfer> {
+  claim every report: Report {
+    times_used(result, report) == reports.count(one => one == report) + times_named(ruled, report)
+  }
+
+  claim every given: Ruled {
+    times_ruled(result, given) == ruled.count(one => one == given)
+  }
+
+  claim are_all_different(result)
+  claim every one in result { one.route == route and one.is_plausible() }
+
   gathered = gather(route, reports, ruled)
   pair_anew(merge_fully(merge_fully(merge_fully(gathered, :same_trip), :same_quantity), :same_time))
 }
@@ -661,7 +728,7 @@ fn gather(route: Route, reports: [Report], ruled: [Ruled]) -> List<Transfer> {
     times_ruled(result, given) == ruled.count(one => one == given)
   }
 
-  sorted = reports.sorted_by(report => report.stamp.at)
+  sorted = reports.sorted_by(report => report.stamp)
   if ruled.is_empty() { return gather_repeats(route, sorted) }
 
   by_time = ruled.sorted_by(one => one.first_named())

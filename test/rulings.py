@@ -74,3 +74,13 @@ with server():
     expect_listed("busy", 20_001, 1, [1])
     rule("joined", ("busy", 3), ("busy", 4))
     expect_listed("busy", 20_000, 1, [1])
+
+    # 200 trolleys are ruled on as they're listed, and 19,000 earlier reports then vie for theirs.
+    add_place("eager")
+    eager, early = add_device("eager", "eager"), add_device("eager-2", "eager")
+    upload(store, [report(n, 9000, "eager") for n in range(505, 705)])
+    upload(eager, [report(n, 9000, "eager") for n in range(1, 201)])
+    for n in range(1, 201):
+        rule(f"eager-{n}", ("store", 504 + n), ("eager", n))
+    upload(early, [report(n, 8900, "eager") for n in range(1, 19_001)])
+    expect_listed("eager", 19_200, 200, [])

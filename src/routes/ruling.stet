@@ -69,7 +69,8 @@ fn add_ruling(manager: Manager, edit tx: Tx, new: NewRuling) {
   }
 
   route = route_of(names, made, manager, edit tx)
-  ruling = Ruling { id: new.id, route, reports: names, quantity: new.quantity, times }
+  turn = (made.map(one => one.turn).max() else 0) + 1
+  ruling = Ruling { id: new.id, route, reports: names, quantity: new.quantity, times, turn }
   tx.insert(rows, RulingRow.of(ruling))
 }
 
