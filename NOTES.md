@@ -73,8 +73,9 @@ Suggestions and decisions
 - A report that arrives after a confirmation takes its place, up to the report's quantity, if it has the same places and product and is within 30 minutes of the suggestion's window. If it names another source, the manager has to withdraw the confirmation.
 - If a late report is paired with one that the manager had seen, each trolley that was seen keeps one transfer, and any that's left over near the window takes the confirmation's place. A seen trolley keeps one that's far from the window, if that frees a late report near it.
 - A correction of a report that the manager had seen is still that report, whatever its quantity. If it no longer fits its partner, it's left over. So is one that a ruling parts from its partner.
-- A ruling only parts a seen trolley's reports if they'd be in one transfer without the rulings made since the confirmation. One that's made again with the same reports isn't new, and one that only repeats a transfer which there'd be without them parts nothing.
-- A part that a void or a withdrawal split off isn't left over because of a ruling, unless that pairs its own trolley with a late report.
+- Seen trolleys only have a say in each other's transfers where their reports are mixed in them. If two share a transfer, one keeps its own quantity of another of those. If that transfer has an enforced ruling, it can be of any that's left over.
+- A part that a void or a withdrawal split off isn't left over, unless its own trolley is paired with a late report. Otherwise a late report, a correction or a new ruling has to have split it off. A ruling that's made again with the same reports isn't new.
+- Among seen trolleys that are mixed together and have lost a report, a correction is only taken to have parted its own. If that's the one that lost a report, its trips have to clash.
 - A ruled trolley counts as seen if it was near the window by the ruling's times or by its reports'.
 - If a seen trolley is parted, it doesn't keep a part that a ruling's times put far from the window, so long as it has another.
 - Once a ruling is withdrawn, a decision that was made under it counts as having seen the trolleys that there'd have been without it. If one of its reports is ruled on again, the decision goes by what the manager really saw.

@@ -1,6 +1,7 @@
 // What the manager has said about suggested transfers.
 part proofs/decisions
 
+import graph { UnionFind }
 import json { Json }
 import ./records { Quantity }
 import ./rulings { Name }
@@ -102,19 +103,17 @@ pub fn Decision.new(
     confirmed,
     known_reports: known.flat_map(one => report_names(one)),
     known_sizes: known.map(one => Int(one.all_reports().size)),
-    sight: if confirmed is none {
+    sight: if confirmed is none or on_route.all(one => one.ruled is none) {
       none
     } else {
-      Sight.of(on_route).map(one => Frozen.of(copy one))
+      Frozen.of(Sight.of(on_route))
     },
     cover,
   }
 }
 
-fn Sight.of(on_route: [Transfer]) -> Sight? {
+fn Sight.of(on_route: [Transfer]) -> Sight {
   ruled = on_route.filter_map(one => one.ruled?.value)
-  if ruled.is_empty() { return none }
-
   named = Set.of(ruled.flat_map(one => one.named).map(report => Name.of(report)))
   reports = on_route.flat_map(one => one.all_reports())
   Sight {
@@ -123,32 +122,35 @@ fn Sight.of(on_route: [Transfer]) -> Sight? {
   }
 }
 
-// Its transfers under just the rulings that are kept. It's none if they all are.
-fn Sight.paired_under(self, route: Route, is_kept: fn(Ruled) -> Bool) -> List<Transfer>? {
+// The same reports, under just the rulings that are kept.
+fn Sight.under(self, is_kept: fn(Ruled) -> Bool) -> Sight {
   var free = copy @free, kept = List<Ruled>()
   for one in @ruled {
     if is_kept(one) { kept.push(one) } else { free.extend(one.named) }
   }
 
-  if kept.size == @ruled.size { return none }
-  transfers.pair(route, free.sorted_by(one => one.stamp), kept)
+  Sight { free: free.sorted_by(one => one.stamp), ruled: kept }
 }
 
 // The decision as it would have been made without the rulings that have been withdrawn since.
-// `still_ruled` has the reports that today's rulings name. A ruling can only be changed by making
-// it again, so it stands while any of its reports is there.
+// `still_ruled` has the reports that today's rulings name.
 pub fn Decision.without_withdrawn(self, still_ruled: Set<Name>) -> Decision {
   claim @sight is not none or result == self
   claim result.id == @id and result.route == @route and result.window == @window
   claim result.confirmed == @confirmed and result.cover == @cover
 
   sight = @sight else return copy self
-  seen = sight.paired_under(@route, one => {
-    names = one.ruling.reports + one.named.map(report => Name.of(report))
-    names.any(name => still_ruled.has(name))
-  }) else return copy self
+  if sight.ruled.all(one => still_stands(one, still_ruled)) { return copy self }
 
+  kept = sight.under(one => still_stands(one, still_ruled))
+  seen = transfers.pair(@route, kept.free, kept.ruled)
   Decision(@id, @route, @window, @confirmed, seen.sorted_by(one => one.first_reported().at), @cover)
+}
+
+// A ruling can only be changed by making it again, so it stands while any of its reports is ruled.
+fn still_stands(ruled: Ruled, still_ruled: Set<Name>) -> Bool {
+  names = ruled.ruling.reports + ruled.named.map(report => Name.of(report))
+  names.any(name => still_ruled.has(name))
 }
 
 // A confirmed trolley's own report may still turn up, and then takes the confirmation's place.
@@ -264,7 +266,7 @@ fn unseen(transfer: Transfer, decision: Decision, known: Set<Text>, extra: Quant
 }
 
 // A report that the manager knew of, and the position of the transfer that has it now.
-data Known { report: Report, holder: Size }
+data Known { report: Report, is_corrected: Bool, holder: Size }
 
 // A late report can take a known one's partner, and a correction or a ruling can part two. So the
 // known reports may now be in more transfers than the manager saw. Returns how much of those is
@@ -277,52 +279,106 @@ fn split_off(reported: [Transfer], decision: Decision, known: Set<Text>) -> Map<
   if decision.confirmed is none { return Map() }
 
   found = decision.find_known(reported, known)
-  mixed = mixed_holders(found, reported, known)
-  prove mixed.is_empty() or has_mixed_reports(reported, decision) by {
-    prove mixed.is_empty() or mixed.has(mixed.keys()[0])
-  }
+  late = decision.with_late_partners(found, reported, known)
+  if late.is_empty() and not is_corrected_or_ruled(found, reported) { return Map() }
 
-  is_ruled_on = reported.any(one => one.ruled is not none and one.route == decision.route)
-  if mixed.is_empty() and not is_ruled_on { return Map() }
-
+  prove has_changed(decision, reported) by { prove late.is_empty() or late.has(late.keys()[0]) }
+  trolleys = decision.names_by_trolley()
   seen = decision.trolleys_seen(found)
-  var extra = left_over(seen, found.values(), reported, decision.window)
+  var extra =
+    left_over(seen, found.values(), reported, tangles(trolleys, found, reported), decision.window)
   prove every index, _ in extra { not is_seen_trolley(index, decision, reported) } by {
     a_seen_trolley_is_listed(index, decision, reported, found, seen)
   }
 
   if extra.is_empty() { return extra }
 
-  unruled = decision.without_later_rulings(reported)
-    else return if mixed.is_empty() { Map() } else { extra }
-  before = decision.find_known(unruled, known)
-  if mixed.size > 0 and mixed_holders(before, unruled, known).size > 0 { return extra }
-
-  // Nothing would be left over but for the rulings, so only what they parted is.
-  as_listed = ruled_as_listed(reported, unruled)
-  trolleys = decision.names_by_trolley()
+  // What would be apart anyway was split by a void, say, and isn't left over.
+  as_seen = decision.paired_as_seen(reported)
+  before = decision.find_known(as_seen, known)
   for done, names in trolleys {
-    invariant mixed.size > 0
-      or every earlier in trolleys[..done] { each_part_keeps_one(earlier, found, before, extra) }
+    invariant every earlier in trolleys[..done] {
+      is_changed(earlier, decision, reported) or each_part_keeps_one(earlier, found, before, extra)
+    }
 
-    if names.any(name => found.get(name) is some(one) and mixed.has(one.holder)) { continue }
+    if names.any(name => late.has(name)) { continue }
+    if is_parted_by_a_correction(decision.route, names, found) { continue }
 
-    keep_one_each(edit extra, parts_of(names, found, before), as_listed, reported, decision.window)
+    keep_one_each(edit extra, parts_of(names, found, before), reported, decision.window)
   }
 
-  prove every index, _ in extra {
-    if mixed.size == 0 { is_parted(index, decision, reported, unruled) }
-  } by {
-    if mixed.size == 0 {
-      what_is_left_was_parted(index, trolleys, decision, reported, unruled, found, before, extra)
-    }
+  prove every index, _ in extra { is_parted(index, decision, reported, as_seen) } by {
+    what_is_left_was_parted(index, trolleys, decision, reported, as_seen, found, before, extra)
   }
 
   extra
 }
 
-// What's left of a seen trolley, grouped by the transfers that had its reports `before` the
-// rulings.
+fn is_corrected_or_ruled(found: Map<Text, Known>, reported: [Transfer]) -> Bool {
+  found.any((_, one) => one.is_corrected or reported[one.holder].is_enforced())
+}
+
+fn holders_of(names: [Text], found: Map<Text, Known>) -> List<Size> {
+  Set.of(names.filter_map(name => found.get(name)?.holder)).keys()
+}
+
+// Transfers with reports of the same seen trolley are in one tangle. Returns each one's number.
+fn tangles(trolleys: [List<Text>], found: Map<Text, Known>, reported: [Transfer]) -> List<Size> {
+  var sets = UnionFind()
+  for names in trolleys {
+    holders = holders_of(names, found)
+    for holder in holders { _ = sets.union(holders[0], holder) }
+  }
+
+  sets.labels(reported.size)
+}
+
+fn Decision.has_unknown_report(self, transfer: Transfer, known: Set<Text>) -> Bool {
+  proved require every name: Text { known.has(name) == @known_reports.has(name) }
+  claim if result { has_late_report(transfer, self) }
+
+  transfer.has_report(one => @name_for(one, known) is none)
+}
+
+// The names of those `found` that are paired with a report which the manager didn't know of.
+fn Decision.with_late_partners(
+  self,
+  found: Map<Text, Known>,
+  reported: [Transfer],
+  known: Set<Text>,
+) -> Set<Text> {
+  proved require every name: Text { known.has(name) == @known_reports.has(name) }
+  proved require are_found(found, self, reported)
+  claim every name in result {
+    @known_reports.has(name) and has_late_partner(name, self, reported)
+  }
+
+  var mixed = Set<Size>()
+  for holder in holders_of(@known_reports, found) {
+    invariant every index in mixed {
+      index < reported.size and has_late_report(reported[index], self)
+    }
+
+    if @has_unknown_report(reported[holder], known) { mixed.add(holder) }
+  }
+
+  Set.of(found.keys().filter(name => mixed.has(found[name].holder)))
+}
+
+// The seen trolley has been corrected, and its reports no longer fit each other. If one of them has
+// been voided, that's why, unless their trips clash.
+fn is_parted_by_a_correction(route: Route, names: [Text], found: Map<Text, Known>) -> Bool {
+  claim if result {
+    any name in names { found.get(name) is some(one) and one.is_corrected }
+  }
+
+  trolley = names.filter(name => found.has(name)).map(name => copy found[name])
+  trolley.any(one => one.is_corrected)
+    and (trolley.size == names.size or Set.of(trolley.filter_map(one => one.report.trip)).size > 1)
+    and paired_again(route, trolley).size > 1
+}
+
+// What's left of a seen trolley, grouped by the transfers that had its reports `before`.
 fn parts_of(names: [Text], found: Map<Text, Known>, before: Map<Text, Known>) -> List<List<Known>> {
   claim are_parts_of(result, names, found, before)
 
@@ -342,11 +398,10 @@ fn parts_of(names: [Text], found: Map<Text, Known>, before: Map<Text, Known>) ->
   parts.values()
 }
 
-// Each part keeps one of its transfers from being `extra`, or all of them if one is `as_listed`.
+// Each part keeps one of its transfers from being `extra`.
 fn keep_one_each(
   edit extra: Map<Size, Quantity>,
   parts: [List<Known>],
-  as_listed: Set<Size>,
   reported: [Transfer],
   window: Window,
 ) {
@@ -356,64 +411,47 @@ fn keep_one_each(
   }
 
   for part in parts {
-    if part.any(one => as_listed.has(one.holder)) {
-      spec given = extra
-      for at, one in part {
-        invariant every index, _ in extra { given.has(index) }
-        invariant at == 0 or not extra.has(part[0].holder)
-
-        _ = extra.swap_remove(one.holder)
-      }
-    } else if part.all(one => extra.has(one.holder)) {
+    if part.all(one => extra.has(one.holder)) {
       _ = extra.swap_remove(wanted_by(part, reported, window))
     }
   }
 }
 
-// The positions of the transfers whose rulings only repeat one of those that are `unruled`. Such a
-// ruling can still draw in another trolley's report, but the manager didn't part that one.
-fn ruled_as_listed(reported: [Transfer], unruled: [Transfer]) -> Set<Size> {
-  quantities = Map.of(unruled, one => (sorted_names(one.all_reports()), one.quantity()))
-  var positions = Set<Size>()
-  for index, transfer in reported {
-    ruled = transfer.ruled else continue
-    listed = quantities.get(sorted_names(ruled.named)) else continue
-    if ruled.ruling.times is none and (ruled.ruling.quantity else listed) == listed {
-      positions.add(index)
-    }
-  }
-
-  positions
-}
-
-fn sorted_names(reports: [Report]) -> List<Name> { reports.map(report => Name.of(report)).sorted() }
-
-// Those of their transfers that have a late report or a correction.
-fn mixed_holders(found: Map<Text, Known>, reported: [Transfer], known: Set<Text>) -> Set<Size> {
-  claim every index in result {
-    any _, one in found { one.holder == index }
-  }
-
-  claim every index in result {
-    reported.get(index) is some(holder) and has_other_than(known, holder)
-  }
-
-  holders = Set.of(found.map((_, one) => one.holder)).keys()
-  Set.of(holders.filter(index => reported[index].has_report(one => not known.has(name_of(one)))))
-}
-
-// The route's transfers as they'd be without the rulings made since the decision, if there are any.
-// A ruling can only be changed by making it again, so one with the same reports isn't new.
-fn Decision.without_later_rulings(self, reported: [Transfer]) -> List<Transfer>? {
-  claim result is none or any one in reported { one.route == @route and one.ruled is not none }
-
-  today = try Sight.of(reported.filter(one => one.route == @route))
+// What's left of the seen trolleys, as they'd be paired but for the late reports, corrections and
+// rulings since. Each tangle is taken by itself, so that it has no say in another.
+fn Decision.paired_as_seen(self, reported: [Transfer]) -> List<Transfer> {
+  // A ruling can only be changed by making it again, so one with the same reports isn't new.
   var earlier = Set<List<Name>>()
   if @sight is some(sight) {
     earlier.extend(sight.ruled.map(one => one.ruling.reports.sorted()))
   }
 
-  today.paired_under(@route, one => earlier.has(one.ruling.reports.sorted()))
+  known = Set.of(@known_reports)
+  found = @find_known(reported, known)
+  trolleys = @names_by_trolley()
+  tangle_of = tangles(trolleys, found, reported)
+  var paired = List<Transfer>()
+  for _, own in trolleys.group_by(
+    names => holders_of(names, found).first().map(one => tangle_of[one])
+  ) {
+    names = own.flat_map(one => copy one)
+    today = holders_of(names, found).map(index => copy reported[index])
+
+    // What a corrected report said before isn't kept. With none voided, they'd be just as seen.
+    if names.all(name => found.has(name)) and names.any(name => found[name].is_corrected) {
+      for trolley in own {
+        paired.push(Transfer { route: @route, reports: trolley.map(name => found[name].report) })
+      }
+    } else if today.any(one => one.is_enforced() or @has_unknown_report(one, known)) {
+      seen = Sight.of(today).under(one => earlier.has(one.ruling.reports.sorted()))
+      free = seen.free.filter(one => @name_for(one, known) is not none)
+      paired.append(transfers.pair(@route, free, seen.ruled))
+    } else {
+      paired.append(today)
+    }
+  }
+
+  paired
 }
 
 fn Decision.names_by_trolley(self) -> List<List<Text>> {
@@ -437,7 +475,10 @@ fn Decision.find_known(self, reported: [Transfer], known: Set<Text>) -> Map<Text
   var found = Map<Text, Known>()
   for index, transfer in reported {
     invariant every name, one in found {
-      known.has(name) and one.holder < reported.size and holds(reported[one.holder], name, self)
+      known.has(name)
+        and one.holder < reported.size
+        and holds(reported[one.holder], name, self)
+        and if one.is_corrected { holds_correction(reported[one.holder], name, self) }
     }
 
     if transfer.route != @route { continue }
@@ -450,7 +491,9 @@ fn Decision.find_known(self, reported: [Transfer], known: Set<Text>) -> Map<Text
         }
       }
 
-      if @name_for(report, known) is some(name) { found[name] = Known { report, holder: index } }
+      if @name_for(report, known) is some(name) {
+        found[name] = Known { report, is_corrected: name != name_of(report), holder: index }
+      }
     }
   }
 
@@ -481,8 +524,7 @@ fn still_together(route: Route, names: [Text], found: Map<Text, Known>) -> List<
   claim if any name in names { found.has(name) } { result.size > 0 }
 
   trolley = names.filter(name => found.has(name)).map(name => copy found[name])
-  listed = Set.of(names)
-  unchanged = trolley.filter(one => listed.has(name_of(one.report)))
+  unchanged = trolley.filter(one => not one.is_corrected)
   if unchanged.size == trolley.size or unchanged.is_empty() { return trolley }
   paired_again(route, trolley).first_where(part => part.has(unchanged[0]))
     else panic("each report is paired")
@@ -501,11 +543,13 @@ fn paired_again(route: Route, known: [Known]) -> List<List<Known>> {
 }
 
 // Each trolley that was `seen` keeps a transfer. If two want the same one, either may keep another
-// of its own instead. Otherwise the later keeps its quantity of the most similar one.
+// of its own instead. Otherwise the later keeps its quantity of the most similar one in their
+// own tangle. If a ruling joined them, the manager saw a trolley too many, so it can be in any.
 fn left_over(
   seen: [List<Known>],
   known: [Known],
   reported: [Transfer],
+  tangle_of: [Size],
   window: Window,
 ) -> Map<Size, Quantity> {
   claim every trolley in seen {
@@ -531,8 +575,10 @@ fn left_over(
       continue
     }
 
-    similar = left.keys().min_by(index => (left[index] != quantity, (index - holder).abs(), index))
-      else break
+    is_joined = reported[holder].is_enforced()
+    open = left.keys().filter(index => is_joined or tangle_of[index] == tangle_of[holder])
+    similar =
+      open.min_by(index => (left[index] != quantity, (index - holder).abs(), index)) else continue
     match Quantity.of(left[similar] - quantity) {
       some(rest) => left[similar] = rest
       none => _ = left.swap_remove(similar)
@@ -614,30 +660,42 @@ spec fn is_late_report(transfer: Transfer, decision: Decision) -> Bool {
 
 spec fn may_be_left_over(index: Int, decision: Decision, reported: [Transfer]) -> Bool {
   opaque
-  has_mixed_reports(reported, decision) or is_parted_by_a_ruling(index, decision, reported)
-}
-
-// Without the rulings made since, each seen report in the transfer at `index` would be with another
-// of its own trolley's, which is now in a different transfer.
-spec fn is_parted_by_a_ruling(index: Int, decision: Decision, reported: [Transfer]) -> Bool {
-  decision.without_later_rulings(reported) returns _
-    and if decision.without_later_rulings(reported) returns paired {
-      paired is some(unruled) and is_parted(index, decision, reported, unruled)
+  has_changed(decision, reported)
+    and decision.paired_as_seen(reported) returns _
+    and if decision.paired_as_seen(reported) returns as_seen {
+      is_parted(index, decision, reported, as_seen)
     }
 }
 
+spec fn has_changed(decision: Decision, reported: [Transfer]) -> Bool {
+  is_changed(decision.known_reports, decision, reported)
+    or any one in reported { one.route == decision.route and one.is_enforced() }
+}
+
+// Each seen trolley with a report in the transfer at `index` has been changed itself. Or else, with
+// just what was seen, that report would be with another of its own that's now somewhere else.
 spec fn is_parted(
   index: Int,
   decision: Decision,
   reported: [Transfer],
-  unruled: [Transfer],
+  as_seen: [Transfer],
 ) -> Bool {
   opaque
   names = decision.known_reports
-  sizes = decision.known_sizes else return lacks_partners(index, names, decision, reported, unruled)
+  sizes = decision.known_sizes else return may_give_up(index, names, decision, reported, as_seen)
   every nth in 0..sizes.size {
-    lacks_partners(index, names_in(nth, sizes, names), decision, reported, unruled)
+    may_give_up(index, names_in(nth, sizes, names), decision, reported, as_seen)
   }
+}
+
+spec fn may_give_up(
+  index: Int,
+  names: [Text],
+  decision: Decision,
+  reported: [Transfer],
+  as_seen: [Transfer],
+) -> Bool {
+  is_changed(names, decision, reported) or lacks_partners(index, names, decision, reported, as_seen)
 }
 
 spec fn lacks_partners(
@@ -645,12 +703,12 @@ spec fn lacks_partners(
   names: [Text],
   decision: Decision,
   reported: [Transfer],
-  unruled: [Transfer],
+  as_seen: [Transfer],
 ) -> Bool {
   every name in names {
     if reported.get(index) is some(own) and holds(own, name, decision) {
       any partner in names {
-        (any whole in unruled {
+        (any whole in as_seen {
           holds(whole, name, decision) and holds(whole, partner, decision)
         })
           and any other in 0..reported.size {
@@ -661,12 +719,29 @@ spec fn lacks_partners(
   }
 }
 
-// A report that the manager knew of has been corrected, or is paired with one that came later.
-spec fn has_mixed_reports(reported: [Transfer], decision: Decision) -> Bool {
+// One of these reports has been corrected, or is paired with one that the manager didn't know of.
+spec fn is_changed(names: [Text], decision: Decision, reported: [Transfer]) -> Bool {
   opaque
+  any name in names {
+    has_late_partner(name, decision, reported)
+      or any transfer in reported { holds_correction(transfer, name, decision) }
+  }
+}
+
+spec fn has_late_partner(name: Text, decision: Decision, reported: [Transfer]) -> Bool {
   any transfer in reported {
-    (any report in transfer.reports + transfer.repeats { was_known(report, decision) })
-      and any report in transfer.reports + transfer.repeats { not is_named_by(report, decision) }
+    holds(transfer, name, decision) and has_late_report(transfer, decision)
+  }
+}
+
+spec fn has_late_report(transfer: Transfer, decision: Decision) -> Bool {
+  opaque
+  any report in transfer.reports + transfer.repeats { not was_known(report, decision) }
+}
+
+spec fn holds_correction(transfer: Transfer, name: Text, decision: Decision) -> Bool {
+  any report in transfer.reports + transfer.repeats {
+    goes_by(report, name, decision) and not is_named_by(report, decision)
   }
 }
 

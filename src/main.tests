@@ -899,6 +899,22 @@ test "a correction can show that a report which the manager saw was the confirme
   )
 }
 
+test "a correction that takes another trolley's report can leave some of that one over" {
+  expect_confirmation(
+    [
+      reports("store", 20_00, 48),
+      reports("store", 20_05, 12),
+      reports("bar", 20_10, 24),
+      logs("bar", 20_20, sale(60)),
+      :confirm(24),
+      logs("store", 22_00, void(3)),
+      reports("store", 20_05, 24),
+    ],
+    0,
+    "bar 12, store 128",
+  )
+}
+
 test "a confirmed trolley's own report can be corrected" {
   corrected = [
     reports("store", 20_10, 42),
@@ -1423,6 +1439,30 @@ fn parted() -> List<Action> { [rules("a", "store/2"), rules("b", "bar/2")] }
 test "if a trolley that the manager saw is parted, the one left over is the confirmed one" {
   seen = one_of_two_reported() + [Action.confirm(24)]
   expect_confirmation(seen + parted(), 0, "bar 0, store 152")
+}
+
+fn one_of_three_parted() -> List<Action> {
+  others = [
+    reports("store-2", 17_00, 24),
+    reports("bar-2", 17_40, 24),
+    logs("bar-2", 20_20, sale(48)),
+  ]
+  one_of_two_reported() + others + [Action.confirm(24)] + parted()
+}
+
+test "a confirmation stays whole if rulings part one seen trolley and join two others" {
+  expect_confirmation(
+    one_of_three_parted() + [rules("c", "store-2/1 bar-2/1")],
+    24,
+    "bar 0, store 104",
+  )
+}
+
+test "a late report that joins those two leaves the parted one in the confirmation's place" {
+  after_actions(one_of_three_parted() + [reports("carrier", 17_20, 24)], () => {
+    expect manager().get("/decisions").int_at("items.0.moves") == 0
+    expect suggested() == "24 from store"
+  })
 }
 
 test "a trolley that the manager saw isn't the confirmed one just because it's ruled on" {

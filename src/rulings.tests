@@ -225,22 +225,33 @@ fn taken_by(trolleys: [Transfer], assembled: Festival) -> Map<List<(Text, Int)>,
   taken
 }
 
-// A correction of the report, or another report of the same load.
-fn drawn_change(report: transfers.Report, edit rng: random.Rng) -> List<Record> {
+// Another report of the same load, or a correction that may have `a_new_load`.
+fn drawn_change(report: transfers.Report, a_new_load: Bool, edit rng: random.Rng) -> List<Record> {
   (device, at) = (Code.of(report.stamp.device) else panic("not a code"), report.stamp.at)
+  var entry = trolley("store", "bar", report.quantity, report.trip)
   if rng.below(2) == 0 {
-    entry = trolley("store", "bar", report.quantity, report.trip)
     return [
       Record { device: late_crew()[rng.below(3)].id, number: 1, at: at + 5m * rng.below(5), entry },
     ]
   }
 
-  entry =
-    trolley("store", "bar", 1 + rng.below(2), if rng.below(4) == 0 { "c" } else { report.trip })
+  if a_new_load {
+    entry =
+      trolley("store", "bar", 1 + rng.below(2), if rng.below(4) == 0 { "c" } else { report.trip })
+  }
+
   [
     Record { device, number: 98, at, entry: void(report.stamp.number) },
     Record { device, number: 99, at, entry },
   ]
+}
+
+// One of the two then keeps some of whatever is left over, wherever that is.
+fn joins_two_of(seen: [Transfer], assembled: Festival) -> Bool {
+  assembled.transfers.any(
+    ruled => ruled.is_enforced()
+      and seen.count(one => slots_in(one).any(slot => slots_in(ruled).has(slot))) > 1
+  )
 }
 
 fn late_crew() -> List<records.Device> {
@@ -264,11 +275,18 @@ test "a change to one seen trolley leaves what the others take, if they pair as 
 
     before = Festival.of(devices, uploaded, decided, made)
     for changed in seen {
-      change = drawn_change(changed.reports[rng.below(changed.reports.size)], edit rng)
       others = seen.filter(one => one != changed)
       was = taken_by(others, before)
-      now = taken_by(others, Festival.of(devices, uploaded + change, decided, made))
+
+      // One that shares its transfer keeps its own load of another, so a new load changes what's
+      // left.
+      is_sharing = was.any((slots, _) => slots.any(slot => slots_in(changed).has(slot)))
+      report = changed.reports[rng.below(changed.reports.size)]
+      change = drawn_change(report, a_new_load: not is_sharing, edit rng)
+      after = Festival.of(devices, uploaded + change, decided, made)
+      now = taken_by(others, after)
       if now.keys().sorted() != was.keys().sorted() { continue }
+      if [before, after].any(one => joins_two_of(seen, one)) { continue }
 
       for slots, quantity in now {
         if not slots.any(slot => slots_in(changed).has(slot)) { expect quantity == was[slots] }

@@ -58,7 +58,10 @@ pub data Transfer {
   reports: List<Report>,
   repeats: List<Report> = [],
   ruled: Frozen<Ruled>? = none,
+  is_as_listed: Bool = false,  // It was paired without its ruling, which agrees with it.
 } where reports.size > 0
+
+pub fn Transfer.is_enforced(self) -> Bool { @ruled is not none and not @is_as_listed }
 
 pub fn Transfer.all_reports(self) -> List<Report> { @reports + @repeats }
 
@@ -200,12 +203,9 @@ fn Ruled.first_named(self) -> Stamp {
   (@named.min_by(report => report.stamp) else panic("a ruling has a report")).stamp
 }
 
-// The transfers that its reports would make by themselves, if they weren't ruled on.
-pub fn Ruled.paired_alone(self) -> List<Transfer> { pair_around(@ruling.route, @named, []) }
-
 // Whether it could be just a transfer that the manager saw listed.
 fn Ruled.may_be_as_listed(self) -> Bool {
-  @ruling.times is none and @paired_alone().any(one => @agrees_with(one))
+  @ruling.times is none and pair_around(@ruling.route, @named, []).any(one => @agrees_with(one))
 }
 
 fn Ruled.agrees_with(self, transfer: Transfer) -> Bool {
@@ -664,14 +664,19 @@ pub fn pair(route: Route, reports: [Report], ruled: [Ruled] = []) -> List<Transf
   // Reports of different trolleys aren't taken for one, and a ruled transfer has its named reports.
   claim every one in result { one.route == route and one.is_plausible() }
 
+  by_turn = ruled.sorted_by(one => (one.ruling.turn, one.ruling.id[..]))
   var enforced = List<Ruled>(), others = List<Ruled>()
-  for one in ruled.sorted_by(given => (given.ruling.turn, given.ruling.id[..])) {
+  for done, one in by_turn {
+    invariant are_split(by_turn[..done], enforced, others)
+
     if one.may_be_as_listed() { others.push(one) } else { enforced.push(one) }
   }
 
   var budget = max_paired_again
   while others.size > 0 and budget >= 0 {
-    free = reports + others.flat_map(one => one.named)
+    invariant are_split(ruled, enforced, others)
+
+    free = reports + named_by(others)
     var paired = pair_around(route, free, enforced)
     at_odds = mark_rulings(edit paired, others) else return paired
     enforced.push(others.remove(at_odds))
@@ -681,18 +686,41 @@ pub fn pair(route: Route, reports: [Report], ruled: [Ruled] = []) -> List<Transf
   pair_around(route, reports, enforced + others)
 }
 
+fn named_by(ruled: [Ruled]) -> List<Report> {
+  claim every report: Report {
+    result.count(one => one == report) == times_named(ruled, report)
+  }
+
+  ruled.flat_map(one => one.named)
+}
+
 // Marks each ruling on the transfer that agrees with it, and stops at the first that has none.
 // Returns that one's position.
 fn mark_rulings(edit paired: List<Transfer>, ruled: [Ruled]) -> Size? {
+  proved require every one in paired { one.is_plausible() }
+  claim are_only_marked(paired, old paired)
+  claim every report: Report { times_used(paired, report) == times_used(old paired, report) }
+  claim result is not none or every given: Ruled {
+    times_ruled(paired, given) == times_ruled(old paired, given) + ruled.count(one => one == given)
+  }
+
   var holders = Map<Stamp, Size>()
   for index, transfer in paired {
     for report in transfer.all_reports() { holders[report.stamp] = index }
   }
 
   for position, one in ruled {
+    invariant are_only_marked(paired, old paired)
+    invariant every report: Report { times_used(paired, report) == times_used(old paired, report) }
+    invariant every given: Ruled {
+      times_ruled(paired, given)
+        == times_ruled(old paired, given) + ruled[..position].count(other => other == given)
+    }
+
     index = holders[one.named[0].stamp]
     if not one.agrees_with(paired[index]) { return position }
     paired[index].ruled = Frozen.of(copy one)
+    paired[index].is_as_listed = true
   }
 
   none
@@ -764,6 +792,24 @@ pub spec fn Transfer.is_ruled_as(self, given: Ruled) -> Bool {
 
 pub spec fn times_ruled(transfers: [Transfer], given: Ruled) -> Int {
   transfers.count(one => one.is_ruled_as(given))
+}
+
+spec fn are_split(ruled: [Ruled], a: [Ruled], b: [Ruled]) -> Bool {
+  (every report: Report {
+    times_named(ruled, report) == times_named(a, report) + times_named(b, report)
+  })
+    and every given: Ruled {
+      ruled.count(one => one == given)
+        == a.count(one => one == given) + b.count(one => one == given)
+    }
+}
+
+spec fn are_only_marked(marked: [Transfer], paired: [Transfer]) -> Bool {
+  marked.size == paired.size and every i, one in marked {
+    one.route == paired[i].route
+      and one.is_plausible()
+      and (one.ruled is not none or identical(one, paired[i]))
+  }
 }
 
 spec fn Transfer.has_named(self, role: Role) -> Bool {

@@ -6,6 +6,7 @@ spec fn are_found(found: Map<Text, Known>, decision: Decision, reported: [Transf
     decision.known_reports.has(name)
       and one.holder < reported.size
       and holds(reported[one.holder], name, decision)
+      and if one.is_corrected { holds_correction(reported[one.holder], name, decision) }
   })
     and every i in 0..reported.size {
       every name: Text {
@@ -49,13 +50,7 @@ proof fn a_seen_trolley_is_listed(
   }
 }
 
-// ## Why a ruling only leaves over what it parted
-
-spec fn has_other_than(known: Set<Text>, transfer: Transfer) -> Bool {
-  any report in transfer.reports + transfer.repeats {
-    not known.has("{report.stamp.device}/{report.stamp.number}")
-  }
-}
+// ## Why an unchanged trolley only has left over what a late report or a ruling parted
 
 spec fn are_names_seen(trolleys: [List<Text>], decision: Decision) -> Bool {
   names = decision.known_reports
@@ -64,7 +59,7 @@ spec fn are_names_seen(trolleys: [List<Text>], decision: Decision) -> Bool {
     and every nth in 0..sizes.size { identical(trolleys[nth][..], names_in(nth, sizes, names)) }
 }
 
-// The transfer at `holder` has one of these reports that was in `whole` before the rulings.
+// The transfer at `holder` has one of these reports that was in `whole` before.
 spec fn came_from(
   holder: Int,
   whole: Int,
@@ -114,17 +109,20 @@ proof fn what_is_left_was_parted(
   trolleys: [List<Text>],
   decision: Decision,
   reported: [Transfer],
-  unruled: [Transfer],
+  as_seen: [Transfer],
   found: Map<Text, Known>,
   before: Map<Text, Known>,
   extra: Map<Size, Quantity>,
 ) {
   require are_found(found, decision, reported),
-    are_found(before, decision, unruled),
+    are_found(before, decision, as_seen),
     extra.has(index)
-  require every names in trolleys { each_part_keeps_one(names, found, before, extra) }
-  require are_names_seen(trolleys, decision)
-  claim is_parted(index, decision, reported, unruled)
+  require every names in trolleys {
+    is_changed(names, decision, reported) or each_part_keeps_one(names, found, before, extra)
+  }
 
-  prove every names in trolleys { lacks_partners(index, names, decision, reported, unruled) }
+  require are_names_seen(trolleys, decision)
+  claim is_parted(index, decision, reported, as_seen)
+
+  prove every names in trolleys { may_give_up(index, names, decision, reported, as_seen) }
 }

@@ -76,3 +76,28 @@ test "so it does if a ruled report is corrected thousands of times over" {
   set_time_limit(5m)
   expect_little_work_when_ruled([(:void_first, 1), (:receive, 1)], :product_and_time, 30_000, 200ms)
 }
+
+test "so it does if thousands of seen trolleys turn out to be corrections of a ruled one" {
+  set_time_limit(5m)
+  load = samples.trolley("store", "bar", 1_000_000, "a")
+  uploaded = log("store", [
+    (1, load),
+    (2, void(1)),
+    (1, samples.trolley("store", "bar", 1_000_000, "b")),
+  ])
+    + log("runner", [(1, load)])
+    + log("bar", [(1, samples.trolley("store", "bar", 1, "d7"))])
+    + repeated([(:log_docket, 1), (:void_first, 1)], :product_and_time, 12_000)[1..]
+  known =
+    uploaded.filter(one => one.number == 1 or (one.device == "bar" and one.entry is :transfer(_)))
+
+  route = Route { from: "store", to: "bar", product: "lager" }
+  ruled = [Ruling { id: "a", route, reports: [Name { device: "bar", number: 1 }] }]
+  window = Window { after: none, by: minute(2), until: minute(2) }
+  decided = [Decision("d", route, window, 1, Festival.of(crew(), known, [], ruled).transfers)]
+  moves = tasks.isolated(limits: tasks.Limits { cpu: :total(200ms) }, () => {
+    Festival.of(crew(), uploaded, decided, ruled).standings[0].moves
+  })
+
+  expect moves == 0
+}
