@@ -2,7 +2,7 @@
 import json { Json }
 import ./decisions { Cover, Decision }
 import ./festival { Festival }
-import ./ledger { Discrepancy, Ledger, Shelf }
+import ./ledger { Discrepancy, Ledger }
 import ./records { Quantity }
 import ./sendings { Sendings }
 import ./transfers { Route, Window }
@@ -267,11 +267,7 @@ fn best(
     (from, to) = (own[0].source.shelf, whole.need.destination.shelf)
     if from == to { continue }
 
-    var dismissed: [Window] = []
-    if history.dismissed.size > 0 {
-      dismissed = history.dismissed.get(Route.between(from, to)) else []
-    }
-
+    dismissed = history.dismissed.get(Route.between(from, to)) else []
     demand = whole.short_of(dismissed) else continue
     (first, past) = in_reach(own, demand.window)
     for index in first..past {
