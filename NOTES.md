@@ -1,7 +1,7 @@
 # Notes
 
 ## Open questions
-None.
+- **Should a confirmation cover an earlier sale that's uploaded after it?** It still does, if the sale is in its window, and the source had the stock and wasn't ruled out then. Otherwise the same trolley would be suggested again, against rule 2. But if there were two trolleys, the overselling that's left is listed at the later time.
 
 ## What must always hold
 1. The same records, decisions and rulings give the same balances, in whatever order they're uploaded, and however often.
@@ -18,7 +18,7 @@ None.
 12. One handheld can't stall the manager's lists.
 13. No discrepancy waits for a retired handheld, and each that's waiting names one in service.
 14. Retiring a handheld moves no stock, and ends the wait for no other.
-15. Ruling on a trolley just as it's listed never has another take a confirmation's place. The exception is README.md's limit on a ruling that's replaced.
+15. Ruling on a trolley just as it's listed never has another take a confirmation's place. The exception is README.md's limit on a ruling that's replaced. Rule 12 comes first on a flooded route, which is among those limits too.
 16. A confirmation never settles an earlier overselling that its source wasn't suggested for.
 
 ## Other rules
@@ -68,7 +68,7 @@ Suggestions and decisions
 - A source that can't have supplied a run's first sales can still supply the later ones, or what the next count finds left. Only about its last 100 shortages before each are tried.
 - A suggestion's window opens just after the destination's last earlier oversale. If the source was counted short before that, the window ends at that count, and the confirmed stock reaches the destination after that oversale, even if it's reported inside the window.
 - Sales of one moment can't be told apart. So a suggestion also explains a run of overselling that ended at the moment when its own began.
-- Confirmed stock isn't sold from before its source had it, or while an earlier confirmation from another source was to cover the sales. Both go by what was known at the confirmation, and a report inside the window overrules them.
+- Confirmed stock isn't sold from before its source had it, or for earlier sales that the manager dismissed it for or confirmed another source for. Those go by what was known at the confirmation, and a report inside the window overrules them.
 - A suggestion gets a new id whenever a report arrives with the same places and product, so the manager has to look again before deciding.
 - A report that arrives after a confirmation takes its place, up to the report's quantity, if it has the same places and product and is within 30 minutes of the suggestion's window. If it names another source, the manager has to withdraw the confirmation.
 - If a late report is paired with one that the manager had seen, each trolley that was seen keeps one transfer, and any that's left over near the window takes the confirmation's place. A seen trolley keeps one that's far from the window, if that frees a late report near it.
@@ -88,5 +88,5 @@ Suggestions and decisions
 - Counts only move a confirmation's parts together, to a time that's open to them all. Otherwise each stays where its window and reports put it. A part that's reported inside the window keeps its time, and the rest go without it.
 - A shelf's total outranks the order of trolleys, and the rules for excesses and parts. They can clash when a report dated outside its window has put other stock ahead of the count. If they'd then add to the total, that stock keeps its part of each count on that shelf, and the rest has to fit what's left. Only then can a later count change what an earlier one accounts for.
 - Withdrawing a decision leaves the books as if it had never been made.
-- A dismissal holds for those places and that product over its listed window, from just past `after` up to `until`. That's the time of the destination's discrepancy as it was then. The source isn't suggested for a sale or a count in it, or for a trolley that must have left in it. It can be for any other, even in the same run of overselling.
+- A dismissal holds for those places and that product over its listed window, from just past `after` up to `until`. That's the time of the destination's discrepancy as it was then. The source isn't suggested for a sale or a count in it, or for a trolley that must have left in it. It can be for any other, even later in the same run of overselling.
 - Repeating a decision changes nothing. Of two that are made at once about one product at the same place, one gets 409 and can be tried again. So does a decision that's made just as a ruling there is made or withdrawn.

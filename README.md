@@ -54,7 +54,7 @@ Ids, products and trips are 1 to 40 of `a-z`, `0-9`, `-` and `_`. Quantities are
 | `POST /places` | Adds or renames a place |
 | `POST /devices` | Registers a handheld, and returns its token. Leave out `place` for a runner's |
 | `POST /devices/:id/token` | Replaces its token, and puts it back in service |
-| `POST /devices/:id/retire` | Ends its token, and stops waiting for it. Its records still count. If it left a gap or a conflict, a shortage that it's involved in is `unexplained` and not a `loss` |
+| `POST /devices/:id/retire` | Ends its token, and stops waiting for it. Its records still count. If it left a gap or a conflict, what would be a `loss` is `unexplained` |
 | `GET /devices` | Each one's gaps and conflicts, and how far its records are complete |
 | `GET /balances` | Each product at each place. `current_to` and `minutes_behind` go by the place's own handhelds, and `settled_to` by all that are involved. Null means that there are none, or that one has no complete records yet |
 | `GET /transfers` | Each reported trolley, with its reports. A ruled one has its `ruling`, and that ruling's `left` and `arrived` if it gave them |
@@ -65,7 +65,7 @@ Ids, products and trips are 1 to 40 of `a-z`, `0-9`, `-` and `_`. Quantities are
 | `GET /discrepancies` | Where stock was `oversold`, `counted_short` or `counted_over`. The status is `waiting` (for the devices that it names), `likely_transfer`, `loss` or `unexplained` |
 | `GET /suggestions` | Likely missing transfers, with the reason for each and what it explains |
 | `POST /suggestions/:id/confirm` | Books the transfer, with the `quantity` given. It's 404 if it's no longer suggested |
-| `POST /suggestions/:id/dismiss` | Rules that source out |
+| `POST /suggestions/:id/dismiss` | Rules that source out over the decision's window, and no later |
 | `GET /decisions` | What was confirmed or dismissed. `moves` is the part that no late report has taken over |
 | `DELETE /decisions/:id` | Withdraws one |
 
@@ -94,32 +94,62 @@ A partly reported confirmation is one trolley, so a count takes all of its parts
 
 ## Limits
 
+- **One retired handheld with a gap or a conflict means that nothing is called a loss,** anywhere at the festival. Give it a new token, and send the missing numbers (as check-ins, if they're lost) or void the conflict.
+- **A confirmation covers a sale in its window that only shows as overselling afterwards,** as when it's uploaded late, if the source had the stock by then. One that was saved before windows began to leave out earlier overselling covers all of its window. If what it was for comes back, withdraw it and decide again.
+- **One trolley can be behind two runs of overselling.** If you confirm the later run first, a report from before the earlier one doesn't settle both. It moves as well, or leaves the earlier run listed. Withdraw the confirmation.
+- **Two seen trolleys that have become one transfer are reckoned together.** One keeps its own load of any spare part of the other, so correcting that load changes how much takes a confirmation's place. If a ruling joined them, that can be a third trolley's spare part. Withdraw the confirmation and make it again, to have it go by what's listed now.
 - **A correction can't change a date or a type.** A count of 18:00 that's voided at 20:00 and entered again as 18:01 is taken at 20:00, and wipes out the sales in between. So is one that isn't numbered just after its void.
 - **Pairing prefers two trolleys to three.** A pair that shares no trip gives up its reports to two lone ones that fit them. If there really were three trolleys, one doesn't move. Longer chains stay as they are, so three trolleys can still move as four. Giving the `trip` at both ends avoids each, and rulings put each right.
 - **A docket only moves once if a place's handhelds agree on it.** They have to give the same `trip` and quantity, within 30 minutes of the first. Otherwise it moves twice, as it does if one handheld or two runners log it twice. Two real trolleys that agree like that move as one. Rulings put either right.
 - **A confirmation is taken as one trolley.** If 24 really went as 20 before a count and 4 after it, that count is listed as 20 short, unless the 20 are reported inside the window.
 - **A trolley that was over 30 minutes outside a window doesn't count as seen.** Say that the bar sells 24 at 20:20, the store reports 24 at 21:00, and the manager confirms 24. If the bar then reports 24 at 20:45, that pair takes the confirmation's place, so 24 move and not 48. Taking it as seen would move one trolley twice whenever the store had just logged it late.
-- **A ruling that's withdrawn and then replaced isn't "never made".** Say that the manager parts a pair, confirms a third trolley, and then withdraws one of the two rulings to make it again with a quantity. Had the first never been made, the confirmation would have seen one trolley, and the parted report would take its place. So the confirmation goes by what the manager really saw, for as long as one of that ruling's reports is ruled. If the withdrawn ruling had joined two reports, ruling on either makes them one seen trolley again. One can then be left over, if a seen report is corrected or paired with a late one.
+- **A ruling that's withdrawn and then replaced isn't "never made".** Say that the manager parts a pair, confirms a third trolley, and then withdraws one of the two rulings to make it again with a quantity. Had the first never been made, the confirmation would have seen one trolley, and the parted report would take its place. So the confirmation goes by what the manager really saw, for as long as one of that ruling's reports is ruled. If the withdrawn ruling had joined two reports, ruling on either makes them one seen trolley again. One can then be left over, if either is corrected or paired with a late one.
 - **Sales on a clock that went back are taken at the time of the record before.** If that's a count, no trolley is suggested for them, and their source shows a loss.
 - **A count doesn't move a logged trolley.** If only the store logs 24, and the bar counts before they arrive, it's 24 short (unexplained). Its next count is 24 over, and a second trolley is suggested.
 - **There's no quota for the whole festival.** The lists answer for 2 million records. At 3 million they may give 503, and at 4 million they give 507, for good. Some 15 to 20 full devices would do that.
 - **Pairing slows down if two ends both send thousands of reports** of one product between the same places. If few of them match, 20,000 against 2,000 take 2 seconds, and against 20,000 the lists time out. Finding doubles takes 9 seconds if two of a place's handhelds each log 20,000 on different trips within an hour.
 - **A confirmation on a route with a ruled trolley keeps a copy of that route's reports,** so that the ruling can be withdrawn. With 20,000 reports, each such confirmation adds about 0.1 seconds to the lists. So does one on such a route whose seen trolley has been parted.
+- **A flooded route enforces all of its rulings.** It's paired again for each ruling that regroups reports, up to 40,000 reports in all. Two such rulings reach that among 20,000 reports, and 40 do among 1,000. Past that, ruling on a trolley as it's listed can draw in another's report, and move a confirmation. Rule on that other trolley too.
+
+### What the reviews found, and is still so
+
+REVIEWS.md has the inputs.
+
+| What happens | What you can do |
+|-|-|
+| If only some reports give a trip, a runner's can make two trolleys move as three | Rule on the pairs. `/doubles` misses these, so look in `/transfers` |
+| A mistyped trip, or a runner's clock that went back, moves a trolley twice | The same |
+| A trolley that's counted before it's logged in is suggested again, and can make a false loss | Don't confirm it. Rule on it with its true times |
+| With two sources and two needs, the places' ids can pick the wrong match, and leave a false loss | Dismiss the wrong suggestion |
+| Stock that's suggested for the evening can hide that source for the afternoon | Confirm the evening's first |
+| A bar's first count never shows a trolley, so its source has a loss, or a confirmed one arrives again | Have each bar count before it opens, or add that count from a new handheld |
+| One confirmation for several trolleys makes a false loss once they're reported | Withdraw it |
+| If you confirm what a typo left missing, that moves twice once the typo is corrected | Withdraw the confirmation |
+| A restock within 30 minutes of a window takes its confirmation's place | Withdraw it, and confirm again |
+| A confirmed trolley that's logged over 30 minutes late moves twice | Rule on the report with its true times |
+| A supplier's delivery that two handhelds log counts twice | Have one void it |
+| One spare can makes a trolley that's moving during a count a loss | Rule on it with its true times |
+| One oversold can makes a large shortage `likely_transfer` | Decide on the suggestion, and the rest is a loss |
+| A record that's dated ahead delays its handheld's later ones, and can make a false loss | Have the handheld void it |
+| A new record under a voided number is saved, but never counts | Send it under a new number. Register a handheld anew if it's reset |
+| Retiring a lost handheld makes its balances look current, and its unsent sales a loss | Take a count there, and don't trust a loss before it |
+| One handheld's 200,000 discrepancies make `/discrepancies` give 507 while 170 others are waited for | Filter by another place, or have those check in and fill their gaps |
+| Records that slow the lists can't be taken out. 100,000 runs of overselling among 80 sources take some 20 seconds | Retire a faulty handheld early. Afterwards, only deleting its rows in the database helps |
 
 ## What's proved, and what's only tested
 
-The numbers are those of the rules in NOTES.md. The proofs about stock start from the devices, records, decisions and rulings as they're loaded, stop short of the JSON, and hold whenever the code returns an answer. They settle how much each trolley moves, but apart from 8 and 9, not when. One that's booked on the wrong side of a count can still give a wrong balance, or a false loss. REVIEWS.md has the cases that are known to go wrong.
+The numbers are those of the rules in NOTES.md. The proofs about stock start from the devices, records, decisions and rulings as they're loaded, stop short of the JSON, and hold whenever the code returns an answer. They settle how much each trolley moves, but apart from 8 and 9, not when. One that's booked on the wrong side of a count can still give a wrong balance, or a false loss. The limits above have the cases that are known to go wrong.
 
 1. **Order of uploads.** The same records, devices, decisions and rulings give the same balances, in whatever order the records come. Each of a device's numbers counts once, however often it's sent, unless it's voided.
    - Only tested: which version of a conflict counts, and that corrections give the books that there'd have been with no mistake.
 2. **A trolley moves once.** Each report that counts is in exactly one transfer. Each transfer leaves its source once and reaches its destination once, and so does what a confirmation still moves.
    - Pairing, where there's no ruling: no transfer names two trips, or has two reports from one end, apart from a docket that several of a place's handhelds logged. Such repeats aside, no two transfers are left apart that have reports within 30 minutes, and no clash of roles or trips.
    - Confirmations: a confirmation lists the reports that the manager had seen near its window. A transfer near the window that has none of those takes the confirmation's place, as far as both quantities allow. A seen trolley never does while its reports are in one transfer.
-   - If a seen trolley is split, a part can only take that place if a later ruling split it off. That proof stops holding for all of a confirmation's seen trolleys once any one of their reports is corrected, or paired with an unseen one.
+   - If a seen trolley is split, no part takes that place until a seen report is corrected or paired with an unseen one, or a ruling on the route is enforced. Then, unless it's that trolley's own report that was corrected or paired, the part has to be one that wouldn't be apart without those changes.
    - Only tested, of pairing: that reports of one trip are paired when they're over 30 minutes apart, that each repeated docket is found, which partner is picked if several fit, and that a wrong pair gives up its reports to two lone ones.
-   - Only tested, of confirmations: which trolleys are listed as seen, working out whether a ruling split one, which part then takes the confirmation's place, and that a confirmed trolley settles its discrepancy and isn't suggested again.
+   - Only tested, of confirmations: which trolleys are listed as seen, working out what would be apart without those changes, which part then takes the confirmation's place, that a change to one seen trolley leaves what the others take, and that a confirmed trolley settles its discrepancy and isn't suggested again.
    - An old confirmation that was saved without its reports' trolleys counts as having seen just one, as far as these proofs go.
-3. **No loss behind a gap.** Nothing is called a loss while a device involved, even a retired one, has a gap or a conflict in its uploaded records, or is in service and hasn't uploaded up to the shortage, or 30 minutes past it if it isn't the place's own. The place's devices and the runners' are involved. So are another place's, once a record that counts shows it handling the product, or a report or a confirmation shows the two trading. So a place isn't involved if the only such record is the one in its gap.
+3. **No loss behind a gap.** Nothing is called a loss while any device, even a retired one, has a gap or a conflict in its uploaded records. Nor is it while a device involved is in service and hasn't uploaded up to the shortage, or 30 minutes past it if it isn't the place's own. The place's devices and the runners' are involved. So are another place's, once a record that counts shows it handling the product, or a report or a confirmation shows the two trading.
    - Only tested: that a shortage isn't a loss when a suggested or moving trolley may explain it, and that it does become one when nothing holds it back.
 4. **A saved record is kept.** This is only tested, with races, crashes, lost replies and each of the manager's writes.
 5. **Nothing appears or vanishes.** Each delivery, sale and count that counts is booked once, on its own shelf, and nothing else but trolleys is. A balance is the last count plus what was booked since. A count below the books is listed as short by just that much. What a count finds above them, unless it's the opening stock, is covered by what's listed as oversold or over since the count before. Every discrepancy is given a status.
@@ -136,9 +166,10 @@ The numbers are those of the rules in NOTES.md. The proofs about stock start fro
     - Only tested: that no two rulings name one report or share an id, that a correction takes its report's place, which other reports join a ruled transfer, which report stands for a role, and that it's booked at the ruling's times.
 11. **Withdrawing a ruling.** This is only tested, with drawn rulings and a confirmation that was made under them. It's proved that taking a ruling out of a decision leaves its places, product, window and quantity alone.
 12. **No handheld stalls the lists.** This is only tested, as below.
-13. **No wait for a retired handheld.** A discrepancy names just those devices involved that are in service, and that `/devices` shows as having a gap or a conflict, or as not complete far enough. It's `waiting` if it names any, and not otherwise.
+13. **No wait for a retired handheld.** A discrepancy names just those devices in service that `/devices` shows as having a gap or a conflict, or that are involved and not complete far enough. It's `waiting` if it names any, and not otherwise.
     - Only tested: that retiring a device, or giving it a token, changes whether it's in service, and that one which has sent everything is shown as complete.
 14. **Retiring moves no stock.** A retired device's records still count, and by 13, the others are waited for by the same rule. That retiring one changes no quantity, transfer or suggestion is only tested. It can make a balance more current (6), and a shortage a loss (3).
-15. **Ruling on a trolley as it's listed.** Beyond what 2 proves, it's only tested that this leaves a confirmation as it was. It doesn't always hold if the ruling regroups reports, or names one from a withdrawn ruling that the confirmation was made under.
+15. **Ruling on a trolley as it's listed.** It's only tested, on drawn routes, that this changes no transfer, confirmation or balance. The limits above have the two exceptions: a ruling that's replaced, and a flooded route.
+16. **A confirmation leaves earlier overselling alone.** This is only tested, on drawn days.
 
-Suggestions, doubles, the quotas, and the SQL and HTTP are only tested too. Drawn tests compare pairing, doubles, balances' times and the rule for counts with plain models, and days of confirmed trolleys and losses with the real stock. Another limits the work that one handheld's records can cause. test/weekend.py compares the built server with a simulated festival, test/floods.py, test/repeats.py and test/rulings.py give it one handheld's costliest records that are known, and slow/limits.py times it with a device's quotas full. Inputs' ranges, arithmetic overflow, and that a decision's two places differ are checked at run time.
+Suggestions, doubles, the quotas, and the SQL and HTTP are only tested too. Drawn tests compare pairing, doubles, balances' times and the rule for counts with plain models, and days of confirmed trolleys and losses with the real stock. Others check what's suggested around a dismissal, and what a place can pass on. Another limits the work that one handheld's records can cause. test/weekend.py compares the built server with a simulated festival, test/floods.py, test/repeats.py and test/rulings.py give it one handheld's costliest records that are known, and slow/limits.py times it with a device's quotas full. Inputs' ranges, arithmetic overflow, and that a decision's two places differ are checked at run time.
