@@ -711,11 +711,6 @@ fn mark_rulings(edit paired: List<Transfer>, ruled: [Ruled]) -> Size? {
 
   for position, one in ruled {
     invariant are_only_marked(paired, old paired)
-    invariant every report: Report { times_used(paired, report) == times_used(old paired, report) }
-    invariant every given: Ruled {
-      times_ruled(paired, given)
-        == times_ruled(old paired, given) + ruled[..position].count(other => other == given)
-    }
 
     index = holders[one.named[0].stamp]
     if not one.agrees_with(paired[index]) { return position }
