@@ -95,7 +95,7 @@ A partly reported confirmation is one trolley, so a count takes all of its parts
 ## Limits
 
 - **One retired handheld with a gap or a conflict means that nothing is called a loss,** anywhere at the festival. Give it a new token, and send the missing numbers (as check-ins, if they're lost) or void the conflict.
-- **A confirmation covers a sale in its window that only shows as overselling afterwards,** as when it's uploaded late, if the source had the stock by then. One that was saved before windows began to leave out earlier overselling covers all of its window. If what it was for comes back, withdraw it and decide again.
+- **A confirmation covers a sale in its window that only shows as overselling afterwards,** as when it's uploaded late, if the source had the stock by then and wasn't ruled out. One that was saved before windows began to leave out earlier overselling covers all of its window. If what it was for comes back, withdraw it and decide again.
 - **One trolley can be behind two runs of overselling.** If you confirm the later run first, a report from before the earlier one doesn't settle both. It moves as well, or leaves the earlier run listed. Withdraw the confirmation.
 - **Two seen trolleys that have become one transfer are reckoned together.** One keeps its own load of any spare part of the other, so correcting that load changes how much takes a confirmation's place. If a ruling joined them, that can be a third trolley's spare part. Withdraw the confirmation and make it again, to have it go by what's listed now.
 - **A correction can't change a date or a type.** A count of 18:00 that's voided at 20:00 and entered again as 18:01 is taken at 20:00, and wipes out the sales in between. So is one that isn't numbered just after its void.
@@ -138,7 +138,7 @@ REVIEWS.md has the inputs.
 
 ## What's proved, and what's only tested
 
-The numbers are those of the rules in NOTES.md. The proofs about stock start from the devices, records, decisions and rulings as they're loaded, stop short of the JSON, and hold whenever the code returns an answer. They settle how much each trolley moves, but apart from 8 and 9, not when. One that's booked on the wrong side of a count can still give a wrong balance, or a false loss. The limits above have the cases that are known to go wrong.
+The proofs about stock start from the devices, records, decisions and rulings as they're loaded, stop short of the JSON, and hold whenever the code returns an answer. They settle how much each trolley moves, but apart from 8 and 9, not when. One that's booked on the wrong side of a count can still give a wrong balance, or a false loss. The limits above have the cases that are known to go wrong.
 
 1. **Order of uploads.** The same records, devices, decisions and rulings give the same balances, in whatever order the records come. Each of a device's numbers counts once, however often it's sent, unless it's voided.
    - Only tested: which version of a conflict counts, and that corrections give the books that there'd have been with no mistake.
