@@ -75,15 +75,19 @@ fn open_place(id: Str) -> TestClient {
   add_device(id, id)
 }
 
-// Times are minutes after midnight, nine hours before a scene begins.
-fn time_text(minutes: Int) -> Text {
-  time.format((time.parse("2027-03-01T00:00:00Z") else panic("not a time")) + 1m * minutes)
+// Day 1 is 2026-06-26, and a scene begins at 9:00 on this one.
+const today = 249
+
+// Every time in these tests is written as on a clock, so 18_30 is half past six.
+fn at(clock: Int, day: Int = 1) -> Text {
+  midnight = (time.parse("2026-06-26T00:00:00Z") else panic("not a time")) + 24h * (day - 1)
+  time.format(midnight + 1h * (clock / 100) + 1m * (clock % 100))
 }
 
-fn upload(device: TestClient, entries: [(Int, Entry)], first: Int = 1) -> Reply {
+fn upload(device: TestClient, entries: [(Int, Entry)], first: Int = 1, day: Int = 1) -> Reply {
   sent = List.filled_by(entries.size, index => {
-    (minutes, entry) = entries[index]
-    head = json.object().put("number", first + index).put("at", time_text(minutes)).finish()
+    (clock, entry) = entries[index]
+    head = json.object().put("number", first + index).put("at", at(clock, day)).finish()
     "{head.trim_suffix("}")},{json.encode(entry)[1..]}"
   })
 
@@ -101,7 +105,7 @@ test "a handheld learns what was refused, and which records are missing" {
     start([])
     progress = bar.get("/progress")
     expect progress.json_at("gaps") == `[{"first":2,"last":2}]`
-    expect progress.text_at("complete_to") == time_text(1)
+    expect progress.text_at("complete_to") == at(1)
     expect open_place("tent").get("/progress").int_at("last_number") == 0
   })
 }
@@ -170,10 +174,10 @@ test "a clock may be set back to any date" {
   with_server(() => {
     bar = open_place("bar")
     body = `{"records":[{"number":1,"at":"TIME","type":"check_in"}]}`
-    for at in [
+    for date in [
       "1970-01-01T00:00:00.123456789Z", "0000-01-01T00:00:00Z", "0000-01-01T00:00:00+23:00",
     ] {
-      expect bar.post("/records", body.replace("TIME", at)).int_at("saved") == 1
+      expect bar.post("/records", body.replace("TIME", date)).int_at("saved") == 1
       expect bar.get("/progress").int_at("last_number") == 1
     }
   })
@@ -211,7 +215,7 @@ fn with_busy_bar(last: Int, entry: Entry, scene: fn()) {
     "insert into device values ('bar', 'bar')",
     """
       insert into record
-      select 'bar', number, '2027-03-01T00:00:00Z', {json.encode(entry)}::text::jsonb
+      select 'bar', number, '2026-06-26T00:00:00Z', {json.encode(entry)}::text::jsonb
       from generate_series(1, {last}::bigint) as number
       """,
   ]
@@ -287,25 +291,25 @@ test "it doesn't matter which of two records with one number comes first" {
 test "a balance is only as current as the handheld that's furthest behind" {
   with_server(() => {
     (bar, second, store) = (open_place("bar"), add_device("bar-2", "bar"), open_place("store"))
-    _ = upload(store, [(30, delivery(100))])
-    _ = upload(bar, [(0, delivery(50)), (480, sale(1))])
+    _ = upload(store, [(30, delivery(100))], day: today)
+    _ = upload(bar, [(0, delivery(50)), (8_00, sale(1))], day: today)
     expect manager().get("/balances").json_at("items.0.current_to") == "null"
 
-    _ = upload(second, [(60, sale(1))])
-    _ = upload(second, [(500, sale(1))], first: 3)
+    _ = upload(second, [(1_00, sale(1))], day: today)
+    _ = upload(second, [(8_20, sale(1))], first: 3, day: today)
     behind = manager().get("/balances?place=bar")
     expect behind.int_at("items.size") == 1 and behind.int_at("items.0.quantity") == 47
-    expect behind.text_at("items.0.current_to") == time_text(60)
-    expect behind.text_at("items.0.settled_to") == time_text(30)
+    expect behind.text_at("items.0.current_to") == at(1_00, today)
+    expect behind.text_at("items.0.settled_to") == at(30, today)
     expect behind.json_at("items.0.devices_with_gaps") == `["bar-2"]`
     expect manager().get("/devices").json_at("items.1.progress.gaps") == `[{"first":2,"last":2}]`
 
-    _ = upload(second, [(90, sale(1))], first: 2)
+    _ = upload(second, [(1_30, sale(1))], first: 2, day: today)
     expect manager().get("/balances").int_at("items.0.minutes_behind") == 60
 
     for id in ["bar", "bar-2"] {
       _ = manager().post("/devices/{id}/retire", "")
-      expect manager().get("/balances").text_at("items.0.current_to") == time_text(500)
+      expect manager().get("/balances").text_at("items.0.current_to") == at(8_20, today)
     }
   })
 }
@@ -314,10 +318,10 @@ test "a shortage waits for a gap to be filled, and what's still missing is then 
   with_server(() => {
     bar = open_place("bar")
     _ = upload(bar, [(0, count(50))])
-    _ = upload(bar, [(60, count(20))], first: 3)
+    _ = upload(bar, [(1_00, count(20))], first: 3)
     expect manager().get("/discrepancies").json_at("items")
       == `[{"place":"bar","product":"lager","kind":"counted_short","quantity":30,`
-        + `"at":"2027-03-01T01:00:00.000Z","status":"waiting","waiting_for":["bar"]}]`
+        + `"at":"2026-06-26T01:00:00.000Z","status":"waiting","waiting_for":["bar"]}]`
 
     _ = upload(bar, [(30, sale(27))], first: 2)
     found = manager().get("/discrepancies")
@@ -344,7 +348,7 @@ test "only the manager sees the stock" {
 fn oversell() -> TestClient {
   bar = open_place("bar")
   _ = upload(open_place("store"), [(0, delivery(100))])
-  _ = upload(bar, [(60, sale(10))])
+  _ = upload(bar, [(1_00, sale(10))])
   bar
 }
 
@@ -358,7 +362,7 @@ test "a confirmed transfer moves once, even after its report turns up" {
   with_server(() => {
     bar = oversell()
     id = first_suggestion()
-    _ = upload(bar, [(70, sale(5))], first: 2)
+    _ = upload(bar, [(1_10, sale(5))], first: 2)
     expect bar.post("/suggestions/{id}/confirm", `{"quantity":24}`).status() == 403
     expect confirm(id, 24).status() == 204
     expect balances() == "bar 9, store 76"
@@ -375,7 +379,7 @@ test "a decision remembers which reports were one trolley, even if their times m
   with_server(() => {
     (store, bar, load) = (open_place("store"), open_place("bar"), trolley("store", "bar", 24))
     _ = upload(store, [(0, delivery(100)), (1, load)])
-    _ = upload(bar, [(2, load), (90, sale(48))], first: 3)
+    _ = upload(bar, [(2, load), (1_30, sale(48))], first: 3)
     expect confirm(first_suggestion(), 24).status() == 204
 
     // The bar's clock went back, so its known report is now at minute 32.
@@ -435,7 +439,7 @@ test "two suggestions for one shelf that are confirmed at once don't both fill i
   with_server(() => {
     bar = open_place("bar")
     for id in ["store", "tent"] { _ = upload(open_place(id), [(0, delivery(5))]) }
-    _ = upload(bar, [(60, sale(10))])
+    _ = upload(bar, [(1_00, sale(10))])
     listed = manager().get("/suggestions")
     statuses = tasks.map_index(2, i => confirm(listed.text_at("items.{i}.id"), 10).status())
     expect statuses.count(status => status == 204) == 1
@@ -521,18 +525,19 @@ test "a handheld only reports as itself, and only while it's in service" {
 
 // ## A confirmed trolley's own report
 
-// A time on the day before a scene.
-fn clock(hour: Int, minutes: Int = 0) -> Int { (hour - 24) * 60 + minutes }
+data Logged { device: Text, day: Int, clock: Int, entry: Entry }
+type Action = log(Logged) | confirm(Int) | rule(Text) | withdraw(Text)
 
-// A device, a time and what it logged.
-type Logged = (Text, Int, Entry)
+fn logs(device: Str, clock: Int, take entry: Entry, day: Int = 1) -> Action {
+  :log(Logged { device, day, clock, entry })
+}
 
-fn reported(device: Str, minutes: Int, quantity: Int = 24) -> Logged {
-  (device, minutes, trolley("store", "bar", quantity))
+fn reports(device: Str, clock: Int, quantity: Int, trip: Code? = none) -> Action {
+  logs(device, clock, trolley("store", "bar", quantity, trip))
 }
 
 // The manager confirms 24 between the two uploads, which has to leave nothing to look into.
-fn expect_settled(before: [Logged], after: [Logged], left: Str, moves: Int = 0) {
+fn expect_settled(before: [Action], after: [Action], left: Str, moves: Int = 0) {
   with_server(() => {
     crew: Map<Text, TestClient> = Map.of_pairs([
       ("store", open_place("store")),
@@ -541,20 +546,18 @@ fn expect_settled(before: [Logged], after: [Logged], left: Str, moves: Int = 0) 
     ])
 
     var numbers = Map<Text, Int>()
-    opening: List<Logged> = [
-      ("store", clock(10), delivery(100)),
-      ("bar", clock(12), count(0)),
-      ("bar", clock(18), sale(10)),
+    opening: List<Action> = [
+      logs("store", 10_00, delivery(100)),
+      logs("bar", 12_00, count(0)),
+      logs("bar", 18_00, sale(10)),
     ]
-    upload_each(crew, edit numbers, opening)
-    upload_each(crew, edit numbers, before)
+    play(crew, edit numbers, opening)
+    play(crew, edit numbers, before)
     expect manager().get("/suggestions").int_at("items.size") == 1
     expect confirm(first_suggestion(), 24).status() == 204
 
-    upload_each(crew, edit numbers, after)
-    for device, _ in crew {
-      upload_each(crew, edit numbers, [(device, clock(22), :check_in)])
-    }
+    play(crew, edit numbers, after)
+    for device, _ in crew { play(crew, edit numbers, [logs(device, 22_00, :check_in)]) }
 
     expect balances() == left
     expect manager().get("/decisions").int_at("items.0.moves") == moves
@@ -563,71 +566,62 @@ fn expect_settled(before: [Logged], after: [Logged], left: Str, moves: Int = 0) 
   })
 }
 
-fn upload_each(crew: Map<Text, TestClient>, edit numbers: Map<Text, Int>, logged: [Logged]) {
-  for (device, minutes, entry) in logged {
-    numbers.increment(device)
-    expect upload(crew[device], [(minutes, entry)], first: numbers[device]).int_at("saved") == 1
+fn play(crew: Map<Text, TestClient>, edit numbers: Map<Text, Int>, actions: [Action]) {
+  for action in actions {
+    match action {
+      :log(one) => {
+        numbers.increment(one.device)
+        reply = upload(crew[one.device], [(one.clock, one.entry)], numbers[one.device], one.day)
+        expect reply.int_at("saved") == 1
+      }
+      :confirm(quantity) => {
+        expect suggested() == "{quantity} from store"
+        expect confirm(first_suggestion(), quantity).status() == 204
+      }
+      :rule(body) => expect rule(body).status() == 204
+      :withdraw(id) => expect manager().delete("/rulings/{id}").status() == 204
+    }
   }
 }
 
 test "a report that's logged after the bar's count doesn't arrive again" {
-  expect_settled(
-    [("bar", clock(18, 10), count(14))],
-    [reported("store", clock(18, 25))],
-    "bar 14, store 76",
-  )
+  expect_settled([logs("bar", 18_10, count(14))], [reports("store", 18_25, 24)], "bar 14, store 76")
 }
 
 test "a report that's logged after the store's count doesn't leave again" {
-  expect_settled(
-    [("store", clock(18, 10), count(76))],
-    [reported("bar", clock(18, 20))],
-    "bar 14, store 76",
-  )
+  expect_settled([logs("store", 18_10, count(76))], [reports("bar", 18_20, 24)], "bar 14, store 76")
 }
 
 test "a report that's logged after the sale covers it, whatever its quantity" {
   (quantity, left, moves) =
     each((24, "bar 14, store 76", 0), (20, "bar 14, store 76", 4), (30, "bar 20, store 70", 0))
-  expect_settled([], [reported("bar", clock(18, 5), quantity)], left, moves)
+  expect_settled([], [reports("bar", 18_05, quantity)], left, moves)
 }
 
 test "a report that's logged after a run of sales covers them all" {
-  expect_settled(
-    [("bar", clock(19), sale(5))],
-    [reported("runner", clock(19, 30))],
-    "bar 9, store 76",
-  )
+  expect_settled([logs("bar", 19_00, sale(5))], [reports("runner", 19_30, 24)], "bar 9, store 76")
 }
 
 test "a report that's logged before the bar's last count still arrives" {
-  expect_settled([], [reported("store", clock(11, 50))], "bar 14, store 76")
+  expect_settled([], [reports("store", 11_50, 24)], "bar 14, store 76")
 }
 
 test "a report inside the window is booked at its own time" {
   expect_settled(
     [],
-    [reported("store", clock(14)), ("store", clock(15), count(76))],
+    [reports("store", 14_00, 24), logs("store", 15_00, count(76))],
     "bar 14, store 76",
   )
 }
 
 test "a report that's over half an hour late is another trolley" {
-  expect_settled([], [reported("bar", clock(18, 31))], "bar 38, store 52", moves: 24)
+  expect_settled([], [reports("bar", 18_31, 24)], "bar 38, store 52", moves: 24)
 }
 
 // ## Counts inside a confirmation's window
 
-// Day 4 is the one before a scene.
-fn on_day(day: Int, hour: Int, minutes: Int = 0) -> Int { clock(hour + 24 * (day - 4), minutes) }
-
-type Action = log(Logged) | confirm(Int) | rule(Text) | withdraw(Text)
-
-fn store_counts(day: Int, quantity: Int) -> Action {
-  :log(("store", on_day(day, 22), count(quantity)))
-}
-
-fn bar_counts(day: Int, quantity: Int) -> Action { :log(("bar", on_day(day, 23), count(quantity))) }
+fn store_counts(day: Int, quantity: Int) -> Action { logs("store", 22_00, count(quantity), day) }
+fn bar_counts(day: Int, quantity: Int) -> Action { logs("bar", 23_00, count(quantity), day) }
 
 fn suggested() -> Text {
   doc = json.parse(manager().get("/suggestions").body)
@@ -637,30 +631,17 @@ fn suggested() -> Text {
     .join(", ")
 }
 
-// Its status, place, kind, quantity and time.
-type Finding = (Text, Text, Text, Int, Text)
-
-fn findings() -> List<Finding> {
+// Each discrepancy, as in "loss: store counted_short 1 at {at(22_00)}".
+fn findings() -> List<Text> {
   doc = json.parse(manager().get("/discrepancies").body)
-  doc.at("items")
-    .items()
-    .map(
-      one => (
-        "{one.at("status").text()}",
-        "{one.at("place").text()}",
-        "{one.at("kind").text()}",
-        one.at("quantity").int(),
-        "{one.at("at").text()}",
-      )
-    )
-}
-
-fn store_lost(quantity: Int, day: Int) -> Finding {
-  ("loss", "store", "counted_short", quantity, time_text(on_day(day, 22)))
+  doc.at("items").items().map(one => {
+    found = "{one.at("place").text()} {one.at("kind").text()} {one.at("quantity").int()}"
+    "{one.at("status").text()}: {found} at {one.at("at").text()}"
+  })
 }
 
 // `actions` come after the store's delivery of 200 on day 1, and the bar's count of 0 at 12:00.
-fn after_actions(actions: [Action], delivery_hour: Int = 10, scene: fn()) {
+fn after_actions(actions: [Action], delivered_at: Int = 10_00, scene: fn()) {
   with_server(() => {
     crew: Map<Text, TestClient> = Map.of_pairs([
       ("store", open_place("store")),
@@ -674,23 +655,12 @@ fn after_actions(actions: [Action], delivery_hour: Int = 10, scene: fn()) {
 
     var numbers = Map<Text, Int>()
     opening: List<Action> = [
-      :log(("store", on_day(1, delivery_hour), delivery(200))),
-      :log(("bar", on_day(1, 12), count(0))),
+      logs("store", delivered_at, delivery(200)),
+      logs("bar", 12_00, count(0)),
     ]
-    for action in opening + actions {
-      match action {
-        :log(logged) => upload_each(crew, edit numbers, [logged])
-        :confirm(quantity) => {
-          expect suggested() == "{quantity} from store"
-          expect confirm(first_suggestion(), quantity).status() == 204
-        }
-        :rule(body) => expect rule(body).status() == 204
-        :withdraw(id) => expect manager().delete("/rulings/{id}").status() == 204
-      }
-    }
-
+    play(crew, edit numbers, opening + actions)
     for device, _ in crew {
-      upload_each(crew, edit numbers, [(device, on_day(4, 12), :check_in)])
+      play(crew, edit numbers, [logs(device, 12_00, :check_in, day: 4)])
     }
 
     scene()
@@ -698,7 +668,7 @@ fn after_actions(actions: [Action], delivery_hour: Int = 10, scene: fn()) {
 }
 
 // `actions` come after 24 are confirmed from the store, between 12:00 and 23:00 on day 1.
-fn expect_outcome(actions: [Action], left: Str, found: [Finding], to_confirm: Str = "") {
+fn expect_outcome(actions: [Action], left: Str, found: [Text], to_confirm: Str = "") {
   opening: List<Action> = [bar_counts(1, 24), :confirm(24)]
   after_actions(opening + actions, () => {
     expect balances() == left
@@ -709,11 +679,11 @@ fn expect_outcome(actions: [Action], left: Str, found: [Finding], to_confirm: St
 
 test "the next night's small loss doesn't turn a confirmed trolley into a loss" {
   var actions: List<Action> = [store_counts(1, 176), store_counts(2, 175)]
-  if each(false, true) {
-    actions.insert(1, :log(reported("store", on_day(1, 23, 10))))
-  }
+  if each(false, true) { actions.insert(1, reports("store", 23_10, 24)) }
 
-  expect_outcome(actions, "bar 24, store 175", [store_lost(1, day: 2)])
+  expect_outcome(actions, "bar 24, store 175", [
+    "loss: store counted_short 1 at {at(22_00, day: 2)}",
+  ])
 }
 
 test "a confirmed trolley on each of two nights leaves the store once" {
@@ -744,58 +714,50 @@ test "three nights' trolleys leave only the real losses" {
       store_counts(3, 111),
     ],
     "bar 84, store 111",
-    [store_lost(2, day: 1), store_lost(3, day: 3)],
+    [
+      "loss: store counted_short 2 at {at(22_00)}",
+      "loss: store counted_short 3 at {at(22_00, day: 3)}",
+    ],
   )
 }
 
 test "the largest trolley that fits a shortage takes it" {
   expect_outcome(
     [
-      :log(("tent", on_day(1, 12), count(0))),
-      :log(("tent", on_day(1, 23, 30), count(48))),
+      logs("tent", 12_00, count(0)),
+      logs("tent", 23_30, count(48)),
       :confirm(48),
       store_counts(1, 152),
       store_counts(2, 127),
     ],
     "bar 24, store 127, tent 48",
-    [store_lost(1, day: 2)],
+    ["loss: store counted_short 1 at {at(22_00, day: 2)}"],
   )
 }
 
 test "a count at the destination that's over shows that the trolley had arrived" {
   expect_outcome(
-    [:log(("bar-2", on_day(1, 20), count(24))), :log(("bar-2", on_day(1, 21), sale(6)))],
+    [logs("bar-2", 20_00, count(24)), logs("bar-2", 21_00, sale(6))],
     "bar 24, store 176",
-    [("likely_transfer", "bar", "counted_over", 6, time_text(on_day(1, 23)))],
+    ["likely_transfer: bar counted_over 6 at {at(23_00)}"],
     to_confirm: "6 from store",
   )
 }
 
 test "a shortage that's smaller than the trolley is a loss" {
   expect_outcome([store_counts(1, 185), store_counts(2, 161)], "bar 24, store 161", [
-    store_lost(15, day: 1),
+    "loss: store counted_short 15 at {at(22_00)}",
   ])
 }
 
 test "a real loss of a trolley's size is listed a count late" {
   expect_outcome([store_counts(1, 170), store_counts(2, 146)], "bar 24, store 146", [
-    store_lost(6, day: 1),
-    store_lost(24, day: 2),
+    "loss: store counted_short 6 at {at(22_00)}",
+    "loss: store counted_short 24 at {at(22_00, day: 2)}",
   ])
 }
 
 // ## Corrections
-
-// 18_30 is half past six.
-fn day_one(time: Int) -> Int { on_day(1, time / 100, time % 100) }
-
-fn logs(device: Str, time: Int, take entry: Entry) -> Action {
-  :log((device, day_one(time), entry))
-}
-
-fn reports(device: Str, time: Int, quantity: Int, trip: Code? = none) -> Action {
-  logs(device, time, trolley("store", "bar", quantity, trip))
-}
 
 // Each one's quantity, the device and number of each of its reports, and any ruling.
 fn listed_transfers() -> Text {
@@ -812,7 +774,7 @@ fn listed_transfers() -> Text {
   lines.join(", ")
 }
 
-fn expect_books(actions: [Action], moved: Str, left: Str, found: [Finding] = []) {
+fn expect_books(actions: [Action], moved: Str, left: Str, found: [Text] = []) {
   after_actions(actions, () => {
     expect balances() == left
     expect listed_transfers() == moved
@@ -841,7 +803,7 @@ fn voided_count() -> List<Action> {
 
 test "a corrected count keeps the sales since" {
   expect_books(voided_count() + [logs("store", 18_00, count(190))], "", "bar 0, store 180", [
-    ("loss", "store", "counted_short", 10, time_text(on_day(1, 18))),
+    "loss: store counted_short 10 at {at(18_00)}",
   ])
 }
 
@@ -1063,14 +1025,14 @@ fn sold_and_confirmed() -> List<Action> { [logs("bar", 23_00, sale(24)), :confir
 test "a count that's out by a report's excess too accounts for it" {
   late = [store_counts(1, 170), reports("store", 23_10, 30), store_counts(2, 169)]
   expect_books(sold_and_confirmed() + late, "30 by store/3", "bar 6, store 169", [
-    store_lost(1, day: 2),
+    "loss: store counted_short 1 at {at(22_00, day: 2)}",
   ])
 }
 
 test "a partly reported confirmation hides no part of a loss" {
   late = [store_counts(1, 185), reports("store", 23_10, 20)]
   expect_books(sold_and_confirmed() + late, "20 by store/3", "bar 0, store 161", [
-    store_lost(15, day: 1),
+    "loss: store counted_short 15 at {at(22_00)}",
   ])
 }
 
@@ -1081,8 +1043,8 @@ fn ruling_body(
   id: Str,
   names: Str,
   quantity: Int? = none,
-  left: Int? = none,
-  arrived: Int? = none,
+  left: Text? = none,
+  arrived: Text? = none,
 ) -> Text {
   named = names.words().map(name => {
     (device, number) = name.cut('/')
@@ -1092,8 +1054,8 @@ fn ruling_body(
   head = json.object()
     .put("id", id)
     .put("quantity", quantity)
-    .put("left", left.map(at => time_text(at)))
-    .put("arrived", arrived.map(at => time_text(at)))
+    .put("left", left)
+    .put("arrived", arrived)
     .finish()
   head.trim_suffix("}") + `,"reports":[` + named.join(",") + "]}"
 }
@@ -1102,10 +1064,6 @@ fn rule(body: Str) -> Reply { manager().post("/rulings", body) }
 
 fn rules(id: Str, names: Str, quantity: Int? = none) -> Action {
   :rule(ruling_body(id, names, quantity))
-}
-
-fn bar_lost(quantity: Int, time: Int) -> Finding {
-  ("loss", "bar", "counted_short", quantity, time_text(day_one(time)))
 }
 
 // The store logs a trolley at 20:00, and the bar at `time`.
@@ -1120,7 +1078,9 @@ test "two reports that are ruled to be one trolley move once, until that's withd
     expect_books(ruled, "24 by store/2 bar/2 as r", "bar 24, store 176")
   } else {
     unruled = each(logged, ruled + [Action.withdraw("r")])
-    expect_books(unruled, "24 by store/2, 24 by bar/2", "bar 24, store 152", [bar_lost(24, 22_00)])
+    expect_books(unruled, "24 by store/2, 24 by bar/2", "bar 24, store 152", [
+      "loss: bar counted_short 24 at {at(22_00)}",
+    ])
   }
 }
 
@@ -1135,7 +1095,7 @@ fn disputed_trolley() -> List<Action> {
 
 test "a disputed trolley's loss is the sender's" {
   expect_books(disputed_trolley(), "24 disputed by store/2 bar/2", "bar 24, store 152", [
-    store_lost(24, day: 1),
+    "loss: store counted_short 24 at {at(22_00)}",
   ])
 }
 
@@ -1144,9 +1104,10 @@ test "a ruling's quantity ends a dispute, and the loss that it moves still waits
     expect listed_transfers() == "48 by store/2 bar/2 as r"
     listed = manager().get("/transfers")
     expect [0, 1].map(i => listed.int_at("items.0.reports.{i}.quantity")) == [48, 24]
-    expect balances() == "bar 24, store 152" and findings() == [bar_lost(24, 22_30)]
+    expect balances() == "bar 24, store 152"
+      and findings() == ["loss: bar counted_short 24 at {at(22_30)}"]
 
-    _ = upload(new_token_for("store"), [(on_day(4, 13), :check_in)], first: 6)
+    _ = upload(new_token_for("store"), [(13_00, :check_in)], first: 6, day: 4)
     found = manager().get("/discrepancies")
     expect found.text_at("items.0.status") == "waiting"
     expect found.json_at("items.0.waiting_for") == `["store"]`
@@ -1184,7 +1145,7 @@ test "a ruling that's refused changes nothing" {
     before = saved_rows()
     for body in [
       ruling_body("r", "store/2 bar/2", 24),
-      ruling_body("r", "store/2 bar/2", left: 0, arrived: 0),
+      ruling_body("r", "store/2 bar/2", left: at(0), arrived: at(0)),
       ruling_body("r", "store/2"),
       ruling_body("s", "store-2/1 bar/2"),
       ruling_body("s", "store/1"),
@@ -1203,12 +1164,12 @@ test "a ruling that's refused changes nothing" {
       ruling_body("s", "store-2/1", 0),
       ruling_body("s", "store-2/1 store-2/1"),
       ruling_body("s", "store-2/0"),
-      ruling_body("s", "store-2/1", left: 0),
-      ruling_body("s", "store-2/1", arrived: 0),
-      ruling_body("s", "store-2/1", left: 1, arrived: 0),
-      ruling_body("s", "store-2/1", left: 0, arrived: 9 * 60 + 6),
-      ruling_body("s", "store-2/1", left: 0, arrived: 1)
-        .replace(time_text(0), "-004713-11-23T00:00:00Z"),
+      ruling_body("s", "store-2/1", left: at(0)),
+      ruling_body("s", "store-2/1", arrived: at(0)),
+      ruling_body("s", "store-2/1", left: at(1), arrived: at(0)),
+      ruling_body("s", "store-2/1", left: at(0), arrived: at(9_06, today)),
+      ruling_body("s", "store-2/1", left: at(0), arrived: at(1))
+        .replace(at(0), "-004713-11-23T00:00:00Z"),
       ruling_body("Not a code", "store-2/1"),
     ] {
       expect rule(body).status() == 400
@@ -1282,7 +1243,7 @@ test "the other end's report joins a ruled trolley" {
 // ## A ruling's times
 
 fn times(id: Str, names: Str, left: Int, arrived: Int) -> Action {
-  :rule(ruling_body(id, names, left: day_one(left), arrived: day_one(arrived)))
+  :rule(ruling_body(id, names, left: at(left), arrived: at(arrived)))
 }
 
 fn sold_before_it_was_logged() -> List<Action> {
@@ -1291,22 +1252,22 @@ fn sold_before_it_was_logged() -> List<Action> {
 
 test "a trolley that's logged after its first sale is suggested as missing" {
   after_actions(sold_before_it_was_logged(), () => {
-    expect findings() == [("likely_transfer", "bar", "oversold", 10, time_text(day_one(20_00)))]
+    expect findings() == ["likely_transfer: bar oversold 10 at {at(20_00)}"]
     expect suggested() == "10 from store"
   })
 }
 
 test "a ruling's times cover that sale, and are shown" {
   left = each(19_45, 20_00)
-  ruling = ruling_body("r", "bar/3", left: day_one(left), arrived: day_one(20_00))
+  ruling = ruling_body("r", "bar/3", left: at(left), arrived: at(20_00))
   after_actions(sold_before_it_was_logged() + [Action.rule(ruling), :rule(ruling)], () => {
     expect findings() == [] and suggested() == "" and balances() == "bar 14, store 176"
     for listed in [manager().get("/transfers"), manager().get("/rulings")] {
-      expect listed.text_at("items.0.left") == time_text(day_one(left))
-      expect listed.text_at("items.0.arrived") == time_text(day_one(20_00))
+      expect listed.text_at("items.0.left") == at(left)
+      expect listed.text_at("items.0.arrived") == at(20_00)
     }
 
-    expect manager().get("/transfers").text_at("items.0.reports.0.at") == time_text(day_one(20_05))
+    expect manager().get("/transfers").text_at("items.0.reports.0.at") == at(20_05)
   })
 }
 
@@ -1359,13 +1320,13 @@ test "a ruled trolley is only moving between the ruling's times" {
     reports(device, 21_00, 24),
   ]
   after_actions(counted[..] + [times("r", name, 20_00, 20_10)], () => {
-    expect findings() == [(status, "bar", "counted_short", 30, time_text(day_one(time)))]
+    expect findings() == ["{status}: bar counted_short 30 at {at(time)}"]
   })
 }
 
 test "a ruling may be dated up to five minutes ahead" {
   after_actions(logged_apart(), () => {
-    expect rule(ruling_body("r", "bar/2", left: 0, arrived: 9 * 60 + 5)).status() == 204
+    expect rule(ruling_body("r", "bar/2", left: at(0), arrived: at(9_05, today))).status() == 204
   })
 }
 
@@ -1638,7 +1599,7 @@ test "a ruling that's made while a confirmation is worked out has that tried aga
     // They only overlap if enough connections are open.
     _ = tasks.map_index(4, _ => manager().delete("/rulings/none").status())
     id = first_suggestion()
-    ruling = ruling_body("r", "bar/3", left: day_one(19_45), arrived: day_one(20_00))
+    ruling = ruling_body("r", "bar/3", left: at(19_45), arrived: at(20_00))
     statuses =
       tasks.map_index(2, i => (if i == 0 { rule(ruling) } else { confirm(id, 24) }).status())
     expect statuses == [204, 409] and balances() == "bar 14, store 176"
@@ -1680,22 +1641,22 @@ test "two transfers that may be one trolley are a double, until they're ruled on
 // in at 23:00, unless the store is quiet. Returns the store's handheld.
 fn open_for_a_day(at_bar: [(Int, Entry)], is_store_quiet: Bool = false) -> TestClient {
   (store, bar) = (open_place("store"), open_place("bar"))
-  _ = upload(store, [(clock(10), delivery(200))])
-  if not is_store_quiet { check_in(store, 2, clock(23)) }
+  _ = upload(store, [(10_00, delivery(200))])
+  if not is_store_quiet { check_in(store, 2, 23_00) }
 
-  _ = upload(bar, [(clock(12), count(0))] + at_bar)
-  check_in(bar, at_bar.size + 2, clock(23))
+  _ = upload(bar, [(12_00, count(0))] + at_bar)
+  check_in(bar, at_bar.size + 2, 23_00)
   store
 }
 
-fn check_in(device: TestClient, number: Int, minutes: Int) {
-  expect upload(device, [(minutes, :check_in)], first: number).int_at("saved") == 1
+fn check_in(device: TestClient, number: Int, clock: Int) {
+  expect upload(device, [(clock, :check_in)], first: number).int_at("saved") == 1
 }
 
 // It checks in on the hour from 13:00, under each number in turn.
 fn add_runner(numbers: [Int]) {
   runner = add_device("runner", none)
-  for index, number in numbers { check_in(runner, number, clock(13 + index)) }
+  for index, number in numbers { check_in(runner, number, 13_00 + 1_00 * index) }
 }
 
 fn retire(device: Str) {
@@ -1703,15 +1664,16 @@ fn retire(device: Str) {
 }
 
 fn only_verdict() -> Text {
-  [(status, _, kind, quantity, _)] = findings() else panic("not one discrepancy")
-  awaited = manager().get("/discrepancies").json_at("items.0.waiting_for")
-  "{kind} {quantity} {status} {awaited}"
+  listed = manager().get("/discrepancies")
+  expect listed.int_at("items.size") == 1
+  found = "{listed.text_at("items.0.kind")} {listed.int_at("items.0.quantity")}"
+  "{found} {listed.text_at("items.0.status")} {listed.json_at("items.0.waiting_for")}"
 }
 
 test "a retired runner's gap or conflict is still shown, but isn't waited for" {
   (second, field, shown) = each((3, "gaps", `[{"first":2,"last":2}]`), (1, "conflicts", "[1]"))
   with_server(() => {
-    _ = open_for_a_day([(clock(20), sale(10))])
+    _ = open_for_a_day([(20_00, sale(10))])
     add_runner([1, second])
     expect only_verdict() == `oversold 10 waiting ["runner"]`
 
@@ -1729,7 +1691,7 @@ test "a retired runner's gap or conflict is still shown, but isn't waited for" {
 
 test "overselling that has no source is unexplained once the runner is retired" {
   with_server(() => {
-    _ = open_for_a_day([(clock(20), :sale(records.Goods { product: "cider", quantity: 10 }))])
+    _ = open_for_a_day([(20_00, :sale(records.Goods { product: "cider", quantity: 10 }))])
     add_runner([1, 3])
     expect only_verdict() == `oversold 10 waiting ["runner"]`
     retire("runner")
@@ -1739,26 +1701,26 @@ test "overselling that has no source is unexplained once the runner is retired" 
 
 test "retiring the runner doesn't end the wait for the store" {
   with_server(() => {
-    store = open_for_a_day([(clock(20), sale(10))], is_store_quiet: true)
+    store = open_for_a_day([(20_00, sale(10))], is_store_quiet: true)
     add_runner([1, 3])
     expect only_verdict() == `oversold 10 waiting ["runner","store"]`
     retire("runner")
     expect only_verdict() == `oversold 10 waiting ["store"]`
-    check_in(store, 2, clock(23))
+    check_in(store, 2, 23_00)
     expect only_verdict() == "oversold 10 likely_transfer []"
   })
 }
 
 test "a handheld that's put back in service is waited for again" {
   with_server(() => {
-    _ = open_for_a_day([(clock(20), sale(10))])
+    _ = open_for_a_day([(20_00, sale(10))])
     add_runner([1, 3])
     retire("runner")
     runner = new_token_for("runner")
     expect only_verdict() == `oversold 10 waiting ["runner"]`
 
-    check_in(runner, 2, clock(13, 30))
-    check_in(runner, 4, clock(23))
+    check_in(runner, 2, 13_30)
+    check_in(runner, 4, 23_00)
     expect only_verdict() == "oversold 10 likely_transfer []"
   })
 }
@@ -1767,7 +1729,7 @@ test "a shortage is a loss once the runner is retired, unless it left a gap or a
   (numbers, status): (List<Int>, Str) =
     each(([1], "loss"), ([1, 3], "unexplained"), ([1, 1], "unexplained"))
   with_server(() => {
-    _ = open_for_a_day([(clock(19), trolley("store", "bar", 24)), (clock(22), count(20))])
+    _ = open_for_a_day([(19_00, trolley("store", "bar", 24)), (22_00, count(20))])
     add_runner(numbers)
     expect only_verdict() == `counted_short 4 waiting ["runner"]`
     retire("runner")
@@ -1779,15 +1741,15 @@ test "a retired handheld's records still count, and its gap still holds back a b
   with_server(() => {
     _ = open_for_a_day([])
     second = add_device("bar-2", "bar")
-    _ = upload(second, [(clock(19), sale(4))])
-    _ = upload(second, [(clock(20), sale(6))], first: 3)
+    _ = upload(second, [(19_00, sale(4))])
+    _ = upload(second, [(20_00, sale(6))], first: 3)
     expect only_verdict() == `oversold 10 waiting ["bar-2"]`
 
     retire("bar-2")
     expect only_verdict() == "oversold 10 likely_transfer []"
     balance = manager().get("/balances?place=bar")
     expect balance.int_at("items.0.quantity") == -10
-    expect balance.text_at("items.0.current_to") == time_text(clock(19))
+    expect balance.text_at("items.0.current_to") == at(19_00)
     expect balance.json_at("items.0.devices_with_gaps") == `["bar-2"]`
   })
 }
@@ -1804,15 +1766,12 @@ fn dismiss_first() {
   expect manager().post("/suggestions/{first_suggestion()}/dismiss", "").status() == 204
 }
 
-fn bar_oversold(quantity: Int, time: Int, status: Str = "likely_transfer") -> Finding {
-  (status, "bar", "oversold", quantity, time_text(day_one(time)))
-}
-
 test "confirming the second overselling's source leaves the first to its own" {
-  after_actions(oversold_twice() + [logs("tent", 10_00, delivery(24))], delivery_hour: 19, () => {
+  after_actions(oversold_twice() + [logs("tent", 10_00, delivery(24))], delivered_at: 19_00, () => {
     expect suggested() == "24 from tent, 24 from store"
     expect confirm(suggestion_at(1), 24).status() == 204
-    expect findings() == [bar_oversold(24, 14_00)] and suggested() == "24 from tent"
+    expect findings() == ["likely_transfer: bar oversold 24 at {at(14_00)}"]
+      and suggested() == "24 from tent"
 
     expect confirm(first_suggestion(), 24).status() == 204
     expect balances() == "bar 0, store 176, tent 0" and findings() == []
@@ -1821,10 +1780,10 @@ test "confirming the second overselling's source leaves the first to its own" {
 
 test "it also leaves one that has no source, or whose source was dismissed" {
   is_dismissed = each(false, true)
-  after_actions(oversold_twice(), delivery_hour: if is_dismissed { 10 } else { 19 }, () => {
+  after_actions(oversold_twice(), delivered_at: if is_dismissed { 10_00 } else { 19_00 }, () => {
     if is_dismissed { dismiss_first() }
     expect confirm(first_suggestion(), each(24, 48)).status() == 204
-    expect findings() == [bar_oversold(24, 14_00, "unexplained")] and suggested() == ""
+    expect findings() == ["unexplained: bar oversold 24 at {at(14_00)}"] and suggested() == ""
   })
 }
 
@@ -1837,19 +1796,21 @@ test "it does so even if both sources were counted short before the first" {
   after_actions(oversold_twice() + counted, () => {
     expect suggested() == "24 from store, 24 from tent"
     expect confirm(suggestion_at(1), 24).status() == 204
-    expect findings()[1..] == [bar_oversold(24, 14_00)] and suggested() == "24 from store"
+    expect findings()[1..] == ["likely_transfer: bar oversold 24 at {at(14_00)}"]
+      and suggested() == "24 from store"
 
-    own = [(day_one(12_30), trolley("tent", "bar", 24)), (on_day(4, 12), Entry.check_in)]
-    _ = upload(add_device("runner", none), own)
+    runner = add_device("runner", none)
+    _ = upload(runner, [(12_30, trolley("tent", "bar", 24))])
+    _ = upload(runner, [(12_00, :check_in)], first: 2, day: 4)
     expect manager().get("/decisions").int_at("items.0.moves") == 0
-    expect findings()[1..] == [bar_oversold(24, 14_00)]
+    expect findings()[1..] == ["likely_transfer: bar oversold 24 at {at(14_00)}"]
   })
 }
 
 test "one report can take the place of a confirmation for each overselling" {
   after_actions(oversold_twice(), () => {
     for _ in 0..2 { expect confirm(first_suggestion(), 24).status() == 204 }
-    _ = upload(add_device("store-3", "store"), [(day_one(13_00), trolley("store", "bar", 48))])
+    _ = upload(add_device("store-3", "store"), [(13_00, trolley("store", "bar", 48))])
     expect [0, 1].map(i => manager().get("/decisions").int_at("items.{i}.moves")) == [0, 0]
     expect balances() == "bar 0, store 152" and findings() == []
   })
@@ -1862,29 +1823,26 @@ fn first_window(path: Str) -> List<Text> {
   ["after", "by", "until"].map(field => "{listed.text_at("items.0.window.{field}")}")
 }
 
-fn window_of(after: Int, by: Int) -> List<Text> {
-  [after, by, by].map(time => time_text(day_one(time)))
-}
+fn window_of(after: Int, by: Int) -> List<Text> { [after, by, by].map(time => at(time)) }
 
 test "a source that's dismissed for a can at lunchtime is suggested for the evening" {
   after_actions([logs("bar", 13_00, sale(1))], () => {
     dismiss_first()
     expect first_window("/decisions") == window_of(12_00, 13_00)
 
-    closing = (day_one(23_00), Entry.check_in)
-    _ = upload(add_device("bar-3", "bar"), [(day_one(20_00), sale(48)), closing])
+    closing = (23_00, Entry.check_in)
+    _ = upload(add_device("bar-3", "bar"), [(20_00, sale(48)), closing])
     expect suggested() == "48 from store"
 
-    counted = [(day_one(18_00), count(200)), (day_one(22_00), count(152)), closing]
+    counted = [(18_00, count(200)), (22_00, count(152)), closing]
     _ = upload(add_device("store-3", "store"), counted)
     expect suggested() == "48 from store"
     expect first_window("/suggestions") == window_of(18_00, 20_00)
-    expect findings() == [bar_oversold(49, 13_00), short_at_ten("store", 48)]
+    expect findings() == [
+      "likely_transfer: bar oversold 49 at {at(13_00)}",
+      "likely_transfer: store counted_short 48 at {at(22_00)}",
+    ]
   })
-}
-
-fn short_at_ten(place: Str, quantity: Int) -> Finding {
-  ("likely_transfer", place, "counted_short", quantity, time_text(day_one(22_00)))
 }
 
 // ## Stock that's passed on
@@ -1900,7 +1858,10 @@ test "the part of a confirmed trolley that went on to another bar is suggested" 
     expect suggested() == "24 from store, 24 from store"
     expect confirm(suggestion_at(1), 48).status() == 204
     expect suggested() == "24 from tent"
-    expect findings() == [bar_oversold(24, 20_00), short_at_ten("tent", 24)]
+    expect findings() == [
+      "likely_transfer: bar oversold 24 at {at(20_00)}",
+      "likely_transfer: tent counted_short 24 at {at(22_00)}",
+    ]
 
     expect confirm(first_suggestion(), 24).status() == 204
     expect balances() == "bar 0, store 152, tent 24" and findings() == []
@@ -1919,8 +1880,8 @@ test "a trolley isn't suggested as its own source" {
 // The store is 24 short, and the bar's handheld, which this returns, has sent only its number 2.
 fn short_behind_a_gap() -> TestClient {
   (store, bar) = (open_place("store"), open_place("bar"))
-  _ = upload(store, [(clock(10), delivery(200)), (clock(22), count(176)), (clock(23), :check_in)])
-  check_in(bar, 2, clock(23))
+  _ = upload(store, [(10_00, delivery(200)), (22_00, count(176)), (23_00, :check_in)])
+  check_in(bar, 2, 23_00)
   bar
 }
 
@@ -1929,10 +1890,10 @@ test "a shortage waits for the gap that holds its receipt, and its balance is as
     bar = short_behind_a_gap()
     expect only_verdict() == `counted_short 24 waiting ["bar"]`
     balance = manager().get("/balances")
-    expect balance.text_at("items.0.settled_to") == time_text(clock(23))
+    expect balance.text_at("items.0.settled_to") == at(23_00)
     expect balance.json_at("items.0.devices_with_gaps") == "[]"
 
-    _ = upload(bar, [(clock(20), trolley("store", "bar", 24))])
+    _ = upload(bar, [(20_00, trolley("store", "bar", 24))])
     expect balances() == "bar 24, store 176" and findings() == []
   })
 }
@@ -1942,7 +1903,7 @@ test "it's unexplained if that handheld is retired, and a loss if the gap held n
     _ = short_behind_a_gap()
     retire("bar")
     expect only_verdict() == "counted_short 24 unexplained []"
-    check_in(new_token_for("bar"), 1, clock(13))
+    check_in(new_token_for("bar"), 1, 13_00)
     expect only_verdict() == "counted_short 24 loss []"
   })
 }
