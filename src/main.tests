@@ -352,7 +352,11 @@ fn oversell() -> TestClient {
   bar
 }
 
-fn first_suggestion() -> Text { manager().get("/suggestions").text_at("items.0.id") }
+fn suggestion_id(position: Int = 0) -> Text {
+  manager().get("/suggestions").text_at("items.{position}.id")
+}
+
+fn dismiss(id: Str) -> Reply { manager().post("/suggestions/{id}/dismiss", "") }
 
 fn confirm(id: Str, quantity: Int) -> Reply {
   manager().post("/suggestions/{id}/confirm", json.object().put("quantity", quantity).finish())
@@ -361,7 +365,7 @@ fn confirm(id: Str, quantity: Int) -> Reply {
 test "a confirmed transfer moves once, even after its report turns up" {
   with_server(() => {
     bar = oversell()
-    id = first_suggestion()
+    id = suggestion_id()
     _ = upload(bar, [(1_10, sale(5))], first: 2)
     expect bar.post("/suggestions/{id}/confirm", `{"quantity":24}`).status() == 403
     expect confirm(id, 24).status() == 204
@@ -380,7 +384,7 @@ test "a decision remembers which reports were one trolley, even if their times m
     (store, bar, load) = (open_place("store"), open_place("bar"), trolley("store", "bar", 24))
     _ = upload(store, [(0, delivery(100)), (1, load)])
     _ = upload(bar, [(2, load), (1_30, sale(48))], first: 3)
-    expect confirm(first_suggestion(), 24).status() == 204
+    expect confirm(suggestion_id(), 24).status() == 204
 
     // The bar's clock went back, so its known report is now at minute 32.
     _ = upload(store, [(2, load)], first: 3)
@@ -392,7 +396,7 @@ test "a decision remembers which reports were one trolley, even if their times m
 test "a suggestion can't be confirmed once a report has overtaken it" {
   with_server(() => {
     _ = oversell()
-    id = first_suggestion()
+    id = suggestion_id()
     _ = upload(add_device("runner", none), [(50, trolley("store", "bar", each(6, 24)))])
     expect confirm(id, 10).status() == 404
   })
@@ -401,7 +405,7 @@ test "a suggestion can't be confirmed once a report has overtaken it" {
 test "what a confirmation leaves over is a new suggestion" {
   with_server(() => {
     _ = oversell()
-    for _ in 0..2 { expect confirm(first_suggestion(), 5).status() == 204 }
+    for _ in 0..2 { expect confirm(suggestion_id(), 5).status() == 204 }
     expect balances() == "bar 0, store 90"
   })
 }
@@ -409,26 +413,22 @@ test "what a confirmation leaves over is a new suggestion" {
 test "a decision can be withdrawn" {
   with_server(() => {
     bar = oversell()
-    id = first_suggestion()
+    id = suggestion_id()
     expect bar.post("/suggestions/{id}/dismiss", "").status() == 403
-    reply = if each(true, false) {
-      confirm(id, 10)
-    } else {
-      manager().post("/suggestions/{id}/dismiss", "")
-    }
+    reply = if each(true, false) { confirm(id, 10) } else { dismiss(id) }
 
     expect reply.status() == 204 and manager().get("/suggestions").int_at("items.size") == 0
 
     expect bar.delete("/decisions/{id}").status() == 403
     expect manager().delete("/decisions/{id}").status() == 204
-    expect first_suggestion() == id and balances() == "bar -10, store 100"
+    expect suggestion_id() == id and balances() == "bar -10, store 100"
   })
 }
 
 test "of two different answers at once, only one is taken" {
   with_server(() => {
     _ = oversell()
-    id = first_suggestion()
+    id = suggestion_id()
     statuses = tasks.map_index(2, i => confirm(id, 10 + i).status())
     expect statuses.has(204) and statuses.has(409)
     expect balances() == if statuses[0] == 204 { "bar 0, store 90" } else { "bar 1, store 89" }
@@ -451,7 +451,7 @@ test "whatever fails, a confirmation that's sent again moves its stock once" {
   set_time_limit(5m)
   with_server(() => {
     _ = oversell()
-    id = first_suggestion()
+    id = suggestion_id()
     _ = simulate(() => confirm(id, 5))
     expect confirm(id, 5).status() == 204
     expect balances() == "bar -5, store 95"
@@ -489,7 +489,7 @@ fn expect_manager_only(handhelds: [TestClient], method: Str, path: Str, body: St
 test "only the manager changes places, devices and decisions, and that loses no record" {
   with_server(() => {
     handhelds = [oversell(), add_device("runner", none)]
-    (id, uploaded) = (first_suggestion(), saved_records())
+    (id, uploaded) = (suggestion_id(), saved_records())
     expect_manager_only(handhelds, "POST", "/places", `{"id":"tent","name":"Tent"}`, 200)
     expect_manager_only(handhelds, "POST", "/places", `{"id":"bar","name":"My bar"}`, 200)
     expect_manager_only(handhelds, "POST", "/devices", `{"id":"bar-2","place":"bar"}`, 201)
@@ -523,10 +523,18 @@ test "a handheld only reports as itself, and only while it's in service" {
   })
 }
 
-// ## A confirmed trolley's own report
+// ## A day at the festival
 
 data Logged { device: Text, day: Int, clock: Int, entry: Entry }
-type Action = log(Logged) | confirm(Int) | rule(Text) | withdraw(Text)
+
+type Action =
+  | log(Logged)
+  | skip_number(Text)  // The handheld's next record never arrives, which leaves a gap.
+  | confirm(Int)  // The only suggestion has to be for that quantity from the store.
+  | choose(position: Int, quantity: Int)  // Confirms one of the suggestions.
+  | dismiss(position: Int)
+  | rule(Text)
+  | withdraw(Text)  // A ruling.
 
 fn logs(device: Str, clock: Int, take entry: Entry, day: Int = 1) -> Action {
   :log(Logged { device, day, clock, entry })
@@ -536,86 +544,135 @@ fn reports(device: Str, clock: Int, quantity: Int, trip: Code? = none) -> Action
   logs(device, clock, trolley("store", "bar", quantity, trip))
 }
 
-// The manager confirms 24 between the two uploads, which has to leave nothing to look into.
-fn expect_settled(before: [Action], after: [Action], left: Str, moves: Int = 0) {
-  with_server(() => {
-    crew: Map<Text, TestClient> = Map.of_pairs([
-      ("store", open_place("store")),
-      ("bar", open_place("bar")),
-      ("runner", add_device("runner", none)),
-    ])
+const place_ids: List<Text> = ["store", "bar", "tent"]
 
-    var numbers = Map<Text, Int>()
-    opening: List<Action> = [
-      logs("store", 10_00, delivery(100)),
-      logs("bar", 12_00, count(0)),
-      logs("bar", 18_00, sale(10)),
-    ]
-    play(crew, edit numbers, opening)
-    play(crew, edit numbers, before)
-    expect manager().get("/suggestions").int_at("items.size") == 1
-    expect confirm(first_suggestion(), 24).status() == 204
+data Handheld { client: TestClient, last_number: Int = 0 }
 
-    play(crew, edit numbers, after)
-    for device, _ in crew { play(crew, edit numbers, [logs(device, 22_00, :check_in)]) }
+// A handheld is registered when it's first named. "bar" and "bar-2" are the bar's, and one that
+// isn't named after a place is a runner's.
+type Crew { handhelds: Map<Text, Handheld> = Map() }
 
-    expect balances() == left
-    expect manager().get("/decisions").int_at("items.0.moves") == moves
-    expect manager().get("/discrepancies").json_at("items") == "[]"
-    expect manager().get("/suggestions").json_at("items") == "[]"
-  })
+// The store takes a delivery of 200, and the bar counts 0 at 12:00.
+fn open_festival(delivered_at: Int = 10_00) -> Crew {
+  for place in place_ids { _ = add_place(place) }
+  var crew = Crew {}
+  crew.play([logs("store", delivered_at, delivery(200)), logs("bar", 12_00, count(0))])
+  crew
 }
 
-fn play(crew: Map<Text, TestClient>, edit numbers: Map<Text, Int>, actions: [Action]) {
+fn Crew.play(edit self, actions: [Action]) {
   for action in actions {
     match action {
       :log(one) => {
-        numbers.increment(one.device)
-        reply = upload(crew[one.device], [(one.clock, one.entry)], numbers[one.device], one.day)
+        number = @next_number(one.device)
+        reply = upload(@handhelds[one.device].client, [(one.clock, one.entry)], number, one.day)
         expect reply.int_at("saved") == 1
       }
+      :skip_number(device) => _ = @next_number(device)
       :confirm(quantity) => {
         expect suggested() == "{quantity} from store"
-        expect confirm(first_suggestion(), quantity).status() == 204
+        expect confirm(suggestion_id(), quantity).status() == 204
       }
+      :choose(position, quantity) =>
+        expect confirm(suggestion_id(position), quantity).status() == 204
+      :dismiss(position) => expect dismiss(suggestion_id(position)).status() == 204
       :rule(body) => expect rule(body).status() == 204
       :withdraw(id) => expect manager().delete("/rulings/{id}").status() == 204
     }
   }
 }
 
+fn Crew.next_number(edit self, device: Str) -> Int {
+  if not @handhelds.has(device) {
+    (name, _) = device.cut('-')
+    @handhelds[device] = Handheld {
+      client: add_device(device, if place_ids.has(name) { name } else { none }),
+    }
+  }
+
+  @handhelds[device].last_number += 1
+  @handhelds[device].last_number
+}
+
+// Every handheld checks in, so that none is waited for up to then.
+fn Crew.check_in(edit self, clock: Int = 23_00, day: Int = 1) {
+  @play(@handhelds.keys().map(device => logs(device, clock, :check_in, day)))
+}
+
+// Opens the festival, plays the actions, and has everyone check in when they're long past.
+fn after_actions(actions: [Action], scene: fn()) {
+  with_server(() => {
+    var crew = open_festival()
+    crew.play(actions)
+    crew.check_in(12_00, day: 4)
+    scene()
+  })
+}
+
+// The one confirmation `moves` that much itself, and leaves nothing to look into.
+fn expect_all_settled(moves: Int, left: Str) {
+  expect manager().get("/decisions").int_at("items.0.moves") == moves
+  expect balances() == left and findings() == [] and suggested() == ""
+}
+
+fn expect_confirmation(actions: [Action], moves: Int, left: Str) {
+  after_actions(actions, () => expect_all_settled(moves, left))
+}
+
+// ## A confirmed trolley's own report
+
+// The bar sells 10 at 18:00, and the manager confirms 24 between `before` and `after`.
+fn expect_settled(before: [Action], after: [Action], left: Str, moves: Int = 0) {
+  with_server(() => {
+    var crew = open_festival()
+    crew.play([logs("bar", 18_00, sale(10))] + before)
+    expect manager().get("/suggestions").int_at("items.size") == 1
+    crew.play([Action.choose(position: 0, quantity: 24)] + after)
+    crew.check_in(22_00)
+    expect_all_settled(moves, left)
+  })
+}
+
 test "a report that's logged after the bar's count doesn't arrive again" {
-  expect_settled([logs("bar", 18_10, count(14))], [reports("store", 18_25, 24)], "bar 14, store 76")
+  expect_settled(
+    [logs("bar", 18_10, count(14))],
+    [reports("store", 18_25, 24)],
+    "bar 14, store 176",
+  )
 }
 
 test "a report that's logged after the store's count doesn't leave again" {
-  expect_settled([logs("store", 18_10, count(76))], [reports("bar", 18_20, 24)], "bar 14, store 76")
+  expect_settled(
+    [logs("store", 18_10, count(176))],
+    [reports("bar", 18_20, 24)],
+    "bar 14, store 176",
+  )
 }
 
 test "a report that's logged after the sale covers it, whatever its quantity" {
   (quantity, left, moves) =
-    each((24, "bar 14, store 76", 0), (20, "bar 14, store 76", 4), (30, "bar 20, store 70", 0))
+    each((24, "bar 14, store 176", 0), (20, "bar 14, store 176", 4), (30, "bar 20, store 170", 0))
   expect_settled([], [reports("bar", 18_05, quantity)], left, moves)
 }
 
 test "a report that's logged after a run of sales covers them all" {
-  expect_settled([logs("bar", 19_00, sale(5))], [reports("runner", 19_30, 24)], "bar 9, store 76")
+  expect_settled([logs("bar", 19_00, sale(5))], [reports("runner", 19_30, 24)], "bar 9, store 176")
 }
 
 test "a report that's logged before the bar's last count still arrives" {
-  expect_settled([], [reports("store", 11_50, 24)], "bar 14, store 76")
+  expect_settled([], [reports("store", 11_50, 24)], "bar 14, store 176")
 }
 
 test "a report inside the window is booked at its own time" {
   expect_settled(
     [],
-    [reports("store", 14_00, 24), logs("store", 15_00, count(76))],
-    "bar 14, store 76",
+    [reports("store", 14_00, 24), logs("store", 15_00, count(176))],
+    "bar 14, store 176",
   )
 }
 
 test "a report that's over half an hour late is another trolley" {
-  expect_settled([], [reports("bar", 18_31, 24)], "bar 38, store 52", moves: 24)
+  expect_settled([], [reports("bar", 18_31, 24)], "bar 38, store 152", moves: 24)
 }
 
 // ## Counts inside a confirmation's window
@@ -637,33 +694,6 @@ fn findings() -> List<Text> {
   doc.at("items").items().map(one => {
     found = "{one.at("place").text()} {one.at("kind").text()} {one.at("quantity").int()}"
     "{one.at("status").text()}: {found} at {one.at("at").text()}"
-  })
-}
-
-// `actions` come after the store's delivery of 200 on day 1, and the bar's count of 0 at 12:00.
-fn after_actions(actions: [Action], delivered_at: Int = 10_00, scene: fn()) {
-  with_server(() => {
-    crew: Map<Text, TestClient> = Map.of_pairs([
-      ("store", open_place("store")),
-      ("bar", open_place("bar")),
-      ("tent", open_place("tent")),
-      ("carrier", add_device("carrier", none)),
-      ("carrier-2", add_device("carrier-2", none)),
-      ("bar-2", add_device("bar-2", "bar")),
-      ("store-2", add_device("store-2", "store")),
-    ])
-
-    var numbers = Map<Text, Int>()
-    opening: List<Action> = [
-      logs("store", delivered_at, delivery(200)),
-      logs("bar", 12_00, count(0)),
-    ]
-    play(crew, edit numbers, opening + actions)
-    for device, _ in crew {
-      play(crew, edit numbers, [logs(device, 12_00, :check_in, day: 4)])
-    }
-
-    scene()
   })
 }
 
@@ -1100,14 +1130,17 @@ test "a disputed trolley's loss is the sender's" {
 }
 
 test "a ruling's quantity ends a dispute, and the loss that it moves still waits for a gap" {
-  after_actions(disputed_trolley() + [rules("r", "store/2 bar/2", 48)], () => {
+  with_server(() => {
+    var crew = open_festival()
+    crew.play(disputed_trolley() + [rules("r", "store/2 bar/2", 48)])
+    crew.check_in(12_00, day: 4)
     expect listed_transfers() == "48 by store/2 bar/2 as r"
     listed = manager().get("/transfers")
     expect [0, 1].map(i => listed.int_at("items.0.reports.{i}.quantity")) == [48, 24]
     expect balances() == "bar 24, store 152"
       and findings() == ["loss: bar counted_short 24 at {at(22_30)}"]
 
-    _ = upload(new_token_for("store"), [(13_00, :check_in)], first: 6, day: 4)
+    crew.play([:skip_number("store"), logs("store", 13_00, :check_in, day: 4)])
     found = manager().get("/discrepancies")
     expect found.text_at("items.0.status") == "waiting"
     expect found.json_at("items.0.waiting_for") == `["store"]`
@@ -1371,13 +1404,6 @@ test "a correction to another place drops out of a ruling, and is free to rule o
 
 // ## Rulings and confirmations
 
-fn expect_confirmation(actions: [Action], moves: Int, left: Str) {
-  after_actions(actions, () => {
-    expect manager().get("/decisions").int_at("items.0.moves") == moves
-    expect balances() == left and findings() == [] and suggested() == ""
-  })
-}
-
 test "a ruling's times decide whether a report takes a confirmation's place" {
   (time, ruled, moves, left): (Int, List<Action>, Int, Str) = each(
     (21_30, [], 24, "bar 24, store 152"),
@@ -1420,7 +1446,7 @@ test "a confirmation stays whole if rulings part one seen trolley and join two o
 }
 
 test "a late report that joins those two leaves the parted one in the confirmation's place" {
-  after_actions(one_of_three_parted() + [reports("carrier", 17_20, 24)], () => {
+  after_actions(one_of_three_parted() + [reports("runner", 17_20, 24)], () => {
     expect manager().get("/decisions").int_at("items.0.moves") == 0
     expect suggested() == "24 from store"
   })
@@ -1436,13 +1462,13 @@ test "a trolley that the manager saw isn't the confirmed one just because it's r
 fn parted_by_a_void() -> List<Action> {
   [
     reports("store", 20_00, 24),
-    reports("carrier", 20_25, 24),
+    reports("runner", 20_25, 24),
     reports("bar", 20_50, 24),
     reports("store", 20_55, 6, "t"),
     reports("bar", 20_56, 6, "t"),
     logs("bar", 21_10, sale(54)),
     :confirm(24),
-    logs("carrier", 21_20, void(1)),
+    logs("runner", 21_20, void(1)),
   ]
 }
 
@@ -1454,14 +1480,14 @@ test "a part that a void split off isn't left over because of a ruling" {
     [rules("r", "store/2")],
     parted(),
     [times("r", "store/2", 20_00, 20_10)],
-    [reports("carrier", 23_00, 6), rules("r", "store/3 bar/3 carrier/3")],
+    [reports("runner", 23_00, 6), rules("r", "store/3 bar/3 runner/3")],
   )
   expect_confirmation(parted_by_a_void() + ruled, 24, "bar 24, store 122")
 }
 
 test "nor is it because of another trolley's late report or correction" {
   late = each(
-    [reports("carrier", 21_35, 6, "t"), logs("carrier", 21_40, :check_in)],
+    [reports("runner", 21_35, 6, "t"), logs("runner", 21_40, :check_in)],
     [logs("bar", 21_35, void(3)), reports("bar", 20_56, 6, "t")],
     [logs("store", 21_35, void(3)), reports("store", 20_55, 5, "t")],
   )
@@ -1518,12 +1544,12 @@ test "a ruling on a trolley as it's listed leaves none over, and draws in no oth
     reports("store", 20_00, 24),
     reports("bar", 20_10, 12),
     reports("store", 20_20, 24, "t"),
-    reports("carrier", 21_00, 12, "t"),
+    reports("runner", 21_00, 12, "t"),
     logs("bar", 21_10, sale(48)),
     :confirm(24),
   ]
   quantity: Int? = each(none, 12)
-  ruled = [rules("r", "store/3 carrier/1", quantity), rules("s", "store/2")]
+  ruled = [rules("r", "store/3 runner/1", quantity), rules("s", "store/2")]
   after_actions(seen + ruled[..each(1, 2)], () => {
     expect manager().get("/transfers").int_at("items.1.reports.size") == 2
     expect manager().get("/decisions").int_at("items.0.moves") == 24
@@ -1533,17 +1559,17 @@ test "a ruling on a trolley as it's listed leaves none over, and draws in no oth
 test "ruling on one of two disputed trolleys as it's listed leaves both as they were" {
   seen: List<Action> = [
     logs("bar", 19_05, sale(24)),
-    reports("carrier", 19_20, 24),
+    reports("runner", 19_20, 24),
     reports("bar", 19_40, 6),
-    reports("carrier-2", 20_00, 24),
+    reports("runner-2", 20_00, 24),
     reports("store", 20_25, 6),
     :confirm(24),
   ]
   quantity: Int? = each(none, 24)
-  after_actions(seen + [rules("r", "carrier-2/1 store/2", quantity)], () => {
+  after_actions(seen + [rules("r", "runner-2/1 store/2", quantity)], () => {
     expect manager().get("/decisions").int_at("items.0.moves") == 24
     expect balances() == "bar 30, store 146"
-    expect listed_transfers().starts_with("6 disputed by carrier/1 bar/3, 24")
+    expect listed_transfers().starts_with("6 disputed by runner/1 bar/3, 24")
   })
 }
 
@@ -1598,7 +1624,7 @@ test "a ruling that's made while a confirmation is worked out has that tried aga
   after_actions(sold_before_it_was_logged(), () => {
     // They only overlap if enough connections are open.
     _ = tasks.map_index(4, _ => manager().delete("/rulings/none").status())
-    id = first_suggestion()
+    id = suggestion_id()
     ruling = ruling_body("r", "bar/3", left: at(19_45), arrived: at(20_00))
     statuses =
       tasks.map_index(2, i => (if i == 0 { rule(ruling) } else { confirm(id, 24) }).status())
@@ -1637,18 +1663,6 @@ test "two transfers that may be one trolley are a double, until they're ruled on
 
 // ## Retired handhelds
 
-// The store takes in 200 at 10:00, and the bar counts 0 at 12:00 and then logs `at_bar`. Both check
-// in at 23:00, unless the store is quiet. Returns the store's handheld.
-fn open_for_a_day(at_bar: [(Int, Entry)], is_store_quiet: Bool = false) -> TestClient {
-  (store, bar) = (open_place("store"), open_place("bar"))
-  _ = upload(store, [(10_00, delivery(200))])
-  if not is_store_quiet { check_in(store, 2, 23_00) }
-
-  _ = upload(bar, [(12_00, count(0))] + at_bar)
-  check_in(bar, at_bar.size + 2, 23_00)
-  store
-}
-
 fn check_in(device: TestClient, number: Int, clock: Int) {
   expect upload(device, [(clock, :check_in)], first: number).int_at("saved") == 1
 }
@@ -1672,8 +1686,7 @@ fn only_verdict() -> Text {
 
 test "a retired runner's gap or conflict is still shown, but isn't waited for" {
   (second, field, shown) = each((3, "gaps", `[{"first":2,"last":2}]`), (1, "conflicts", "[1]"))
-  with_server(() => {
-    _ = open_for_a_day([(20_00, sale(10))])
+  after_actions([logs("bar", 20_00, sale(10))], () => {
     add_runner([1, second])
     expect only_verdict() == `oversold 10 waiting ["runner"]`
 
@@ -1684,36 +1697,38 @@ test "a retired runner's gap or conflict is still shown, but isn't waited for" {
     expect only_verdict() == "oversold 10 likely_transfer []"
     expect manager().get("/devices").json_at("items.1.progress.{field}") == shown
 
-    expect confirm(first_suggestion(), 24).status() == 204
+    expect confirm(suggestion_id(), 24).status() == 204
     expect balances() == "bar 14, store 176" and findings() == []
   })
 }
 
 test "overselling that has no source is unexplained once the runner is retired" {
-  with_server(() => {
-    _ = open_for_a_day([(20_00, :sale(records.Goods { product: "cider", quantity: 10 }))])
-    add_runner([1, 3])
-    expect only_verdict() == `oversold 10 waiting ["runner"]`
-    retire("runner")
-    expect only_verdict() == "oversold 10 unexplained []"
-  })
+  after_actions(
+    [logs("bar", 20_00, :sale(records.Goods { product: "cider", quantity: 10 }))],
+    () => {
+      add_runner([1, 3])
+      expect only_verdict() == `oversold 10 waiting ["runner"]`
+      retire("runner")
+      expect only_verdict() == "oversold 10 unexplained []"
+    },
+  )
 }
 
 test "retiring the runner doesn't end the wait for the store" {
   with_server(() => {
-    store = open_for_a_day([(20_00, sale(10))], is_store_quiet: true)
+    var crew = open_festival()
+    crew.play([logs("bar", 20_00, sale(10)), logs("bar", 23_00, :check_in)])
     add_runner([1, 3])
     expect only_verdict() == `oversold 10 waiting ["runner","store"]`
     retire("runner")
     expect only_verdict() == `oversold 10 waiting ["store"]`
-    check_in(store, 2, 23_00)
+    crew.play([logs("store", 23_00, :check_in)])
     expect only_verdict() == "oversold 10 likely_transfer []"
   })
 }
 
 test "a handheld that's put back in service is waited for again" {
-  with_server(() => {
-    _ = open_for_a_day([(20_00, sale(10))])
+  after_actions([logs("bar", 20_00, sale(10))], () => {
     add_runner([1, 3])
     retire("runner")
     runner = new_token_for("runner")
@@ -1728,8 +1743,7 @@ test "a handheld that's put back in service is waited for again" {
 test "a shortage is a loss once the runner is retired, unless it left a gap or a conflict" {
   (numbers, status): (List<Int>, Str) =
     each(([1], "loss"), ([1, 3], "unexplained"), ([1, 1], "unexplained"))
-  with_server(() => {
-    _ = open_for_a_day([(19_00, trolley("store", "bar", 24)), (22_00, count(20))])
+  after_actions([reports("bar", 19_00, 24), logs("bar", 22_00, count(20))], () => {
     add_runner(numbers)
     expect only_verdict() == `counted_short 4 waiting ["runner"]`
     retire("runner")
@@ -1739,10 +1753,9 @@ test "a shortage is a loss once the runner is retired, unless it left a gap or a
 
 test "a retired handheld's records still count, and its gap still holds back a balance's time" {
   with_server(() => {
-    _ = open_for_a_day([])
-    second = add_device("bar-2", "bar")
-    _ = upload(second, [(19_00, sale(4))])
-    _ = upload(second, [(20_00, sale(6))], first: 3)
+    var crew = open_festival()
+    crew.check_in()
+    crew.play([logs("bar-2", 19_00, sale(4)), :skip_number("bar-2"), logs("bar-2", 20_00, sale(6))])
     expect only_verdict() == `oversold 10 waiting ["bar-2"]`
 
     retire("bar-2")
@@ -1760,29 +1773,28 @@ fn oversold_twice() -> List<Action> {
   [logs("bar", 14_00, sale(24)), logs("bar", 15_00, delivery(5)), logs("bar", 20_00, sale(29))]
 }
 
-fn suggestion_at(index: Int) -> Text { manager().get("/suggestions").text_at("items.{index}.id") }
-
-fn dismiss_first() {
-  expect manager().post("/suggestions/{first_suggestion()}/dismiss", "").status() == 204
-}
-
 test "confirming the second overselling's source leaves the first to its own" {
-  after_actions(oversold_twice() + [logs("tent", 10_00, delivery(24))], delivered_at: 19_00, () => {
+  with_server(() => {
+    var crew = open_festival(delivered_at: 19_00)
+    crew.play(oversold_twice() + [logs("tent", 10_00, delivery(24))])
+    crew.check_in()
     expect suggested() == "24 from tent, 24 from store"
-    expect confirm(suggestion_at(1), 24).status() == 204
+    crew.play([:choose(position: 1, quantity: 24)])
     expect findings() == ["likely_transfer: bar oversold 24 at {at(14_00)}"]
-      and suggested() == "24 from tent"
+    expect suggested() == "24 from tent"
 
-    expect confirm(first_suggestion(), 24).status() == 204
+    crew.play([:choose(position: 0, quantity: 24)])
     expect balances() == "bar 0, store 176, tent 0" and findings() == []
   })
 }
 
 test "it also leaves one that has no source, or whose source was dismissed" {
-  is_dismissed = each(false, true)
-  after_actions(oversold_twice(), delivered_at: if is_dismissed { 10_00 } else { 19_00 }, () => {
-    if is_dismissed { dismiss_first() }
-    expect confirm(first_suggestion(), each(24, 48)).status() == 204
+  (delivered_at, dismissed): (Int, List<Action>) =
+    each((19_00, []), (10_00, [:dismiss(position: 0)]))
+  with_server(() => {
+    var crew = open_festival(delivered_at)
+    crew.play(oversold_twice() + dismissed + [Action.choose(position: 0, quantity: each(24, 48))])
+    crew.check_in()
     expect findings() == ["unexplained: bar oversold 24 at {at(14_00)}"] and suggested() == ""
   })
 }
@@ -1793,24 +1805,25 @@ test "it does so even if both sources were counted short before the first" {
     logs("tent", 13_00, count(0)),
     logs("store", 13_00, count(176)),
   ]
-  after_actions(oversold_twice() + counted, () => {
+  first = "likely_transfer: bar oversold 24 at {at(14_00)}"
+  with_server(() => {
+    var crew = open_festival()
+    crew.play(oversold_twice() + counted)
+    crew.check_in()
     expect suggested() == "24 from store, 24 from tent"
-    expect confirm(suggestion_at(1), 24).status() == 204
-    expect findings()[1..] == ["likely_transfer: bar oversold 24 at {at(14_00)}"]
-      and suggested() == "24 from store"
+    crew.play([:choose(position: 1, quantity: 24)])
+    expect findings()[1..] == [first] and suggested() == "24 from store"
 
-    runner = add_device("runner", none)
-    _ = upload(runner, [(12_30, trolley("tent", "bar", 24))])
-    _ = upload(runner, [(12_00, :check_in)], first: 2, day: 4)
+    crew.play([logs("runner", 12_30, trolley("tent", "bar", 24))])
+    crew.check_in()
     expect manager().get("/decisions").int_at("items.0.moves") == 0
-    expect findings()[1..] == ["likely_transfer: bar oversold 24 at {at(14_00)}"]
+    expect findings()[1..] == [first]
   })
 }
 
 test "one report can take the place of a confirmation for each overselling" {
-  after_actions(oversold_twice(), () => {
-    for _ in 0..2 { expect confirm(first_suggestion(), 24).status() == 204 }
-    _ = upload(add_device("store-3", "store"), [(13_00, trolley("store", "bar", 48))])
+  both = List.filled(2, Action.choose(position: 0, quantity: 24))
+  after_actions(oversold_twice() + both + [reports("store", 13_00, 48)], () => {
     expect [0, 1].map(i => manager().get("/decisions").int_at("items.{i}.moves")) == [0, 0]
     expect balances() == "bar 0, store 152" and findings() == []
   })
@@ -1826,16 +1839,16 @@ fn first_window(path: Str) -> List<Text> {
 fn window_of(after: Int, by: Int) -> List<Text> { [after, by, by].map(time => at(time)) }
 
 test "a source that's dismissed for a can at lunchtime is suggested for the evening" {
-  after_actions([logs("bar", 13_00, sale(1))], () => {
-    dismiss_first()
+  with_server(() => {
+    var crew = open_festival()
+    crew.play([logs("bar", 13_00, sale(1)), :dismiss(position: 0)])
     expect first_window("/decisions") == window_of(12_00, 13_00)
 
-    closing = (23_00, Entry.check_in)
-    _ = upload(add_device("bar-3", "bar"), [(20_00, sale(48)), closing])
+    crew.play([logs("bar", 20_00, sale(48))])
     expect suggested() == "48 from store"
 
-    counted = [(18_00, count(200)), (22_00, count(152)), closing]
-    _ = upload(add_device("store-3", "store"), counted)
+    crew.play([logs("store", 18_00, count(200)), logs("store", 22_00, count(152))])
+    crew.check_in()
     expect suggested() == "48 from store"
     expect first_window("/suggestions") == window_of(18_00, 20_00)
     expect findings() == [
@@ -1856,21 +1869,21 @@ test "the part of a confirmed trolley that went on to another bar is suggested" 
   ]
   after_actions(logged, () => {
     expect suggested() == "24 from store, 24 from store"
-    expect confirm(suggestion_at(1), 48).status() == 204
+    expect confirm(suggestion_id(1), 48).status() == 204
     expect suggested() == "24 from tent"
     expect findings() == [
       "likely_transfer: bar oversold 24 at {at(20_00)}",
       "likely_transfer: tent counted_short 24 at {at(22_00)}",
     ]
 
-    expect confirm(first_suggestion(), 24).status() == 204
+    expect confirm(suggestion_id(), 24).status() == 204
     expect balances() == "bar 0, store 152, tent 24" and findings() == []
   })
 }
 
 test "a trolley isn't suggested as its own source" {
   load = trolley("tent", "bar", 24)
-  after_actions([logs(each("bar", "carrier"), 20_00, load), logs("tent", 20_05, load)], () => {
+  after_actions([logs(each("bar", "runner"), 20_00, load), logs("tent", 20_05, load)], () => {
     expect suggested() == "24 from store"
   })
 }
