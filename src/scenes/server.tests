@@ -80,6 +80,8 @@ pub fn confirm(id: Str, quantity: Int) -> Reply {
 
 pub fn dismiss(id: Str) -> Reply { manager().post("/suggestions/{id}/dismiss", "") }
 
+pub fn withdraw_decision(id: Str) { expect manager().delete("/decisions/{id}").status() == 204 }
+
 // `names` are as in "store/2 bar/3".
 pub fn ruling_body(
   id: Str,
@@ -148,6 +150,15 @@ pub fn suggested() -> Text {
 
 pub fn suggestion_id(position: Int = 0) -> Text {
   manager().get("/suggestions").text_at("items.{position}.id")
+}
+
+// Each decision's id, outcome and quantity, and how much it still moves.
+pub fn decided(query: Str = "") -> List<Text> {
+  doc = json.parse(manager().get("/decisions{query}").body)
+  doc.at("items").items().map(one => {
+    quantity = one.at("quantity").opt_int().map(number => "{number}") else "none"
+    "{one.at("id").text()} {one.at("outcome").text()} {quantity}, moves {one.at("moves").int()}"
+  })
 }
 
 // ## Saved rows

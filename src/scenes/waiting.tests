@@ -114,6 +114,26 @@ test "a retired handheld's records still count, and its gap still holds back a b
   })
 }
 
+test "a retired runner that never sent its first record leaves nothing settled, and no loss" {
+  with_server(() => {
+    var crew = open_festival()
+    crew.play([logs("store", 22_00, count(190)), :skip_number("runner")])
+    crew.check_in()
+    retire("runner")
+    expect manager().get("/devices").json_at("items.1")
+      == `{"id":"runner","place":null,"is_retired":true,"progress":{"last_number":2,`
+        + `"gaps":[{"first":1,"last":1}],"conflicts":[],"complete_to":null}}`
+
+    balance = manager().get("/balances?place=store")
+    expect balance.int_at("items.0.quantity") == 190
+    expect balance.text_at("items.0.counted_at") == at(22_00)
+    expect balance.text_at("items.0.current_to") == at(23_00)
+    expect balance.json_at("items.0.settled_to") == "null"
+    expect balance.json_at("items.0.devices_with_gaps") == `["runner"]`
+    expect findings() == ["unexplained: store counted_short 10 at {at(22_00)}"]
+  })
+}
+
 // ## A gap that may hold a receipt
 
 // The store is 24 short, and the bar's handheld, which this returns, has sent only its number 2.
