@@ -8,7 +8,7 @@ import pathlib
 import sys
 
 sys.path.append(str(pathlib.Path(__file__).resolve().parent.parent / "test"))
-from harness import add_device, add_place, call, listed, record, server, timed
+from harness import add_device, add_place, call, listed, record, server, timed, upload
 
 STORE, BAR, PRODUCT = "s" * 40, "b" * 40, "p" * 40
 MOST = 1_000_000_000
@@ -23,8 +23,8 @@ def sale(number):
     return record(number, number, "sale", product=PRODUCT, quantity=MOST)
 
 
-def upload(token, records, status=200):
-    return call("POST", "/records", {"records": list(records)}, token, status)
+def expect_refused(token, batch, status):
+    call("POST", "/records", {"records": batch}, token, status)
 
 
 with server():
@@ -32,13 +32,11 @@ with server():
     add_place(BAR)
     store, bar = add_device(STORE, STORE), add_device(BAR, BAR)
 
-    upload(bar, map(sale, range(1, 1002)), status=400)
-    for first in range(1, 20_001, 1000):
-        upload(bar, map(transfer, range(first, first + 1000)))
-    upload(bar, [transfer(20_001)], status=409)
-    for first in range(20_001, 200_001, 1000):
-        upload(bar, map(sale, range(first, first + 1000)))
-    upload(bar, [sale(200_001)], status=409)
+    expect_refused(bar, [sale(n) for n in range(1, 1002)], 400)
+    upload(bar, [transfer(n) for n in range(1, 20_001)])
+    expect_refused(bar, [transfer(20_001)], 409)
+    upload(bar, [sale(n) for n in range(20_001, 200_001)])
+    expect_refused(bar, [sale(200_001)], 409)
     upload(bar, [sale(200_000)])
     upload(store, [record(MOST, 20_001, "count", product=PRODUCT, quantity=MOST)])
 
@@ -82,8 +80,7 @@ with server():
     load = {"from": "cellar", "to": "tent", "product": "gin", "quantity": 1}
     reports = [record(n, 300_060, "transfer", **load) for n in range(1, 20_001)]
     counts = [record(n, n, "count", product="gin", quantity=MOST) for n in range(2, 200_001)]
-    for token, records in [(runner, reports), (cellar, counts)]:
-        for first in range(0, len(records), 1000):
-            upload(token, records[first : first + 1000])
+    upload(runner, reports)
+    upload(cellar, counts)
     assert [item["quantity"] for item in listed("/balances?product=gin")] == [MOST - 20_000, 0]
     assert listed("/discrepancies?product=gin") == []

@@ -9,7 +9,7 @@ import ./samples {
   Pause, Site, Sketch, Small, correct_some_reports, count, crew, delivery, log, sale, sketched,
   trolley,
 }
-import ./suggestions
+import ./suggestions { confirm_all }
 
 // Each place has a second handheld, whose times aren't held back by the first one's.
 fn full_crew() -> List<Device> {
@@ -92,7 +92,7 @@ test "reports outside their windows bring back nothing that any confirmation exp
   var uploaded = sketched(sketches), devices = crew(), rng = random.new(seed)
   before = Festival.of(devices, uploaded)
   suggested = suggestions.suggest(before)
-  decided = suggested.map(one => one.decide("id", Quantity.of(one.quantity), before))
+  decided = confirm_all(before)
   confirmed = Festival.of(devices, uploaded, decided)
 
   for index, one in suggested {
@@ -129,8 +129,7 @@ test "entering reports again changes nothing, before a confirmation or after it"
 
   // The manager may see a correction without the record that it corrects.
   before = Festival.of(crew(), uploaded[..earlier.size] + uploaded[earlier.size + later.size..])
-  decided =
-    suggestions.suggest(before).map(one => one.decide("id", Quantity.of(one.quantity), before))
+  decided = confirm_all(before)
   settled = Festival.of(crew(), uploaded, decided)
   for _ in 0..2 {
     correct_some_reports(edit uploaded, edit rng)
@@ -153,8 +152,7 @@ test "a second handheld that logs the same dockets changes nothing" (
   }
 
   before = Festival.of(full_crew(), uploaded[..earlier.size])
-  decided =
-    suggestions.suggest(before).map(one => one.decide("id", Quantity.of(one.quantity), before))
+  decided = confirm_all(before)
   (once, twice) = (
     Festival.of(full_crew(), uploaded, decided),
     Festival.of(full_crew(), uploaded + repeats, decided),
@@ -304,8 +302,7 @@ fn expect_each_to_move_once(trips: [(Trip, Cases)]) {
 
   known += log("bar", [(left + 60, sale(sent))])
   before = Festival.of(devices, known)
-  decided =
-    suggestions.suggest(before).map(one => one.decide("id", Quantity.of(one.quantity), before))
+  decided = confirm_all(before)
   after = Festival.of(devices, known + late, decided)
   expect after.ledgers.map(one => one.quantity) == [0, 1_000_000 - sent]
 }

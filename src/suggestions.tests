@@ -104,7 +104,7 @@ test "when a bar's stock has all shown up, each trolley from the store is sugges
 
 // ## Decisions
 
-fn confirm_all(assembled: Festival) -> List<Decision> {
+pub fn confirm_all(assembled: Festival) -> List<Decision> {
   suggest(assembled).map(one => one.decide("id", Quantity.of(one.quantity), assembled))
 }
 

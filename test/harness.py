@@ -47,11 +47,16 @@ def add_device(device, place):
     return call("POST", "/devices", {"id": device, "place": place}, status=201)["token"]
 
 
-def flood(place, records):
-    add_place(place)
-    token = add_device(place, place)
+def upload(token, records):
+    """Sends any number of records, in the largest batches that are allowed."""
     for first in range(0, len(records), 1000):
         call("POST", "/records", {"records": records[first : first + 1000]}, token)
+
+
+def flood(place, records):
+    """Adds a place, and has a handheld with the same id upload the records."""
+    add_place(place)
+    upload(add_device(place, place), records)
 
 
 def record(number, second, kind, **fields):

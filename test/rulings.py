@@ -1,6 +1,6 @@
 #!/usr/bin/env python3
 """Has a handheld fill its quota around the manager's rulings, and expects the lists to answer."""
-from harness import add_device, add_place, call, listed, record, server, timed
+from harness import add_device, add_place, call, listed, record, server, timed, upload
 
 
 def report(number, second, bar, **label):
@@ -11,11 +11,6 @@ def report(number, second, bar, **label):
 def rule(ruling, *names):
     reports = [{"device": device, "number": number} for device, number in names]
     call("POST", "/rulings", {"id": ruling, "reports": reports}, status=204)
-
-
-def upload(token, records):
-    for first in range(0, len(records), 1000):
-        call("POST", "/records", {"records": records[first : first + 1000]}, token)
 
 
 def expect_listed(bar, transfers, doubles, moves):
