@@ -307,7 +307,7 @@ fn expect_each_to_move_once(trips: [(Trip, Cases)]) {
   expect after.ledgers.map(one => one.quantity) == [0, 1_000_000 - sent]
 }
 
-test "so does each of a run of different sizes, once both ends have reported" (
+test "each of a run of trolleys of different sizes moves once, when both ends have reported" (
   trips: List<(Trip, Cases)>,
 ) {
   expect_each_to_move_once(trips)
@@ -621,7 +621,7 @@ test "a count doesn't move a report that's dated inside the window" {
     == "bar 14, store 52, store counted_short 24"
 }
 
-test "nor does it move that report's excess, though it accounts for the rest" {
+test "a count doesn't move the excess of a report inside the window, though it accounts for the rest" {
   expect books_after([
     ("runner", 710, load(10)),
     ("store", 900, count(84)),

@@ -306,7 +306,7 @@ test "an excess goes with its trolley if the count is out by that too, at either
   expect listed_after([arrives(4, report)], [7, 1]) == [1, 1]
 }
 
-test "otherwise an excess needs both counts to agree" {
+test "an excess that doesn't go with its trolley only crosses a count if both counts agree" {
   expect listed_after([leaves(4, :late(6))], [-5, -1]) == [-1, 1]
   expect listed_after([leaves(4, :late(6))], [-2, -5]) == [-2, 1]
   expect listed_after([leaves(4, :late(6))], [-2, -4]) == [0, 0]

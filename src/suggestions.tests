@@ -183,7 +183,9 @@ test "a source that's dismissed for its shortage isn't suggested again for its s
   expect suggest(Festival.of(crew(), uploaded + later, decided)).map(one => one.quantity) == [5]
 }
 
-test "a dismissed source is never suggested for that discrepancy again" (sketches: List<Sketch>) {
+test "a source is never suggested again for a discrepancy that it was dismissed for" (
+  sketches: List<Sketch>,
+) {
   uploaded = sketched(sketches)
 
   // The manager may not have seen the counts yet.
@@ -253,7 +255,7 @@ test "a confirmation settles what its suggestion explained, and nothing before t
   }
 }
 
-test "nor does it settle what another source was confirmed for, once that's withdrawn" (
+test "a confirmation doesn't settle what another source was confirmed for, once that's withdrawn" (
   sketches: List<Sketch>,
 ) {
   uploaded = sketched(sketches)
@@ -274,7 +276,7 @@ test "nor does it settle what another source was confirmed for, once that's with
   }
 }
 
-test "nor a sale that's uploaded later, from before its source had the stock" {
+test "a confirmation doesn't settle a sale that's uploaded later, from before its source had stock" {
   known = log("store", [(1140, delivery(200))]) + log("bar", [(1200, sale(24))], first: 2)
   uploaded = known + log("bar", [(840, sale(24))])
   bar = Festival.of(crew(), uploaded, confirm_all(Festival.of(crew(), known))).ledgers[0]
@@ -439,7 +441,7 @@ test "a confirmed trolley that its source couldn't fill isn't suggested to go ba
   expect after.ledgers[0].quantity == -24 and suggest(after) == []
 }
 
-test "nor is stock that has been passed on in the meantime, unless there was other stock to send" {
+test "stock that was passed on isn't suggested to go back, unless there was other stock to send" {
   (first, onward) = (trolley("store", "tent", 24), trolley("tent", "bar", 24))
   (own, expected) = each((0, ""), (10, "10 bar to store had_stock"))
   uploaded = log("runner", [(10, first), (15, onward)])

@@ -40,7 +40,7 @@ test "a place's handhelds log one trolley if the docket is the same, within half
   expect moved([first, second, from_handheld("third", report(role, 31, trip: "a"))]) == [24, 24]
 }
 
-test "other reports from one end stay apart" {
+test "reports from one end stay apart unless a place's handhelds give the same docket" {
   (first, second) = each(
     (report(:receiver, 0), report(:receiver, 1)),
     (report(:receiver, 0, trip: "a"), report(:receiver, 1)),

@@ -48,7 +48,7 @@ test "any place's gap or conflict is waited for" {
   expect called(heard + check_in("tent", 99, each(1, 3))) == "waiting tent"
 }
 
-test "a quiet place only matters if it handles the product or has traded with this one" {
+test "a shortage only waits for a quiet place that handles the product or has traded with its own" {
   heard = short_bar() + check_in("runner", 90)
   gin = records.Load { from: "tent", to: "bar", product: "gin", quantity: 1 }
   expect called(heard + check_in("tent", 0)) == "loss"
@@ -56,7 +56,7 @@ test "a quiet place only matters if it handles the product or has traded with th
   expect called(heard + log("tent", [(0, :transfer(gin))])).starts_with("waiting tent,")
 }
 
-test "a place has traded with this one once a trolley is confirmed, but not if it's dismissed" {
+test "two places have traded once a trolley between them is confirmed, but not if it's dismissed" {
   gin = records.Goods { product: "gin", quantity: 5 }
   (at_bar, at_tent) =
     each((Entry.sale(gin), Entry.delivery(gin)), (Entry.delivery(gin), Entry.sale(gin)))
@@ -87,7 +87,7 @@ test "a trolley that may not have arrived by the count isn't a loss" {
   expect called(uploaded, ["store", "runner"]) == status
 }
 
-test "nor is one that left at the very time of the count, or just half an hour before" {
+test "a trolley that left at the very time of a count, or just half an hour before, isn't a loss" {
   (sent, status) = each((60, "unexplained"), (30, "unexplained"), (29, "loss"))
   uploaded = log("store", [(0, delivery(24)), (sent, trolley("store", "tent", 24))])
     + log("tent", [(0, count(5)), (60, count(5))])

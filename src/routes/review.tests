@@ -67,17 +67,20 @@ fn expect_little_work_when_ruled(habit: Habit, rut: Rut, size: Int, limit: Durat
   })
 }
 
-test "so it does with rulings and doubles" (habit: Habit, rut: Rut) {
+test "whatever a handheld keeps repeating, the work for rulings and doubles stays in proportion" (
+  habit: Habit,
+  rut: Rut,
+) {
   set_time_limit(5m)
   expect_little_work_when_ruled(habit, rut, 6_000, 100ms)
 }
 
-test "so it does if a ruled report is corrected thousands of times over" {
+test "the work stays in proportion if a ruled report is corrected thousands of times over" {
   set_time_limit(5m)
   expect_little_work_when_ruled([(:void_first, 1), (:receive, 1)], :product_and_time, 30_000, 200ms)
 }
 
-test "so it does if thousands of seen trolleys turn out to be corrections of a ruled one" {
+test "the work stays in proportion if thousands of seen trolleys are corrections of a ruled one" {
   set_time_limit(5m)
   load = samples.trolley("store", "bar", 1_000_000, "a")
   uploaded = log("store", [

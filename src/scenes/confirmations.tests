@@ -81,7 +81,7 @@ fn expect_outcome(actions: [Action], left: Str, found: [Text], to_confirm: Str =
   })
 }
 
-test "the next night's small loss doesn't turn a confirmed trolley into a loss" {
+test "a small loss on the next night doesn't turn a confirmed trolley into a loss" {
   var actions: List<Action> = [store_counts(1, 176), store_counts(2, 175)]
   if each(false, true) { actions.insert(1, reports("store", 23_10, 24)) }
 
@@ -98,7 +98,7 @@ test "a confirmed trolley on each of two nights leaves the store once" {
   )
 }
 
-test "the second night's trolley is suggested whole" {
+test "after one night's trolley is confirmed, the second night's is suggested whole" {
   expect_outcome(
     [store_counts(1, 176), store_counts(2, 128), bar_counts(2, 72), :confirm(48)],
     "bar 72, store 128",

@@ -202,7 +202,7 @@ test "a trolley that's logged after its first sale is suggested as missing" {
   })
 }
 
-test "a ruling's times cover that sale, and are shown" {
+test "a ruling's times cover a sale from before the trolley was logged, and are shown" {
   left = each(19_45, 20_00)
   ruling = ruling_body("r", "bar/3", left: at(left), arrived: at(20_00))
   after_actions(sold_before_it_was_logged() + [Action.rule(ruling), :rule(ruling)], () => {

@@ -49,7 +49,7 @@ test "a confirmation stays whole if rulings part one seen trolley and join two o
   )
 }
 
-test "a late report that joins those two leaves the parted one in the confirmation's place" {
+test "a late report that joins two seen trolleys leaves a parted third in the confirmation's place" {
   after_actions(one_of_three_parted() + [reports("runner", 17_20, 24)], () => {
     expect manager().get("/decisions").int_at("items.0.moves") == 0
     expect suggested() == "24 from store"
@@ -89,7 +89,7 @@ test "a part that a void split off isn't left over because of a ruling" {
   expect_confirmation(parted_by_a_void() + ruled, 24, "bar 24, store 122")
 }
 
-test "nor is it because of another trolley's late report or correction" {
+test "a part that a void split off isn't left over by another trolley's late report or correction" {
   late = each(
     [reports("runner", 21_35, 6, "t"), logs("runner", 21_40, :check_in)],
     [logs("bar", 21_35, void(3)), reports("bar", 20_56, 6, "t")],
@@ -98,7 +98,7 @@ test "nor is it because of another trolley's late report or correction" {
   expect_confirmation(parted_by_a_void() + late, 24, "bar 24, store 122")
 }
 
-test "nor is it because its own report is entered again" {
+test "a part that a void split off isn't left over because its own report is entered again" {
   again = [logs("bar", 21_35, void(2)), reports("bar", 20_50, 24)]
   expect_confirmation(parted_by_a_void() + again, 24, "bar 24, store 122")
 }

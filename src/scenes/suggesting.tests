@@ -78,7 +78,7 @@ test "confirming the second overselling's source leaves the first to its own" {
   })
 }
 
-test "it also leaves one that has no source, or whose source was dismissed" {
+test "confirming the second overselling leaves a first that has no source, or a dismissed one" {
   (delivered_at, dismissed): (Int, List<Action>) =
     each((19_00, []), (10_00, [:dismiss(position: 0)]))
   with_server(() => {
@@ -89,7 +89,7 @@ test "it also leaves one that has no source, or whose source was dismissed" {
   })
 }
 
-test "it does so even if both sources were counted short before the first" {
+test "confirming the second overselling leaves the first, even if both sources were short before it" {
   counted = [
     logs("tent", 10_00, delivery(24)),
     logs("tent", 13_00, count(0)),

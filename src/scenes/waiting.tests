@@ -157,7 +157,7 @@ test "a shortage waits for the gap that holds its receipt, and its balance is as
   })
 }
 
-test "it's unexplained if that handheld is retired, and a loss if the gap held no receipt" {
+test "a shortage behind a retired handheld's gap is unexplained, and a loss once that's filled" {
   with_server(() => {
     _ = short_behind_a_gap()
     retire("bar")
