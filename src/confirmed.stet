@@ -1,8 +1,9 @@
 // What a confirmed trolley moves at each end, and roughly when, with or without its reports.
-import ./decisions { Cover, Share, Standing }
+import ./decisions { Cover }
 import ./ledger { Shelf }
 import ./placing { Confirmation, Move, RoughTime }
 import ./records { Stamp, ahead_of_records }
+import ./sharing { Share, Standing }
 import ./transfers { Route, Transfer, Window, pairing_window }
 
 // Some or all of a confirmed trolley's load.
@@ -55,7 +56,7 @@ pub fn unreported(standing: Standing, confirmation: Size) -> Part? {
 pub fn reported(transfer: Transfer, shares: [Share]) -> List<Part> {
   require shares.size > 0
   proved require every share in shares { share.quantity > 0 }
-  proved require decisions.shared(shares) <= transfer.load()
+  proved require sharing.shared(shares) <= transfer.load()
   claim every part in result { part.route == transfer.route and part.quantity > 0 }
   claim result.sum(part => part.quantity) == transfer.load()
   claim every part in result {

@@ -1,9 +1,9 @@
 // Says which devices a shelf's stock depends on, and how far their records reach.
 import ./codes { Code }
-import ./decisions { Standing }
 import ./festival { Festival, Logged, Tracked }
 import ./ledger { Shelf }
 import ./records { Device, Record }
+import ./sharing { Standing }
 import ./timeline
 import ./transfers { Route, Transfer }
 

@@ -29,13 +29,6 @@ pub data Cover { from: Moment?, until: Moment }
 pub data Sight { free: List<Report>, ruled: List<Ruled> }
 pub Sight is Json { is_saved = true }
 
-// `moves` is how much of what was confirmed no late report has taken over.
-pub data Standing { decision: Decision, moves: Size }
-
-// The part of a reported trolley that took the place of a confirmation with this window.
-// `confirmation` is its position among the standings.
-pub data Share { confirmation: Size, window: Window, cover: Cover?, quantity: Int }
-
 // It dismissed the route's source, or confirmed another for the same shelf.
 pub fn Decision.rules_out(self, route: Route) -> Bool {
   @route.destination() == route.destination() and (@route == route) == (@confirmed is none)
@@ -58,7 +51,7 @@ fn is_ruled_away(transfer: Transfer, window: Window) -> Bool {
     and (is_too_early(times.arrived, window) or is_too_late(times.left, window))
 }
 
-fn fits(transfer: Transfer, route: Route, window: Window) -> Bool {
+pub fn fits(transfer: Transfer, route: Route, window: Window) -> Bool {
   transfer.route == route
     and not is_ruled_away(transfer, window)
     and (transfer.ruled_times() is not none or is_reported_near(transfer, window))
@@ -67,7 +60,7 @@ fn fits(transfer: Transfer, route: Route, window: Window) -> Bool {
 fn name_of(report: Report) -> Text { "{report.stamp.device}/{report.stamp.number}" }
 
 // The name under which the manager knew of the report. It may have been corrected since.
-fn Decision.name_for(self, report: Report, known: Set<Text>) -> Text? {
+pub fn Decision.name_for(self, report: Report, known: Set<Text>) -> Text? {
   proved require every name: Text { known.has(name) == @known_reports.has(name) }
   claim (result is not none) == was_known(report, self)
   claim every name: Text { goes_by(report, name, self) == (result == name) }
@@ -153,125 +146,17 @@ fn still_stands(ruled: Ruled, still_ruled: Set<Name>) -> Bool {
   names.any(name => still_ruled.has(name))
 }
 
-// A confirmed trolley's own report may still turn up, and then takes the confirmation's place.
-// `reported` is in order of time, and the windows that end first take the earliest of them.
-// Also returns the shares of each of `reported`.
-pub fn standings(decided: [Decision], reported: [Transfer]) -> (List<Standing>, List<List<Share>>) {
-  claim is_permutation(result.0.map(one => one.decision), decided)
-  claim are_shared_out(result.0, reported, result.1)
-
-  var shares = List.filled(reported.size, List<Share>())
-  var unclaimed = reported.map(transfer => Int(transfer.quantity())), found = List<Standing>()
-  by_end = decided.sorted_by(one => one.window.until)
-  for confirmation, decision in by_end {
-    invariant found.size == confirmation
-      and identical(found.map(one => one.decision), by_end[..confirmation])
-    invariant shares.size == reported.size and unclaimed.size == reported.size
-    invariant every i in 0..reported.size {
-      0 <= unclaimed[i] and unclaimed[i] == reported[i].load() - shared(shares[i])
-    }
-
-    invariant every i in 0..reported.size {
-      every share in shares[i] {
-        share.confirmation < confirmation and share.is_of(by_end[share.confirmation], i, reported)
-      }
-    }
-
-    invariant every n in 0..found.size {
-      found[n].moves >= 0
-        and found[n].moves + taken_from(n, shares) == (found[n].decision.confirmed else 0)
-    }
-
-    invariant every n in confirmation..by_end.size { taken_from(n, shares) == 0 }
-    invariant every one in found {
-      every i in 0..reported.size {
-        if one.moves > 0 and is_late_report(reported[i], one.decision) { unclaimed[i] == 0 }
-      }
-    }
-
-    var moves: Int = decision.confirmed else 0
-    known = Set.of(decision.known_reports)
-    extra = split_off(reported, decision, known)
-    for index, transfer in reported {
-      invariant shares.size == reported.size and unclaimed.size == reported.size
-      invariant every i in 0..reported.size {
-        0 <= unclaimed[i] and unclaimed[i] == reported[i].load() - shared(shares[i])
-      }
-
-      invariant every i in 0..reported.size {
-        every share in shares[i] {
-          share.confirmation <= confirmation
-            and share.is_of(by_end[share.confirmation], i, reported)
-        }
-      }
-
-      invariant every n in 0..found.size {
-        found[n].moves + taken_from(n, shares) == (found[n].decision.confirmed else 0)
-      }
-
-      invariant moves >= 0
-        and moves + taken_from(confirmation, shares) == (decision.confirmed else 0)
-      invariant every n in confirmation + 1..by_end.size { taken_from(n, shares) == 0 }
-      invariant every one in found {
-        every i in 0..reported.size {
-          if one.moves > 0 and is_late_report(reported[i], one.decision) { unclaimed[i] == 0 }
-        }
-      }
-
-      invariant every i in 0..index {
-        if moves > 0 and is_late_report(reported[i], decision) { unclaimed[i] == 0 }
-      }
-
-      if moves == 0 { break }
-
-      room = unseen(transfer, decision, known, extra.get(index))
-      taken_over = min(moves, min(unclaimed[index], room))
-      moves -= taken_over
-      unclaimed[index] -= taken_over
-      if taken_over > 0 {
-        shares[index].push(Share {
-          confirmation,
-          window: decision.window,
-          cover: decision.cover,
-          quantity: taken_over,
-        })
-      }
-    }
-
-    found.push(Standing { decision, moves })
-  }
-
-  (found, shares)
-}
-
-// How much of the transfer could be what was confirmed. `extra` is what `split_off` found of it.
-fn unseen(transfer: Transfer, decision: Decision, known: Set<Text>, extra: Quantity?) -> Size {
-  proved require every name: Text { known.has(name) == decision.known_reports.has(name) }
-  claim result
-    == if is_late_report(transfer, decision) {
-      transfer.load()
-    } else if is_near(transfer, decision) {
-      extra else 0
-    } else {
-      0
-    }
-
-  if not fits(transfer, decision.route, decision.window) { return 0 }
-  prove is_near(transfer, decision)
-  if transfer.has_report(report => decision.name_for(report, known) is not none) {
-    extra else 0
-  } else {
-    transfer.quantity()
-  }
-}
-
 // A report that the manager knew of, and the position of the transfer that has it now.
 data Known { report: Report, is_corrected: Bool, holder: Size }
 
 // A late report can take a known one's partner, and a correction or a ruling can part two. So the
 // known reports may now be in more transfers than the manager saw. Returns how much of those is
 // extra, by their positions.
-fn split_off(reported: [Transfer], decision: Decision, known: Set<Text>) -> Map<Size, Quantity> {
+pub fn split_off(
+  reported: [Transfer],
+  decision: Decision,
+  known: Set<Text>,
+) -> Map<Size, Quantity> {
   proved require every name: Text { known.has(name) == decision.known_reports.has(name) }
   claim every index, _ in result { may_be_left_over(index, decision, reported) }
   claim every index, _ in result { not is_seen_trolley(index, decision, reported) }
@@ -624,7 +509,7 @@ fn most_trusted(trolley: [Known]) -> read Known {
 
 // It has the decision's route, and is within half an hour of its window, by a ruling's times or
 // else by its reports'.
-spec fn is_near(transfer: Transfer, decision: Decision) -> Bool {
+pub spec fn is_near(transfer: Transfer, decision: Decision) -> Bool {
   opaque
   if transfer.ruled?.ruling.times is some(times) {
     return transfer.route == decision.route
@@ -652,13 +537,13 @@ spec fn was_known(report: Report, decision: Decision) -> Bool {
   }
 }
 
-spec fn is_late_report(transfer: Transfer, decision: Decision) -> Bool {
+pub spec fn is_late_report(transfer: Transfer, decision: Decision) -> Bool {
   opaque
   is_near(transfer, decision)
     and every report in transfer.reports + transfer.repeats { not was_known(report, decision) }
 }
 
-spec fn may_be_left_over(index: Int, decision: Decision, reported: [Transfer]) -> Bool {
+pub spec fn may_be_left_over(index: Int, decision: Decision, reported: [Transfer]) -> Bool {
   opaque
   has_changed(decision, reported)
     and decision.paired_as_seen(reported) returns _
@@ -780,7 +665,7 @@ spec fn names_in(nth: Int, sizes: [Int], names: [Text]) -> [Text] {
 
 // It has all that's left of a trolley that the manager saw, whatever reports have joined it. An
 // older decision doesn't say which trolley each of its reports was of.
-spec fn is_seen_trolley(index: Int, decision: Decision, reported: [Transfer]) -> Bool {
+pub spec fn is_seen_trolley(index: Int, decision: Decision, reported: [Transfer]) -> Bool {
   opaque
 
   claim if result {
@@ -792,44 +677,4 @@ spec fn is_seen_trolley(index: Int, decision: Decision, reported: [Transfer]) ->
   any nth in 0..sizes.size {
     holds_alone(index, names_in(nth, sizes, decision.known_reports), decision, reported)
   }
-}
-
-pub spec fn shared(shares: [Share]) -> Int { shares.sum(share => share.quantity) }
-
-spec fn taken_from(confirmation: Int, shares: [List<Share>]) -> Int {
-  shares.sum(own => own.sum(share => if share.confirmation == confirmation {
-    share.quantity
-  } else {
-    0
-  }))
-}
-
-spec fn Share.is_of(self, decision: Decision, index: Int, reported: [Transfer]) -> Bool {
-  transfer = reported.get(index) else return false
-  @quantity > 0
-    and @window == decision.window
-    and is_near(transfer, decision)
-    and (is_late_report(transfer, decision) or may_be_left_over(index, decision, reported))
-    and not is_seen_trolley(index, decision, reported)
-}
-
-// What was confirmed is split between what it still moves and its late reports' shares. No report
-// has more shares than it holds, and nothing is left to move while a late report has room for it.
-pub spec fn are_shared_out(found: [Standing], reported: [Transfer], shares: [List<Share>]) -> Bool {
-  shares.size == reported.size
-    and (every i in 0..reported.size {
-      shared(shares[i]) <= reported[i].load() and every share in shares[i] {
-        share.confirmation < found.size
-          and share.is_of(found[share.confirmation].decision, i, reported)
-      }
-    })
-    and every n, one in found {
-      one.moves >= 0
-        and one.moves + taken_from(n, shares) == (one.decision.confirmed else 0)
-        and every i in 0..reported.size {
-          if one.moves > 0 and is_late_report(reported[i], one.decision) {
-            shared(shares[i]) == reported[i].load()
-          }
-        }
-    }
 }

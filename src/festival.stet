@@ -3,12 +3,13 @@
 import ./codes { Code }
 import ./confirmed { Part }
 import ./corrections { Slotted }
-import ./decisions { Decision, Share, Standing }
+import ./decisions { Decision }
 import ./ledger { Change, Ledger, Shelf, Step }
 import ./placing { Move }
 import ./records { Device, Entry, Record, Stamp }
 import ./rulings { Corrected, Ruling }
 import ./sendings { Sending }
+import ./sharing { Share, Standing }
 import ./timeline { Progress, Timeline }
 import ./transfers { Report, Role, Route, Transfer }
 
@@ -94,7 +95,7 @@ fn assemble(devices: [Device], sorted: [Record], decided: [Decision], ruled: [Ru
   }
 
   paired = books.paired_reports(ruled, Corrected.of(ruled, sorted))
-  (standings, shares) = decisions.standings(decided, paired)
+  (standings, shares) = sharing.standings(decided, paired)
   books.add_trolleys(paired, shares, standings)
 
   Festival {
@@ -218,7 +219,7 @@ fn Books.paired_reports(self, ruled: [Ruling], corrected: Corrected) -> List<Tra
 }
 
 fn Books.add_trolleys(edit self, paired: [Transfer], shares: [List<Share>], standings: [Standing]) {
-  proved require decisions.are_shared_out(standings, paired, shares)
+  proved require sharing.are_shared_out(standings, paired, shares)
   claim every shelf: Shelf { only_adds_moves(@at(shelf), (old self).at(shelf)) }
   claim every shelf: Shelf {
     every end: End {
@@ -608,7 +609,7 @@ pub spec fn Festival.follows_rulings(self, ruled: [Ruling], logged: [Logged]) ->
 
 pub spec fn Festival.follows(self, decided: [Decision]) -> Bool {
   is_permutation(@standings.map(one => one.decision), decided)
-    and any shares: List<List<Share>> { decisions.are_shared_out(@standings, @transfers, shares) }
+    and any shares: List<List<Share>> { sharing.are_shared_out(@standings, @transfers, shares) }
 }
 
 // A shelf has one ledger, unless there's nothing to book. That has each of its deliveries, sales

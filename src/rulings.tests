@@ -2,9 +2,10 @@ import json
 import random
 import ./decisions { Decision, Sight }
 import ./festival { Festival }
-import ./records { Entry, Record }
+import ./records { Entry }
 import ./samples { Sketch, crew, log, sketched, trolley, void }
-import ./transfers { Transfer, Window }
+import ./sharing
+import ./transfers { Window }
 
 fn to_the_bar() -> Route { Route { from: "store", to: "bar", product: "lager" } }
 
@@ -214,7 +215,7 @@ fn slots_in(transfer: Transfer) -> List<(Text, Int)> {
 // How much of the confirmation each transfer takes, if it has a report of one of these trolleys.
 fn taken_by(trolleys: [Transfer], assembled: Festival) -> Map<List<(Text, Int)>, Int> {
   own = trolleys.flat_map(one => slots_in(one))
-  (_, shares) = decisions.standings([assembled.standings[0].decision], assembled.transfers)
+  (_, shares) = sharing.standings([assembled.standings[0].decision], assembled.transfers)
   var taken = Map<List<(Text, Int)>, Int>()
   for index, transfer in assembled.transfers {
     if slots_in(transfer).any(slot => own.has(slot)) {

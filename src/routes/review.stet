@@ -8,10 +8,11 @@ import server/http
 import server/verbs { Verbs }
 import /src/access { Manager }
 import /src/codes { Code }
-import /src/decisions { Decision, Standing }
+import /src/decisions { Decision }
 import /src/festival { Festival }
 import /src/records { Quantity }
 import /src/rulings { Ruling }
+import /src/sharing { Standing }
 import /src/storage { DecisionRow }
 import /src/suggestions { Reason, Suggestion }
 import /src/transfers { Route, Window }
