@@ -12,10 +12,7 @@ pub data Decision {
   route: Route,
   window: Window,
   confirmed: Quantity?,  // It's none if the suggestion was dismissed.
-  // These reports were in the books already, so the manager didn't mean their trolleys.
-  known_reports: List<Text>,
-  // How many of them, in turn, were of each trolley. Older decisions were saved without this.
-  known_sizes: List<Int>?,
+  seen: Frozen<Seen>,
   sight: Frozen<Sight>? = none,  // Only a confirmation on a route with a ruled trolley has one.
   cover: Cover? = none,          // Dismissals and older confirmations have none.
 } where route.from != route.to
@@ -24,6 +21,36 @@ pub data Decision {
 // the last that it explained was at `until`. Both can be past the window, since that ends at the
 // source's count if it was short.
 pub data Cover { from: Moment?, until: Moment }
+
+// The trolleys that were listed near a decision's window. They were in the books already, so the
+// manager didn't mean them. An older decision isn't `by_trolley`: it didn't save which reports were
+// one trolley, so it has them all in one list.
+pub type Seen {
+  pub readonly trolleys: List<List<Name>>,
+  pub readonly is_by_trolley: Bool,
+  names: Set<Name>,
+}
+  claim every name: Name { @names.has(name) == @has(name) }
+
+pub fn Seen.new(take trolleys: List<List<Name>>, is_by_trolley: Bool = true) -> Seen {
+  names = Set.of(trolleys.flat_map(one => copy one))
+  Seen { trolleys, is_by_trolley, names }
+}
+
+// The name under which the manager saw the report. It may have been corrected since.
+pub fn Seen.name_for(self, report: Report) -> Name? {
+  claim (result is not none) == was_seen(report, self)
+  claim every name: Name { goes_by(report, name, self) == (result == name) }
+  claim if result is some(name) { @has(name) }
+
+  name = Name.of(report)
+  if @names.has(name) { return name }
+  device = name.device
+  Name {
+    device,
+    number: try report.replaces.last_where(number => @names.has(Name { device, number })),
+  }
+}
 
 // All of a route's reports as they were at a decision, to pair again if a ruling is withdrawn.
 pub data Sight { free: List<Report>, ruled: List<Ruled> }
@@ -57,25 +84,6 @@ pub fn fits(transfer: Transfer, route: Route, window: Window) -> Bool {
     and (transfer.ruled_times() is not none or is_reported_near(transfer, window))
 }
 
-fn name_of(report: Report) -> Text { "{report.stamp.device}/{report.stamp.number}" }
-
-// The name under which the manager knew of the report. It may have been corrected since.
-pub fn Decision.name_for(self, report: Report, known: Set<Text>) -> Text? {
-  proved require every name: Text { known.has(name) == @known_reports.has(name) }
-  claim (result is not none) == was_known(report, self)
-  claim every name: Text { goes_by(report, name, self) == (result == name) }
-  claim if result is some(name) { known.has(name) }
-
-  name = name_of(report)
-  if known.has(name) { return name }
-  number = try report.replaces.last_where(one => known.has("{report.stamp.device}/{one}"))
-  "{report.stamp.device}/{number}"
-}
-
-pub fn report_names(transfer: Transfer) -> List<Text> {
-  transfer.all_reports().map(report => name_of(report))
-}
-
 // `reported` is all that the manager could see.
 pub fn Decision.new(
   id: Str,
@@ -88,14 +96,13 @@ pub fn Decision.new(
   on_route = reported.filter(one => one.route == route)
 
   // A ruling's times may be replaced, so its reports' times count too.
-  known = on_route.filter(one => fits(one, route, window) or is_reported_near(one, window))
+  near = on_route.filter(one => fits(one, route, window) or is_reported_near(one, window))
   Decision {
     id,
     route,
     window,
     confirmed,
-    known_reports: known.flat_map(one => report_names(one)),
-    known_sizes: known.map(one => Int(one.all_reports().size)),
+    seen: Frozen.of(Seen(near.map(one => one.names()))),
     sight: if confirmed is none or on_route.all(one => one.ruled is none) {
       none
     } else {
@@ -136,8 +143,15 @@ pub fn Decision.without_withdrawn(self, still_ruled: Set<Name>) -> Decision {
   if sight.ruled.all(one => still_stands(one, still_ruled)) { return copy self }
 
   kept = sight.under(one => still_stands(one, still_ruled))
-  seen = transfers.pair(@route, kept.free, kept.ruled)
-  Decision(@id, @route, @window, @confirmed, seen.sorted_by(one => one.first_reported().at), @cover)
+  listed = transfers.pair(@route, kept.free, kept.ruled)
+  Decision(
+    @id,
+    @route,
+    @window,
+    @confirmed,
+    listed.sorted_by(one => one.first_reported().at),
+    @cover,
+  )
 }
 
 // A ruling can only be changed by making it again, so it stands while any of its reports is ruled.
@@ -146,29 +160,24 @@ fn still_stands(ruled: Ruled, still_ruled: Set<Name>) -> Bool {
   names.any(name => still_ruled.has(name))
 }
 
-// A report that the manager knew of, and the position of the transfer that has it now.
-data Known { report: Report, is_corrected: Bool, holder: Size }
+// A report that the manager saw, and the position of the transfer that has it now.
+data Trace { report: Report, is_corrected: Bool, holder: Size }
 
-// A late report can take a known one's partner, and a correction or a ruling can part two. So the
-// known reports may now be in more transfers than the manager saw. Returns how much of those is
+// A late report can take a seen one's partner, and a correction or a ruling can part two. So the
+// seen reports may now be in more transfers than the manager saw. Returns how much of those is
 // extra, by their positions.
-pub fn split_off(
-  reported: [Transfer],
-  decision: Decision,
-  known: Set<Text>,
-) -> Map<Size, Quantity> {
-  proved require every name: Text { known.has(name) == decision.known_reports.has(name) }
+pub fn split_off(reported: [Transfer], decision: Decision) -> Map<Size, Quantity> {
   claim every index, _ in result { may_be_left_over(index, decision, reported) }
   claim every index, _ in result { not is_seen_trolley(index, decision, reported) }
 
   if decision.confirmed is none { return Map() }
 
-  found = decision.find_known(reported, known)
-  late = decision.with_late_partners(found, reported, known)
+  found = decision.trace(reported)
+  late = decision.with_late_partners(found, reported)
   if late.is_empty() and not is_corrected_or_ruled(found, reported) { return Map() }
 
   prove has_changed(decision, reported) by { prove late.is_empty() or late.has(late.keys()[0]) }
-  trolleys = decision.names_by_trolley()
+  trolleys = decision.seen.trolleys
   seen = decision.trolleys_seen(found)
   var extra =
     left_over(seen, found.values(), reported, tangles(trolleys, found, reported), decision.window)
@@ -180,7 +189,7 @@ pub fn split_off(
 
   // What would be apart anyway was split by a void, say, and isn't left over.
   as_seen = decision.paired_as_seen(reported)
-  before = decision.find_known(as_seen, known)
+  before = decision.trace(as_seen)
   for done, names in trolleys {
     invariant every earlier in trolleys[..done] {
       is_changed(earlier, decision, reported) or each_part_keeps_one(earlier, found, before, extra)
@@ -199,16 +208,16 @@ pub fn split_off(
   extra
 }
 
-fn is_corrected_or_ruled(found: Map<Text, Known>, reported: [Transfer]) -> Bool {
+fn is_corrected_or_ruled(found: Map<Name, Trace>, reported: [Transfer]) -> Bool {
   found.any((_, one) => one.is_corrected or reported[one.holder].is_enforced())
 }
 
-fn holders_of(names: [Text], found: Map<Text, Known>) -> List<Size> {
+fn holders_of(names: [Name], found: Map<Name, Trace>) -> List<Size> {
   Set.of(names.filter_map(name => found.get(name)?.holder)).keys()
 }
 
 // Transfers with reports of the same seen trolley are in one tangle. Returns each one's number.
-fn tangles(trolleys: [List<Text>], found: Map<Text, Known>, reported: [Transfer]) -> List<Size> {
+fn tangles(trolleys: [List<Name>], found: Map<Name, Trace>, reported: [Transfer]) -> List<Size> {
   var sets = UnionFind()
   for names in trolleys {
     holders = holders_of(names, found)
@@ -218,33 +227,24 @@ fn tangles(trolleys: [List<Text>], found: Map<Text, Known>, reported: [Transfer]
   sets.labels(reported.size)
 }
 
-fn Decision.has_unknown_report(self, transfer: Transfer, known: Set<Text>) -> Bool {
-  proved require every name: Text { known.has(name) == @known_reports.has(name) }
+fn Decision.has_unseen_report(self, transfer: Transfer) -> Bool {
   claim if result { has_late_report(transfer, self) }
 
-  transfer.has_report(one => @name_for(one, known) is none)
+  transfer.has_report(one => @seen.name_for(one) is none)
 }
 
-// The names of those `found` that are paired with a report which the manager didn't know of.
-fn Decision.with_late_partners(
-  self,
-  found: Map<Text, Known>,
-  reported: [Transfer],
-  known: Set<Text>,
-) -> Set<Text> {
-  proved require every name: Text { known.has(name) == @known_reports.has(name) }
+// The names of those `found` that are paired with a report which the manager hadn't seen.
+fn Decision.with_late_partners(self, found: Map<Name, Trace>, reported: [Transfer]) -> Set<Name> {
   proved require are_found(found, self, reported)
-  claim every name in result {
-    @known_reports.has(name) and has_late_partner(name, self, reported)
-  }
+  claim every name in result { @seen.has(name) and has_late_partner(name, self, reported) }
 
   var mixed = Set<Size>()
-  for holder in holders_of(@known_reports, found) {
+  for holder in Set.of(found.map((_, one) => one.holder)) {
     invariant every index in mixed {
       index < reported.size and has_late_report(reported[index], self)
     }
 
-    if @has_unknown_report(reported[holder], known) { mixed.add(holder) }
+    if @has_unseen_report(reported[holder]) { mixed.add(holder) }
   }
 
   Set.of(found.keys().filter(name => mixed.has(found[name].holder)))
@@ -252,7 +252,7 @@ fn Decision.with_late_partners(
 
 // The seen trolley has been corrected, and its reports no longer fit each other. If one of them has
 // been voided, that's why, unless their trips clash.
-fn is_parted_by_a_correction(route: Route, names: [Text], found: Map<Text, Known>) -> Bool {
+fn is_parted_by_a_correction(route: Route, names: [Name], found: Map<Name, Trace>) -> Bool {
   claim if result {
     any name in names { found.get(name) is some(one) and one.is_corrected }
   }
@@ -264,10 +264,10 @@ fn is_parted_by_a_correction(route: Route, names: [Text], found: Map<Text, Known
 }
 
 // What's left of a seen trolley, grouped by the transfers that had its reports `before`.
-fn parts_of(names: [Text], found: Map<Text, Known>, before: Map<Text, Known>) -> List<List<Known>> {
+fn parts_of(names: [Name], found: Map<Name, Trace>, before: Map<Name, Trace>) -> List<List<Trace>> {
   claim are_parts_of(result, names, found, before)
 
-  var parts = Map<Size, List<Known>>()
+  var parts = Map<Size, List<Trace>>()
   for done, name in names {
     invariant every earlier in names[..done] {
       if found.has(earlier) { before.get(earlier) is some(one) and parts.has(one.holder) }
@@ -286,7 +286,7 @@ fn parts_of(names: [Text], found: Map<Text, Known>, before: Map<Text, Known>) ->
 // Each part keeps one of its transfers from being `extra`.
 fn keep_one_each(
   edit extra: Map<Size, Quantity>,
-  parts: [List<Known>],
+  parts: [List<Trace>],
   reported: [Transfer],
   window: Window,
 ) {
@@ -311,9 +311,8 @@ fn Decision.paired_as_seen(self, reported: [Transfer]) -> List<Transfer> {
     earlier.extend(sight.ruled.map(one => one.ruling.reports.sorted()))
   }
 
-  known = Set.of(@known_reports)
-  found = @find_known(reported, known)
-  trolleys = @names_by_trolley()
+  found = @trace(reported)
+  trolleys = @seen.trolleys
   tangle_of = tangles(trolleys, found, reported)
   var paired = List<Transfer>()
   for _, own in trolleys.group_by(
@@ -327,9 +326,9 @@ fn Decision.paired_as_seen(self, reported: [Transfer]) -> List<Transfer> {
       for trolley in own {
         paired.push(Transfer { route: @route, reports: trolley.map(name => found[name].report) })
       }
-    } else if today.any(one => one.is_enforced() or @has_unknown_report(one, known)) {
+    } else if today.any(one => one.is_enforced() or @has_unseen_report(one)) {
       seen = Sight.of(today).under(one => earlier.has(one.ruling.reports.sorted()))
-      free = seen.free.filter(one => @name_for(one, known) is not none)
+      free = seen.free.filter(one => @seen.name_for(one) is not none)
       paired.append(transfers.pair(@route, free, seen.ruled))
     } else {
       paired.append(today)
@@ -339,28 +338,14 @@ fn Decision.paired_as_seen(self, reported: [Transfer]) -> List<Transfer> {
   paired
 }
 
-fn Decision.names_by_trolley(self) -> List<List<Text>> {
-  claim are_names_seen(result, self)
-
-  sizes = @known_sizes else return [@known_reports]
-  var trolleys = List<List<Text>>(), first = 0
-  for size in sizes {
-    trolleys.push(@known_reports[first..first + size])
-    first += size
-  }
-
-  trolleys
-}
-
-// What's become of each known report, by its name then, unless it was voided and not corrected.
-fn Decision.find_known(self, reported: [Transfer], known: Set<Text>) -> Map<Text, Known> {
-  proved require every name: Text { known.has(name) == @known_reports.has(name) }
+// What's become of each seen report, by its name then, unless it was voided and not corrected.
+fn Decision.trace(self, reported: [Transfer]) -> Map<Name, Trace> {
   claim are_found(result, self, reported)
 
-  var found = Map<Text, Known>()
+  var found = Map<Name, Trace>()
   for index, transfer in reported {
     invariant every name, one in found {
-      known.has(name)
+      @seen.has(name)
         and one.holder < reported.size
         and holds(reported[one.holder], name, self)
         and if one.is_corrected { holds_correction(reported[one.holder], name, self) }
@@ -371,13 +356,17 @@ fn Decision.find_known(self, reported: [Transfer], known: Set<Text>) -> Map<Text
     reports = transfer.all_reports()
     for done, report in reports {
       invariant every i in 0..done {
-        every name: Text {
-          if goes_by(reports[i], name, self) { found.has(name) }
+        every name: Name {
+          if goes_by(reports[i], name, @seen) { found.has(name) }
         }
       }
 
-      if @name_for(report, known) is some(name) {
-        found[name] = Known { report, is_corrected: name != name_of(report), holder: index }
+      if @seen.name_for(report) is some(name) {
+        found[name] = Trace {
+          report,
+          is_corrected: name.number != report.stamp.number,
+          holder: index,
+        }
       }
     }
   }
@@ -385,26 +374,17 @@ fn Decision.find_known(self, reported: [Transfer], known: Set<Text>) -> Map<Text
   found
 }
 
-fn Decision.trolleys_seen(self, found: Map<Text, Known>) -> List<List<Known>> {
+fn Decision.trolleys_seen(self, found: Map<Name, Trace>) -> List<List<Trace>> {
   claim lists_those_seen(result, self, found)
 
   // Pairing them again gives much the same, unless a late record has moved one's time.
-  sizes = @known_sizes else return paired_again(@route, found.values())
+  if not @seen.is_by_trolley { return paired_again(@route, found.values()) }
 
-  var seen = List<List<Known>>(), first = 0
-  for done, size in sizes {
-    invariant first == sizes[..done].sum()
-
-    trolley = still_together(@route, @known_reports[first..first + size], found)
-    if trolley.size > 0 { seen.push(trolley) }
-    first += size
-  }
-
-  seen
+  @seen.trolleys.map(names => still_together(@route, names, found)).filter(one => one.size > 0)
 }
 
 // What's left of the trolley that had these reports. A correction may show that one was another's.
-fn still_together(route: Route, names: [Text], found: Map<Text, Known>) -> List<Known> {
+fn still_together(route: Route, names: [Name], found: Map<Name, Trace>) -> List<Trace> {
   claim is_made_of(result, names, found)
   claim if any name in names { found.has(name) } { result.size > 0 }
 
@@ -415,15 +395,15 @@ fn still_together(route: Route, names: [Text], found: Map<Text, Known>) -> List<
     else panic("each report is paired")
 }
 
-fn paired_again(route: Route, known: [Known]) -> List<List<Known>> {
+fn paired_again(route: Route, traces: [Trace]) -> List<List<Trace>> {
   claim every trolley in result {
-    every one in trolley { known.has(one) }
+    every one in trolley { traces.has(one) }
   }
 
-  claim known.is_empty() or result.size > 0
+  claim traces.is_empty() or result.size > 0
 
-  by_stamp = Map.of(known, one => (one.report.stamp, one))
-  transfers.pair(route, known.map(one => one.report).sorted_by(report => report.stamp))
+  by_stamp = Map.of(traces, one => (one.report.stamp, one))
+  transfers.pair(route, traces.map(one => one.report).sorted_by(report => report.stamp))
     .map(transfer => transfer.all_reports().map(report => copy by_stamp[report.stamp]))
 }
 
@@ -431,8 +411,8 @@ fn paired_again(route: Route, known: [Known]) -> List<List<Known>> {
 // of its own instead. Otherwise the later keeps its quantity of the most similar one in their
 // own tangle. If a ruling joined them, the manager saw a trolley too many, so it can be in any.
 fn left_over(
-  seen: [List<Known>],
-  known: [Known],
+  seen: [List<Trace>],
+  traces: [Trace],
   reported: [Transfer],
   tangle_of: [Size],
   window: Window,
@@ -441,8 +421,8 @@ fn left_over(
     any one in trolley { not result.has(one.holder) }
   }
 
-  var left = Map.of(known, one => (one.holder, reported[one.holder].quantity()))
-  var keepers = Map<Size, List<Known>>(), displaced = List<List<Known>>()
+  var left = Map.of(traces, one => (one.holder, reported[one.holder].quantity()))
+  var keepers = Map<Size, List<Trace>>(), displaced = List<List<Trace>>()
   for trolley in seen {
     holder = wanted_by(trolley, reported, window)
     if left.swap_remove(holder) is none {
@@ -476,7 +456,7 @@ fn left_over(
 // The transfer with the trolley's most trusted report, unless that has another trolley's report
 // from near the window, and leaves one that's too far from it to take the confirmation's place. One
 // that's ruled to have gone at another time comes last, since the confirmation counted on this one.
-fn wanted_by(trolley: [Known], reported: [Transfer], window: Window) -> Size {
+fn wanted_by(trolley: [Trace], reported: [Transfer], window: Window) -> Size {
   claim any one in trolley { one.holder == result }
 
   timely = trolley.filter(one => not is_ruled_away(reported[one.holder], window))
@@ -496,12 +476,12 @@ fn wanted_by(trolley: [Known], reported: [Transfer], window: Window) -> Size {
 }
 
 // A transfer that's `left`, and has a report that gave the trolley's quantity.
-fn another_of(trolley: [Known], left: Map<Size, Quantity>) -> Size? {
+fn another_of(trolley: [Trace], left: Map<Size, Quantity>) -> Size? {
   quantity = most_trusted(trolley).report.quantity
   trolley.first_where(one => one.report.quantity == quantity and left.has(one.holder))?.holder
 }
 
-fn most_trusted(trolley: [Known]) -> read Known {
+fn most_trusted(trolley: [Trace]) -> read Trace {
   trolley.min_by(one => Int(one.report.role)) else panic("a trolley has a report")
 }
 
@@ -526,21 +506,24 @@ pub spec fn is_near(transfer: Transfer, decision: Decision) -> Bool {
     }
 }
 
-spec fn is_named_by(report: Report, decision: Decision) -> Bool {
-  decision.known_reports.has("{report.stamp.device}/{report.stamp.number}")
+pub spec fn Seen.has(self, name: Name) -> Bool {
+  any trolley in @trolleys { trolley.has(name) }
 }
 
-// The manager knew of it, or of a record that it corrects.
-spec fn was_known(report: Report, decision: Decision) -> Bool {
-  is_named_by(report, decision) or any number in report.replaces {
-    decision.known_reports.has("{report.stamp.device}/{number}")
-  }
+spec fn is_named_by(report: Report, seen: Seen) -> Bool {
+  seen.has(Name { device: report.stamp.device, number: report.stamp.number })
+}
+
+// The manager saw it, or a record that it corrects.
+spec fn was_seen(report: Report, seen: Seen) -> Bool {
+  is_named_by(report, seen)
+    or any number in report.replaces { seen.has(Name { device: report.stamp.device, number }) }
 }
 
 pub spec fn is_late_report(transfer: Transfer, decision: Decision) -> Bool {
   opaque
   is_near(transfer, decision)
-    and every report in transfer.reports + transfer.repeats { not was_known(report, decision) }
+    and every report in transfer.reports + transfer.repeats { not was_seen(report, decision.seen) }
 }
 
 pub spec fn may_be_left_over(index: Int, decision: Decision, reported: [Transfer]) -> Bool {
@@ -553,7 +536,7 @@ pub spec fn may_be_left_over(index: Int, decision: Decision, reported: [Transfer
 }
 
 spec fn has_changed(decision: Decision, reported: [Transfer]) -> Bool {
-  is_changed(decision.known_reports, decision, reported)
+  (any names in decision.seen.trolleys { is_changed(names, decision, reported) })
     or any one in reported { one.route == decision.route and one.is_enforced() }
 }
 
@@ -566,16 +549,12 @@ spec fn is_parted(
   as_seen: [Transfer],
 ) -> Bool {
   opaque
-  names = decision.known_reports
-  sizes = decision.known_sizes else return may_give_up(index, names, decision, reported, as_seen)
-  every nth in 0..sizes.size {
-    may_give_up(index, names_in(nth, sizes, names), decision, reported, as_seen)
-  }
+  every names in decision.seen.trolleys { may_give_up(index, names, decision, reported, as_seen) }
 }
 
 spec fn may_give_up(
   index: Int,
-  names: [Text],
+  names: [Name],
   decision: Decision,
   reported: [Transfer],
   as_seen: [Transfer],
@@ -585,7 +564,7 @@ spec fn may_give_up(
 
 spec fn lacks_partners(
   index: Int,
-  names: [Text],
+  names: [Name],
   decision: Decision,
   reported: [Transfer],
   as_seen: [Transfer],
@@ -604,8 +583,8 @@ spec fn lacks_partners(
   }
 }
 
-// One of these reports has been corrected, or is paired with one that the manager didn't know of.
-spec fn is_changed(names: [Text], decision: Decision, reported: [Transfer]) -> Bool {
+// One of these reports has been corrected, or is paired with one that the manager hadn't seen.
+spec fn is_changed(names: [Name], decision: Decision, reported: [Transfer]) -> Bool {
   opaque
   any name in names {
     has_late_partner(name, decision, reported)
@@ -613,7 +592,7 @@ spec fn is_changed(names: [Text], decision: Decision, reported: [Transfer]) -> B
   }
 }
 
-spec fn has_late_partner(name: Text, decision: Decision, reported: [Transfer]) -> Bool {
+spec fn has_late_partner(name: Name, decision: Decision, reported: [Transfer]) -> Bool {
   any transfer in reported {
     holds(transfer, name, decision) and has_late_report(transfer, decision)
   }
@@ -621,34 +600,34 @@ spec fn has_late_partner(name: Text, decision: Decision, reported: [Transfer]) -
 
 spec fn has_late_report(transfer: Transfer, decision: Decision) -> Bool {
   opaque
-  any report in transfer.reports + transfer.repeats { not was_known(report, decision) }
+  any report in transfer.reports + transfer.repeats { not was_seen(report, decision.seen) }
 }
 
-spec fn holds_correction(transfer: Transfer, name: Text, decision: Decision) -> Bool {
+spec fn holds_correction(transfer: Transfer, name: Name, decision: Decision) -> Bool {
   any report in transfer.reports + transfer.repeats {
-    goes_by(report, name, decision) and not is_named_by(report, decision)
+    goes_by(report, name, decision.seen) and not is_named_by(report, decision.seen)
   }
 }
 
-// The decision has this name for the report, and none for a later correction of it.
-spec fn goes_by(report: Report, name: Text, decision: Decision) -> Bool {
+// The manager saw the report under this name, and under none of its later ones.
+spec fn goes_by(report: Report, name: Name, seen: Seen) -> Bool {
   opaque
 
-  claim if result { was_known(report, decision) }
+  claim if result { was_seen(report, seen) }
 
-  if is_named_by(report, decision) { return name == "{report.stamp.device}/{report.stamp.number}" }
-  report.replaces.last_where(one => decision.known_reports.has("{report.stamp.device}/{one}"))
-      is some(number)
-    and name == "{report.stamp.device}/{number}"
+  device = report.stamp.device
+  if is_named_by(report, seen) { return name == Name { device, number: report.stamp.number } }
+  report.replaces.last_where(one => seen.has(Name { device, number: one })) is some(number)
+    and name == Name { device, number }
 }
 
-spec fn holds(transfer: Transfer, name: Text, decision: Decision) -> Bool {
+spec fn holds(transfer: Transfer, name: Name, decision: Decision) -> Bool {
   transfer.route == decision.route
-    and any report in transfer.reports + transfer.repeats { goes_by(report, name, decision) }
+    and any report in transfer.reports + transfer.repeats { goes_by(report, name, decision.seen) }
 }
 
 // The transfer at `index` has some of these reports, and no other transfer has any.
-spec fn holds_alone(index: Int, names: [Text], decision: Decision, reported: [Transfer]) -> Bool {
+spec fn holds_alone(index: Int, names: [Name], decision: Decision, reported: [Transfer]) -> Bool {
   0 <= index < reported.size
     and (any name in names { holds(reported[index], name, decision) })
     and every other in 0..reported.size {
@@ -656,15 +635,7 @@ spec fn holds_alone(index: Int, names: [Text], decision: Decision, reported: [Tr
     }
 }
 
-// The names of the reports of the `nth` trolley that the manager saw.
-spec fn names_in(nth: Int, sizes: [Int], names: [Text]) -> [Text] {
-  size = sizes.get(nth) else return []
-  first = sizes[..nth].sum()
-  if 0 <= first <= first + size <= names.size { names[first..first + size] } else { [] }
-}
-
-// It has all that's left of a trolley that the manager saw, whatever reports have joined it. An
-// older decision doesn't say which trolley each of its reports was of.
+// It has all that's left of a trolley that the manager saw, whatever reports have joined it.
 pub spec fn is_seen_trolley(index: Int, decision: Decision, reported: [Transfer]) -> Bool {
   opaque
 
@@ -672,9 +643,5 @@ pub spec fn is_seen_trolley(index: Int, decision: Decision, reported: [Transfer]
     0 <= index < reported.size and not is_late_report(reported[index], decision)
   }
 
-  sizes =
-    decision.known_sizes else return holds_alone(index, decision.known_reports, decision, reported)
-  any nth in 0..sizes.size {
-    holds_alone(index, names_in(nth, sizes, decision.known_reports), decision, reported)
-  }
+  any names in decision.seen.trolleys { holds_alone(index, names, decision, reported) }
 }

@@ -1,7 +1,7 @@
 // Confirmed stock has to be on the side of each count that the manager's rule gives.
 import random
 import ./codes { Code }
-import ./decisions { Decision }
+import ./decisions { Decision, Seen }
 import ./festival { Festival }
 import ./records { Device, Quantity, Record }
 import ./samples { count, log, minute, trolley }
@@ -72,8 +72,7 @@ fn listed(trips: [Trip], tallies: [Tally]) -> List<Int> {
         until: minute(trip.by()),
       },
       confirmed: Quantity.of(trip.quantity),
-      known_reports: [],
-      known_sizes: [],
+      seen: Frozen.of(Seen([])),
     })
 
     if trip.reported() is some((at, quantity)) {

@@ -12,6 +12,14 @@ pub fn Name.of(report: Report) -> Name {
   Name { device: report.stamp.device, number: report.stamp.number }
 }
 
+// As in "bar-1/7". Decisions are saved with these, and suggestions' ids are made from them.
+pub fn Name.label(self) -> Text { "{@device}/{@number}" }
+
+pub fn Name.from_label(label: Str) -> Name? {
+  (device, number) = label.cut_last('/')
+  Name { device, number: try (try number).to_int() }
+}
+
 pub data Times { left: Moment, arrived: Moment } where left <= arrived
 
 // These reports are of one trolley. They all had this route when the ruling was made.

@@ -49,8 +49,7 @@ pub fn standings(decided: [Decision], reported: [Transfer]) -> (List<Standing>, 
     }
 
     var moves: Int = decision.confirmed else 0
-    known = Set.of(decision.known_reports)
-    extra = decisions.split_off(reported, decision, known)
+    extra = decisions.split_off(reported, decision)
     for index, transfer in reported {
       invariant shares.size == reported.size and unclaimed.size == reported.size
       invariant every i in 0..reported.size {
@@ -85,7 +84,7 @@ pub fn standings(decided: [Decision], reported: [Transfer]) -> (List<Standing>, 
 
       if moves == 0 { break }
 
-      room = unseen(transfer, decision, known, extra.get(index))
+      room = unseen(transfer, decision, extra.get(index))
       taken_over = min(moves, min(unclaimed[index], room))
       moves -= taken_over
       unclaimed[index] -= taken_over
@@ -106,8 +105,7 @@ pub fn standings(decided: [Decision], reported: [Transfer]) -> (List<Standing>, 
 }
 
 // How much of the transfer could be what was confirmed. `extra` is what `split_off` found of it.
-fn unseen(transfer: Transfer, decision: Decision, known: Set<Text>, extra: Quantity?) -> Size {
-  proved require every name: Text { known.has(name) == decision.known_reports.has(name) }
+fn unseen(transfer: Transfer, decision: Decision, extra: Quantity?) -> Size {
   claim result
     == if decisions.is_late_report(transfer, decision) {
       transfer.load()
@@ -119,7 +117,7 @@ fn unseen(transfer: Transfer, decision: Decision, known: Set<Text>, extra: Quant
 
   if not decisions.fits(transfer, decision.route, decision.window) { return 0 }
   prove decisions.is_near(transfer, decision)
-  if transfer.has_report(report => decision.name_for(report, known) is not none) {
+  if transfer.has_report(report => decision.seen.name_for(report) is not none) {
     extra else 0
   } else {
     transfer.quantity()

@@ -4,7 +4,7 @@ import sql { Row }
 import server/db { Tx }
 import ./access { Manager }
 import ./codes { Code }
-import ./decisions { Cover, Decision, Sight }
+import ./decisions { Cover, Decision, Seen, Sight }
 import ./festival { Festival }
 import ./records { Device, Entry, Quantity, Record, RecordNumber }
 import ./rulings { Name, Ruling, Times }
@@ -37,14 +37,15 @@ pub data DecisionRow is Row {
   moved_by: Moment,
   moved_until: Moment,
   confirmed: Quantity?,
-  known_reports: List<Text>,
-  known_sizes: List<Int>?,
+  known_reports: List<Text>,  // The labels of the reports that were seen.
+  known_sizes: List<Int>?,    // How many of them, in turn, were of each trolley.
   sight: json.AsText<Sight>?,
   covers_from: Moment?,
   covers_until: Moment?,
 }
 
 pub fn DecisionRow.of(decision: Decision) -> DecisionRow {
+  seen = decision.seen
   DecisionRow {
     id: decision.id,
     from_place: decision.route.from,
@@ -54,8 +55,12 @@ pub fn DecisionRow.of(decision: Decision) -> DecisionRow {
     moved_by: decision.window.by,
     moved_until: decision.window.until,
     confirmed: decision.confirmed,
-    known_reports: decision.known_reports,
-    known_sizes: decision.known_sizes,
+    known_reports: seen.trolleys.flat_map(names => names.map(name => name.label())),
+    known_sizes: if seen.is_by_trolley {
+      seen.trolleys.map(names => Int(names.size))
+    } else {
+      none
+    },
     sight: decision.sight.map(sight => json.AsText(copy sight.value)),
     covers_from: decision.cover?.from,
     covers_until: decision.cover?.until,
@@ -68,11 +73,22 @@ fn DecisionRow.decision(self) -> Decision {
     route: Route { from: @from_place, to: @to_place, product: @product },
     window: Window { after: @moved_after, by: @moved_by, until: @moved_until },
     confirmed: @confirmed,
-    known_reports: @known_reports,
-    known_sizes: @known_sizes,
+    seen: Frozen.of(@seen()),
     sight: @sight.map(sight => Frozen.of(copy sight.value)),
     cover: @covers_until.map(until => Cover { from: @covers_from, until }),
   }
+}
+
+fn DecisionRow.seen(self) -> Seen {
+  names = @known_reports.map(label => Name.from_label(label) else panic("not a report's label"))
+  sizes = @known_sizes else return Seen([names], is_by_trolley: false)
+  var trolleys = List<List<Name>>(), first = 0
+  for size in sizes {
+    trolleys.push(names[first..first + size])
+    first += size
+  }
+
+  Seen(trolleys)
 }
 
 pub fn load_decisions(manager: Manager, edit tx: Tx) -> List<Decision> {

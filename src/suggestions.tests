@@ -130,7 +130,8 @@ test "a late report takes a confirmation's place even if it's paired with a know
     + log("store", [(110, load)], first: 3)
     + log("bar", [(120, load), (200, sale(48))])
   var decided = confirm_all(Festival.of(crew(), known))
-  if each(false, true) { decided[0].known_sizes = none }  // It's an older decision.
+  older = decisions.Seen([decided[0].seen.trolleys.flat_map(one => copy one)], is_by_trolley: false)
+  if each(false, true) { decided[0].seen = Frozen.of(older) }
   after = Festival.of(crew(), known + log("store", [(100, load)], first: 2), decided)
   expect after.ledgers.map(one => one.quantity) == [0, 52] and after.standings[0].moves == 0
 }

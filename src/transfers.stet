@@ -3,7 +3,7 @@ import json { Json }
 import ./codes { Code }
 import ./ledger { Shelf }
 import ./records { Load, Quantity, Stamp, ahead_of_records }
-import ./rulings { Ruling, Times }
+import ./rulings { Name, Ruling, Times }
 
 // How far apart two reports of one trolley may be, unless they share a trip's label. It allows for
 // the walk, for logging late and for clocks that differ.
@@ -64,6 +64,8 @@ pub data Transfer {
 pub fn Transfer.is_enforced(self) -> Bool { @ruled is not none and not @is_as_listed }
 
 pub fn Transfer.all_reports(self) -> List<Report> { @reports + @repeats }
+
+pub fn Transfer.names(self) -> List<Name> { @all_reports().map(report => Name.of(report)) }
 
 pub fn Transfer.has_report(self, is_wanted: fn(Report) -> Bool) -> Bool {
   @reports.any(is_wanted) or @repeats.any(is_wanted)

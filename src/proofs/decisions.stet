@@ -1,35 +1,32 @@
 // Why each trolley that the manager saw is among those that keep a transfer.
 part of decisions
 
-spec fn are_found(found: Map<Text, Known>, decision: Decision, reported: [Transfer]) -> Bool {
+spec fn are_found(found: Map<Name, Trace>, decision: Decision, reported: [Transfer]) -> Bool {
   (every name, one in found {
-    decision.known_reports.has(name)
+    decision.seen.has(name)
       and one.holder < reported.size
       and holds(reported[one.holder], name, decision)
       and if one.is_corrected { holds_correction(reported[one.holder], name, decision) }
   })
     and every i in 0..reported.size {
-      every name: Text {
+      every name: Name {
         if holds(reported[i], name, decision) { found.has(name) }
       }
     }
 }
 
-spec fn lists_those_seen(seen: [List<Known>], decision: Decision, found: Map<Text, Known>) -> Bool {
-  sizes = decision.known_sizes else return has_trolley_of(seen, found.keys(), found)
-  every nth in 0..sizes.size {
-    has_trolley_of(seen, names_in(nth, sizes, decision.known_reports), found)
-  }
+spec fn lists_those_seen(seen: [List<Trace>], decision: Decision, found: Map<Name, Trace>) -> Bool {
+  every names in decision.seen.trolleys { has_trolley_of(seen, names, found) }
 }
 
 // If any of these reports is `found`, one of the trolleys is made of them alone.
-spec fn has_trolley_of(seen: [List<Known>], names: [Text], found: Map<Text, Known>) -> Bool {
+spec fn has_trolley_of(seen: [List<Trace>], names: [Name], found: Map<Name, Trace>) -> Bool {
   if any name in names { found.has(name) } {
     any trolley in seen { is_made_of(trolley, names, found) }
   }
 }
 
-spec fn is_made_of(trolley: [Known], names: [Text], found: Map<Text, Known>) -> Bool {
+spec fn is_made_of(trolley: [Trace], names: [Name], found: Map<Name, Trace>) -> Bool {
   every one in trolley {
     any name in names { found.get(name)?.holder == one.holder }
   }
@@ -39,8 +36,8 @@ proof fn a_seen_trolley_is_listed(
   index: Int,
   decision: Decision,
   reported: [Transfer],
-  found: Map<Text, Known>,
-  seen: [List<Known>],
+  found: Map<Name, Trace>,
+  seen: [List<Trace>],
 ) {
   require are_found(found, decision, reported), lists_those_seen(seen, decision, found)
   claim if is_seen_trolley(index, decision, reported) {
@@ -52,20 +49,13 @@ proof fn a_seen_trolley_is_listed(
 
 // ## Why an unchanged trolley only has left over what a late report or a ruling parted
 
-spec fn are_names_seen(trolleys: [List<Text>], decision: Decision) -> Bool {
-  names = decision.known_reports
-  sizes = decision.known_sizes else return trolleys.size == 1 and identical(trolleys[0], names)
-  trolleys.size == sizes.size
-    and every nth in 0..sizes.size { identical(trolleys[nth][..], names_in(nth, sizes, names)) }
-}
-
 // The transfer at `holder` has one of these reports that was in `whole` before.
 spec fn came_from(
   holder: Int,
   whole: Int,
-  names: [Text],
-  found: Map<Text, Known>,
-  before: Map<Text, Known>,
+  names: [Name],
+  found: Map<Name, Trace>,
+  before: Map<Name, Trace>,
 ) -> Bool {
   any name in names {
     found.get(name)?.holder == holder and before.get(name)?.holder == whole
@@ -73,10 +63,10 @@ spec fn came_from(
 }
 
 spec fn are_parts_of(
-  parts: [List<Known>],
-  names: [Text],
-  found: Map<Text, Known>,
-  before: Map<Text, Known>,
+  parts: [List<Trace>],
+  names: [Name],
+  found: Map<Name, Trace>,
+  before: Map<Name, Trace>,
 ) -> Bool {
   every name in names {
     if found.has(name) {
@@ -90,9 +80,9 @@ spec fn are_parts_of(
 }
 
 spec fn each_part_keeps_one(
-  names: [Text],
-  found: Map<Text, Known>,
-  before: Map<Text, Known>,
+  names: [Name],
+  found: Map<Name, Trace>,
+  before: Map<Name, Trace>,
   extra: Map<Size, Quantity>,
 ) -> Bool {
   every name in names {
@@ -106,12 +96,12 @@ spec fn each_part_keeps_one(
 
 proof fn what_is_left_was_parted(
   index: Size,
-  trolleys: [List<Text>],
+  trolleys: [List<Name>],
   decision: Decision,
   reported: [Transfer],
   as_seen: [Transfer],
-  found: Map<Text, Known>,
-  before: Map<Text, Known>,
+  found: Map<Name, Trace>,
+  before: Map<Name, Trace>,
   extra: Map<Size, Quantity>,
 ) {
   require are_found(found, decision, reported),
@@ -121,7 +111,7 @@ proof fn what_is_left_was_parted(
     is_changed(names, decision, reported) or each_part_keeps_one(names, found, before, extra)
   }
 
-  require are_names_seen(trolleys, decision)
+  require identical(trolleys, decision.seen.trolleys[..])
   claim is_parted(index, decision, reported, as_seen)
 
   prove every names in trolleys { may_give_up(index, names, decision, reported, as_seen) }

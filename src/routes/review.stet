@@ -38,7 +38,7 @@ fn suggestions_by_id(assembled: Festival) -> Map<Text, Suggestion> {
   var reported = Map<Route, Text>()
   for transfer in assembled.transfers {
     edit hash = reported.get_or_insert(transfer.route, "")
-    hash = short_hash("{hash} {decisions.report_names(transfer)}")
+    hash = short_hash("{hash} {transfer.names().map(name => name.label())}")
   }
 
   // Suggestions with the same route and time take one chain of hashes in turn.
