@@ -1,5 +1,6 @@
 // Shares the reported trolleys out among the confirmations whose place they take.
 import ./decisions { Cover, Decision }
+import ./leftovers
 import ./records { Quantity }
 import ./transfers { Transfer, Window }
 
@@ -49,7 +50,7 @@ pub fn standings(decided: [Decision], reported: [Transfer]) -> (List<Standing>, 
     }
 
     var moves: Int = decision.confirmed else 0
-    extra = decisions.split_off(reported, decision)
+    left_over = leftovers.find(decision, reported)
     for index, transfer in reported {
       invariant shares.size == reported.size and unclaimed.size == reported.size
       invariant every i in 0..reported.size {
@@ -84,7 +85,7 @@ pub fn standings(decided: [Decision], reported: [Transfer]) -> (List<Standing>, 
 
       if moves == 0 { break }
 
-      room = unseen(transfer, decision, extra.get(index))
+      room = unseen(transfer, decision, left_over.get(index))
       taken_over = min(moves, min(unclaimed[index], room))
       moves -= taken_over
       unclaimed[index] -= taken_over
@@ -104,13 +105,14 @@ pub fn standings(decided: [Decision], reported: [Transfer]) -> (List<Standing>, 
   (found, shares)
 }
 
-// How much of the transfer could be what was confirmed. `extra` is what `split_off` found of it.
-fn unseen(transfer: Transfer, decision: Decision, extra: Quantity?) -> Size {
+// How much of the transfer could be what was confirmed. If it has a seen report, that's
+// only what's `left_over` of it.
+fn unseen(transfer: Transfer, decision: Decision, left_over: Quantity?) -> Size {
   claim result
     == if decisions.is_late_report(transfer, decision) {
       transfer.load()
     } else if decisions.is_near(transfer, decision) {
-      extra else 0
+      left_over else 0
     } else {
       0
     }
@@ -118,7 +120,7 @@ fn unseen(transfer: Transfer, decision: Decision, extra: Quantity?) -> Size {
   if not decisions.fits(transfer, decision.route, decision.window) { return 0 }
   prove decisions.is_near(transfer, decision)
   if transfer.has_report(report => decision.seen.name_for(report) is not none) {
-    extra else 0
+    left_over else 0
   } else {
     transfer.quantity()
   }
@@ -142,8 +144,8 @@ spec fn Share.is_of(self, decision: Decision, index: Int, reported: [Transfer]) 
     and @window == decision.window
     and decisions.is_near(transfer, decision)
     and (decisions.is_late_report(transfer, decision)
-      or decisions.may_be_left_over(index, decision, reported))
-    and not decisions.is_seen_trolley(index, decision, reported)
+      or leftovers.may_be_left_over(index, decision, reported))
+    and not leftovers.is_seen_trolley(index, decision, reported)
 }
 
 // What was confirmed is split between what it still moves and its late reports' shares. No report
