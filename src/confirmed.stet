@@ -1,10 +1,11 @@
 // What a confirmed trolley moves at each end, and roughly when, with or without its reports.
-import ./decisions { Cover }
+import ./covers
 import ./ledger { Shelf }
 import ./placing { Confirmation, Move, RoughTime }
 import ./records { Stamp, ahead_of_records }
 import ./sharing { Share, Standing }
-import ./transfers { Route, Transfer, Window, pairing_window }
+import ./transfers { Route, Transfer, pairing_window }
+import ./windows { Window, just_after }
 
 // Some or all of a confirmed trolley's load.
 pub data Part {
@@ -26,11 +27,12 @@ pub fn Part.move_at(self, shelf: Shelf) -> Move {
   }
 }
 
-// It stays on the same side of each count, and between two it waits for the sales that it's for.
-fn Part.kept_for(take self, cover: Cover?) -> Part {
-  if cover?.from is some(from) {
-    @sellable_from = max(@sellable_from, ahead_of_records(from))
-    @arrived.preferred = max(@arrived.preferred, ahead_of_records(from))
+// It can't be sold before `first_sale`. It stays on the same side of each count, but between two it
+// arrives no sooner than that.
+fn Part.held_until(take self, first_sale: Moment?) -> Part {
+  if first_sale is some(at) {
+    @sellable_from = max(@sellable_from, ahead_of_records(at))
+    @arrived.preferred = max(@arrived.preferred, ahead_of_records(at))
   }
 
   self
@@ -49,7 +51,7 @@ pub fn unreported(standing: Standing, confirmation: Size) -> Part? {
     left: as_confirmed(window, confirmation),
     arrived: as_confirmed(window, confirmation),
     sellable_from: ahead_of_records(opened_at(window)),
-  }.kept_for(standing.decision.cover)
+  }.held_until(covers.first_sale(standing.decision.cover, window, arrived: none))
 }
 
 // The load of a reported trolley that took the place of one or more confirmations.
@@ -71,7 +73,7 @@ pub fn reported(transfer: Transfer, shares: [Share]) -> List<Part> {
       left: departure(left, share),
       arrived: arrival(arrived, share),
       sellable_from: sellable_from(transfer.first_reported(), share.window),
-    }.kept_for(cover_left(share, arrived))
+    }.held_until(covers.first_sale(share.cover, share.window, arrived.at))
   )
 
   excess = transfer.quantity() - shares.sum(share => share.quantity)
@@ -93,13 +95,6 @@ pub fn reported(transfer: Transfer, shares: [Share]) -> List<Part> {
   parts
 }
 
-// A report inside the window is taken at its word, unless an earlier overselling is past the
-// window's end. That would take the stock, and bring back what the confirmation explained.
-fn cover_left(share: Share, arrived: Stamp) -> Cover? {
-  from = try share.cover?.from
-  if is_inside(arrived, share.window) and from <= share.window.by { none } else { share.cover }
-}
-
 fn as_confirmed(window: Window, confirmation: Size) -> RoughTime {
   RoughTime {
     ..RoughTime.exactly(end(window)),
@@ -114,7 +109,7 @@ fn numbered(window: Window, number: Size) -> Confirmation {
 
 // The window is when the destination needed the stock, so it never arrives outside that.
 fn arrival(logged: Stamp, share: Share) -> RoughTime {
-  if is_inside(logged, share.window) { return RoughTime.exactly(logged) }
+  if share.window.has_report_at(logged.at) { return RoughTime.exactly(logged) }
   time = as_confirmed(share.window, share.confirmation)
   if logged.at >= share.window.by { return time }
   RoughTime { ..time, likely: start(share.window) }
@@ -123,7 +118,7 @@ fn arrival(logged: Stamp, share: Share) -> RoughTime {
 // The source may not have uploaded its counts when the window was drawn, so `logged` can be right.
 // Later is preferred, in case the source was only restocked meanwhile.
 fn departure(logged: Stamp, share: Share) -> RoughTime {
-  if is_inside(logged, share.window) { return RoughTime.exactly(logged) }
+  if share.window.has_report_at(logged.at) { return RoughTime.exactly(logged) }
   time = as_confirmed(share.window, share.confirmation)
   latest = max(time.latest, logged)
   RoughTime { ..time, earliest: min(time.earliest, logged), latest, preferred: latest }
@@ -132,7 +127,7 @@ fn departure(logged: Stamp, share: Share) -> RoughTime {
 // Nothing needed the excess by the window's end, so a late report's own time is the likely one.
 fn excess_time(logged: Stamp, shares: [Share]) -> RoughTime {
   last = shares[shares.size - 1]
-  if is_inside(logged, last.window) { return RoughTime.exactly(logged) }
+  if last.window.has_report_at(logged.at) { return RoughTime.exactly(logged) }
   RoughTime {
     ..departure(logged, last),
     likely: max(logged, start(last.window)),
@@ -145,7 +140,7 @@ fn excess_time(logged: Stamp, shares: [Share]) -> RoughTime {
 fn sellable_from(logged: Stamp, window: Window) -> Stamp {
   opened = opened_at(window)
   ahead_of_records(
-    if is_inside(logged, window) { max(opened, logged.at - pairing_window) } else { opened }
+    if window.has_report_at(logged.at) { max(opened, logged.at - pairing_window) } else { opened }
   )
 }
 
@@ -155,10 +150,13 @@ fn sellable_from(logged: Stamp, window: Window) -> Stamp {
 const before_any_record = Moment.from_seconds(-300_000_000_000)
 
 fn opened_at(window: Window) -> Moment { window.after else before_any_record }
-fn start(window: Window) -> Stamp { ahead_of_records(min(opened_at(window) + 1us, window.by)) }
-fn end(window: Window) -> Stamp { ahead_of_records(window.by) }
 
-fn is_inside(logged: Stamp, window: Window) -> Bool { opened_at(window) < logged.at < window.by }
+// The first and the last time at which its stock can be booked.
+fn start(window: Window) -> Stamp {
+  ahead_of_records(min(just_after(opened_at(window)), window.by))
+}
+
+fn end(window: Window) -> Stamp { ahead_of_records(window.by) }
 
 // ## Terms for the claims
 

@@ -80,7 +80,7 @@ test "no report brings back what its confirmation explained" (
   }
 }
 
-fn is_within(at: Moment, window: transfers.Window) -> Bool {
+fn is_within(at: Moment, window: windows.Window) -> Bool {
   at < window.by and not (window.after is some(after) and at <= after)
 }
 

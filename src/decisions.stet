@@ -1,8 +1,10 @@
 // What the manager has said about suggested transfers, and which trolleys were listed at the time.
 import json { Json }
+import ./covers { Cover }
 import ./records { Quantity }
 import ./rulings { Name }
-import ./transfers { Report, Route, Ruled, Transfer, Window, pairing_window }
+import ./transfers { Report, Route, Ruled, Transfer, pairing_window }
+import ./windows { Window }
 
 pub data Decision {
   id: Text,  // The suggestion's.
@@ -13,11 +15,6 @@ pub data Decision {
   sight: Frozen<Sight>? = none,  // Only a confirmation on a route with a ruled trolley has one.
   cover: Cover? = none,          // Dismissals and older confirmations have none.
 } where route.from != route.to
-
-// Which of the destination's sales a confirmation is for. Its stock isn't sold before `from`, and
-// the last that it explained was at `until`. Both can be past the window, since that ends at the
-// source's count if it was short.
-pub data Cover { from: Moment?, until: Moment }
 
 // The trolleys that were listed near a decision's window. They were in the books already, so the
 // manager didn't mean them. An older decision isn't `by_trolley`: it didn't save which reports were

@@ -3,9 +3,10 @@ import random
 import ./codes { Code }
 import ./decisions { Decision, Seen }
 import ./festival { Festival }
-import ./records { Device, Quantity, Record }
+import ./records { Device, Quantity }
 import ./samples { count, log, minute, trolley }
-import ./transfers { Route, Window }
+import ./transfers { Route }
+import ./windows { Window }
 
 // The numbers are small, so that trolleys often fit a count, and compete for it.
 type Cases = Int where 1 <= it <= 6

@@ -5,7 +5,7 @@ import ./festival { Festival }
 import ./records { Entry }
 import ./samples { Sketch, crew, log, sketched, trolley, void }
 import ./sharing
-import ./transfers { Window }
+import ./windows { Window }
 
 fn to_the_bar() -> Route { Route { from: "store", to: "bar", product: "lager" } }
 

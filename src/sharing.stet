@@ -1,8 +1,10 @@
 // Shares the reported trolleys out among the confirmations whose place they take.
-import ./decisions { Cover, Decision }
+import ./covers { Cover }
+import ./decisions { Decision }
 import ./leftovers
 import ./records { Quantity }
-import ./transfers { Transfer, Window }
+import ./transfers { Transfer }
+import ./windows { Window }
 
 // `moves` is how much of what was confirmed no late report has taken over.
 pub data Standing { decision: Decision, moves: Size }

@@ -4,11 +4,13 @@ import sql { Row }
 import server/db { Tx }
 import ./access { Manager }
 import ./codes { Code }
-import ./decisions { Cover, Decision, Seen, Sight }
+import ./covers { Cover }
+import ./decisions { Decision, Seen, Sight }
 import ./festival { Festival }
 import ./records { Device, Entry, Quantity, Record, RecordNumber }
 import ./rulings { Name, Ruling, Times }
-import ./transfers { Route, Window }
+import ./transfers { Route }
+import ./windows { Window }
 
 pub data RecordRow is Row {
   device: Code,

@@ -1,11 +1,13 @@
 // Guesses the transfers that nobody logged, from stock that turned up where it shouldn't have been.
 import json { Json }
-import ./decisions { Cover, Decision }
+import ./covers { Cover }
+import ./decisions { Decision }
 import ./festival { Festival }
-import ./ledger { Discrepancy, Ledger }
+import ./ledger { Discrepancy, Ledger, Shelf }
 import ./records { Quantity }
 import ./sendings { Sendings }
-import ./transfers { Route, Window }
+import ./transfers { Route }
+import ./windows { Window, just_after }
 
 // Without a limit, a source's counts would take time in the square of their number.
 const max_offers_tried = 100
@@ -17,8 +19,11 @@ pub Reason is Json
 pub data Suggestion {
   route: Route,
   quantity: Int,
+  // When it can have gone, by the records of both ends. A confirmation keeps this window.
   window: Window,
-  needed: Window,    // It goes by the destination alone, and `window` by the source's counts too.
+  // When the destination needed any of its stock, whatever the source counted. A dismissal keeps
+  // this one.
+  needed: Window,
   shown_at: Moment,  // The first sale or count that it explains.
   reason: Reason,
   explains: List<Discrepancy>,  // The destination's come first.
@@ -30,29 +35,7 @@ pub fn Suggestion.decide(self, id: Str, confirmed: Quantity?, assembled: Festiva
     return Decision(id, @route, @needed, none, assembled.transfers)
   }
 
-  Decision(id, @route, @window, confirmed, assembled.transfers, @cover(assembled))
-}
-
-// The stock isn't for an earlier overselling. Nor is it for the sales that may yet turn out to be
-// one: those before the source had it, and those that the manager has said it didn't supply.
-fn Suggestion.cover(self, assembled: Festival) -> Cover {
-  var starts = List<Moment>()
-  if assembled.ledger(@route.destination()).last_oversale_before(@shown_at) is some(oversale) {
-    starts.push(oversale.at + 1us)
-  }
-
-  if assembled.ledger(@route.source()).stocked_at(@quantity, @window.by) is some(at) {
-    starts.push(at)
-  }
-
-  for standing in assembled.standings {
-    other = standing.decision
-    if other.rules_out(@route) and other.window.by < @shown_at {
-      starts.push(min((other.cover?.until else other.window.until) + 1us, @shown_at))
-    }
-  }
-
-  Cover { from: starts.max(), until: @needed.until }
+  Decision(id, @route, @window, confirmed, assembled.transfers, Cover.of(self, assembled))
 }
 
 // Stock that reached a shelf unlogged.
@@ -62,33 +45,35 @@ data Need { destination: read Ledger, shown_by: List<Discrepancy>, signs: List<S
 // `unmet_onward` adds that of the later signs, as it was when the round began.
 data Sign { at: Moment, unmet: Int, unmet_onward: Int = 0 }
 
-// What a need still lacks for some of its signs, and when that would have had to arrive.
-data Demand { need: read Need, signs: [Sign], quantity: Int, window: Window }
+// What a need still lacks for some of its signs. It has to have arrived later than `after`.
+data Demand { need: read Need, signs: [Sign], quantity: Int, after: Moment? }
+
+// `wanted` is what the need lacks from the sign at `position` on. The signs before that are for
+// another source, so this one's stock is kept from them.
+fn Need.demand_from(self, position: Size, wanted: Int) -> Demand {
+  after: Moment? = if position == 0 {
+    @shown_by[0].since
+  } else {
+    just_after(@signs[position - 1].at)
+  }
+
+  Demand { need: self, signs: @signs[position..], quantity: wanted, after }
+}
+
+fn Demand.first_shown(self) -> Moment { @signs[0].at }
+fn Demand.last_shown(self) -> Moment { @signs[@signs.size - 1].at }
 
 // The part of it that comes before any sign in one of the `dismissed` windows.
 fn Demand.short_of(self, dismissed: [Window]) -> Demand? {
   barred = dismissed.filter_map(window => first_inside(window, @signs)).min() else return self
   quantity = @quantity - @signs[barred].unmet_onward
   if quantity <= 0 { return none }
-  window = Window { ..@window, until: @signs[barred - 1].at }
-  Demand { need: @need, signs: @signs[..barred], quantity, window }
+  Demand { ..self, signs: @signs[..barred], quantity }
 }
 
 fn first_inside(window: Window, signs: [Sign]) -> Size? {
-  first = signs.partition_point(sign => window.after is some(after) and sign.at <= after)
+  first = signs.partition_point(sign => not window.opens_before(sign.at))
   if window.has((try signs.get(first)).at) { first } else { none }
-}
-
-fn Need.window(self) -> Window {
-  (first, last) = (@shown_by[0], @shown_by[@shown_by.size - 1])
-  @past_overselling(Window { after: first.since, by: first.at, until: last.until })
-}
-
-// A trolley from before an earlier overselling is that one's, so its report mustn't be taken for
-// this one.
-fn Need.past_overselling(self, window: Window) -> Window {
-  past = (@destination.last_oversale_before(window.by - 1us) else return window).at + 1us
-  Window { ..window, after: max(past, window.after else past) }
 }
 
 // Stock that may have left a shelf unlogged: before a count that was short, or since the last one.
@@ -97,6 +82,9 @@ data Offer { source: read Ledger, shortage: Discrepancy?, taken: Int = 0 }
 fn Offer.after(self) -> Moment? {
   if @shortage is some(shortage) { shortage.since } else { @source.counted_at }
 }
+
+// Stock that the source was counted short of had left by that count.
+fn Offer.gone_by(self, needed: Moment) -> Moment { min(needed, @shortage?.at else needed) }
 
 // Every need gets a turn at one kind of offer before the next kind. So a shortage of exactly what
 // turned up elsewhere is matched before any other need can split it.
@@ -110,12 +98,12 @@ fn Round.allows(self, offer: Offer, wanted: Int) -> Bool {
   }
 }
 
-// How each route has been used, and when the manager has ruled it out.
+// What's known of the festival, as far as it bears on which source is suggested.
 type History {
-  assembled: read Festival,
-  sendings: Sendings,
-  trips: Map<Route, Int>,
-  dismissed: Map<Route, List<Window>>,
+  assembled: read Festival,  // For what each shelf held at the time.
+  sendings: Sendings,  // The stock that was sold from before its source booked it out.
+  trips: Map<Route, Int>,  // How many trolleys have been reported on each route.
+  dismissed: Map<Route, List<Window>>,  // When the manager has ruled each route out.
 }
 
 fn History.of(assembled: Festival) -> History {
@@ -199,9 +187,7 @@ fn Need.take_from(
   round: Round,
   history: History,
 ) -> List<Suggestion> {
-  // A source that was counted short before an earlier overselling may still have supplied this one.
-  var found = List<Suggestion>(), window = Window { ..@window(), after: @shown_by[0].since }
-  var wanted = 0, supplied = 0
+  var found = List<Suggestion>(), wanted = 0, supplied = 0
   for position in reverse 0..@signs.size {
     wanted += @signs[position].unmet
     @signs[position].unmet_onward = wanted
@@ -210,9 +196,8 @@ fn Need.take_from(
   for position in 0..@signs.size {
     // The last few sales of a run would often add up to a shortage by chance.
     is_tried = position == 0 or round != :exact_shortages
-    window.by = @signs[position].at
     while is_tried and wanted > 0 {
-      demand = Demand { need: self, signs: @signs[position..], quantity: wanted, window }
+      demand = @demand_from(position, wanted)
       (source, index, suggestion) = best(demand, offers, round, history) else break
       offers[source][index].taken += suggestion.quantity
       wanted -= suggestion.quantity
@@ -225,9 +210,6 @@ fn Need.take_from(
     supplied -= used
     sign.unmet -= used
     wanted -= sign.unmet
-
-    // A confirmation covers sales from its window's very start, and this one needs another source.
-    window.after = sign.at + 1us
   }
 
   found
@@ -244,16 +226,20 @@ fn offers_of(source: Ledger) -> List<Offer> {
   offers
 }
 
-// The range of one source's offers that are worth trying for that window.
-fn in_reach(offers: [Offer], window: Window) -> (Int, Int) {
+// The range of one source's offers that are worth trying for that demand.
+fn in_reach(offers: [Offer], demand: Demand) -> (Int, Int) {
+  by = demand.first_shown()
   ended = offers.partition_point(
     offer => offer.shortage is some(shortage)
-      and window.after is some(after)
+      and demand.after is some(after)
       and shortage.at <= after
   )
-  begun = offers.partition_point(offer => not (offer.after() is some(after) and after >= window.by))
+  begun = offers.partition_point(offer => is_before(offer.after(), by))
   (max(ended, begun - max_offers_tried), begun)
 }
+
+// How much of a demand the offer at `offers[source][index]` could meet.
+data Supply { source: Int, index: Int, demand: Demand, route: Route, quantity: Int, reason: Reason }
 
 // `offers` has a list for each source. Returns the likeliest suggestion, and where its offer is.
 fn best(
@@ -262,76 +248,102 @@ fn best(
   round: Round,
   history: History,
 ) -> (Int, Int, Suggestion)? {
-  var possible = List<(Int, Int, Suggestion)>()
+  var possible = List<Supply>()
   for source, own in offers {
     (from, to) = (own[0].source.shelf, whole.need.destination.shelf)
     if from == to { continue }
 
-    dismissed = history.dismissed.get(Route.between(from, to)) else []
+    route = Route.between(from, to)
+    dismissed = history.dismissed.get(route) else []
     demand = whole.short_of(dismissed) else continue
-    (first, past) = in_reach(own, demand.window)
+    (first, past) = in_reach(own, demand)
     for index in first..past {
-      if not round.allows(own[index], demand.quantity) { continue }
-      suggestion = meet(demand, own[index], history) else continue
+      offer = own[index]
+      if not round.allows(offer, demand.quantity) { continue }
+      by = demand.sent_by(offer) else continue
+      quantity = min(demand.quantity, offer.available_for(to, by, history))
 
       // A count that was short can put the trolley inside a window that the sales are past.
-      if dismissed.any(window => window.has(suggestion.window.by)) { continue }
-      possible.push((source, index, suggestion))
+      if quantity <= 0 or dismissed.any(window => window.has(by)) { continue }
+      possible.push(Supply {
+        source,
+        index,
+        demand,
+        route,
+        quantity,
+        reason: offer.reason(route, history),
+      })
     }
   }
 
-  possible.min_by(
-    ((_, _, one)) => (Int(one.reason), -one.quantity, -(history.trips.get(one.route) else 0))
+  likeliest = try possible.min_by(
+    one => (Int(one.reason), -one.quantity, -(history.trips.get(one.route) else 0))
   )
+  (source, index) = (likeliest.source, likeliest.index)
+  (source, index, Suggestion.of(likeliest, offers[source][index]))
 }
 
-// The source has to have had the stock at the time.
-fn meet(demand: Demand, offer: Offer, history: History) -> Suggestion? {
-  window = try window_of(demand.window, offer)
-  var available = offer.source.spare_at(window.by)
-  if offer.shortage is some(shortage) { available = min(available, shortage.quantity) }
-  if available <= offer.taken { return none }
+// How much of it the source could still have sent to `destination`, just before `at`.
+fn Offer.available_for(self, destination: Shelf, at: Moment, history: History) -> Int {
+  var available = @source.spare_at(at)
+  if @shortage is some(shortage) { available = min(available, shortage.quantity) }
+  if available <= @taken { return 0 }
 
   // Stock can't come back before it has left.
   others = history.sendings.other_stock(
-    demand.need.destination.shelf,
-    window.by,
-    shelf => history.assembled.ledger(shelf).held_at(window.by),
+    destination,
+    at,
+    shelf => history.assembled.ledger(shelf).held_at(at),
   )
-  if others.get(offer.source.shelf) is some(other) { available = min(available, other) }
-  quantity = min(demand.quantity, available - offer.taken)
-  if quantity <= 0 { return none }
+  if others.get(@source.shelf) is some(other) { available = min(available, other) }
+  available - @taken
+}
 
-  route = Route.between(offer.source.shelf, demand.need.destination.shelf)
-  var explains = demand.need.shown_by.filter(
-    found => found.until >= demand.window.by and found.at <= demand.window.until
-  )
-  var reason: Reason = if history.trips.has(route) { :usual_supplier } else { :had_stock }
-  if offer.shortage is some(shortage) {
-    explains.push(shortage)
-    reason = :counted_short
+fn Offer.reason(self, route: Route, history: History) -> Reason {
+  if @shortage is not none { return :counted_short }
+  if history.trips.has(route) { :usual_supplier } else { :had_stock }
+}
+
+// ## A suggestion's times
+
+// The latest that the trolley can have left, unless no time suits both ends. An earlier overselling
+// rules out no source, since one that was counted short before it may still have supplied this one.
+fn Demand.sent_by(self, offer: Offer) -> Moment? {
+  by = offer.gone_by(@first_shown())
+  if is_before(@after, by) and is_before(offer.after(), by) { by } else { none }
+}
+
+fn is_before(opening: Moment?, at: Moment) -> Bool { not (opening is some(after) and after >= at) }
+
+// Each window opens at the latest of the times that the trolley has to follow.
+fn Suggestion.of(supply: Supply, offer: Offer) -> Suggestion {
+  (demand, need) = (supply.demand, supply.demand.need)
+  (shown_at, last_shown) = (demand.first_shown(), demand.last_shown())
+  by = offer.gone_by(shown_at)
+  window = Window {
+    after: latest([demand.after, offer.after(), covers.earliest_opening(need.destination, by)]),
+    by,
+    until: offer.gone_by(last_shown),
   }
 
+  (first, last) = (need.shown_by[0], need.shown_by[need.shown_by.size - 1])
+  needed = Window {
+    after: latest([first.since, covers.earliest_opening(need.destination, first.at)]),
+    by: first.at,
+    until: last.until,
+  }
+
+  var explains = need.shown_by.filter(found => found.until >= shown_at and found.at <= last_shown)
+  if offer.shortage is some(shortage) { explains.push(shortage) }
   Suggestion {
-    route,
-    quantity,
-    window: demand.need.past_overselling(window),
-    needed: demand.need.window(),
-    shown_at: demand.window.by,
-    reason,
+    route: supply.route,
+    quantity: supply.quantity,
+    window,
+    needed,
+    shown_at,
+    reason: supply.reason,
     explains,
   }
 }
 
-// The trolley has to fit between the counts at both ends.
-fn window_of(needed: Window, offer: Offer) -> Window? {
-  var window = Window { ..needed, after: offer.after() }
-  if offer.shortage is some(shortage) {
-    window.by = min(needed.by, shortage.at)
-    window.until = min(needed.until, shortage.at)
-  }
-
-  if needed.after is some(since) { window.after = max(since, window.after else since) }
-  if window.after is some(after) and after >= window.by { return none }
-  window
-}
+fn latest(times: [Moment?]) -> Moment? { times.filter_map(time => time).max() }

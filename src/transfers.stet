@@ -127,14 +127,6 @@ pub fn Transfer.arrived(self) -> Stamp {
   own.stamp
 }
 
-// When stock moved that nobody logged. It all went later than `after`. Some had gone by `by`, and
-// if it took several trolleys, the last had gone by `until`.
-pub data Window { after: Moment?, by: Moment, until: Moment }
-
-pub fn Window.has(self, at: Moment) -> Bool {
-  at <= @until and not (@after is some(after) and at <= after)
-}
-
 // ## Dockets that are logged more than once
 
 // On one route, the role says which place logged it.

@@ -15,7 +15,8 @@ import /src/rulings { Ruling }
 import /src/sharing { Standing }
 import /src/storage { DecisionRow }
 import /src/suggestions { Reason, Suggestion }
-import /src/transfers { Route, Window }
+import /src/transfers { Route }
+import /src/windows { Window }
 import ./stock { DiscrepancyView, Filter, Items }
 
 pub fn add_routes(edit router: http.Router<Text>) {
