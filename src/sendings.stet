@@ -50,37 +50,46 @@ fn total_before(at: Moment, totals: [Total]) -> Total {
     else Total { at, quantity: 0, since: at }
 }
 
-// For each shelf that has stock which has yet to leave `sender` just before `at`, how much it
-// `holds` besides. If that's below 0, the rest may have gone on with any trolley that it sent
-// since.
-pub fn Sendings.other_stock(
+// The most that other shelves could send to `sender` just before `at`, without giving it back stock
+// that it hasn't booked out yet. Only the shelves that have some of that stock are listed. `holds`
+// gives all that a shelf could sell then.
+//
+// Say that the tent has logged 24 from the store, which hasn't logged them yet. If the tent holds
+// 34, it could send the store 10. If it holds 4, it has passed 20 on or sold them, so they're
+// followed along each trolley that it has sent since, and taken off what those shelves could send.
+pub fn Sendings.returnable_to(
   self,
   sender: Shelf,
   at: Moment,
   holds: fn(Shelf) -> Int,
 ) -> Map<Shelf, Int> {
-  var others = Map<Shelf, Int>(), reached = List<(Shelf, Total)>()
-  own = @lanes.get(sender) else return others
+  // `reached` has the shelves that are still to be visited, each with the sender's stock that it
+  // got.
+  var limits = Map<Shelf, Int>(), reached = List<(Shelf, Total)>()
+  own = @lanes.get(sender) else return limits
   for lane in own {
     stock = total_before(at, lane.unsent)
     if stock.quantity > 0 { reached.push((lane.to, stock)) }
   }
 
   while reached.pop() is some((shelf, stock)) {
-    is_new = not others.has(shelf)
-    edit other = others.get_or_insert(shelf, holds(shelf))
-    other -= stock.quantity
+    is_new = not limits.has(shelf)
+    edit limit = limits.get_or_insert(shelf, holds(shelf))
+    limit -= stock.quantity
     if not is_new { continue }
 
+    // What it has passed on without booking it out is still among what it holds.
     onward = @lanes.get(shelf) else continue
-    other -= onward.sum(lane => total_before(at, lane.unsent).quantity)
+    limit -= onward.sum(lane => total_before(at, lane.unsent).quantity)
+
+    // A place passes on its other stock first, so the sender's only went on if that fell short.
     for lane in onward {
       sent =
         total_before(at, lane.sellable).quantity - total_before(stock.since, lane.sellable).quantity
-      quantity = min(min(-other, stock.quantity), sent)
+      quantity = min(min(-limit, stock.quantity), sent)
       if quantity > 0 and lane.to != sender { reached.push((lane.to, Total { ..stock, quantity })) }
     }
   }
 
-  others
+  limits
 }

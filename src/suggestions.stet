@@ -290,12 +290,12 @@ fn Offer.available_for(self, destination: Shelf, at: Moment, history: History) -
   if available <= @taken { return 0 }
 
   // Stock can't come back before it has left.
-  others = history.sendings.other_stock(
+  limits = history.sendings.returnable_to(
     destination,
     at,
     shelf => history.assembled.ledger(shelf).held_at(at),
   )
-  if others.get(@source.shelf) is some(other) { available = min(available, other) }
+  if limits.get(@source.shelf) is some(limit) { available = min(available, limit) }
   available - @taken
 }
 
