@@ -74,7 +74,7 @@ pub fn Decision.new(
     window,
     confirmed,
     seen: Frozen.of(Seen(near.map(one => one.names()))),
-    sight: if confirmed is none or on_route.all(one => one.ruled is none) {
+    sight: if confirmed is none or on_route.all(one => one.state is :unruled) {
       none
     } else {
       Frozen.of(Sight.of(on_route))
@@ -84,7 +84,7 @@ pub fn Decision.new(
 }
 
 pub fn Sight.of(on_route: [Transfer]) -> Sight {
-  ruled = on_route.filter_map(one => one.ruled?.value)
+  ruled = on_route.filter_map(one => one.ruled()).map(one => copy one)
   named = Set.of(ruled.flat_map(one => one.named).map(report => Name.of(report)))
   reports = on_route.flat_map(one => one.all_reports())
   Sight {
@@ -166,7 +166,7 @@ pub fn fits(transfer: Transfer, route: Route, window: Window) -> Bool {
 // else by its reports'.
 pub spec fn is_near(transfer: Transfer, decision: Decision) -> Bool {
   opaque
-  if transfer.ruled?.ruling.times is some(times) {
+  if transfer.ruled()?.ruling.times is some(times) {
     return transfer.route == decision.route
       and times.left <= decision.window.until + 30m
       and if decision.window.after is some(after) { times.arrived >= after - 30m }

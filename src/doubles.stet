@@ -20,7 +20,7 @@ fn Candidate.of(transfer: Transfer) -> Candidate {
 // They have the same route and quantity already.
 fn Candidate.fits(self, other: Candidate) -> Bool {
   (a, b) = (@transfer, other.transfer)
-  (a.ruled is none or b.ruled is none)
+  (a.state is :unruled or b.state is :unruled)
     and not @devices.has_any(other.devices)
     and not a.is_on_another_trip(b)
     and a.has_report(

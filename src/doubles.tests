@@ -25,7 +25,7 @@ fn drawn_transfer(number: Int, edit rng: random.Rng) -> Transfer {
     route,
     reports: reports[..1],
     repeats: reports[1..],
-    ruled: if rng.below(3) == 0 { Frozen.of(ruled) } else { none },
+    state: if rng.below(3) == 0 { :enforced(Frozen.of(ruled)) } else { :unruled },
   }
 }
 
@@ -39,7 +39,7 @@ fn may_be_one(a: Transfer, b: Transfer) -> Bool {
       or their_trips.is_empty()
       or our_trips.any(trip => their_trips.has(trip)))
     and ours.any(x => theirs.any(y => (x.stamp.at - y.stamp.at).seconds().abs() <= 3_600))
-    and not (a.ruled is not none and b.ruled is not none)
+    and not (a.state is not :unruled and b.state is not :unruled)
 }
 
 test "doubles follow the rule's own words" (seed: u32) {

@@ -195,16 +195,16 @@ pub spec fn are_applied(rulings: [Ruling], reports: [Report], ruled: [Ruled]) ->
 pub spec fn are_followed(rulings: [Ruling], reports: [Report], paired: [Transfer]) -> Bool {
   opaque
   (every one in paired {
-    if one.ruled is some(ruled) { rulings.has(ruled.ruling) }
+    if one.ruled() is some(ruled) { rulings.has(ruled.ruling) }
   })
     and (if have_different_ids(rulings) {
-      every ruling: Ruling { paired.count(one => one.ruled?.ruling == ruling) <= 1 }
+      every ruling: Ruling { paired.count(one => one.ruled()?.ruling == ruling) <= 1 }
     })
     and every ruling in rulings {
       every report in reports {
         if ruling.alone_names(report, rulings) {
           any one in paired {
-            one.ruled?.ruling == ruling and (one.reports.has(report) or one.repeats.has(report))
+            one.ruled()?.ruling == ruling and (one.reports.has(report) or one.repeats.has(report))
           }
         }
       }
@@ -225,7 +225,7 @@ pub proof fn pairing_follows(
   claim are_followed(rulings, reports, paired)
 
   prove every one in paired {
-    if one.ruled is some(own) { ruled.has(own.value) }
+    if one.ruled() is some(own) { ruled.has(own) }
   }
 
   prove every given in ruled {

@@ -33,7 +33,7 @@ fn holders(uploaded: [Record], ruled: [Ruling]) -> Text {
   listed = Festival.of(crew(), uploaded, [], ruled).transfers
   listed
     .map(
-      one => "{one.ruled?.ruling.id else "none"} {one.all_reports().map(report => report.stamp.number)}"
+      one => "{one.ruled()?.ruling.id else "none"} {one.all_reports().map(report => report.stamp.number)}"
     )
     .join(", ")
 }
@@ -110,7 +110,7 @@ test "ruled reports move once, whatever is uploaded later and in whatever order"
   expect reports_in(assembled.transfers) == reports_in(Festival.of(crew(), uploaded).transfers)
 
   for ruling in ruled {
-    own = assembled.transfers.filter(one => one.ruled?.ruling.id == ruling.id)
+    own = assembled.transfers.filter(one => one.ruled()?.ruling.id == ruling.id)
     expect own.size == 1 and ruling.reports.all(name => reports_in(own).has(name))
     expect own[0].quantity() == (ruling.quantity else own[0].quantity())
   }
@@ -185,7 +185,7 @@ test "ruling on trolleys as they're listed changes no transfer, confirmation or 
     decided = [Decision("d", to_the_bar(), all_day(), 50, seen)]
 
     before = Festival.of(crew(), uploaded, decided, made)
-    var open = before.transfers.filter(one => one.ruled is none), ruled = made
+    var open = before.transfers.filter(one => one.state is :unruled), ruled = made
     rng.shuffle(edit open)
     for listed in open {
       ruled.push(Ruling {

@@ -51,17 +51,30 @@ pub data Report {
 // A ruling, and the reports that it says are one trolley. Some may correct those that it was given.
 pub data Ruled { ruling: Ruling, named: List<Report> } where named.size > 0
 
+// What a ruling had to do with the pairing of a transfer.
+pub type RulingState =
+  | unruled
+  | as_listed(Frozen<Ruled>)  // It was paired without the ruling, which agrees with it.
+  | enforced(Frozen<Ruled>)   // It began as the ruling's reports, and others may have joined them.
+
 // One trolley, and every report of it. If it has several in one role, by a docket or a ruling, the
 // earliest stands for them in `reports`, and the rest are `repeats`.
 pub data Transfer {
   route: Route,
   reports: List<Report>,
   repeats: List<Report> = [],
-  ruled: Frozen<Ruled>? = none,
-  is_as_listed: Bool = false,  // It was paired without its ruling, which agrees with it.
+  state: RulingState = :unruled,
 } where reports.size > 0
 
-pub fn Transfer.is_enforced(self) -> Bool { @ruled is not none and not @is_as_listed }
+// Its ruling, whether that's enforced or not.
+pub fn Transfer.ruled(self) -> read Ruled? {
+  match @state {
+    :unruled => none
+    :as_listed(ruled) | :enforced(ruled) => ruled.value
+  }
+}
+
+pub fn Transfer.is_enforced(self) -> Bool { @state is :enforced(_) }
 
 pub fn Transfer.all_reports(self) -> List<Report> { @reports + @repeats }
 
@@ -73,19 +86,19 @@ pub fn Transfer.has_report(self, is_wanted: fn(Report) -> Bool) -> Bool {
 
 pub fn Transfer.quantity(self) -> Quantity {
   // However many report it, it moves what the manager said, or else what one of them did.
-  claim match @ruled?.ruling.quantity {
+  claim match @ruled()?.ruling.quantity {
     some(ruled) => result == ruled
     none => any report in @reports { report.quantity == result }
   }
 
   claim result == @load()
 
-  if @ruled?.ruling.quantity is some(ruled) { return ruled }
+  if @ruled()?.ruling.quantity is some(ruled) { return ruled }
   (@reports.min_by(report => Int(report.role)) else panic("a transfer has a report")).quantity
 }
 
 pub fn Transfer.is_disputed(self) -> Bool {
-  @ruled?.ruling.quantity is none and @has_report(report => report.quantity != @quantity())
+  @ruled()?.ruling.quantity is none and @has_report(report => report.quantity != @quantity())
 }
 
 fn Transfer.is_reported_by(self, role: Role) -> Bool { @reports.any(report => report.role == role) }
@@ -98,7 +111,7 @@ pub fn Transfer.is_on_another_trip(self, other: Transfer) -> Bool {
 }
 
 // If a ruling gives these, they stand for all of its reports' times, except in pairing.
-pub fn Transfer.ruled_times(self) -> Times? { @ruled?.ruling.times }
+pub fn Transfer.ruled_times(self) -> Times? { @ruled()?.ruling.times }
 
 pub fn Transfer.is_timed_by(self, role: Role) -> Bool {
   if @ruled_times() is none { @is_reported_by(role) } else { role != :runner }
@@ -148,7 +161,7 @@ fn Transfer.is_repeated_by(self, report: Report) -> Bool {
 fn gather_repeats(route: Route, reports: [Report]) -> List<Transfer> {
   proved require reports.sorted((a, b) => a.stamp.at < b.stamp.at)
   claim every one in result {
-    one.route == route and one.ruled is none and one.is_plausible()
+    one.route == route and one.state is :unruled and one.is_plausible()
   }
 
   claim has_lone_reports_in_order(result)
@@ -162,7 +175,7 @@ fn gather_repeats(route: Route, reports: [Report]) -> List<Transfer> {
   for done, report in reports {
     invariant every one in alone {
       one.route == route
-        and one.ruled is none
+        and one.state is :unruled
         and one.reports.size == 1
         and one.is_plausible()
         and every later in done..reports.size { one.reports[0].stamp.at <= reports[later].stamp.at }
@@ -203,7 +216,7 @@ fn Ruled.may_be_as_listed(self) -> Bool {
 }
 
 fn Ruled.agrees_with(self, transfer: Transfer) -> Bool {
-  transfer.ruled is none
+  transfer.state is :unruled
     and (@ruling.quantity is none or @ruling.quantity == transfer.quantity())
     and @named.all(one => transfer.reports.has(one) or transfer.repeats.has(one))
 }
@@ -309,7 +322,7 @@ fn Ruled.transfer(self, route: Route, own: [Report]) -> Transfer {
     }
   }
 
-  Transfer { route, reports, repeats, ruled: Frozen.of(copy self) }
+  Transfer { route, reports, repeats, state: :enforced(Frozen.of(copy self)) }
 }
 
 // ## Pairing
@@ -334,19 +347,19 @@ fn are_different_trolleys(a: Report, b: Report) -> Bool {
 }
 
 fn can_merge(a: Transfer, b: Transfer, evidence: Evidence) -> Bool {
-  if a.ruled is not none { return a.can_take(b, evidence) }
-  if b.ruled is not none { return b.can_take(a, evidence) }
+  if a.state is not :unruled { return a.can_take(b, evidence) }
+  if b.state is not :unruled { return b.can_take(a, evidence) }
   a.reports.all(x => b.reports.all(y => not are_different_trolleys(x, y)))
     and a.reports.any(x => b.reports.any(y => evidence.links(x, y)))
 }
 
-// Whether `other` can join this ruled transfer. Roles come first, since that rules out all of one
-// handheld's reports cheaply.
+// Whether `other` can join this enforced ruling's transfer. Roles come first, since that rules out
+// all of one handheld's reports cheaply.
 fn Transfer.can_take(self, other: Transfer, evidence: Evidence) -> Bool {
-  claim if result { other.ruled is none and share_no_role(self, other) }
+  claim if result { other.state is :unruled and share_no_role(self, other) }
 
-  @ruled is some(ruled)
-    and other.ruled is none
+  @state is :enforced(ruled)
+    and other.state is :unruled
     and not other.reports.any(report => @is_reported_by(report.role))
     and not @is_on_another_trip(other)
     and other.reports.any(
@@ -403,14 +416,14 @@ fn merge(transfers: [Transfer], evidence: Evidence) -> List<Transfer> {
         spec before = merged
         merged[index].reports.extend(transfer.reports)
         merged[index].repeats.extend(transfer.repeats)
-        if transfer.ruled is not none { merged[index].ruled = transfer.ruled }
+        if transfer.state is not :unruled { merged[index].state = transfer.state }
         prove every other in 0..merged.size {
           if evidence == :same_time and other != index {
             not could_be_joined(merged[index], merged[other])
               and not could_be_joined(merged[other], merged[index])
           }
         } by {
-          if merged[index].ruled is none and before[other].ruled is none {
+          if merged[index].state is :unruled and before[other].state is :unruled {
             a_later_report_joins_no_others(before[index], transfer, merged[index], before[other])
           }
         }
@@ -443,7 +456,7 @@ fn merge_fully(transfers: [Transfer], evidence: Evidence) -> List<Transfer> {
 
   merged = merge(transfers, evidence)
   is_open = merged.any(
-    one => one.ruled is not none
+    one => one.is_enforced()
       and one.reports.size == 2
       and merged.any(third => one.can_take(third, evidence))
   )
@@ -468,7 +481,7 @@ fn pair_anew(take transfers: List<Transfer>) -> List<Transfer> {
   joint = transfers.filter(one => one.reports.size != 1)
 
   // A ruled transfer may be close to a report that's far from its first.
-  reach = if transfers.any(one => one.ruled is not none) { forever } else { pairing_window }
+  reach = if transfers.any(one => one.is_enforced()) { forever } else { pairing_window }
   for done, transfer in joint {
     invariant every one in lone { one.reports.size == 1 and transfers.has(one) }
     invariant has_lone_reports_in_order(lone) and are_all_different(lone)
@@ -577,7 +590,7 @@ fn Transfer.can_be_halved(self) -> Bool {
 fn Transfer.is_ruled_in(self, role: Role) -> Bool {
   claim result == @has_named(role)
 
-  @ruled is some(ruled) and ruled.named.any(one => one.role == role)
+  @ruled() is some(ruled) and ruled.named.any(one => one.role == role)
 }
 
 // Each report takes its repeats with it, and any ruling that names one of them.
@@ -590,8 +603,8 @@ fn Transfer.halves(self) -> (Transfer, Transfer) {
     result.0.times_listed(report) + result.1.times_listed(report) == @times_listed(report)
   }
 
-  claim (result.0.ruled == @ruled and result.1.ruled is none)
-    or (result.0.ruled is none and result.1.ruled == @ruled)
+  claim (result.0.state == @state and result.1.state is :unruled)
+    or (result.0.state is :unruled and result.1.state == @state)
 
   role = @reports[0].role
   (
@@ -599,13 +612,13 @@ fn Transfer.halves(self) -> (Transfer, Transfer) {
       route: @route,
       reports: [@reports[0]],
       repeats: @repeats.filter(one => one.role == role),
-      ruled: if @is_ruled_in(role) { @ruled } else { none },
+      state: if @is_ruled_in(role) { @state } else { :unruled },
     },
     Transfer {
       route: @route,
       reports: [@reports[1]],
       repeats: @repeats.filter(one => one.role != role),
-      ruled: if @is_ruled_in(role) { none } else { @ruled },
+      state: if @is_ruled_in(role) { :unruled } else { @state },
     },
   )
 }
@@ -618,14 +631,14 @@ fn pair_of(a: Transfer, b: Transfer) -> Transfer {
     result.times_listed(report) == a.times_listed(report) + b.times_listed(report)
   }
 
-  claim result.ruled == (a.ruled else b.ruled)
+  claim result.state == if a.state is :unruled { b.state } else { a.state }
 
   is_first = a.reports[0].stamp < b.reports[0].stamp
   Transfer {
     route: a.route,
     reports: if is_first { a.reports + b.reports } else { b.reports + a.reports },
     repeats: a.repeats + b.repeats,
-    ruled: a.ruled else b.ruled,
+    state: if a.state is :unruled { b.state } else { a.state },
   }
 }
 
@@ -708,8 +721,7 @@ fn mark_rulings(edit paired: List<Transfer>, ruled: [Ruled]) -> Size? {
 
     index = holders[one.named[0].stamp]
     if not one.agrees_with(paired[index]) { return position }
-    paired[index].ruled = Frozen.of(copy one)
-    paired[index].is_as_listed = true
+    paired[index].state = :as_listed(Frozen.of(copy one))
   }
 
   none
@@ -758,7 +770,7 @@ fn gather(route: Route, reports: [Report], ruled: [Ruled]) -> List<Transfer> {
 // What the manager ruled, or else what the receiver reported, or the runner, or the sender.
 pub spec fn Transfer.load(self) -> Int {
   opaque
-  if @ruled?.ruling.quantity is some(ruled) { return ruled }
+  if @ruled()?.ruling.quantity is some(ruled) { return ruled }
   if @reports.first_where(report => report.role == :receiver) is some(own) { return own.quantity }
   (@reports.first_where(report => report.role == :runner) else @reports[0]).quantity
 }
@@ -776,7 +788,7 @@ pub spec fn times_named(ruled: [Ruled], report: Report) -> Int {
 }
 
 pub spec fn Transfer.is_ruled_as(self, given: Ruled) -> Bool {
-  @ruled is some(own) and own.value == given
+  @ruled() is some(own) and own == given
 }
 
 pub spec fn times_ruled(transfers: [Transfer], given: Ruled) -> Int {
@@ -797,12 +809,12 @@ spec fn are_only_marked(marked: [Transfer], paired: [Transfer]) -> Bool {
   marked.size == paired.size and every i, one in marked {
     one.route == paired[i].route
       and one.is_plausible()
-      and (one.ruled is not none or identical(one, paired[i]))
+      and (one.state is not :unruled or identical(one, paired[i]))
   }
 }
 
 spec fn Transfer.has_named(self, role: Role) -> Bool {
-  @ruled is some(ruled) and any one in ruled.named { one.role == role }
+  @ruled() is some(ruled) and any one in ruled.named { one.role == role }
 }
 
 spec fn Ruled.is_gathered_in(self, own: [Report]) -> Bool {
@@ -823,14 +835,16 @@ spec fn share_no_role(a: Transfer, b: Transfer) -> Bool {
   }
 }
 
-spec fn are_unruled(a: Transfer, b: Transfer) -> Bool { a.ruled is none and b.ruled is none }
+spec fn are_unruled(a: Transfer, b: Transfer) -> Bool {
+  a.state is :unruled and b.state is :unruled
+}
 
 spec fn are_alone(a: Transfer, b: Transfer) -> Bool {
   are_unruled(a, b) and a.reports.size == 1 and b.reports.size == 1
 }
 
 spec fn may_be_paired(a: Transfer, b: Transfer) -> Bool {
-  could_be_joined(a, b) or ((a.ruled is none) != (b.ruled is none) and share_no_role(a, b))
+  could_be_joined(a, b) or ((a.state is :unruled) != (b.state is :unruled) and share_no_role(a, b))
 }
 
 spec fn could_be_one_trolley(a: Report, b: Report) -> Bool {
@@ -879,7 +893,7 @@ spec fn Transfer.has_true_repeats(self) -> Bool {
 // Apart from repeats, none of its reports clash, and each is close to another or shares its trip. A
 // ruled one only has to have its named reports, and one report standing for each of its roles.
 pub spec fn Transfer.is_plausible(self) -> Bool {
-  if @ruled is some(ruled) {
+  if @ruled() is some(ruled) {
     return @has_true_repeats()
       and have_different_roles(@reports)
       and every one in ruled.named { @reports.has(one) or @repeats.has(one) }

@@ -309,9 +309,9 @@ test "rulings stay whole and apart, and no report that fits one is left out of i
     expect transfers.flat_map(one => one.all_reports()).map(one => one.stamp).sorted()
       == every_stamp
     for one in ruled {
-      [own] = transfers.filter(other => other.ruled?.value == one) else panic("not one transfer")
+      [own] = transfers.filter(other => other.ruled() == one) else panic("not one transfer")
       expect one.named.all(named => own.all_reports().has(named))
-      expect not transfers.any(other => other.ruled is none and belongs_with(own, one, other))
+      expect not transfers.any(other => other.state is :unruled and belongs_with(own, one, other))
     }
   }
 }

@@ -118,7 +118,7 @@ data RulingView is Json {
 fn list_rulings(manager: Manager, request: http.Request, filter: Filter) -> Items<RulingView> {
   stored = db.snapshot(tx => storage.load(manager, edit tx))
   assembled = request.compute(() => stored.assemble())
-  in_force = Set.of(assembled.transfers.filter_map(one => one.ruled?.ruling.id))
+  in_force = Set.of(assembled.transfers.filter_map(one => one.ruled()?.ruling.id))
   wanted = stored.rulings.filter(one => filter.allows_route(one.route))
   items = wanted.map(one => RulingView {
     id: one.id,

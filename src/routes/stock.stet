@@ -230,7 +230,7 @@ fn TransferView.of(transfer: Transfer) -> TransferView {
     product: transfer.route.product,
     quantity: transfer.quantity(),
     is_disputed: transfer.is_disputed(),
-    ruling: transfer.ruled?.ruling.id,
+    ruling: transfer.ruled()?.ruling.id,
     left: transfer.ruled_times()?.left,
     arrived: transfer.ruled_times()?.arrived,
     reports: transfer.all_reports().map(report => ReportView {
