@@ -1,6 +1,7 @@
 // What the manager has said about suggested transfers, and which trolleys were listed at the time.
 import json { Json }
 import ./covers { Cover }
+import ./pairing
 import ./records { Quantity }
 import ./rulings { Name }
 import ./transfers { Report, Route, Ruled, Transfer, pairing_window }
@@ -114,7 +115,7 @@ pub fn Decision.without_withdrawn(self, still_ruled: Set<Name>) -> Decision {
   if sight.ruled.all(one => still_stands(one, still_ruled)) { return copy self }
 
   kept = sight.under(one => still_stands(one, still_ruled))
-  listed = transfers.pair(@route, kept.free, kept.ruled)
+  listed = pairing.pair(@route, kept.free, kept.ruled)
   Decision(
     @id,
     @route,

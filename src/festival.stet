@@ -5,6 +5,7 @@ import ./confirmed { Part }
 import ./corrections { Slotted }
 import ./decisions { Decision }
 import ./ledger { Change, Ledger, Shelf, Step }
+import ./pairing
 import ./placing { Move }
 import ./records { Device, Entry, Record, Stamp }
 import ./rulings { Corrected, Ruling }
@@ -167,7 +168,7 @@ fn own_shelf(place: Code?, product: Code) -> Shelf {
 }
 
 fn Books.paired_reports(self, ruled: [Ruling], corrected: Corrected) -> List<Transfer> {
-  claim every route: Route { transfers.are_paired(result, route, @on(route)) }
+  claim every route: Route { pairing.are_paired(result, route, @on(route)) }
   claim every route: Route { is_ruled_on(route, ruled, @on(route), result) }
 
   rulings_on = ruled.group_by(ruling => ruling.route)
@@ -175,7 +176,7 @@ fn Books.paired_reports(self, ruled: [Ruling], corrected: Corrected) -> List<Tra
   for route, reports in @reports {
     invariant every one in paired { not _rest.has(one.route) }
     invariant every other: Route {
-      _rest.has(other) or transfers.are_paired(paired, other, @on(other))
+      _rest.has(other) or pairing.are_paired(paired, other, @on(other))
     }
 
     invariant every other: Route {
@@ -185,7 +186,7 @@ fn Books.paired_reports(self, ruled: [Ruling], corrected: Corrected) -> List<Tra
     own = rulings_on.get(route) else []
     prove identical(own[..], ruled.filter(one => one.route == route))
     (free, named) = rulings.apply(own, reports, corrected)
-    on_route = transfers.pair(route, free, named)
+    on_route = pairing.pair(route, free, named)
     proof rulings.pairing_follows(own, reports, named, on_route)
     prove identical((paired + on_route).filter(one => one.route == route), on_route)
     prove every other: Route {
@@ -201,8 +202,8 @@ fn Books.paired_reports(self, ruled: [Ruling], corrected: Corrected) -> List<Tra
 
   spec by_route = paired
   by_time = paired.sorted_by(transfer => transfer.first_reported().at)
-  prove every route: Route { transfers.are_paired(by_time, route, @on(route)) } by {
-    transfers.are_paired_in_any_order(by_route, by_time, route, @on(route))
+  prove every route: Route { pairing.are_paired(by_time, route, @on(route)) } by {
+    pairing.are_paired_in_any_order(by_route, by_time, route, @on(route))
   }
 
   prove every route: Route { is_ruled_on(route, ruled, @on(route), by_time) } by {
@@ -589,7 +590,7 @@ spec fn Festival.adds_its_trolleys(self, steps: [Step], recorded: [Step], shelf:
 
 pub spec fn Festival.pairs_everything(self, logged: [Logged]) -> Bool {
   every route: Route {
-    transfers.are_paired(@transfers, route, reported_on(route, logged))
+    pairing.are_paired(@transfers, route, reported_on(route, logged))
   }
 }
 
@@ -659,7 +660,7 @@ pub proof fn no_record_is_left_out(assembled: Festival, logged: [Logged], one: L
     }
     :transfer(load) => {
       route = Route { from: load.from, to: load.to, product: load.product }
-      transfers.a_report_has_a_transfer(assembled.transfers, route, reported_on(route, logged))
+      pairing.a_report_has_a_transfer(assembled.transfers, route, reported_on(route, logged))
       prove End.source.carried(assembled.transfers, assembled.standings, Shelf {
         place: load.from,
         product: load.product,

@@ -1,4 +1,5 @@
 import random
+import ./rulings { Ruling }
 import ./samples { minute }
 
 fn report(role: Role, minutes: Int, quantity: Int = 24, trip: Code? = none) -> Report {
