@@ -115,7 +115,7 @@ pub fn Decision.without_withdrawn(self, still_ruled: Set<Name>) -> Decision {
   if sight.ruled.all(one => still_stands(one, still_ruled)) { return copy self }
 
   kept = sight.under(one => still_stands(one, still_ruled))
-  listed = pairing.pair(@route, kept.free, kept.ruled)
+  listed = pairing.pair_route(@route, kept.free, kept.ruled)
   Decision(
     @id,
     @route,

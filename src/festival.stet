@@ -186,7 +186,7 @@ fn Books.paired_reports(self, ruled: [Ruling], corrected: Corrected) -> List<Tra
     own = rulings_on.get(route) else []
     prove identical(own[..], ruled.filter(one => one.route == route))
     (free, named) = rulings.apply(own, reports, corrected)
-    on_route = pairing.pair(route, free, named)
+    on_route = pairing.pair_route(route, free, named)
     proof rulings.pairing_follows(own, reports, named, on_route)
     prove identical((paired + on_route).filter(one => one.route == route), on_route)
     prove every other: Route {

@@ -179,7 +179,7 @@ fn paired_alone(route: Route, traces: [Trace]) -> List<List<Trace>> {
   claim traces.is_empty() or result.size > 0
 
   by_stamp = Map.of(traces, one => (one.report.stamp, one))
-  pairing.pair(route, traces.map(one => one.report).sorted_by(report => report.stamp))
+  pairing.pair_route(route, traces.map(one => one.report).sorted_by(report => report.stamp))
     .map(transfer => transfer.all_reports().map(report => copy by_stamp[report.stamp]))
 }
 
@@ -397,7 +397,7 @@ fn Traced.tangle_as_seen(self, tangle: [Trolley], earlier: Set<List<Name>>) -> L
   }
 
   sight = Sight.of(today).under(one => earlier.has(one.ruling.reports.sorted()))
-  pairing.pair(
+  pairing.pair_route(
     route,
     sight.free.filter(one => @decision.seen.name_for(one) is not none),
     sight.ruled,

@@ -11,10 +11,13 @@ import ./transfers {
 // Without a limit, one handheld's reports could be paired once for each ruling.
 const max_paired_again = 40_000
 
+// Pairs one route's reports, and enforces only the rulings that have to be. `reports` are those
+// that aren't `ruled`.
+//
 // A ruling that the pairing agrees with already is only marked on its transfer. The earliest that
 // it doesn't agree with is enforced, and they're paired again. So a new ruling on a trolley as it's
-// listed is never enforced, and regroups nothing. `reports` are those that aren't `ruled`.
-pub fn pair(route: Route, reports: [Report], ruled: [Ruled] = []) -> List<Transfer> {
+// listed is never enforced, and regroups nothing.
+pub fn pair_route(route: Route, reports: [Report], ruled: [Ruled] = []) -> List<Transfer> {
   // No report is dropped, or counted toward two transfers.
   claim every report: Report {
     times_used(result, report) == reports.count(one => one == report) + times_named(ruled, report)
@@ -25,16 +28,7 @@ pub fn pair(route: Route, reports: [Report], ruled: [Ruled] = []) -> List<Transf
     times_ruled(result, given) == ruled.count(one => one == given)
   }
 
-  // Unless one is ruled, two ends' reports of what could be one trolley never each move stock.
-  claim every j in 0..result.size {
-    every i in 0..j {
-      if are_alone(result[i], result[j]) {
-        not could_be_one_trolley(result[i].reports[0], result[j].reports[0])
-      }
-    }
-  }
-
-  // Nor do any two transfers, however many reports each has.
+  // Unless one is ruled, two transfers that could be one trolley never each move stock.
   claim are_all_different(result)
 
   // Reports of different trolleys aren't taken for one, and a ruled transfer has its named reports.
@@ -53,13 +47,13 @@ pub fn pair(route: Route, reports: [Report], ruled: [Ruled] = []) -> List<Transf
     invariant are_split(ruled, enforced, others)
 
     free = reports + named_by(others)
-    var paired = pair_around(route, free, enforced)
+    var paired = pair_enforcing(route, free, enforced)
     at_odds = mark_rulings(edit paired, others) else return paired
     enforced.push(others.remove(at_odds))
     budget -= free.size
   }
 
-  pair_around(route, reports, enforced + others)
+  pair_enforcing(route, reports, enforced + others)
 }
 
 fn named_by(ruled: [Ruled]) -> List<Report> {
@@ -73,7 +67,7 @@ fn named_by(ruled: [Ruled]) -> List<Report> {
 // Whether it could be just a transfer that the manager saw listed.
 fn may_be_as_listed(ruled: Ruled) -> Bool {
   ruled.ruling.times is none
-    and pair_around(ruled.ruling.route, ruled.named, []).any(one => agrees_with(ruled, one))
+    and pair_enforcing(ruled.ruling.route, ruled.named, []).any(one => agrees_with(ruled, one))
 }
 
 fn agrees_with(ruled: Ruled, transfer: Transfer) -> Bool {
@@ -108,9 +102,10 @@ fn mark_rulings(edit paired: List<Transfer>, ruled: [Ruled]) -> Size? {
   none
 }
 
-// Each of the rulings starts as a transfer, which other reports may join. The strongest evidence
-// goes first, so that a weak match can't take a report from a strong one.
-fn pair_around(route: Route, reports: [Report], ruled: [Ruled]) -> List<Transfer> {
+// Pairs the reports once, with every one of these rulings enforced. So no transfer is `as_listed`
+// during its steps. The strongest evidence goes first, so that a weak match can't take a report
+// from a strong one.
+fn pair_enforcing(route: Route, reports: [Report], ruled: [Ruled]) -> List<Transfer> {
   claim every report: Report {
     times_used(result, report) == reports.count(one => one == report) + times_named(ruled, report)
   }
@@ -122,25 +117,15 @@ fn pair_around(route: Route, reports: [Report], ruled: [Ruled]) -> List<Transfer
   claim are_all_different(result)
   claim every one in result { one.route == route and one.is_plausible() }
 
-  gathered = gather(route, reports, ruled)
-  pair_anew(merge_fully(merge_fully(merge_fully(gathered, :same_trip), :same_quantity), :same_time))
+  by_trip = merge_fully(gather(route, reports, ruled), :same_trip)
+  by_quantity = merge_fully(by_trip, :same_quantity)
+  rematch(merge_fully(by_quantity, :same_time))
 }
 
 // ## Terms for the claims
 
 spec fn are_unruled(a: Transfer, b: Transfer) -> Bool {
   a.state is :unruled and b.state is :unruled
-}
-
-spec fn are_alone(a: Transfer, b: Transfer) -> Bool {
-  are_unruled(a, b) and a.reports.size == 1 and b.reports.size == 1
-}
-
-spec fn could_be_one_trolley(a: Report, b: Report) -> Bool {
-  a.role != b.role
-    and (a.trip is none or b.trip is none or a.trip == b.trip)
-    and a.stamp.at - b.stamp.at <= 30m
-    and b.stamp.at - a.stamp.at <= 30m
 }
 
 spec fn could_be_joined(a: Transfer, b: Transfer) -> Bool {

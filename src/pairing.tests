@@ -12,7 +12,7 @@ fn report(role: Role, minutes: Int, quantity: Int = 24, trip: Code? = none) -> R
 }
 
 fn paired(reports: [Report]) -> List<Transfer> {
-  pair(Route { from: "store", to: "bar", product: "lager" }, reports)
+  pair_route(Route { from: "store", to: "bar", product: "lager" }, reports)
 }
 
 fn moved(reports: [Report]) -> List<Int> { paired(reports).map(transfer => transfer.quantity()) }
@@ -234,7 +234,7 @@ fn ruled_as(id: Code, named: [Report], quantity: Quantity? = none) -> Ruled {
 }
 
 fn paired_with(ruled: [Ruled], reports: [Report]) -> List<Transfer> {
-  pair(ruled[0].ruling.route, reports, ruled)
+  pair_route(ruled[0].ruling.route, reports, ruled)
 }
 
 test "a report pairs with any that a ruling names, though it doesn't stand for its role" {

@@ -135,6 +135,8 @@ fn merge(transfers: [Transfer], evidence: Evidence) -> List<Transfer> {
 }
 
 // A ruled transfer's times may be far apart, so a report that joins it can bring another in reach.
+// Merging twice is enough. The first pass compared any two that it left as they were, so a merge in
+// the second has one that grew. That gives it all three roles, and nothing more can join it.
 fn merge_fully(transfers: [Transfer], evidence: Evidence) -> List<Transfer> {
   proved require every one in transfers { one.is_plausible() }
   proved require has_lone_reports_in_order(transfers)

@@ -2,8 +2,9 @@
 part of pairing
 
 // One trolley's dispatch may have been paired with another's receipt, which leaves two reports
-// alone. `transfers` are in order of time.
-fn pair_anew(take transfers: List<Transfer>) -> List<Transfer> {
+// alone. If those fit its two halves, they make two pairs instead. `transfers` are in order of
+// time.
+fn rematch(take transfers: List<Transfer>) -> List<Transfer> {
   proved require every one in transfers { one.is_plausible() }
   proved require has_lone_reports_in_order(transfers) and are_all_different(transfers)
   claim every one in result {

@@ -31,6 +31,10 @@ spec fn share_no_role(a: Transfer, b: Transfer) -> Bool {
   }
 }
 
+spec fn are_alone(a: Transfer, b: Transfer) -> Bool {
+  are_unruled(a, b) and a.reports.size == 1 and b.reports.size == 1
+}
+
 spec fn may_be_paired(a: Transfer, b: Transfer) -> Bool {
   could_be_joined(a, b) or ((a.state is :unruled) != (b.state is :unruled) and share_no_role(a, b))
 }
