@@ -1,5 +1,11 @@
 // Chooses when confirmed stock is booked. Its time is only roughly known, and on the wrong side of
 // a count it would move twice, or not at all.
+//
+// The same stock takes four forms, since each step asks something else of it:
+// - A `confirmed.Part` has both ends. Reports can split a confirmation into several.
+// - A `Move` is a part at one end. Each shelf has its own counts, so each is placed by itself.
+// - A `Lot` is a move whose time is just a position among those counts.
+// - A `Bundle` is the lots that a count has to take together or not at all.
 part proofs/placing, proofs/plans
 
 import ./ledger { Step }
@@ -41,8 +47,8 @@ pub fn place(moves: [Move], booked: [Step]) -> List<Stamp> {
   counts = Counts.of(steps)
 
   lots = counts.lots(moves)
-  trolleys = counts.trolleys(moves) + counts.excesses(moves, lots)
-  plan = choose_counts(counts.surpluses, lots, trolleys)
+  bundles = counts.trolleys(moves) + counts.excesses(moves, lots)
+  plan = choose_counts(counts.surpluses, lots, bundles)
   stamps = List.filled_by(
     moves.size,
     index => counts.just_before(plan.chosen[index], moves[index].time.preferred),
@@ -65,7 +71,7 @@ pub fn place(moves: [Move], booked: [Step]) -> List<Stamp> {
         none_follows_its_count(placed, moves, stamps)
       }
     } by {
-      a_count_keeps_its_trolleys(plan, counts, moves, lots, trolleys, stamps, placed)
+      a_count_keeps_its_trolleys(plan, counts, moves, lots, bundles, stamps, placed)
     }
 
     prove every likely: List<Step> {
@@ -123,7 +129,7 @@ fn Counts.just_before(self, count: Size, preferred: Stamp) -> Stamp {
   var stamp = preferred
   if @stamps.get(count - 1) is some(previous) { stamp = max(stamp, previous) }
   next = @stamps.get(count) else return stamp
-  min(stamp, Stamp { ..copy next, number: next.number - 1 })
+  min(stamp, next.just_ahead())
 }
 
 // What moves as one: the stock of the confirmation with that number, or the excess that's at that
@@ -161,24 +167,25 @@ fn Move.stock(self, position: Size) -> Stock? {
   if @time.excess_of.is_empty() { none } else { :excess(position) }
 }
 
-// All of one confirmation's stock, however reports have split it, or else a report's excess. The
-// counts in `first..past` may account for it. It's likely to be just before `due`, except that an
-// early report puts `early` of it just before `first`. All of it could be just before any count
-// from `earliest` to `latest`.
-data Trolley {
+// A confirmed trolley, however reports have split it, or else a report's excess. The numbers are
+// positions among the counts.
+data Bundle {
   stock: Stock,
   amount: Int,
+  // The counts in `first..past` may account for it. It's likely to be just before `due`, except
+  // that an early report puts `early` of it just before `first`.
   early: Int,
   first: Size,
   due: Size,
   past: Size,
+  // All of it could be just before any count from `earliest` to `latest`.
   earliest: Size,
   latest: Size,
   excess_of: List<Stock> = [],
 } where (0 <= early <= amount or amount <= early <= 0) and (early == 0 or first < due)
 
 // They take what the confirmed stock leaves of a count's shortage, the largest first.
-fn Counts.excesses(self, moves: [Move], lots: [Lot]) -> List<Trolley> {
+fn Counts.excesses(self, moves: [Move], lots: [Lot]) -> List<Bundle> {
   proved require @are_in_order()
   proved require every i, lot in lots {
     if lot.stock is some(:excess(position)) { position == i }
@@ -188,12 +195,12 @@ fn Counts.excesses(self, moves: [Move], lots: [Lot]) -> List<Trolley> {
   claim are_within(@stamps.size, [], result)
   claim every accounted: Map<Stock, Size> {
     every count: Int {
-      freed_by_trolleys(count, result, accounted) + freed_by_confirmed(count, lots, accounted)
+      freed_by_bundles(count, result, accounted) + freed_by_confirmed(count, lots, accounted)
         == freed_by_lots(count, lots, accounted)
     }
   }
 
-  var found = List<Trolley>()
+  var found = List<Bundle>()
   for index, lot in lots {
     invariant are_distinct(found) and every one in found {
       one.is_excess_among(lots) and one.stock is :excess(position) and position < index
@@ -201,7 +208,7 @@ fn Counts.excesses(self, moves: [Move], lots: [Lot]) -> List<Trolley> {
 
     invariant every accounted: Map<Stock, Size> {
       every count: Int {
-        freed_by_trolleys(count, found, accounted)
+        freed_by_bundles(count, found, accounted)
             + freed_by_confirmed(count, lots[..index], accounted)
           == freed_by_lots(count, lots[..index], accounted)
       }
@@ -211,7 +218,7 @@ fn Counts.excesses(self, moves: [Move], lots: [Lot]) -> List<Trolley> {
 
     time = moves[index].time
     start = time.excess_of.map(one => one.start).min() else panic("an excess has a confirmation")
-    found.push(Trolley {
+    found.push(Bundle {
       stock: :excess(index),
       amount: lot.amount,
       early: 0,
@@ -228,13 +235,13 @@ fn Counts.excesses(self, moves: [Move], lots: [Lot]) -> List<Trolley> {
 }
 
 // In the order in which they take a count's shortage.
-fn Counts.trolleys(self, moves: [Move]) -> List<Trolley> {
+fn Counts.trolleys(self, moves: [Move]) -> List<Bundle> {
   proved require @are_in_order() and are_consistent(moves)
   claim are_distinct(result) and every one in result { one.stock is :confirmed(_) }
   claim are_within(@stamps.size, [], result)
   claim every accounted: Map<Stock, Size> {
     every count: Int {
-      freed_by_trolleys(count, result, accounted) == @freed_by_moves(count, moves, accounted)
+      freed_by_bundles(count, result, accounted) == @freed_by_moves(count, moves, accounted)
     }
   }
 
@@ -303,19 +310,19 @@ fn Counts.trolleys(self, moves: [Move]) -> List<Trolley> {
   }
 
   prove every one in ranked { one.value.sum(move => move.amount) == all_of(one.key, moves) }
-  trolleys = ranked.map(one => @trolley(one.key, one.value))
-  prove every i, one in ranked { @is_trolley_of(trolleys[i], one.key, all_of(one.key, moves)) }
+  bundles = ranked.map(one => @trolley(one.key, one.value))
+  prove every i, one in ranked { @is_trolley_of(bundles[i], one.key, all_of(one.key, moves)) }
   prove every accounted: Map<Stock, Size> {
     every count: Int {
-      freed_by_trolleys(count, trolleys, accounted)
+      freed_by_bundles(count, bundles, accounted)
         == ranked.sum(one => @freed_by_moves(count, one.value, accounted))
     }
   }
 
-  trolleys
+  bundles
 }
 
-fn Counts.trolley(self, confirmation: Confirmation, moves: [Move]) -> Trolley {
+fn Counts.trolley(self, confirmation: Confirmation, moves: [Move]) -> Bundle {
   proved require @are_in_order() and are_consistent(moves) and moves.size > 0
   proved require every move in moves { move.time.confirmation == confirmation }
   claim @is_trolley_of(result, confirmation, moves.sum(move => move.amount))
@@ -345,7 +352,7 @@ fn Counts.trolley(self, confirmation: Confirmation, moves: [Move]) -> Trolley {
     every move in early { @position(move.time.likely) == 0 }
   }
 
-  Trolley {
+  Bundle {
     stock: :confirmed(confirmation.number),
     amount: moves.sum(move => move.amount),
     early: early.sum(move => move.amount),
@@ -360,11 +367,11 @@ fn Counts.trolley(self, confirmation: Confirmation, moves: [Move]) -> Trolley {
 // ## Choosing a count
 
 // `surpluses` follow the stock as it's moved. `accounted` has the count that accounts for a
-// trolley, and `chosen` has the one that each lot goes just before.
+// bundle, and `chosen` has the one that each lot goes just before.
 type Plan { surpluses: List<Int>, accounted: Map<Stock, Size> = Map(), chosen: List<Size> = [] }
 
-fn choose_counts(surpluses: [Int], lots: [Lot], trolleys: [Trolley]) -> Plan {
-  proved require are_made_of(trolleys, lots)
+fn choose_counts(surpluses: [Int], lots: [Lot], bundles: [Bundle]) -> Plan {
+  proved require are_made_of(bundles, lots)
   claim total(result.surpluses) <= total(surpluses)
 
   // Those are the surpluses with each lot just before its chosen count.
@@ -373,131 +380,135 @@ fn choose_counts(surpluses: [Int], lots: [Lot], trolleys: [Trolley]) -> Plan {
     result.surpluses[count] == surpluses[count] + freed(count, lots, result.chosen)
   }
 
-  claim if has_opening_count(surpluses, lots, trolleys) {
+  claim if has_opening_count(surpluses, lots, bundles) {
     every count in result.chosen { count > 0 }
   }
 
-  claim if are_within(surpluses.size, lots, trolleys) {
+  claim if are_within(surpluses.size, lots, bundles) {
     every count in result.chosen { count <= surpluses.size }
   }
 
   // All that a count accounts for goes just before that count.
   claim result.keeps_to_its_counts(lots)
-  claim if are_plain(trolleys) { result.is_settled(trolleys) }
+  claim if are_plain(bundles) { result.is_settled(bundles) }
 
   // A report that's dated outside its window shouldn't change what a count accounts for.
-  var plan = Plan { surpluses, accounted: accounted_without_reports(surpluses, trolleys) }
-  for done, trolley in trolleys {
+  var plan = Plan { surpluses, accounted: accounted_without_reports(surpluses, bundles) }
+  for done, bundle in bundles {
     invariant plan.surpluses.size == surpluses.size
     invariant every count in 0..surpluses.size {
       plan.surpluses[count]
-        == surpluses[count] + freed_by_trolleys(count, trolleys[..done], plan.accounted)
+        == surpluses[count] + freed_by_bundles(count, bundles[..done], plan.accounted)
     }
 
-    invariant if has_opening_count(surpluses, lots, trolleys) { plan.surpluses[0] == 0 }
+    invariant if has_opening_count(surpluses, lots, bundles) { plan.surpluses[0] == 0 }
 
-    if plan.accounted.get(trolley.stock) is some(count) {
-      trolley.book_before(count, edit plan.surpluses)
+    if plan.accounted.get(bundle.stock) is some(count) {
+      bundle.book_before(count, edit plan.surpluses)
     }
   }
 
-  plan.place_the_rest(lots, trolleys)
+  plan.place_the_rest(lots, bundles)
   if plan.surpluses.sum(one => one.abs()) <= surpluses.sum(one => one.abs()) { return plan }
 
   // Some stock that a report put ahead of a count had nowhere better to go, so it keeps its part.
   plan = Plan { surpluses }
-  plan.place_the_rest(lots, trolleys)
+  plan.place_the_rest(lots, bundles)
   plan
 }
 
-// Each trolley starts at its window's end, and any excess that could be elsewhere is left out.
-fn accounted_without_reports(surpluses: [Int], trolleys: [Trolley]) -> Map<Stock, Size> {
-  proved require are_distinct(trolleys)
+// What each count would account for if no report were dated outside its window. So each trolley
+// starts at its window's end. An excess has no window of its own, and one that could be elsewhere
+// is left out of the surpluses, so that it can't hide a shortage from a trolley.
+fn accounted_without_reports(surpluses: [Int], bundles: [Bundle]) -> Map<Stock, Size> {
+  proved require are_distinct(bundles)
   claim every _, count in result { count < surpluses.size }
-  claim if has_opening_count(surpluses, [], trolleys) {
+  claim if has_opening_count(surpluses, [], bundles) {
     every _, count in result { count > 0 }
   }
 
-  claim if are_plain(trolleys) {
+  claim if are_plain(bundles) {
     every count, surplus in surpluses {
-      every one in trolleys {
-        one.is_settled_at(count, surplus + freed_by_trolleys(count, trolleys, result), result)
+      every one in bundles {
+        one.is_settled_at(count, surplus + freed_by_bundles(count, bundles, result), result)
       }
     }
   }
 
-  var plan = Plan { surpluses }, supposed = List<Trolley>(), set_aside = List<Trolley>()
-  for done, trolley in trolleys {
+  // Stock that's booked after the last count is in no count's surplus.
+  after_every_count = surpluses.size
+  var plan = Plan { surpluses }, supposed = List<Bundle>(), set_aside = List<Bundle>()
+  for done, bundle in bundles {
     invariant plan.surpluses.size == surpluses.size and supposed.size == done
-    invariant every i, one in supposed { one.stock == trolleys[i].stock }
-    invariant if are_plain(trolleys) {
-      plan.surpluses == surpluses and identical(supposed[..], trolleys[..done])
+    invariant every i, one in supposed { one.stock == bundles[i].stock }
+    invariant if are_plain(bundles) {
+      plan.surpluses == surpluses and identical(supposed[..], bundles[..done])
     }
 
-    invariant if has_opening_count(surpluses, [], trolleys) {
+    invariant if has_opening_count(surpluses, [], bundles) {
       has_opening_count(plan.surpluses, [], supposed)
     }
 
-    var due = trolley.due
-    if trolley.stock is :excess(_) and trolley.could_be_elsewhere(surpluses) {
-      due = surpluses.size
-      if trolley.due == trolley.latest { set_aside.push(trolley) }
+    var due = bundle.due
+    if bundle.stock is :excess(_) and bundle.could_be_elsewhere(surpluses) {
+      due = after_every_count
+      if bundle.due == bundle.latest { set_aside.push(bundle) }
     }
 
-    trolley.book_before(due, edit plan.surpluses)
-    supposed.push(Trolley { ..copy trolley, early: 0, due })
+    bundle.book_before(due, edit plan.surpluses)
+    supposed.push(Bundle { ..copy bundle, early: 0, due })
   }
 
   plan.account_for(supposed, set_aside)
   plan.accounted
 }
 
-fn Trolley.could_be_elsewhere(self, surpluses: [Int]) -> Bool {
+fn Bundle.could_be_elsewhere(self, surpluses: [Int]) -> Bool {
   @due < @latest or surpluses[@earliest..@due].any(surplus => is_out_by(surplus, @amount))
 }
 
-fn Plan.place_the_rest(edit self, lots: [Lot], trolleys: [Trolley]) {
-  proved require are_made_of(trolleys, lots) and @chosen.is_empty()
+fn Plan.place_the_rest(edit self, lots: [Lot], bundles: [Bundle]) {
+  proved require are_made_of(bundles, lots) and @chosen.is_empty()
   proved require every _, count in @accounted { count < @surpluses.size }
   claim total(@surpluses) <= total(old @surpluses)
   claim @chosen.size == lots.size and @surpluses.size == (old @surpluses).size
   claim every count in 0..@surpluses.size {
-    @surpluses[count] == (old self).unplanned(count, trolleys) + freed(count, lots, @chosen)
+    @surpluses[count] == (old self).unplanned(count, bundles) + freed(count, lots, @chosen)
   }
 
-  claim if has_opening_count(old @surpluses, lots, trolleys) and (old self).spares_first_count() {
+  claim if has_opening_count(old @surpluses, lots, bundles) and (old self).spares_first_count() {
     every count in @chosen { count > 0 }
   }
 
-  claim if are_within(@surpluses.size, lots, trolleys) {
+  claim if are_within(@surpluses.size, lots, bundles) {
     every count in @chosen { count <= @surpluses.size }
   }
 
   claim @keeps_to_its_counts(lots)
-  claim if (old self).can_be_settled(trolleys) { @is_settled(trolleys) }
+  claim if (old self).can_be_settled(bundles) { @is_settled(bundles) }
 
-  @account_for(trolleys, set_aside: [])
-  for index in in_order_of(lots, trolleys) {
+  @account_for(bundles, set_aside: [])
+  for index in in_order_of(lots, bundles) {
     invariant @surpluses.size == (old @surpluses).size
       and total(@surpluses) <= total(old @surpluses)
     invariant every count in 0..@surpluses.size {
-      @unplanned(count, trolleys) == (old self).unplanned(count, trolleys)
+      @unplanned(count, bundles) == (old self).unplanned(count, bundles)
     }
 
-    invariant if has_opening_count(old @surpluses, lots, trolleys)
+    invariant if has_opening_count(old @surpluses, lots, bundles)
         and (old self).spares_first_count() {
       @spares_first_count()
     }
 
-    invariant if are_within(@surpluses.size, lots, trolleys) {
+    invariant if are_within(@surpluses.size, lots, bundles) {
       every _, count in @accounted { count <= @surpluses.size }
     }
 
-    invariant if (old self).can_be_settled(trolleys) { @is_settled(trolleys) }
+    invariant if (old self).can_be_settled(bundles) { @is_settled(bundles) }
 
-    trolley = trolleys[index]
-    if not @accounted.has(trolley.stock) and trolley.cross_counts(edit @surpluses) is some(count) {
-      @accounted[trolley.stock] = count
+    bundle = bundles[index]
+    if not @accounted.has(bundle.stock) and bundle.cross_counts(edit @surpluses) is some(count) {
+      @accounted[bundle.stock] = count
     }
   }
 
@@ -513,59 +524,59 @@ fn Plan.place_the_rest(edit self, lots: [Lot], trolleys: [Trolley]) {
   }
 }
 
-// The positions of the trolleys, in the order of their first lots.
-fn in_order_of(lots: [Lot], trolleys: [Trolley]) -> List<Size> {
+// The positions of the bundles, in the order of their first lots.
+fn in_order_of(lots: [Lot], bundles: [Bundle]) -> List<Size> {
   var positions = Map<Stock, Size>()
-  for index, trolley in trolleys { positions[trolley.stock] = index }
+  for index, bundle in bundles { positions[bundle.stock] = index }
   lots.filter_map(lot => positions.swap_remove(try lot.stock))
 }
 
-// A count inside a window that's out by the whole trolley shows that it had moved. The counts go in
+// A count inside a window that's out by a whole bundle shows that it had moved. The counts go in
 // order, so that no later one has a say. `set_aside` has excesses that are left out of the
 // surpluses, and can't be later than they're due.
-fn Plan.account_for(edit self, trolleys: [Trolley], set_aside: [Trolley]) {
-  proved require are_distinct(trolleys)
+fn Plan.account_for(edit self, bundles: [Bundle], set_aside: [Bundle]) {
+  proved require are_distinct(bundles)
   proved require every _, count in @accounted { count < @surpluses.size }
   claim total(@surpluses) <= total(old @surpluses)
   claim @surpluses.size == (old @surpluses).size
   claim every _, count in @accounted { count < @surpluses.size }
   claim every count in 0..@surpluses.size {
-    @unplanned(count, trolleys) == (old self).unplanned(count, trolleys)
+    @unplanned(count, bundles) == (old self).unplanned(count, bundles)
   }
 
-  claim if has_opening_count(old @surpluses, [], trolleys) and (old self).spares_first_count() {
+  claim if has_opening_count(old @surpluses, [], bundles) and (old self).spares_first_count() {
     @spares_first_count()
   }
 
-  claim if (old self).can_be_settled(trolleys) { @is_settled(trolleys) }
+  claim if (old self).can_be_settled(bundles) { @is_settled(bundles) }
 
-  spec is_new = are_plain(trolleys) and @accounted.is_empty()
-  spec was_settled = are_plain(trolleys) and @is_settled(trolleys)
+  spec is_new = are_plain(bundles) and @accounted.is_empty()
+  spec was_settled = are_plain(bundles) and @is_settled(bundles)
   for count in 0..@surpluses.size {
     // Each count is settled before the next is looked at.
     invariant if is_new {
-      @is_settled_before(count, trolleys) and every _, other in @accounted { other < count }
+      @is_settled_before(count, bundles) and every _, other in @accounted { other < count }
     }
 
-    for done, trolley in trolleys {
-      invariant if was_settled { @is_settled(trolleys) }
+    for done, bundle in bundles {
+      invariant if was_settled { @is_settled(bundles) }
       invariant if is_new {
-        @is_settled_before(count, trolleys) and every _, other in @accounted { other <= count }
+        @is_settled_before(count, bundles) and every _, other in @accounted { other <= count }
       }
 
       invariant if is_new {
-        every one in trolleys[..done] { one.is_settled_at(count, @surpluses[count], @accounted) }
+        every one in bundles[..done] { one.is_settled_at(count, @surpluses[count], @accounted) }
       }
 
-      if trolley.first <= count < trolley.past
-          and trolley.fits(count, @surpluses[count])
-          and not @accounted.has(trolley.stock)
-          and (trolley.stock is :confirmed(_) or @takes_excess(count, trolley, set_aside)) {
+      if bundle.first <= count < bundle.past
+          and bundle.fits(count, @surpluses[count])
+          and not @accounted.has(bundle.stock)
+          and (bundle.stock is :confirmed(_) or @takes_excess(count, bundle, set_aside)) {
         spec before = self
-        trolley.book_before(count, edit @surpluses)
-        @accounted[trolley.stock] = count
+        bundle.book_before(count, edit @surpluses)
+        @accounted[bundle.stock] = count
         prove every other in 0..@surpluses.size {
-          @unplanned(other, trolleys) == before.unplanned(other, trolleys)
+          @unplanned(other, bundles) == before.unplanned(other, bundles)
         }
       }
     }
@@ -573,7 +584,7 @@ fn Plan.account_for(edit self, trolleys: [Trolley], set_aside: [Trolley]) {
 }
 
 // An excess only goes with its own trolley, and after any other that's due by then.
-fn Plan.takes_excess(self, count: Size, excess: Trolley, set_aside: [Trolley]) -> Bool {
+fn Plan.takes_excess(self, count: Size, excess: Bundle, set_aside: [Bundle]) -> Bool {
   if not excess.excess_of.any(stock => @accounted.get(stock) == count) { return false }
   ahead = set_aside.filter(
     one => one.due == count and one.stock != excess.stock and not @accounted.has(one.stock)
@@ -581,15 +592,15 @@ fn Plan.takes_excess(self, count: Size, excess: Trolley, set_aside: [Trolley]) -
   excess.fits(count, @surpluses[count] - ahead.sum(one => one.amount))
 }
 
-// Whether that count would be out by the whole trolley, if none of it were booked just before.
-fn Trolley.fits(self, count: Size, surplus: Int) -> Bool {
+// Whether that count would be out by the whole bundle, if none of it were booked just before.
+fn Bundle.fits(self, count: Size, surplus: Int) -> Bool {
   var without = surplus
   if count == @first { without += @early }
   if count == @due { without += @amount - @early }
   is_out_by(without, @amount)
 }
 
-fn Trolley.book_before(self, count: Size, edit surpluses: List<Int>) {
+fn Bundle.book_before(self, count: Size, edit surpluses: List<Int>) {
   claim surpluses.size == (old surpluses).size
   claim every other in 0..surpluses.size {
     surpluses[other] == (old surpluses)[other] + @frees(other, count)
@@ -599,7 +610,7 @@ fn Trolley.book_before(self, count: Size, edit surpluses: List<Int>) {
   shift(edit surpluses, @amount - @early, @due, count)
 }
 
-// Books `amount` just before the count `to`, instead of `from`.
+// Books `amount` just before the count `to`, instead of `from`. Either can be after every count.
 fn shift(edit surpluses: List<Int>, amount: Int, from: Size, to: Size) {
   if from < surpluses.size { surpluses[from] += amount }
   if to < surpluses.size { surpluses[to] -= amount }
@@ -607,7 +618,7 @@ fn shift(edit surpluses: List<Int>, amount: Int, from: Size, to: Size) {
 
 // Books all of it just before one count, if that brings each count that it affects nearer the books
 // by all that moves. Returns that count's position, which is past the end if it's after them all.
-fn Trolley.cross_counts(self, edit surpluses: List<Int>) -> Size? {
+fn Bundle.cross_counts(self, edit surpluses: List<Int>) -> Size? {
   // It never makes a count differ from the books by more, or the other way.
   claim surpluses.size == (old surpluses).size
   claim every i in 0..surpluses.size {

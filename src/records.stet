@@ -42,6 +42,10 @@ pub data Stamp is Ordered { at: Moment, device: Text, slot: Int, number: Int }
 // With no device, this sorts ahead of any sale or count at that time.
 pub fn ahead_of_records(at: Moment) -> Stamp { Stamp { at, device: "", slot: 0, number: 0 } }
 
+// This sorts ahead of the record, and no earlier than any that's ahead of it. `number` is the last
+// field that's compared, so that holds even for records of the same moment.
+pub fn Stamp.just_ahead(self) -> Stamp { Stamp { ..copy self, number: @number - 1 } }
+
 pub type Kind = delivery | sale | count | transfer | check_in | void
 
 pub fn Entry.kind(self) -> Kind {

@@ -76,13 +76,13 @@ proof fn a_count_keeps_its_trolleys(
   counts: Counts,
   moves: [Move],
   lots: [Lot],
-  trolleys: [Trolley],
+  bundles: [Bundle],
   stamps: [Stamp],
   placed: [Step],
 ) {
   require counts.are_in_order(),
     plan.is_carried_out_by(placed, counts),
-    plan.is_settled(trolleys),
+    plan.is_settled(bundles),
     plan.keeps_to_its_counts(lots)
   require lots.size == moves.size, stamps.size == moves.size, plan.chosen.size == moves.size
   require every i, lot in lots {
@@ -92,7 +92,7 @@ proof fn a_count_keeps_its_trolleys(
   require every i, stamp in stamps { counts.position(stamp) == plan.chosen[i] }
   require every move in moves {
     if move.time.confirmation is some(own) {
-      any one in trolleys { counts.is_trolley_of(one, own, all_of(own, moves)) }
+      any one in bundles { counts.is_trolley_of(one, own, all_of(own, moves)) }
     }
   }
 

@@ -1,4 +1,4 @@
-// Terms and lemmas for how a plan's surpluses follow its lots and trolleys.
+// Terms and lemmas for how a plan's surpluses follow its lots and bundles.
 part of placing
 
 spec fn Counts.are_in_order(self) -> Bool { @stamps.sorted((a, b) => a < b) }
@@ -27,17 +27,17 @@ spec fn freed(count: Int, lots: [Lot], chosen: [Size]) -> Int {
   freed(count, lots, chosen[..chosen.size - 1]) + shifted(count, lot.amount, lot.likely, last)
 }
 
-spec fn Trolley.frees(self, count: Int, chosen: Int) -> Int {
+spec fn Bundle.frees(self, count: Int, chosen: Int) -> Int {
   shifted(count, @early, @first, chosen) + shifted(count, @amount - @early, @due, chosen)
 }
 
-spec fn Trolley.freed(self, count: Int, accounted: Map<Stock, Size>) -> Int {
+spec fn Bundle.freed(self, count: Int, accounted: Map<Stock, Size>) -> Int {
   chosen = accounted.get(@stock) else return 0
   @frees(count, chosen)
 }
 
-spec fn freed_by_trolleys(count: Int, trolleys: [Trolley], accounted: Map<Stock, Size>) -> Int {
-  trolleys.sum(trolley => trolley.freed(count, accounted))
+spec fn freed_by_bundles(count: Int, bundles: [Bundle], accounted: Map<Stock, Size>) -> Int {
+  bundles.sum(bundle => bundle.freed(count, accounted))
 }
 
 spec fn Lot.freed(self, count: Int, accounted: Map<Stock, Size>) -> Int {
@@ -54,38 +54,38 @@ spec fn freed_by_confirmed(count: Int, lots: [Lot], accounted: Map<Stock, Size>)
   lots.sum(lot => if lot.stock is some(:confirmed(_)) { lot.freed(count, accounted) } else { 0 })
 }
 
-// The count's surplus with the trolleys put back at their likely times.
-spec fn Plan.unplanned(self, count: Int, trolleys: [Trolley]) -> Int {
-  (@surpluses.get(count) else 0) - freed_by_trolleys(count, trolleys, @accounted)
+// The count's surplus with the bundles put back at their likely times.
+spec fn Plan.unplanned(self, count: Int, bundles: [Bundle]) -> Int {
+  (@surpluses.get(count) else 0) - freed_by_bundles(count, bundles, @accounted)
 }
 
-spec fn are_distinct(trolleys: [Trolley]) -> Bool {
-  every j in 0..trolleys.size {
-    every i in 0..j { trolleys[i].stock != trolleys[j].stock }
+spec fn are_distinct(bundles: [Bundle]) -> Bool {
+  every j in 0..bundles.size {
+    every i in 0..j { bundles[i].stock != bundles[j].stock }
   }
 }
 
-spec fn are_made_of(trolleys: [Trolley], lots: [Lot]) -> Bool {
-  are_distinct(trolleys) and every accounted: Map<Stock, Size> {
+spec fn are_made_of(bundles: [Bundle], lots: [Lot]) -> Bool {
+  are_distinct(bundles) and every accounted: Map<Stock, Size> {
     every count: Int {
-      freed_by_trolleys(count, trolleys, accounted) == freed_by_lots(count, lots, accounted)
+      freed_by_bundles(count, bundles, accounted) == freed_by_lots(count, lots, accounted)
     }
   }
 }
 
-spec fn are_within(size: Int, lots: [Lot], trolleys: [Trolley]) -> Bool {
-  (every lot in lots { lot.likely <= size }) and every one in trolleys { one.latest <= size }
+spec fn are_within(size: Int, lots: [Lot], bundles: [Bundle]) -> Bool {
+  (every lot in lots { lot.likely <= size }) and every one in bundles { one.latest <= size }
 }
 
 // Stock that went ahead of an opening count would give it books to differ from.
-spec fn has_opening_count(surpluses: [Int], lots: [Lot], trolleys: [Trolley]) -> Bool {
+spec fn has_opening_count(surpluses: [Int], lots: [Lot], bundles: [Bundle]) -> Bool {
   surpluses.size > 0
     and surpluses[0] == 0
     and (every lot in lots { lot.amount != 0 and lot.likely > 0 })
-    and every one in trolleys { one.follows_first_count() }
+    and every one in bundles { one.follows_first_count() }
 }
 
-spec fn Trolley.follows_first_count(self) -> Bool {
+spec fn Bundle.follows_first_count(self) -> Bool {
   @amount != 0 and @due > 0 and (@first > 0 or @early == 0)
 }
 
@@ -93,49 +93,49 @@ spec fn Plan.spares_first_count(self) -> Bool {
   @surpluses.size > 0 and @surpluses[0] == 0 and every _, count in @accounted { count > 0 }
 }
 
-spec fn Counts.is_trolley_of(self, trolley: Trolley, own: Confirmation, amount: Int) -> Bool {
-  trolley.stock == :confirmed(own.number)
-    and trolley.amount == amount
-    and trolley.first == @position(own.start)
-    and trolley.due == @position(own.end)
+spec fn Counts.is_trolley_of(self, bundle: Bundle, own: Confirmation, amount: Int) -> Bool {
+  bundle.stock == :confirmed(own.number)
+    and bundle.amount == amount
+    and bundle.first == @position(own.start)
+    and bundle.due == @position(own.end)
 }
 
-spec fn Trolley.is_excess_among(self, lots: [Lot]) -> Bool {
+spec fn Bundle.is_excess_among(self, lots: [Lot]) -> Bool {
   @stock is :excess(_) and @early == 0 and any lot in lots {
     lot.stock == @stock and lot.amount == @amount and lot.likely == @due
   }
 }
 
 // It's confirmed stock, and no report has brought it forward.
-spec fn Trolley.is_plain(self) -> Bool {
+spec fn Bundle.is_plain(self) -> Bool {
   @stock is :confirmed(_) and @early == 0 and @due <= @past <= @due + 1
 }
 
-spec fn are_plain(trolleys: [Trolley]) -> Bool {
-  every one in trolleys { one.is_plain() }
+spec fn are_plain(bundles: [Bundle]) -> Bool {
+  every one in bundles { one.is_plain() }
 }
 
 // If the count is inside its window and out by all of it, that or an earlier one accounts for it.
-spec fn Trolley.is_settled_at(self, count: Int, surplus: Int, accounted: Map<Stock, Size>) -> Bool {
+spec fn Bundle.is_settled_at(self, count: Int, surplus: Int, accounted: Map<Stock, Size>) -> Bool {
   if @first <= count < @due and covers(surplus, @amount) {
     accounted.get(@stock) is some(chosen) and chosen <= count
   }
 }
 
-spec fn Plan.is_settled_before(self, end: Int, trolleys: [Trolley]) -> Bool {
+spec fn Plan.is_settled_before(self, end: Int, bundles: [Bundle]) -> Bool {
   every count, surplus in @surpluses {
-    every one in trolleys {
+    every one in bundles {
       count >= end or one.is_settled_at(count, surplus, @accounted)
     }
   }
 }
 
-spec fn Plan.is_settled(self, trolleys: [Trolley]) -> Bool {
-  @is_settled_before(@surpluses.size, trolleys)
+spec fn Plan.is_settled(self, bundles: [Bundle]) -> Bool {
+  @is_settled_before(@surpluses.size, bundles)
 }
 
-spec fn Plan.can_be_settled(self, trolleys: [Trolley]) -> Bool {
-  are_plain(trolleys) and (@accounted.is_empty() or @is_settled(trolleys))
+spec fn Plan.can_be_settled(self, bundles: [Bundle]) -> Bool {
+  are_plain(bundles) and (@accounted.is_empty() or @is_settled(bundles))
 }
 
 spec fn Plan.keeps_to_its_counts(self, lots: [Lot]) -> Bool {
