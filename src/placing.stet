@@ -257,6 +257,23 @@ fn Counts.trolleys(self, moves: [Move]) -> List<Bundle> {
 
   claim if have_no_early_or_excess(moves) { are_plain(result) }
 
+  groups = by_confirmation(moves, proof_only(self))
+  spec unranked = groups
+  ranked = groups.sorted_by(
+    one => (-one.value.sum(move => move.amount.abs()), one.key.end, one.key.number)
+  )
+  proof groups_are_trolleys(self, moves, unranked, ranked)
+  trolleys = ranked.map(one => @trolley(one.key, one.value))
+  proof trolleys_follow_their_groups(self, moves, ranked, trolleys)
+  trolleys
+}
+
+// A confirmation, and its moves.
+type Group = MapEntry<Confirmation, List<Move>>
+
+fn by_confirmation(moves: [Move], counts: ProofOnly<Counts>) -> List<Group> {
+  claim counts.are_groups_of(result, moves)
+
   var stock = Map<Confirmation, List<Move>>()
   for done, move in moves {
     invariant every _, own in stock { own.size > 0 }
@@ -267,59 +284,12 @@ fn Counts.trolleys(self, moves: [Move]) -> List<Bundle> {
       )
     }
 
-    invariant every accounted: Map<Stock, Size> {
-      every count: Int {
-        stock.entry_list().sum(one => @freed_by_moves(count, one.value, accounted))
-          == @freed_by_moves(count, moves[..done], accounted)
-      }
-    }
+    invariant counts.free_as_much(stock.entry_list(), moves[..done])
 
     if move.time.confirmation is some(one) { stock.get_or_insert(one, []).push(move) }
   }
 
-  spec entries = stock.entry_list()
-  prove every one in entries {
-    identical(one.value, moves.filter(move => move.time.confirmation == one.key))
-  }
-
-  prove every one in entries {
-    one.value.size > 0 and moves.has(one.value[0]) and one.value[0].time.confirmation == one.key
-  }
-
-  prove every j in 0..entries.size {
-    every i in 0..j { entries[i].key.number != entries[j].key.number }
-  }
-
-  ranked = stock.entry_list()
-    .sorted_by(one => (-one.value.sum(move => move.amount.abs()), one.key.end, one.key.number))
-  prove is_permutation(ranked, entries)
-  prove every j in 0..ranked.size {
-    every i in 0..j { ranked[i].key.number != ranked[j].key.number }
-  }
-
-  prove every one in ranked {
-    one.value.size > 0
-      and every move in one.value { moves.has(move) and move.time.confirmation == one.key }
-  }
-
-  prove every one in ranked { are_consistent(one.value) }
-  prove every move in moves {
-    if move.time.confirmation is some(own) {
-      any one in ranked { one.key == own }
-    }
-  }
-
-  prove every one in ranked { one.value.sum(move => move.amount) == all_of(one.key, moves) }
-  bundles = ranked.map(one => @trolley(one.key, one.value))
-  prove every i, one in ranked { @is_trolley_of(bundles[i], one.key, all_of(one.key, moves)) }
-  prove every accounted: Map<Stock, Size> {
-    every count: Int {
-      freed_by_bundles(count, bundles, accounted)
-        == ranked.sum(one => @freed_by_moves(count, one.value, accounted))
-    }
-  }
-
-  bundles
+  stock.entry_list()
 }
 
 fn Counts.trolley(self, confirmation: Confirmation, moves: [Move]) -> Bundle {

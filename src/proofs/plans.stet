@@ -180,3 +180,100 @@ proof fn a_trolley_moves_as_one(
     a_trolley_moves_as_one(counts, count, own, moves[..moves.size - 1], accounted)
   }
 }
+
+// ## Why each confirmation's moves make one trolley
+
+spec fn Counts.free_as_much(self, groups: [Group], moves: [Move]) -> Bool {
+  every accounted: Map<Stock, Size> {
+    every count: Int {
+      groups.sum(one => @freed_by_moves(count, one.value, accounted))
+        == @freed_by_moves(count, moves, accounted)
+    }
+  }
+}
+
+// Each confirmation that has a move has one group, with all of its moves.
+spec fn Counts.are_groups_of(self, groups: [Group], moves: [Move]) -> Bool {
+  (every one in groups {
+    one.value.size > 0
+      and identical(one.value, moves.filter(move => move.time.confirmation == one.key))
+  })
+    and (every j in 0..groups.size {
+      every i in 0..j { groups[i].key != groups[j].key }
+    })
+    and (every move in moves {
+      if move.time.confirmation is some(own) {
+        any one in groups { one.key == own }
+      }
+    })
+    and @free_as_much(groups, moves)
+}
+
+proof fn groups_are_trolleys(counts: Counts, moves: [Move], groups: [Group], ranked: [Group]) {
+  require are_consistent(moves), counts.are_groups_of(groups, moves), is_permutation(ranked, groups)
+  claim every j in 0..ranked.size {
+    every i in 0..j { ranked[i].key.number != ranked[j].key.number }
+  }
+
+  claim every one in ranked {
+    one.value.size > 0
+      and every move in one.value { moves.has(move) and move.time.confirmation == one.key }
+  }
+
+  claim every one in ranked { are_consistent(one.value) }
+  claim every one in ranked { one.value.sum(move => move.amount) == all_of(one.key, moves) }
+  claim every move in moves {
+    if move.time.confirmation is some(own) {
+      any one in ranked { one.key == own }
+    }
+  }
+
+  claim counts.free_as_much(ranked, moves)
+
+  prove every one in groups {
+    one.value.size > 0 and moves.has(one.value[0]) and one.value[0].time.confirmation == one.key
+  }
+
+  prove every j in 0..groups.size {
+    every i in 0..j { groups[i].key.number != groups[j].key.number }
+  }
+}
+
+proof fn trolleys_follow_their_groups(
+  counts: Counts,
+  moves: [Move],
+  groups: [Group],
+  trolleys: [Bundle],
+) {
+  require counts.free_as_much(groups, moves), trolleys.size == groups.size
+  require every i, one in groups {
+    every accounted: Map<Stock, Size> {
+      every count: Int {
+        trolleys[i].freed(count, accounted) == counts.freed_by_moves(count, one.value, accounted)
+      }
+    }
+  }
+
+  require every i, one in groups {
+    counts.is_trolley_of(trolleys[i], one.key, all_of(one.key, moves))
+  }
+
+  claim every accounted: Map<Stock, Size> {
+    every count: Int {
+      freed_by_bundles(count, trolleys, accounted) == counts.freed_by_moves(count, moves, accounted)
+    }
+  }
+
+  claim every one in groups {
+    any trolley in trolleys {
+      counts.is_trolley_of(trolley, one.key, all_of(one.key, moves))
+    }
+  }
+
+  prove every accounted: Map<Stock, Size> {
+    every count: Int {
+      freed_by_bundles(count, trolleys, accounted)
+        == groups.sum(one => counts.freed_by_moves(count, one.value, accounted))
+    }
+  }
+}
