@@ -17,7 +17,7 @@ pub data Verdict { discrepancy: Discrepancy, status: Status, waiting_for: List<T
 
 pub fn judge(assembled: Festival, suggested: [Suggestion]) -> List<Verdict> {
   claim result.map(one => one.discrepancy) == assembled.ledgers.flat_map(one => one.discrepancies)
-  claim every verdict in result { is_safe(verdict, assembled) }
+  claim every verdict in result { is_no_hasty_loss(verdict, assembled) }
   claim every verdict in result { names_those_awaited(verdict, assembled) }
 
   links = Links.of(assembled)
@@ -126,20 +126,18 @@ fn may_be_miscounted(shortage: Discrepancy, moving: Map<Moment, Int>) -> Bool {
 
 // ## The rules about gaps and waiting
 
-// It waits just as long as a device involved is in service, and hasn't been heard from in full.
-// It's only a loss if the retired ones have been too.
-spec fn is_safe(verdict: Verdict, assembled: Festival) -> Bool {
+// Only a shortage is a loss, and only once each device that could explain it has been heard from,
+// even a retired one.
+spec fn is_no_hasty_loss(verdict: Verdict, assembled: Festival) -> Bool {
   found = verdict.discrepancy
-  (verdict.status != :loss or found.kind == :counted_short)
-    and (verdict.status != :waiting)
-      == every one in assembled.devices { not is_awaited(one, found, assembled) }
-    and every one in assembled.devices {
-      if verdict.status == :loss and is_involved(one, found, assembled) {
-        is_heard_from(one, found)
-      }
+  if verdict.status == :loss {
+    found.kind == :counted_short and every one in assembled.devices {
+      if could_explain(one, found, assembled) { is_heard_from(one, found) }
     }
+  }
 }
 
+// It waits just as long as some device is awaited, and names each that is.
 spec fn names_those_awaited(verdict: Verdict, assembled: Festival) -> Bool {
   (verdict.status == :waiting) == (verdict.waiting_for.size > 0) and every id: Text {
     verdict.waiting_for.has(id) == any one in assembled.devices {
@@ -150,11 +148,12 @@ spec fn names_those_awaited(verdict: Verdict, assembled: Festival) -> Bool {
 
 spec fn is_awaited(tracked: Tracked, found: Discrepancy, assembled: Festival) -> Bool {
   not tracked.device.is_retired
-    and is_involved(tracked, found, assembled)
+    and could_explain(tracked, found, assembled)
     and not is_heard_from(tracked, found)
 }
 
-spec fn is_involved(tracked: Tracked, found: Discrepancy, assembled: Festival) -> Bool {
+// It's involved with the shelf, or it has a gap or a conflict, which may hide anything.
+spec fn could_explain(tracked: Tracked, found: Discrepancy, assembled: Festival) -> Bool {
   tracked.progress.gaps.size > 0
     or tracked.progress.conflicts.size > 0
     or coverage.is_involved(tracked.device, found.shelf, assembled)
