@@ -55,8 +55,8 @@ type Traced {
   tangle_of: List<Size>,
 }
 
-// It's none if no late report, correction or ruling has touched a seen report, since nothing else
-// leaves a transfer over.
+// It's none unless a late report, a correction or an enforced ruling has touched a seen report.
+// Nothing else leaves a transfer over.
 fn Traced.if_changed(decision: Decision, reported: [Transfer]) -> Traced? {
   claim if result is some(traced) {
     identical(traced.decision, decision) and identical(traced.reported, reported)

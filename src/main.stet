@@ -1,5 +1,5 @@
 // Assembles a festival's stock from handhelds that upload late. NOTES.md has the rules that must
-// always hold, and README.md says what checks each.
+// always hold, and README.md says which are proved.
 
 import cores
 import keys
