@@ -14,13 +14,13 @@
 9. A confirmation never settles an earlier overselling that its source wasn't suggested for. The exception is the limit on a sale that's uploaded after the confirmation.
 10. Every report that counts is in exactly one transfer. Those that the manager ruled to be one trolley move once, by the ruling's quantity if it has one, whatever is uploaded later.
 11. Withdrawing a ruling or a decision leaves the books as if it had never been made, and ruling on a trolley just as it's listed never has another take a confirmation's place. The exceptions are the limits on a ruling that's replaced, where rule 2 comes first, and on rulings among thousands of reports, where rule 12 does.
-12. One handheld can't stall the manager's lists. The exceptions are the limits on a handheld with 200,000 discrepancies, and on one with 100,000 runs of overselling.
+12. One handheld can't stall the manager's lists. The exceptions are in the limit on lists that are slow or fail, such as a handheld with 200,000 discrepancies or 100,000 runs of overselling.
 13. Retiring a handheld ends the wait for it and for no other, and moves no stock. Each discrepancy that's waiting names a handheld in service.
 
 ## Other rules
 Records
 - A device's numbers outrank its clock, except for a correction. A record that's dated before the one it follows is taken to be at the same time. Ties between devices go by device id.
-- A correction may match any of the records that had the voided number, by the date that was sent. If a record is voided and corrected twice over, both corrections count, in its place and in order of number.
+- A correction takes the voided record's place in its device's order, whatever its other fields, and can be corrected in turn. It may match any of the records that had the voided number, by the date that was sent. If a record is voided and corrected twice over, both corrections count, in its place and in order of number.
 - A record that's dated over 5 minutes ahead of the server, or before 4714 BC, is refused, so its number is a gap until it's sent again, corrected or as a check-in. A batch that's malformed, or would pass a quota, is refused whole.
 - A runner can't deliver, sell or count. A place's handheld can only report transfers to or from that place, and can't be moved to another.
 - If a number is used for different records, all are kept, and the earliest dated counts. It's treated as a gap until the device voids that number.
@@ -35,14 +35,15 @@ Transfers
 - Each end books a transfer at the time of its own report, except as below for confirmed ones. Without one, the source goes by the first report and the destination by the last. A bar may sell from it from the first.
 
 Rulings
-- The same reports in another order are the same ruling.
+- A ruling gets 400 if it names a report twice, gives only one time, has `left` after `arrived`, or has a date that a record couldn't. It gets 409 unless each report counts, all are on one route, and no other ruling has any of them.
+- Sending a ruling again changes nothing, even with its reports in another order. A different one with its id gets 409.
 - A ruling with no times changes no pairing while its reports would be one transfer anyway, with any quantity that it gives and no other ruling. Otherwise it's *enforced*. Of several, the earliest made is enforced first, and the rest are looked at again.
 - Other reports pair with an enforced ruling's transfer by the rules above. It has the time, quantity and trip of each report that the ruling names, and the ruling's own times and quantity, so a trip only clashes if none of those reports gives it. A report repeats one of their dockets if it's within 30 minutes of any of those times, and its handheld has no report in the transfer.
 - A ruled transfer only gives up a report that the ruling doesn't name. It counts as lone if its reports all have one role.
 - Of several reports in one role, the earliest stands for them in quantity and time, and the others are listed last. The transfer is disputed if any of them disagree, unless the ruling has a quantity.
 - A ruling's times replace all of its reports' times, even a runner's, except in pairing and in doubles. They go ahead of any record of the same time.
 - A correction with the same places and product takes its report's place in a ruling, and so does a second correction of that report, or a later one that puts the places and product back. No new ruling can name it. If another ruling already did, it stays with that one. Otherwise a report that stops counting drops out, though no other ruling can name its number.
-- For doubles, two transfers' trips clash if both have some, and they share none.
+- Two transfers are a double if they have the same route and quantity, no handheld in common, and reports within 60 minutes of each other, unless both are ruled, or both have trips and share none. The one with the earliest report takes the earliest that fits, and none is listed twice. That changes no stock or status.
 
 Balances and discrepancies
 - A balance can be negative. A count replaces it, and a count with nothing before it is the opening stock.
@@ -77,7 +78,8 @@ When confirmed stock is booked
 - A report that takes a confirmation's place keeps its own time at an end if that's after the window's `after` and before its `by`. Otherwise the confirmed stock reaches the destination within the window, and leaves the source on the same side of each count as `by`.
 - The bar may sell from a report inside the window for 30 minutes before it's logged. An earlier sale is listed as overselling, though the confirmation alone had covered it.
 - What a report holds beyond the confirmed quantity is its *excess*. That's on the report's side of each count, or just past `after` if the report is earlier. With no count in between, it arrives with the rest.
-- Counts can overrule those times, unless the report is inside the window. README.md has the rule for a count that accounts for a trolley. For that, a window ends at `by`, and a count at that very time is inside it. Stock whose own window has ended takes its part of a shortage first.
+- Counts can overrule those times, unless the report is inside the window. Counts are taken in order of time. One inside the window *accounts for* the trolley if it's short at the source, or over at the destination, by at least the whole confirmed quantity. For that, a window ends at `by`, and a count at that very time is inside it.
+- No part of a shortage is used twice. Stock whose own window has ended takes its part first, then the largest trolley that fits, and then the one whose window ends first.
 - A count that accounts for a trolley takes its report's excess too, if it's still out by that much once every trolley that fits has had its part, and any excess that's overdue. The largest excess goes first. One whose report took several confirmations' places can go with any of them.
 - Other confirmed stock, and any other excess, goes to the other side of a count if that takes its whole quantity off the discrepancy of each count that it affects. That can be anywhere in the window. At the source, and for the excess, it can be as far out as the report.
 - Counts only move a confirmation's parts together, to a time that's open to them all. Otherwise each stays where its window and reports put it. A part that's reported inside the window keeps its time, and the rest go without it.
