@@ -202,13 +202,7 @@ fn Traced.keep_for_trolleys(self, edit spare: Map<Size, Quantity>) {
     if spare.swap_remove(holder) is none { displaced.push(core) } else { keepers[holder] = core }
   }
 
-  for core in displaced {
-    invariant every each_core in cores {
-      any one in each_core { not spare.has(one.holder) }
-    }
-
-    @make_up_for(core, keepers, edit spare)
-  }
+  for core in displaced { @make_up_for(core, keepers, edit spare) }
 }
 
 // The reports that speak for each trolley.

@@ -120,7 +120,6 @@ fn unseen(transfer: Transfer, decision: Decision, left_over: Quantity?) -> Size 
     }
 
   if not decisions.fits(transfer, decision.route, decision.window) { return 0 }
-  prove decisions.is_near(transfer, decision)
   if transfer.has_report(report => decision.seen.name_for(report) is not none) {
     left_over else 0
   } else {

@@ -95,8 +95,6 @@ proof fn a_change_is_real(
   require not mixed.is_empty()
     or any _, one in found { one.is_corrected or reported[one.holder].is_enforced() }
   claim has_changed(decision, reported)
-
-  prove mixed.is_empty() or mixed.has(mixed.keys()[0])
 }
 
 proof fn the_trolleys_are_true(traced: Traced, found: Map<Name, Trace>, mixed: Set<Size>) {

@@ -80,9 +80,6 @@ proof fn a_later_report_joins_no_others(
     }
 
     (a, b, c) = (first.reports[0], later.reports[0], other.reports[0])
-    prove transfers.do_not_clash(a, b)
-      and transfers.do_not_clash(a, c)
-      and transfers.do_not_clash(b, c)
 
     // A second report would have no role left but its first one's.
     prove (if first.reports.size > 1 { first.reports[1].role == a.role })

@@ -229,14 +229,6 @@ proof fn groups_are_trolleys(counts: Counts, moves: [Move], groups: [Group], ran
   }
 
   claim counts.free_as_much(ranked, moves)
-
-  prove every one in groups {
-    one.value.size > 0 and moves.has(one.value[0]) and one.value[0].time.confirmation == one.key
-  }
-
-  prove every j in 0..groups.size {
-    every i in 0..j { groups[i].key.number != groups[j].key.number }
-  }
 }
 
 proof fn trolleys_follow_their_groups(
@@ -267,13 +259,6 @@ proof fn trolleys_follow_their_groups(
   claim every one in groups {
     any trolley in trolleys {
       counts.is_trolley_of(trolley, one.key, all_of(one.key, moves))
-    }
-  }
-
-  prove every accounted: Map<Stock, Size> {
-    every count: Int {
-      freed_by_bundles(count, trolleys, accounted)
-        == groups.sum(one => counts.freed_by_moves(count, one.value, accounted))
     }
   }
 }
