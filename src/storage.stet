@@ -83,7 +83,18 @@ fn DecisionRow.decision(self) -> Decision {
 
 fn DecisionRow.seen(self) -> Seen {
   names = @known_reports.map(label => Name.from_label(label) else panic("not a report's label"))
-  sizes = @known_sizes else return Seen([names], is_by_trolley: false)
+  seen_from(names, @known_sizes)
+}
+
+fn seen_from(names: [Name], known_sizes: List<Int>?) -> Seen {
+  claim result.is_by_trolley == (known_sizes is not none)
+  claim match known_sizes {
+    some(sizes) => result.trolleys.size == sizes.size
+      and every nth in 0..sizes.size { result.trolleys[nth] == names_in(nth, sizes, names) }
+    none => result.trolleys.size == 1 and result.trolleys[0] == names
+  }
+
+  sizes = known_sizes else return Seen([names], is_by_trolley: false)
   var trolleys = List<List<Name>>(), first = 0
   for size in sizes {
     trolleys.push(names[first..first + size])
@@ -166,4 +177,13 @@ pub fn Stored.assemble(self) -> Festival {
   still_ruled = rulings.names_in(@rulings)
   decided = @decisions.map(one => one.without_withdrawn(still_ruled))
   Festival.of(@devices, @records, decided, @rulings)
+}
+
+// ## Terms for the claims
+
+// The names of the reports of the `nth` trolley that the manager saw.
+spec fn names_in(nth: Int, sizes: [Int], names: [Name]) -> [Name] {
+  size = sizes.get(nth) else return []
+  first = sizes[..nth].sum()
+  if 0 <= first <= first + size <= names.size { names[first..first + size] } else { [] }
 }

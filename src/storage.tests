@@ -19,3 +19,7 @@ test "the trolleys that a decision saw read back, and an older row's are one lis
 }
 
 fn name(device: Str, number: Int) -> Name { Name { device, number } }
+
+test "a report's label reads back" (device: Text, number: Int) {
+  expect Name.from_label(name(device, number).label()) == name(device, number)
+}
